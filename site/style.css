@@ -4,7 +4,14 @@
 
 :root { --font-heading: Charter, "Iowan Old Style", Georgia, serif; --radius: 8px }
 
-.sign-in { width: 100%; max-width: 24rem; margin-inline: auto }
+main.reading { max-width: 56rem }
+
+/* Signing in */
+.doorway { display: grid; gap: 1.5rem; width: min(25rem, 100% - 2rem); margin: 12vh auto 2rem }
+.doorway h1 { font-size: 1.3rem }
+.wordmark { display: grid; justify-items: center; gap: .5rem; font: 600 1.6rem var(--font-heading); text-align: center }
+.wordmark svg { width: 3rem; height: 3rem; color: var(--primary-text) }
+.sign-in-again .doorway { width: 100%; margin: 0 }
 .signed-out { visibility: hidden }
 .sign-in-again { width: 26rem; border: 0; background: none; box-shadow: none }
 .sign-in-again[open] { display: grid; gap: 1rem }

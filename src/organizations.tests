@@ -1,7 +1,7 @@
 import test_tabs { css }
 import server/scenarios
-import ./account { joined }
 import ./main { play }
+import ./people { joined }
 
 test "the directory is in order, and refuses another spelling of a name" with scenarios, test_tabs {
   play(() => {

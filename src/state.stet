@@ -9,6 +9,24 @@ import ./roles { Role }
 pub type UserName = Text
   where not it.is_blank() and it.char_count() <= 100, "Enter a name of up to 100 characters."
 
+pub type Standing = invited | serving | left
+
+// The role and the standing are copied from the person's account, so that rules and counts can be
+// worked out from the State alone.
+pub data Person { name: UserName, role: Role, standing: Standing }
+
+pub fn Person.new(name: UserName, account: members.Member) -> Person {
+  standing: Standing = if account.disabled {
+    :left
+  } else if account.invited {
+    :invited
+  } else {
+    :serving
+  }
+
+  Person { name, role: roles.with_rank(account.role), standing }
+}
+
 pub type OrganizationName = Text
   where not it.is_blank() and it.char_count() <= 120, "Enter a name of up to 120 characters."
 
@@ -16,12 +34,14 @@ pub data Organization { name: OrganizationName }
 
 // Every user may see all of these rows. In a table that would hurt to leak, make them private.
 pub type State {
-  // By user id. Show these to others, and not email addresses.
-  pub names: store.Table<Text, UserName> = store.Table(),
+  pub people: store.Table<Text, Person> = store.Table(),               // by account id
   pub organizations: store.Table<Text, Organization> = store.Table(),  // by id
 }
 
 pub State is store.Tables
+
+pub fn State.role_of(self, id: Str) -> Role { @people.get(id)?.role else :member }
+pub fn State.name_of(self, id: Str) -> Text { @people.get(id)?.name else "" }
 
 pub const database = saved_state.Database<State>.new()
 
@@ -30,28 +50,27 @@ pub const store_options: saved_state.Options = saved_state.Options {
   members: members.Options {
     token_transport: :cookie,
     names: :confirmed_emails,
-    // So that an admin who leaves can be removed by another. Any admin can then demote or disable
-    // the rest, so say that in your README.
-    top_role: Role.admin.rank(),
+    // So that a secretary who leaves can be removed by the next one.
+    top_role: Role.secretary.rank(),
   },
 }
 
 pub State is saved_state.Stored {
   keeps_members = true
   keeps_jobs = true
-  staff_role = Role.staff.rank()  // The lowest rank for an export that takes `Staff`.
+  staff_role = Role.secretary.rank()  // The lowest rank for an export that takes `Staff`.
 
   // This runs after every change, whichever mutation, job or sign-up made it. If a rule is broken,
   // nothing is saved. To add a rule, copy one of these, and test it in state.tests.
   fn rules(before: State, after: State, edit tx: saved_state.Tx) {
     // A new table won't compile until it's listed here. Give it a rule, or write `name: _`.
-    State { names, organizations } = after
+    State { people, organizations } = after
 
-    only_own_name = names.all_changes(before.names, (member_id, _, _) => member_id == tx.user_id)
-    tx.guard_rule(
-      "only staff can set someone else's name",
-      only_own_name or tx.role >= Role.staff.rank(),
-    )
+    accounts_match = tx.members.list().items.all(account => {
+      people.get(account.id) is some(person) and person == Person(person.name, account)
+    })
+
+    tx.guard_rule("everyone has the role and the standing of their account", accounts_match)
 
     all_stay = organizations.all_changes(before.organizations, (_, _, saved) => saved is not none)
     tx.guard_rule("an organization is never removed", all_stay)

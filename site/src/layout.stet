@@ -22,7 +22,7 @@ pub view Layout(children: view()) {
 
 // Goes around the screens that need an account.
 pub view Shell(children: view()) in Layout {
-  live name = await Server.account.my_name()
+  live me = await Server.account.me()
   live section = router.segments().first() else ""
 
   task live { await Server.follow_changes() }
@@ -35,8 +35,14 @@ pub view Shell(children: view()) in Layout {
           <Icon name={icons.building_2}/>
           "Organizations"
         </a>
+        if @me.allowed.has(:manage_people) {
+          <a href="/people" aria-current={if @section == "people" { "page" }}>
+            <Icon name={icons.users}/>
+            "People"
+          </a>
+        }
       </nav>
-      <div class="row"><AccountMenu name={@name}/></div>
+      <div class="row"><AccountMenu name={@me.name}/></div>
     </header>
     children()
   </div>
@@ -53,6 +59,25 @@ view AccountMenu(name: Str) {
     <menus.MenuLink href="/account">"Change your password"</menus.MenuLink>
     <menus.MenuItem on.click={Server.sign_out("/")}>"Sign out"</menus.MenuItem>
   </menus.Menu>
+}
+
+// The card that's shown to someone who isn't signed in.
+pub view Doorway(heading: Str, children: view()) {
+  <div class="doorway">
+    <p class="wordmark"><Icon name={icons.door_open}/>"Stepping Out of the Room"</p>
+    <div class="card stack">
+      <h1>{heading}</h1>
+      children()
+    </div>
+  </div>
+}
+
+// The end of a form that's in a dialog.
+pub view FormButtons(label: Str, on.cancel) {
+  <footer>
+    <button type="button" on.click={on.cancel()}>"Cancel"</button>
+    <button class="primary">{label}</button>
+  </footer>
 }
 
 // An input and its label. If what's typed is refused, Stet puts the reason after the label, inside
