@@ -11,6 +11,7 @@ test "each route refuses those whose role doesn't allow it" with scenarios {
   access_test.run(play, set_up_users, [
     :shared("/_calls/reset/*"),
     :shared("/_calls/organizations/*"),
+    :shared("/_calls/ties/declare"),
   ])
 }
 

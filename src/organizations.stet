@@ -31,3 +31,7 @@ fn check_unique(db: State, id: Str, name: Str) {
     }
   }
 }
+
+pub fn check_listed(db: State, id: Str) {
+  if not db.organizations.has(id) { fail calls.invalid("Choose an organization from the list.") }
+}

@@ -5,7 +5,7 @@ import ./people { joined }
 
 test "the directory is in order, and refuses another spelling of a name" with scenarios, test_tabs {
   play(() => {
-    tab = joined("ann").open_tab("/")
+    tab = joined("ann").open_tab("/organizations")
     expect tab.is_visible("No organizations yet. Add the first one above.")
     for name in ["Youth Choir", "eastside Clinic", "The Youth Choir, Inc."] {
       tab.type("New organization", name)

@@ -4,6 +4,7 @@ import server/members
 import server/saved_state
 import server/store
 import ./roles { Role }
+import ./terms { Term }
 
 // A form shows the message that follows each `where`.
 pub type UserName = Text
@@ -32,16 +33,36 @@ pub type OrganizationName = Text
 
 pub data Organization { name: OrganizationName }
 
-// Every user may see all of these rows. In a table that would hurt to leak, make them private.
+pub type Nature = board | employee | volunteer | donor | business | family | other
+pub type Note = Text where it.char_count() <= 500, "Keep the note to 500 characters."
+
+pub data Tie {
+  member_id: Text,
+  organization_id: Text,
+  nature: Nature,
+  note: Note,
+  term: Term,
+  declared_at: Moment,
+}
+
+pub data TieIndexes { member: store.Index<Text> }
+
+pub TieIndexes is store.Indexes<Text, Tie> {
+  fn add_keys(edit self, _id: Text, tie: Tie) { @member.add(tie.member_id) }
+}
+
 pub type State {
-  pub people: store.Table<Text, Person> = store.Table(),               // by account id
-  pub organizations: store.Table<Text, Organization> = store.Table(),  // by id
+  pub people: store.Table<Text, Person> = store.Table(),                         // by account id
+  pub organizations: store.Table<Text, Organization> = store.Table(),            // by id
+  pub ties: store.Table<Text, Tie, store.InMemory, TieIndexes> = store.Table(),  // by id
 }
 
 pub State is store.Tables
 
 pub fn State.role_of(self, id: Str) -> Role { @people.get(id)?.role else :member }
 pub fn State.name_of(self, id: Str) -> Text { @people.get(id)?.name else "" }
+
+pub fn State.organization_name(self, id: Str) -> Text { @organizations.get(id)?.name else "" }
 
 pub const database = saved_state.Database<State>.new()
 
@@ -64,7 +85,7 @@ pub State is saved_state.Stored {
   // nothing is saved. To add a rule, copy one of these, and test it in state.tests.
   fn rules(before: State, after: State, edit tx: saved_state.Tx) {
     // A new table won't compile until it's listed here. Give it a rule, or write `name: _`.
-    State { people, organizations } = after
+    State { people, organizations, ties } = after
 
     accounts_match = tx.members.list().items.all(account => {
       people.get(account.id) is some(person) and person == Person(person.name, account)
@@ -74,5 +95,12 @@ pub State is saved_state.Stored {
 
     all_stay = organizations.all_changes(before.organizations, (_, _, saved) => saved is not none)
     tx.guard_rule("an organization is never removed", all_stay)
+
+    ties_are_own = ties.all_changes(before.ties, (_, old_tie, new_tie) => {
+      old_tie is not none or new_tie?.member_id == tx.user_id
+    })
+
+    kept_ties_are_own = tx.keeps_rule("only you declare your ties", ties_are_own)
+    proved require kept_ties_are_own
   }
 }

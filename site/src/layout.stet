@@ -23,7 +23,6 @@ pub view Layout(children: view()) {
 // Goes around the screens that need an account.
 pub view Shell(children: view()) in Layout {
   live me = await Server.account.me()
-  live section = router.segments().first() else ""
 
   task live { await Server.follow_changes() }
 
@@ -31,15 +30,10 @@ pub view Shell(children: view()) in Layout {
     <header>
       <a class="brand" href="/"><Icon name={icons.door_open}/>"Stepping Out"</a>
       <nav>
-        <a href="/" aria-current={if @section == "" { "page" }}>
-          <Icon name={icons.building_2}/>
-          "Organizations"
-        </a>
+        <NavLink section=""><Icon name={icons.link}/>"My ties"</NavLink>
+        <NavLink section="organizations"><Icon name={icons.building_2}/>"Organizations"</NavLink>
         if @me.allowed.has(:manage_people) {
-          <a href="/people" aria-current={if @section == "people" { "page" }}>
-            <Icon name={icons.users}/>
-            "People"
-          </a>
+          <NavLink section="people"><Icon name={icons.users}/>"People"</NavLink>
         }
       </nav>
       <div class="row"><AccountMenu name={@me.name}/></div>
@@ -48,6 +42,14 @@ pub view Shell(children: view()) in Layout {
   </div>
   <dialog.ConfirmDialog/>
   <toasts.ToastList/>
+}
+
+view NavLink(section: Str, children: view()) {
+  live is_current = (router.segments().first() else "") == section
+
+  <a href="/{section}" aria-current={if @is_current { "page" }}>
+    children()
+  </a>
 }
 
 view AccountMenu(name: Str) {

@@ -2,7 +2,7 @@
 import ../../src/organizations
 import ./layout { Shell }
 
-view OrganizationsScreen() at "/" in Shell {
+view OrganizationsScreen() at "/organizations" in Shell {
   live directory = await Server.organizations.list()
 
   <title>"Organizations"</title>

@@ -1,8 +1,29 @@
 // What the page calls things.
+import locale
 import ../../src/roles { Role }
+import ../../src/terms { Term }
+import ../../src/ties { Nature }
 
 pub table role(role: Role) -> Str {
   :member    => "Member"
   :chair     => "Chair"
   :secretary => "Secretary"
+}
+
+pub table nature(nature: Nature) -> Str {
+  :board     => "Board member or trustee"
+  :employee  => "Employee"
+  :volunteer => "Volunteer"
+  :donor     => "Major donor"
+  :business  => "Business dealings"
+  :family    => "Through family"
+  :other     => "Something else"
+}
+
+pub fn term(term: Term) -> Text {
+  match term {
+    :current => "Current"
+    :ended(end) => "Ended {locale.date(end)}"
+    :mistaken => "Struck out"
+  }
 }

@@ -1,0 +1,63 @@
+// The user's own ties.
+import icons { Icon }
+import locale
+import ../../src/organizations
+import ../../src/ties { Tie }
+import ./layout { Shell }
+import ./tie_forms { DeclareDialog }
+import ./words
+
+view MyTies() at "/" in Shell {
+  live my_ties = await Server.ties.mine()
+  live directory = await Server.organizations.list()
+  var is_declaring = false
+
+  <title>"My ties"</title>
+  <main class="flow reading">
+    <header>
+      <hgroup>
+        <h1>"My ties"</h1>
+        <p>
+          "You step out of an organization's applications while a tie lasts, and for two years after."
+        </p>
+      </hgroup>
+      <button class="primary" on.click={@is_declaring = true}>
+        <Icon name={icons.plus}/>"Declare a tie"
+      </button>
+    </header>
+    if @my_ties.is_empty() {
+      <p class="empty">
+        "You haven't declared any ties. Think of boards, jobs, volunteering, large gifts and family."
+      </p>
+    }
+    <ul class="list ties">
+      for tie in @my_ties { <TieRow tie={tie}/> }
+    </ul>
+    if @is_declaring {
+      <DeclareDialog directory={@directory} on.close={@is_declaring = false}/>
+    }
+  </main>
+}
+
+view TieRow(tie: Tie) {
+  <li>
+    <div>
+      <strong>{tie.organization}</strong>
+      <small class="term">"{words.nature(tie.nature)} · {words.term(tie.term)}"</small>
+      if not tie.note.is_blank() { <small>{tie.note}</small> }
+    </div>
+    <TieEffect tie={tie}/>
+  </li>
+}
+
+pub view TieEffect(tie: Tie) {
+  <span class="badge" class.warning={tie.is_blocking}>
+    if not tie.is_blocking {
+      "Doesn't block"
+    } else if tie.last_day is some(last_day) {
+      "Blocks through {locale.date(last_day)}"
+    } else {
+      "Blocks while current"
+    }
+  </span>
+}
