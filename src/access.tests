@@ -8,11 +8,7 @@ import ./people { id_of, joined }
 // The committee all work on the same data, so this tests the roles. It finds each export by itself.
 test "each route refuses those whose role doesn't allow it" with scenarios {
   set_time_limit(5m)
-  access_test.run(play, set_up_users, [
-    :shared("/_calls/reset/*"),
-    :shared("/_calls/organizations/*"),
-    :shared("/_calls/ties/declare"),
-  ])
+  access_test.run(play, set_up_users, [:shared("/*")])
 }
 
 // This plays a scene twice, changing only a secret, and fails if any route then sends an outsider
@@ -30,16 +26,28 @@ test "only the secretary can tell what a member's email address is" with scenari
   })
 }
 
+// Any route that isn't listed here has to refuse them, including one that's added later.
+const for_visitors = "/_calls/account/sign_in /_calls/reset/* /_calls/session /_calls/sign_out"
+const for_members = """
+  /_calls/account/* /_calls/board/list /_calls/organizations/list /_calls/organizations/add
+  /_calls/ties/mine /_calls/ties/declare
+  """
+
 // This is called for each of two users, on one server.
 fn set_up_users(name: Str) -> Customer {
   (member, signed_out, secretary) = (joined(name), joined("old-{name}"), signed_in("secretary"))
   expect signed_out.post("/_calls/sign_out", "").status() == 204
   (chair, leaver) = (joined("chair-{name}", :chair), joined("left-{name}", :chair))
+  secretary.send(Server.people.set_left(id_of("left-{name}"), true))
   Customer {
-    people: [member],
+    people: [copy member],
     staff: [copy secretary, copy chair],
     staff_only: ["/_calls/people/*"],
-    refused: [(signed_out, "/_calls/account/me"), (chair, "/_calls/people/*")],
-    leavers: [(leaver, secretary.new_call(Server.people.set_left(id_of("left-{name}"), true)))],
+    refused: [
+      (signed_out, "/_calls/account/me"),
+      (leaver, "/_calls/* except {for_visitors}"),
+      (member, "/_calls/* except {for_visitors} {for_members}"),
+      (chair, "/_calls/people/* /_calls/applications/open"),
+    ],
   }
 }

@@ -13,3 +13,5 @@ pub table Role.rank(self) -> Int {
 pub fn with_rank(rank: Int) -> Role {
   Role.all.filter(role => role.rank() <= rank).max_by(role => role.rank()) else :member
 }
+
+pub fn Role.is_officer(self) -> Bool { self is :chair | :secretary }

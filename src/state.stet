@@ -1,9 +1,11 @@
 // What the server saves, and the rules that it follows. Rows are held in memory, and each change is
 // synced to a log on disk before the reply is sent.
 import server/members
+import server/private_rows { Private }
 import server/saved_state
 import server/store
 import ./roles { Role }
+import ./rules
 import ./terms { Term }
 
 // A form shows the message that follows each `where`.
@@ -51,10 +53,27 @@ pub TieIndexes is store.Indexes<Text, Tie> {
   fn add_keys(edit self, _id: Text, tie: Tie) { @member.add(tie.member_id) }
 }
 
+pub type Title = Text
+  where not it.is_blank() and it.char_count() <= 120, "Enter a title of up to 120 characters."
+
+// The part of an application that decides who is shut out of it.
+pub data Application { title: Title, applicant_id: Text, partner_ids: List<Text> }
+
+pub fn Application.organization_ids(self) -> List<Text> { [@applicant_id] + @partner_ids }
+
+pub type Summary = Text where it.char_count() <= 5_000, "Keep the summary to 5,000 characters."
+pub type Dollars = Int where it > 0, "Enter a whole number of dollars, above zero."
+
+// The rest of an application.
+pub data Dossier { summary: Summary, amount: Dollars?, opened_at: Moment }
+
+// A private row's owner is its application's id, and only access.stet can look inside one.
 pub type State {
   pub people: store.Table<Text, Person> = store.Table(),                         // by account id
   pub organizations: store.Table<Text, Organization> = store.Table(),            // by id
   pub ties: store.Table<Text, Tie, store.InMemory, TieIndexes> = store.Table(),  // by id
+  pub applications: store.Table<Text, Application> = store.Table(),              // by id
+  pub dossiers: store.Table<Text, Private<Dossier>> = store.Table(),             // by application
 }
 
 pub State is store.Tables
@@ -81,26 +100,22 @@ pub State is saved_state.Stored {
   keeps_jobs = true
   staff_role = Role.secretary.rank()  // The lowest rank for an export that takes `Staff`.
 
-  // This runs after every change, whichever mutation, job or sign-up made it. If a rule is broken,
-  // nothing is saved. To add a rule, copy one of these, and test it in state.tests.
+  // This runs after every change, and nothing is saved if a rule is broken. Those that are followed
+  // by `proved require` are also proved of every mutation. rules.stet spells them out.
   fn rules(before: State, after: State, edit tx: saved_state.Tx) {
-    // A new table won't compile until it's listed here. Give it a rule, or write `name: _`.
-    State { people, organizations, ties } = after
+    tx.guard_rule(
+      "everyone has the role and the standing of their account",
+      rules.accounts_match(after, tx),
+    )
+    tx.guard_rule("an organization is never removed", rules.organizations_stay(before, after))
 
-    accounts_match = tx.members.list().items.all(account => {
-      people.get(account.id) is some(person) and person == Person(person.name, account)
-    })
+    own_ties = tx.keeps_rule("only you declare your ties", rules.ties_are_own(before, after, tx))
+    proved require own_ties
 
-    tx.guard_rule("everyone has the role and the standing of their account", accounts_match)
-
-    all_stay = organizations.all_changes(before.organizations, (_, _, saved) => saved is not none)
-    tx.guard_rule("an organization is never removed", all_stay)
-
-    ties_are_own = ties.all_changes(before.ties, (_, old_tie, new_tie) => {
-      old_tie is not none or new_tie?.member_id == tx.user_id
-    })
-
-    kept_ties_are_own = tx.keeps_rule("only you declare your ties", ties_are_own)
-    proved require kept_ties_are_own
+    openers = tx.keeps_rule(
+      "only the secretary opens an application, and only an officer with no tie changes one",
+      rules.applications_are_guarded(before, after, tx),
+    )
+    proved require openers
   }
 }

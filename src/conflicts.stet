@@ -1,0 +1,27 @@
+// Who is shut out of an application. This is never saved, but worked out from the ties on every
+// call, so a tie applies from the moment that it's saved and runs out by itself.
+import ./state { Application, State, Tie }
+import ./terms
+
+pub fn is_shut_out(db: State, person_id: Str, application: Application, now: Moment) -> Bool {
+  claim result == any id: Text {
+    db.ties.row(id) is some(tie)
+      and tie.member_id == person_id
+      and tie.term.blocks_on(terms.day_at(now))
+      and lists(application, tie.organization_id)
+  }
+
+  ties_of(db, person_id).any(tie => is_conflict(tie, application, now))
+}
+
+fn ties_of(db: State, person_id: Str) -> List<Tie> {
+  db.ties.all_with_key(it => it.member, person_id).values()
+}
+
+fn is_conflict(tie: Tie, application: Application, at: Moment) -> Bool {
+  tie.term.blocks_on(terms.day_at(at)) and lists(application, tie.organization_id)
+}
+
+fn lists(application: Application, organization_id: Str) -> Bool {
+  application.applicant_id == organization_id or application.partner_ids.has(organization_id)
+}

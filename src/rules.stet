@@ -1,0 +1,42 @@
+// The rules that every change has to follow. `State.rules` names them, and applies them.
+import server/saved_state { Tx }
+import ./conflicts
+import ./state { Person, State }
+
+pub fn accounts_match(after: State, tx: Tx) -> Bool {
+  tx.members.list().items.all(account => {
+    after.people.get(account.id) is some(person) and person == Person(person.name, account)
+  })
+}
+
+pub fn organizations_stay(before: State, after: State) -> Bool {
+  after.organizations.all_changes(before.organizations, (_, _, saved) => saved is not none)
+}
+
+pub fn ties_are_own(before: State, after: State, tx: Tx) -> Bool {
+  after.ties.all_changes(before.ties, (_, old_tie, new_tie) => {
+    old_tie is not none or new_tie?.member_id == tx.user_id
+  })
+}
+
+pub fn applications_are_guarded(before: State, after: State, tx: Tx) -> Bool {
+  after.applications.all_changes(
+    before.applications,
+    (id, _, saved) => saved is not none and may_save(before, tx, id),
+  )
+    and after.dossiers.all_changes(
+      before.dossiers,
+      (id, _, saved) => saved?.owner == id and may_save(before, tx, id),
+    )
+}
+
+fn may_save(before: State, tx: Tx, application_id: Str) -> Bool {
+  role = before.role_of(tx.user_id)
+  if not before.applications.has(application_id) { return role is :secretary }
+  role.is_officer() and is_let_in(before, tx, application_id)
+}
+
+fn is_let_in(db: State, tx: Tx, application_id: Str) -> Bool {
+  db.applications.get(application_id) is some(application)
+    and not conflicts.is_shut_out(db, tx.user_id, application, tx.now)
+}

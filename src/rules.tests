@@ -1,0 +1,72 @@
+// These tests break each rule on purpose. The mutations never do, so nothing else would notice if
+// one were weakened.
+import server/private_rows { Private }
+import ./roles
+import ./state { Application, Dossier, Organization, Tie }
+import ./terms { Term, moment }
+
+fn now() -> Moment { moment("2027-03-01T15:00:00Z") }
+
+fn tie(member_id: Str, term: Term = :current) -> Tie {
+  Tie { member_id, organization_id: "library", nature: :board, note: "", term, declared_at: now() }
+}
+
+fn application(partner_ids: List<Text>) -> Application {
+  Application { title: "Meals", applicant_id: "pantry", partner_ids }
+}
+
+fn dossier(owner: Str, summary: Str) -> Private<Dossier> {
+  Private(owner, Dossier { summary, amount: none, opened_at: now() })
+}
+
+// There's one application, and someone of each role with and without a tie to its partner.
+fn sample_state() -> State {
+  var db = State {}
+  for id in ["pantry", "library"] { db.organizations.insert(id, Organization { name: id }) }
+  db.applications.insert("meals", application(["library"]))
+  db.dossiers.insert("meals", dossier("meals", ""))
+  for role in roles.Role.all {
+    for id in [Text(role.name), "tied {role.name}"] {
+      db.people.insert(id, Person { name: id, role, standing: :serving })
+    }
+
+    db.ties.insert("{role.name}'s tie", tie("tied {role.name}"))
+  }
+
+  db
+}
+
+// Returns everyone whom the rules would let make this edit.
+fn who_may(make_edit: fn(edit State, Str)) -> List<Text> {
+  before = sample_state()
+  var allowed = List<Text>()
+  for user_id in before.people.all().keys() {
+    var after = copy before, tx = saved_state.fake_tx(user_id, now())
+    make_edit(edit after, user_id)
+    saved_state.run_rules(before, after, edit tx)
+    if tx.broken_rule is none { allowed.push(user_id) }
+  }
+
+  allowed
+}
+
+test "an organization is never removed" {
+  expect who_may((db, _) => db.organizations.remove("pantry")).is_empty()
+}
+
+test "only you declare your ties" {
+  expect who_may((db, _) => db.ties.put("new", tie("member"))) == ["member"]
+}
+
+test "only the secretary opens an application" {
+  expect who_may((db, _) => db.applications.put("new", application([])))
+    == ["secretary", "tied secretary"]
+}
+
+test "only an officer with no tie changes an application, and nobody removes one" {
+  expect who_may((db, _) => db.applications.put("meals", application([]))) == ["chair", "secretary"]
+  expect who_may((db, _) => db.dossiers.put("meals", dossier("meals", "More")))
+    == ["chair", "secretary"]
+  expect who_may((db, _) => db.dossiers.put("meals", dossier("another", ""))).is_empty()
+  expect who_may((db, _) => db.applications.remove("meals")).is_empty()
+}
