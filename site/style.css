@@ -5,6 +5,9 @@
 :root { --font-heading: Charter, "Iowan Old Style", Georgia, serif; --radius: 8px }
 
 main.reading { max-width: 56rem }
+main { overflow-wrap: anywhere }
+.with-aside { display: grid; grid-template-columns: minmax(0, 1fr); align-items: start; gap: 2rem }
+@media (min-width: 56rem) { .with-aside { grid-template-columns: minmax(0, 1fr) 19rem } }
 
 /* Signing in */
 .doorway { display: grid; gap: 1.5rem; width: min(25rem, 100% - 2rem); margin: 12vh auto 2rem }
@@ -17,4 +20,8 @@ main.reading { max-width: 56rem }
 .sign-in-again[open] { display: grid; gap: 1rem }
 .sign-in-again > .row { order: -1 }
 .sign-in-again::backdrop { background: var(--background) }
-fieldset[name=code] { display: contents }
+
+/* Forms */
+fieldset.bare { display: contents }
+.picker { display: grid; gap: .375rem }
+.picker > span { font-weight: 500 }

@@ -2,8 +2,10 @@ import server/access_test { Customer }
 import server/scenarios { anonymous }
 import server/two_worlds
 import ./account { signed_in }
+import ./committee { open }
 import ./main { play }
 import ./people { id_of, joined }
+import ./organizations
 
 // The committee all work on the same data, so this tests the roles. It finds each export by itself.
 test "each route refuses those whose role doesn't allow it" with scenarios {
@@ -39,6 +41,11 @@ fn set_up_users(name: Str) -> Customer {
   expect signed_out.post("/_calls/sign_out", "").status() == 204
   (chair, leaver) = (joined("chair-{name}", :chair), joined("left-{name}", :chair))
   secretary.send(Server.people.set_left(id_of("left-{name}"), true))
+  for kind in ["Fund", "Club", "Trust"] {
+    _ = secretary.send(Server.organizations.add("{name} {kind}"))
+  }
+
+  _ = open(secretary, "{name}'s request", "{name} Fund", ["{name} Club", "{name} Trust"])
   Customer {
     people: [copy member],
     staff: [copy secretary, copy chair],

@@ -11,7 +11,7 @@ pub fn pick(tab: BrowserTab, field: Str, typed: Str, option: Str) {
 
 test "a member declares current and past ties, and sees what each does" with scenarios, test_tabs {
   play(() => {
-    tab = joined("Ann").open_tab("/")
+    tab = joined("Ann").open_tab("/ties")
     tab.click("Declare a tie")
     pick(tab, "Organization", "Food Bank", "Add “Food Bank” as a new organization")
     tab.click("Declare")
@@ -39,7 +39,7 @@ test "a member declares current and past ties, and sees what each does" with sce
 test "a tie needs an organization, and can't end in the future" with scenarios, test_tabs {
   play(() => {
     ann = joined("Ann")
-    tab = ann.open_tab("/")
+    tab = ann.open_tab("/ties")
     tab.click("Declare a tie")
     tab.click("Declare")
     expect tab.is_visible("Choose an organization from the list.")
@@ -58,7 +58,7 @@ test "a tie needs an organization, and can't end in the future" with scenarios, 
 test "a tie is declared once, whatever the network does" with scenarios, test_tabs {
   play(() => {
     ann = joined("Ann")
-    tab = ann.open_tab("/")
+    tab = ann.open_tab("/ties")
     tab.click("Declare a tie")
     pick(tab, "Organization", "Food Bank", "Add “Food Bank” as a new organization")
     tab.set_network(each(:lost_request(1), :lost_reply(1), :repeat(5s)))

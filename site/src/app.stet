@@ -4,6 +4,8 @@ import calls { CallError }
 import site
 import ./layout { Doorway, Layout }
 import ./account_screen
+import ./application_screens
+import ./board_screen
 import ./organizations_screen
 import ./people_screen
 import ./reset_screens

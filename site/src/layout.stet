@@ -30,7 +30,8 @@ pub view Shell(children: view()) in Layout {
     <header>
       <a class="brand" href="/"><Icon name={icons.door_open}/>"Stepping Out"</a>
       <nav>
-        <NavLink section=""><Icon name={icons.link}/>"My ties"</NavLink>
+        <NavLink section=""><Icon name={icons.messages_square}/>"Board"</NavLink>
+        <NavLink section="ties"><Icon name={icons.link}/>"My ties"</NavLink>
         <NavLink section="organizations"><Icon name={icons.building_2}/>"Organizations"</NavLink>
         if @me.allowed.has(:manage_people) {
           <NavLink section="people"><Icon name={icons.users}/>"People"</NavLink>
@@ -45,7 +46,8 @@ pub view Shell(children: view()) in Layout {
 }
 
 view NavLink(section: Str, children: view()) {
-  live is_current = (router.segments().first() else "") == section
+  live first = router.segments().first() else ""
+  live is_current = @first == section or (@first == "applications" and section == "")
 
   <a href="/{section}" aria-current={if @is_current { "page" }}>
     children()

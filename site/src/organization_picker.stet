@@ -35,7 +35,11 @@ pub view OrganizationPicker(
 
   <div class="picker">
     <span>{label}</span>
+
+    // A name that's typed but not chosen would be left out unnoticed, so the pattern stops the
+    // form.
     <combobox.MultiSelect
+      pattern=" *"
       aria-label={label}
       chosen={@chosen}
       options={matches(directory, @typed)}
@@ -43,7 +47,13 @@ pub view OrganizationPicker(
       on.search={@typed = value}
       on.change={await choose(value)}
     />
-    <small class="muted">{hint}</small>
+    <small class="muted">
+      if @typed.is_blank() {
+        "{hint}"
+      } else {
+        "“{@typed}” isn't chosen yet. Pick it from the list, or clear the field."
+      }
+    </small>
   </div>
 }
 

@@ -22,6 +22,7 @@ pub view DeclareDialog(directory: [Organization], on.close) {
   }
 
   <dialog.Dialog aria-label="New tie" on.close={on.close()}>
+    // allow(unchecked-edit): This form adds a tie, and replaces nothing.
     <form on.submit={await declare(form)}>
       <h2>"Declare a tie"</h2>
       <OrganizationPicker

@@ -7,7 +7,7 @@ import ./layout { Shell }
 import ./tie_forms { DeclareDialog }
 import ./words
 
-view MyTies() at "/" in Shell {
+view MyTies() at "/ties" in Shell {
   live my_ties = await Server.ties.mine()
   live directory = await Server.organizations.list()
   var is_declaring = false

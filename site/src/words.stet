@@ -27,3 +27,5 @@ pub fn term(term: Term) -> Text {
     :mistaken => "Struck out"
   }
 }
+
+pub fn dollars(amount: Int) -> Text { "${amount.with_commas()}" }

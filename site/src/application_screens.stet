@@ -1,0 +1,54 @@
+// The officers' form for an application.
+import editing { Draft }
+import router
+import ../../src/applications { Details }
+import ../../src/organizations { Organization }
+import ./layout { Field, FormButtons, Shell }
+import ./organization_picker { OrganizationPicker }
+
+view NewApplication() at "/applications/new" in Shell {
+  live directory = await Server.organizations.list()
+  var draft = Draft<Details>.blank()
+
+  <title>"Open a thread"</title>
+  <main class="flow narrow">
+    <h1>"Open a thread"</h1>
+    <form
+      edits={edit @draft}
+      key={1}
+      on.submit={
+        _ = await Server.applications.open(form)
+        router.push("/")
+      }
+    >
+      <ApplicationFields details={edit @draft} directory={@directory}/>
+      <FormButtons label="Open the thread" on.cancel={router.push("/")}/>
+    </form>
+  </main>
+}
+
+view ApplicationFields(edit details: Draft<Details>, directory: [Organization]) {
+  live applicant_id = @details.applicant_id.text()
+  live partner_ids = @details.partner_ids.value() else []
+
+  <div>
+    <Field label="Title" value={edit @details.title} required/>
+    <small class="muted">"Everyone sees the title, even those who have to step out."</small>
+  </div>
+  <OrganizationPicker
+    label="Applicant"
+    hint="Type to search. If it isn't listed, you can add it."
+    directory={directory}
+    chosen_ids={[@applicant_id]}
+    on.change={@details.applicant_id.set(value.last() else "")}
+  />
+  <OrganizationPicker
+    label="Partners"
+    hint="A tie to a partner counts just as a tie to the applicant does."
+    directory={directory}
+    chosen_ids={@partner_ids}
+    on.change={@details.partner_ids.set(value)}
+  />
+  <Field label="Dollars requested (optional)" inputmode="numeric" value={edit @details.amount}/>
+  <label>"Summary" <textarea rows="5" value={edit @details.summary}></textarea></label>
+}
