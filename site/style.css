@@ -2,10 +2,15 @@
 
 @palette { color: #2f5484; gray: warm }
 
-:root { --font-heading: Charter, "Iowan Old Style", Georgia, serif; --radius: 8px }
+:root {
+  --font-heading: Charter, "Iowan Old Style", Georgia, serif;
+  --radius: 8px;
+  --caution-background: color-mix(in oklab, var(--warning) 10%, var(--background));
+}
 
 main.reading { max-width: 56rem }
 main { overflow-wrap: anywhere }
+.prose { white-space: pre-wrap; line-height: 1.6 }
 .with-aside { display: grid; grid-template-columns: minmax(0, 1fr); align-items: start; gap: 2rem }
 @media (min-width: 56rem) { .with-aside { grid-template-columns: minmax(0, 1fr) 19rem } }
 

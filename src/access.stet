@@ -5,7 +5,7 @@ import server/backend { User }
 import server/private_rows { Reader }
 import ./conflicts
 import ./roles { Role }
-import ./state { Application, Dossier, State }
+import ./state { Application, Dossier, Entry, State }
 
 // ## Roles
 
@@ -47,9 +47,24 @@ pub fn admit(db: State, user: User, id: Str, now: Moment) -> Admission? {
   Admission { id, application, reader: private_rows.read_as(id) }
 }
 
+// Like `admit`, but refuses someone who is shut out.
+pub fn enter(db: State, user: User, id: Str, now: Moment) -> Admission {
+  admit(db, user, id, now) else fail calls.forbidden(
+    "You've stepped out of “{title(db, id)}” because of a tie, so this wasn't saved."
+  )
+}
+
 pub fn Admission.dossier(self, db: State) -> Dossier {
   stored = db.dossiers.get(@id) else panic("every application has a dossier")
   stored.read(@reader) else panic("a dossier belongs to its application")
+}
+
+// Gives the oldest first, each with its id.
+pub fn Admission.entries(self, db: State) -> List<(Text, Entry)> {
+  db.entries.all().under(@id).map(row => {
+    stored = row.value()
+    (row.key().1, stored.read(@reader) else panic("an entry belongs to its application"))
+  })
 }
 
 // This is all that someone who is shut out may see.

@@ -1,6 +1,6 @@
 // Who is shut out of an application. This is never saved, but worked out from the ties on every
 // call, so a tie applies from the moment that it's saved and runs out by itself.
-import ./state { Application, State, Tie }
+import ./state { Application, Entry, State, Tie }
 import ./terms
 
 pub fn is_shut_out(db: State, person_id: Str, application: Application, now: Moment) -> Bool {
@@ -12,6 +12,17 @@ pub fn is_shut_out(db: State, person_id: Str, application: Application, now: Mom
   }
 
   ties_of(db, person_id).any(tie => is_conflict(tie, application, now))
+}
+
+// Returns the ties that readers of a post are warned of. Going by when it was written keeps the
+// warning there after the tie has run out.
+pub fn ties_behind(db: State, entry: Entry, application: Application, now: Moment) -> List<Tie> {
+  claim result.is_empty()
+    != (is_shut_out(db, entry.author_id, application, now)
+      or is_shut_out(db, entry.author_id, application, entry.at))
+
+  ties_of(db, entry.author_id)
+    .filter(tie => is_conflict(tie, application, now) or is_conflict(tie, application, entry.at))
 }
 
 fn ties_of(db: State, person_id: Str) -> List<Tie> {

@@ -17,8 +17,8 @@ import ./people
 import ./routes
 import ./state { database }
 
-// Only someone whom access.admit has let in can look inside an application's private rows.
-claim never uses private_rows.read_as except [access.admit]
+// Only the rules, and someone whom access.admit has let in, can look inside a private row.
+claim never uses private_rows.read_as except [access.admit, state.State.rules]
 
 fn main() {
   system.private_file_modes()  // so that this machine's other users can't read what it saves

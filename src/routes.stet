@@ -9,6 +9,7 @@ import ./organizations
 import ./people
 import ./reset
 import ./state { database }
+import ./threads
 import ./ties
 
 // To keep one user from filling the server, add `calls_per_tenant` (`stet doc OVERLOAD`).
@@ -26,6 +27,7 @@ pub fn add(edit router: backend.Router) {
   organizations.add_routes(edit router)
   people.add_routes(edit router)
   reset.add_routes(edit router)
+  threads.add_routes(edit router)
   ties.add_routes(edit router)
   backend.add_sign_out(edit router, database)
   router.background(() => account_mail.send_links(database))

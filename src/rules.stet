@@ -1,4 +1,5 @@
 // The rules that every change has to follow. `State.rules` names them, and applies them.
+import server/private_rows
 import server/saved_state { Tx }
 import ./conflicts
 import ./state { Person, State }
@@ -34,6 +35,19 @@ fn may_save(before: State, tx: Tx, application_id: Str) -> Bool {
   role = before.role_of(tx.user_id)
   if not before.applications.has(application_id) { return role is :secretary }
   role.is_officer() and is_let_in(before, tx, application_id)
+}
+
+pub fn writers_are_let_in(before: State, after: State, tx: Tx) -> Bool {
+  after.entries.all_changes(before.entries, (key, _, saved) => {
+    stored = saved else return true
+    application_id = key.0
+    author_id = stored.read(private_rows.read_as(application_id))?.author_id
+    author_id == tx.user_id and is_let_in(before, tx, application_id)
+  })
+}
+
+pub fn entries_stay(before: State, after: State) -> Bool {
+  after.entries.all_old_rows(before.entries, _ => false)
 }
 
 fn is_let_in(db: State, tx: Tx, application_id: Str) -> Bool {

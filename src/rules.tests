@@ -2,7 +2,7 @@
 // one were weakened.
 import server/private_rows { Private }
 import ./roles
-import ./state { Application, Dossier, Organization, Tie }
+import ./state { Application, Dossier, Entry, Organization, Tie }
 import ./terms { Term, moment }
 
 fn now() -> Moment { moment("2027-03-01T15:00:00Z") }
@@ -19,12 +19,17 @@ fn dossier(owner: Str, summary: Str) -> Private<Dossier> {
   Private(owner, Dossier { summary, amount: none, opened_at: now() })
 }
 
+fn post(author_id: Str, text: Str = "Yes", owner: Str = "meals") -> Private<Entry> {
+  Private(owner, Entry { author_id, at: now(), content: :post(text) })
+}
+
 // There's one application, and someone of each role with and without a tie to its partner.
 fn sample_state() -> State {
   var db = State {}
   for id in ["pantry", "library"] { db.organizations.insert(id, Organization { name: id }) }
   db.applications.insert("meals", application(["library"]))
   db.dossiers.insert("meals", dossier("meals", ""))
+  db.entries.insert(("meals", "1"), post("member"))
   for role in roles.Role.all {
     for id in [Text(role.name), "tied {role.name}"] {
       db.people.insert(id, Person { name: id, role, standing: :serving })
@@ -69,4 +74,16 @@ test "only an officer with no tie changes an application, and nobody removes one
     == ["chair", "secretary"]
   expect who_may((db, _) => db.dossiers.put("meals", dossier("another", ""))).is_empty()
   expect who_may((db, _) => db.applications.remove("meals")).is_empty()
+}
+
+test "a post is in its writer's name, and nobody who is shut out writes one" {
+  expect who_may((db, me) => db.entries.put(("meals", "2"), post(me)))
+    == ["chair", "member", "secretary"]
+  expect who_may((db, _) => db.entries.put(("meals", "2"), post("chair"))) == ["chair"]
+  expect who_may((db, me) => db.entries.put(("meals", "2"), post(me, owner: "another"))).is_empty()
+}
+
+test "a post is never changed or removed" {
+  expect who_may((db, me) => db.entries.put(("meals", "1"), post(me, "No"))).is_empty()
+  expect who_may((db, _) => db.entries.remove(("meals", "1"))).is_empty()
 }

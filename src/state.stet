@@ -67,13 +67,22 @@ pub type Dollars = Int where it > 0, "Enter a whole number of dollars, above zer
 // The rest of an application.
 pub data Dossier { summary: Summary, amount: Dollars?, opened_at: Moment }
 
+pub type PostText = Text
+  where not it.is_blank() and it.char_count() <= 5_000, "Write a post of up to 5,000 characters."
+
+pub type Content = post(PostText)
+
+// One item in a thread.
+pub data Entry { author_id: Text, at: Moment, content: Content }
+
 // A private row's owner is its application's id, and only access.stet can look inside one.
 pub type State {
-  pub people: store.Table<Text, Person> = store.Table(),                         // by account id
-  pub organizations: store.Table<Text, Organization> = store.Table(),            // by id
+  pub people: store.Table<Text, Person> = store.Table(),  // by account id
+  pub organizations: store.Table<Text, Organization> = store.Table(),  // by id
   pub ties: store.Table<Text, Tie, store.InMemory, TieIndexes> = store.Table(),  // by id
-  pub applications: store.Table<Text, Application> = store.Table(),              // by id
-  pub dossiers: store.Table<Text, Private<Dossier>> = store.Table(),             // by application
+  pub applications: store.Table<Text, Application> = store.Table(),  // by id
+  pub dossiers: store.Table<Text, Private<Dossier>> = store.Table(),  // by application
+  pub entries: store.Table<(Text, Text), Private<Entry>> = store.Table(),  // by application and id
 }
 
 pub State is store.Tables
@@ -117,5 +126,15 @@ pub State is saved_state.Stored {
       rules.applications_are_guarded(before, after, tx),
     )
     proved require openers
+
+    writers = tx.keeps_rule(
+      "a post is in its writer's name, and nobody who is shut out writes one",
+      rules.writers_are_let_in(before, after, tx),
+    )
+    proved require writers
+
+    posts_stay =
+      tx.keeps_rule("a post is never changed or removed", rules.entries_stay(before, after))
+    proved require posts_stay
   }
 }

@@ -10,6 +10,7 @@ import ./organizations_screen
 import ./people_screen
 import ./reset_screens
 import ./sign_in { SignInForm }
+import ./thread_screen
 import ./ties_screen
 
 const config = site.Config {}

@@ -17,8 +17,8 @@ view NewApplication() at "/applications/new" in Shell {
       edits={edit @draft}
       key={1}
       on.submit={
-        _ = await Server.applications.open(form)
-        router.push("/")
+        id = await Server.applications.open(form)
+        router.push("/applications/{id}")
       }
     >
       <ApplicationFields details={edit @draft} directory={@directory}/>

@@ -1,0 +1,70 @@
+// A thread's posts, and the form for adding one.
+import avatar { Avatar }
+import icons { Icon }
+import locale
+import widgets/relative_time { RelativeTime }
+import ../../src/threads { Entry, Thread, Warning }
+
+pub view Discussion(id: Str, thread: Thread) {
+  <h2>"Discussion"</h2>
+  if thread.entries.is_empty() { <p class="empty">"Nobody has posted yet."</p> }
+  <ol>
+    for entry in thread.entries { <EntryRow entry={entry}/> }
+  </ol>
+  <PostForm id={id}/>
+}
+
+view EntryRow(entry: Entry) {
+  <li class="entry" class.marked={not entry.warnings.is_empty()}>
+    <Avatar name={entry.author}/>
+    <div class="body">
+      <p class="byline">
+        <strong>{entry.author}</strong>
+        <small class="muted"><RelativeTime at={entry.at} is_past={true}/></small>
+      </p>
+      for i, warning in entry.warnings key i {
+        <p class="caution warning">
+          <Icon name={icons.triangle_alert}/><span>{caution(entry.author, warning)}</span>
+        </p>
+      }
+      match entry.content {
+        :post(text) => <p class="prose">{text}</p>
+      }
+    </div>
+  </li>
+}
+
+fn caution(author: Str, warning: Warning) -> Text {
+  if warning.is_late {
+    declared = locale.moment_date(warning.declared_at)
+    "{author} declared a tie to {warning.organization} on {declared}, after this was posted."
+  } else {
+    "{author}'s tie to {warning.organization} came to apply here after this was posted."
+  }
+}
+
+// An unsent post isn't kept on the device, where it would outlast its writer's access.
+view PostForm(id: Str) {
+  <form
+    data-never-store=""
+    key={id}
+    on.submit={
+      await Server.threads.post(id, form)
+      form.reset()
+    }
+  >
+    <div>
+      <textarea
+        name="text"
+        aria-label="Your post"
+        placeholder="Add to the discussion…"
+        rows="3"
+        required
+      ></textarea>
+    </div>
+    <div class="row">
+      <small class="muted">"Posts are part of the record, and can't be edited."</small>
+      <button class="primary end">"Post"</button>
+    </div>
+  </form>
+}

@@ -1,0 +1,75 @@
+// One application and its discussion, or only its title for someone who has stepped out.
+import icons { Icon }
+import locale
+import ../../src/organizations
+import ../../src/threads { Thread }
+import ./discussion { Discussion }
+import ./layout { Shell }
+import ./tie_forms { DeclareDialog }
+import ./words
+
+view ThreadScreen(id: Text) at "/applications/{id}" in Shell {
+  live visit = await Server.threads.visit(id)
+  live directory = await Server.organizations.list()
+  var is_declaring = false
+
+  <main class="flow">
+    match @visit {
+      :stepped_out(title) => <ClosedDoor title={title}/>
+      :admitted(thread) => <Room id={id} thread={thread} on.declare={@is_declaring = true}/>
+    }
+    if @is_declaring {
+      <DeclareDialog directory={@directory} on.close={@is_declaring = false}/>
+    }
+  </main>
+}
+
+view ClosedDoor(title: Str) {
+  <title>{title}</title>
+  <div class="closed-door">
+    <Icon name={icons.door_closed} class="door"/>
+    <h1>{title}</h1>
+    <p><strong>"You've stepped out of the room."</strong></p>
+    <p class="muted">
+      "You have a tie to an organization on this application, so you can't read its thread or post in it. Anything that you posted earlier stays visible to the others, with a warning."
+    </p>
+    <div class="row">
+      <a class="button primary" href="/">"Back to the board"</a>
+      <a class="button" href="/ties">"Review my ties"</a>
+    </div>
+  </div>
+}
+
+view Room(id: Str, thread: Thread, on.declare) {
+  <title>{thread.title}</title>
+  <header>
+    <hgroup>
+      <h1>{thread.title}</h1>
+      <p>"Opened {locale.moment_date(thread.opened_at)}"</p>
+    </hgroup>
+    <button on.click={on.declare()}><Icon name={icons.door_open}/>"I have a tie"</button>
+  </header>
+  <div class="with-aside">
+    <div class="stack">
+      <Overview thread={thread}/>
+      <Discussion id={id} thread={thread}/>
+    </div>
+  </div>
+}
+
+view Overview(thread: Thread) {
+  <div class="card stack">
+    <dl class="overview">
+      <div><dt>"Applicant"</dt><dd>{thread.applicant}</dd></div>
+      <div>
+        <dt>"Partners"</dt>
+        if thread.partners.is_empty() { <dd>"None"</dd> }
+        for partner in thread.partners { <dd>{partner}</dd> }
+      </div>
+      if thread.amount is some(amount) {
+        <div><dt>"Requested"</dt><dd>{words.dollars(amount)}</dd></div>
+      }
+    </dl>
+    if not thread.summary.is_blank() { <p class="prose">{thread.summary}</p> }
+  </div>
+}

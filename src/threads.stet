@@ -1,0 +1,80 @@
+// Reading an application's thread, and posting in it.
+import server/backend { Now, Tx, User }
+import server/private_rows { Private }
+import ./access { Admission }
+import ./conflicts
+import ./state { Application, State }
+
+pub type Content = state.Content
+pub type PostText = state.PostText
+
+// A tie that a post's writer has. It isn't late if it was declared before the post, and only came
+// to matter afterward, as when a partner is added.
+pub data Warning { organization: Text, declared_at: Moment, is_late: Bool }
+
+pub data Entry { key id: Text, author: Text, at: Moment, content: Content, warnings: List<Warning> }
+
+pub data Thread {
+  title: Text,
+  applicant: Text,
+  partners: List<Text>,
+  amount: Int?,
+  summary: Text,
+  opened_at: Moment,
+  entries: List<Entry>,
+}
+
+pub type Visit = stepped_out(title: Text) | admitted(Thread)
+
+export query visit(user: User, db: State, now: Now, id: Text) -> Visit {
+  // Someone who is shut out gets the title and nothing else, and everyone else gets in.
+  claim if db.applications.row(id) is some(application) {
+    if conflicts.is_shut_out(db, user.id, application, now) {
+      succeeds and result == :stepped_out(application.title)
+    } else {
+      succeeds and result is :admitted(_)
+    }
+  }
+
+  admission = access.admit(db, user, id, now) else return :stepped_out(access.title(db, id))
+  :admitted(thread(db, admission, now))
+}
+
+fn thread(db: State, admission: Admission, now: Moment) -> Thread {
+  (application, dossier) = (admission.application, admission.dossier(db))
+  Thread {
+    title: application.title,
+    applicant: db.organization_name(application.applicant_id),
+    partners: application.partner_ids.map(id => db.organization_name(id)),
+    amount: dossier.amount,
+    summary: dossier.summary,
+    opened_at: dossier.opened_at,
+    entries: admission.entries(db).map(((id, entry)) => shown(db, application, id, entry, now)),
+  }
+}
+
+fn shown(db: State, application: Application, id: Str, entry: state.Entry, now: Moment) -> Entry {
+  // A post by someone who is shut out is shown whole, and never without a warning.
+  claim result.content == entry.content
+  claim if conflicts.is_shut_out(db, entry.author_id, application, now) {
+    not result.warnings.is_empty()
+  }
+
+  warnings = conflicts.ties_behind(db, entry, application, now).map(tie => Warning {
+    organization: db.organization_name(tie.organization_id),
+    declared_at: tie.declared_at,
+    is_late: tie.declared_at >= entry.at,
+  })
+
+  Entry { id, author: db.name_of(entry.author_id), at: entry.at, content: entry.content, warnings }
+}
+
+export mutation post(user: User, edit db: State, edit tx: Tx, id: Text, text: PostText) {
+  admission = access.enter(db, user, id, tx.now)
+  add_entry(edit db, edit tx, admission, :post(text))
+}
+
+pub fn add_entry(edit db: State, edit tx: Tx, admission: Admission, take content: Content) {
+  entry = state.Entry { author_id: tx.user_id, at: tx.now, content }
+  db.entries.insert((admission.id, tx.new_id()), Private(admission.id, entry))
+}

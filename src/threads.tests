@@ -1,0 +1,130 @@
+import tasks
+import test_tabs { css }
+import server/scenarios { TestClient, anonymous, becomes_true, wait }
+import ./committee { Committee, convene, declaration, declare, open }
+import ./main { play }
+import ./ties { pick }
+
+pub fn read(person: TestClient, id: Str) -> Thread {
+  :admitted(found) = person.send(Server.threads.visit(id)) else panic("they're shut out")
+  found
+}
+
+// ## Through the page
+
+test "a late tie shuts the door at once, and marks only that person's posts"
+    with scenarios, test_tabs {
+  play(() => {
+    Committee { ann, dee, meals, .. } = convene()
+    (anns, dees) = (ann.open_tab("/applications/{meals}"), dee.open_tab("/applications/{meals}"))
+    expect anns.texts(css(".overview dd")) == ["Food Bank", "Clinic", "Library", "$12,500"]
+    dees.type("Your post", "I'd fund it.")
+    dees.click("Post")
+    ann.send(Server.threads.post(meals, "It's costly."))
+    wait(1s)
+    expect anns.count(css(".caution")) == 0
+
+    dees.click("I have a tie")
+    pick(dees, "Organization", "lib", "Library")
+    dees.click("Declare")
+    expect dees.texts(css("h1")) == ["Weekend meals"]
+      and dees.is_visible("You've stepped out of the room.")
+    for hidden in ["Food Bank", "12,500", "running costs", "fund it", "costly"] {
+      expect not dees.screen().contains(hidden)
+    }
+
+    wait(1s)
+    expect anns.texts(css(".entry .prose")) == ["I'd fund it.", "It's costly."]
+    expect anns.texts(css(".marked .prose")) == ["I'd fund it."]
+    expect anns.texts(css(".caution"))
+      == ["Dee declared a tie to Library on Mar 1, 2027, after this was posted."]
+  })
+}
+
+test "a thread that's open on another device closes by itself" with scenarios, test_tabs {
+  play(() => {
+    Committee { ann, meals, .. } = convene()
+    tab = ann.open_tab("/applications/{meals}")
+    declare(ann, "Clinic")
+    expect becomes_true(3s, () => tab.is_visible("You've stepped out of the room."))
+  })
+}
+
+test "a post that's overtaken by a tie is refused, and its writer is told why"
+    with scenarios, test_tabs {
+  play(() => {
+    Committee { ann, bo, meals, .. } = convene()
+    tab = ann.open_tab("/applications/{meals}")
+    tab.type("Your post", "One last word.")
+    tab.set_network(:late_request(2s))
+    tab.click("Post")
+    declare(ann, "Clinic")
+    refusal = "You've stepped out of “Weekend meals” because of a tie, so this wasn't saved."
+    expect becomes_true(10s, () => tab.screen().contains(refusal))
+    expect read(bo, meals).entries.is_empty()
+  })
+}
+
+// ## Without the page
+
+test "no role lets a tied person read or post, and a visitor gets nothing" with scenarios {
+  play(() => {
+    Committee { secretary, ann, dee, meals, .. } = convene()
+    for person in [ann, dee, secretary] {
+      declare(person, "Library", ended: "2025-06-01")
+      expect person.send(Server.threads.visit(meals)) == :stepped_out("Weekend meals")
+      expect person.send(Server.threads.post(meals, "Hello")) fails e and e.kind is :forbidden
+      expect person.send(Server.threads.post("nowhere", "Hello")) fails e and e.kind is :not_found
+    }
+
+    expect anonymous().send(Server.threads.visit(meals)) fails e and e.kind is :signed_out
+  })
+}
+
+test "a warning stays after its tie has run out, but only on the earlier posts" with scenarios {
+  play(() => {
+    Committee { secretary, ann, bo, meals, .. } = convene()
+    concert = open(secretary, "Spring concert", "Choir")
+    for id in [concert, meals] { ann.send(Server.threads.post(id, "Before")) }
+    declare(ann, "Clinic", ended: "2025-02-28")
+    declare(ann, "Choir", ended: "2020-01-01")
+    wait(4h)
+    ann.send(Server.threads.post(meals, "After"))
+    expect read(bo, meals).entries.map(it => it.warnings.size) == [1, 0]
+    expect read(bo, concert).entries.map(it => it.warnings.size) == [0]
+  })
+}
+
+test "a post that races a tie is either refused, or kept with a warning" with scenarios {
+  play(() => {
+    Committee { ann, bo, meals, .. } = convene()
+    declaring = Server.ties.declare(declaration(ann, "Clinic"))
+    simulate(only: [], () => {
+      replies = tasks.map_index(3, i => match i {
+        0 => ann.post_call(Server.threads.post(meals, "Fund it."))
+        1 => ann.post_call(declaring)
+        else => bo.post_call(Server.threads.post(meals, "Don't."))
+      })
+
+      marks = read(bo, meals).entries
+        .map(it => (it.author, it.warnings.count(warning => warning.is_late)))
+        .sorted()
+      if replies[0].status() == 403 {
+        expect marks == [("Bo", 0)]
+      } else {
+        expect marks == [("Ann", 1), ("Bo", 0)]
+      }
+    })
+  })
+}
+
+test "a post is saved once, even if the server crashes or its disk fails" with scenarios {
+  set_time_limit(2m)
+  play(() => {
+    Committee { ann, bo, meals, .. } = convene()
+    same_call = ann.with_header("idempotency-key", "first-post")
+    _ = simulate(() => same_call.post_call(Server.threads.post(meals, "Fund it.")))
+    same_call.send(Server.threads.post(meals, "Fund it."))
+    expect read(bo, meals).entries.size == 1
+  })
+}
