@@ -30,3 +30,7 @@ main { overflow-wrap: anywhere }
 fieldset.bare { display: contents }
 .picker { display: grid; gap: .375rem }
 .picker > span { font-weight: 500 }
+
+/* The tabs and the search box above a list */
+.toolbar { display: flex; flex-wrap: wrap; align-items: center; justify-content: space-between; gap: .75rem }
+.toolbar input { flex: 1 1 10rem; max-width: 16rem }

@@ -32,7 +32,7 @@ test "only the secretary can tell what a member's email address is" with scenari
 const for_visitors = "/_calls/account/sign_in /_calls/reset/* /_calls/session /_calls/sign_out"
 const for_members = """
   /_calls/account/* /_calls/board/list /_calls/organizations/list /_calls/organizations/add
-  /_calls/threads/* /_calls/ties/mine /_calls/ties/declare
+  /_calls/quorum/minimum /_calls/threads/* /_calls/ties/mine /_calls/ties/declare
   """
 
 // This is called for each of two users, on one server.

@@ -1,9 +1,18 @@
 // The list of every application.
 import server/backend { Now, User }
 import ./access { Admission }
+import ./quorum { Headcount }
 import ./state { State }
 
-pub data Card { key id: Text, title: Text, applicant: Text, partners: List<Text>, amount: Int? }
+pub data Card {
+  key id: Text,
+  title: Text,
+  applicant: Text,
+  partners: List<Text>,
+  amount: Int?,
+  headcount: Headcount,
+}
+
 pub data TitleOnly { key id: Text, title: Text }
 
 // Each list has the newest application first. An order by the latest post would tell people about
@@ -14,7 +23,7 @@ export query list(user: User, db: State, now: Now) -> Board {
   var board = Board {}
   for id in db.applications.all().reversed().keys() {
     if access.admit(db, user, id, now) is some(admission) {
-      board.cards.push(card(db, admission))
+      board.cards.push(card(db, admission, now))
     } else {
       board.stepped_out.push(TitleOnly { id, title: access.title(db, id) })
     }
@@ -23,7 +32,7 @@ export query list(user: User, db: State, now: Now) -> Board {
   board
 }
 
-fn card(db: State, admission: Admission) -> Card {
+fn card(db: State, admission: Admission, now: Moment) -> Card {
   (application, dossier) = (admission.application, admission.dossier(db))
   Card {
     id: admission.id,
@@ -31,5 +40,6 @@ fn card(db: State, admission: Admission) -> Card {
     applicant: db.organization_name(application.applicant_id),
     partners: application.partner_ids.map(id => db.organization_name(id)),
     amount: dossier.amount,
+    headcount: quorum.headcount(db, application, now),
   }
 }

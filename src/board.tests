@@ -1,3 +1,4 @@
+import test_tabs { css }
 import server/scenarios { TestClient, kill, start, wait }
 import ./committee { Committee, convene, declare, open }
 import ./main { play }
@@ -44,5 +45,20 @@ test "someone is still shut out after a restart" with scenarios {
     kill()
     start([])
     expect shut_out_of(ann) == ["Weekend meals"]
+  })
+}
+
+test "the search finds a title, an applicant or a partner" with scenarios, test_tabs {
+  play(() => {
+    Committee { secretary, ann, .. } = convene()
+    _ = open(secretary, "Spring concert", "Choir")
+    tab = ann.open_tab("/")
+    for search in ["MEALS", "food", "libr"] {
+      tab.type("Search", search)
+      expect tab.texts(css(".cards h2")) == ["Weekend meals"]
+    }
+
+    tab.type("Search", "zoo")
+    expect tab.is_visible("Nothing here matches that.")
   })
 }

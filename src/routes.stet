@@ -7,6 +7,7 @@ import ./applications
 import ./board
 import ./organizations
 import ./people
+import ./quorum
 import ./reset
 import ./state { database }
 import ./threads
@@ -26,6 +27,7 @@ pub fn add(edit router: backend.Router) {
   board.add_routes(edit router)
   organizations.add_routes(edit router)
   people.add_routes(edit router)
+  quorum.add_routes(edit router)
   reset.add_routes(edit router)
   threads.add_routes(edit router)
   ties.add_routes(edit router)

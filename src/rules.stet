@@ -50,6 +50,10 @@ pub fn entries_stay(before: State, after: State) -> Bool {
   after.entries.all_old_rows(before.entries, _ => false)
 }
 
+pub fn minimum_is_guarded(before: State, after: State, tx: Tx) -> Bool {
+  after.minimum == before.minimum or before.role_of(tx.user_id).is_officer()
+}
+
 fn is_let_in(db: State, tx: Tx, application_id: Str) -> Bool {
   db.applications.get(application_id) is some(application)
     and not conflicts.is_shut_out(db, tx.user_id, application, tx.now)

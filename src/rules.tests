@@ -87,3 +87,8 @@ test "a post is never changed or removed" {
   expect who_may((db, me) => db.entries.put(("meals", "1"), post(me, "No"))).is_empty()
   expect who_may((db, _) => db.entries.remove(("meals", "1"))).is_empty()
 }
+
+test "only an officer sets the minimum" {
+  expect who_may((db, _) => { db.minimum = 1 })
+    == ["chair", "secretary", "tied chair", "tied secretary"]
+}

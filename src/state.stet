@@ -75,6 +75,8 @@ pub type Content = post(PostText)
 // One item in a thread.
 pub data Entry { author_id: Text, at: Moment, content: Content }
 
+pub type Minimum = Int where it >= 1, "Enter a number from 1 up."
+
 // A private row's owner is its application's id, and only access.stet can look inside one.
 pub type State {
   pub people: store.Table<Text, Person> = store.Table(),  // by account id
@@ -83,6 +85,7 @@ pub type State {
   pub applications: store.Table<Text, Application> = store.Table(),  // by id
   pub dossiers: store.Table<Text, Private<Dossier>> = store.Table(),  // by application
   pub entries: store.Table<(Text, Text), Private<Entry>> = store.Table(),  // by application and id
+  pub minimum: Minimum = 3,  // the eligible members that a thread needs
 }
 
 pub State is store.Tables
@@ -136,5 +139,9 @@ pub State is saved_state.Stored {
     posts_stay =
       tx.keeps_rule("a post is never changed or removed", rules.entries_stay(before, after))
     proved require posts_stay
+
+    minimum =
+      tx.keeps_rule("only an officer sets the minimum", rules.minimum_is_guarded(before, after, tx))
+    proved require minimum
   }
 }

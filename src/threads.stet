@@ -3,6 +3,7 @@ import server/backend { Now, Tx, User }
 import server/private_rows { Private }
 import ./access { Admission }
 import ./conflicts
+import ./quorum { Headcount }
 import ./state { Application, State }
 
 pub type Content = state.Content
@@ -21,6 +22,7 @@ pub data Thread {
   amount: Int?,
   summary: Text,
   opened_at: Moment,
+  headcount: Headcount,
   entries: List<Entry>,
 }
 
@@ -49,6 +51,7 @@ fn thread(db: State, admission: Admission, now: Moment) -> Thread {
     amount: dossier.amount,
     summary: dossier.summary,
     opened_at: dossier.opened_at,
+    headcount: quorum.headcount(db, application, now),
     entries: admission.entries(db).map(((id, entry)) => shown(db, application, id, entry, now)),
   }
 }

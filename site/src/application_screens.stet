@@ -1,8 +1,11 @@
 // The officers' form for an application.
 import editing { Draft }
+import locale
 import router
 import ../../src/applications { Details }
 import ../../src/organizations { Organization }
+import ../../src/quorum
+import ./headcount { Seats }
 import ./layout { Field, FormButtons, Shell }
 import ./organization_picker { OrganizationPicker }
 
@@ -49,6 +52,21 @@ view ApplicationFields(edit details: Draft<Details>, directory: [Organization]) 
     chosen_ids={@partner_ids}
     on.change={@details.partner_ids.set(value)}
   />
+  if not @applicant_id.is_empty() {
+    <Preview applicant_id={@applicant_id} partner_ids={@partner_ids}/>
+  }
   <Field label="Dollars requested (optional)" inputmode="numeric" value={edit @details.amount}/>
   <label>"Summary" <textarea rows="5" value={edit @details.summary}></textarea></label>
+}
+
+view Preview(applicant_id: Text, partner_ids: List<Text>) {
+  live preview = Server.quorum.preview(applicant_id, partner_ids)
+
+  if @preview is some(left) {
+    leaving = left.seats.filter(seat => not seat.is_eligible).map(seat => seat.name)
+    <div class="card row" role="status">
+      <Seats headcount={left}/>
+      <p>"{if leaving.is_empty() { "Nobody" } else { locale.list(leaving) }} would step out."</p>
+    </div>
+  }
 }

@@ -1,19 +1,46 @@
 // The first screen, which lists every application.
 import icons { Icon }
 import locale
+import text_search
+import widgets/tabs
 import ../../src/account
 import ../../src/board { Card, TitleOnly }
+import ../../src/quorum
+import ./headcount { Seats }
 import ./layout { Shell }
+import ./minimum_form { MinimumDialog }
 import ./words
 
-view BoardScreen() at "/" in Shell {
+table Shelf | label: Str     | when_empty: Str {
+  open      | "Open"         | "There's nothing to discuss right now."
+  short     | "Too few left" | "Every open thread that you can see has enough members."
+}
+
+fn Shelf.holds(self, card: Card) -> Bool {
+  match self {
+    :open => true
+    :short => card.headcount.is_short
+  }
+}
+
+view BoardScreen(edit shelf: Shelf = :open, edit search: Text = "") at "/" in Shell {
   live me = await Server.account.me()
   live listed = await Server.board.list()
+  live minimum = await Server.quorum.minimum()
+  var is_setting_minimum = false
 
   <title>"Applications"</title>
   <main class="flow">
     <header>
-      <hgroup><h1>"Applications"</h1></hgroup>
+      <hgroup>
+        <h1>"Applications"</h1>
+        <p>
+          "A thread needs at least {@minimum.with_noun("eligible member", "eligible members")}."
+        </p>
+      </hgroup>
+      if @me.allowed.has(:oversee) {
+        <button class="ghost" on.click={@is_setting_minimum = true}>"Change the minimum"</button>
+      }
       if @me.allowed.has(:open_applications) {
         <a class="button primary" href="/applications/new">
           <Icon name={icons.plus}/>"Open a thread"
@@ -21,15 +48,50 @@ view BoardScreen() at "/" in Shell {
       }
     </header>
     <div class="with-aside">
-      <div class="stack">
-        if @listed.cards.is_empty() { <p class="empty">"There's nothing to discuss right now."</p> }
-        <ul class="cards">
-          for card in @listed.cards { <ApplicationCard card={card}/> }
-        </ul>
-      </div>
+      <Shelves cards={@listed.cards} shelf={edit @shelf} search={edit @search}/>
       <SteppedOut titles={@listed.stepped_out}/>
     </div>
+    if @is_setting_minimum {
+      <MinimumDialog minimum={@minimum} on.close={@is_setting_minimum = false}/>
+    }
   </main>
+}
+
+view Shelves(cards: [Card], edit shelf: Shelf, edit search: Text) {
+  live shown = cards.filter(card => @shelf.holds(card) and mentions(card, @search.trim()))
+
+  <div class="stack">
+    <div class="toolbar">
+      <tabs.Tabs
+        id="shelves"
+        aria-label="Threads"
+        items={Shelf.all}
+        selected={@shelf}
+        on.select={@shelf = value}
+      >
+        view label(item) {
+          count = cards.count(card => item.holds(card))
+          "{item.label} "
+          <span class="badge" class.danger={item is :short and count > 0}>"{count}"</span>
+        }
+      </tabs.Tabs>
+      <input type="search" aria-label="Search" placeholder="Search" value={edit @search}/>
+    </div>
+    <tabs.Panel id="shelves">
+      if @shown.is_empty() {
+        <p class="empty">
+          if @search.is_blank() { "{@shelf.when_empty}" } else { "Nothing here matches that." }
+        </p>
+      }
+      <ul class="cards">
+        for card in @shown { <ApplicationCard card={card}/> }
+      </ul>
+    </tabs.Panel>
+  </div>
+}
+
+fn mentions(card: Card, search: Str) -> Bool {
+  ([card.title, card.applicant] + card.partners).any(text => text_search.contains(text, search))
 }
 
 view ApplicationCard(card: Card) {
@@ -46,6 +108,7 @@ view ApplicationCard(card: Card) {
         if card.amount is some(amount) { <span>{words.dollars(amount)}</span> }
       </p>
     </div>
+    <Seats headcount={card.headcount}/>
   </li>
 }
 

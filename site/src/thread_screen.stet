@@ -4,6 +4,7 @@ import locale
 import ../../src/organizations
 import ../../src/threads { Thread }
 import ./discussion { Discussion }
+import ./headcount { RollCall, ShortageAlert }
 import ./layout { Shell }
 import ./tie_forms { DeclareDialog }
 import ./words
@@ -49,11 +50,13 @@ view Room(id: Str, thread: Thread, on.declare) {
     </hgroup>
     <button on.click={on.declare()}><Icon name={icons.door_open}/>"I have a tie"</button>
   </header>
+  <ShortageAlert headcount={thread.headcount}/>
   <div class="with-aside">
     <div class="stack">
       <Overview thread={thread}/>
       <Discussion id={id} thread={thread}/>
     </div>
+    <RollCall headcount={thread.headcount}/>
   </div>
 }
 

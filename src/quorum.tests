@@ -1,0 +1,80 @@
+import test_tabs { css }
+import server/scenarios { wait }
+import ./committee { Committee, convene, declare, open }
+import ./main { play }
+import ./people { id_of }
+import ./threads { read }
+import ./ties { pick }
+
+test "the board and the thread warn once too few are left, and not before"
+    with scenarios, test_tabs {
+  play(() => {
+    Committee { secretary, ann, bo, dee, .. } = convene()
+    _ = open(secretary, "Spring concert", "Choir")
+    declare(dee, "Clinic")
+    declare(dee, "Library")
+    tab = ann.open_tab("/")
+    expect tab.texts(css(".seats small")) == ["4 of 4 eligible", "3 of 4 eligible"]
+    expect tab.texts(css("[role=tab]")) == ["Open 2", "Too few left 0"]
+
+    declare(bo, "Food Bank", ended: "2026-01-01")
+    wait(3s)
+    expect tab.count(css(".dots .taken")) == 6 and tab.count(css(".dots .vacant")) == 2
+    tab.click("Too few left 1")
+    expect tab.texts(css(".cards h2")) == ["Weekend meals"] and tab.is_visible("Too few: needs 3")
+
+    tab.click("Weekend meals")
+    expect tab.texts(css(".alert"))
+      == ["Too few are left to talk. This thread has 2 eligible members, and the minimum is 3."]
+    expect tab.texts(css(".present .name")) == ["Ann", "Cy"]
+    expect tab.texts(css(".absent .name")) == ["Bo", "Dee"]
+    tab.type("Your post", "It's just us.")
+    tab.click("Post")
+    expect tab.texts(css(".entry .prose")) == ["It's just us."]
+  })
+}
+
+test "the secretary, an invitee and someone who has left don't count" with scenarios {
+  play(() => {
+    Committee { secretary, ann, meals, .. } = convene()
+    secretary.send(Server.people.invite("Ed", "ed@example.com", :member))
+    secretary.send(Server.people.set_left(id_of("Bo"), true))
+    secretary.send(Server.people.set_role(id_of("Cy"), :secretary))
+    left = read(ann, meals).headcount
+    expect left.seats.map(it => it.name) == ["Ann", "Dee"] and left.is_short
+    secretary.send(Server.people.set_left(id_of("Bo"), false))
+    expect not read(ann, meals).headcount.is_short
+  })
+}
+
+test "an officer sets the minimum, and a member can't" with scenarios, test_tabs {
+  play(() => {
+    Committee { ann, dee, .. } = convene()
+    tab = dee.open_tab("/")
+    tab.click("Change the minimum")
+    tab.type("Eligible members needed", "0")
+    tab.click("Save")
+    expect tab.is_visible("Enter a number from 1 up.")
+    tab.type("Eligible members needed", "5")
+    tab.click("Save")
+    expect tab.is_visible("A thread needs at least 5 eligible members.")
+      and tab.is_visible("Too few: needs 5")
+
+    expect not ann.open_tab("/").is_visible("Change the minimum")
+    expect ann.send(Server.quorum.set_minimum(Edit.of(5, 1))) fails e and e.kind is :forbidden
+  })
+}
+
+test "the form shows an officer who would step out" with scenarios, test_tabs {
+  play(() => {
+    Committee { secretary, ann, bo, .. } = convene()
+    declare(ann, "Choir")
+    declare(bo, "Clinic")
+    tab = secretary.open_tab("/applications/new")
+    pick(tab, "Applicant", "cho", "Choir")
+    expect tab.is_visible("Ann would step out.")
+    pick(tab, "Partners", "cli", "Clinic")
+    expect tab.is_visible("Ann and Bo would step out.") and tab.is_visible("Too few: needs 3")
+    expect ann.send(Server.quorum.preview("", [])) fails e and e.kind is :forbidden
+  })
+}
