@@ -4,12 +4,14 @@
 
 :root {
   --font-heading: Charter, "Iowan Old Style", Georgia, serif;
+  --font-size: 15px;
   --radius: 8px;
-  --caution-background: color-mix(in oklab, var(--warning) 10%, var(--background));
+  --caution-background: color-mix(in oklab, #f5b83d 14%, var(--background));
 }
 
 main.reading { max-width: 56rem }
 main { overflow-wrap: anywhere }
+p.alert { max-width: none }
 .prose { white-space: pre-wrap; line-height: 1.6 }
 .with-aside { display: grid; grid-template-columns: minmax(0, 1fr); align-items: start; gap: 2rem }
 @media (min-width: 56rem) { .with-aside { grid-template-columns: minmax(0, 1fr) 19rem } }

@@ -4,7 +4,8 @@ ul:empty { display: none }
 .cards { display: grid; gap: .75rem }
 .card { position: relative; display: flex; flex-wrap: wrap; align-items: center; gap: .75rem 1.5rem }
 .card:hover { border-color: var(--primary) }
-.card h2 { font-size: 1.2rem }
+.card > *, .about > *, .hallway > * { margin: 0 }
+.card h2 { font: 600 1.3rem / 1.25 var(--font-heading) }
 .card h2 a { color: inherit; text-decoration: none }
 .card h2 a::after { content: ""; position: absolute; inset: 0 }
 .about { flex: 1 1 18rem; display: grid; gap: .3rem; min-width: 0 }

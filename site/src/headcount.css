@@ -1,4 +1,4 @@
-.seats { display: grid; justify-items: start; gap: .35rem; min-width: 8rem }
+.seats { display: grid; justify-items: start; gap: .35rem; min-width: 8.5rem; margin: 0 }
 .dots { display: flex; flex-wrap: wrap; gap: .25rem; max-width: 14rem }
 .dots span { width: .9rem; height: .9rem; border-radius: 50% }
 .taken { background: var(--primary) }

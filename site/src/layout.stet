@@ -30,7 +30,7 @@ pub view Shell(children: view()) in Layout {
     <header>
       <a class="brand" href="/"><Icon name={icons.door_open}/>"Stepping Out"</a>
       <nav>
-        <NavLink section=""><Icon name={icons.messages_square}/>"Board"</NavLink>
+        <NavLink section=""><Icon name={icons.messages_square}/>"Applications"</NavLink>
         <NavLink section="ties"><Icon name={icons.link}/>"My ties"</NavLink>
         <NavLink section="organizations"><Icon name={icons.building_2}/>"Organizations"</NavLink>
         if @me.allowed.has(:manage_people) {

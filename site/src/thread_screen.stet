@@ -50,9 +50,9 @@ view Room(id: Str, thread: Thread, on.declare) {
     </hgroup>
     <button on.click={on.declare()}><Icon name={icons.door_open}/>"I have a tie"</button>
   </header>
-  <ShortageAlert headcount={thread.headcount}/>
   <div class="with-aside">
     <div class="stack">
+      <ShortageAlert headcount={thread.headcount}/>
       <Overview thread={thread}/>
       <Discussion id={id} thread={thread}/>
     </div>
