@@ -12,6 +12,8 @@
 main.reading { max-width: 56rem }
 main { overflow-wrap: anywhere }
 p.alert { max-width: none }
+.lines { display: grid; white-space: normal }
+dialog { white-space: normal; text-align: start }
 .prose { white-space: pre-wrap; line-height: 1.6 }
 .with-aside { display: grid; grid-template-columns: minmax(0, 1fr); align-items: start; gap: 2rem }
 @media (min-width: 56rem) { .with-aside { grid-template-columns: minmax(0, 1fr) 19rem } }

@@ -5,7 +5,8 @@ import server/backend { User }
 import server/private_rows { Reader }
 import ./conflicts
 import ./roles { Role }
-import ./state { Application, Dossier, Entry, State }
+import ./state { Application, Dossier, Entry, State, Tie }
+import ./terms { Term }
 
 // ## Roles
 
@@ -26,6 +27,43 @@ pub fn permit(db: State, user: User, action: Action) {
 // The page asks this, so that it offers only what the server would allow.
 pub fn allowed(db: State, user: User) -> List<Action> {
   Action.all.filter(action => refusal(db.role_of(user.id), action) is none)
+}
+
+// ## Ties
+
+// Refuses anyone but an officer who has no tie to this organization.
+pub fn permit_impartial(db: State, user: User, organization_id: Str, now: Moment) {
+  permit(db, user, :oversee)
+  if conflicts.has_tie(db, user.id, organization_id, now) {
+    fail calls.forbidden("You have a tie to this organization, so another officer has to do that.")
+  }
+}
+
+// These two give the newest first, each with its id.
+pub fn own_ties(db: State, user: User) -> List<(Text, Tie)> {
+  db.ties.all_with_key(it => it.member, user.id).reversed().to_list()
+}
+
+pub fn all_ties(db: State, user: User) -> List<(Text, Tie)> {
+  permit(db, user, :oversee)
+  db.ties.all().reversed().to_list()
+}
+
+pub fn tie_to_correct(db: State, user: User, id: Str, now: Moment) -> Tie {
+  tie = db.ties.get(id) else fail calls.not_found()
+  if tie.member_id == user.id { return tie }
+  if not db.role_of(user.id).is_officer() { fail calls.not_found() }
+  permit_impartial(db, user, tie.organization_id, now)
+  tie
+}
+
+pub fn permit_term(user: User, tie: Tie, term: Term, now: Moment) {
+  if tie.member_id == user.id
+      and not terms.is_harmless_correction(tie.term, term, terms.day_at(now)) {
+    fail calls.forbidden(
+      "You can't strike out your own tie, or move its end back past three months ago. Ask an officer to."
+    )
+  }
 }
 
 // ## Threads

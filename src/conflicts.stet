@@ -25,6 +25,11 @@ pub fn ties_behind(db: State, entry: Entry, application: Application, now: Momen
     .filter(tie => is_conflict(tie, application, now) or is_conflict(tie, application, entry.at))
 }
 
+pub fn has_tie(db: State, person_id: Str, organization_id: Str, now: Moment) -> Bool {
+  ties_of(db, person_id)
+    .any(tie => tie.term.blocks_on(terms.day_at(now)) and tie.organization_id == organization_id)
+}
+
 fn ties_of(db: State, person_id: Str) -> List<Tie> {
   db.ties.all_with_key(it => it.member, person_id).values()
 }

@@ -2,7 +2,8 @@
 import server/private_rows
 import server/saved_state { Tx }
 import ./conflicts
-import ./state { Person, State }
+import ./state { Correction, Person, State, Tie }
+import ./terms
 
 pub fn accounts_match(after: State, tx: Tx) -> Bool {
   tx.members.list().items.all(account => {
@@ -18,6 +19,39 @@ pub fn ties_are_own(before: State, after: State, tx: Tx) -> Bool {
   after.ties.all_changes(before.ties, (_, old_tie, new_tie) => {
     old_tie is not none or new_tie?.member_id == tx.user_id
   })
+}
+
+pub fn corrections_are_recorded(before: State, after: State, tx: Tx) -> Bool {
+  after.ties.all_changes(before.ties, (_, old_tie, new_tie) => {
+    was = old_tie else return true
+    tie = new_tie else return false
+    reason = tie.corrections.last()?.reason else return false
+    correction = Correction { by_id: tx.user_id, at: tx.now, was: was.term, reason }
+    tie == Tie { ..was, term: tie.term, corrections: was.corrections + [correction] }
+  })
+}
+
+pub fn corrections_are_allowed(before: State, after: State, tx: Tx) -> Bool {
+  after.ties.all_changes(before.ties, (_, old_tie, new_tie) => {
+    (some(was), some(tie)) = (old_tie, new_tie) else return true
+    if was.member_id == tx.user_id {
+      terms.is_harmless_correction(was.term, tie.term, terms.day_at(tx.now))
+    } else {
+      is_impartial_officer(before, tx, was.organization_id)
+    }
+  })
+}
+
+fn is_impartial_officer(db: State, tx: Tx, organization_id: Str) -> Bool {
+  db.role_of(tx.user_id).is_officer()
+    and not conflicts.has_tie(db, tx.user_id, organization_id, tx.now)
+}
+
+// This looks at the harm itself, so it also stops a way back in that no other rule has foreseen.
+pub fn stays_shut_out(before: State, after: State, tx: Tx) -> Bool {
+  before.applications.all()
+    .keys()
+    .all(id => is_let_in(before, tx, id) or not is_let_in(after, tx, id))
 }
 
 pub fn applications_are_guarded(before: State, after: State, tx: Tx) -> Bool {

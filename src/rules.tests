@@ -2,8 +2,8 @@
 // one were weakened.
 import server/private_rows { Private }
 import ./roles
-import ./state { Application, Dossier, Entry, Organization, Tie }
-import ./terms { Term, moment }
+import ./state { Application, Dossier, Entry, Organization }
+import ./terms { Term, ended, moment }
 
 fn now() -> Moment { moment("2027-03-01T15:00:00Z") }
 
@@ -61,6 +61,34 @@ test "an organization is never removed" {
 
 test "only you declare your ties" {
   expect who_may((db, _) => db.ties.put("new", tie("member"))) == ["member"]
+}
+
+fn correct(edit db: State, id: Str, by_id: Str, term: Term) {
+  _ = db.ties.update(id, saved => {
+    saved.corrections.push(Correction { by_id, at: now(), was: saved.term, reason: "" })
+    saved.term = term
+  })
+}
+
+test "a tie is never removed, and each correction is recorded" {
+  id = "member's tie"
+  expect who_may((db, _) => db.ties.remove(id)).is_empty()
+  expect who_may((db, _) => db.ties.put(id, tie("tied member", :mistaken))).is_empty()
+  expect who_may((db, _) => correct(edit db, id, "chair", :mistaken)) == ["chair"]
+}
+
+test "only an officer with no tie to its organization strikes out or backdates a tie" {
+  term = each(Term.mistaken, ended("2025-03-02"))
+  expect who_may((db, me) => correct(edit db, "chair's tie", me, term)) == ["chair", "secretary"]
+  expect who_may((db, me) => correct(edit db, "member's tie", me, ended("2027-02-01")))
+    == ["chair", "secretary", "tied member"]
+}
+
+test "nobody lets themselves back in" {
+  var after = sample_state()
+  after.ties.remove("chair's tie")
+  expect not stays_shut_out(sample_state(), after, saved_state.fake_tx("tied chair", now()))
+  expect stays_shut_out(sample_state(), after, saved_state.fake_tx("tied member", now()))
 }
 
 test "only the secretary opens an application" {

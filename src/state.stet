@@ -38,6 +38,8 @@ pub data Organization { name: OrganizationName }
 pub type Nature = board | employee | volunteer | donor | business | family | other
 pub type Note = Text where it.char_count() <= 500, "Keep the note to 500 characters."
 
+pub data Correction { by_id: Text, at: Moment, was: Term, reason: Note }
+
 pub data Tie {
   member_id: Text,
   organization_id: Text,
@@ -45,6 +47,7 @@ pub data Tie {
   note: Note,
   term: Term,
   declared_at: Moment,
+  corrections: List<Correction> = [],
 }
 
 pub data TieIndexes { member: store.Index<Text> }
@@ -123,6 +126,20 @@ pub State is saved_state.Stored {
 
     own_ties = tx.keeps_rule("only you declare your ties", rules.ties_are_own(before, after, tx))
     proved require own_ties
+
+    record = tx.keeps_rule(
+      "a tie is never removed, and each correction is recorded",
+      rules.corrections_are_recorded(before, after, tx),
+    )
+    proved require record
+
+    correctors = tx.keeps_rule(
+      "only an officer with no tie to its organization strikes out or backdates a tie",
+      rules.corrections_are_allowed(before, after, tx),
+    )
+    proved require correctors
+
+    tx.guard_rule("nobody lets themselves back in", rules.stays_shut_out(before, after, tx))
 
     openers = tx.keeps_rule(
       "only the secretary opens an application, and only an officer with no tie changes one",

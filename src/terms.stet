@@ -2,7 +2,7 @@
 import time { Date }
 
 // A tie is never removed, so one that shouldn't have been declared is struck out as `mistaken`.
-pub type Term = current | ended(Date) | mistaken
+pub type Term = current | ended(on: Date) | mistaken
 
 pub fn Term.blocks_on(self, day: Date) -> Bool {
   claim result == match self {
@@ -34,6 +34,22 @@ pub proof fn has_no_gaps(term: Term, end: Date, earlier: Date, later: Date) {
   claim if earlier <= later and term.blocks_on(later) { term.blocks_on(earlier) }
   claim if earlier <= later and Term.ended(earlier).blocks_on(end) {
     Term.ended(later).blocks_on(end)
+  }
+}
+
+// Returns whether someone may make this correction to their own tie. They can lengthen it, or say
+// that it has just ended. If they could backdate it further, they could let themselves back in.
+pub fn is_harmless_correction(was: Term, becomes: Term, today: Date) -> Bool {
+  // It neither lifts a block, nor takes the warning off an earlier post.
+  claim every day: Date {
+    if result and day <= today and was.blocks_on(day) { becomes.blocks_on(day) }
+  }
+
+  match (was, becomes) {
+    (_, :current) | (:mistaken, _) => true
+    (_, :mistaken) => false
+    (:ended(old_end), :ended(end)) if end >= old_end => true
+    (_, :ended(end)) => today <= (end.plus_months(3) else end)
   }
 }
 

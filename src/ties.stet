@@ -1,7 +1,9 @@
 // The ties that people declare to organizations.
-import calls
+import calls { Edit }
+import fields
 import time { Date }
 import server/backend { Now, Tx, User }
+import ./access
 import ./organizations
 import ./state { State }
 import ./terms { Term }
@@ -12,8 +14,11 @@ pub type Note = state.Note
 // `ended` is none for a current tie.
 pub data Declaration { organization_id: Text, nature: Nature, ended: Date? = none, note: Note = "" }
 
+pub data Correction { author: Text, at: Moment, was: Term, reason: Text }
+
 pub data Tie {
   key id: Text,
+  member: Text,
   organization: Text,
   nature: Nature,
   note: Text,
@@ -21,11 +26,15 @@ pub data Tie {
   declared_at: Moment,
   is_blocking: Bool,
   last_day: Date?,
+  corrections: List<Correction>,
 }
+
+pub Tie is fields.Fields
 
 fn shown(db: State, id: Str, tie: state.Tie, now: Moment) -> Tie {
   Tie {
     id,
+    member: db.name_of(tie.member_id),
     organization: db.organization_name(tie.organization_id),
     nature: tie.nature,
     note: tie.note,
@@ -33,15 +42,21 @@ fn shown(db: State, id: Str, tie: state.Tie, now: Moment) -> Tie {
     declared_at: tie.declared_at,
     is_blocking: tie.term.blocks_on(terms.day_at(now)),
     last_day: tie.term.last_day(),
+    corrections: tie.corrections.map(it => Correction {
+      author: db.name_of(it.by_id),
+      at: it.at,
+      was: it.was,
+      reason: it.reason,
+    }),
   }
 }
 
-// Gives the newest first.
 export query mine(user: User, db: State, now: Now) -> List<Tie> {
-  db.ties
-    .all_with_key(it => it.member, user.id)
-    .reversed()
-    .map(row => shown(db, row.key(), row.value(), now))
+  access.own_ties(db, user).map(((id, tie)) => shown(db, id, tie, now))
+}
+
+export query register(user: User, db: State, now: Now) -> List<Tie> {
+  access.all_ties(db, user).map(((id, tie)) => shown(db, id, tie, now))
 }
 
 export mutation declare(user: User, edit db: State, edit tx: Tx, declaration: Declaration) {
@@ -53,12 +68,27 @@ export mutation declare(user: User, edit db: State, edit tx: Tx, declaration: De
   db.ties.insert(tx.new_id(), tie)
 }
 
+export mutation correct(
+  user: User,
+  edit db: State,
+  edit tx: Tx,
+  id: Text,
+  change: Edit<Term>,
+  reason: Note,
+) -> Term {
+  tie = access.tie_to_correct(db, user, id, tx.now)
+  term = change.over(tie.term)
+  if term == tie.term { return term }
+  check_not_in_future(term, tx.now)
+  access.permit_term(user, tie, term, tx.now)
+  correction = state.Correction { by_id: user.id, at: tx.now, was: tie.term, reason }
+  db.ties.put(id, state.Tie { ..tie, term, corrections: tie.corrections + [correction] })
+  term
+}
+
 // A planned end may not happen, and the two years would then run out on a tie that's still current.
 fn check_not_in_future(term: Term, now: Moment) {
   if term is :ended(end) and terms.is_in_future(end, now) {
-    fail calls.invalid(
-      "That date hasn't come yet. Until it does, the tie is current.",
-      field: "ended",
-    )
+    fail calls.invalid("That date hasn't come yet. Until it does, the tie is current.")
   }
 }

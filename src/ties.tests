@@ -1,7 +1,11 @@
 import test_tabs { BrowserTab, css }
 import server/scenarios { wait }
+import ./board { shut_out_of }
+import ./committee { Committee, convene }
 import ./main { play }
 import ./people { joined }
+import ./terms { ended }
+import ./threads { read }
 
 // Types in an organization picker, and chooses one of the options.
 pub fn pick(tab: BrowserTab, field: Str, typed: Str, option: Str) {
@@ -65,5 +69,77 @@ test "a tie is declared once, whatever the network does" with scenarios, test_ta
     tab.click("Declare")
     wait(45s)
     expect ann.send(Server.ties.mine()).size == 1
+  })
+}
+
+// ## Corrections
+
+test "a member ends their own tie, but can't backdate it to get in" with scenarios, test_tabs {
+  play(() => {
+    ann = convene().ann
+    committee.declare(ann, "Clinic")
+    tab = ann.open_tab("/ties")
+    tab.click("Update Ann's tie to Clinic")
+    tab.type("This tie", "ended")
+    tab.type("End date", "2020-01-01")
+    tab.click("Save")
+    expect tab.screen().contains("Ask an officer to.")
+    tab.type("End date", "2027-02-01")
+    tab.click("Save")
+    expect tab.is_visible("Blocks through Feb 1, 2029")
+    expect shut_out_of(ann) == ["Weekend meals"]
+  })
+}
+
+test "an officer strikes out a mistake, which lifts the block and the warning"
+    with scenarios, test_tabs {
+  play(() => {
+    Committee { ann, bo, dee, meals, .. } = convene()
+    ann.send(Server.threads.post(meals, "Fund it."))
+    committee.declare(ann, "Clinic")
+    committee.declare(bo, "Choir", ended: "2026-05-01")
+    tab = dee.open_tab("/register")
+    expect tab.texts(css("td strong")) == ["Ann", "Bo"]
+    expect tab.texts(css("td .badge")) == ["Blocks while current", "Blocks through May 1, 2028"]
+    tab.click("Update Ann's tie to Clinic")
+    tab.type("This tie", "mistaken")
+    tab.type("Reason, for the record", "Wrong clinic")
+    tab.click("Save")
+
+    expect read(ann, meals).entries[0].warnings.is_empty()
+    expect ann.open_tab("/ties").texts(css(".history small"))
+      == ["Declared Mar 1, 2027.", "Changed from “Current” by Dee on Mar 1, 2027. “Wrong clinic”"]
+  })
+}
+
+test "nobody strikes out their own tie, or one to an organization of theirs" with scenarios {
+  play(() => {
+    Committee { secretary, ann, bo, dee, .. } = convene()
+    for person in [ann, dee, secretary] {
+      committee.declare(person, "Clinic")
+      for owner in [ann, person] {
+        id = owner.send(Server.ties.mine())[0].id
+        striking = Server.ties.correct(id, Edit.of(Term.current, :mistaken), "")
+        expect person.send(striking) fails e and e.kind is :forbidden
+        expect bo.send(striking) fails e and e.kind is :not_found
+      }
+    }
+
+    expect bo.send(Server.ties.register()) fails e and e.kind is :forbidden
+  })
+}
+
+test "a correction from a screen that's out of date, or into the future, is refused"
+    with scenarios {
+  play(() => {
+    Committee { ann, dee, .. } = convene()
+    committee.declare(ann, "Clinic", ended: "2026-01-01")
+    (id, seen) = (ann.send(Server.ties.mine())[0].id, ended("2026-01-01"))
+    expect ann.send(Server.ties.correct(id, Edit.of(seen, ended("2062-01-01")), "")) fails e
+      and e.kind is :invalid
+    _ = ann.send(Server.ties.correct(id, Edit.of(seen, :current), "I've rejoined."))
+    expect dee.send(Server.ties.correct(id, Edit.of(seen, ended("2016-01-01")), "")) fails e
+      and e.code == "changed_elsewhere"
+    expect shut_out_of(ann) == ["Weekend meals"]
   })
 }

@@ -8,6 +8,7 @@ import ./application_screens
 import ./board_screen
 import ./organizations_screen
 import ./people_screen
+import ./register_screen
 import ./reset_screens
 import ./sign_in { SignInForm }
 import ./thread_screen

@@ -33,6 +33,9 @@ pub view Shell(children: view()) in Layout {
         <NavLink section=""><Icon name={icons.messages_square}/>"Applications"</NavLink>
         <NavLink section="ties"><Icon name={icons.link}/>"My ties"</NavLink>
         <NavLink section="organizations"><Icon name={icons.building_2}/>"Organizations"</NavLink>
+        if @me.allowed.has(:oversee) {
+          <NavLink section="register"><Icon name={icons.book_open}/>"Register"</NavLink>
+        }
         if @me.allowed.has(:manage_people) {
           <NavLink section="people"><Icon name={icons.users}/>"People"</NavLink>
         }

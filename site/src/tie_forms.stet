@@ -1,10 +1,12 @@
-// Declaring a tie.
+// Declaring a tie, and correcting one.
 import calls
+import editing { Draft }
+import locale
 import time { Date }
 import widgets/dialog
 import widgets/toasts
 import ../../src/organizations { Organization }
-import ../../src/ties { Declaration, Nature, Note }
+import ../../src/ties { Declaration, Nature, Note, Tie }
 import ./layout { Field, FormButtons }
 import ./organization_picker { OrganizationPicker }
 import ./words
@@ -49,4 +51,68 @@ pub view DeclareDialog(directory: [Organization], on.close) {
       <FormButtons label="Declare" on.cancel={on.close()}/>
     </form>
   </dialog.Dialog>
+}
+
+pub view CorrectButton(tie: Tie, may_strike_out: Bool) {
+  var is_open = false
+
+  <button
+    class="ghost small"
+    aria-label="Update {tie.member}'s tie to {tie.organization}"
+    on.click={@is_open = true}
+  >
+    "Update"
+  </button>
+  if @is_open {
+    <dialog.Dialog aria-label="Correction" on.close={@is_open = false}>
+      <CorrectionForm tie={tie} may_strike_out={may_strike_out} on.close={@is_open = false}/>
+    </dialog.Dialog>
+  }
+}
+
+view CorrectionForm(tie: Tie, may_strike_out: Bool, on.close) {
+  var draft = Draft.of(tie.term)
+
+  <form
+    edits={edit @draft}
+    key={tie.id}
+    on.submit={
+      await Server.ties.correct(tie.id, form)
+      on.close()
+    }
+  >
+    <h2>"{tie.member}'s tie to {tie.organization}"</h2>
+    <TieHistory tie={tie}/>
+    <label>
+      "This tie"
+      <select value={edit @draft}>
+        <option value="current">"Is current"</option>
+        <option value="ended">"Has ended"</option>
+        if may_strike_out or tie.term is :mistaken {
+          <option value="mistaken">"Was declared by mistake"</option>
+        }
+      </select>
+    </label>
+    if @draft.ended.is_on() {
+      <Field label="End date" type="date" value={edit @draft.ended} required/>
+    }
+    <Field label="Reason, for the record" name="reason"/>
+    <FormButtons label="Save" on.cancel={on.close()}/>
+  </form>
+}
+
+pub view TieHistory(tie: Tie) {
+  <div class="history lines muted">
+    <small>"Declared {locale.moment_date(tie.declared_at)}.{quoted(tie.note)}"</small>
+    for i, correction in tie.corrections key i {
+      <small>
+        "Changed from “{words.term(correction.was)}” by {correction.author} "
+        "on {locale.moment_date(correction.at)}.{quoted(correction.reason)}"
+      </small>
+    }
+  </div>
+}
+
+fn quoted(remark: Str) -> Text {
+  if remark.is_blank() { "" } else { " “{remark}”" }
 }

@@ -4,7 +4,7 @@ import locale
 import ../../src/organizations
 import ../../src/ties { Tie }
 import ./layout { Shell }
-import ./tie_forms { DeclareDialog }
+import ./tie_forms { CorrectButton, DeclareDialog, TieHistory }
 import ./words
 
 view MyTies() at "/ties" in Shell {
@@ -44,9 +44,10 @@ view TieRow(tie: Tie) {
     <div>
       <strong>{tie.organization}</strong>
       <small class="term">"{words.nature(tie.nature)} · {words.term(tie.term)}"</small>
-      if not tie.note.is_blank() { <small>{tie.note}</small> }
+      <TieHistory tie={tie}/>
     </div>
     <TieEffect tie={tie}/>
+    <CorrectButton tie={tie} may_strike_out={false}/>
   </li>
 }
 

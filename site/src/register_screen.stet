@@ -1,0 +1,47 @@
+// Everyone's ties, for the officers.
+import extra/data_table { column }
+import ../../src/ties { Tie }
+import ./layout { Shell }
+import ./tie_forms { CorrectButton, TieHistory }
+import ./ties_screen { TieEffect }
+import ./words
+
+view Register() at "/register" in Shell {
+  live all_ties = await Server.ties.register()
+  live columns = [
+    column("member", "Who"),
+    column("organization", "Organization"),
+    column("is_blocking", "Effect", searchable: false),
+    column("declared_at", "Record", also_shows: ["note"]),
+    data_table.actions_column("Actions", width: 96),
+  ]
+  live table = data_table.table(@all_ties, tie => tie.id, @columns, default_sort: "member")
+
+  <title>"Register of ties"</title>
+  <main class="flow">
+    <header>
+      <hgroup>
+        <h1>"Register of ties"</h1>
+        <p>"Only officers see this. One with no tie to the organization can correct a mistake."</p>
+      </hgroup>
+      <data_table.Search table={@table}/>
+    </header>
+    <data_table.Table table={@table} label="Ties" empty="Nobody has declared a tie yet.">
+      view cell(tie, field) { <TieCell tie={tie} field={field}/> }
+    </data_table.Table>
+    <data_table.Footer table={@table}/>
+  </main>
+}
+
+view TieCell(tie: Tie, field: Str) {
+  match field {
+    "member" => <strong>{tie.member}</strong>
+    "organization" => <div class="lines">
+      {tie.organization}
+      <small class="muted">"{words.nature(tie.nature)} · {words.term(tie.term)}"</small>
+    </div>
+    "is_blocking" => <TieEffect tie={tie}/>
+    "declared_at" => <TieHistory tie={tie}/>
+    else => <CorrectButton tie={tie} may_strike_out={true}/>
+  }
+}
