@@ -88,7 +88,7 @@ pub fn admit(db: State, user: User, id: Str, now: Moment) -> Admission? {
 // Like `admit`, but refuses someone who is shut out.
 pub fn enter(db: State, user: User, id: Str, now: Moment) -> Admission {
   admit(db, user, id, now) else fail calls.forbidden(
-    "You've stepped out of “{title(db, id)}” because of a tie, so this wasn't saved."
+    "You've stepped out of “{title(db, id)}” because of a tie, so you can't take part."
   )
 }
 

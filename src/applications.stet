@@ -1,10 +1,11 @@
 // What the officers do to applications.
-import calls
-import server/backend { Tx, User }
+import calls { Edit }
+import server/backend { Now, Tx, User }
 import server/private_rows { Private }
-import ./access
+import ./access { Admission }
 import ./organizations
 import ./state { Application, Dossier, State }
+import ./threads
 
 pub data Details {
   title: state.Title,
@@ -22,6 +23,48 @@ export mutation open(user: User, edit db: State, edit tx: Tx, details: Details) 
   dossier = Dossier { summary: details.summary, amount: details.amount, opened_at: tx.now }
   db.dossiers.insert(id, Private(id, dossier))
   id
+}
+
+export query for_editing(user: User, db: State, now: Now, id: Text) -> Details {
+  access.permit(db, user, :oversee)
+  details_of(db, access.enter(db, user, id, now))
+}
+
+// Taking an organization off can let someone back in, so every edit is noted in the thread.
+export mutation update(
+  user: User,
+  edit db: State,
+  edit tx: Tx,
+  id: Text,
+  change: Edit<Details>,
+) -> Details {
+  access.permit(db, user, :oversee)
+  admission = access.enter(db, user, id, tx.now)
+  saved = details_of(db, admission)
+  details = change.over(saved)
+  if details == saved { return details }
+
+  application = checked_application(db, details)
+  dossier = Dossier { ..admission.dossier(db), summary: details.summary, amount: details.amount }
+  added = names_only_in(db, application, admission.application)
+  removed = names_only_in(db, admission.application, application)
+  db.applications.put(id, application)
+  db.dossiers.put(id, Private(id, dossier))
+  threads.add_entry(edit db, edit tx, admission, :edited(added, removed))
+  details
+}
+
+fn details_of(db: State, admission: Admission) -> Details {
+  Application { title, applicant_id, partner_ids } = admission.application
+  Dossier { amount, summary, .. } = admission.dossier(db)
+  Details { title, applicant_id, partner_ids, amount, summary }
+}
+
+fn names_only_in(db: State, application: Application, other: Application) -> List<Text> {
+  other_ids = other.organization_ids()
+  application.organization_ids()
+    .filter(id => not other_ids.has(id))
+    .map(id => db.organization_name(id))
 }
 
 fn checked_application(db: State, details: Details) -> Application {

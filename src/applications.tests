@@ -3,7 +3,7 @@ import server/scenarios
 import ./committee { Committee, convene, declare, organization_id }
 import ./main { play }
 import ./ties { pick }
-import ./board
+import ./board { shut_out_of }
 
 test "the secretary opens a thread, and a tied member sees only its title"
     with scenarios, test_tabs {
@@ -60,5 +60,61 @@ test "only the secretary opens a thread, and only with listed organizations" wit
       opening = Server.applications.open(Details { ..details, partner_ids: [partner] })
       expect secretary.send(opening) fails e and e.kind is :invalid
     }
+  })
+}
+
+// ## Editing
+
+test "changing the partners changes who is shut out, and is noted in the thread"
+    with scenarios, test_tabs {
+  play(() => {
+    Committee { ann, bo, dee, meals, .. } = convene()
+    declare(ann, "Choir")
+    declare(bo, "Library")
+    ann.send(Server.threads.post(meals, "Fund it."))
+    tab = dee.open_tab("/applications/{meals}")
+    tab.click("Edit")
+    tab.press_in("Partners", "backspace")
+    pick(tab, "Partners", "cho", "Choir")
+    tab.type("Dollars requested (optional)", "9000")
+    tab.click("Save")
+
+    expect shut_out_of(ann) == ["Weekend meals"] and shut_out_of(bo).is_empty()
+    expect tab.texts(css(".overview dd")) == ["Food Bank", "Clinic", "Choir", "$9,000"]
+    expect tab.texts(css(".event")) == ["Edited the application. Added Choir. Took off Library."]
+    expect tab.texts(css(".caution"))
+      == ["Ann's tie to Choir came to apply here after this was posted."]
+  })
+}
+
+test "an officer who adds a partner of their own is shut out by it" with scenarios, test_tabs {
+  play(() => {
+    Committee { dee, meals, .. } = convene()
+    declare(dee, "Choir")
+    tab = dee.open_tab("/applications/{meals}/edit")
+    pick(tab, "Partners", "cho", "Choir")
+    tab.click("Save")
+    expect tab.screen().contains("You've stepped out of") and not tab.screen().contains("Food Bank")
+    expect shut_out_of(dee) == ["Weekend meals"]
+  })
+}
+
+test "a member, a tied chair and an old screen can't take a partner off" with scenarios {
+  play(() => {
+    Committee { secretary, ann, dee, meals, .. } = convene()
+    seen = dee.send(Server.applications.for_editing(meals))
+    dropping = Server.applications.update(meals, Edit.of(seen, Details { ..seen, partner_ids: [] }))
+    declare(dee, "Library")
+    for person in [ann, dee] {
+      expect person.send(Server.applications.for_editing(meals)) fails e and e.kind is :forbidden
+      expect person.send(dropping) fails e and e.kind is :forbidden
+    }
+
+    _ = secretary.send(Server.applications.update(meals, Edit.of(seen, Details {
+      ..seen,
+      amount: 1,
+    })))
+
+    expect secretary.send(dropping) fails e and e.code == "changed_elsewhere"
   })
 }

@@ -73,7 +73,8 @@ pub data Dossier { summary: Summary, amount: Dollars?, opened_at: Moment }
 pub type PostText = Text
   where not it.is_blank() and it.char_count() <= 5_000, "Write a post of up to 5,000 characters."
 
-pub type Content = post(PostText)
+// An edit has the names of the organizations that it put on the application, and took off.
+pub type Content = post(PostText) | edited(added: List<Text>, removed: List<Text>)
 
 // One item in a thread.
 pub data Entry { author_id: Text, at: Moment, content: Content }

@@ -59,7 +59,7 @@ test "a post that's overtaken by a tie is refused, and its writer is told why"
     tab.set_network(:late_request(2s))
     tab.click("Post")
     declare(ann, "Clinic")
-    refusal = "You've stepped out of “Weekend meals” because of a tie, so this wasn't saved."
+    refusal = "You've stepped out of “Weekend meals” because of a tie, so you can't take part."
     expect becomes_true(10s, () => tab.screen().contains(refusal))
     expect read(bo, meals).entries.is_empty()
   })

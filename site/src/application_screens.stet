@@ -30,6 +30,29 @@ view NewApplication() at "/applications/new" in Shell {
   </main>
 }
 
+view EditApplication(id: Text) at "/applications/{id}/edit" in Shell {
+  live saved = await Server.applications.for_editing(id)
+  live directory = await Server.organizations.list()
+  var draft = Draft.of(@saved)
+
+  <title>"Edit the application"</title>
+  <main class="flow narrow">
+    <h1>"Edit the application"</h1>
+    <form
+      edits={edit @draft}
+      key={id}
+      data-never-store=""
+      on.submit={
+        await Server.applications.update(id, form)
+        router.push("/applications/{id}")
+      }
+    >
+      <ApplicationFields details={edit @draft} directory={@directory}/>
+      <FormButtons label="Save" on.cancel={router.push("/applications/{id}")}/>
+    </form>
+  </main>
+}
+
 view ApplicationFields(edit details: Draft<Details>, directory: [Organization]) {
   live applicant_id = @details.applicant_id.text()
   live partner_ids = @details.partner_ids.value() else []

@@ -9,3 +9,4 @@ ol:empty { display: none }
 .byline { display: flex; flex-wrap: wrap; align-items: baseline; gap: .5rem }
 .caution { display: flex; gap: .4rem; font-size: .85rem; font-weight: 500 }
 .caution :global(svg) { flex: none; margin-top: .15rem }
+.event { color: var(--muted-foreground); font-style: italic }

@@ -29,9 +29,17 @@ view EntryRow(entry: Entry) {
       }
       match entry.content {
         :post(text) => <p class="prose">{text}</p>
+        :edited(added, removed) => <p class="event">{edit_note(added, removed)}</p>
       }
     </div>
   </li>
+}
+
+fn edit_note(added: [Text], removed: [Text]) -> Text {
+  var note = "Edited the application."
+  if not added.is_empty() { note.add(" Added {locale.list(added)}.") }
+  if not removed.is_empty() { note.add(" Took off {locale.list(removed)}.") }
+  note
 }
 
 fn caution(author: Str, warning: Warning) -> Text {

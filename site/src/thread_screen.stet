@@ -1,6 +1,7 @@
 // One application and its discussion, or only its title for someone who has stepped out.
 import icons { Icon }
 import locale
+import ../../src/account
 import ../../src/organizations
 import ../../src/threads { Thread }
 import ./discussion { Discussion }
@@ -10,6 +11,7 @@ import ./tie_forms { DeclareDialog }
 import ./words
 
 view ThreadScreen(id: Text) at "/applications/{id}" in Shell {
+  live me = await Server.account.me()
   live visit = await Server.threads.visit(id)
   live directory = await Server.organizations.list()
   var is_declaring = false
@@ -17,7 +19,12 @@ view ThreadScreen(id: Text) at "/applications/{id}" in Shell {
   <main class="flow">
     match @visit {
       :stepped_out(title) => <ClosedDoor title={title}/>
-      :admitted(thread) => <Room id={id} thread={thread} on.declare={@is_declaring = true}/>
+      :admitted(thread) => <Room
+        id={id}
+        thread={thread}
+        is_officer={@me.allowed.has(:oversee)}
+        on.declare={@is_declaring = true}
+      />
     }
     if @is_declaring {
       <DeclareDialog directory={@directory} on.close={@is_declaring = false}/>
@@ -41,7 +48,7 @@ view ClosedDoor(title: Str) {
   </div>
 }
 
-view Room(id: Str, thread: Thread, on.declare) {
+view Room(id: Str, thread: Thread, is_officer: Bool, on.declare) {
   <title>{thread.title}</title>
   <header>
     <hgroup>
@@ -49,6 +56,9 @@ view Room(id: Str, thread: Thread, on.declare) {
       <p>"Opened {locale.moment_date(thread.opened_at)}"</p>
     </hgroup>
     <button on.click={on.declare()}><Icon name={icons.door_open}/>"I have a tie"</button>
+    if is_officer {
+      <a class="button" href="/applications/{id}/edit"><Icon name={icons.pencil}/>"Edit"</a>
+    }
   </header>
   <div class="with-aside">
     <div class="stack">
