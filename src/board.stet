@@ -2,7 +2,7 @@
 import server/backend { Now, User }
 import ./access { Admission }
 import ./quorum { Headcount }
-import ./state { State }
+import ./state { Outcome, State }
 
 pub data Card {
   key id: Text,
@@ -10,6 +10,7 @@ pub data Card {
   applicant: Text,
   partners: List<Text>,
   amount: Int?,
+  outcome: Outcome?,
   headcount: Headcount,
 }
 
@@ -40,6 +41,7 @@ fn card(db: State, admission: Admission, now: Moment) -> Card {
     applicant: db.organization_name(application.applicant_id),
     partners: application.partner_ids.map(id => db.organization_name(id)),
     amount: dossier.amount,
+    outcome: dossier.outcome,
     headcount: quorum.headcount(db, application, now),
   }
 }

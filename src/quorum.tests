@@ -15,7 +15,7 @@ test "the board and the thread warn once too few are left, and not before"
     declare(dee, "Library")
     tab = ann.open_tab("/")
     expect tab.texts(css(".seats small")) == ["4 of 4 eligible", "3 of 4 eligible"]
-    expect tab.texts(css("[role=tab]")) == ["Open 2", "Too few left 0"]
+    expect tab.texts(css("[role=tab]")) == ["Open 2", "Too few left 0", "Closed 0"]
 
     declare(bo, "Food Bank", ended: "2026-01-01")
     wait(3s)
@@ -40,10 +40,10 @@ test "the secretary, an invitee and someone who has left don't count" with scena
     secretary.send(Server.people.invite("Ed", "ed@example.com", :member))
     secretary.send(Server.people.set_left(id_of("Bo"), true))
     secretary.send(Server.people.set_role(id_of("Cy"), :secretary))
-    left = read(ann, meals).headcount
+    left = read(ann, meals).stage.headcount
     expect left.seats.map(it => it.name) == ["Ann", "Dee"] and left.is_short
     secretary.send(Server.people.set_left(id_of("Bo"), false))
-    expect not read(ann, meals).headcount.is_short
+    expect not read(ann, meals).stage.headcount.is_short
   })
 }
 

@@ -6,6 +6,7 @@ import ./account_mail
 import ./applications
 import ./board
 import ./organizations
+import ./outcomes
 import ./people
 import ./quorum
 import ./reset
@@ -26,6 +27,7 @@ pub fn add(edit router: backend.Router) {
   applications.add_routes(edit router)
   board.add_routes(edit router)
   organizations.add_routes(edit router)
+  outcomes.add_routes(edit router)
   people.add_routes(edit router)
   quorum.add_routes(edit router)
   reset.add_routes(edit router)

@@ -84,6 +84,14 @@ pub fn entries_stay(before: State, after: State) -> Bool {
   after.entries.all_old_rows(before.entries, _ => false)
 }
 
+pub fn closed_threads_are_quiet(before: State, after: State) -> Bool {
+  after.entries.all_changes(before.entries, (key, _, saved) => {
+    (some(entry), some(dossier)) = (saved, before.dossiers.get(key.0)) else return true
+    reader = private_rows.read_as(key.0)
+    entry.read(reader)?.content is not some(:post(_)) or dossier.read(reader)?.outcome is none
+  })
+}
+
 pub fn minimum_is_guarded(before: State, after: State, tx: Tx) -> Bool {
   after.minimum == before.minimum or before.role_of(tx.user_id).is_officer()
 }

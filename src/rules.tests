@@ -116,6 +116,16 @@ test "a post is never changed or removed" {
   expect who_may((db, _) => db.entries.remove(("meals", "1"))).is_empty()
 }
 
+test "nobody posts in a closed thread" {
+  var before = sample_state()
+  closed = Dossier { summary: "", amount: none, opened_at: now(), outcome: :declined }
+  before.dossiers.put("meals", Private("meals", closed))
+  var after = copy before, tx = saved_state.fake_tx("chair", now())
+  after.entries.put(("meals", "2"), post("chair"))
+  saved_state.run_rules(before, after, edit tx)
+  expect tx.broken_rule is not none
+}
+
 test "only an officer sets the minimum" {
   expect who_may((db, _) => { db.minimum = 1 })
     == ["chair", "secretary", "tied chair", "tied secretary"]

@@ -67,14 +67,23 @@ pub fn Application.organization_ids(self) -> List<Text> { [@applicant_id] + @par
 pub type Summary = Text where it.char_count() <= 5_000, "Keep the summary to 5,000 characters."
 pub type Dollars = Int where it > 0, "Enter a whole number of dollars, above zero."
 
-// The rest of an application.
-pub data Dossier { summary: Summary, amount: Dollars?, opened_at: Moment }
+pub type Outcome = recommended | declined | withdrawn
+
+// The rest of an application. Its thread is open until it has an outcome.
+pub data Dossier { summary: Summary, amount: Dollars?, opened_at: Moment, outcome: Outcome? = none }
 
 pub type PostText = Text
   where not it.is_blank() and it.char_count() <= 5_000, "Write a post of up to 5,000 characters."
 
+// The record of a closing, with the members' names as they were then.
+pub data Minute { outcome: Outcome, eligible: List<Text>, stepped_out: List<Text>, minimum: Int }
+
 // An edit has the names of the organizations that it put on the application, and took off.
-pub type Content = post(PostText) | edited(added: List<Text>, removed: List<Text>)
+pub type Content =
+  | post(PostText)
+  | edited(added: List<Text>, removed: List<Text>)
+  | closed(Minute)
+  | reopened
 
 // One item in a thread.
 pub data Entry { author_id: Text, at: Moment, content: Content }
@@ -157,6 +166,12 @@ pub State is saved_state.Stored {
     posts_stay =
       tx.keeps_rule("a post is never changed or removed", rules.entries_stay(before, after))
     proved require posts_stay
+
+    closing = tx.keeps_rule(
+      "nobody posts in a closed thread",
+      rules.closed_threads_are_quiet(before, after),
+    )
+    proved require closing
 
     minimum =
       tx.keeps_rule("only an officer sets the minimum", rules.minimum_is_guarded(before, after, tx))

@@ -1,12 +1,14 @@
 // Reading an application's thread, and posting in it.
+import calls
 import server/backend { Now, Tx, User }
 import server/private_rows { Private }
 import ./access { Admission }
 import ./conflicts
 import ./quorum { Headcount }
-import ./state { Application, State }
+import ./state { Application, Outcome, State }
 
 pub type Content = state.Content
+pub type Minute = state.Minute
 pub type PostText = state.PostText
 
 // A tie that a post's writer has. It isn't late if it was declared before the post, and only came
@@ -15,14 +17,19 @@ pub data Warning { organization: Text, declared_at: Moment, is_late: Bool }
 
 pub data Entry { key id: Text, author: Text, at: Moment, content: Content, warnings: List<Warning> }
 
+// What an officer goes by when they close or reopen a thread. If it has changed since their screen
+// was drawn, they're asked to look again.
+pub data Stage { id: Text, entry_count: Int, headcount: Headcount }
+
 pub data Thread {
+  stage: Stage,
   title: Text,
   applicant: Text,
   partners: List<Text>,
   amount: Int?,
   summary: Text,
   opened_at: Moment,
-  headcount: Headcount,
+  outcome: Outcome?,
   entries: List<Entry>,
 }
 
@@ -45,14 +52,23 @@ export query visit(user: User, db: State, now: Now, id: Text) -> Visit {
 fn thread(db: State, admission: Admission, now: Moment) -> Thread {
   (application, dossier) = (admission.application, admission.dossier(db))
   Thread {
+    stage: stage(db, admission, now),
     title: application.title,
     applicant: db.organization_name(application.applicant_id),
     partners: application.partner_ids.map(id => db.organization_name(id)),
     amount: dossier.amount,
     summary: dossier.summary,
     opened_at: dossier.opened_at,
-    headcount: quorum.headcount(db, application, now),
+    outcome: dossier.outcome,
     entries: admission.entries(db).map(((id, entry)) => shown(db, application, id, entry, now)),
+  }
+}
+
+pub fn stage(db: State, admission: Admission, now: Moment) -> Stage {
+  Stage {
+    id: admission.id,
+    entry_count: db.entries.count_under(admission.id),
+    headcount: quorum.headcount(db, admission.application, now),
   }
 }
 
@@ -74,6 +90,10 @@ fn shown(db: State, application: Application, id: Str, entry: state.Entry, now: 
 
 export mutation post(user: User, edit db: State, edit tx: Tx, id: Text, text: PostText) {
   admission = access.enter(db, user, id, tx.now)
+  if admission.dossier(db).outcome is not none {
+    fail calls.invalid("This thread has been closed, so your post wasn't saved.")
+  }
+
   add_entry(edit db, edit tx, admission, :post(text))
 }
 

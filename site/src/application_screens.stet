@@ -1,6 +1,5 @@
 // The officers' form for an application.
 import editing { Draft }
-import locale
 import router
 import ../../src/applications { Details }
 import ../../src/organizations { Organization }
@@ -8,6 +7,7 @@ import ../../src/quorum
 import ./headcount { Seats }
 import ./layout { Field, FormButtons, Shell }
 import ./organization_picker { OrganizationPicker }
+import ./words
 
 view NewApplication() at "/applications/new" in Shell {
   live directory = await Server.organizations.list()
@@ -89,7 +89,7 @@ view Preview(applicant_id: Text, partner_ids: List<Text>) {
     leaving = left.seats.filter(seat => not seat.is_eligible).map(seat => seat.name)
     <div class="card row" role="status">
       <Seats headcount={left}/>
-      <p>"{if leaving.is_empty() { "Nobody" } else { locale.list(leaving) }} would step out."</p>
+      <p>"{words.names(leaving)} would step out."</p>
     </div>
   }
 }

@@ -9,17 +9,20 @@ import ../../src/quorum
 import ./headcount { Seats }
 import ./layout { Shell }
 import ./minimum_form { MinimumDialog }
+import ./outcome_forms { OutcomeBadge }
 import ./words
 
 table Shelf | label: Str     | when_empty: Str {
   open      | "Open"         | "There's nothing to discuss right now."
   short     | "Too few left" | "Every open thread that you can see has enough members."
+  closed    | "Closed"       | "No thread that you can see has been closed."
 }
 
 fn Shelf.holds(self, card: Card) -> Bool {
   match self {
-    :open => true
-    :short => card.headcount.is_short
+    :open => card.outcome is none
+    :short => card.outcome is none and card.headcount.is_short
+    :closed => card.outcome is not none
   }
 }
 
@@ -108,7 +111,11 @@ view ApplicationCard(card: Card) {
         if card.amount is some(amount) { <span>{words.dollars(amount)}</span> }
       </p>
     </div>
-    <Seats headcount={card.headcount}/>
+    if card.outcome is some(outcome) {
+      <OutcomeBadge outcome={outcome}/>
+    } else {
+      <Seats headcount={card.headcount}/>
+    }
   </li>
 }
 

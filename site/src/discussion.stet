@@ -3,15 +3,17 @@ import avatar { Avatar }
 import icons { Icon }
 import locale
 import widgets/relative_time { RelativeTime }
-import ../../src/threads { Entry, Thread, Warning }
+import ../../src/threads { Entry, Minute, Thread, Warning }
+import ./outcome_forms { OutcomeBadge }
+import ./words
 
-pub view Discussion(id: Str, thread: Thread) {
+pub view Discussion(thread: Thread) {
   <h2>"Discussion"</h2>
   if thread.entries.is_empty() { <p class="empty">"Nobody has posted yet."</p> }
   <ol>
     for entry in thread.entries { <EntryRow entry={entry}/> }
   </ol>
-  <PostForm id={id}/>
+  if thread.outcome is none { <PostForm id={thread.stage.id}/> }
 }
 
 view EntryRow(entry: Entry) {
@@ -30,9 +32,23 @@ view EntryRow(entry: Entry) {
       match entry.content {
         :post(text) => <p class="prose">{text}</p>
         :edited(added, removed) => <p class="event">{edit_note(added, removed)}</p>
+        :closed(minute) => <ClosingMinute minute={minute}/>
+        :reopened => <p class="event">"Reopened the thread."</p>
       }
     </div>
   </li>
+}
+
+view ClosingMinute(minute: Minute) {
+  <div class="body minute">
+    <p>"Closed the thread: " <OutcomeBadge outcome={minute.outcome}/></p>
+    <p class="event">
+      "Eligible: {words.names(minute.eligible)}. Stepped out: {words.names(minute.stepped_out)}."
+    </p>
+    if minute.eligible.size < minute.minimum {
+      <p class="danger">"That was fewer than the minimum of {minute.minimum}."</p>
+    }
+  </div>
 }
 
 fn edit_note(added: [Text], removed: [Text]) -> Text {

@@ -30,9 +30,9 @@ pub view ShortageAlert(headcount: Headcount) {
   }
 }
 
-pub view RollCall(headcount: Headcount) {
+pub view RollCall(headcount: Headcount, is_open: Bool) {
   <aside class="roll-call stack">
-    <Seats headcount={headcount}/>
+    if is_open { <Seats headcount={headcount}/> }
     <Names
       heading="In the room"
       seats={headcount.seats.filter(it => it.is_eligible)}

@@ -7,6 +7,7 @@ import ../../src/threads { Thread }
 import ./discussion { Discussion }
 import ./headcount { RollCall, ShortageAlert }
 import ./layout { Shell }
+import ./outcome_forms { OfficerButtons, OutcomeBadge }
 import ./tie_forms { DeclareDialog }
 import ./words
 
@@ -20,7 +21,6 @@ view ThreadScreen(id: Text) at "/applications/{id}" in Shell {
     match @visit {
       :stepped_out(title) => <ClosedDoor title={title}/>
       :admitted(thread) => <Room
-        id={id}
         thread={thread}
         is_officer={@me.allowed.has(:oversee)}
         on.declare={@is_declaring = true}
@@ -48,25 +48,26 @@ view ClosedDoor(title: Str) {
   </div>
 }
 
-view Room(id: Str, thread: Thread, is_officer: Bool, on.declare) {
+view Room(thread: Thread, is_officer: Bool, on.declare) {
   <title>{thread.title}</title>
   <header>
     <hgroup>
       <h1>{thread.title}</h1>
-      <p>"Opened {locale.moment_date(thread.opened_at)}"</p>
+      <p>
+        "Opened {locale.moment_date(thread.opened_at)} "
+        if thread.outcome is some(outcome) { <OutcomeBadge outcome={outcome}/> }
+      </p>
     </hgroup>
+    if is_officer { <OfficerButtons thread={thread}/> }
     <button on.click={on.declare()}><Icon name={icons.door_open}/>"I have a tie"</button>
-    if is_officer {
-      <a class="button" href="/applications/{id}/edit"><Icon name={icons.pencil}/>"Edit"</a>
-    }
   </header>
   <div class="with-aside">
     <div class="stack">
-      <ShortageAlert headcount={thread.headcount}/>
+      if thread.outcome is none { <ShortageAlert headcount={thread.stage.headcount}/> }
       <Overview thread={thread}/>
-      <Discussion id={id} thread={thread}/>
+      <Discussion thread={thread}/>
     </div>
-    <RollCall headcount={thread.headcount}/>
+    <RollCall headcount={thread.stage.headcount} is_open={thread.outcome is none}/>
   </div>
 }
 

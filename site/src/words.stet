@@ -1,5 +1,6 @@
 // What the page calls things.
 import locale
+import ../../src/outcomes { Outcome }
 import ../../src/roles { Role }
 import ../../src/terms { Term }
 import ../../src/ties { Nature }
@@ -29,3 +30,13 @@ pub fn term(term: Term) -> Text {
 }
 
 pub fn dollars(amount: Int) -> Text { "${amount.with_commas()}" }
+
+pub table outcome(outcome: Outcome) -> Str {
+  :recommended => "Recommended"
+  :declined    => "Declined"
+  :withdrawn   => "Withdrawn"
+}
+
+pub fn names(names: [Text]) -> Text {
+  if names.is_empty() { "Nobody" } else { locale.list(names) }
+}
