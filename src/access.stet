@@ -5,7 +5,7 @@ import server/backend { User }
 import server/private_rows { Reader }
 import ./conflicts
 import ./roles { Role }
-import ./state { Application, Dossier, Entry, State, Tie }
+import ./state { Application, Dossier, Entry, Organization, State, Tie }
 import ./terms { Term }
 
 // ## Roles
@@ -29,14 +29,19 @@ pub fn allowed(db: State, user: User) -> List<Action> {
   Action.all.filter(action => refusal(db.role_of(user.id), action) is none)
 }
 
-// ## Ties
+// ## Organizations and ties
 
 // Refuses anyone but an officer who has no tie to this organization.
-pub fn permit_impartial(db: State, user: User, organization_id: Str, now: Moment) {
+fn permit_impartial(db: State, user: User, organization_id: Str, now: Moment) {
   permit(db, user, :oversee)
   if conflicts.has_tie(db, user.id, organization_id, now) {
     fail calls.forbidden("You have a tie to this organization, so another officer has to do that.")
   }
+}
+
+pub fn organization_to_change(db: State, user: User, id: Str, now: Moment) -> Organization {
+  permit_impartial(db, user, id, now)
+  db.organizations.get(id) else fail calls.not_found()
 }
 
 // These two give the newest first, each with its id.

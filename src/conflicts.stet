@@ -8,10 +8,13 @@ pub fn is_shut_out(db: State, person_id: Str, application: Application, now: Mom
     db.ties.row(id) is some(tie)
       and tie.member_id == person_id
       and tie.term.blocks_on(terms.day_at(now))
-      and lists(application, tie.organization_id)
+      and (db.main_id(application.applicant_id) == db.main_id(tie.organization_id)
+        or any partner_id in application.partner_ids {
+          db.main_id(partner_id) == db.main_id(tie.organization_id)
+        })
   }
 
-  ties_of(db, person_id).any(tie => is_conflict(tie, application, now))
+  ties_of(db, person_id).any(tie => is_conflict(db, tie, application, now))
 }
 
 // Returns the ties that readers of a post are warned of. Going by when it was written keeps the
@@ -21,23 +24,35 @@ pub fn ties_behind(db: State, entry: Entry, application: Application, now: Momen
     != (is_shut_out(db, entry.author_id, application, now)
       or is_shut_out(db, entry.author_id, application, entry.at))
 
-  ties_of(db, entry.author_id)
-    .filter(tie => is_conflict(tie, application, now) or is_conflict(tie, application, entry.at))
+  ties_of(db, entry.author_id).filter(
+    tie => is_conflict(db, tie, application, now) or is_conflict(db, tie, application, entry.at)
+  )
 }
 
 pub fn has_tie(db: State, person_id: Str, organization_id: Str, now: Moment) -> Bool {
-  ties_of(db, person_id)
-    .any(tie => tie.term.blocks_on(terms.day_at(now)) and tie.organization_id == organization_id)
+  claim result == any id: Text {
+    db.ties.row(id) is some(tie)
+      and tie.member_id == person_id
+      and tie.term.blocks_on(terms.day_at(now))
+      and db.main_id(tie.organization_id) == db.main_id(organization_id)
+  }
+
+  main_id = db.main_id(organization_id)
+  ties_of(db, person_id).any(
+    tie => tie.term.blocks_on(terms.day_at(now)) and db.main_id(tie.organization_id) == main_id
+  )
 }
 
 fn ties_of(db: State, person_id: Str) -> List<Tie> {
   db.ties.all_with_key(it => it.member, person_id).values()
 }
 
-fn is_conflict(tie: Tie, application: Application, at: Moment) -> Bool {
-  tie.term.blocks_on(terms.day_at(at)) and lists(application, tie.organization_id)
+fn is_conflict(db: State, tie: Tie, application: Application, at: Moment) -> Bool {
+  tie.term.blocks_on(terms.day_at(at)) and lists(db, application, tie.organization_id)
 }
 
-fn lists(application: Application, organization_id: Str) -> Bool {
-  application.applicant_id == organization_id or application.partner_ids.has(organization_id)
+fn lists(db: State, application: Application, organization_id: Str) -> Bool {
+  main_id = db.main_id(organization_id)
+  db.main_id(application.applicant_id) == main_id
+    or application.partner_ids.any(id => db.main_id(id) == main_id)
 }

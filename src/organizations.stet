@@ -1,17 +1,23 @@
 // The directory of local organizations, which both ties and applications point to.
-import calls
+import calls { Edit, Seen }
 import unicode
 import server/backend { Tx, User }
 import ../share/names
+import ./access
+import ./conflicts
 import ./state { State }
 
 pub type OrganizationName = state.OrganizationName
 
-pub data Organization { key id: Text, name: OrganizationName }
+pub data Organization { key id: Text, name: OrganizationName, same_as: Text? }
+
+fn shown(id: Str, saved: state.Organization) -> Organization {
+  Organization { id, name: saved.name, same_as: saved.same_as }
+}
 
 export query list(_user: User, db: State) -> List<Organization> {
   db.organizations.all()
-    .map(row => Organization { id: row.key(), name: row.value().name })
+    .map(row => shown(row.key(), row.value()))
     .sorted_by(organization => unicode.name_key(organization.name))
 }
 
@@ -23,11 +29,61 @@ export mutation add(_user: User, edit db: State, edit tx: Tx, name: Organization
   id
 }
 
+export mutation rename(
+  user: User,
+  edit db: State,
+  edit tx: Tx,
+  id: Text,
+  change: Edit<OrganizationName>,
+) -> OrganizationName {
+  saved = access.organization_to_change(db, user, id, tx.now)
+  name = change.over(saved.name)
+  check_unique(db, id, name)
+  db.organizations.put(id, state.Organization { ..saved, name })
+  name
+}
+
+// Says that two entries are one organization, so that a tie to either counts for both.
+export mutation link(
+  user: User,
+  edit db: State,
+  edit tx: Tx,
+  seen: Seen<Organization>,
+  other_id: Text,
+) {
+  id = seen.value.id
+  seen.check_unchanged(shown(id, access.organization_to_change(db, user, id, tx.now)))
+  _ = access.organization_to_change(db, user, other_id, tx.now)
+  (old_main, new_main) = (db.main_id(id), db.main_id(other_id))
+  if old_main == new_main {
+    fail calls.invalid("Those are already the same organization.")
+  }
+
+  name_ids = db.organizations.all().keys().filter(key => db.main_id(key) == old_main)
+  spec before = db
+  for name_id in name_ids {
+    // The officer has no tie under any name that's changed, since one would count for them all.
+    invariant every key: Text {
+      db.organizations.row(key) == before.organizations.row(key)
+        or not conflicts.has_tie(before, user.id, key, tx.now)
+    }
+
+    _ = db.organizations.update(name_id, saved => { saved.same_as = new_main })
+  }
+}
+
+export mutation separate(user: User, edit db: State, edit tx: Tx, seen: Seen<Organization>) {
+  id = seen.value.id
+  saved = access.organization_to_change(db, user, id, tx.now)
+  seen.check_unchanged(shown(id, saved))
+  db.organizations.put(id, state.Organization { ..saved, same_as: none })
+}
+
 fn check_unique(db: State, id: Str, name: Str) {
   for row in db.organizations.all() {
     other = row.value()
     if row.key() != id and names.are_same(other.name, name) {
-      fail calls.invalid("That's already listed, as {other.name}.", field: "name")
+      fail calls.invalid("That's already listed, as {other.name}.")
     }
   }
 }

@@ -1,5 +1,7 @@
 import test_tabs { css }
-import server/scenarios
+import server/scenarios { TestClient }
+import ./board { shut_out_of }
+import ./committee { Committee, convene, declare, organization_id }
 import ./main { play }
 import ./people { joined }
 
@@ -14,5 +16,68 @@ test "the directory is in order, and refuses another spelling of a name" with sc
 
     expect tab.is_visible("That's already listed, as Youth Choir.")
     expect tab.texts(css("main li strong")) == ["eastside Clinic", "Youth Choir"]
+  })
+}
+
+fn as_seen(person: TestClient, name: Str) -> Seen<Organization> {
+  directory = person.send(Server.organizations.list())
+  Seen.of(directory.first_where(it => it.name == name) else panic("not listed"))
+}
+
+fn link_names(officer: TestClient, name: Str, other: Str) {
+  officer.send(Server.organizations.link(as_seen(officer, name), organization_id(officer, other)))
+}
+
+test "a tie under another name counts while the names are linked" with scenarios, test_tabs {
+  play(() => {
+    Committee { ann, dee, .. } = convene()
+    _ = ann.send(Server.organizations.add("Pantry"))
+    declare(ann, "Pantry")
+    tab = dee.open_tab("/organizations")
+    tab.click("Change Pantry")
+    tab.click("Same as another…")
+    tab.type("It's another name for", organization_id(dee, "Food Bank"))
+    tab.click("Link them")
+    tab.click("Change Food Bank")
+    tab.click("Rename")
+    tab.type("New name", "Food Hub")
+    tab.click("Save")
+    tab.type("Search", "pant")
+    expect tab.texts(css("main li strong")) == ["Food Hub"]
+      and tab.is_visible("Also known as Pantry")
+    expect shut_out_of(ann) == ["Weekend meals"]
+
+    tab.click("Change Food Hub")
+    tab.click("Separate Pantry")
+    tab.click("Separate")
+    expect shut_out_of(ann).is_empty()
+  })
+}
+
+test "a link carries an entry's other names with it, and can't go in a circle" with scenarios {
+  play(() => {
+    Committee { ann, dee, .. } = convene()
+    _ = ann.send(Server.organizations.add("Singers"))
+    declare(ann, "Singers")
+    link_names(dee, "Library", "Singers")
+    link_names(dee, "Singers", "Choir")
+    expect shut_out_of(ann) == ["Weekend meals"]
+    expect link_names(dee, "Choir", "Library") fails e and e.kind is :invalid
+  })
+}
+
+test "neither a member nor a tied officer can rename, link or separate" with scenarios {
+  play(() => {
+    Committee { secretary, ann, dee, .. } = convene()
+    link_names(secretary, "Library", "Choir")
+    declare(dee, "Choir")
+    renaming =
+      Server.organizations.rename(organization_id(ann, "Library"), Edit.of("Library", "Zoo"))
+    for person in [ann, dee] {
+      expect person.send(renaming) fails e and e.kind is :forbidden
+      expect link_names(person, "Clinic", "Choir") fails e and e.kind is :forbidden
+      expect person.send(Server.organizations.separate(as_seen(ann, "Library"))) fails e
+        and e.kind is :forbidden
+    }
   })
 }

@@ -15,6 +15,13 @@ pub fn organizations_stay(before: State, after: State) -> Bool {
   after.organizations.all_changes(before.organizations, (_, _, saved) => saved is not none)
 }
 
+pub fn organizations_are_guarded(before: State, after: State, tx: Tx) -> Bool {
+  after.organizations.all_changes(
+    before.organizations,
+    (id, was, _) => was is none or is_impartial_officer(before, tx, id),
+  )
+}
+
 pub fn ties_are_own(before: State, after: State, tx: Tx) -> Bool {
   after.ties.all_changes(before.ties, (_, old_tie, new_tie) => {
     old_tie is not none or new_tie?.member_id == tx.user_id

@@ -59,6 +59,11 @@ test "an organization is never removed" {
   expect who_may((db, _) => db.organizations.remove("pantry")).is_empty()
 }
 
+test "only an officer with no tie to an organization renames, links or separates it" {
+  changed = each(Organization { name: "Zoo" }, Organization { name: "library", same_as: "pantry" })
+  expect who_may((db, _) => db.organizations.put("library", changed)) == ["chair", "secretary"]
+}
+
 test "only you declare your ties" {
   expect who_may((db, _) => db.ties.put("new", tie("member"))) == ["member"]
 }

@@ -33,7 +33,9 @@ pub fn Person.new(name: UserName, account: members.Member) -> Person {
 pub type OrganizationName = Text
   where not it.is_blank() and it.char_count() <= 120, "Enter a name of up to 120 characters."
 
-pub data Organization { name: OrganizationName }
+// If an organization has been listed under several names, the others have the main one's id in
+// `same_as`. Ties and applications keep the name that they were given, so a link can be undone.
+pub data Organization { name: OrganizationName, same_as: Text? = none }
 
 pub type Nature = board | employee | volunteer | donor | business | family | other
 pub type Note = Text where it.char_count() <= 500, "Keep the note to 500 characters."
@@ -108,6 +110,10 @@ pub fn State.name_of(self, id: Str) -> Text { @people.get(id)?.name else "" }
 
 pub fn State.organization_name(self, id: Str) -> Text { @organizations.get(id)?.name else "" }
 
+pub fn State.main_id(self, id: Str) -> Text {
+  if @organizations.get(id)?.same_as is some(main_id) { main_id } else { id }
+}
+
 pub const database = saved_state.Database<State>.new()
 
 // Users sign in with an email address that they've shown is theirs. Their session is in a cookie.
@@ -133,6 +139,12 @@ pub State is saved_state.Stored {
       rules.accounts_match(after, tx),
     )
     tx.guard_rule("an organization is never removed", rules.organizations_stay(before, after))
+
+    linkers = tx.keeps_rule(
+      "only an officer with no tie to an organization renames, links or separates it",
+      rules.organizations_are_guarded(before, after, tx),
+    )
+    proved require linkers
 
     own_ties = tx.keeps_rule("only you declare your ties", rules.ties_are_own(before, after, tx))
     proved require own_ties

@@ -1,0 +1,94 @@
+// What an officer can do to an entry in the directory.
+import calls
+import editing { Draft }
+import icons { Icon }
+import widgets/dialog
+import widgets/menus { MenuItem }
+import ../../src/organizations { Organization }
+import ./layout { Field, FormButtons }
+
+type Chore = renaming | linking
+
+pub view OrganizationMenu(
+  organization: Organization,
+  aliases: [Organization],
+  directory: [Organization],
+) {
+  var doing: Chore? = none
+
+  <menus.Menu class="ghost icon" aria-label="Change {organization.name}">
+    view label() { <Icon name={icons.ellipsis}/> }
+    <MenuItem on.click={@doing = :renaming}>"Rename"</MenuItem>
+    <MenuItem on.click={@doing = :linking}>"Same as another…"</MenuItem>
+    for alias in aliases {
+      <MenuItem on.click={separate(alias)}>"Separate {alias.name}"</MenuItem>
+    }
+  </menus.Menu>
+  if @doing is some(doing) {
+    <dialog.Dialog aria-label={organization.name} on.close={@doing = none}>
+      match doing {
+        :renaming => <RenameForm organization={organization} on.close={@doing = none}/>
+        :linking => <LinkForm
+          organization={organization}
+          directory={directory}
+          on.close={@doing = none}
+        />
+      }
+    </dialog.Dialog>
+  }
+}
+
+action separate(alias: Organization) {
+  skip if running
+
+  detail = "A tie to one will no longer count for the other, which may let people into a thread."
+  if await dialog.confirm(
+    "Is {alias.name} a different organization?",
+    detail: detail,
+    accept: "Separate",
+  ) {
+    // allow(unchecked-edit): The question has just named this entry, as it was when they picked it.
+    await Server.organizations.separate(calls.Seen.of(alias))
+  }
+}
+
+view RenameForm(organization: Organization, on.close) {
+  var draft = Draft.of(organization.name)
+
+  <form
+    edits={edit @draft}
+    key={organization.id}
+    on.submit={
+      await Server.organizations.rename(organization.id, form)
+      on.close()
+    }
+  >
+    <h2>"Rename {organization.name}"</h2>
+    <Field label="New name" value={edit @draft} required autofocus/>
+    <FormButtons label="Save" on.cancel={on.close()}/>
+  </form>
+}
+
+view LinkForm(organization: Organization, directory: [Organization], on.close) {
+  live decision = calls.deciding_on(organization)
+
+  <form
+    on.submit={
+      await Server.organizations.link(@decision.seen, form)
+      on.close()
+    }
+  >
+    <h2>{organization.name}</h2>
+    <label>
+      "It's another name for"
+      <select name="other_id" required>
+        <option value="">"Choose one"</option>
+        for other in directory if other.same_as is none and other.id != organization.id {
+          <option value={other.id}>{other.name}</option>
+        }
+      </select>
+    </label>
+    <p class="muted">"A tie to either one will then count for both, at once."</p>
+    <FormButtons label="Link them" on.cancel={on.close()}/>
+  </form>
+}
