@@ -1,5 +1,5 @@
 // Scenes get their users from `signed_in`, and from people.tests.
-import test_tabs { BrowserTab, open_tab }
+import test_tabs { BrowserTab, css, open_tab }
 import server/scenarios { Checkpoint, TestClient, anonymous, as_user, becomes_true, last_as_reply }
 import ./main { play }
 import ./people { joined }
@@ -35,5 +35,22 @@ test "signing in takes the right password, which its owner can change" with scen
     tab.type("New password", "another-password")
     tab.click("Change password")
     expect tab.is_visible("Your password has been changed.")
+  })
+}
+
+test "each role is offered its own screens, and every link leads to one" with scenarios, test_tabs {
+  play(() => {
+    links: List<Text> = ["Applications", "My ties", "Organizations", "Register", "People"]
+    for (person, count) in [
+      (joined("Ann"), 3), (joined("Dee", :chair), 4), (signed_in("secretary"), 5),
+    ] {
+      tab = person.open_tab("/account")
+      expect tab.texts(css("header nav a")) == links[..count]
+      for link in links[..count] {
+        tab.click(link)
+        expect tab.has_text(css("h1"), link)
+          and tab.texts(css("header nav [aria-current]")) == [link]
+      }
+    }
   })
 }

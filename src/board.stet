@@ -1,8 +1,12 @@
 // The list of every application.
 import server/backend { Now, User }
 import ./access { Admission }
+import ./conflicts
 import ./quorum { Headcount }
 import ./state { Outcome, State }
+
+// `marked` counts the posts that have a warning, and `unread` the new entries by other people.
+pub data Activity { posts: Int = 0, marked: Int = 0, unread: Int = 0 }
 
 pub data Card {
   key id: Text,
@@ -12,6 +16,7 @@ pub data Card {
   amount: Int?,
   outcome: Outcome?,
   headcount: Headcount,
+  activity: Activity?,  // Closed threads have none, so that the board needn't read years of posts.
 }
 
 pub data TitleOnly { key id: Text, title: Text }
@@ -24,7 +29,7 @@ export query list(user: User, db: State, now: Now) -> Board {
   var board = Board {}
   for id in db.applications.all().reversed().keys() {
     if access.admit(db, user, id, now) is some(admission) {
-      board.cards.push(card(db, admission, now))
+      board.cards.push(card(db, user, admission, now))
     } else {
       board.stepped_out.push(TitleOnly { id, title: access.title(db, id) })
     }
@@ -33,7 +38,7 @@ export query list(user: User, db: State, now: Now) -> Board {
   board
 }
 
-fn card(db: State, admission: Admission, now: Moment) -> Card {
+fn card(db: State, user: User, admission: Admission, now: Moment) -> Card {
   (application, dossier) = (admission.application, admission.dossier(db))
   Card {
     id: admission.id,
@@ -43,5 +48,21 @@ fn card(db: State, admission: Admission, now: Moment) -> Card {
     amount: dossier.amount,
     outcome: dossier.outcome,
     headcount: quorum.headcount(db, application, now),
+    activity: if dossier.outcome is none { activity(db, user, admission, now) } else { none },
   }
+}
+
+fn activity(db: State, user: User, admission: Admission, now: Moment) -> Activity {
+  read_count = db.bookmarks.get((user.id, admission.id)) else 0
+  var counts = Activity {}
+  for position, (_, entry) in admission.entries(db) {
+    if position >= read_count and entry.author_id != user.id { counts.unread += 1 }
+    if entry.content is not :post(_) { continue }
+    counts.posts += 1
+    if not conflicts.ties_behind(db, entry, admission.application, now).is_empty() {
+      counts.marked += 1
+    }
+  }
+
+  counts
 }

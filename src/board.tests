@@ -1,7 +1,10 @@
+import calls { Edit }
 import test_tabs { css }
 import server/scenarios { TestClient, kill, start, wait }
+import ./applications { Details }
 import ./committee { Committee, convene, declare, open }
 import ./main { play }
+import ./threads
 
 pub fn shut_out_of(person: TestClient) -> List<Text> {
   person.send(Server.board.list()).stepped_out.map(it => it.title)
@@ -60,5 +63,27 @@ test "the search finds a title, an applicant or a partner" with scenarios, test_
 
     tab.type("Search", "zoo")
     expect tab.is_visible("Nothing here matches that.")
+  })
+}
+
+test "a card counts its posts, those with a warning, and what's new to the reader"
+    with scenarios, test_tabs {
+  play(() => {
+    Committee { ann, bo, cy, dee, meals, .. } = convene()
+    for person in [ann, bo, cy, cy] { person.send(Server.threads.post(meals, "A thought.")) }
+    declare(bo, "Clinic")
+    tab = ann.open_tab("/")
+    expect tab.texts(css(".facts span")) == ["$12,500", "4 posts", "1 with a warning", "3 new"]
+    tab.click("Weekend meals")
+    tab.click("Applications")
+    expect tab.texts(css(".facts span")) == ["$12,500", "4 posts", "1 with a warning"]
+
+    // An edit is news, but isn't a post. A bookmark can't be put past the end, or moved back.
+    for count in [99, 1] { ann.send(Server.threads.mark_read(meals, count)) }
+    seen = dee.send(Server.applications.for_editing(meals))
+    _ = dee.send(Server.applications.update(meals, Edit.of(seen, Details { ..seen, amount: none })))
+    tab.reload()
+    expect tab.texts(css(".facts span")) == ["4 posts", "1 with a warning", "1 new"]
+    expect cy.open_tab("/").is_visible("3 new")
   })
 }

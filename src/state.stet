@@ -101,6 +101,9 @@ pub type State {
   pub dossiers: store.Table<Text, Private<Dossier>> = store.Table(),  // by application
   pub entries: store.Table<(Text, Text), Private<Entry>> = store.Table(),  // by application and id
   pub minimum: Minimum = 3,  // the eligible members that a thread needs
+
+  // How many of a thread's entries someone has read, by person and application.
+  pub bookmarks: store.Table<(Text, Text), Int> = store.Table(),
 }
 
 pub State is store.Tables

@@ -97,6 +97,15 @@ export mutation post(user: User, edit db: State, edit tx: Tx, id: Text, text: Po
   add_entry(edit db, edit tx, admission, :post(text))
 }
 
+// The page passes how many entries it has shown, so that one which is still on its way stays new.
+export mutation mark_read(user: User, edit db: State, edit tx: Tx, id: Text, entry_count: Int) {
+  if access.admit(db, user, id, tx.now) is none { return }
+  read_count = min(entry_count, db.entries.count_under(id))
+  if read_count > (db.bookmarks.get((user.id, id)) else 0) {
+    db.bookmarks.put((user.id, id), read_count)
+  }
+}
+
 pub fn add_entry(edit db: State, edit tx: Tx, admission: Admission, take content: Content) {
   entry = state.Entry { author_id: tx.user_id, at: tx.now, content }
   db.entries.insert((admission.id, tx.new_id()), Private(admission.id, entry))

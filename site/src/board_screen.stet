@@ -4,7 +4,7 @@ import locale
 import text_search
 import widgets/tabs
 import ../../src/account
-import ../../src/board { Card, TitleOnly }
+import ../../src/board { Activity, Card, TitleOnly }
 import ../../src/quorum
 import ./headcount { Seats }
 import ./layout { Shell }
@@ -109,6 +109,7 @@ view ApplicationCard(card: Card) {
       </p>
       <p class="facts muted">
         if card.amount is some(amount) { <span>{words.dollars(amount)}</span> }
+        if card.activity is some(activity) { <ActivityFacts activity={activity}/> }
       </p>
     </div>
     if card.outcome is some(outcome) {
@@ -117,6 +118,14 @@ view ApplicationCard(card: Card) {
       <Seats headcount={card.headcount}/>
     }
   </li>
+}
+
+view ActivityFacts(activity: Activity) {
+  <span>{activity.posts.with_noun("post", "posts")}</span>
+  if activity.marked > 0 {
+    <span class="badge warning">"{activity.marked} with a warning"</span>
+  }
+  if activity.unread > 0 { <span class="badge primary">"{activity.unread} new"</span> }
 }
 
 view SteppedOut(titles: [TitleOnly]) {

@@ -8,6 +8,16 @@ import ./outcome_forms { OutcomeBadge }
 import ./words
 
 pub view Discussion(thread: Thread) {
+  live entry_count = thread.entries.size
+
+  task keep_bookmark {
+    restart on @entry_count
+
+    if @entry_count > 0 {
+      await Server.threads.mark_read(thread.stage.id, @entry_count)
+    }
+  }
+
   <h2>"Discussion"</h2>
   if thread.entries.is_empty() { <p class="empty">"Nobody has posted yet."</p> }
   <ol>

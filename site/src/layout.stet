@@ -30,14 +30,20 @@ pub view Shell(children: view()) in Layout {
     <header>
       <a class="brand" href="/"><Icon name={icons.door_open}/>"Stepping Out"</a>
       <nav>
-        <NavLink section=""><Icon name={icons.messages_square}/>"Applications"</NavLink>
-        <NavLink section="ties"><Icon name={icons.link}/>"My ties"</NavLink>
-        <NavLink section="organizations"><Icon name={icons.building_2}/>"Organizations"</NavLink>
+        <NavLink href="/" section="applications">
+          <Icon name={icons.messages_square}/>"Applications"
+        </NavLink>
+        <NavLink href="/ties" section="ties"><Icon name={icons.link}/>"My ties"</NavLink>
+        <NavLink href="/organizations" section="organizations">
+          <Icon name={icons.building_2}/>"Organizations"
+        </NavLink>
         if @me.allowed.has(:oversee) {
-          <NavLink section="register"><Icon name={icons.book_open}/>"Register"</NavLink>
+          <NavLink href="/register" section="register">
+            <Icon name={icons.book_open}/>"Register"
+          </NavLink>
         }
         if @me.allowed.has(:manage_people) {
-          <NavLink section="people"><Icon name={icons.users}/>"People"</NavLink>
+          <NavLink href="/people" section="people"><Icon name={icons.users}/>"People"</NavLink>
         }
       </nav>
       <div class="row"><AccountMenu name={@me.name}/></div>
@@ -48,11 +54,10 @@ pub view Shell(children: view()) in Layout {
   <toasts.ToastList/>
 }
 
-view NavLink(section: Str, children: view()) {
-  live first = router.segments().first() else ""
-  live is_current = @first == section or (@first == "applications" and section == "")
+view NavLink(section: Str, children: view(), ...a) {
+  live is_current = (router.segments().first() else "applications") == section
 
-  <a href="/{section}" aria-current={if @is_current { "page" }}>
+  <a aria-current={if @is_current { "page" }} ...>
     children()
   </a>
 }
