@@ -11,6 +11,7 @@
 
 main.reading { max-width: 56rem }
 main { overflow-wrap: anywhere }
+.prompt { display: flex; flex-wrap: wrap; align-items: center; justify-content: space-between; gap: .5rem 1rem }
 p.alert { max-width: none }
 .lines { display: grid; white-space: normal }
 dialog { white-space: normal; text-align: start }

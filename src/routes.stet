@@ -10,6 +10,7 @@ import ./outcomes
 import ./people
 import ./quorum
 import ./reset
+import ./reviews
 import ./state { database }
 import ./threads
 import ./ties
@@ -31,6 +32,7 @@ pub fn add(edit router: backend.Router) {
   people.add_routes(edit router)
   quorum.add_routes(edit router)
   reset.add_routes(edit router)
+  reviews.add_routes(edit router)
   threads.add_routes(edit router)
   ties.add_routes(edit router)
   backend.add_sign_out(edit router, database)

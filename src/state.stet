@@ -104,6 +104,9 @@ pub type State {
 
   // How many of a thread's entries someone has read, by person and application.
   pub bookmarks: store.Table<(Text, Text), Int> = store.Table(),
+
+  // When each person last confirmed that their list of ties is complete.
+  pub reviews: store.Table<Text, Moment> = store.Table(),
 }
 
 pub State is store.Tables

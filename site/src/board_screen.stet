@@ -6,6 +6,7 @@ import widgets/tabs
 import ../../src/account
 import ../../src/board { Activity, Card, TitleOnly }
 import ../../src/quorum
+import ../../src/reviews
 import ./headcount { Seats }
 import ./layout { Shell }
 import ./minimum_form { MinimumDialog }
@@ -30,6 +31,7 @@ view BoardScreen(edit shelf: Shelf = :open, edit search: Text = "") at "/" in Sh
   live me = await Server.account.me()
   live listed = await Server.board.list()
   live minimum = await Server.quorum.minimum()
+  live is_review_due = await Server.reviews.is_due()
   var is_setting_minimum = false
 
   <title>"Applications"</title>
@@ -50,6 +52,12 @@ view BoardScreen(edit shelf: Shelf = :open, edit search: Text = "") at "/" in Sh
         </a>
       }
     </header>
+    if @is_review_due {
+      <div class="alert primary prompt">
+        <span>"Before you read on, please check that you've declared all your ties."</span>
+        <a href="/ties">"Review my ties"</a>
+      </div>
+    }
     <div class="with-aside">
       <Shelves cards={@listed.cards} shelf={edit @shelf} search={edit @search}/>
       <SteppedOut titles={@listed.stepped_out}/>

@@ -1,5 +1,6 @@
 // Everyone's ties, for the officers.
 import extra/data_table { column }
+import ../../src/reviews
 import ../../src/ties { Tie }
 import ./layout { Shell }
 import ./tie_forms { CorrectButton, TieHistory }
@@ -8,6 +9,7 @@ import ./words
 
 view Register() at "/register" in Shell {
   live all_ties = await Server.ties.register()
+  live overdue = await Server.reviews.overdue_names()
   live columns = [
     column("member", "Who"),
     column("organization", "Organization"),
@@ -26,6 +28,11 @@ view Register() at "/register" in Shell {
       </hgroup>
       <data_table.Search table={@table}/>
     </header>
+    if not @overdue.is_empty() {
+      <p class="alert warning">
+        "Yet to confirm their ties for the year: {words.names(@overdue)}."
+      </p>
+    }
     <data_table.Table table={@table} label="Ties" empty="Nobody has declared a tie yet.">
       view cell(tie, field) { <TieCell tie={tie} field={field}/> }
     </data_table.Table>

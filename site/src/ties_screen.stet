@@ -1,7 +1,9 @@
 // The user's own ties.
 import icons { Icon }
 import locale
+import widgets/toasts
 import ../../src/organizations
+import ../../src/reviews
 import ../../src/ties { Tie }
 import ./layout { Shell }
 import ./tie_forms { CorrectButton, DeclareDialog, TieHistory }
@@ -10,6 +12,7 @@ import ./words
 view MyTies() at "/ties" in Shell {
   live my_ties = await Server.ties.mine()
   live directory = await Server.organizations.list()
+  live is_review_due = await Server.reviews.is_due()
   var is_declaring = false
 
   <title>"My ties"</title>
@@ -33,10 +36,25 @@ view MyTies() at "/ties" in Shell {
     <ul class="list ties">
       for tie in @my_ties { <TieRow tie={tie}/> }
     </ul>
+    if @is_review_due { <ReviewPrompt/> }
     if @is_declaring {
       <DeclareDialog directory={@directory} on.close={@is_declaring = false}/>
     }
   </main>
+}
+
+view ReviewPrompt() {
+  <div class="alert primary prompt">
+    <span>"Is that every tie that you have, or have had in the last two years?"</span>
+    <button
+      on.click={
+        await Server.reviews.confirm()
+        toasts.show("Thank you. You'll be asked again in a year.", kind: :success)
+      }
+    >
+      "My list is complete"
+    </button>
+  </div>
 }
 
 view TieRow(tie: Tie) {
