@@ -26,6 +26,12 @@ pub data TitleOnly { key id: Text, title: Text }
 pub data Board { cards: List<Card> = [], stepped_out: List<TitleOnly> = [] }
 
 export query list(user: User, db: State, now: Now) -> Board {
+  // Nobody gets the card of an application that they're shut out of.
+  claim succeeds and every shown in result.cards {
+    db.applications.row(shown.id) is some(application)
+      and not conflicts.is_shut_out(db, user.id, application, now)
+  }
+
   var board = Board {}
   for id in db.applications.all().reversed().keys() {
     if access.admit(db, user, id, now) is some(admission) {

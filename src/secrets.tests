@@ -1,0 +1,55 @@
+// Each test plays a scene twice, changing only a secret, and fails if any route then sends an
+// outsider something different. That includes routes that are added later.
+import calls { Edit, Seen }
+import server/scenarios
+import server/two_worlds
+import ./applications { Details }
+import ./committee { Committee, convene, declaration, declare, organization_id }
+import ./main { play }
+import ./outcomes
+import ./people { id_of }
+import ./threads { read }
+import ./ties
+
+test "whatever their role, someone who is shut out learns nothing but the title" with scenarios {
+  set_time_limit(10m)
+  two_worlds.run(play, worlds => {
+    Committee { secretary, ann, bo, dee, meals, .. } = convene()
+    secretary.send(Server.people.set_role(id_of("Bo"), :chair))
+    ann.send(Server.threads.post(meals, "Fund it."))
+    for person in [ann, dee, secretary] { declare(person, "Food Bank") }
+    seen = bo.send(Server.applications.for_editing(meals))
+    edited = Details {
+      ..seen,
+      partner_ids: [organization_id(bo, "Choir")],
+      amount: 1,
+      summary: "Less.",
+    }
+
+    _ = worlds.secretly(owner: bo, outsiders: [ann, dee, secretary], () => {
+      bo.send(Server.threads.post(meals, "Now that they've gone…"))
+      _ = bo.send(Server.applications.update(meals, Edit.of(seen, edited)))
+      bo.post_call(Server.outcomes.close(Seen.of(read(bo, meals).stage), :declined))
+    })
+
+    // The refusal mustn't say that the application has changed, or that its thread is closed.
+    _ = dee.post_call(Server.applications.update(meals, Edit.of(seen, edited)))
+    _ = ann.post_call(Server.threads.post(meals, "Hello?"))
+  })
+}
+
+test "a member can't tell what kind of tie another has, or read its note" with scenarios {
+  set_time_limit(10m)
+  two_worlds.run(play, worlds => {
+    Committee { ann, bo, meals, .. } = convene()
+    ann.send(Server.threads.post(meals, "Fund it."))
+    plain = declaration(ann, "Clinic")
+    personal = ties.Declaration { ..plain, nature: :family, note: "My son is a patient." }
+    _ = worlds.secretly_either(
+      owner: ann,
+      outsiders: [bo],
+      () => ann.post_call(Server.ties.declare(plain)),
+      () => ann.post_call(Server.ties.declare(personal)),
+    )
+  })
+}
