@@ -39,3 +39,8 @@ fieldset.bare { display: contents }
 /* The tabs and the search box above a list */
 .toolbar { display: flex; flex-wrap: wrap; align-items: center; justify-content: space-between; gap: .75rem }
 .toolbar input { flex: 1 1 10rem; max-width: 16rem }
+
+/* A tie's record is never cut short, so on a phone its badge and button go below it. */
+.list small { white-space: normal }
+.ties > li { flex-wrap: wrap }
+.ties > li > div { flex: 1 1 18rem }

@@ -23,6 +23,8 @@ test "the secretary opens a thread, and a tied member sees only its title"
     expect tab.texts(css(".organizations"))
       == ["Elm House with Choir", "Food Bank with Clinic and Library"]
     expect tab.is_visible("$4,000") and not tab.is_visible("Open a thread")
+    tab.visit("/applications/new")
+    expect tab.is_visible("Only the secretary can open a thread.")
 
     hallway = ann.open_tab("/")
     expect hallway.texts(css(".hallway li")) == ["Songs for seniors"]

@@ -16,6 +16,8 @@ test "the directory is in order, and refuses another spelling of a name" with sc
 
     expect tab.is_visible("That's already listed, as Youth Choir.")
     expect tab.texts(css("main li strong")) == ["eastside Clinic", "Youth Choir"]
+    tab.type("Search", "zoo")
+    expect tab.is_visible("No organization matches that.")
   })
 }
 

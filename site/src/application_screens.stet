@@ -1,6 +1,7 @@
 // The officers' form for an application.
 import editing { Draft }
 import router
+import ../../src/account
 import ../../src/applications { Details }
 import ../../src/organizations { Organization }
 import ../../src/quorum
@@ -10,24 +11,34 @@ import ./organization_picker { OrganizationPicker }
 import ./words
 
 view NewApplication() at "/applications/new" in Shell {
+  live me = await Server.account.me()
   live directory = await Server.organizations.list()
-  var draft = Draft<Details>.blank()
 
   <title>"Open a thread"</title>
   <main class="flow narrow">
     <h1>"Open a thread"</h1>
-    <form
-      edits={edit @draft}
-      key={1}
-      on.submit={
-        id = await Server.applications.open(form)
-        router.push("/applications/{id}")
-      }
-    >
-      <ApplicationFields details={edit @draft} directory={@directory}/>
-      <FormButtons label="Open the thread" on.cancel={router.push("/")}/>
-    </form>
+    if @me.allowed.has(:open_applications) {
+      <OpeningForm directory={@directory}/>
+    } else {
+      <p class="empty">"Only the secretary can open a thread."</p>
+    }
   </main>
+}
+
+view OpeningForm(directory: [Organization]) {
+  var draft = Draft<Details>.blank()
+
+  <form
+    edits={edit @draft}
+    key={1}
+    on.submit={
+      id = await Server.applications.open(form)
+      router.push("/applications/{id}")
+    }
+  >
+    <ApplicationFields details={edit @draft} directory={directory}/>
+    <FormButtons label="Open the thread" on.cancel={router.push("/")}/>
+  </form>
 }
 
 view EditApplication(id: Text) at "/applications/{id}/edit" in Shell {

@@ -10,6 +10,11 @@ view OrganizationsScreen(edit search: Text = "") at "/organizations" in Shell {
   live me = await Server.account.me()
   live directory = await Server.organizations.list()
 
+  // An organization is listed under its main name, whichever of its names matches.
+  live found_ids = @directory
+    .filter(it => text_search.contains(it.name, @search.trim()))
+    .map(it => it.same_as else it.id)
+
   <title>"Organizations"</title>
   <main class="flow reading">
     <header>
@@ -24,22 +29,18 @@ view OrganizationsScreen(edit search: Text = "") at "/organizations" in Shell {
     </div>
     if @directory.is_empty() {
       <p class="empty">"No organizations yet. Add the first one above."</p>
+    } else if @found_ids.is_empty() {
+      <p class="empty">"No organization matches that."</p>
     }
     <ul class="list">
-      for organization in @directory if organization.same_as is none {
+      for organization in @directory if @found_ids.has(organization.id) {
         aliases = @directory.filter(it => it.same_as == organization.id)
-        if ([organization] + aliases).any(it => text_search.contains(it.name, @search.trim())) {
-          <li>
-            <Names organization={organization} aliases={aliases}/>
-            if @me.allowed.has(:oversee) {
-              <OrganizationMenu
-                organization={organization}
-                aliases={aliases}
-                directory={@directory}
-              />
-            }
-          </li>
-        }
+        <li>
+          <Names organization={organization} aliases={aliases}/>
+          if @me.allowed.has(:oversee) {
+            <OrganizationMenu organization={organization} aliases={aliases} directory={@directory}/>
+          }
+        </li>
       }
     </ul>
   </main>

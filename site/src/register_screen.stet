@@ -26,13 +26,13 @@ view Register() at "/register" in Shell {
         <h1>"Register of ties"</h1>
         <p>"Only officers see this. One with no tie to the organization can correct a mistake."</p>
       </hgroup>
-      <data_table.Search table={@table}/>
     </header>
     if not @overdue.is_empty() {
       <p class="alert warning">
         "Yet to confirm their ties for the year: {words.names(@overdue)}."
       </p>
     }
+    <div class="toolbar"><data_table.Search table={@table}/></div>
     <data_table.Table table={@table} label="Ties" empty="Nobody has declared a tie yet.">
       view cell(tie, field) { <TieCell tie={tie} field={field}/> }
     </data_table.Table>

@@ -57,7 +57,7 @@ pub view CorrectButton(tie: Tie, may_strike_out: Bool) {
   var is_open = false
 
   <button
-    class="ghost small"
+    class="small"
     aria-label="Update {tie.member}'s tie to {tie.organization}"
     on.click={@is_open = true}
   >
