@@ -81,3 +81,13 @@ test "a withdrawn invitation can't be accepted" with scenarios {
     expect secretary.send(Server.people.list()).size == 1
   })
 }
+
+test "inviting someone who already serves changes nothing" with scenarios {
+  play(() => {
+    ann = joined("Ann")
+    inviting = Server.people.invite("Eve", "ann@example.com", :chair)
+    expect signed_in("secretary").send(inviting) fails _
+    me = ann.send(Server.account.me())
+    expect me.name == "Ann" and me.allowed.is_empty()
+  })
+}

@@ -1,5 +1,6 @@
 // These tests break each rule on purpose. The mutations never do, so nothing else would notice if
 // one were weakened.
+import server/members
 import server/private_rows { Private }
 import ./roles
 import ./state { Application, Dossier, Entry, Organization }
@@ -53,6 +54,19 @@ fn who_may(make_edit: fn(edit State, Str)) -> List<Text> {
   }
 
   allowed
+}
+
+test "everyone has the role and the standing of their account" {
+  var db = State {}, tx = saved_state.fake_tx("secretary", now())
+  id = members.add_account(edit tx, "ann@example.com", members.no_password(), state.database).id
+  expect not accounts_match(db, tx)
+  for (role, standing) in [(roles.Role.chair, state.Standing.invited), (:member, :serving)] {
+    db.people.put(id, Person { name: "Ann", role, standing })
+    expect not accounts_match(db, tx)
+  }
+
+  db.people.put(id, Person { name: "Ann", role: :member, standing: :invited })
+  expect accounts_match(db, tx)
 }
 
 test "an organization is never removed" {

@@ -117,6 +117,13 @@ pub fn State.name_of(self, id: Str) -> Text { @people.get(id)?.name else "" }
 pub fn State.organization_name(self, id: Str) -> Text { @organizations.get(id)?.name else "" }
 
 pub fn State.main_id(self, id: Str) -> Text {
+  // The claims and the code both call this, so only this claim would notice a mistake in it.
+  claim if @organizations.row(id)?.same_as is some(linked) {
+    result == linked
+  } else {
+    result == id
+  }
+
   if @organizations.get(id)?.same_as is some(main_id) { main_id } else { id }
 }
 
