@@ -77,8 +77,8 @@ pub fn permit_term(user: User, tie: Tie, term: Term, now: Moment) {
 // its own, from the ties as they are then.
 pub check Admission { pub readonly id: Text, pub readonly application: Application, reader: Reader }
 
-// This is the only way to look inside a private row, as main.stet claims. It takes no notice of the
-// user's role.
+// This is an export's only way to look inside a private row, as main.stet claims. It takes no
+// notice of the user's role.
 pub fn admit(db: State, user: User, id: Str, now: Moment) -> Admission? {
   claim (result is not none)
     == (db.applications.row(id) is some(listed)

@@ -8,15 +8,16 @@ import ./state { Outcome, State }
 // `marked` counts the posts that have a warning, and `unread` the new entries by other people.
 pub data Activity { posts: Int = 0, marked: Int = 0, unread: Int = 0 }
 
+// Only open threads are counted, so that the board needn't read years of ties and posts.
+pub type Status = open(headcount: Headcount, activity: Activity) | closed(Outcome)
+
 pub data Card {
   key id: Text,
   title: Text,
   applicant: Text,
   partners: List<Text>,
   amount: Int?,
-  outcome: Outcome?,
-  headcount: Headcount,
-  activity: Activity?,  // Closed threads have none, so that the board needn't read years of posts.
+  status: Status,
 }
 
 pub data TitleOnly { key id: Text, title: Text }
@@ -52,9 +53,11 @@ fn card(db: State, user: User, admission: Admission, now: Moment) -> Card {
     applicant: db.organization_name(application.applicant_id),
     partners: application.partner_ids.map(id => db.organization_name(id)),
     amount: dossier.amount,
-    outcome: dossier.outcome,
-    headcount: quorum.headcount(db, application, now),
-    activity: if dossier.outcome is none { activity(db, user, admission, now) } else { none },
+    status: if dossier.outcome is some(outcome) {
+      :closed(outcome)
+    } else {
+      :open(quorum.headcount(db, application, now), activity(db, user, admission, now))
+    },
   }
 }
 

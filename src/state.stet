@@ -8,6 +8,8 @@ import ./roles { Role }
 import ./rules
 import ./terms { Term }
 
+// ## People
+
 // A form shows the message that follows each `where`.
 pub type UserName = Text
   where not it.is_blank() and it.char_count() <= 100, "Enter a name of up to 100 characters."
@@ -29,6 +31,8 @@ pub fn Person.new(name: UserName, account: members.Member) -> Person {
 
   Person { name, role: roles.with_rank(account.role), standing }
 }
+
+// ## Organizations and ties
 
 pub type OrganizationName = Text
   where not it.is_blank() and it.char_count() <= 120, "Enter a name of up to 120 characters."
@@ -57,6 +61,8 @@ pub data TieIndexes { member: store.Index<Text> }
 pub TieIndexes is store.Indexes<Text, Tie> {
   fn add_keys(edit self, _id: Text, tie: Tie) { @member.add(tie.member_id) }
 }
+
+// ## Applications and their threads
 
 pub type Title = Text
   where not it.is_blank() and it.char_count() <= 120, "Enter a title of up to 120 characters."
@@ -92,7 +98,9 @@ pub data Entry { author_id: Text, at: Moment, content: Content }
 
 pub type Minimum = Int where it >= 1, "Enter a number from 1 up."
 
-// A private row's owner is its application's id, and only access.stet can look inside one.
+// ## The store
+
+// A private row's owner is its application's id, and access.stet says who may look inside.
 pub type State {
   pub people: store.Table<Text, Person> = store.Table(),  // by account id
   pub organizations: store.Table<Text, Organization> = store.Table(),  // by id

@@ -21,9 +21,9 @@ table Shelf | label: Str     | when_empty: Str {
 
 fn Shelf.holds(self, card: Card) -> Bool {
   match self {
-    :open => card.outcome is none
-    :short => card.outcome is none and card.headcount.is_short
-    :closed => card.outcome is not none
+    :open => card.status is :open(_, _)
+    :short => card.status is :open(headcount, _) and headcount.is_short
+    :closed => card.status is :closed(_)
   }
 }
 
@@ -117,13 +117,12 @@ view ApplicationCard(card: Card) {
       </p>
       <p class="facts muted">
         if card.amount is some(amount) { <span>{words.dollars(amount)}</span> }
-        if card.activity is some(activity) { <ActivityFacts activity={activity}/> }
+        if card.status is :open(_, activity) { <ActivityFacts activity={activity}/> }
       </p>
     </div>
-    if card.outcome is some(outcome) {
-      <OutcomeBadge outcome={outcome}/>
-    } else {
-      <Seats headcount={card.headcount}/>
+    match card.status {
+      :open(headcount, _) => <Seats headcount={headcount}/>
+      :closed(outcome) => <OutcomeBadge outcome={outcome}/>
     }
   </li>
 }
