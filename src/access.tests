@@ -4,8 +4,8 @@ import server/two_worlds
 import ./account { signed_in }
 import ./committee { open }
 import ./main { play }
-import ./people { id_of, joined }
 import ./organizations
+import ./people { id_of, joined }
 
 // The committee all work on the same data, so this tests the roles. It finds each export by itself.
 test "each route refuses those whose role doesn't allow it" with scenarios {

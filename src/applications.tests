@@ -1,9 +1,9 @@
 import test_tabs { css }
 import server/scenarios
+import ./board { shut_out_of }
 import ./committee { Committee, convene, declare, organization_id }
 import ./main { play }
 import ./ties { pick }
-import ./board { shut_out_of }
 
 test "the secretary opens a thread, and a tied member sees only its title"
     with scenarios, test_tabs {

@@ -4,6 +4,7 @@ import ./board { shut_out_of }
 import ./committee { Committee, convene, declare, organization_id }
 import ./main { play }
 import ./people { joined }
+import ./ties { pick }
 
 test "the directory is in order, and refuses another spelling of a name" with scenarios, test_tabs {
   play(() => {
@@ -38,7 +39,7 @@ test "a tie under another name counts while the names are linked" with scenarios
     tab = dee.open_tab("/organizations")
     tab.click("Change Pantry")
     tab.click("Same as another…")
-    tab.type("It's another name for", organization_id(dee, "Food Bank"))
+    pick(tab, "It's another name for", "food", "Food Bank")
     tab.click("Link them")
     tab.click("Change Food Bank")
     tab.click("Rename")

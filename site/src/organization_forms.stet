@@ -2,6 +2,8 @@
 import calls
 import editing { Draft }
 import icons { Icon }
+import text_search
+import widgets/combobox
 import widgets/dialog
 import widgets/menus { MenuItem }
 import ../../src/organizations { Organization }
@@ -71,6 +73,11 @@ view RenameForm(organization: Organization, on.close) {
 
 view LinkForm(organization: Organization, directory: [Organization], on.close) {
   live decision = calls.deciding_on(organization)
+  var typed = ""
+  live options = directory
+    .filter(it => it.same_as is none and it.id != organization.id)
+    .filter(it => text_search.contains(it.name, @typed))
+    .map(it => combobox.Option { value: it.id, label: it.name })
 
   <form
     on.submit={
@@ -81,12 +88,12 @@ view LinkForm(organization: Organization, directory: [Organization], on.close) {
     <h2>{organization.name}</h2>
     <label>
       "It's another name for"
-      <select name="other_id" required>
-        <option value="">"Choose one"</option>
-        for other in directory if other.same_as is none and other.id != organization.id {
-          <option value={other.id}>{other.name}</option>
-        }
-      </select>
+      <combobox.SearchableSelect
+        name="other_id"
+        options={@options}
+        on.search={@typed = value}
+        required
+      />
     </label>
     <p class="muted">"A tie to either one will then count for both, at once."</p>
     <FormButtons label="Link them" on.cancel={on.close()}/>
