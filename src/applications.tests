@@ -79,10 +79,13 @@ test "changing the partners changes who is shut out, and is noted in the thread"
     tab.press_in("Partners", "backspace")
     pick(tab, "Partners", "cho", "Choir")
     tab.type("Dollars requested (optional)", "9000")
+    tab.type("Title", "Sunday meals")
+    tab.type("Summary", "Nine months only.")
     tab.click("Save")
 
-    expect shut_out_of(ann) == ["Weekend meals"] and shut_out_of(bo).is_empty()
+    expect shut_out_of(ann) == ["Sunday meals"] and shut_out_of(bo).is_empty()
     expect tab.texts(css(".overview dd")) == ["Food Bank", "Clinic", "Choir", "$9,000"]
+    expect tab.texts(css("h1")) == ["Sunday meals"] and tab.is_visible("Nine months only.")
     expect tab.texts(css(".event")) == ["Edited the application. Added Choir. Took off Library."]
     expect tab.texts(css(".caution"))
       == ["Ann's tie to Choir came to apply here after this was posted."]

@@ -5,6 +5,7 @@ import ./applications { Details }
 import ./committee { Committee, convene, declare, open }
 import ./main { play }
 import ./threads
+import ./ties
 
 pub fn shut_out_of(person: TestClient) -> List<Text> {
   person.send(Server.board.list()).stepped_out.map(it => it.title)
@@ -36,7 +37,9 @@ test "a past tie runs out by itself, and one that has doesn't hide a current one
     expect shut_out_of(ann) == ["Weekend meals"] and shut_out_of(bo).is_empty()
     declare(bo, "Clinic")
     declare(bo, "Clinic", ended: "2020-01-01")
+    expect ann.send(Server.ties.mine())[0].is_blocking
     wait(3h)
+    expect not ann.send(Server.ties.mine())[0].is_blocking
     expect shut_out_of(ann).is_empty() and shut_out_of(bo) == ["Weekend meals"]
   })
 }

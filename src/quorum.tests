@@ -28,6 +28,7 @@ test "the board and the thread warn once too few are left, and not before"
       == ["Too few are left to talk. This thread has 2 eligible members, and the minimum is 3."]
     expect tab.texts(css(".present .name")) == ["Ann", "Cy"]
     expect tab.texts(css(".absent .name")) == ["Bo", "Dee"]
+    expect tab.texts(css(".roll-call li:has(.badge) .name")) == ["Dee"]
     tab.type("Your post", "It's just us.")
     tab.click("Post")
     expect tab.texts(css(".entry .prose")) == ["It's just us."]

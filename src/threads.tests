@@ -41,6 +41,21 @@ test "a late tie shuts the door at once, and marks only that person's posts"
   })
 }
 
+test "the opening, a post and a late tie each show their own date" with scenarios, test_tabs {
+  play(() => {
+    Committee { ann, bo, meals, .. } = convene()
+    wait(24h)
+    ann.send(Server.threads.post(meals, "Fund it."))
+    wait(24h)
+    declare(ann, "Clinic")
+    wait(24h)
+    tab = bo.open_tab("/applications/{meals}")
+    expect tab.is_visible("Opened Mar 1, 2027") and tab.is_visible("2 days ago")
+    expect tab.texts(css(".caution"))
+      == ["Ann declared a tie to Clinic on Mar 3, 2027, after this was posted."]
+  })
+}
+
 test "a thread that's open on another device closes by itself" with scenarios, test_tabs {
   play(() => {
     Committee { ann, meals, .. } = convene()
