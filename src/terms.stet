@@ -55,7 +55,35 @@ pub fn is_harmless_correction(was: Term, becomes: Term, today: Date) -> Bool {
 
 // The date in the world's last time zone. Ties are judged by this, so that the two years are never
 // over early, wherever the committee is.
-pub fn day_at(moment: Moment) -> Date { time.date(moment - 12h) }
+pub fn day_at(moment: Moment) -> Date {
+  // A day runs from noon UTC on its date until the next noon. The code and the claims about
+  // blocking both call this, so those wouldn't notice a mistake in it.
+  claim if is_on_calendar(moment) { 12 <= hours_into(result, moment) < 36 }
+
+  time.date(moment - 12h)
+}
+
+// If a tie still blocks by the calendar on anyone's wall, it blocks here.
+pub proof fn is_never_over_early(term: Term, now: Moment, utc_offset: Duration) {
+  claim if utc_offset >= -12h and term.blocks_on(time.date(now + utc_offset)) {
+    term.blocks_on(day_at(now))
+  }
+}
 
 // Returns whether a date has yet to begin in the world's first time zone.
-pub fn is_in_future(day: Date, now: Moment) -> Bool { day > time.date(now + 14h) }
+pub fn is_in_future(day: Date, now: Moment) -> Bool {
+  claim if is_on_calendar(now) { result == (hours_into(day, now) < -14) }
+
+  day > time.date(now + 14h)
+}
+
+// The whole hours since a date began in UTC.
+spec fn hours_into(day: Date, moment: Moment) -> Int {
+  moment.micros().floor_div(3_600_000_000) - 24 * time.epoch_day(day)
+}
+
+// Dates stop at the years 0 and 9999, and moments go on past them.
+spec fn is_on_calendar(moment: Moment) -> Bool {
+  hours_into(Date { year: 1, month: 1, day: 1 }, moment) >= 0
+    and hours_into(Date { year: 9999, month: 1, day: 1 }, moment) < 0
+}
