@@ -51,6 +51,17 @@ export mutation link(
   seen: Seen<Organization>,
   other_id: Text,
 ) {
+  // All of the first one's names become names of the other, and no other name moves.
+  claim if succeeds and (old db).has_direct_links() {
+    every key: Text {
+      if (old db).main_id(key) == (old db).main_id(seen.value.id) {
+        db.main_id(key) == (old db).main_id(other_id)
+      } else {
+        db.main_id(key) == (old db).main_id(key)
+      }
+    }
+  }
+
   id = seen.value.id
   seen.check_unchanged(shown(id, access.organization_to_change(db, user, id, tx.now)))
   _ = access.organization_to_change(db, user, other_id, tx.now)
@@ -61,7 +72,16 @@ export mutation link(
 
   name_ids = db.organizations.all().keys().filter(key => db.main_id(key) == old_main)
   spec before = db
-  for name_id in name_ids {
+  for done, name_id in name_ids {
+    // The names so far lead to the new main one, and nothing else has changed.
+    invariant every key: Text {
+      if name_ids[..done].has(key) and before.organizations.row(key) is some(was) {
+        db.organizations.row(key) == state.Organization { ..was, same_as: new_main }
+      } else {
+        db.organizations.row(key) == before.organizations.row(key)
+      }
+    }
+
     // The officer has no tie under any name that's changed, since one would count for them all.
     invariant every key: Text {
       db.organizations.row(key) == before.organizations.row(key)
@@ -73,6 +93,16 @@ export mutation link(
 }
 
 export mutation separate(user: User, edit db: State, edit tx: Tx, seen: Seen<Organization>) {
+  claim if succeeds {
+    every key: Text {
+      if key == seen.value.id {
+        db.main_id(key) == key
+      } else {
+        db.main_id(key) == (old db).main_id(key)
+      }
+    }
+  }
+
   id = seen.value.id
   saved = access.organization_to_change(db, user, id, tx.now)
   seen.check_unchanged(shown(id, saved))

@@ -15,6 +15,19 @@ pub fn organizations_stay(before: State, after: State) -> Bool {
   after.organizations.all_changes(before.organizations, (_, _, saved) => saved is not none)
 }
 
+pub fn links_lead_to_main_names(before: State, after: State) -> Bool {
+  after.organizations.all_changes(before.organizations, (_, _, saved) => {
+    main_id = saved?.same_as else return true
+    after.organizations.get(main_id) is some(main) and main.same_as is none
+  })
+}
+
+pub fn no_name_is_left_behind(before: State, after: State) -> Bool {
+  after.organizations.all_changes(before.organizations, (id, _, saved) => {
+    saved?.same_as is none or not after.organizations.all().values().any(it => it.same_as == id)
+  })
+}
+
 pub fn organizations_are_guarded(before: State, after: State, tx: Tx) -> Bool {
   after.organizations.all_changes(
     before.organizations,

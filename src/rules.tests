@@ -43,8 +43,9 @@ fn sample_state() -> State {
 }
 
 // Returns everyone whom the rules would let make this edit.
-fn who_may(make_edit: fn(edit State, Str)) -> List<Text> {
-  before = sample_state()
+fn who_may(make_edit: fn(edit State, Str)) -> List<Text> { who_may_in(sample_state(), make_edit) }
+
+fn who_may_in(before: State, make_edit: fn(edit State, Str)) -> List<Text> {
   var allowed = List<Text>()
   for user_id in before.people.all().keys() {
     var after = copy before, tx = saved_state.fake_tx(user_id, now())
@@ -69,6 +70,10 @@ test "everyone has the role and the standing of their account" {
   expect accounts_match(db, tx)
 }
 
+fn link(edit db: State, id: Str, main_id: Str) {
+  db.organizations.put(id, Organization { name: id, same_as: main_id })
+}
+
 test "an organization is never removed" {
   expect who_may((db, _) => db.organizations.remove("pantry")).is_empty()
 }
@@ -76,6 +81,29 @@ test "an organization is never removed" {
 test "only an officer with no tie to an organization renames, links or separates it" {
   changed = each(Organization { name: "Zoo" }, Organization { name: "library", same_as: "pantry" })
   expect who_may((db, _) => db.organizations.put("library", changed)) == ["chair", "secretary"]
+}
+
+fn with_link(id: Str, main_id: Str) -> State {
+  var db = sample_state()
+  db.organizations.insert("zoo", Organization { name: "Zoo" })
+  link(edit db, id, main_id)
+  db
+}
+
+test "a link leads to a main name" {
+  before = with_link("library", "zoo")
+  expect who_may_in(before, (db, _) => link(edit db, "pantry", "zoo")).has("chair")
+  for main_id in ["library", "pantry", "nowhere"] {
+    expect who_may_in(before, (db, _) => link(edit db, "pantry", main_id)).is_empty()
+  }
+}
+
+test "a name that's linked takes its other names along" {
+  before = with_link("pantry", "library")
+  expect who_may_in(before, (db, _) => link(edit db, "library", "zoo")).is_empty()
+  expect who_may_in(before, (db, _) => {
+    for id in ["library", "pantry"] { link(edit db, id, "zoo") }
+  }) == ["chair", "secretary"]
 }
 
 test "only you declare your ties" {

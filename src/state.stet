@@ -135,6 +135,27 @@ pub fn State.main_id(self, id: Str) -> Text {
   if @organizations.get(id)?.same_as is some(main_id) { main_id } else { id }
 }
 
+// `main_id` follows just one link. With a chain of two, a tie under the first name would miss an
+// application under the last.
+pub spec fn State.has_direct_links(self) -> Bool {
+  every id: Text {
+    if @organizations.row(id)?.same_as is some(main_id) {
+      @organizations.row(main_id) is some(main) and main.same_as is none
+    }
+  }
+}
+
+pub proof fn starts_with_direct_links() { claim State {}.has_direct_links() }
+
+// Names that are joined by links, in any number of steps, are therefore one organization.
+pub proof fn linked_names_agree(db: State, id: Str) {
+  require db.has_direct_links()
+
+  claim if db.organizations.row(id)?.same_as is some(other_id) {
+    db.main_id(id) == db.main_id(other_id)
+  }
+}
+
 pub const database = saved_state.Database<State>.new()
 
 // Users sign in with an email address that they've shown is theirs. Their session is in a cookie.
@@ -151,6 +172,18 @@ pub State is saved_state.Stored {
   keeps_members = true
   keeps_jobs = true
   staff_role = Role.secretary.rank()  // The lowest rank for an export that takes `Staff`.
+
+  // These hold of all the rows, so a start also checks them on a backup, or another release's data.
+  fn invariants(before: State, after: State, edit checks: saved_state.Checks) {
+    checks.guard_rule("a link leads to a main name", rules.links_lead_to_main_names(before, after))
+    checks.guard_rule(
+      "a name that's linked takes its other names along",
+      rules.no_name_is_left_behind(before, after),
+    )
+    proved require if before.has_direct_links() and checks.have_passed() {
+      after.has_direct_links()
+    }
+  }
 
   // This runs after every change, and nothing is saved if a rule is broken. Those that are followed
   // by `proved require` are also proved of every mutation. rules.stet spells them out.
@@ -209,5 +242,10 @@ pub State is saved_state.Stored {
     minimum =
       tx.keeps_rule("only an officer sets the minimum", rules.minimum_is_guarded(before, after, tx))
     proved require minimum
+
+    // No mutation even tries to save a chain of links, which `invariants` would refuse.
+    if not tx.skips_proof {
+      proved require if before.has_direct_links() { after.has_direct_links() }
+    }
   }
 }
