@@ -35,6 +35,15 @@ pub fn organizations_are_guarded(before: State, after: State, tx: Tx) -> Bool {
   )
 }
 
+// A link changes just one row, but it's about the organizations at both of its ends.
+pub fn new_links_are_guarded(before: State, after: State, tx: Tx) -> Bool {
+  after.organizations.all_new_values(
+    before.organizations,
+    organization => organization.same_as,
+    same_as => same_as is not some(main_id) or is_impartial_officer(before, tx, main_id),
+  )
+}
+
 pub fn ties_are_own(before: State, after: State, tx: Tx) -> Bool {
   after.ties.all_changes(before.ties, (_, old_tie, new_tie) => {
     old_tie is not none or new_tie?.member_id == tx.user_id

@@ -83,6 +83,11 @@ test "only an officer with no tie to an organization renames, links or separates
   expect who_may((db, _) => db.organizations.put("library", changed)) == ["chair", "secretary"]
 }
 
+test "only an officer with no tie to an organization links a name to it" {
+  id = each("pantry", "new")
+  expect who_may((db, _) => link(edit db, id, "library")) == ["chair", "secretary"]
+}
+
 fn with_link(id: Str, main_id: Str) -> State {
   var db = sample_state()
   db.organizations.insert("zoo", Organization { name: "Zoo" })

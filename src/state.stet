@@ -200,6 +200,13 @@ pub State is saved_state.Stored {
     )
     proved require linkers
 
+    // This one's proof rests on the links being direct.
+    new_links = rules.new_links_are_guarded(before, after, tx)
+    tx.guard_rule("only an officer with no tie to an organization links a name to it", new_links)
+    if not tx.skips_proof {
+      proved require if before.has_direct_links() { new_links }
+    }
+
     own_ties = tx.keeps_rule("only you declare your ties", rules.ties_are_own(before, after, tx))
     proved require own_ties
 
