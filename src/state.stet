@@ -222,7 +222,9 @@ pub State is saved_state.Stored {
     )
     proved require correctors
 
-    tx.guard_rule("nobody lets themselves back in", rules.stays_shut_out(before, after, tx))
+    no_way_back =
+      tx.keeps_rule("nobody lets themselves back in", rules.stays_shut_out(before, after, tx))
+    proved require no_way_back
 
     openers = tx.keeps_rule(
       "only the secretary opens an application, and only an officer with no tie changes one",

@@ -45,6 +45,15 @@ pub fn is_harmless_correction(was: Term, becomes: Term, today: Date) -> Bool {
     if result and day <= today and was.blocks_on(day) { becomes.blocks_on(day) }
   }
 
+  // Nor does it open the door next week. It lifts no block for the next 20 months.
+  claim every day: Date {
+    if result and months_apart(today, day) <= 20 and was.blocks_on(day) { becomes.blocks_on(day) }
+  }
+
+  // Lengthening a tie is always allowed, and so is saying that it ended today.
+  claim if becomes is :current or becomes == :ended(today) { result }
+  claim if was is :ended(old_end) and becomes is :ended(end) and end >= old_end { result }
+
   match (was, becomes) {
     (_, :current) | (:mistaken, _) => true
     (_, :mistaken) => false
@@ -75,6 +84,10 @@ pub fn is_in_future(day: Date, now: Moment) -> Bool {
   claim if is_on_calendar(now) { result == (hours_into(day, now) < -14) }
 
   day > time.date(now + 14h)
+}
+
+spec fn months_apart(first: Date, second: Date) -> Int {
+  12 * (Int(second.year) - Int(first.year)) + Int(second.month) - Int(first.month)
 }
 
 // The whole hours since a date began in UTC.
