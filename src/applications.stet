@@ -3,6 +3,7 @@ import calls { Edit }
 import server/backend { Now, Tx, User }
 import server/private_rows { Private }
 import ./access { Admission }
+import ./conflicts
 import ./organizations
 import ./state { Application, Dossier, State }
 import ./threads
@@ -17,6 +18,21 @@ pub data Details {
 
 // A secretary may open an application that they have a tie to, and is then shut out of it.
 export mutation open(user: User, edit db: State, edit tx: Tx, details: Details) -> Text {
+  claim succeeds == ((old db).role_of(user.id) is :secretary and is_acceptable(old db, details))
+  claim if succeeds {
+    (old db).applications.row(result) is none and is_saved(db, result, details)
+  }
+
+  // Anyone with a tie to an organization that was entered is shut out from the start.
+  claim every person_id: Text {
+    every listed_id in [details.applicant_id] + details.partner_ids {
+      if succeeds and conflicts.has_tie(db, person_id, listed_id, tx.now) {
+        db.applications.row(result) is some(saved)
+          and conflicts.is_shut_out(db, person_id, saved, tx.now)
+      }
+    }
+  }
+
   access.permit(db, user, :open_applications)
   id = tx.new_id()
   db.applications.insert(id, checked_application(db, details))
@@ -38,6 +54,12 @@ export mutation update(
   id: Text,
   change: Edit<Details>,
 ) -> Details {
+  // What was entered is what's saved.
+  claim if succeeds {
+    is_saved(db, id, result)
+      and any was: Details { is_saved(old db, id, was) and result == change.over(was) }
+  }
+
   access.permit(db, user, :oversee)
   admission = access.enter(db, user, id, tx.now)
   saved = details_of(db, admission)
@@ -78,4 +100,20 @@ fn checked_application(db: State, details: Details) -> Application {
   }
 
   application
+}
+
+// ## What the claims mean
+
+spec fn is_acceptable(db: State, details: Details) -> Bool {
+  listed = [details.applicant_id] + details.partner_ids
+  not details.applicant_id.is_empty()
+    and listed.all(id => db.organizations.row(id) is not none)
+    and listed.all_distinct(id => id)
+}
+
+spec fn is_saved(db: State, id: Str, details: Details) -> Bool {
+  Details { title, applicant_id, partner_ids, amount, summary } = details
+  db.applications.row(id) == Application { title, applicant_id, partner_ids }
+    and db.saved_dossier(id) is some(dossier)
+    and (dossier.amount, dossier.summary) == (amount, summary)
 }

@@ -51,7 +51,11 @@ fn is_conflict(db: State, tie: Tie, application: Application, at: Moment) -> Boo
   tie.term.blocks_on(terms.day_at(at)) and lists(db, application, tie.organization_id)
 }
 
-fn lists(db: State, application: Application, organization_id: Str) -> Bool {
+pub fn lists(db: State, application: Application, organization_id: Str) -> Bool {
+  claim result == any id in [application.applicant_id] + application.partner_ids {
+    db.main_id(id) == db.main_id(organization_id)
+  }
+
   main_id = db.main_id(organization_id)
   db.main_id(application.applicant_id) == main_id
     or application.partner_ids.any(id => db.main_id(id) == main_id)

@@ -135,6 +135,11 @@ pub fn State.main_id(self, id: Str) -> Text {
   if @organizations.get(id)?.same_as is some(main_id) { main_id } else { id }
 }
 
+// Only claims can call this, so it needs no Admission.
+pub spec fn State.saved_dossier(self, id: Str) -> Dossier? {
+  (try @dossiers.row(id)).read(private_rows.read_as(id))
+}
+
 // `main_id` follows just one link. With a chain of two, a tie under the first name would miss an
 // application under the last.
 pub spec fn State.has_direct_links(self) -> Bool {

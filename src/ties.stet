@@ -4,6 +4,7 @@ import fields
 import time { Date }
 import server/backend { Now, Tx, User }
 import ./access
+import ./conflicts
 import ./organizations
 import ./state { State }
 import ./terms { Term }
@@ -60,6 +61,38 @@ export query register(user: User, db: State, now: Now) -> List<Tie> {
 }
 
 export mutation declare(user: User, edit db: State, edit tx: Tx, declaration: Declaration) {
+  spec declared = state.Tie {
+    member_id: user.id,
+    organization_id: declaration.organization_id,
+    nature: declaration.nature,
+    note: declaration.note,
+    term: if declaration.ended is some(end) { :ended(end) } else { :current },
+    declared_at: (old tx).now,
+  }
+
+  // Any declaration is accepted, unless its organization isn't listed or its end has yet to come.
+  claim succeeds
+    == ((old db).organizations.row(declaration.organization_id) is not none
+      and not (declaration.ended is some(end) and terms.is_in_future(end, tx.now)))
+
+  // It's saved as it was entered, and no other tie changes.
+  claim if succeeds {
+    any id: Text {
+      (old db).ties.row(id) is none
+        and db.ties.row(id) == declared
+        and db.ties.differs_only_at((old db).ties, id)
+    }
+  }
+
+  // Its owner is then shut out of any application that lists the organization, by any of its names.
+  claim every application: state.Application {
+    if succeeds
+        and declared.term.blocks_on(terms.day_at(tx.now))
+        and conflicts.lists(db, application, declaration.organization_id) {
+      conflicts.is_shut_out(db, user.id, application, tx.now)
+    }
+  }
+
   Declaration { organization_id, nature, ended, note } = declaration
   term: Term = if ended is some(end) { :ended(end) } else { :current }
   organizations.check_listed(db, organization_id)
@@ -76,6 +109,13 @@ export mutation correct(
   change: Edit<Term>,
   reason: Note,
 ) -> Term {
+  // The tie gets the term that was entered.
+  claim if succeeds {
+    (old db).ties.row(id) is some(was)
+      and result == change.over(was.term)
+      and db.ties.row(id)?.term == result
+  }
+
   tie = access.tie_to_correct(db, user, id, tx.now)
   term = change.over(tie.term)
   if term == tie.term { return term }
