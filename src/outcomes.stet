@@ -4,7 +4,7 @@ import server/backend { Tx, User }
 import server/private_rows { Private }
 import ./access { Admission }
 import ./quorum
-import ./state { Dossier, Minute, State }
+import ./state { Application, Dossier, Entry, Minute, State }
 import ./threads { Stage }
 
 pub type Outcome = state.Outcome
@@ -17,20 +17,53 @@ export mutation close(
   seen: Seen<Stage>,
   outcome: Outcome,
 ) {
+  spec id = seen.value.id
+  claim if succeeds { db.saved_dossier(id)?.outcome == outcome }
+  claim if succeeds {
+    (old db).applications.row(id) is some(application) and any recorded: Minute {
+      recorded.outcome == outcome
+        and is_true_record(recorded, old db, application, tx.now)
+        and db.has_added(old db, id, Entry {
+          author_id: tx.user_id,
+          at: tx.now,
+          content: :closed(recorded),
+        })
+    }
+  }
+
   admission = enter_to_decide(db, user, seen, tx.now)
   dossier = admission.dossier(db)
   if dossier.outcome is not none { fail calls.invalid("This thread is already closed.") }
 
-  seats = quorum.headcount(db, admission.application, tx.now).seats
-  minute = Minute {
+  minute = take_minute(db, admission.application, outcome, tx.now)
+  db.dossiers.put(admission.id, Private(admission.id, Dossier { ..dossier, outcome }))
+  threads.add_entry(edit db, edit tx, admission, :closed(minute))
+}
+
+fn take_minute(db: State, application: Application, outcome: Outcome, now: Moment) -> Minute {
+  claim result.outcome == outcome and is_true_record(result, db, application, now)
+
+  seats = quorum.headcount(db, application, now).seats
+  Minute {
     outcome,
     eligible: seats.filter(seat => seat.is_eligible).map(seat => seat.name),
     stepped_out: seats.filter(seat => not seat.is_eligible).map(seat => seat.name),
     minimum: db.minimum,
   }
+}
 
-  db.dossiers.put(admission.id, Private(admission.id, Dossier { ..dossier, outcome }))
-  threads.add_entry(edit db, edit tx, admission, :closed(minute))
+// Each serving member is named once, on the side of the door that their ties put them.
+spec fn is_true_record(minute: Minute, db: State, application: Application, now: Moment) -> Bool {
+  roll = quorum.roll(db, application, now)
+  minute.minimum == db.minimum
+    and is_permutation(
+      minute.eligible,
+      roll.filter(seat => seat.is_eligible).map(seat => seat.name),
+    )
+    and is_permutation(
+      minute.stepped_out,
+      roll.filter(seat => not seat.is_eligible).map(seat => seat.name),
+    )
 }
 
 export mutation reopen(user: User, edit db: State, edit tx: Tx, seen: Seen<Stage>) {

@@ -19,10 +19,17 @@ pub fn headcount(db: State, application: Application, now: Moment) -> Headcount 
       and not conflicts.is_shut_out(db, id, application, now)
   })
 
-  claim result.is_short == (result.eligible < db.minimum)
+  claim result.minimum == db.minimum and result.is_short == (result.eligible < db.minimum)
+
+  // The names beside the count agree with it.
+  claim is_permutation(result.seats, roll(db, application, now))
+  claim result.eligible == result.seats.count(seat => seat.is_eligible)
 
   var seats = List<Seat>(), eligible = 0
-  for (id, person) in db.people.all().to_list() {
+  people = db.people.all().to_list()
+  for done, (id, person) in people {
+    invariant identical(seats[..], seats_for(people[..done], db, application, now))
+
     if not has_seat(person) { continue }
     is_eligible = not conflicts.is_shut_out(db, id, application, now)
     seats.push(Seat { id, name: person.name, is_chair: person.role is :chair, is_eligible })
@@ -31,6 +38,27 @@ pub fn headcount(db: State, application: Application, now: Moment) -> Headcount 
 
   seats.sort_by(seat => (not seat.is_eligible, seat.name[..]))
   Headcount { seats, eligible, minimum: db.minimum, is_short: eligible < db.minimum }
+}
+
+// The seats that there have to be, in no particular order.
+pub spec fn roll(db: State, application: Application, now: Moment) -> [Seat] {
+  seats_for(db.people.entries(), db, application, now)
+}
+
+spec fn seats_for(
+  people: [(Text, Person)],
+  db: State,
+  application: Application,
+  now: Moment,
+) -> [Seat] {
+  people
+    .filter(((_, person)) => person.standing == :serving and person.role != :secretary)
+    .map(((id, person)) => Seat {
+      id,
+      name: person.name,
+      is_chair: person.role == :chair,
+      is_eligible: not conflicts.is_shut_out(db, id, application, now),
+    })
 }
 
 fn has_seat(person: Person) -> Bool {

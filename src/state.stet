@@ -135,9 +135,22 @@ pub fn State.main_id(self, id: Str) -> Text {
   if @organizations.get(id)?.same_as is some(main_id) { main_id } else { id }
 }
 
-// Only claims can call this, so it needs no Admission.
+// Only claims can call these two, so they need no Admission.
 pub spec fn State.saved_dossier(self, id: Str) -> Dossier? {
   (try @dossiers.row(id)).read(private_rows.read_as(id))
+}
+
+pub spec fn State.saved_entry(self, id: Str, entry_id: Str) -> Entry? {
+  (try @entries.row((id, entry_id))).read(private_rows.read_as(id))
+}
+
+// Whether this entry, in this application's thread, is all that has changed in any thread.
+pub spec fn State.has_added(self, before: State, id: Str, entry: Entry) -> Bool {
+  any entry_id: Text {
+    before.entries.row((id, entry_id)) is none
+      and @saved_entry(id, entry_id) == entry
+      and @entries.differs_only_at(before.entries, (id, entry_id))
+  }
 }
 
 // `main_id` follows just one link. With a chain of two, a tie under the first name would miss an

@@ -107,6 +107,12 @@ export mutation mark_read(user: User, edit db: State, edit tx: Tx, id: Text, ent
 }
 
 pub fn add_entry(edit db: State, edit tx: Tx, admission: Admission, take content: Content) {
+  claim db.has_added(old db, admission.id, state.Entry {
+    author_id: tx.user_id,
+    at: tx.now,
+    content: old content,
+  })
+
   entry = state.Entry { author_id: tx.user_id, at: tx.now, content }
   db.entries.insert((admission.id, tx.new_id()), Private(admission.id, entry))
 }
