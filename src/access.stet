@@ -104,9 +104,14 @@ pub fn Admission.dossier(self, db: State) -> Dossier {
 
 // Gives the oldest first, each with its id.
 pub fn Admission.entries(self, db: State) -> List<(Text, Entry)> {
-  db.entries.all().under(@id).map(row => {
-    stored = row.value()
-    (row.key().1, stored.read(@reader) else panic("an entry belongs to its application"))
+  claim result.map(((id, _)) => id) == db.entry_ids(@id)
+  claim if @reader.owner == @id {
+    every (id, entry) in result { db.saved_entry(@id, id) == entry }
+  }
+
+  db.entries.keys_in(:under(@id)).map(key => {
+    stored = db.entries.get(key) else panic("that key was just listed")
+    (key.1, stored.read(@reader) else panic("an entry belongs to its application"))
   })
 }
 

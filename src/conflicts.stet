@@ -20,13 +20,37 @@ pub fn is_shut_out(db: State, person_id: Str, application: Application, now: Mom
 // Returns the ties that readers of a post are warned of. Going by when it was written keeps the
 // warning there after the tie has run out.
 pub fn ties_behind(db: State, entry: Entry, application: Application, now: Moment) -> List<Tie> {
-  claim result.is_empty()
-    != (is_shut_out(db, entry.author_id, application, now)
-      or is_shut_out(db, entry.author_id, application, entry.at))
+  claim result.is_empty() != is_marked(db, entry, application, now)
+  claim every tie in result {
+    is_behind(db, tie, entry, application, now) and any id: Text { db.ties.row(id) == tie }
+  }
+
+  claim every id: Text {
+    if db.ties.row(id) is some(tie) and is_behind(db, tie, entry, application, now) {
+      result.has(tie)
+    }
+  }
 
   ties_of(db, entry.author_id).filter(
     tie => is_conflict(db, tie, application, now) or is_conflict(db, tie, application, entry.at)
   )
+}
+
+pub spec fn is_marked(db: State, entry: Entry, application: Application, now: Moment) -> Bool {
+  is_shut_out(db, entry.author_id, application, now)
+    or is_shut_out(db, entry.author_id, application, entry.at)
+}
+
+pub spec fn is_behind(
+  db: State,
+  tie: Tie,
+  entry: Entry,
+  application: Application,
+  now: Moment,
+) -> Bool {
+  tie.member_id == entry.author_id
+    and lists(db, application, tie.organization_id)
+    and (tie.term.blocks_on(terms.day_at(now)) or tie.term.blocks_on(terms.day_at(entry.at)))
 }
 
 pub fn has_tie(db: State, person_id: Str, organization_id: Str, now: Moment) -> Bool {
@@ -44,6 +68,8 @@ pub fn has_tie(db: State, person_id: Str, organization_id: Str, now: Moment) -> 
 }
 
 fn ties_of(db: State, person_id: Str) -> List<Tie> {
+  claim every tie in result { tie.member_id == person_id }
+
   db.ties.all_with_key(it => it.member, person_id).values()
 }
 

@@ -144,6 +144,11 @@ pub spec fn State.saved_entry(self, id: Str, entry_id: Str) -> Entry? {
   (try @entries.row((id, entry_id))).read(private_rows.read_as(id))
 }
 
+// The ids of everything in a thread, oldest first.
+pub spec fn State.entry_ids(self, id: Str) -> [Text] {
+  @entries.keys_in(:under(id)).map(key => key.1)
+}
+
 // Whether this entry, in this application's thread, is all that has changed in any thread.
 pub spec fn State.has_added(self, before: State, id: Str, entry: Entry) -> Bool {
   any entry_id: Text {

@@ -5,7 +5,7 @@ import server/private_rows { Private }
 import ./access { Admission }
 import ./conflicts
 import ./quorum { Headcount }
-import ./state { Application, Outcome, State }
+import ./state { Application, Outcome, State, Tie }
 
 pub type Content = state.Content
 pub type Minute = state.Minute
@@ -36,12 +36,12 @@ pub data Thread {
 pub type Visit = stepped_out(title: Text) | admitted(Thread)
 
 export query visit(user: User, db: State, now: Now, id: Text) -> Visit {
-  // Someone who is shut out gets the title and nothing else, and everyone else gets in.
+  // Someone who is shut out gets the title and nothing else, and everyone else gets it all.
   claim if db.applications.row(id) is some(application) {
     if conflicts.is_shut_out(db, user.id, application, now) {
       succeeds and result == :stepped_out(application.title)
     } else {
-      succeeds and result is :admitted(_)
+      succeeds and result is :admitted(given) and is_whole(given, db, id, application, now)
     }
   }
 
@@ -73,11 +73,7 @@ pub fn stage(db: State, admission: Admission, now: Moment) -> Stage {
 }
 
 fn shown(db: State, application: Application, id: Str, entry: state.Entry, now: Moment) -> Entry {
-  // A post by someone who is shut out is shown whole, and never without a warning.
-  claim result.content == entry.content
-  claim if conflicts.is_shut_out(db, entry.author_id, application, now) {
-    not result.warnings.is_empty()
-  }
+  claim result.id == id and is_faithful(result, db, entry, application, now)
 
   warnings = conflicts.ties_behind(db, entry, application, now).map(tie => Warning {
     organization: db.organization_name(tie.organization_id),
@@ -89,6 +85,19 @@ fn shown(db: State, application: Application, id: Str, entry: state.Entry, now: 
 }
 
 export mutation post(user: User, edit db: State, edit tx: Tx, id: Text, text: PostText) {
+  // Anyone who isn't shut out can post in an open thread, and it's saved there as they wrote it.
+  claim succeeds
+    == ((old db).applications.row(id) is some(application)
+      and not conflicts.is_shut_out(old db, user.id, application, tx.now)
+      and (old db).saved_dossier(id)?.outcome is none)
+  claim if succeeds {
+    db.has_added(old db, id, state.Entry {
+      author_id: tx.user_id,
+      at: tx.now,
+      content: :post(text),
+    })
+  }
+
   admission = access.enter(db, user, id, tx.now)
   if admission.dossier(db).outcome is not none {
     fail calls.invalid("This thread has been closed, so your post wasn't saved.")
@@ -115,4 +124,55 @@ pub fn add_entry(edit db: State, edit tx: Tx, admission: Admission, take content
 
   entry = state.Entry { author_id: tx.user_id, at: tx.now, content }
   db.entries.insert((admission.id, tx.new_id()), Private(admission.id, entry))
+}
+
+// ## What the claims mean
+
+// A thread has its own application's details and count, and each of its entries once, in order.
+spec fn is_whole(given: Thread, db: State, id: Str, application: Application, now: Moment) -> Bool {
+  Thread { amount, summary, opened_at, outcome, .. } = given
+  given.stage.id == id
+    and given.title == application.title
+    and given.applicant == db.organization_name(application.applicant_id)
+    and given.partners == application.partner_ids.map(it => db.organization_name(it))
+    and db.saved_dossier(id) is some(dossier)
+    and (amount, summary, opened_at, outcome)
+      == (dossier.amount, dossier.summary, dossier.opened_at, dossier.outcome)
+    and given.stage.headcount == quorum.headcount(db, application, now)
+    and given.entries.map(entry => entry.id) == db.entry_ids(id)
+    and every entry in given.entries {
+      db.saved_entry(id, entry.id) is some(saved)
+        and is_faithful(entry, db, saved, application, now)
+    }
+}
+
+// An entry is shown as it was written. It's marked just when its writer is shut out, or would have
+// been when they wrote it, and its warnings name just the ties that are the reason.
+spec fn is_faithful(
+  entry: Entry,
+  db: State,
+  saved: state.Entry,
+  application: Application,
+  now: Moment,
+) -> Bool {
+  (entry.author, entry.at, entry.content) == (db.name_of(saved.author_id), saved.at, saved.content)
+    and entry.warnings.is_empty() != conflicts.is_marked(db, saved, application, now)
+    and every warning in entry.warnings {
+      any id: Text {
+        db.ties.row(id) is some(tie)
+          and conflicts.is_behind(db, tie, saved, application, now)
+          and tells_of(warning, db, tie, saved)
+      }
+    }
+    and every id: Text {
+      if db.ties.row(id) is some(tie) and conflicts.is_behind(db, tie, saved, application, now) {
+        any warning in entry.warnings { tells_of(warning, db, tie, saved) }
+      }
+    }
+}
+
+spec fn tells_of(warning: Warning, db: State, tie: Tie, saved: state.Entry) -> Bool {
+  warning.organization == db.organization_name(tie.organization_id)
+    and warning.declared_at == tie.declared_at
+    and warning.is_late == (saved.at <= tie.declared_at)
 }
