@@ -83,11 +83,15 @@ pub fn admit(db: State, user: User, id: Str, now: Moment) -> Admission? {
   claim (result is not none)
     == (db.applications.row(id) is some(listed)
       and not conflicts.is_shut_out(db, user.id, listed, now))
-  claim if result is some(admission) { admission.id == id and admission.reader.owner == id }
+  claim if result is some(admission) { admission.id == id and admission.is_from(db) }
 
   application = try db.applications.get(id)
   if conflicts.is_shut_out(db, user.id, application, now) { return none }
   Admission { id, application, reader: private_rows.read_as(id) }
+}
+
+pub spec fn Admission.is_from(self, db: State) -> Bool {
+  @reader.owner == @id and identical(db.applications.row(@id), some(@application))
 }
 
 // Like `admit`, but refuses someone who is shut out.
@@ -105,7 +109,7 @@ pub fn Admission.dossier(self, db: State) -> Dossier {
 // Gives the oldest first, each with its id.
 pub fn Admission.entries(self, db: State) -> List<(Text, Entry)> {
   claim result.map(((id, _)) => id) == db.entry_ids(@id)
-  claim if @reader.owner == @id {
+  claim if @is_from(db) {
     every (id, entry) in result { db.saved_entry(@id, id) == entry }
   }
 

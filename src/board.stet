@@ -3,7 +3,7 @@ import server/backend { Now, User }
 import ./access { Admission }
 import ./conflicts
 import ./quorum { Headcount }
-import ./state { Outcome, State }
+import ./state { Application, Outcome, State }
 
 // `marked` counts the posts that have a warning, and `unread` the new entries by other people.
 pub data Activity { posts: Int = 0, marked: Int = 0, unread: Int = 0 }
@@ -33,8 +33,28 @@ export query list(user: User, db: State, now: Now) -> Board {
       and not conflicts.is_shut_out(db, user.id, application, now)
   }
 
+  // Every application is there once, as a card or as a title.
+  claim succeeds
+    and result.cards.map(it => it.id)
+      == newest_first(db).filter(id => not is_out(db, user, id, now))
+  claim succeeds
+    and result.stepped_out.map(it => it.id)
+      == newest_first(db).filter(id => is_out(db, user, id, now))
+
+  // Each of those is about its own application.
+  claim succeeds and every shown in result.cards { is_true_card(shown, db, now) }
+  claim succeeds
+    and every shown in result.stepped_out { db.applications.row(shown.id)?.title == shown.title }
+
   var board = Board {}
-  for id in db.applications.all().reversed().keys() {
+  ids = db.applications.keys_in(:all).reversed()
+  for done, id in ids {
+    invariant board.cards.map(it => it.id)
+      == ids[..done].filter(it => not is_out(db, user, it, now))
+    invariant board.stepped_out.map(it => it.id)
+      == ids[..done].filter(it => is_out(db, user, it, now))
+    invariant every shown in board.cards { is_true_card(shown, db, now) }
+
     if access.admit(db, user, id, now) is some(admission) {
       board.cards.push(card(db, user, admission, now))
     } else {
@@ -46,6 +66,9 @@ export query list(user: User, db: State, now: Now) -> Board {
 }
 
 fn card(db: State, user: User, admission: Admission, now: Moment) -> Card {
+  claim result.id == admission.id
+  claim if admission.is_from(db) { is_true_card(result, db, now) }
+
   (application, dossier) = (admission.application, admission.dossier(db))
   Card {
     id: admission.id,
@@ -62,6 +85,10 @@ fn card(db: State, user: User, admission: Admission, now: Moment) -> Card {
 }
 
 fn activity(db: State, user: User, admission: Admission, now: Moment) -> Activity {
+  claim if admission.is_from(db) {
+    counts_posts(result, db, admission.id, admission.application, now)
+  }
+
   read_count = db.bookmarks.get((user.id, admission.id)) else 0
   var counts = Activity {}
   for position, (_, entry) in admission.entries(db) {
@@ -74,4 +101,44 @@ fn activity(db: State, user: User, admission: Admission, now: Moment) -> Activit
   }
 
   counts
+}
+
+// ## What the claims mean
+
+spec fn newest_first(db: State) -> [Text] { db.applications.keys_in(:all).reversed() }
+
+spec fn is_out(db: State, user: User, id: Str, now: Moment) -> Bool {
+  db.applications.row(id) is some(application)
+    and conflicts.is_shut_out(db, user.id, application, now)
+}
+
+spec fn is_true_card(shown: Card, db: State, now: Moment) -> Bool {
+  application = db.applications.row(shown.id) else return false
+  dossier = db.saved_dossier(shown.id) else return false
+  shown.title == application.title
+    and shown.applicant == db.organization_name(application.applicant_id)
+    and shown.partners == application.partner_ids.map(id => db.organization_name(id))
+    and shown.amount == dossier.amount
+    and match shown.status {
+      :closed(outcome) => dossier.outcome == outcome
+      :open(headcount, counts) => dossier.outcome is none
+        and headcount == quorum.headcount(db, application, now)
+        and counts_posts(counts, db, shown.id, application, now)
+    }
+}
+
+spec fn counts_posts(
+  counts: Activity,
+  db: State,
+  id: Str,
+  application: Application,
+  now: Moment,
+) -> Bool {
+  entry_ids = db.entry_ids(id)
+  counts.posts == entry_ids.count(it => db.saved_entry(id, it)?.content is some(:post(_)))
+    and counts.marked == entry_ids.count(it => {
+      db.saved_entry(id, it) is some(entry)
+        and entry.content is :post(_)
+        and conflicts.is_marked(db, entry, application, now)
+    })
 }
