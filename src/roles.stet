@@ -11,6 +11,10 @@ pub table Role.rank(self) -> Int {
 }
 
 pub fn with_rank(rank: Int) -> Role {
+  claim every role: Role {
+    if role.rank() == rank { result == role }
+  }
+
   Role.all.filter(role => role.rank() <= rank).max_by(role => role.rank()) else :member
 }
 

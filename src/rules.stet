@@ -11,6 +11,14 @@ pub fn accounts_match(after: State, tx: Tx) -> Bool {
   })
 }
 
+// A row with no account would count toward the minimum, though nobody could fill its seat.
+pub fn people_have_accounts(before: State, after: State, tx: Tx) -> Bool {
+  after.people.all_changes(
+    before.people,
+    (id, _, saved) => saved is none or tx.members.get(id) is not none,
+  )
+}
+
 pub fn organizations_stay(before: State, after: State) -> Bool {
   after.organizations.all_changes(before.organizations, (_, _, saved) => saved is not none)
 }

@@ -70,6 +70,11 @@ test "everyone has the role and the standing of their account" {
   expect accounts_match(db, tx)
 }
 
+test "nobody is added without an account" {
+  ghost = Person { name: "Ghost", role: :member, standing: :serving }
+  expect who_may((db, _) => db.people.put("ghost", ghost)).is_empty()
+}
+
 fn link(edit db: State, id: Str, main_id: Str) {
   db.organizations.put(id, Organization { name: id, same_as: main_id })
 }

@@ -21,6 +21,11 @@ pub type Standing = invited | serving | left
 pub data Person { name: UserName, role: Role, standing: Standing }
 
 pub fn Person.new(name: UserName, account: members.Member) -> Person {
+  claim (result.standing is :serving) == (not account.invited and not account.disabled)
+  claim every role: Role {
+    if role.rank() == account.role { result.role == role }
+  }
+
   standing: Standing = if account.disabled {
     :left
   } else if account.invited {
@@ -119,13 +124,27 @@ pub type State {
 
 pub State is store.Tables
 
-pub fn State.role_of(self, id: Str) -> Role { @people.get(id)?.role else :member }
-pub fn State.name_of(self, id: Str) -> Text { @people.get(id)?.name else "" }
+// The claims and the code both call the next four, so only their own would notice a mistake in
+// them.
+pub fn State.role_of(self, id: Str) -> Role {
+  claim if @people.row(id) is some(person) { result == person.role } else { result is :member }
 
-pub fn State.organization_name(self, id: Str) -> Text { @organizations.get(id)?.name else "" }
+  @people.get(id)?.role else :member
+}
+
+pub fn State.name_of(self, id: Str) -> Text {
+  claim if @people.row(id) is some(person) { result == person.name }
+
+  @people.get(id)?.name else ""
+}
+
+pub fn State.organization_name(self, id: Str) -> Text {
+  claim if @organizations.row(id) is some(organization) { result == organization.name }
+
+  @organizations.get(id)?.name else ""
+}
 
 pub fn State.main_id(self, id: Str) -> Text {
-  // The claims and the code both call this, so only this claim would notice a mistake in it.
   claim if @organizations.row(id)?.same_as is some(linked) {
     result == linked
   } else {
@@ -215,7 +234,14 @@ pub State is saved_state.Stored {
       "everyone has the role and the standing of their account",
       rules.accounts_match(after, tx),
     )
-    tx.guard_rule("an organization is never removed", rules.organizations_stay(before, after))
+    tx.guard_rule(
+      "nobody is added without an account",
+      rules.people_have_accounts(before, after, tx),
+    )
+
+    organizations_stay =
+      tx.keeps_rule("an organization is never removed", rules.organizations_stay(before, after))
+    proved require organizations_stay
 
     linkers = tx.keeps_rule(
       "only an officer with no tie to an organization renames, links or separates it",
