@@ -108,6 +108,27 @@ fn may_save(before: State, tx: Tx, application_id: Str) -> Bool {
   role.is_officer() and is_let_in(before, tx, application_id)
 }
 
+// Reading an application panics without its dossier, which would take down everyone's board.
+pub fn applications_have_dossiers(before: State, after: State) -> Bool {
+  after.applications.all_changes(before.applications, (id, _, _) => after.dossiers.has(id))
+}
+
+// Taking an organization off an application can let someone back in, so it mustn't pass unseen.
+pub fn edits_are_noted(before: State, after: State) -> Bool {
+  after.applications.all_changes(
+    before.applications,
+    (id, was, _) => was is none or has_grown(before, after, id),
+  )
+    and after.dossiers.all_changes(
+      before.dossiers,
+      (id, was, _) => was is none or has_grown(before, after, id),
+    )
+}
+
+fn has_grown(before: State, after: State, application_id: Str) -> Bool {
+  after.entries.count_under(application_id) > before.entries.count_under(application_id)
+}
+
 pub fn writers_are_let_in(before: State, after: State, tx: Tx) -> Bool {
   after.entries.all_changes(before.entries, (key, _, saved) => {
     stored = saved else return true

@@ -149,16 +149,51 @@ test "nobody lets themselves back in" {
 }
 
 test "only the secretary opens an application" {
-  expect who_may((db, _) => db.applications.put("new", application([])))
-    == ["secretary", "tied secretary"]
+  expect who_may((db, _) => {
+    db.applications.put("new", application([]))
+    db.dossiers.put("new", dossier("new", ""))
+  }) == ["secretary", "tied secretary"]
+}
+
+test "every application has a dossier" {
+  expect who_may((db, _) => db.applications.put("new", application([]))).is_empty()
+}
+
+// Like `who_may`, for an edit that's noted in the thread.
+fn who_may_with_note(make_edit: fn(edit State)) -> List<Text> {
+  who_may((db, me) => {
+    make_edit(edit db)
+    note = Entry { author_id: me, at: now(), content: :edited([], []) }
+    db.entries.put(("meals", "2"), Private("meals", note))
+  })
 }
 
 test "only an officer with no tie changes an application, and nobody removes one" {
-  expect who_may((db, _) => db.applications.put("meals", application([]))) == ["chair", "secretary"]
-  expect who_may((db, _) => db.dossiers.put("meals", dossier("meals", "More")))
+  expect who_may_with_note(db => db.applications.put("meals", application([])))
     == ["chair", "secretary"]
-  expect who_may((db, _) => db.dossiers.put("meals", dossier("another", ""))).is_empty()
-  expect who_may((db, _) => db.applications.remove("meals")).is_empty()
+  expect who_may_with_note(db => db.dossiers.put("meals", dossier("meals", "More")))
+    == ["chair", "secretary"]
+  expect who_may_with_note(db => db.dossiers.put("meals", dossier("another", ""))).is_empty()
+  expect who_may_with_note(db => db.applications.remove("meals")).is_empty()
+  expect who_may_with_note(db => db.dossiers.remove("meals")).is_empty()
+}
+
+test "a tied officer is refused for the change itself, and not just for its note" {
+  before = sample_state()
+  var after = copy before
+  if each(true, false) {
+    after.applications.put("meals", application([]))
+  } else {
+    after.dossiers.put("meals", dossier("meals", "More"))
+  }
+
+  expect applications_are_guarded(before, after, saved_state.fake_tx("chair", now()))
+  expect not applications_are_guarded(before, after, saved_state.fake_tx("tied chair", now()))
+}
+
+test "each change to an application adds to its thread" {
+  expect who_may((db, _) => db.applications.put("meals", application([]))).is_empty()
+  expect who_may((db, _) => db.dossiers.put("meals", dossier("meals", "More"))).is_empty()
 }
 
 test "a post is in its writer's name, and nobody who is shut out writes one" {

@@ -217,6 +217,12 @@ pub State is saved_state.Stored {
 
   // These hold of all the rows, so a start also checks them on a backup, or another release's data.
   fn invariants(before: State, after: State, edit checks: saved_state.Checks) {
+    dossiers = checks.keeps_rule(
+      "every application has a dossier",
+      rules.applications_have_dossiers(before, after),
+    )
+    proved require dossiers
+
     checks.guard_rule("a link leads to a main name", rules.links_lead_to_main_names(before, after))
     checks.guard_rule(
       "a name that's linked takes its other names along",
@@ -280,6 +286,12 @@ pub State is saved_state.Stored {
       rules.applications_are_guarded(before, after, tx),
     )
     proved require openers
+
+    notes = tx.keeps_rule(
+      "each change to an application adds to its thread",
+      rules.edits_are_noted(before, after),
+    )
+    proved require notes
 
     writers = tx.keeps_rule(
       "a post is in its writer's name, and nobody who is shut out writes one",
