@@ -15,6 +15,7 @@ import server/saved_state
 import ./access
 import ./people
 import ./routes
+import ./secrets  // so that it's proved
 import ./state { database }
 
 // Only the rules, and someone whom access.admit has let in, can look inside a private row.

@@ -21,7 +21,8 @@ test "whatever their role, someone who is shut out learns nothing but the title"
     seen = bo.send(Server.applications.for_editing(meals))
     edited = Details {
       ..seen,
-      partner_ids: [organization_id(bo, "Choir")],
+      applicant_id: organization_id(bo, "Choir"),
+      partner_ids: [organization_id(bo, "Food Bank")],
       amount: 1,
       summary: "Less.",
     }
@@ -51,5 +52,15 @@ test "a member can't tell what kind of tie another has, or read its note" with s
       () => ann.post_call(Server.ties.declare(plain)),
       () => ann.post_call(Server.ties.declare(personal)),
     )
+  })
+}
+
+test "a member can't tell that another has a tie that no application touches" with scenarios {
+  set_time_limit(10m)
+  two_worlds.run(play, worlds => {
+    Committee { ann, bo, meals, .. } = convene()
+    ann.send(Server.threads.post(meals, "Fund it."))
+    declaring = Server.ties.declare(declaration(ann, "Choir"))
+    _ = worlds.secretly(owner: ann, outsiders: [bo], () => ann.post_call(declaring))
   })
 }

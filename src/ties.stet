@@ -53,10 +53,18 @@ fn shown(db: State, id: Str, tie: state.Tie, now: Moment) -> Tie {
 }
 
 export query mine(user: User, db: State, now: Now) -> List<Tie> {
+  claim succeeds and every listed in result {
+    db.ties.row(listed.id) is some(tie)
+      and tie.member_id == user.id
+      and (listed.nature, listed.note) == (tie.nature, tie.note)
+  }
+
   access.own_ties(db, user).map(((id, tie)) => shown(db, id, tie, now))
 }
 
 export query register(user: User, db: State, now: Now) -> List<Tie> {
+  claim succeeds == (db.role_of(user.id) is :chair | :secretary)
+
   access.all_ties(db, user).map(((id, tie)) => shown(db, id, tie, now))
 }
 

@@ -1,0 +1,76 @@
+// Proves that asking about an application tells someone who is shut out nothing but its title, even
+// by the way that they're refused. Nothing calls this code.
+import calls { CallError, Edit, Seen }
+import error
+import server/backend { Tx, User }
+import ./applications { Details }
+import ./conflicts
+import ./outcomes { Outcome }
+import ./state { State }
+import ./threads { PostText, Stage, Visit }
+
+// Every export that's given an application's id. Add a case for each new one.
+pub type Call =
+  | visit(Text)
+  | post(Text, PostText)
+  | mark_read(Text, Int)
+  | for_editing(Text)
+  | update(Text, Edit<Details>)
+  | close(Seen<Stage>, Outcome)
+  | reopen(Seen<Stage>)
+
+fn Call.application_id(self) -> Text {
+  match self {
+    :visit(id) | :post(id, _) | :mark_read(id, _) | :for_editing(id) | :update(id, _) => id
+    :close(seen, _) | :reopen(seen) => seen.value.id
+  }
+}
+
+type Reply = done | visit(Visit) | details(Details) | refused(CallError) | failed(error.Error)
+
+fn make_call(edit db: State, user: User, edit tx: Tx, call: Call) -> Reply {
+  match call {
+    :visit(id) => return :visit(threads.visit(user, db, tx.now, id))
+    :for_editing(id) => return :details(applications.for_editing(user, db, tx.now, id))
+    :update(id, change) => return :details(applications.update(user, edit db, edit tx, id, change))
+    :post(id, text) => threads.post(user, edit db, edit tx, id, text)
+    :mark_read(id, count) => threads.mark_read(user, edit db, edit tx, id, count)
+    :close(seen, outcome) => outcomes.close(user, edit db, edit tx, seen, outcome)
+    :reopen(seen) => outcomes.reopen(user, edit db, edit tx, seen)
+  }
+
+  :done
+}
+
+fn reply_to(edit db: State, user: User, edit tx: Tx, call: Call) -> Reply {
+  make_call(edit db, user, edit tx, call) catch failure {
+    match failure {
+      CallError(refusal) => :refused(refusal)
+      error.Error(fault) => :failed(fault)
+    }
+  }
+}
+
+// The two stores may differ in anything but the title and the user's own role.
+pub fn tells_only_the_title(
+  edit db: State,
+  edit other: State,
+  user: User,
+  edit tx: Tx,
+  call: Call,
+) -> ProofOnly<Bool> fails nothing {
+  claim result
+
+  id = call.application_id()
+  application = db.applications.get(id) else return proof_only(true)
+  other_application = other.applications.get(id) else return proof_only(true)
+  looks_the_same = application.title == other_application.title
+    and db.role_of(user.id) == other.role_of(user.id)
+    and conflicts.is_shut_out(db, user.id, application, tx.now)
+    and conflicts.is_shut_out(other, user.id, other_application, tx.now)
+  if not looks_the_same { return proof_only(true) }
+
+  reply = reply_to(edit db, user, edit tx, call)
+  other_reply = reply_to(edit other, user, edit tx, call)
+  proof_only(identical(reply, other_reply))
+}
