@@ -1,0 +1,294 @@
+// Plays generated histories on the real exports and on a plain model of NOTES.md. Many claims only
+// cover a call that succeeds, and none covers a panic, so this also checks which calls go through.
+import calls { Edit, Seen }
+import time { Date }
+import server/backend { Tx }
+import server/saved_state
+import ./applications { Details }
+import ./board
+import ./organizations
+import ./outcomes
+import ./quorum
+import ./roles { Role }
+import ./state { State }
+import ./terms { Term, day }
+import ./threads
+import ./ties
+
+table Who | role: Role {
+  ann     | :member
+  bo      | :member
+  dee     | :chair
+  sam     | :secretary
+}
+
+type Org = choir | clinic | library | pantry | zoo
+type Topic = concert | meals
+
+// Everything happens on the first of a month, and these are on each side of the two limits.
+table Span     | months: Int {
+  zero         | 0
+  quarter      | 3
+  over_quarter | 4
+  two_years    | 24
+  longer       | 25
+}
+
+type Ending = current | ended(ago: Span) | mistaken
+
+type Action =
+  | declare(Org, ago: Span?)
+  | correct(tie: u8, Ending)
+  | link(Org, Org)
+  | separate(Org)
+  | relist(Topic, applicant: Org, partner: Org)
+  | post(Topic)
+  | read(Topic)
+  | close(Topic)
+  | reopen(Topic)
+  | wait(Span)
+
+type History = List<(Who, Action)> where 30 <= it.size <= 60
+
+// ## The model
+
+data ModelTie { who: Who, org: Org, end_month: Int?, is_struck: Bool = false }
+data ModelEntry { who: Who, month: Int, is_post: Bool, readers: List<Who> }
+data ModelThread { listed: List<Org>, is_closed: Bool = false, entries: List<ModelEntry> = [] }
+
+data Model {
+  month: Int = 0,
+  main_names: List<Org> = Org.all,
+  ties: List<ModelTie> = [],
+  threads: List<ModelThread> = [
+    ModelThread { listed: [:choir] },
+    ModelThread { listed: [:pantry, :clinic] },
+  ],
+}
+
+fn Model.has_tie(self, who: Who, orgs: [Org], month: Int) -> Bool {
+  @ties.any(tie => {
+    tie.who == who
+      and not tie.is_struck
+      and month <= (tie.end_month else month) + 24
+      and orgs.any(org => @main_names[Int(org)] == @main_names[Int(tie.org)])
+  })
+}
+
+fn Model.is_impartial(self, who: Who, orgs: [Org]) -> Bool {
+  who.role != :member and not @has_tie(who, orgs, @month)
+}
+
+fn Model.allows(self, who: Who, action: Action) -> Bool {
+  match action {
+    :declare(_, _) | :read(_) | :wait(_) => true
+    :correct(number, ending) =>
+      not @ties.is_empty() and @may_correct(who, @ties[Int(number) % @ties.size], ending)
+    :link(org, other) =>
+      @is_impartial(who, [org, other]) and @main_names[Int(org)] != @main_names[Int(other)]
+    :separate(org) => @is_impartial(who, [org])
+    :relist(topic, applicant, partner) =>
+      @is_impartial(who, @threads[Int(topic)].listed) and applicant != partner
+    :post(topic) =>
+      not @has_tie(who, @threads[Int(topic)].listed, @month) and not @threads[Int(topic)].is_closed
+    :close(topic) | :reopen(topic) => @is_impartial(who, @threads[Int(topic)].listed)
+      and @threads[Int(topic)].is_closed == (action is :reopen(_))
+  }
+}
+
+fn Model.may_correct(self, who: Who, tie: ModelTie, ending: Ending) -> Bool {
+  if tie.who != who { return @is_impartial(who, [tie.org]) }
+  if tie.is_struck { return true }
+  match ending {
+    :current => true
+    :ended(ago) => ago.months <= 3 or tie.end_month is some(end) and @month - ago.months >= end
+    :mistaken => false
+  }
+}
+
+fn Model.apply(edit self, who: Who, action: Action) {
+  match action {
+    :declare(org, ago) =>
+      @ties.push(ModelTie { who, org, end_month: ago.map(it => @month - it.months) })
+    :correct(number, ending) => {
+      index = Int(number) % @ties.size
+      @ties[index].is_struck = ending is :mistaken
+      @ties[index].end_month = if ending is :ended(ago) { @month - ago.months } else { none }
+    }
+    :link(org, other) => {
+      (old_main, new_main) = (@main_names[Int(org)], @main_names[Int(other)])
+      @main_names = @main_names.map(it => if it == old_main { new_main } else { it })
+    }
+    :separate(org) => @main_names[Int(org)] = org
+    :relist(topic, applicant, partner) => if @threads[Int(topic)].listed != [applicant, partner] {
+      @threads[Int(topic)].listed = [applicant, partner]
+      @add_entry(who, topic)
+    }
+    :post(topic) => @add_entry(who, topic, is_post: true)
+    :read(topic) => if not @has_tie(who, @threads[Int(topic)].listed, @month) {
+      for edit entry in @threads[Int(topic)].entries { entry.readers.push(who) }
+    }
+    :close(topic) | :reopen(topic) => {
+      @threads[Int(topic)].is_closed = action is :close(_)
+      @add_entry(who, topic)
+    }
+    :wait(span) => @month += span.months
+  }
+}
+
+fn Model.add_entry(edit self, who: Who, topic: Topic, is_post: Bool = false) {
+  @threads[Int(topic)].entries.push(ModelEntry { who, month: @month, is_post, readers: [who] })
+}
+
+// ## The real thing
+
+fn first_state() -> State {
+  var db = State {}
+  for who in Who.all {
+    db.people.insert(who.name, state.Person { name: who.name, role: who.role, standing: :serving })
+  }
+
+  for org in Org.all {
+    db.organizations.insert(org.name, state.Organization { name: org.name })
+  }
+
+  var tx = saved_state.fake_tx("sam", first_of(0).start_of_day())
+  for index, thread in (Model {}).threads {
+    _ = applications.open(
+      backend.fake_user("sam"),
+      edit db,
+      edit tx,
+      details(Topic.all[index], thread.listed),
+    )
+  }
+
+  db
+}
+
+fn first_of(month: Int) -> Date { day("2027-03-01").plus_months(month) else panic("past 9999") }
+fn id_of(db: State, topic: Topic) -> Text { db.applications.all().keys()[Int(topic)] }
+
+fn details(topic: Topic, listed: [Org]) -> Details {
+  Details {
+    title: topic.name,
+    applicant_id: listed[0].name,
+    partner_ids: listed[1..].map(org => Text(org.name)),
+  }
+}
+
+// These two give what an up-to-date screen would send, even for someone who couldn't see it.
+fn seen_org(db: State, org: Org) -> Seen<organizations.Organization> {
+  Seen.of(organizations.Organization {
+    id: org.name,
+    name: org.name,
+    same_as: db.organizations.get(org.name)?.same_as,
+  })
+}
+
+fn seen_stage(db: State, topic: Topic, now: Moment) -> Seen<threads.Stage> {
+  id = id_of(db, topic)
+  headcount = quorum.headcount(db, db.applications.get(id) else panic("it was opened"), now)
+  Seen.of(threads.Stage { id, entry_count: db.entries.count_under(id), headcount })
+}
+
+fn perform(edit db: State, edit tx: Tx, model: Model, action: Action) {
+  user = backend.fake_user(tx.user_id)
+  match action {
+    :declare(org, ago) => {
+      ended = ago.map(it => first_of(model.month - it.months))
+      ties.declare(user, edit db, edit tx, ties.Declaration {
+        organization_id: org.name,
+        nature: :board,
+        ended,
+      })
+    }
+    :correct(number, ending) => {
+      saved = db.ties.all().to_list()
+      if saved.is_empty() { fail calls.not_found() }
+      (id, tie) = saved[Int(number) % saved.size]
+      term: Term = match ending {
+        :current => :current
+        :ended(ago) => :ended(first_of(model.month - ago.months))
+        :mistaken => :mistaken
+      }
+
+      _ = ties.correct(user, edit db, edit tx, id, Edit.of(tie.term, term), "")
+    }
+    :link(org, other) => organizations.link(user, edit db, edit tx, seen_org(db, org), other.name)
+    :separate(org) => organizations.separate(user, edit db, edit tx, seen_org(db, org))
+    :relist(topic, applicant, partner) => {
+      was = details(topic, model.threads[Int(topic)].listed)
+      change = Edit.of(was, details(topic, [applicant, partner]))
+      _ = applications.update(user, edit db, edit tx, id_of(db, topic), change)
+    }
+    :post(topic) => threads.post(user, edit db, edit tx, id_of(db, topic), "A thought.")
+    :read(topic) => threads.mark_read(user, edit db, edit tx, id_of(db, topic), 99)
+    :close(topic) =>
+      outcomes.close(user, edit db, edit tx, seen_stage(db, topic, tx.now), :declined)
+    :reopen(topic) => outcomes.reopen(user, edit db, edit tx, seen_stage(db, topic, tx.now))
+    :wait(_) => {}
+  }
+}
+
+// ## Comparing them
+
+fn expect_same_view(db: State, model: Model, who: Who, topic: Topic, now: Moment) {
+  (user, id, expected) = (backend.fake_user(who.name), id_of(db, topic), model.threads[Int(topic)])
+  (visit, listed) = (threads.visit(user, db, now, id), board.list(user, db, now))
+  status = listed.cards.first_where(it => it.id == id)?.status
+  is_out = model.has_tie(who, expected.listed, model.month)
+  expect listed.stepped_out.any(it => it.id == id) == is_out
+  if is_out {
+    expect visit == :stepped_out(topic.name) and status is none
+    return
+  }
+
+  :admitted(thread) = visit else panic("they're shut out")
+  is_marked = expected.entries.map(it => model.has_tie(it.who, expected.listed, it.month))
+  expect thread.entries.map(it => it.author) == expected.entries.map(it => Text(it.who.name))
+  expect thread.entries.map(it => not it.warnings.is_empty()) == is_marked
+
+  headcount = thread.stage.headcount
+  left = [Who.ann, :bo, :dee].filter(it => not model.has_tie(it, expected.listed, model.month))
+  expect headcount.seats.filter(it => it.is_eligible).map(it => it.name)
+    == left.map(it => Text(it.name))
+  expect (headcount.eligible, headcount.is_short) == (left.size, left.size < 3)
+
+  activity = board.Activity {
+    posts: expected.entries.count(it => it.is_post),
+    marked: expected.entries.count(
+      it => it.is_post and model.has_tie(it.who, expected.listed, it.month)
+    ),
+    unread: expected.entries.count(it => not it.readers.has(who)),
+  }
+
+  if expected.is_closed {
+    expect status == board.Status.closed(:declined)
+  } else {
+    expect status == board.Status.open(headcount, activity)
+  }
+}
+
+test "the exports agree with a plain model, after each step of any history" (history: History) {
+  set_time_limit(2m)
+  var db = first_state(), model = Model {}
+  for step, (who, action) in history {
+    is_allowed = model.allows(who, action)
+    (before, model_before) = (copy db, copy model)
+    if is_allowed { model.apply(who, action) }
+
+    now = first_of(model.month).start_of_day() + 15h + 1s * step
+    var tx = saved_state.fake_tx(who.name, now)
+    if is_allowed {
+      perform(edit db, edit tx, model_before, action)
+      saved_state.run_rules(before, db, edit tx)
+      expect tx.broken_rule is none
+    } else {
+      expect perform(edit db, edit tx, model_before, action) fails _
+    }
+
+    for reader in Who.all {
+      for topic in Topic.all { expect_same_view(db, model, reader, topic, now) }
+    }
+  }
+}
