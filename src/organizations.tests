@@ -1,5 +1,7 @@
+import tasks
 import test_tabs { css }
 import server/scenarios { TestClient }
+import ./account { signed_in }
 import ./board { shut_out_of }
 import ./committee { Committee, convene, declare, organization_id }
 import ./main { play }
@@ -66,6 +68,27 @@ test "a link carries an entry's other names with it, and can't go in a circle" w
     link_names(dee, "Singers", "Choir")
     expect shut_out_of(ann) == ["Weekend meals"]
     expect link_names(dee, "Choir", "Library") fails e and e.kind is :invalid
+  })
+}
+
+test "three links at once make neither a chain nor a circle" with scenarios {
+  play(() => {
+    secretary = signed_in("secretary")
+    listed: List<Text> = ["Choir", "Singers", "Voices"]
+    ids = listed.map(name => secretary.send(Server.organizations.add(name)))
+    seen = listed.map(name => as_seen(secretary, name))
+    replies = simulate(only: [], () => {
+      tasks.map_index(
+        3,
+        i => secretary.post_call(Server.organizations.link(seen[i], ids[(i + 1) % 3])),
+      )
+    })
+
+    expect replies.count(reply => reply.status() < 300) == 2
+      and replies.all(reply => reply.status() < 500)
+    directory = secretary.send(Server.organizations.list())
+    main_ids = directory.filter(it => it.same_as is none).map(it => it.id)
+    expect main_ids.size == 1 and directory.count(it => it.same_as == main_ids[0]) == 2
   })
 }
 

@@ -1,8 +1,10 @@
+import tasks
 import test_tabs { css }
 import server/scenarios
-import ./committee { Committee, convene, declare }
+import ./committee { Committee, convene, declaration, declare }
 import ./main { play }
 import ./threads { read }
+import ./ties
 
 test "the chair closes a thread, which records who was left, and reopens it"
     with scenarios, test_tabs {
@@ -55,6 +57,34 @@ test "a thread isn't closed by someone who has missed a post or a late tie" with
 
     expect dee.send(Server.outcomes.close(seen, :recommended)) fails e
       and e.code == "changed_elsewhere"
+  })
+}
+
+test "a closing that races a tie and a post records just what the chair saw" with scenarios {
+  play(() => {
+    Committee { ann, bo, dee, meals, .. } = convene()
+    closing = Server.outcomes.close(Seen.of(read(dee, meals).stage), :declined)
+    declaring = Server.ties.declare(declaration(ann, "Clinic"))
+    replies = simulate(only: [], () => tasks.map_index(3, i => match i {
+      0 => dee.post_call(closing)
+      1 => ann.post_call(declaring)
+      else => bo.post_call(Server.threads.post(meals, "Wait!"))
+    }))
+
+    contents = read(dee, meals).entries.map(it => it.content)
+    if replies[0].status() < 300 {
+      everyone = Minute {
+        outcome: :declined,
+        eligible: ["Ann", "Bo", "Cy", "Dee"],
+        stepped_out: [],
+        minimum: 3,
+      }
+
+      expect contents == [:closed(everyone)]
+      expect read(dee, meals).entries[0].at <= ann.send(Server.ties.mine())[0].declared_at
+    } else {
+      expect replies[0].contains("changed_elsewhere") and contents == [:post("Wait!")]
+    }
   })
 }
 
