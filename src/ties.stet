@@ -53,10 +53,17 @@ fn shown(db: State, id: Str, tie: state.Tie, now: Moment) -> Tie {
 }
 
 export query mine(user: User, db: State, now: Now) -> List<Tie> {
+  // You're sent all of your own ties, and nobody else's.
   claim succeeds and every listed in result {
     db.ties.row(listed.id) is some(tie)
       and tie.member_id == user.id
       and (listed.nature, listed.note) == (tie.nature, tie.note)
+  }
+
+  claim succeeds and every id: Text {
+    if db.ties.row(id)?.member_id == user.id {
+      any listed in result { listed.id == id }
+    }
   }
 
   access.own_ties(db, user).map(((id, tie)) => shown(db, id, tie, now))
