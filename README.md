@@ -9,17 +9,27 @@ Open http://127.0.0.1:8080, sign in as that first secretary, and invite the comm
 NOTES.md says who may do what. In the code, start with src/conflicts.stet, which decides who is shut out, and then src/access.stet and src/rules.stet. The screens are in site/src/.
 
 ## What's proved, and what's only tested
+"For every mutation" includes those that are added later. The other proofs are about today's routes.
+
 | Rule | Proved | Only tested |
 |-|-|-|
-| You're shut out just when you have a tie to a listed organization that's current, or ended within two years | For every role, set of ties and date | Which date it is now, and that ties, partners and links are saved as they were entered |
-| Someone who is shut out sees only the title | A thread sends them just that, and the board sends them no card. No route can read posts or a summary without that check | That no other route gives anything away, such as the partners |
-| They can't post, edit or close | For every mutation | That everyone else can |
-| They never count toward the minimum | The count is exactly the serving members and chair who aren't shut out, and is called too few just when it's under the minimum | That each screen gets its own application's count, and the names beside it |
-| Their earlier posts stay, with a warning | No mutation changes or removes a post. The function that prepares a post for readers keeps its text and adds the warning | That a thread lists every post, and what the warning says |
+| You're shut out just when you have a tie to a listed organization that's current, or ended within two years | For every role, set of ties and date. The date turns at noon UTC, so the two years are never over early in any time zone | |
+| That holds from the moment it's saved | A valid declaration is accepted and saved as entered, and shuts its owner out unless it has already run out. An application is saved with its applicant and every partner, when it's opened or edited. A secretary can always open a valid one | That a valid edit is accepted |
+| A tie counts under all of an organization's names | No mutation makes a chain or a circle of links. Linking moves all of one organization's names and no others, and separating moves just one name | That a valid link is accepted, and which spellings count as the same name |
+| Someone who is shut out sees only the title | The thread and the board send them just that. If they try to read, post, edit, close or reopen, the reply depends on nothing saved but the title and their role. No route can read posts or a summary without that check | That no other route gives anything away, such as the partners |
+| Everyone else sees it all | The board lists every application once, with its own details and, while it's open, its counts of members and marked posts. A thread has its own details and count, and every entry in order | The count of what's new to you |
+| Someone who is shut out can't post, edit or close | For every mutation. Anyone else can post in an open thread, and it's saved as they wrote it | That an officer with no tie can close and reopen |
+| They never count toward the minimum | The count is exactly the serving members and chair who aren't shut out, and is called too few just when it's under the minimum. The names beside it, and in a closing's record, have each serving member once, on the right side | That the application form's preview counts for the organizations that were chosen, and that an officer who has missed something is asked to look again |
+| Their earlier posts stay, with a warning | No mutation changes or removes a post. A post is marked just when its writer is shut out, or would have been on the day that they wrote it. Its warnings name just the ties that are the reason, and when each was declared | The warning's wording |
 | Only you declare your ties. They're never removed, and each correction is recorded | For every mutation | |
-| Nothing that you do lets you back in | Correcting your own tie never lifts a block. The whole rule isn't proved, but is checked on every change | |
+| A tie's kind and note are for you and the officers | Your list has all of your ties and no others, and only an officer gets the register | That no other route gives them away |
+| Nothing that you do lets you back in | No mutation ends with its caller let in to a thread that they were shut out of. Correcting your own tie lifts no block for the next 20 months, though a tie that you end does run out | The exact limit of three months on backdating |
+| Only the secretary opens an application, and only an officer sets the minimum. Only an officer with no tie changes an application, an organization or someone else's tie | For every mutation | That only the secretary manages people, and sees their email addresses |
+| Nobody posts in a closed thread, and each change to an application adds an entry to its thread | For every mutation | What the entry for an edit or a reopening says |
 
-Nothing about the page is proved. The proofs trust Stet's store and its sign-in.
+Two rules aren't proved, but are checked on every change: each person has the role and the standing of their account, and nobody is added without one. The proofs about roles and counts rest on those. When a new release starts on older data or a backup, it checks the links, and that every application has its details.
+
+Nothing about the page is proved, including that its forms send what was typed. The proofs trust Stet's store, its sign-in and the server's clock. They don't cover a call that panics, or what can be learned from how long a reply takes. src/model.tests plays generated histories against a plain model, to catch a panic or a wrong refusal, and src/secrets.tests tries every route for leaks.
 
 The app can't know of a tie that nobody declares, or take back what someone has already read. It also trusts the secretary, who could invite a second account of their own, and can demote or remove another secretary.
 
