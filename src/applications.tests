@@ -1,5 +1,5 @@
 import test_tabs { css }
-import server/scenarios
+import server/scenarios { wait }
 import ./board { shut_out_of }
 import ./committee { Committee, convene, declare, organization_id }
 import ./main { play }
@@ -45,6 +45,25 @@ test "a partner that's typed but not chosen stops the form" with scenarios, test
     tab.click("Open the thread")
     expect secretary.send(Server.board.list()).cards.size == 1
     expect tab.is_visible("“Libr” isn't chosen yet. Pick it from the list, or clear the field.")
+  })
+}
+
+test "a thread isn't opened without a partner that's still being added" with scenarios, test_tabs {
+  play(() => {
+    secretary = convene().secretary
+    tab = secretary.open_tab("/applications/new")
+    tab.type("Title", "Songs for seniors")
+    pick(tab, "Applicant", "cho", "Choir")
+    tab.set_network(:late_request(3s))
+    pick(tab, "Partners", "Elm House", "Add “Elm House” as a new organization")
+    wait(1s)
+    tab.click("Open the thread")
+    wait(10s)
+    expect secretary.send(Server.board.list()).cards.size == 1
+
+    tab.set_network(:ok)
+    tab.click("Open the thread")
+    expect tab.texts(css(".overview dd")) == ["Choir", "Elm House"]
   })
 }
 
