@@ -119,5 +119,7 @@ fn check_unique(db: State, id: Str, name: Str) {
 }
 
 pub fn check_listed(db: State, id: Str) {
-  if not db.organizations.has(id) { fail calls.invalid("Choose an organization from the list.") }
+  if not db.organizations.has(id) {
+    fail calls.invalid("That organization isn't listed yet. If you've just added it, try again.")
+  }
 }

@@ -54,6 +54,19 @@ test "an application gets just the partners that were chosen" with scenarios, te
   })
 }
 
+test "an organization that couldn't be added doesn't look chosen" with scenarios, test_tabs {
+  play(() => {
+    tab = open_screen("/applications/new")
+    tab.set_network(:late_request(3s))
+    for name in ["Elm House", "Zoo", "Oak Hall"] { choose(tab, "Partners", name) }
+    _ = signed_in("secretary").send(Server.organizations.add("The Elm House"))
+    wait(20s)
+    expect tab.screen().contains("That's already listed, as The Elm House.")
+    expect tab.is_visible("Remove: Zoo") and tab.is_visible("Remove: Oak Hall")
+    expect not tab.is_visible("Remove: Elm House")
+  })
+}
+
 test "a tie is declared to the last organization that was chosen" with scenarios, test_tabs {
   set_time_limit(3m)
   play(() => {

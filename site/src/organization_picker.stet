@@ -3,7 +3,8 @@ import widgets/combobox { Option }
 import ../../share/names
 import ../../src/organizations { Organization, OrganizationName }
 
-// An option's value is an organization's id, or else this followed by a name to add.
+// Until a new organization has an id, this and its name stand in for one. So it has its place in the
+// choice at once, and the server refuses a form that's sent too soon.
 const new_prefix = "new:"
 
 // `on.change` is given all the ids that are now chosen.
@@ -15,22 +16,28 @@ pub view OrganizationPicker(
   on.change: List<Text>,
 ) {
   var typed = ""
-  live chosen =
-    chosen_ids.filter_map(id => directory.first_where(it => it.id == id).map(it => option(it)))
+  var latest_ids = List<Text>()  // The choice may change while a name is being added.
+  live chosen = chosen_ids.filter_map(id => option_for(directory, id))
 
   fn choose(options: List<Option>) {
-    var ids = List<Text>()
+    @latest_ids = options.map(it => it.value)
+    on.change(@latest_ids)
     for picked in options {
-      if picked.value.strip_prefix(new_prefix) is some(text)
-          and OrganizationName.of(text) is some(name) {
-        id = await Server.organizations.add(name)
-        ids.push(id)
-      } else {
-        ids.push(picked.value)
-      }
+      if not chosen_ids.has(picked.value) and new_name(picked.value) is some(name) { add(name) }
+    }
+  }
+
+  action add(name: OrganizationName) {
+    overlap if running
+
+    id = await Server.organizations.add(name) catch error {
+      @latest_ids.retain(it => new_name(it) != name)
+      await on.change(@latest_ids)
+      fail error
     }
 
-    await on.change(ids)
+    @latest_ids = @latest_ids.map(it => if new_name(it) == name { copy id } else { copy it })
+    await on.change(@latest_ids)
   }
 
   <div class="picker">
@@ -45,7 +52,7 @@ pub view OrganizationPicker(
       options={matches(directory, @typed)}
       no_options="Type a name to search for it, or to add it."
       on.search={@typed = value}
-      on.change={await choose(value)}
+      on.change={choose(value)}
     />
     <small class="muted">
       if @typed.is_blank() {
@@ -55,6 +62,13 @@ pub view OrganizationPicker(
       }
     </small>
   </div>
+}
+
+fn new_name(id: Str) -> OrganizationName? { OrganizationName.of(try id.strip_prefix(new_prefix)) }
+
+fn option_for(directory: [Organization], id: Str) -> Option? {
+  if new_name(id) is some(name) { return Option { value: id, label: name } }
+  directory.first_where(it => it.id == id).map(it => option(it))
 }
 
 fn option(organization: Organization) -> Option {
