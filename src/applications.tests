@@ -142,3 +142,19 @@ test "a member, a tied chair and an old screen can't take a partner off" with sc
     expect secretary.send(dropping) fails e and e.code == "changed_elsewhere"
   })
 }
+
+test "an officer is told that keeping their partners would take off a colleague's"
+    with scenarios, test_tabs {
+  play(() => {
+    Committee { secretary, dee, meals, .. } = convene()
+    address: Text = "/applications/{meals}/edit"
+    (tab, office) = (dee.open_tab(address), secretary.open_tab(address))
+    tab.click("Remove: Library")
+    pick(office, "Partners", "cho", "Choir")
+    office.click("Save")
+    wait(3s)
+    tab.click("Save")
+    expect tab.is_visible("Keep mine")
+    expect tab.is_visible("Saving this takes Library and Choir off the application.")
+  })
+}
