@@ -3,6 +3,7 @@ import server/scenarios { wait }
 import ./board { shut_out_of }
 import ./committee { Committee, convene, declare, organization_id }
 import ./main { play }
+import ./threads { read }
 import ./ties { pick }
 
 test "the secretary opens a thread, and a tied member sees only its title"
@@ -156,5 +157,29 @@ test "an officer is told that keeping their partners would take off a colleague'
     tab.click("Save")
     expect tab.is_visible("Keep mine")
     expect tab.is_visible("Saving this takes Library and Choir off the application.")
+  })
+}
+
+test "whatever two officers change at once, the form names just what a save takes off"
+    with scenarios, test_tabs {
+  set_time_limit(3m)
+  play(() => {
+    Committee { secretary, dee, meals, .. } = convene()
+    address: Text = "/applications/{meals}/edit"
+    (tab, office) = (dee.open_tab(address), secretary.open_tab(address))
+    pick(tab, each("Applicant", "Partners"), "Zoo", "Add “Zoo” as a new organization")
+    pick(office, each("Applicant", "Partners"), "cho", "Choir")
+    office.click("Save")
+    wait(3s)
+    tab.click("Save")
+    if tab.is_visible("Keep mine") { tab.click(each("Keep mine", "Use theirs")) }
+
+    told = tab.texts(css("form .alert")).join(" ")
+    wait(1s)
+    tab.click("Save")
+    :edited(_, removed) = read(dee, meals).entries[1].content else panic("that's not an edit")
+    for name in ["Food Bank", "Clinic", "Library", "Choir", "Zoo"] {
+      expect told.contains(name) == removed.has(name)
+    }
   })
 }
