@@ -177,9 +177,10 @@ test "whatever two officers change at once, the form names just what a save take
     told = tab.texts(css("form .alert")).join(" ")
     wait(1s)
     tab.click("Save")
-    :edited(_, removed) = read(dee, meals).entries[1].content else panic("that's not an edit")
+    expect tab.address() == "/applications/{meals}"
+    note = read(dee, meals).entries.get(1)?.content  // A save that changes nothing leaves none.
     for name in ["Food Bank", "Clinic", "Library", "Choir", "Zoo"] {
-      expect told.contains(name) == removed.has(name)
+      expect told.contains(name) == (note is some(:edited(_, removed)) and removed.has(name))
     }
   })
 }

@@ -1,5 +1,6 @@
 // The officers' form for an application.
 import editing { Draft }
+import locale
 import router
 import ../../src/account
 import ../../src/applications { Details }
@@ -59,6 +60,7 @@ view EditApplication(id: Text) at "/applications/{id}/edit" in Shell {
       }
     >
       <ApplicationFields details={edit @draft} directory={@directory}/>
+      <Removals saved={@saved} draft={@draft} directory={@directory}/>
       <FormButtons label="Save" on.cancel={router.push("/applications/{id}")}/>
     </form>
   </main>
@@ -91,6 +93,20 @@ view ApplicationFields(edit details: Draft<Details>, directory: [Organization]) 
   }
   <Field label="Dollars requested (optional)" inputmode="numeric" value={edit @details.amount}/>
   <label>"Summary" <textarea rows="5" value={edit @details.summary}></textarea></label>
+}
+
+// This goes by what's saved now, which may list an organization that another officer has just added.
+view Removals(saved: Details, draft: Draft<Details>, directory: [Organization]) {
+  live kept_ids = [draft.applicant_id.text()] + (draft.partner_ids.value() else [])
+  live removed = ([saved.applicant_id] + saved.partner_ids)
+    .filter(id => not @kept_ids.has(id))
+    .filter_map(id => directory.first_where(it => it.id == id)?.name)
+
+  if not @removed.is_empty() {
+    <p class="alert warning" role="status">
+      "Saving this takes {locale.list(@removed)} off the application."
+    </p>
+  }
 }
 
 view Preview(applicant_id: Text, partner_ids: List<Text>) {
