@@ -60,6 +60,17 @@ test "a thread isn't closed by someone who has missed a post or a late tie" with
   })
 }
 
+test "nor by someone who has missed the late tie of a writer who has no seat" with scenarios {
+  play(() => {
+    Committee { secretary, dee, meals, .. } = convene()
+    secretary.send(Server.threads.post(meals, "Their books are in order."))
+    seen = Seen.of(read(dee, meals).stage)
+    declare(secretary, "Clinic")
+    expect dee.send(Server.outcomes.close(seen, :recommended)) fails e
+      and e.code == "changed_elsewhere"
+  })
+}
+
 test "a closing that races a tie and a post records just what the chair saw" with scenarios {
   play(() => {
     Committee { ann, bo, dee, meals, .. } = convene()
