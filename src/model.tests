@@ -269,9 +269,29 @@ fn expect_same_view(db: State, model: Model, who: Who, topic: Topic, now: Moment
   }
 }
 
+// The chair can decide from an older screen just when it shows what a new one would.
+fn expect_stale_is_refused(older: threads.Visit, db: State, now: Moment) {
+  :admitted(shown) = older else return
+  (user, seen) = (backend.fake_user("dee"), Seen.of(shown.stage))
+  var trial = copy db, tx = saved_state.fake_tx("dee", now + 1ms)
+  is_accepted = {
+    if shown.outcome is none {
+      outcomes.close(user, edit trial, edit tx, seen, :declined)
+    } else {
+      outcomes.reopen(user, edit trial, edit tx, seen)
+    }
+
+    true
+  } catch _ {
+    false
+  }
+
+  expect is_accepted == (threads.visit(user, db, now, shown.stage.id) == older)
+}
+
 test "the exports agree with a plain model, after each step of any history" (history: History) {
   set_time_limit(2m)
-  var db = first_state(), model = Model {}
+  var db = first_state(), model = Model {}, screens = List<threads.Visit>()
   for step, (who, action) in history {
     is_allowed = model.allows(who, action)
     (before, model_before) = (copy db, copy model)
@@ -290,5 +310,8 @@ test "the exports agree with a plain model, after each step of any history" (his
     for reader in Who.all {
       for topic in Topic.all { expect_same_view(db, model, reader, topic, now) }
     }
+
+    for older in screens { expect_stale_is_refused(older, db, now) }
+    screens = Topic.all.map(it => threads.visit(backend.fake_user("dee"), db, now, id_of(db, it)))
   }
 }
