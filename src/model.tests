@@ -186,9 +186,9 @@ fn seen_org(db: State, org: Org) -> Seen<organizations.Organization> {
 }
 
 fn seen_stage(db: State, topic: Topic, now: Moment) -> Seen<threads.Stage> {
-  id = id_of(db, topic)
-  headcount = quorum.headcount(db, db.applications.get(id) else panic("it was opened"), now)
-  Seen.of(threads.Stage { id, entry_count: db.entries.count_under(id), headcount })
+  visit = threads.visit(backend.fake_user("onlooker"), db, now, id_of(db, topic))
+  :admitted(thread) = visit else panic("the onlooker has no ties")
+  Seen.of(thread.stage)
 }
 
 fn perform(edit db: State, edit tx: Tx, model: Model, action: Action) {

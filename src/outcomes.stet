@@ -78,6 +78,6 @@ export mutation reopen(user: User, edit db: State, edit tx: Tx, seen: Seen<Stage
 fn enter_to_decide(db: State, user: User, seen: Seen<Stage>, now: Moment) -> Admission {
   access.permit(db, user, :oversee)
   admission = access.enter(db, user, seen.value.id, now)
-  seen.check_unchanged(threads.stage(db, admission, now))
+  seen.check_unchanged(threads.thread(db, admission, now).stage)
   admission
 }

@@ -18,8 +18,15 @@ pub data Warning { organization: Text, declared_at: Moment, is_late: Bool }
 pub data Entry { key id: Text, author: Text, at: Moment, content: Content, warnings: List<Warning> }
 
 // What an officer goes by when they close or reopen a thread. If it has changed since their screen
-// was drawn, they're asked to look again.
-pub data Stage { id: Text, entry_count: Int, headcount: Headcount }
+// was drawn, they're asked to look again. A late tie can mark a post without emptying a seat, so
+// the warnings are here too.
+pub data Stage {
+  id: Text,
+  entry_count: Int,
+  headcount: Headcount,
+  warnings: Set<Warning>,
+  warning_count: Int,
+}
 
 pub data Thread {
   stage: Stage,
@@ -49,10 +56,11 @@ export query visit(user: User, db: State, now: Now, id: Text) -> Visit {
   :admitted(thread(db, admission, now))
 }
 
-fn thread(db: State, admission: Admission, now: Moment) -> Thread {
+pub fn thread(db: State, admission: Admission, now: Moment) -> Thread {
   (application, dossier) = (admission.application, admission.dossier(db))
+  entries = admission.entries(db).map(((id, entry)) => shown(db, application, id, entry, now))
   Thread {
-    stage: stage(db, admission, now),
+    stage: Stage(admission.id, entries, quorum.headcount(db, application, now)),
     title: application.title,
     applicant: db.organization_name(application.applicant_id),
     partners: application.partner_ids.map(id => db.organization_name(id)),
@@ -60,15 +68,18 @@ fn thread(db: State, admission: Admission, now: Moment) -> Thread {
     summary: dossier.summary,
     opened_at: dossier.opened_at,
     outcome: dossier.outcome,
-    entries: admission.entries(db).map(((id, entry)) => shown(db, application, id, entry, now)),
+    entries,
   }
 }
 
-pub fn stage(db: State, admission: Admission, now: Moment) -> Stage {
+fn Stage.new(id: Str, entries: [Entry], headcount: Headcount) -> Stage {
+  warnings = entries.flat_map(entry => entry.warnings)
   Stage {
-    id: admission.id,
-    entry_count: db.entries.count_under(admission.id),
-    headcount: quorum.headcount(db, admission.application, now),
+    id,
+    entry_count: entries.size,
+    headcount,
+    warnings: Set.of(warnings),
+    warning_count: warnings.size,
   }
 }
 
