@@ -1,0 +1,45 @@
+// Posts and ties are never removed, so whatever one member piles up is there for good.
+import tasks
+import server/backend { Tx }
+import server/saved_state
+import ./applications { Details }
+import ./state { Organization, Person, State }
+import ./terms { moment }
+import ./threads
+import ./ties { Declaration }
+
+const many = 3_000
+
+// Reading takes a small part of this, unless it goes through the ties again for each post.
+const budget = tasks.Limits { cpu: :total(2s), memory: 64 << 20 }
+
+fn now() -> Moment { moment("2027-03-01T15:00:00Z") }
+
+// Opens the Clinic's application, fills its thread with Sam's posts, and returns its id.
+fn open_long_thread(edit db: State, edit tx: Tx) -> Text {
+  sam = backend.fake_user("sam")
+  db.people.insert("sam", Person { name: "Sam", role: :secretary, standing: :serving })
+  db.organizations.insert("clinic", Organization { name: "Clinic" })
+  id = applications.open(sam, edit db, edit tx, Details { title: "Meals", applicant_id: "clinic" })
+  for _ in 0..many { threads.post(sam, edit db, edit tx, id, "Yes.") }
+  id
+}
+
+fn declare(edit db: State, edit tx: Tx, organization_id: Str) {
+  declaration = Declaration { organization_id, nature: :board }
+  ties.declare(backend.fake_user("sam"), edit db, edit tx, declaration)
+}
+
+fn count_marked(db: State, id: Str) -> Int {
+  :admitted(thread) =
+    threads.visit(backend.fake_user("bo"), db, now(), id) else panic("Bo has no ties")
+  thread.entries.count(entry => not entry.warnings.is_empty())
+}
+
+test "declaring one tie over and over doesn't keep the others from reading" {
+  set_time_limit(2m)
+  var db = State {}, tx = saved_state.fake_tx("sam", now())
+  id = open_long_thread(edit db, edit tx)
+  for _ in 0..many { declare(edit db, edit tx, "clinic") }
+  expect tasks.isolated(limits: budget, () => count_marked(db, id)) == many
+}
