@@ -1,10 +1,12 @@
 // Posts and ties are never removed, so whatever one member piles up is there for good.
+import calls { Edit }
 import tasks
 import server/backend { Tx }
 import server/saved_state
 import ./applications { Details }
+import ./board
 import ./state { Organization, Person, State }
-import ./terms { moment }
+import ./terms { Term, day, moment }
 import ./threads
 import ./ties { Declaration }
 
@@ -41,5 +43,38 @@ test "declaring one tie over and over doesn't keep the others from reading" {
   var db = State {}, tx = saved_state.fake_tx("sam", now())
   id = open_long_thread(edit db, edit tx)
   for _ in 0..many { declare(edit db, edit tx, "clinic") }
+  expect tasks.isolated(limits: budget, () => count_marked(db, id)) == many
+}
+
+type Pile = end_dates | other_organizations | corrections
+
+fn add_to_pile(edit db: State, edit tx: Tx, pile: Pile, number: Int) {
+  (sam, end) = (backend.fake_user("sam"), day("2027-03-01").plus_days(-number) else never)
+  match pile {
+    :end_dates => {
+      declaration = Declaration { organization_id: "clinic", nature: :donor, ended: end }
+      ties.declare(sam, edit db, edit tx, declaration)
+    }
+    :other_organizations => {
+      db.organizations.insert("club {number}", Organization { name: "Club {number}" })
+      declare(edit db, edit tx, "club {number}")
+    }
+    :corrections => {
+      both = [Term.current, Term.ended(day("2027-03-01"))]
+      change = Edit.of(both[number % 2], both[(number + 1) % 2])
+      _ = ties.correct(sam, edit db, edit tx, db.ties.all().keys()[0], change, "Oops. ".repeat(80))
+    }
+  }
+}
+
+test "whatever a member piles up, the board and the thread stay cheap to read" {
+  set_time_limit(2m)
+  var db = State {}, tx = saved_state.fake_tx("sam", now())
+  (id, pile) = (open_long_thread(edit db, edit tx), Pile.all[each(0..Pile.all.size)])
+  declare(edit db, edit tx, "clinic")
+  for number in 0..many { add_to_pile(edit db, edit tx, pile, number) }
+
+  listed = tasks.isolated(limits: budget, () => board.list(backend.fake_user("bo"), db, now()))
+  expect listed.cards[0].status is :open(_, activity) and activity.marked == many
   expect tasks.isolated(limits: budget, () => count_marked(db, id)) == many
 }
