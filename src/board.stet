@@ -90,14 +90,14 @@ fn activity(db: State, user: User, admission: Admission, now: Moment) -> Activit
   }
 
   read_count = db.bookmarks.get((user.id, admission.id)) else 0
+  grounds = conflicts.grounds_for(db, admission.application)
   var counts = Activity {}
   for position, (_, entry) in admission.entries(db) {
     if position >= read_count and entry.author_id != user.id { counts.unread += 1 }
     if entry.content is not :post(_) { continue }
     counts.posts += 1
-    if not conflicts.ties_behind(db, entry, admission.application, now).is_empty() {
-      counts.marked += 1
-    }
+    proof conflicts.grounds_are_enough(grounds, db, entry, admission.application, now)
+    if grounds.any(ground => ground.marks(entry, now)) { counts.marked += 1 }
   }
 
   counts

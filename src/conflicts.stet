@@ -1,7 +1,7 @@
 // Who is shut out of an application. This is never saved, but worked out from the ties on every
 // call, so a tie applies from the moment that it's saved and runs out by itself.
 import ./state { Application, Entry, State, Tie }
-import ./terms
+import ./terms { Term }
 
 pub fn is_shut_out(db: State, person_id: Str, application: Application, now: Moment) -> Bool {
   claim result == any id: Text {
@@ -17,28 +17,94 @@ pub fn is_shut_out(db: State, person_id: Str, application: Application, now: Mom
   ties_of(db, person_id).any(tie => is_conflict(db, tie, application, now))
 }
 
-// Returns the ties that readers of a post are warned of. Going by when it was written keeps the
-// warning there after the tie has run out.
-pub fn ties_behind(db: State, entry: Entry, application: Application, now: Moment) -> List<Tie> {
-  claim result.is_empty() != is_marked(db, entry, application, now)
-  claim every tie in result {
-    is_behind(db, tie, entry, application, now) and any id: Text { db.ties.row(id) == tie }
-  }
+// The part of a tie that a warning needs.
+pub data Ground { member_id: Text, organization_id: Text, term: Term, declared_at: Moment }
 
-  claim every id: Text {
-    if db.ties.row(id) is some(tie) and is_behind(db, tie, entry, application, now) {
-      result.has(tie)
+fn Ground.new(tie: Tie) -> Ground {
+  Tie { member_id, organization_id, term, declared_at, .. } = tie
+  Ground { member_id, organization_id, term, declared_at }
+}
+
+// Returns each person's longest tie to each organization on an application, since that marks any
+// post that their others would. So a post costs no more to show if its writer has many ties.
+pub fn grounds_for(db: State, application: Application) -> List<Ground> {
+  claim are_grounds(result, db, application)
+
+  var longest = Map<(Text, Text), Ground>()
+  ties = db.ties.all().values()
+  for done, tie in ties {
+    invariant every pair, ground in longest {
+      pair == (ground.member_id, ground.organization_id) and ground.is_from(db, application)
+    }
+
+    invariant every earlier in ties[..done] {
+      if lists(db, application, earlier.organization_id) {
+        longest.get((earlier.member_id, earlier.organization_id)) is some(ground)
+          and ground.covers(earlier)
+      }
+    }
+
+    if not lists(db, application, tie.organization_id) { continue }
+    key = (tie.member_id, tie.organization_id)
+    if longest.get(key) is not some(kept) or tie.term.outlasts(kept.term) {
+      longest[key] = Ground(tie)
     }
   }
 
-  ties_of(db, entry.author_id).filter(
-    tie => is_conflict(db, tie, application, now) or is_conflict(db, tie, application, entry.at)
-  )
+  longest.values()
+}
+
+// Going by when a post was written keeps the warning there after the tie has run out.
+pub fn Ground.marks(self, entry: Entry, now: Moment) -> Bool {
+  @member_id == entry.author_id
+    and (@term.blocks_on(terms.day_at(now)) or @term.blocks_on(terms.day_at(entry.at)))
+}
+
+// Leaving out the shorter ties takes the warning off no post.
+pub proof fn grounds_are_enough(
+  grounds: [Ground],
+  db: State,
+  entry: Entry,
+  application: Application,
+  now: Moment,
+) {
+  require are_grounds(grounds, db, application)
+
+  claim grounds.any(ground => ground.marks(entry, now)) == is_marked(db, entry, application, now)
+}
+
+// Each is a tie to a listed organization, and each such tie has one that lasts as long.
+pub spec fn are_grounds(grounds: [Ground], db: State, application: Application) -> Bool {
+  opaque
+
+  every ground in grounds { ground.is_from(db, application) } and every id: Text {
+    if db.ties.row(id) is some(tie) and lists(db, application, tie.organization_id) {
+      any ground in grounds { ground.covers(tie) }
+    }
+  }
+}
+
+spec fn Ground.is_from(self, db: State, application: Application) -> Bool {
+  lists(db, application, @organization_id)
+    and any id: Text { db.ties.row(id) is some(tie) and self == Ground(tie) }
+}
+
+spec fn Ground.covers(self, tie: Tie) -> Bool {
+  (@member_id, @organization_id) == (tie.member_id, tie.organization_id)
+    and not tie.term.outlasts(@term)
 }
 
 pub spec fn is_marked(db: State, entry: Entry, application: Application, now: Moment) -> Bool {
-  is_shut_out(db, entry.author_id, application, now)
-    or is_shut_out(db, entry.author_id, application, entry.at)
+  any id: Text {
+    db.ties.row(id) is some(tie) and is_behind(db, tie, entry, application, now)
+  }
+}
+
+// A post is marked just when its writer is shut out, or would have been when they wrote it.
+pub proof fn marks_follow_the_door(db: State, entry: Entry, application: Application, now: Moment) {
+  claim is_marked(db, entry, application, now)
+    == (is_shut_out(db, entry.author_id, application, now)
+      or is_shut_out(db, entry.author_id, application, entry.at))
 }
 
 pub spec fn is_behind(

@@ -8,7 +8,6 @@ import ./applications { Details }
 import ./board
 import ./organizations
 import ./outcomes
-import ./quorum
 import ./roles { Role }
 import ./state { State }
 import ./terms { Term, day }

@@ -28,6 +28,18 @@ pub fn Term.last_day(self) -> Date? {
   if self is :ended(end) { end.plus_months(24) } else { none }
 }
 
+pub fn Term.outlasts(self, other: Term) -> Bool {
+  claim every day: Date {
+    if not result and @blocks_on(day) { other.blocks_on(day) }
+  }
+
+  match (self, other) {
+    (:mistaken, _) | (_, :current) => false
+    (:current, _) | (_, :mistaken) => true
+    (:ended(end), :ended(other_end)) => end > other_end
+  }
+}
+
 // Nobody gets in early: a tie that blocks on some day has blocked on every day before it, and one
 // that ends later blocks for at least as long.
 pub proof fn has_no_gaps(term: Term, end: Date, earlier: Date, later: Date) {

@@ -3,7 +3,7 @@ import calls
 import server/backend { Now, Tx, User }
 import server/private_rows { Private }
 import ./access { Admission }
-import ./conflicts
+import ./conflicts { Ground }
 import ./quorum { Headcount }
 import ./state { Application, Outcome, State, Tie }
 
@@ -57,8 +57,14 @@ export query visit(user: User, db: State, now: Now, id: Text) -> Visit {
 }
 
 pub fn thread(db: State, admission: Admission, now: Moment) -> Thread {
+  claim if admission.is_from(db) {
+    is_whole(result, db, admission.id, admission.application, now)
+  }
+
   (application, dossier) = (admission.application, admission.dossier(db))
-  entries = admission.entries(db).map(((id, entry)) => shown(db, application, id, entry, now))
+  grounds = conflicts.grounds_for(db, application)
+  entries =
+    admission.entries(db).map(((id, entry)) => shown(db, application, grounds, id, entry, now))
   Thread {
     stage: Stage(admission.id, entries, quorum.headcount(db, application, now)),
     title: application.title,
@@ -83,13 +89,23 @@ fn Stage.new(id: Str, entries: [Entry], headcount: Headcount) -> Stage {
   }
 }
 
-fn shown(db: State, application: Application, id: Str, entry: state.Entry, now: Moment) -> Entry {
-  claim result.id == id and is_faithful(result, db, entry, application, now)
+fn shown(
+  db: State,
+  application: Application,
+  grounds: [Ground],
+  id: Str,
+  entry: state.Entry,
+  now: Moment,
+) -> Entry {
+  claim result.id == id
+  claim if conflicts.are_grounds(grounds, db, application) {
+    is_faithful(result, db, entry, application, now)
+  }
 
-  warnings = conflicts.ties_behind(db, entry, application, now).map(tie => Warning {
-    organization: db.organization_name(tie.organization_id),
-    declared_at: tie.declared_at,
-    is_late: tie.declared_at >= entry.at,
+  warnings = grounds.filter(ground => ground.marks(entry, now)).map(ground => Warning {
+    organization: db.organization_name(ground.organization_id),
+    declared_at: ground.declared_at,
+    is_late: ground.declared_at >= entry.at,
   })
 
   Entry { id, author: db.name_of(entry.author_id), at: entry.at, content: entry.content, warnings }
@@ -158,7 +174,8 @@ spec fn is_whole(given: Thread, db: State, id: Str, application: Application, no
 }
 
 // An entry is shown as it was written. It's marked just when its writer is shut out, or would have
-// been when they wrote it, and its warnings name just the ties that are the reason.
+// been when they wrote it, and its warnings name just the organizations that are the reason, each
+// with the date of such a tie.
 spec fn is_faithful(
   entry: Entry,
   db: State,
@@ -177,7 +194,7 @@ spec fn is_faithful(
     }
     and every id: Text {
       if db.ties.row(id) is some(tie) and conflicts.is_behind(db, tie, saved, application, now) {
-        any warning in entry.warnings { tells_of(warning, db, tie, saved) }
+        entry.warnings.any(it => it.organization == db.organization_name(tie.organization_id))
       }
     }
 }

@@ -110,6 +110,22 @@ test "a warning stays after its tie has run out, but only on the earlier posts" 
   })
 }
 
+test "a post has one warning for each organization, dated by the longest tie" with scenarios {
+  play(() => {
+    Committee { ann, bo, meals, .. } = convene()
+    ann.send(Server.threads.post(meals, "Fund it."))
+    declare(ann, "Clinic", ended: "2026-01-01")
+    for organization in ["Clinic", "Clinic", "Library"] {
+      wait(1h)
+      declare(ann, organization)
+    }
+
+    dates = ann.send(Server.ties.mine()).reversed().map(it => it.declared_at)
+    expect read(bo, meals).entries[0].warnings.map(it => (it.organization, it.declared_at))
+      == [("Clinic", dates[1]), ("Library", dates[3])]
+  })
+}
+
 test "a post that races a tie is either refused, or kept with a warning" with scenarios {
   play(() => {
     Committee { ann, bo, meals, .. } = convene()

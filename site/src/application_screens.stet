@@ -95,7 +95,8 @@ view ApplicationFields(edit details: Draft<Details>, directory: [Organization]) 
   <label>"Summary" <textarea rows="5" value={edit @details.summary}></textarea></label>
 }
 
-// This goes by what's saved now, which may list an organization that another officer has just added.
+// This goes by what's saved now, which may list an organization that another officer has just
+// added.
 view Removals(saved: Details, draft: Draft<Details>, directory: [Organization]) {
   live kept_ids = [draft.applicant_id.text()] + (draft.partner_ids.value() else [])
   live removed = ([saved.applicant_id] + saved.partner_ids)

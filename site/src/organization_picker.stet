@@ -3,8 +3,8 @@ import widgets/combobox { Option }
 import ../../share/names
 import ../../src/organizations { Organization, OrganizationName }
 
-// Until a new organization has an id, this and its name stand in for one. So it has its place in the
-// choice at once, and the server refuses a form that's sent too soon.
+// Until a new organization has an id, this and its name stand in for one. So it has its place in
+// the choice at once, and the server refuses a form that's sent too soon.
 const new_prefix = "new:"
 
 // `on.change` is given all the ids that are now chosen.
