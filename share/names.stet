@@ -29,6 +29,9 @@ pub fn are_same(first: Str, second: Str) -> Bool {
 expect are_same("The Boys & Girls Club, Inc.", "boys and girls club")
 expect are_same("St. Mary’s Café", "st marys cafe")
 expect are_same("Foodbank", "Food Bank")
+expect are_same("TheArc", "The Arc")
+expect are_same("Arts Co.Inc.", "Arts Co., Inc.")
+expect not are_same("AND", "🎭")
 expect not are_same("Eastside Clinic", "Westside Clinic")
 
 // Counts the typed words that are in a name. A search offers every name that has any of them, so
