@@ -5,7 +5,7 @@ import unicode
 
 const filler_words: List<Text> = ["the", "and", "of", "inc", "incorporated", "llc", "ltd"]
 
-// Returns the words that tell a name from others, without case, accents or punctuation.
+// Returns a name's words, without case, accents or punctuation.
 fn words_of(name: Str) -> List<Text> {
   var plain = ""
   for character in text_search.fold(name).chars {
@@ -16,14 +16,20 @@ fn words_of(name: Str) -> List<Text> {
 
   var words = List<Text>()
   for word in plain.split(' ') {
-    if not word.is_empty() and not filler_words.has(word) { words.push(word) }
+    if not word.is_empty() { words.push(word) }
   }
 
   words
 }
 
+fn without_filler(words: [Text]) -> List<Text> { words.filter(word => not filler_words.has(word)) }
+
+// A filler word can't be told once it's run into its neighbor, so the whole names are compared too.
 pub fn are_same(first: Str, second: Str) -> Bool {
-  words_of(first).join("") == words_of(second).join("")
+  (first_words, second_words) = (words_of(first), words_of(second))
+  gist = without_filler(first_words).join("")
+  first_words.join("") == second_words.join("")
+    or (not gist.is_empty() and gist == without_filler(second_words).join(""))
 }
 
 expect are_same("The Boys & Girls Club, Inc.", "boys and girls club")
@@ -37,8 +43,9 @@ expect not are_same("Eastside Clinic", "Westside Clinic")
 // Counts the typed words that are in a name. A search offers every name that has any of them, so
 // that someone who types "Riverside Food Pantry" is still shown "Riverside Food Bank".
 pub fn shared_words(name: Str, typed: Str) -> Int {
-  whole = words_of(name).join("")
-  words_of(typed).count(word => whole.contains(word))
+  if are_same(name, typed) { return max(1, words_of(typed).size) }
+  gist = without_filler(words_of(name)).join("")
+  without_filler(words_of(typed)).count(word => gist.contains(word))
 }
 
 expect shared_words("Riverside Food Bank", "the riverside food pantry") == 2
