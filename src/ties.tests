@@ -72,6 +72,24 @@ test "a tie is declared once, whatever the network does" with scenarios, test_ta
   })
 }
 
+test "a member isn't told that a tie applies when it has run out" with scenarios, test_tabs {
+  play(() => {
+    tab = convene().ann.open_tab("/ties")
+    declare_past_tie(tab, "2016-06-30")
+    expect tab.is_visible(
+      "Your tie is declared. It ended over two years ago, so it blocks nothing."
+    )
+  })
+}
+
+fn declare_past_tie(tab: BrowserTab, end: Str) {
+  tab.click("Declare a tie")
+  pick(tab, "Organization", "cli", "Clinic")
+  tab.click("This tie has ended")
+  tab.type("End date", end)
+  tab.click("Declare")
+}
+
 // ## Corrections
 
 test "a member ends their own tie, but can't backdate it to get in" with scenarios, test_tabs {
