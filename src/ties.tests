@@ -82,6 +82,15 @@ test "a member isn't told that a tie applies when it has run out" with scenarios
   })
 }
 
+test "a member is told that a tie applies just when it shuts them out" with scenarios, test_tabs {
+  play(() => {
+    ann = convene().ann
+    tab = ann.open_tab("/ties")
+    declare_past_tie(tab, each("2027-03-01", "2025-02-28", "2025-02-27", "1926-06-30"))
+    expect tab.screen().contains("applies from now") == (shut_out_of(ann) == ["Weekend meals"])
+  })
+}
+
 fn declare_past_tie(tab: BrowserTab, end: Str) {
   tab.click("Declare a tie")
   pick(tab, "Organization", "cli", "Clinic")
