@@ -59,5 +59,5 @@ pub fn declaration(person: TestClient, organization: Str, ended: Str? = none) ->
 }
 
 pub fn declare(person: TestClient, organization: Str, ended: Str? = none) {
-  person.send(Server.ties.declare(declaration(person, organization, ended)))
+  _ = person.send(Server.ties.declare(declaration(person, organization, ended)))
 }

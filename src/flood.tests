@@ -29,7 +29,7 @@ fn open_long_thread(edit db: State, edit tx: Tx) -> Text {
 
 fn declare(edit db: State, edit tx: Tx, organization_id: Str) {
   declaration = Declaration { organization_id, nature: :board }
-  ties.declare(backend.fake_user("sam"), edit db, edit tx, declaration)
+  _ = ties.declare(backend.fake_user("sam"), edit db, edit tx, declaration)
 }
 
 fn count_marked(db: State, id: Str) -> Int {
@@ -53,7 +53,7 @@ fn add_to_pile(edit db: State, edit tx: Tx, pile: Pile, number: Int) {
   match pile {
     :end_dates => {
       declaration = Declaration { organization_id: "clinic", nature: :donor, ended: end }
-      ties.declare(sam, edit db, edit tx, declaration)
+      _ = ties.declare(sam, edit db, edit tx, declaration)
     }
     :other_organizations => {
       db.organizations.insert("club {number}", Organization { name: "Club {number}" })

@@ -195,7 +195,7 @@ fn perform(edit db: State, edit tx: Tx, model: Model, action: Action) {
   match action {
     :declare(org, ago) => {
       ended = ago.map(it => first_of(model.month - it.months))
-      ties.declare(user, edit db, edit tx, ties.Declaration {
+      _ = ties.declare(user, edit db, edit tx, ties.Declaration {
         organization_id: org.name,
         nature: :board,
         ended,

@@ -75,7 +75,8 @@ export query register(user: User, db: State, now: Now) -> List<Tie> {
   access.all_ties(db, user).map(((id, tie)) => shown(db, id, tie, now))
 }
 
-export mutation declare(user: User, edit db: State, edit tx: Tx, declaration: Declaration) {
+// Returns whether the tie blocks, which it doesn't if it has already run out.
+export mutation declare(user: User, edit db: State, edit tx: Tx, declaration: Declaration) -> Bool {
   spec declared = state.Tie {
     member_id: user.id,
     organization_id: declaration.organization_id,
@@ -99,6 +100,8 @@ export mutation declare(user: User, edit db: State, edit tx: Tx, declaration: De
     }
   }
 
+  claim if succeeds { result == declared.term.blocks_on(terms.day_at(tx.now)) }
+
   // Its owner is then shut out of any application that lists the organization, by any of its names.
   claim every application: state.Application {
     if succeeds
@@ -114,6 +117,7 @@ export mutation declare(user: User, edit db: State, edit tx: Tx, declaration: De
   check_not_in_future(term, tx.now)
   tie = state.Tie { member_id: user.id, organization_id, nature, note, term, declared_at: tx.now }
   db.ties.insert(tx.new_id(), tie)
+  term.blocks_on(terms.day_at(tx.now))
 }
 
 export mutation correct(

@@ -18,8 +18,13 @@ pub view DeclareDialog(directory: [Organization], on.close) {
   fn declare(nature: Nature, ended: Date?, note: Note) {
     organization_id =
       copy (@chosen_ids.first() else fail calls.invalid("Choose an organization from the list."))
-    await Server.ties.declare(Declaration { organization_id, nature, ended, note })
-    toasts.show("Your tie is declared, and applies from now.", kind: :success)
+    is_blocking = await Server.ties.declare(Declaration { organization_id, nature, ended, note })
+    if is_blocking {
+      toasts.show("Your tie is declared, and applies from now.", kind: :success)
+    } else {
+      toasts.show("Your tie is declared. It ended over two years ago, so it blocks nothing.")
+    }
+
     await on.close()
   }
 
