@@ -184,3 +184,13 @@ test "whatever two officers change at once, the form names just what a save take
     }
   })
 }
+
+test "the browser asks before a reload loses an unsaved edit" with scenarios, test_tabs {
+  play(() => {
+    Committee { dee, meals, .. } = convene()
+    tab = dee.open_tab("/applications/{meals}/edit")
+    tab.type("Summary", "Nine months only.")
+    tab.reload()
+    expect tab.browser_messages() == ["Leave site?"]
+  })
+}

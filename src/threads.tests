@@ -80,6 +80,20 @@ test "a post that's overtaken by a tie is refused, and its writer is told why"
   })
 }
 
+test "the browser asks before a reload loses an unsent post" with scenarios, test_tabs {
+  play(() => {
+    Committee { ann, meals, .. } = convene()
+    tab = ann.open_tab("/applications/{meals}")
+    tab.type("Your post", "I visited them last week.")
+    tab.click("Post")
+    tab.reload()
+    expect tab.browser_messages().is_empty()
+    tab.type("Your post", "Here's all that I saw.")
+    tab.reload()
+    expect tab.browser_messages() == ["Leave site?"]
+  })
+}
+
 // ## Without the page
 
 test "no role lets a tied person read or post, and a visitor gets nothing" with scenarios {
