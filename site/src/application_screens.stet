@@ -7,7 +7,7 @@ import ../../src/applications { Details }
 import ../../src/organizations { Organization }
 import ../../src/quorum
 import ./headcount { Seats }
-import ./layout { Field, FormButtons, Shell }
+import ./layout { AskBeforeLeaving, Field, FormButtons, Shell }
 import ./organization_picker { OrganizationPicker }
 import ./words
 
@@ -50,7 +50,9 @@ view EditApplication(id: Text) at "/applications/{id}/edit" in Shell {
   <title>"Edit the application"</title>
   <main class="flow narrow">
     <h1>"Edit the application"</h1>
+    <AskBeforeLeaving form_id="application"/>
     <form
+      id="application"
       edits={edit @draft}
       key={id}
       data-never-store=""

@@ -4,6 +4,7 @@ import icons { Icon }
 import locale
 import widgets/relative_time { RelativeTime }
 import ../../src/threads { Entry, Minute, Thread, Warning }
+import ./layout { AskBeforeLeaving }
 import ./outcome_forms { OutcomeBadge }
 import ./words
 
@@ -79,7 +80,9 @@ fn caution(author: Str, warning: Warning) -> Text {
 
 // An unsent post isn't kept on the device, where it would outlast its writer's access.
 view PostForm(id: Str) {
+  <AskBeforeLeaving form_id="new-post"/>
   <form
+    id="new-post"
     data-never-store=""
     key={id}
     on.submit={

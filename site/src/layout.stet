@@ -1,5 +1,6 @@
 // What the screens share.
 import avatar { Avatar }
+import form_state
 import icons { Icon }
 import router
 import widgets/dialog
@@ -90,6 +91,15 @@ pub view FormButtons(label: Str, on.cancel) {
     <button type="button" on.click={on.cancel()}>"Cancel"</button>
     <button class="primary">{label}</button>
   </footer>
+}
+
+// For a form that isn't kept on the device, whose text a reload would lose.
+pub view AskBeforeLeaving(form_id: Str) {
+  task ask {
+    run while form_state.is_dirty(form_id)
+
+    await router.ask_before_leaving("Leave, and lose what you've typed?")
+  }
 }
 
 // An input and its label. If what's typed is refused, Stet puts the reason after the label, inside
