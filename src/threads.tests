@@ -51,6 +51,7 @@ test "the opening, a post and a late tie each show their own date" with scenario
     wait(24h)
     tab = bo.open_tab("/applications/{meals}")
     expect tab.is_visible("Opened Mar 1, 2027") and tab.is_visible("2 days ago")
+    expect tab.has_text(css(".byline"), "Mar 2, 2027")
     expect tab.texts(css(".caution"))
       == ["Ann declared a tie to Clinic on Mar 3, 2027, after this was posted."]
   })
