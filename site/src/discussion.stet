@@ -33,7 +33,9 @@ view EntryRow(entry: Entry) {
     <div class="body">
       <p class="byline">
         <strong>{entry.author}</strong>
-        <small class="muted"><RelativeTime at={entry.at} is_past={true}/></small>
+        <small class="muted">
+          <RelativeTime at={entry.at} is_past={true}/>" · {locale.date_time(entry.at)}"
+        </small>
       </p>
       for i, warning in entry.warnings key i {
         <p class="caution warning">
