@@ -3,13 +3,26 @@
 ## Open questions
 Each has the answer that the app gives today.
 
+These answers allow some harm, so please settle them before a release:
+
+- **May an officer who is shut out of a thread still sway it from outside?** Yes. They can lower the minimum, which lifts its warning. If it lists an organization that they have no tie to, they can let someone in by striking out a tie to that, or put someone out by linking a name to it. A secretary can also remove its members, or invite a second account of their own as a chair, and read and close it from there. The alternative is that a second officer has to agree.
+- **Does undoing a link restore the links that it replaced?** No. Say that Pantry is another name for Food Bank, and Food Bank is linked to Choir by mistake and then separated. Pantry stays with Choir, so a tie to Pantry stops blocking Food Bank's threads until it's linked again. No thread notes a link or a separation. The alternative is to save what each name was first linked to.
+- **Is ending your own tie a way of letting yourself back in?** It can be, early. You can date the end three months back, even over an officer's date, so you could be back in after 21 months. The alternative is that any date before today takes an officer.
+- **May a closed application be edited?** Yes. $12,500 that was recommended can become $125,000, and the thread only says that it was edited. The alternative is to reopen it first.
+- **Does a closed thread warn if late ties leave too few members?** No. Its posts are marked, but its record still lists those members as eligible, and the board shows only the outcome. The alternative is to flag it for reopening.
+- **Can the list of organizations give an applicant away?** Yes. Everyone sees a name as soon as it's added, and its id shows when that was. So someone who is shut out can guess that it was added for the application that was opened next. The alternative is to show a name only to someone who searches for it.
+- **Can an officer take the warning off their own old post?** Yes, once their tie has run out, by taking the organization off the application. The thread notes that edit. The alternative is to judge a post by what was listed when it was written too.
+- **May two people have the same name?** Yes, and a new name shows on old posts. So a secretary can make their own posts look like a member's. The alternative is to refuse a name that's in use, or keep the old one on old posts.
+- **Is there a limit on what one person may add?** No, and nothing is ever removed. About 8,000 of the largest posts make a thread too large to read or close, and thousands of ties or organizations slow the app for everyone. The alternative is a daily allowance.
+
+The rest are choices:
+
 - **Does the secretary count toward the minimum?** No. The members and the chair do. The secretary may read and post, and a tie shuts them out like anyone else.
 - **What is the minimum?** Three, until an officer changes it. It's the same for every application.
 - **Does a thread with too few members stop?** No. The brief says to warn, so those who are left can still talk.
 - **May someone who is shut out be told which tie did it, or that the thread is short of members?** No. "Only the title" is taken literally.
 - **When exactly are the two years over?** Once the second anniversary of the end date has passed in every time zone, which is noon UTC on the next day. A tie that ended on February 29 blocks through February 28.
-- **Is a post marked if the tie only began after it was written?** Yes. Ties have no start date, so the warning says when the tie was declared, and readers can judge.
-- **Is ending your own tie a way of letting yourself back in?** No, though it does start the two years. You can date the end three months back, so you could be back in after 21 months without an officer having agreed.
+- **Is a post marked if the tie only began after it was written?** Yes. Ties have no start date, so the warning says when a late tie was declared, and readers can judge.
 - **What if every officer has a tie to an application?** Then none of them can edit or close it, or see that it's short of members. The secretary can make another member a chair for as long as that takes.
 
 ## Rules that always hold
@@ -30,7 +43,7 @@ The chair and the secretary are the *officers*.
 4. What you posted before you were shut out stays visible to the others, with a warning.
 5. A post is in its writer's name, and is never changed or removed.
 6. Only you declare your ties. A tie is never removed, and each correction is recorded.
-7. Nothing that you do yourself lets you back into a thread.
+7. No change that you make lets your account back into a thread, though a tie that you end does run out.
 8. Only the secretary opens an application, and only an officer changes one, or the minimum.
 9. Only an officer with no tie to an organization corrects other people's ties to it, or renames, links or separates it. For a link, that goes for both of its ends.
 10. Nobody posts in a closed thread.
@@ -42,10 +55,10 @@ The chair and the secretary are the *officers*.
 - You can lengthen your own tie, or give it an end date up to three months back. Anything else takes an officer.
 - A tie that's struck out as a mistake stays on the record, but blocks nothing and marks no posts.
 - A post keeps its warning after the tie has run out. It loses it if the organization is taken off the application, or an officer's correction shows that the tie didn't apply then.
-- A thread's readers see who has stepped out, and a warning names the organization and the day that the tie was declared. The kind of tie and its note are only for its owner and the officers.
-- A thread can be closed with too few members, and its record then says so. An officer who has missed a post or a late tie is asked to look again first.
+- A thread's readers see who has stepped out, and a post has one warning for each organization. That goes by the writer's longest tie to it, and gives the day that it was declared if that came after the post. The kind of tie and its note are only for its owner and the officers.
+- A thread can be closed with too few members, and its record then says so. An officer who has missed a post, a warning or a change in who is eligible is asked to look again first.
 - Ties apply to closed threads too.
 - Someone counts toward the minimum from when they accept their invitation until they're marked as left.
-- Everyone can read the list of organizations, including one that was just added for an application. It doesn't say who added a name, or why.
-- An organization can't be added twice under names that differ only in case, accents, spacing, punctuation or words such as "the" and "Inc." If it's listed under two other names, an officer links them, and a tie to either counts for both.
+- An unsent post or an unsaved edit isn't kept on the device, so the page asks before you leave it.
+- An organization can't be added twice under names that differ only in case, accents, spacing and punctuation, or in separate words such as "the" and "Inc." If it's listed under two other names, an officer links them, and a tie to either counts for both.
 - Everyone is asked to confirm their ties when they join, and again after a year. That's a reminder, and doesn't keep them from reading.

@@ -20,18 +20,18 @@ NOTES.md says who may do what. In the code, start with src/conflicts.stet, which
 | Everyone else sees it all | The board lists every application once, with its own details and, while it's open, its counts of members and marked posts. A thread has its own details and count, and every entry in order | The count of what's new to you |
 | Someone who is shut out can't post, edit or close | For every mutation. Anyone else can post in an open thread, and it's saved as they wrote it | That an officer with no tie can close and reopen |
 | They never count toward the minimum | The count is exactly the serving members and chair who aren't shut out, and is called too few just when it's under the minimum. The names beside it, and in a closing's record, have each serving member once, on the right side | That the application form's preview counts for the organizations that were chosen, and that an officer who has missed something is asked to look again |
-| Their earlier posts stay, with a warning | No mutation changes or removes a post. A post is marked just when its writer is shut out, or would have been on the day that they wrote it. Its warnings name just the ties that are the reason, and when each was declared | The warning's wording |
+| Their earlier posts stay, with a warning | No mutation changes or removes a post. A post is marked just when its writer is shut out, or would have been on the day that they wrote it. Its warnings name just the organizations that are the reason, each with the day that such a tie was declared | The warning's wording, and that there's only one for each organization |
 | Only you declare your ties. They're never removed, and each correction is recorded | For every mutation | |
 | A tie's kind and note are for you and the officers | Your list has all of your ties and no others, and only an officer gets the register | That no other route gives them away |
-| Nothing that you do lets you back in | No mutation ends with its caller let in to a thread that they were shut out of. Correcting your own tie lifts no block for the next 20 months, though a tie that you end does run out | The exact limit of three months on backdating |
-| Only the secretary opens an application, and only an officer sets the minimum. Only an officer with no tie changes an application, an organization or someone else's tie | For every mutation | That only the secretary manages people, and sees their email addresses |
+| No change of yours lets your account back in | No mutation ends with its caller let in to a thread that they were shut out of. Correcting your own tie lifts no block for the next 20 months, though a tie that you end does run out | The exact limit of three months on backdating |
+| Only the secretary opens an application, and only an officer sets the minimum. Only an officer with no tie to it changes an application or an organization, or someone else's tie to that organization | For every mutation | That only the secretary manages people, and sees their email addresses |
 | Nobody posts in a closed thread, and each change to an application adds an entry to its thread | For every mutation | What the entry for an edit or a reopening says |
 
 Two rules aren't proved, but are checked on every change: each person has the role and the standing of their account, and nobody is added without one. The proofs about roles and counts rest on those. When a new release starts on older data or a backup, it checks the links, and that every application has its details.
 
-Nothing about the page is proved, including that its forms send what was typed. The proofs trust Stet's store, its sign-in and the server's clock. They don't cover a call that panics, or what can be learned from how long a reply takes. src/model.tests plays generated histories against a plain model, to catch a panic or a wrong refusal, and src/secrets.tests tries every route for leaks.
+Nothing about the page is proved, including that its forms send what was typed. The proofs trust Stet's store, its sign-in and the server's clock. They don't cover a call that panics, or what can be learned from how long a reply takes. src/model.tests plays generated histories against a plain model, to catch a panic or a wrong refusal, and src/secrets.tests tries every route for leaks. Nothing about time or memory is proved, and src/flood.tests tries thousands of posts and ties.
 
-The app can't know of a tie that nobody declares, or take back what someone has already read. It also trusts the secretary, who could invite a second account of their own, and can demote or remove another secretary.
+The app can't know of a tie that nobody declares, or take back what someone has already read. It also trusts the officers, and a secretary can demote or remove another. NOTES.md begins with the harms that these rules still allow.
 
 The page uses Stet's data table, combobox, dialogs, menus, tabs and toasts. The board, your own ties and the directory are plain lists and not data tables, since they have no columns to compare.
 

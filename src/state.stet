@@ -43,7 +43,7 @@ pub type OrganizationName = Text
   where not it.is_blank() and it.char_count() <= 120, "Enter a name of up to 120 characters."
 
 // If an organization has been listed under several names, the others have the main one's id in
-// `same_as`. Ties and applications keep the name that they were given, so a link can be undone.
+// `same_as`. Ties and applications keep the name that they were given, so it can be separated.
 pub data Organization { name: OrganizationName, same_as: Text? = none }
 
 pub type Nature = board | employee | volunteer | donor | business | family | other
