@@ -3,7 +3,7 @@ import test_tabs { css }
 import server/scenarios { TestClient }
 import ./account { signed_in }
 import ./board { shut_out_of }
-import ./committee { Committee, convene, declare, organization_id }
+import ./committee { Committee, convene, declare, open, organization_id }
 import ./main { play }
 import ./people { joined }
 import ./ties { pick }
@@ -68,6 +68,46 @@ test "a link carries an entry's other names with it, and can't go in a circle" w
     link_names(dee, "Singers", "Choir")
     expect shut_out_of(ann) == ["Weekend meals"]
     expect link_names(dee, "Choir", "Library") fails e and e.kind is :invalid
+  })
+}
+
+// Ann has a tie to Pantry, which is another name for Food Bank. That has been linked to Choir.
+fn link_by_mistake() -> Committee {
+  committee = convene()
+  Committee { secretary, ann, .. } = committee
+  _ = open(secretary, "Spring concert", "Choir")
+  _ = ann.send(Server.organizations.add("Pantry"))
+  declare(ann, "Pantry")
+  link_names(secretary, "Pantry", "Food Bank")
+  expect shut_out_of(ann) == ["Weekend meals"]
+  link_names(secretary, "Food Bank", "Choir")
+  expect shut_out_of(ann) == ["Spring concert", "Weekend meals"]
+  committee
+}
+
+test "a name that's separated takes back the names that it brought" with scenarios, test_tabs {
+  play(() => {
+    Committee { secretary, ann, .. } = link_by_mistake()
+    tab = secretary.open_tab("/organizations")
+    tab.click("Change Choir")
+    tab.click("Separate Food Bank")
+    tab.click("Separate")
+    expect shut_out_of(ann) == ["Weekend meals"]
+    expect tab.texts(css("main li strong")) == ["Choir", "Clinic", "Food Bank", "Library"]
+    expect tab.texts(css("main li:has(small) strong")) == ["Food Bank"]
+      and tab.is_visible("Also known as Pantry")
+  })
+}
+
+test "it doesn't take back one that has been separated since" with scenarios {
+  play(() => {
+    Committee { secretary, ann, .. } = link_by_mistake()
+    for name in ["Pantry", "Food Bank"] {
+      secretary.send(Server.organizations.separate(as_seen(secretary, name)))
+    }
+
+    expect secretary.send(Server.organizations.list()).all(it => it.same_as is none)
+    expect shut_out_of(ann).is_empty()
   })
 }
 
