@@ -57,7 +57,7 @@ data ModelThread { listed: List<Org>, is_closed: Bool = false, entries: List<Mod
 
 data Model {
   month: Int = 0,
-  main_names: List<Org> = Org.all,
+  links: List<Org?> = List.filled(Org.all.size, none),  // what each name was linked to
   ties: List<ModelTie> = [],
   threads: List<ModelThread> = [
     ModelThread { listed: [:choir] },
@@ -65,12 +65,16 @@ data Model {
   ],
 }
 
+fn Model.main_name(self, org: Org) -> Org {
+  if @links[Int(org)] is some(next) { @main_name(next) } else { org }
+}
+
 fn Model.has_tie(self, who: Who, orgs: [Org], month: Int) -> Bool {
   @ties.any(tie => {
     tie.who == who
       and not tie.is_struck
       and month <= (tie.end_month else month) + 24
-      and orgs.any(org => @main_names[Int(org)] == @main_names[Int(tie.org)])
+      and orgs.any(org => @main_name(org) == @main_name(tie.org))
   })
 }
 
@@ -83,8 +87,7 @@ fn Model.allows(self, who: Who, action: Action) -> Bool {
     :declare(_, _) | :read(_) | :wait(_) => true
     :correct(number, ending) =>
       not @ties.is_empty() and @may_correct(who, @ties[Int(number) % @ties.size], ending)
-    :link(org, other) =>
-      @is_impartial(who, [org, other]) and @main_names[Int(org)] != @main_names[Int(other)]
+    :link(org, other) => @is_impartial(who, [org, other]) and @main_name(org) != @main_name(other)
     :separate(org) => @is_impartial(who, [org])
     :relist(topic, applicant, partner) =>
       @is_impartial(who, @threads[Int(topic)].listed) and applicant != partner
@@ -114,11 +117,8 @@ fn Model.apply(edit self, who: Who, action: Action) {
       @ties[index].is_struck = ending is :mistaken
       @ties[index].end_month = if ending is :ended(ago) { @month - ago.months } else { none }
     }
-    :link(org, other) => {
-      (old_main, new_main) = (@main_names[Int(org)], @main_names[Int(other)])
-      @main_names = @main_names.map(it => if it == old_main { new_main } else { it })
-    }
-    :separate(org) => @main_names[Int(org)] = org
+    :link(org, other) => @links[Int(@main_name(org))] = @main_name(other)
+    :separate(org) => @links[Int(org)] = none
     :relist(topic, applicant, partner) => if @threads[Int(topic)].listed != [applicant, partner] {
       @threads[Int(topic)].listed = [applicant, partner]
       @add_entry(who, topic)
@@ -312,5 +312,19 @@ test "the exports agree with a plain model, after each step of any history" (his
 
     for older in screens { expect_stale_is_refused(older, db, now) }
     screens = Topic.all.map(it => threads.visit(backend.fake_user("dee"), db, now, id_of(db, it)))
+  }
+}
+
+// A whole history seldom has links upon links, so these have nothing else.
+test "separating a name cuts its own link, and no other" (steps: List<(Org, Org?)>) {
+  var db = first_state(), model = Model {}
+  var tx = saved_state.fake_tx("sam", first_of(0).start_of_day())
+  for (org, other) in steps {
+    action: Action = if other is some(target) { :link(org, target) } else { :separate(org) }
+    if not model.allows(:sam, action) { continue }
+    perform(edit db, edit tx, model, action)
+    model.apply(:sam, action)
+    expect Org.all.map(it => db.main_id(it.name))
+      == Org.all.map(it => Text(model.main_name(it).name))
   }
 }

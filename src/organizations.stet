@@ -109,6 +109,31 @@ export mutation separate(user: User, edit db: State, edit tx: Tx, seen: Seen<Org
   db.organizations.put(id, state.Organization { ..saved, same_as: none })
 }
 
+// Proves that linking a main name and at once separating it leaves everyone shut out of just what
+// they were before. Nothing calls this.
+pub fn separating_undoes_a_link(
+  user: User,
+  edit db: State,
+  edit tx: Tx,
+  unlinked: Seen<Organization>,
+  linked: Seen<Organization>,
+  other_id: Text,
+) {
+  spec id = unlinked.value.id
+  claim every person_id: Text, application: state.Application, now: Moment {
+    if succeeds
+        and (old db).has_direct_links()
+        and (old db).main_id(id) == id
+        and linked.value.id == id {
+      conflicts.is_shut_out(db, person_id, application, now)
+        == conflicts.is_shut_out(old db, person_id, application, now)
+    }
+  }
+
+  link(user, edit db, edit tx, unlinked, other_id)
+  separate(user, edit db, edit tx, linked)
+}
+
 fn check_unique(db: State, id: Str, name: Str) {
   for row in db.organizations.all() {
     other = row.value()
