@@ -6,7 +6,6 @@ Each has the answer that the app gives today.
 These answers allow some harm, so please settle them before a release:
 
 - **May an officer who is shut out of a thread still sway it from outside?** Yes. They can lower the minimum, which lifts its warning. If it lists an organization that they have no tie to, they can let someone in by striking out a tie to that, or put someone out by linking a name to it. A secretary can also remove its members, or invite a second account of their own as a chair, and read and close it from there. The alternative is that a second officer has to agree.
-- **Does undoing a link restore the links that it replaced?** No. Say that Pantry is another name for Food Bank, and Food Bank is linked to Choir by mistake and then separated. Pantry stays with Choir, so a tie to Pantry stops blocking Food Bank's threads until it's linked again. No thread notes a link or a separation. The alternative is to save what each name was first linked to.
 - **Is ending your own tie a way of letting yourself back in?** It can be, early. You can date the end three months back, even over an officer's date, so you could be back in after 21 months. The alternative is that any date before today takes an officer.
 - **May a closed application be edited?** Yes. $12,500 that was recommended can become $125,000, and the thread only says that it was edited. The alternative is to reopen it first.
 - **Does a closed thread warn if late ties leave too few members?** No. Its posts are marked, but its record still lists those members as eligible, and the board shows only the outcome. The alternative is to flag it for reopening.
@@ -49,6 +48,7 @@ The chair and the secretary are the *officers*.
 10. Nobody posts in a closed thread.
 11. A link leads straight to an organization's main name, and never to another link.
 12. Every edit, closing and reopening is noted in the thread.
+13. Linking a main name and at once separating it leaves everyone shut out of just what they were before.
 
 ## Other rules
 - An end date can't be in the future. Until it comes, the tie is current.
@@ -61,4 +61,5 @@ The chair and the secretary are the *officers*.
 - Someone counts toward the minimum from when they accept their invitation until they're marked as left.
 - An unsent post or an unsaved edit isn't kept on the device, so the page asks before you leave it.
 - An organization can't be added twice under names that differ only in case, accents, spacing and punctuation, or in separate words such as "the" and "Inc." If it's listed under two other names, an officer links them, and a tie to either counts for both.
+- A link joins two main names, and separating a name cuts only its own link. It takes back every name that it brought, apart from those separated since. A link that an older release saved counts as made to the name that it led to at the upgrade.
 - Everyone is asked to confirm their ties when they join, and again after a year. That's a reminder, and doesn't keep them from reading.

@@ -15,7 +15,7 @@ NOTES.md says who may do what. In the code, start with src/conflicts.stet, which
 |-|-|-|
 | You're shut out just when you have a tie to a listed organization that's current, or ended within two years | For every role, set of ties and date. The date turns at noon UTC, so the two years are never over early in any time zone | |
 | That holds from the moment it's saved | A valid declaration is accepted and saved as entered, and shuts its owner out unless it has already run out. An application is saved with its applicant and every partner, when it's opened or edited. A secretary can always open a valid one | That a valid edit is accepted |
-| A tie counts under all of an organization's names | No mutation makes a chain or a circle of links. Linking moves all of one organization's names and no others, and separating moves just one name | That a valid link is accepted, and which spellings count as the same name |
+| A tie counts under all of an organization's names | No mutation makes a chain or a circle of links. Linking moves all of one organization's names and no others, and separating moves just one name and those on its list of what it brought. Linking a main name and at once separating it shuts everyone out of just what they were before | That a valid link or separation is accepted, that a name comes off those lists when it's separated, and which spellings count as the same name |
 | Someone who is shut out sees only the title | The thread and the board send them just that. If they try to read, post, edit, close or reopen, the reply depends on nothing saved but the title and their role. No route can read posts or a summary without that check | That no other route gives anything away, such as the partners |
 | Everyone else sees it all | The board lists every application once, with its own details and, while it's open, its counts of members and marked posts. A thread has its own details and count, and every entry in order | The count of what's new to you |
 | Someone who is shut out can't post, edit or close | For every mutation. Anyone else can post in an open thread, and it's saved as they wrote it | That an officer with no tie can close and reopen |

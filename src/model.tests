@@ -315,9 +315,18 @@ test "the exports agree with a plain model, after each step of any history" (his
   }
 }
 
-// A whole history seldom has links upon links, so these have nothing else.
-test "separating a name cuts its own link, and no other" (steps: List<(Org, Org?)>) {
+// A whole history seldom has links upon links, so these have nothing else. They begin with links as
+// an older release saved them, which count as made to the name that they lead to.
+test "separating a name cuts its own link, and no other" (
+  saved: List<Org>,
+  steps: List<(Org, Org?)>,
+) {
   var db = first_state(), model = Model {}
+  for org in saved.filter(it => it != :zoo) {
+    db.organizations.put(org.name, state.Organization { name: org.name, same_as: "zoo" })
+    model.links[Int(org)] = :zoo
+  }
+
   var tx = saved_state.fake_tx("sam", first_of(0).start_of_day())
   for (org, other) in steps {
     action: Action = if other is some(target) { :link(org, target) } else { :separate(org) }

@@ -62,6 +62,17 @@ export mutation link(
     }
   }
 
+  // The link is made from the first one's main name, which keeps a list of those that it brought.
+  spec joining_id = (old db).main_id(seen.value.id)
+  claim if succeeds and (old db).has_direct_links() {
+    every key: Text {
+      if key != joining_id {
+        has_brought(db, joining_id, key) == ((old db).main_id(key) == joining_id)
+          and db.organizations.row(key)?.brought_ids == (old db).organizations.row(key)?.brought_ids
+      }
+    }
+  }
+
   id = seen.value.id
   seen.check_unchanged(shown(id, access.organization_to_change(db, user, id, tx.now)))
   _ = access.organization_to_change(db, user, other_id, tx.now)
@@ -71,12 +82,17 @@ export mutation link(
   }
 
   name_ids = db.organizations.all().keys().filter(key => db.main_id(key) == old_main)
+  brought_ids = name_ids.filter(key => key != old_main)
   spec before = db
   for done, name_id in name_ids {
     // The names so far lead to the new main one, and nothing else has changed.
     invariant every key: Text {
       if name_ids[..done].has(key) and before.organizations.row(key) is some(was) {
-        db.organizations.row(key) == state.Organization { ..was, same_as: new_main }
+        db.organizations.row(key) == state.Organization {
+          ..was,
+          same_as: new_main,
+          brought_ids: if key == old_main { brought_ids } else { was.brought_ids },
+        }
       } else {
         db.organizations.row(key) == before.organizations.row(key)
       }
@@ -88,15 +104,19 @@ export mutation link(
         or not conflicts.has_tie(before, user.id, key, tx.now)
     }
 
-    _ = db.organizations.update(name_id, saved => { saved.same_as = new_main })
+    _ = db.organizations.update(name_id, saved => {
+      saved.same_as = new_main
+      if name_id == old_main { saved.brought_ids = brought_ids }
+    })
   }
 }
 
 export mutation separate(user: User, edit db: State, edit tx: Tx, seen: Seen<Organization>) {
-  claim if succeeds {
+  // It takes back the names that it brought, and no other name moves.
+  claim if succeeds and (old db).has_direct_links() {
     every key: Text {
-      if key == seen.value.id {
-        db.main_id(key) == key
+      if key == seen.value.id or has_brought(old db, seen.value.id, key) {
+        db.main_id(key) == seen.value.id
       } else {
         db.main_id(key) == (old db).main_id(key)
       }
@@ -106,7 +126,54 @@ export mutation separate(user: User, edit db: State, edit tx: Tx, seen: Seen<Org
   id = seen.value.id
   saved = access.organization_to_change(db, user, id, tx.now)
   seen.check_unchanged(shown(id, saved))
-  db.organizations.put(id, state.Organization { ..saved, same_as: none })
+  main_id = saved.same_as else return
+
+  name_ids =
+    db.organizations.all().keys().filter(key => db.organizations.get(key)?.same_as == main_id)
+  spec before = db
+  for done, name_id in name_ids {
+    invariant every key: Text {
+      if name_ids[..done].has(key) and before.organizations.row(key) is some(was) {
+        db.organizations.row(key) == after_separation(key, was, id, saved.brought_ids)
+      } else {
+        db.organizations.row(key) == before.organizations.row(key)
+      }
+    }
+
+    invariant every key: Text {
+      db.organizations.row(key) == before.organizations.row(key)
+        or not conflicts.has_tie(before, user.id, key, tx.now)
+    }
+
+    _ = db.organizations.update(name_id, it => {
+      it = after_separation(name_id, it, id, saved.brought_ids)
+    })
+  }
+}
+
+// What becomes of one of an organization's other names, when one leaves with those that it brought.
+fn after_separation(
+  id: Str,
+  take was: state.Organization,
+  leaving_id: Str,
+  along_ids: [Text],
+) -> state.Organization {
+  if id == leaving_id {
+    return state.Organization { ..was, same_as: none, brought_ids: [] }
+  }
+
+  if along_ids.has(id) { return state.Organization { ..was, same_as: leaving_id } }
+  state.Organization {
+    ..was,
+    brought_ids: was.brought_ids.filter(it => it != leaving_id and not along_ids.has(it)),
+  }
+}
+
+spec fn has_brought(db: State, id: Str, other_id: Str) -> Bool {
+  db.organizations.row(id) is some(linked)
+    and linked.same_as is not none
+    and linked.brought_ids.has(other_id)
+    and db.organizations.row(other_id)?.same_as == linked.same_as
 }
 
 // Proves that linking a main name and at once separating it leaves everyone shut out of just what
@@ -120,18 +187,22 @@ pub fn separating_undoes_a_link(
   other_id: Text,
 ) {
   spec id = unlinked.value.id
+  spec is_undoing = linked.value.id == id and (old db).main_id(id) == id
   claim every person_id: Text, application: state.Application, now: Moment {
-    if succeeds
-        and (old db).has_direct_links()
-        and (old db).main_id(id) == id
-        and linked.value.id == id {
+    if succeeds and is_undoing and (old db).has_direct_links() {
       conflicts.is_shut_out(db, person_id, application, now)
         == conflicts.is_shut_out(old db, person_id, application, now)
     }
   }
 
+  spec before = db
   link(user, edit db, edit tx, unlinked, other_id)
   separate(user, edit db, edit tx, linked)
+
+  // Every name is back where it was.
+  prove every key: Text {
+    if is_undoing and before.has_direct_links() { db.main_id(key) == before.main_id(key) }
+  }
 }
 
 fn check_unique(db: State, id: Str, name: Str) {

@@ -44,7 +44,13 @@ pub type OrganizationName = Text
 
 // If an organization has been listed under several names, the others have the main one's id in
 // `same_as`. Ties and applications keep the name that they were given, so it can be separated.
-pub data Organization { name: OrganizationName, same_as: Text? = none }
+pub data Organization {
+  name: OrganizationName,
+  same_as: Text? = none,
+
+  // The other names that came with this one when it was linked, and haven't been separated from it.
+  brought_ids: List<Text> = [],
+}
 
 pub type Nature = board | employee | volunteer | donor | business | family | other
 pub type Note = Text where it.char_count() <= 500, "Keep the note to 500 characters."
@@ -151,7 +157,7 @@ pub fn State.main_id(self, id: Str) -> Text {
     result == id
   }
 
-  if @organizations.get(id)?.same_as is some(main_id) { main_id } else { id }
+  if @organizations.read(id, it => copy it.same_as) is some(some(main_id)) { main_id } else { id }
 }
 
 // Only claims can call these two, so they need no Admission.
