@@ -1,8 +1,10 @@
+import calls { Seen }
 import test_tabs { css }
 import server/scenarios { wait }
 import ./board { shut_out_of }
 import ./committee { Committee, convene, declare, organization_id }
 import ./main { play }
+import ./outcomes
 import ./threads { read }
 import ./ties { pick }
 
@@ -109,6 +111,28 @@ test "changing the partners changes who is shut out, and is noted in the thread"
     expect tab.texts(css(".event")) == ["Edited the application. Added Choir. Took off Library."]
     expect tab.texts(css(".caution"))
       == ["Ann's tie to Choir came to apply here after this was posted."]
+  })
+}
+
+test "a closed application isn't edited until it's reopened, and the note gives both amounts"
+    with scenarios, test_tabs {
+  play(() => {
+    Committee { secretary, dee, meals, .. } = convene()
+    office = secretary.open_tab("/applications/{meals}/edit")
+    office.type("Dollars requested (optional)", "125000")
+    dee.send(Server.outcomes.close(Seen.of(read(dee, meals).stage), :recommended))
+    closed = read(dee, meals)
+    wait(3s)
+    office.click("Save")
+    expect read(dee, meals) == closed
+    expect office.is_visible("This thread is closed. It has to be reopened before you can edit it.")
+
+    tab = dee.open_tab("/applications/{meals}")
+    expect not tab.is_visible("Edit")
+    tab.click("Reopen")
+    office.click("Save")
+    expect office.texts(css(".overview dd")) == ["Food Bank", "Clinic", "Library", "$125,000"]
+    expect office.is_visible("Edited the application. Changed the amount from $12,500 to $125,000.")
   })
 }
 
