@@ -89,8 +89,9 @@ fn Model.allows(self, who: Who, action: Action) -> Bool {
       not @ties.is_empty() and @may_correct(who, @ties[Int(number) % @ties.size], ending)
     :link(org, other) => @is_impartial(who, [org, other]) and @main_name(org) != @main_name(other)
     :separate(org) => @is_impartial(who, [org])
-    :relist(topic, applicant, partner) =>
-      @is_impartial(who, @threads[Int(topic)].listed) and applicant != partner
+    :relist(topic, applicant, partner) => @is_impartial(who, @threads[Int(topic)].listed)
+      and applicant != partner
+      and not @threads[Int(topic)].is_closed
     :post(topic) =>
       not @has_tie(who, @threads[Int(topic)].listed, @month) and not @threads[Int(topic)].is_closed
     :close(topic) | :reopen(topic) => @is_impartial(who, @threads[Int(topic)].listed)

@@ -2,7 +2,7 @@
 import server/private_rows
 import server/saved_state { Tx }
 import ./conflicts
-import ./state { Correction, Person, State, Tie }
+import ./state { Correction, Dossier, Person, State, Tie }
 import ./terms
 
 pub fn accounts_match(after: State, tx: Tx) -> Bool {
@@ -148,6 +148,18 @@ pub fn closed_threads_are_quiet(before: State, after: State) -> Bool {
     reader = private_rows.read_as(key.0)
     entry.read(reader)?.content is not some(:post(_)) or dossier.read(reader)?.outcome is none
   })
+}
+
+// All that can happen to a closed application is that it's reopened, just as it was.
+pub fn closed_applications_stay(before: State, after: State) -> Bool {
+  after.applications.all_changes(before.applications, (id, was, _) => {
+    was is none or before.dossiers.get(id)?.read(private_rows.read_as(id))?.outcome is none
+  })
+    and after.dossiers.all_changes(before.dossiers, (id, old_row, new_row) => {
+      reader = private_rows.read_as(id)
+      was = old_row?.read(reader) else return true
+      was.outcome is none or new_row?.read(reader) == Dossier { ..was, outcome: none }
+    })
 }
 
 pub fn minimum_is_guarded(before: State, after: State, tx: Tx) -> Bool {

@@ -160,8 +160,8 @@ test "every application has a dossier" {
 }
 
 // Like `who_may`, for an edit that's noted in the thread.
-fn who_may_with_note(make_edit: fn(edit State)) -> List<Text> {
-  who_may((db, me) => {
+fn who_may_with_note(make_edit: fn(edit State), before: State = sample_state()) -> List<Text> {
+  who_may_in(before, (db, me) => {
     make_edit(edit db)
     note = Entry { author_id: me, at: now(), content: :edited([], []) }
     db.entries.put(("meals", "2"), Private("meals", note))
@@ -216,6 +216,26 @@ test "nobody posts in a closed thread" {
   after.entries.put(("meals", "2"), post("chair"))
   saved_state.run_rules(before, after, edit tx)
   expect tx.broken_rule is not none
+}
+
+test "an application never changes while its thread is closed" {
+  var before = sample_state()
+  closed = Dossier { summary: "", amount: 1, opened_at: now(), outcome: :declined }
+  before.dossiers.put("meals", Private("meals", closed))
+  expect who_may_with_note(db => db.applications.put("meals", application([])), before: before)
+    .is_empty()
+
+  reopened = Dossier { ..closed, outcome: none }
+  for changed in [
+    reopened,
+    Dossier { ..closed, amount: 2 },
+    Dossier { ..reopened, amount: 2 },
+    Dossier { ..closed, outcome: :recommended },
+  ] {
+    allowed =
+      who_may_with_note(db => db.dossiers.put("meals", Private("meals", changed)), before: before)
+    expect allowed.has("chair") == (changed == reopened)
+  }
 }
 
 test "only an officer sets the minimum" {

@@ -315,6 +315,12 @@ pub State is saved_state.Stored {
     )
     proved require closing
 
+    closed_stay = tx.keeps_rule(
+      "an application never changes while its thread is closed",
+      rules.closed_applications_stay(before, after),
+    )
+    proved require closed_stay
+
     minimum =
       tx.keeps_rule("only an officer sets the minimum", rules.minimum_is_guarded(before, after, tx))
     proved require minimum
