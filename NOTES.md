@@ -7,7 +7,6 @@ These answers allow some harm, so please settle them before a release:
 
 - **May an officer who is shut out of a thread still sway it from outside?** Yes. They can lower the minimum, which lifts its warning. If it lists an organization that they have no tie to, they can let someone in by striking out a tie to that, or put someone out by linking a name to it. A secretary can also remove its members, or invite a second account of their own as a chair, and read and close it from there. The alternative is that a second officer has to agree.
 - **Is ending your own tie a way of letting yourself back in?** It can be, early. You can date the end three months back, even over an officer's date, so you could be back in after 21 months. The alternative is that any date before today takes an officer.
-- **May a closed application be edited?** Yes. $12,500 that was recommended can become $125,000, and the thread only says that it was edited. The alternative is to reopen it first.
 - **Does a closed thread warn if late ties leave too few members?** No. Its posts are marked, but its record still lists those members as eligible, and the board shows only the outcome. The alternative is to flag it for reopening.
 - **Can the list of organizations give an applicant away?** Yes. Everyone sees a name as soon as it's added, and its id shows when that was. So someone who is shut out can guess that it was added for the application that was opened next. The alternative is to show a name only to someone who searches for it.
 - **Can an officer take the warning off their own old post?** Yes, once their tie has run out, by taking the organization off the application. The thread notes that edit. The alternative is to judge a post by what was listed when it was written too.
@@ -49,6 +48,7 @@ The chair and the secretary are the *officers*.
 11. A link leads straight to an organization's main name, and never to another link.
 12. Every edit, closing and reopening is noted in the thread.
 13. Linking a main name and at once separating it leaves everyone shut out of just what they were before.
+14. An application never changes while its thread is closed.
 
 ## Other rules
 - An end date can't be in the future. Until it comes, the tie is current.
@@ -57,6 +57,7 @@ The chair and the secretary are the *officers*.
 - A post keeps its warning after the tie has run out. It loses it if the organization is taken off the application, or an officer's correction shows that the tie didn't apply then.
 - A thread's readers see who has stepped out, and a post has one warning for each organization. That goes by the writer's longest tie to it, and gives the day that it was declared if that came after the post. The kind of tie and its note are only for its owner and the officers.
 - A thread can be closed with too few members, and its record then says so. An officer who has missed a post, a warning or a change in who is eligible is asked to look again first.
+- The note of an edit names the organizations that it added or took off, and gives the old amount and the new if that changed.
 - Ties apply to closed threads too.
 - Someone counts toward the minimum from when they accept their invitation until they're marked as left.
 - An unsent post or an unsaved edit isn't kept on the device, so the page asks before you leave it.

@@ -25,7 +25,7 @@ NOTES.md says who may do what. In the code, start with src/conflicts.stet, which
 | A tie's kind and note are for you and the officers | Your list has all of your ties and no others, and only an officer gets the register | That no other route gives them away |
 | No change of yours lets your account back in | No mutation ends with its caller let in to a thread that they were shut out of. Correcting your own tie lifts no block for the next 20 months, though a tie that you end does run out | The exact limit of three months on backdating |
 | Only the secretary opens an application, and only an officer sets the minimum. Only an officer with no tie to it changes an application or an organization, or someone else's tie to that organization | For every mutation | That only the secretary manages people, and sees their email addresses |
-| Nobody posts in a closed thread, and each change to an application adds an entry to its thread | For every mutation | What the entry for an edit or a reopening says |
+| Nobody posts in a closed thread or changes its application, and each change to an application adds an entry to its thread | For every mutation. The entry for an edit that changes the amount has the old one and the new | What else the entry for an edit or a reopening says |
 
 Two rules aren't proved, but are checked on every change: each person has the role and the standing of their account, and nobody is added without one. The proofs about roles and counts rest on those. When a new release starts on older data or a backup, it checks the links, and that every application has its details.
 

@@ -60,8 +60,22 @@ export mutation update(
       and any was: Details { is_saved(old db, id, was) and result == change.over(was) }
   }
 
+  // If that's a new amount, the thread's note has both.
+  spec old_amount = (old db).saved_dossier(id)?.amount
+  claim if succeeds and result.amount != old_amount {
+    any note: state.Entry {
+      db.has_added(old db, id, note)
+        and note.content is :edited_amount(_, _, was, became)
+        and (was, became) == (old_amount, result.amount)
+    }
+  }
+
   access.permit(db, user, :oversee)
   admission = access.enter(db, user, id, tx.now)
+  if admission.dossier(db).outcome is not none {
+    fail calls.invalid("This thread is closed. It has to be reopened before you can edit it.")
+  }
+
   saved = details_of(db, admission)
   details = change.over(saved)
   if details == saved { return details }
@@ -70,9 +84,15 @@ export mutation update(
   dossier = Dossier { ..admission.dossier(db), summary: details.summary, amount: details.amount }
   added = names_only_in(db, application, admission.application)
   removed = names_only_in(db, admission.application, application)
+  note: state.Content = if details.amount == saved.amount {
+    :edited(added, removed)
+  } else {
+    :edited_amount(added, removed, saved.amount, details.amount)
+  }
+
   db.applications.put(id, application)
   db.dossiers.put(id, Private(id, dossier))
-  threads.add_entry(edit db, edit tx, admission, :edited(added, removed))
+  threads.add_entry(edit db, edit tx, admission, note)
   details
 }
 

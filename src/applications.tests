@@ -108,7 +108,9 @@ test "changing the partners changes who is shut out, and is noted in the thread"
     expect shut_out_of(ann) == ["Sunday meals"] and shut_out_of(bo).is_empty()
     expect tab.texts(css(".overview dd")) == ["Food Bank", "Clinic", "Choir", "$9,000"]
     expect tab.texts(css("h1")) == ["Sunday meals"] and tab.is_visible("Nine months only.")
-    expect tab.texts(css(".event")) == ["Edited the application. Added Choir. Took off Library."]
+    expect tab.texts(css(".event")) == [
+      "Edited the application. Added Choir. Took off Library. Changed the amount from $12,500 to $9,000.",
+    ]
     expect tab.texts(css(".caution"))
       == ["Ann's tie to Choir came to apply here after this was posted."]
   })
@@ -133,6 +135,28 @@ test "a closed application isn't edited until it's reopened, and the note gives 
     office.click("Save")
     expect office.texts(css(".overview dd")) == ["Food Bank", "Clinic", "Library", "$125,000"]
     expect office.is_visible("Edited the application. Changed the amount from $12,500 to $125,000.")
+  })
+}
+
+test "a note says when an amount is taken off or put on, and not when it stays"
+    with scenarios, test_tabs {
+  play(() => {
+    Committee { dee, meals, .. } = convene()
+    edits: List<(Text, Int?)> = [("Lunches", 12_500), ("Lunches", none), ("Lunches", 800)]
+    for (title, amount) in edits {
+      seen = dee.send(Server.applications.for_editing(meals))
+      _ = dee.send(Server.applications.update(meals, Edit.of(seen, Details {
+        ..seen,
+        title,
+        amount,
+      })))
+    }
+
+    expect dee.open_tab("/applications/{meals}").texts(css(".event")) == [
+      "Edited the application.",
+      "Edited the application. Changed the amount from $12,500 to none.",
+      "Edited the application. Changed the amount from none to $800.",
+    ]
   })
 }
 

@@ -97,12 +97,14 @@ pub type PostText = Text
 // The record of a closing, with the members' names as they were then.
 pub data Minute { outcome: Outcome, eligible: List<Text>, stepped_out: List<Text>, minimum: Int }
 
-// An edit has the names of the organizations that it put on the application, and took off.
+// An edit has the names of the organizations that it put on the application, and took off. If it
+// changed the amount too, it's an `edited_amount`.
 pub type Content =
   | post(PostText)
   | edited(added: List<Text>, removed: List<Text>)
   | closed(Minute)
   | reopened
+  | edited_amount(added: List<Text>, removed: List<Text>, was: Dollars?, became: Dollars?)
 
 // One item in a thread.
 pub data Entry { author_id: Text, at: Moment, content: Content }

@@ -45,6 +45,9 @@ view EntryRow(entry: Entry) {
       match entry.content {
         :post(text) => <p class="prose">{text}</p>
         :edited(added, removed) => <p class="event">{edit_note(added, removed)}</p>
+        :edited_amount(added, removed, was, became) => <p class="event">
+          "{edit_note(added, removed)} Changed the amount from {amount(was)} to {amount(became)}."
+        </p>
         :closed(minute) => <ClosingMinute minute={minute}/>
         :reopened => <p class="event">"Reopened the thread."</p>
       }
@@ -70,6 +73,8 @@ fn edit_note(added: [Text], removed: [Text]) -> Text {
   if not removed.is_empty() { note.add(" Took off {locale.list(removed)}.") }
   note
 }
+
+fn amount(dollars: Int?) -> Text { dollars.map(it => words.dollars(it)) else "none" }
 
 fn caution(author: Str, warning: Warning) -> Text {
   if warning.is_late {

@@ -12,10 +12,10 @@ pub view OfficerButtons(thread: Thread) {
   live decision = calls.deciding_on(thread.stage)
   var is_closing = false
 
-  <a class="button ghost" href="/applications/{thread.stage.id}/edit">
-    <Icon name={icons.pencil}/>"Edit"
-  </a>
   if thread.outcome is none {
+    <a class="button ghost" href="/applications/{thread.stage.id}/edit">
+      <Icon name={icons.pencil}/>"Edit"
+    </a>
     <button class="ghost" on.click={@is_closing = true}><Icon name={icons.gavel}/>"Close"</button>
   } else {
     <button class="ghost" on.click={await Server.outcomes.reopen(@decision.seen)}>
