@@ -66,6 +66,28 @@ test "an officer sets the minimum, and a member can't" with scenarios, test_tabs
   })
 }
 
+test "a thread says who changed the minimum after it was opened" with scenarios, test_tabs {
+  play(() => {
+    Committee { secretary, bo, cy, dee, meals, .. } = convene()
+    for person in [cy, dee] { declare(person, "Food Bank") }
+    tab = bo.open_tab("/applications/{meals}")
+    expect tab.screen().contains("Too few are left to talk.")
+    wait(24h)
+    _ = dee.send(Server.quorum.set_minimum(Edit.of(3, 2)))
+    wait(24h)
+    expect tab.texts(css(".alert")) == ["Dee changed the minimum from 3 to 2 on Mar 2, 2027."]
+
+    // Saving the same number doesn't write over that.
+    _ = secretary.send(Server.quorum.set_minimum(Edit.of(2, 2)))
+    tab.reload()
+    expect tab.texts(css(".alert")) == ["Dee changed the minimum from 3 to 2 on Mar 2, 2027."]
+    expect dee.send(Server.threads.visit(meals)) == :stepped_out("Weekend meals")
+
+    concert = open(secretary, "Spring concert", "Choir")
+    expect bo.open_tab("/applications/{concert}").count(css(".alert")) == 0
+  })
+}
+
 test "the form shows an officer who would step out" with scenarios, test_tabs {
   play(() => {
     Committee { secretary, ann, bo, .. } = convene()
