@@ -2,7 +2,7 @@
 import server/private_rows
 import server/saved_state { Tx }
 import ./conflicts
-import ./state { Correction, Dossier, Person, State, Tie }
+import ./state { Correction, Dossier, MinimumChange, Person, State, Tie }
 import ./terms
 
 pub fn accounts_match(after: State, tx: Tx) -> Bool {
@@ -164,6 +164,12 @@ pub fn closed_applications_stay(before: State, after: State) -> Bool {
 
 pub fn minimum_is_guarded(before: State, after: State, tx: Tx) -> Bool {
   after.minimum == before.minimum or before.role_of(tx.user_id).is_officer()
+}
+
+// Lowering the minimum lifts warnings, even in threads that the officer is shut out of.
+pub fn minimum_change_is_recorded(before: State, after: State, tx: Tx) -> Bool {
+  if after.minimum == before.minimum { return after.minimum_change == before.minimum_change }
+  after.minimum_change == MinimumChange { by_id: tx.user_id, at: tx.now, was: before.minimum }
 }
 
 fn is_let_in(db: State, tx: Tx, application_id: Str) -> Bool {

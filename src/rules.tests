@@ -238,7 +238,19 @@ test "an application never changes while its thread is closed" {
   }
 }
 
+fn set_minimum(edit db: State, by_id: Str, minimum: Int, was: Int = 3) {
+  db.minimum = minimum
+  db.minimum_change = MinimumChange { by_id, at: now(), was }
+}
+
 test "only an officer sets the minimum" {
-  expect who_may((db, _) => { db.minimum = 1 })
+  expect who_may((db, me) => set_minimum(edit db, me, 1))
     == ["chair", "secretary", "tied chair", "tied secretary"]
+}
+
+test "the latest change of the minimum is on record" {
+  expect who_may((db, _) => { db.minimum = 1 }).is_empty()
+  expect who_may((db, _) => set_minimum(edit db, "chair", 1)) == ["chair"]
+  expect who_may((db, me) => set_minimum(edit db, me, 1, was: 2)).is_empty()
+  expect who_may((db, me) => set_minimum(edit db, me, 3)).is_empty()
 }

@@ -111,6 +111,8 @@ pub data Entry { author_id: Text, at: Moment, content: Content }
 
 pub type Minimum = Int where it >= 1, "Enter a number from 1 up."
 
+pub data MinimumChange { by_id: Text, at: Moment, was: Minimum }
+
 // ## The store
 
 // A private row's owner is its application's id, and access.stet says who may look inside.
@@ -122,6 +124,7 @@ pub type State {
   pub dossiers: store.Table<Text, Private<Dossier>> = store.Table(),  // by application
   pub entries: store.Table<(Text, Text), Private<Entry>> = store.Table(),  // by application and id
   pub minimum: Minimum = 3,  // the eligible members that a thread needs
+  pub minimum_change: MinimumChange? = none,  // the latest
 
   // How many of a thread's entries someone has read, by person and application.
   pub bookmarks: store.Table<(Text, Text), Int> = store.Table(),
@@ -326,6 +329,12 @@ pub State is saved_state.Stored {
     minimum =
       tx.keeps_rule("only an officer sets the minimum", rules.minimum_is_guarded(before, after, tx))
     proved require minimum
+
+    minimum_record = tx.keeps_rule(
+      "the latest change of the minimum is on record",
+      rules.minimum_change_is_recorded(before, after, tx),
+    )
+    proved require minimum_record
 
     // No mutation even tries to save a chain of links, which `invariants` would refuse.
     if not tx.skips_proof {
