@@ -5,7 +5,7 @@ Each has the answer that the app gives today.
 
 These answers allow some harm, so please settle them before a release:
 
-- **May an officer who is shut out of a thread still sway it from outside?** Yes. They can lower the minimum, which lifts its warning. If it lists an organization that they have no tie to, they can let someone in by striking out a tie to that, or put someone out by linking a name to it. A secretary can also remove its members, or invite a second account of their own as a chair, and read and close it from there. The alternative is that a second officer has to agree.
+- **May an officer who is shut out of a thread still sway it from outside?** Yes. They can lower the minimum, which lifts its warning, though the thread says so. If it lists an organization that they have no tie to, they can let someone in by striking out a tie to that, or put someone out by linking a name to it. A secretary can also remove its members, or invite a second account of their own as a chair, and read and close it from there. The alternative is that a second officer has to agree.
 - **Is ending your own tie a way of letting yourself back in?** It can be, early. You can date the end three months back, even over an officer's date, so you could be back in after 21 months. The alternative is that any date before today takes an officer.
 - **Does a closed thread warn if late ties leave too few members?** No. Its posts are marked, but its record still lists those members as eligible, and the board shows only the outcome. The alternative is to flag it for reopening.
 - **Can the list of organizations give an applicant away?** Yes. Everyone sees a name as soon as it's added, and its id shows when that was. So someone who is shut out can guess that it was added for the application that was opened next. The alternative is to show a name only to someone who searches for it.
@@ -58,6 +58,7 @@ The chair and the secretary are the *officers*.
 - A thread's readers see who has stepped out, and a post has one warning for each organization. That goes by the writer's longest tie to it, and gives the day that it was declared if that came after the post. The kind of tie and its note are only for its owner and the officers.
 - A thread can be closed with too few members, and its record then says so. An officer who has missed a post, a warning or a change in who is eligible is asked to look again first.
 - The note of an edit names the organizations that it added or took off, and gives the old amount and the new if that changed.
+- An open thread says who last changed the minimum, when, and from what, if that was after the thread was first opened. Saving the same number isn't a change.
 - Ties apply to closed threads too.
 - Someone counts toward the minimum from when they accept their invitation until they're marked as left.
 - An unsent post or an unsaved edit isn't kept on the device, so the page asks before you leave it.

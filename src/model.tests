@@ -8,6 +8,7 @@ import ./applications { Details }
 import ./board
 import ./organizations
 import ./outcomes
+import ./quorum
 import ./roles { Role }
 import ./state { State }
 import ./terms { Term, day }
@@ -33,6 +34,7 @@ table Span     | months: Int {
   longer       | 25
 }
 
+type Minimum = Int where 1 <= it <= 3
 type Ending = current | ended(ago: Span) | mistaken
 
 type Action =
@@ -45,6 +47,7 @@ type Action =
   | read(Topic)
   | close(Topic)
   | reopen(Topic)
+  | set_minimum(Minimum)
   | wait(Span)
 
 type History = List<(Who, Action)> where 30 <= it.size <= 60
@@ -57,6 +60,8 @@ data ModelThread { listed: List<Org>, is_closed: Bool = false, entries: List<Mod
 
 data Model {
   month: Int = 0,
+  minimum: Int = 3,
+  minimum_change: (Who, Int)? = none,                   // who changed it, and from what
   links: List<Org?> = List.filled(Org.all.size, none),  // what each name was linked to
   ties: List<ModelTie> = [],
   threads: List<ModelThread> = [
@@ -85,6 +90,7 @@ fn Model.is_impartial(self, who: Who, orgs: [Org]) -> Bool {
 fn Model.allows(self, who: Who, action: Action) -> Bool {
   match action {
     :declare(_, _) | :read(_) | :wait(_) => true
+    :set_minimum(_) => who.role != :member
     :correct(number, ending) =>
       not @ties.is_empty() and @may_correct(who, @ties[Int(number) % @ties.size], ending)
     :link(org, other) => @is_impartial(who, [org, other]) and @main_name(org) != @main_name(other)
@@ -131,6 +137,10 @@ fn Model.apply(edit self, who: Who, action: Action) {
     :close(topic) | :reopen(topic) => {
       @threads[Int(topic)].is_closed = action is :close(_)
       @add_entry(who, topic)
+    }
+    :set_minimum(minimum) => if minimum != @minimum {
+      @minimum_change = (who, @minimum)
+      @minimum = minimum
     }
     :wait(span) => @month += span.months
   }
@@ -226,6 +236,8 @@ fn perform(edit db: State, edit tx: Tx, model: Model, action: Action) {
     :close(topic) =>
       outcomes.close(user, edit db, edit tx, seen_stage(db, topic, tx.now), :declined)
     :reopen(topic) => outcomes.reopen(user, edit db, edit tx, seen_stage(db, topic, tx.now))
+    :set_minimum(minimum) =>
+      _ = quorum.set_minimum(user, edit db, edit tx, Edit.of(db.minimum, minimum))
     :wait(_) => {}
   }
 }
@@ -252,7 +264,13 @@ fn expect_same_view(db: State, model: Model, who: Who, topic: Topic, now: Moment
   left = [Who.ann, :bo, :dee].filter(it => not model.has_tie(it, expected.listed, model.month))
   expect headcount.seats.filter(it => it.is_eligible).map(it => it.name)
     == left.map(it => Text(it.name))
-  expect (headcount.eligible, headcount.is_short) == (left.size, left.size < 3)
+  expect (headcount.eligible, headcount.is_short) == (left.size, left.size < model.minimum)
+  expect thread.stage.minimum_change.map(it => (it.author, it.was))
+    == if expected.is_closed {
+      none
+    } else {
+      model.minimum_change.map(((by, was)) => (Text(by.name), was))
+    }
 
   activity = board.Activity {
     posts: expected.entries.count(it => it.is_post),

@@ -1,6 +1,6 @@
 // Who is left to talk about an application, and whether they're enough.
 import calls { Edit }
-import server/backend { Now, User }
+import server/backend { Now, Tx, User }
 import ./access
 import ./conflicts
 import ./state { Application, Person, State }
@@ -79,8 +79,16 @@ export query preview(
 
 export query minimum(_user: User, db: State) -> Minimum { db.minimum }
 
-export mutation set_minimum(user: User, edit db: State, change: Edit<Minimum>) -> Minimum {
+export mutation set_minimum(
+  user: User,
+  edit db: State,
+  edit tx: Tx,
+  change: Edit<Minimum>,
+) -> Minimum {
   access.permit(db, user, :oversee)
-  db.minimum = change.over(db.minimum)
-  db.minimum
+  wanted = change.over(db.minimum)
+  if wanted == db.minimum { return wanted }
+  db.minimum_change = state.MinimumChange { by_id: tx.user_id, at: tx.now, was: db.minimum }
+  db.minimum = wanted
+  wanted
 }

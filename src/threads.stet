@@ -5,7 +5,7 @@ import server/private_rows { Private }
 import ./access { Admission }
 import ./conflicts { Ground }
 import ./quorum { Headcount }
-import ./state { Application, Outcome, State, Tie }
+import ./state { Application, Dossier, Outcome, State, Tie }
 
 pub type Content = state.Content
 pub type Minute = state.Minute
@@ -17,6 +17,8 @@ pub data Warning { organization: Text, declared_at: Moment, is_late: Bool }
 
 pub data Entry { key id: Text, author: Text, at: Moment, content: Content, warnings: List<Warning> }
 
+pub data MinimumChange { author: Text, at: Moment, was: Int }
+
 // What an officer goes by when they close or reopen a thread. If it has changed since their screen
 // was drawn, they're asked to look again. A late tie can mark a post without emptying a seat, so
 // the warnings are here too.
@@ -24,6 +26,7 @@ pub data Stage {
   id: Text,
   entry_count: Int,
   headcount: Headcount,
+  minimum_change: MinimumChange?,
   warnings: Set<Warning>,
   warning_count: Int,
 }
@@ -65,8 +68,9 @@ pub fn thread(db: State, admission: Admission, now: Moment) -> Thread {
   grounds = conflicts.grounds_for(db, application)
   entries =
     admission.entries(db).map(((id, entry)) => shown(db, application, grounds, id, entry, now))
+  headcount = quorum.headcount(db, application, now)
   Thread {
-    stage: Stage(admission.id, entries, quorum.headcount(db, application, now)),
+    stage: Stage(admission.id, entries, headcount, minimum_change(db, dossier)),
     title: application.title,
     applicant: db.organization_name(application.applicant_id),
     partners: application.partner_ids.map(id => db.organization_name(id)),
@@ -78,15 +82,22 @@ pub fn thread(db: State, admission: Admission, now: Moment) -> Thread {
   }
 }
 
-fn Stage.new(id: Str, entries: [Entry], headcount: Headcount) -> Stage {
+fn Stage.new(id: Str, entries: [Entry], headcount: Headcount, minimum_change: MinimumChange?) -> Stage {
   warnings = entries.flat_map(entry => entry.warnings)
   Stage {
     id,
     entry_count: entries.size,
     headcount,
+    minimum_change,
     warnings: Set.of(warnings),
     warning_count: warnings.size,
   }
+}
+
+fn minimum_change(db: State, dossier: Dossier) -> MinimumChange? {
+  change = try db.minimum_change
+  if dossier.outcome is not none or change.at <= dossier.opened_at { return none }
+  MinimumChange { author: db.name_of(change.by_id), at: change.at, was: change.was }
 }
 
 fn shown(
@@ -166,11 +177,22 @@ spec fn is_whole(given: Thread, db: State, id: Str, application: Application, no
     and (amount, summary, opened_at, outcome)
       == (dossier.amount, dossier.summary, dossier.opened_at, dossier.outcome)
     and given.stage.headcount == quorum.headcount(db, application, now)
+    and tells_of_minimum(given, db)
     and given.entries.map(entry => entry.id) == db.entry_ids(id)
     and every entry in given.entries {
       db.saved_entry(id, entry.id) is some(saved)
         and is_faithful(entry, db, saved, application, now)
     }
+}
+
+// An open thread tells of the latest change to the minimum, if that came after it was opened.
+spec fn tells_of_minimum(given: Thread, db: State) -> Bool {
+  if given.outcome is none and db.minimum_change is some(change) and given.opened_at < change.at {
+    given.stage.minimum_change is some(told)
+      and (told.author, told.at, told.was) == (db.name_of(change.by_id), change.at, change.was)
+  } else {
+    given.stage.minimum_change is none
+  }
 }
 
 // An entry is shown as it was written. It's marked just when its writer is shut out, or would have

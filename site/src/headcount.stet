@@ -1,7 +1,9 @@
 // The ways of showing who is left in the room.
 import avatar { Avatar }
 import icons { Icon }
+import locale
 import ../../src/quorum { Headcount, Seat }
+import ../../src/threads { Stage }
 
 // There's a dot for each seat, which is hollow if its member has stepped out.
 pub view Seats(headcount: Headcount) {
@@ -26,6 +28,15 @@ pub view ShortageAlert(headcount: Headcount) {
         <strong>"Too few are left to talk. "</strong>
         "This thread has {headcount.eligible.with_noun("eligible member", "eligible members")}, and the minimum is {headcount.minimum}."
       </span>
+    </p>
+  }
+}
+
+pub view MinimumNote(stage: Stage) {
+  if stage.minimum_change is some(change) {
+    <p class="alert" role="status">
+      "{change.author} changed the minimum from {change.was} to {stage.headcount.minimum} "
+      "on {locale.moment_date(change.at)}."
     </p>
   }
 }
