@@ -1,5 +1,5 @@
 import test_tabs { BrowserTab, css }
-import server/scenarios { wait }
+import server/scenarios { TestClient, wait }
 import ./board { shut_out_of }
 import ./committee { Committee, convene }
 import ./main { play }
@@ -115,6 +115,26 @@ test "a member ends their own tie, but can't backdate it to get in" with scenari
     tab.click("Save")
     expect tab.is_visible("Blocks through Feb 1, 2029")
     expect shut_out_of(ann) == ["Weekend meals"]
+  })
+}
+
+// Corrects the owner's newest tie.
+pub fn set_term(person: TestClient, owner: TestClient, term: Term) {
+  tie = owner.send(Server.ties.mine())[0]
+  _ = person.send(Server.ties.correct(tie.id, Edit.of(tie.term, term), ""))
+}
+
+test "a member can't date their tie's end before the date that an officer gave it" with scenarios {
+  play(() => {
+    Committee { secretary, ann, bo, .. } = convene()
+    for person in [ann, bo] { committee.declare(person, "Clinic") }
+    set_term(secretary, ann, ended("2027-02-19"))
+    for term in [ended("2027-02-24"), :current, ended("2027-02-19")] {
+      expect set_term(ann, ann, ended("2027-02-18")) fails e and e.kind is :forbidden
+      set_term(ann, ann, term)
+    }
+
+    set_term(bo, bo, ended("2027-01-01"))
   })
 }
 
