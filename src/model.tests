@@ -54,7 +54,14 @@ type History = List<(Who, Action)> where 30 <= it.size <= 60
 
 // ## The model
 
-data ModelTie { who: Who, org: Org, end_month: Int?, is_struck: Bool = false }
+data ModelTie {
+  who: Who,
+  org: Org,
+  end_month: Int?,
+  is_struck: Bool = false,
+  officers_month: Int? = none,
+}
+
 data ModelEntry { who: Who, month: Int, is_post: Bool, readers: List<Who> }
 data ModelThread { listed: List<Org>, is_closed: Bool = false, entries: List<ModelEntry> = [] }
 
@@ -107,6 +114,12 @@ fn Model.allows(self, who: Who, action: Action) -> Bool {
 
 fn Model.may_correct(self, who: Who, tie: ModelTie, ending: Ending) -> Bool {
   if tie.who != who { return @is_impartial(who, [tie.org]) }
+  if ending is :ended(ago)
+      and tie.officers_month is some(earliest)
+      and @month - ago.months < earliest {
+    return false
+  }
+
   if tie.is_struck { return true }
   match ending {
     :current => true
@@ -123,6 +136,9 @@ fn Model.apply(edit self, who: Who, action: Action) {
       index = Int(number) % @ties.size
       @ties[index].is_struck = ending is :mistaken
       @ties[index].end_month = if ending is :ended(ago) { @month - ago.months } else { none }
+      if who != @ties[index].who and ending is :ended(_) {
+        @ties[index].officers_month = @ties[index].end_month
+      }
     }
     :link(org, other) => @links[Int(@main_name(org))] = @main_name(other)
     :separate(org) => @links[Int(org)] = none
@@ -354,5 +370,20 @@ test "separating a name cuts its own link, and no other" (
     model.apply(:sam, action)
     expect Org.all.map(it => db.main_id(it.name))
       == Org.all.map(it => Text(model.main_name(it).name))
+  }
+}
+
+// Nor does a whole history often correct one tie many times. This one is the chair's own.
+test "a tie's corrections are allowed just when the model says" (steps: List<(Who, Ending)>) {
+  var db = first_state(), model = Model {}
+  corrections = steps.map(((who, ending)) => (who, Action.correct(0, ending)))
+  for (who, action) in [(Who.dee, Action.declare(:zoo, none))] + corrections {
+    var tx = saved_state.fake_tx(who.name, first_of(0).start_of_day() + 15h)
+    if model.allows(who, action) {
+      perform(edit db, edit tx, model, action)
+      model.apply(who, action)
+    } else {
+      expect perform(edit db, edit tx, model, action) fails _
+    }
   }
 }

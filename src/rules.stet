@@ -79,6 +79,13 @@ pub fn corrections_are_allowed(before: State, after: State, tx: Tx) -> Bool {
   })
 }
 
+pub fn officers_dates_stand(before: State, after: State, tx: Tx) -> Bool {
+  after.ties.all_changes(before.ties, (_, old_tie, new_tie) => {
+    (some(was), some(:ended(end))) = (old_tie, new_tie?.term) else return true
+    was.member_id != tx.user_id or was.officers_end() is not some(earliest) or earliest <= end
+  })
+}
+
 fn is_impartial_officer(db: State, tx: Tx, organization_id: Str) -> Bool {
   db.role_of(tx.user_id).is_officer()
     and not conflicts.has_tie(db, tx.user_id, organization_id, tx.now)

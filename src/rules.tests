@@ -141,6 +141,16 @@ test "only an officer with no tie to its organization strikes out or backdates a
     == ["chair", "secretary", "tied member"]
 }
 
+test "nobody ends their own tie before the date that an officer gave it" {
+  var before = sample_state()
+  correct(edit before, "member's tie", "chair", ended("2027-02-19"))
+  correct(edit before, "member's tie", each("tied member", "chair"), each(:current, :mistaken))
+  expect who_may_in(before, (db, me) => correct(edit db, "member's tie", me, ended("2027-02-18")))
+    == ["chair", "secretary"]
+  expect who_may_in(before, (db, me) => correct(edit db, "member's tie", me, ended("2027-02-19")))
+    == ["chair", "secretary", "tied member"]
+}
+
 test "nobody lets themselves back in" {
   var after = sample_state()
   after.ties.remove("chair's tie")

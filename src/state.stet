@@ -1,5 +1,6 @@
 // What the server saves, and the rules that it follows. Rows are held in memory, and each change is
 // synced to a log on disk before the reply is sent.
+import time { Date }
 import server/members
 import server/private_rows { Private }
 import server/saved_state
@@ -65,6 +66,32 @@ pub data Tie {
   term: Term,
   declared_at: Moment,
   corrections: List<Correction> = [],
+}
+
+// The last end date that someone other than its owner gave it, which only an officer can do. A
+// correction holds the term before it, so the term that it gave is in the next one.
+pub fn Tie.officers_end(self) -> Date? {
+  spec given = (@corrections.map(it => it.was) + [@term])[1..]
+  claim every i, correction in @corrections {
+    if correction.by_id != @member_id
+        and given[i] is :ended(end)
+        and every later in i + 1..given.size {
+          @corrections[later].by_id == @member_id or given[later] is not :ended(_)
+        } {
+      result == end
+    }
+  }
+
+  claim if result is some(end) {
+    any i, correction in @corrections { correction.by_id != @member_id and given[i] == :ended(end) }
+  }
+
+  for i, correction in reverse @corrections {
+    term = @corrections.get(i + 1)?.was else @term
+    if correction.by_id != @member_id and term is :ended(end) { return end }
+  }
+
+  none
 }
 
 pub data TieIndexes { member: store.Index<Text> }
@@ -287,6 +314,12 @@ pub State is saved_state.Stored {
       rules.corrections_are_allowed(before, after, tx),
     )
     proved require correctors
+
+    officers_dates = tx.keeps_rule(
+      "nobody ends their own tie before the date that an officer gave it",
+      rules.officers_dates_stand(before, after, tx),
+    )
+    proved require officers_dates
 
     no_way_back =
       tx.keeps_rule("nobody lets themselves back in", rules.stays_shut_out(before, after, tx))

@@ -82,7 +82,12 @@ pub fn thread(db: State, admission: Admission, now: Moment) -> Thread {
   }
 }
 
-fn Stage.new(id: Str, entries: [Entry], headcount: Headcount, minimum_change: MinimumChange?) -> Stage {
+fn Stage.new(
+  id: Str,
+  entries: [Entry],
+  headcount: Headcount,
+  minimum_change: MinimumChange?,
+) -> Stage {
   warnings = entries.flat_map(entry => entry.warnings)
   Stage {
     id,
