@@ -6,7 +6,6 @@ Each has the answer that the app gives today.
 These answers allow some harm, so please settle them before a release:
 
 - **May an officer who is shut out of a thread still sway it from outside?** Yes. They can lower the minimum, which lifts its warning, though the thread says so. If it lists an organization that they have no tie to, they can let someone in by striking out a tie to that, or put someone out by linking a name to it. A secretary can also remove its members, or invite a second account of their own as a chair, and read and close it from there. The alternative is that a second officer has to agree.
-- **Is ending your own tie a way of letting yourself back in?** It can be, early. You can date the end three months back, even over an officer's date, so you could be back in after 21 months. The alternative is that any date before today takes an officer.
 - **Does a closed thread warn if late ties leave too few members?** No. Its posts are marked, but its record still lists those members as eligible, and the board shows only the outcome. The alternative is to flag it for reopening.
 - **Can the list of organizations give an applicant away?** Yes. Everyone sees a name as soon as it's added, and its id shows when that was. So someone who is shut out can guess that it was added for the application that was opened next. The alternative is to show a name only to someone who searches for it.
 - **Can an officer take the warning off their own old post?** Yes, once their tie has run out, by taking the organization off the application. The thread notes that edit. The alternative is to judge a post by what was listed when it was written too.
@@ -52,7 +51,7 @@ The chair and the secretary are the *officers*.
 
 ## Other rules
 - An end date can't be in the future. Until it comes, the tie is current.
-- You can lengthen your own tie, or give it an end date up to three months back. Anything else takes an officer.
+- You can lengthen your own tie, or give it an end date up to three months back. Anything else takes an officer, and so does any end date before the last one that another person gave it. That date still binds you after the tie has been made current, or struck out. A save that changes nothing isn't a correction, and gives no date.
 - A tie that's struck out as a mistake stays on the record, but blocks nothing and marks no posts.
 - A post keeps its warning after the tie has run out. It loses it if the organization is taken off the application, or an officer's correction shows that the tie didn't apply then.
 - A thread's readers see who has stepped out, and a post has one warning for each organization. That goes by the writer's longest tie to it, and gives the day that it was declared if that came after the post. The kind of tie and its note are only for its owner and the officers.

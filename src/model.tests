@@ -134,9 +134,10 @@ fn Model.apply(edit self, who: Who, action: Action) {
       @ties.push(ModelTie { who, org, end_month: ago.map(it => @month - it.months) })
     :correct(number, ending) => {
       index = Int(number) % @ties.size
+      was = copy @ties[index]
       @ties[index].is_struck = ending is :mistaken
       @ties[index].end_month = if ending is :ended(ago) { @month - ago.months } else { none }
-      if who != @ties[index].who and ending is :ended(_) {
+      if who != was.who and ending is :ended(_) and @ties[index] != was {
         @ties[index].officers_month = @ties[index].end_month
       }
     }
