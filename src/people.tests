@@ -1,3 +1,4 @@
+import calls { Edit }
 import test_tabs { css }
 import server/scenarios { TestClient, anonymous, becomes_true, checkpoint, wait }
 import ./account { mailed_code, signed_in }
@@ -89,5 +90,31 @@ test "inviting someone who already serves changes nothing" with scenarios {
     expect signed_in("secretary").send(inviting) fails _
     me = ann.send(Server.account.me())
     expect me.name == "Ann" and me.allowed.is_empty()
+  })
+}
+
+// ## Names
+
+test "nobody is given a name that someone else has, even if they've left"
+    with scenarios, test_tabs {
+  play(() => {
+    (_, secretary) = (joined("Bo"), signed_in("secretary"))
+    secretary.send(Server.people.set_left(id_of("Bo"), each(false, true)))
+    office = secretary.open_tab("/people")
+    office.click("Change Secretary")
+    office.click("Rename")
+    office.type("New name", " bo ")
+    office.click("Save")
+    expect office.is_visible("Someone else has that name. Add an initial or a surname.")
+    expect secretary.send(Server.people.invite("BO", "new@example.com", :member)) fails e
+      and e.kind is :invalid
+
+    _ = secretary.send(Server.people.rename(id_of("Bo"), Edit.of("Bo", "BO")))
+    for _ in 0..2 {
+      secretary.send(Server.people.invite("Bo Li", "li@example.com", :member))
+    }
+
+    expect secretary.send(Server.people.list()).map(it => it.name).sorted()
+      == ["BO", "Bo Li", "Secretary"]
   })
 }
