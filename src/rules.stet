@@ -19,6 +19,16 @@ pub fn people_have_accounts(before: State, after: State, tx: Tx) -> Bool {
   )
 }
 
+// Readers know a post's writer only by their name.
+pub fn new_names_are_free(before: State, after: State) -> Bool {
+  after.people.all_changes(before.people, (id, was, saved) => {
+    person = saved else return true
+    was?.name == person.name or after.people.all().to_list().all(((other_id, other)) => {
+      other_id == id or state.name_key(other.name) != state.name_key(person.name)
+    })
+  })
+}
+
 pub fn organizations_stay(before: State, after: State) -> Bool {
   after.organizations.all_changes(before.organizations, (_, _, saved) => saved is not none)
 }

@@ -75,6 +75,20 @@ test "nobody is added without an account" {
   expect who_may((db, _) => db.people.put("ghost", ghost)).is_empty()
 }
 
+test "nobody is given a name that someone else has, though two who share one may keep it" {
+  var before = sample_state()
+  twin = Person { name: "Bo Li", role: :member, standing: each(:invited, :serving, :left) }
+  for id in ["bo", "twin"] { before.people.put(id, twin) }
+  for (id, name, is_allowed) in [
+    ("chair", " boli", false), ("new", "BO LI", false), ("chair", "CHAIR", true),
+    ("twin", "Bo Li", true),
+  ] {
+    var after = copy before
+    after.people.put(id, Person { name, role: :chair, standing: :serving })
+    expect new_names_are_free(before, after) == is_allowed
+  }
+}
+
 fn link(edit db: State, id: Str, main_id: Str) {
   db.organizations.put(id, Organization { name: id, same_as: main_id })
 }

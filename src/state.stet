@@ -1,6 +1,7 @@
 // What the server saves, and the rules that it follows. Rows are held in memory, and each change is
 // synced to a log on disk before the reply is sent.
 import time { Date }
+import unicode
 import server/members
 import server/private_rows { Private }
 import server/saved_state
@@ -14,6 +15,21 @@ import ./terms { Term }
 // A form shows the message that follows each `where`.
 pub type UserName = Text
   where not it.is_blank() and it.char_count() <= 100, "Enter a name of up to 100 characters."
+
+// People's names are compared by this, which leaves out case, spacing and what can't be seen.
+pub fn name_key(name: Str) -> Text {
+  var visible = ""
+  for character in name.chars {
+    if not (character.is_space() or unicode.is_default_ignorable(character)) {
+      visible.push_char(character)
+    }
+  }
+
+  unicode.name_key(visible)
+}
+
+expect name_key(" ZOË\u{a0} li\u{200b}") == name_key("Zoe\u{308}Li")
+expect name_key("Zoë") != name_key("Zoe")
 
 pub type Standing = invited | serving | left
 
@@ -282,6 +298,13 @@ pub State is saved_state.Stored {
       "nobody is added without an account",
       rules.people_have_accounts(before, after, tx),
     )
+
+    // This isn't an invariant, since an older release may have saved two people with one name.
+    own_names = tx.keeps_rule(
+      "nobody is given a name that someone else has",
+      rules.new_names_are_free(before, after),
+    )
+    proved require own_names
 
     organizations_stay =
       tx.keeps_rule("an organization is never removed", rules.organizations_stay(before, after))
