@@ -9,7 +9,6 @@ These answers allow some harm, so please settle them before a release:
 - **Does a closed thread warn if late ties leave too few members?** No. Its posts are marked, but its record still lists those members as eligible, and the board shows only the outcome. The alternative is to flag it for reopening.
 - **Can the list of organizations give an applicant away?** Yes. Everyone sees a name as soon as it's added, and its id shows when that was. So someone who is shut out can guess that it was added for the application that was opened next. The alternative is to show a name only to someone who searches for it.
 - **Can an officer take the warning off their own old post?** Yes, once their tie has run out, by taking the organization off the application. The thread notes that edit. The alternative is to judge a post by what was listed when it was written too.
-- **May two people have the same name?** Yes, and a new name shows on old posts. So a secretary can make their own posts look like a member's. The alternative is to refuse a name that's in use, or keep the old one on old posts.
 - **Is there a limit on what one person may add?** No, and nothing is ever removed. About 8,000 of the largest posts make a thread too large to read or close, and thousands of ties or organizations slow the app for everyone. The alternative is a daily allowance.
 
 The rest are choices:
@@ -63,4 +62,5 @@ The chair and the secretary are the *officers*.
 - An unsent post or an unsaved edit isn't kept on the device, so the page asks before you leave it.
 - An organization can't be added twice under names that differ only in case, accents, spacing and punctuation, or in separate words such as "the" and "Inc." If it's listed under two other names, an officer links them, and a tie to either counts for both.
 - A link joins two main names, and separating a name cuts only its own link. It takes back every name that it brought, apart from those separated since. A link that an older release saved counts as made to the name that it led to at the upgrade.
+- Nobody is invited under, or renamed to, a name that someone else has, whether they're invited, serving or left. Case, spaces and invisible characters are ignored, so "Jo Ann" is "Joann", but accents count. Two people who already share a name keep it, and can be invited again under it. If "Secretary" is taken, one that ADMIN_EMAIL adds is "Secretary 2".
 - Everyone is asked to confirm their ties when they join, and again after a year. That's a reminder, and doesn't keep them from reading.

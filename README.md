@@ -23,6 +23,7 @@ NOTES.md says who may do what. In the code, start with src/conflicts.stet, which
 | An open thread says who last changed the minimum | Every mutation that changes it records who, when and from what, and no other touches that record. A thread is sent it just when it's open, and was opened before that | |
 | Their earlier posts stay, with a warning | No mutation changes or removes a post. A post is marked just when its writer is shut out, or would have been on the day that they wrote it. Its warnings name just the organizations that are the reason, each with the day that such a tie was declared | The warning's wording, and that there's only one for each organization |
 | Only you declare your ties. They're never removed, and each correction is recorded | For every mutation | |
+| Nobody is given a name that someone else has | For every mutation | Which spellings count as the same name, and that a free one is accepted |
 | A tie's kind and note are for you and the officers | Your list has all of your ties and no others, and only an officer gets the register | That no other route gives them away |
 | No change of yours lets your account back in | No mutation ends with its caller let in to a thread that they were shut out of. Correcting your own tie lifts no block for the next 20 months, though a tie that you end does run out. No mutation lets you give your own tie an end date before the last one that someone else gave it | The exact limit of three months on backdating |
 | Only the secretary opens an application, and only an officer sets the minimum. Only an officer with no tie to it changes an application or an organization, or someone else's tie to that organization | For every mutation | That only the secretary manages people, and sees their email addresses |

@@ -23,10 +23,22 @@ pub fn add_first_secretary() {
     database,
     Role.secretary.rank(),
     (draft, account) => {
-      secretary = state.Person { name: "Secretary", role: :secretary, standing: :serving }
+      name = free_secretary_name(draft.state, account.id)
+      secretary = state.Person { name, role: :secretary, standing: :serving }
       draft.state.people.insert(account.id, secretary)
     },
   )
+}
+
+// Nobody is there to choose another name, so this tries "Secretary", "Secretary 2" and so on.
+fn free_secretary_name(db: State, id: Str) -> UserName {
+  var name: UserName = "Secretary", number = 1
+  while is_name_taken(db, id, name) {
+    number += 1
+    name = "Secretary {number}"
+  }
+
+  name
 }
 
 pub data Person {
@@ -67,6 +79,7 @@ data Invitation { name: UserName, email: Text, role: Role }
 Invitation is backend.Change {
   fn save(self, staff: Staff, edit db: State, edit tx: Tx) {
     account = password_reset.invite(edit tx, @email, members.as_staff(staff), database)
+    check_name(db, account.id, @name)
     members.set_role(edit tx, account.id, @role.rank(), members.as_staff(staff), database)
     db.people.put(account.id, state.Person { name: @name, role: @role, standing: :invited })
     copy_account(edit db, tx, account.id)
@@ -82,8 +95,23 @@ export mutation withdraw(staff: Staff, edit db: State, edit tx: Tx, id: Text) {
 export mutation rename(_: Staff, edit db: State, id: Text, name: calls.Edit<UserName>) -> UserName {
   var person = db.people.get(id) else fail calls.not_found("That invitation was withdrawn.")
   person.name = name.over(person.name)
+  check_name(db, id, person.name)
   db.people.put(id, person)
   person.name
+}
+
+// Anyone may keep the name that they have, even if an older release gave it to two people.
+fn check_name(db: State, id: Str, name: Str) {
+  if db.people.get(id)?.name != name and is_name_taken(db, id, name) {
+    fail calls.invalid("Someone else has that name. Add an initial or a surname.")
+  }
+}
+
+fn is_name_taken(db: State, id: Str, name: Str) -> Bool {
+  key = state.name_key(name)
+  db.people.all()
+    .to_list()
+    .any(((other_id, other)) => other_id != id and state.name_key(other.name) == key)
 }
 
 export mutation set_role(staff: Staff, edit db: State, edit tx: Tx, id: Text, role: Role) {

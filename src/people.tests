@@ -1,6 +1,7 @@
 import calls { Edit }
+import tasks
 import test_tabs { css }
-import server/scenarios { TestClient, anonymous, becomes_true, checkpoint, wait }
+import server/scenarios { TestClient, anonymous, becomes_true, checkpoint, start, wait }
 import ./account { mailed_code, signed_in }
 import ./main { play }
 import ./reset
@@ -117,4 +118,35 @@ test "nobody is given a name that someone else has, even if they've left"
     expect secretary.send(Server.people.list()).map(it => it.name).sorted()
       == ["BO", "Bo Li", "Secretary"]
   })
+}
+
+test "of two invitations and a renaming at once, only one gets the name" with scenarios {
+  play(() => {
+    secretary = signed_in("secretary")
+    renaming = Server.people.rename(id_of("Secretary"), Edit.of("Secretary", "Bo Li"))
+    replies = simulate(only: [], () => tasks.map_index(3, i => match i {
+      0 => secretary.post_call(renaming)
+      else => secretary.post_call(Server.people.invite("Bo Li", "li{i}@example.com", :member))
+    }))
+
+    expect replies.count(it => it.status() < 300) == 1 and replies.all(it => it.status() < 500)
+    expect secretary.send(Server.people.list()).count(it => it.name == "Bo Li") == 1
+  })
+}
+
+test "a secretary who is added at a later start gets a name of their own" with scenarios {
+  play(() => {
+    start(["ADMIN_EMAIL=second@example.com"])
+    expect signed_in("second").send(Server.account.me()).name == "Secretary 2"
+  })
+}
+
+test "someone who already shares a name can keep it, as when they're invited again" {
+  var db = State {}
+  for id in ["bo", "twin"] {
+    db.people.put(id, state.Person { name: "Bo", role: :member, standing: :invited })
+  }
+
+  check_name(db, "twin", "Bo")
+  expect check_name(db, "twin", "BO") fails _
 }
