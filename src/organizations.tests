@@ -29,7 +29,7 @@ fn as_seen(person: TestClient, name: Str) -> Seen<Organization> {
   Seen.of(directory.first_where(it => it.name == name) else panic("not listed"))
 }
 
-fn link_names(officer: TestClient, name: Str, other: Str) {
+pub fn link_names(officer: TestClient, name: Str, other: Str) {
   officer.send(Server.organizations.link(as_seen(officer, name), organization_id(officer, other)))
 }
 

@@ -1,8 +1,11 @@
+import calls { Edit }
 import tasks
 import test_tabs { css }
 import server/scenarios { TestClient, anonymous, becomes_true, wait }
-import ./committee { Committee, convene, declaration, declare, open }
+import ./applications { Details }
+import ./committee { Committee, convene, declaration, declare, open, organization_id }
 import ./main { play }
+import ./organizations { link_names }
 import ./ties { pick }
 
 pub fn read(person: TestClient, id: Str) -> Thread {
@@ -125,7 +128,7 @@ test "a warning stays after its tie has run out, but only on the earlier posts" 
   })
 }
 
-test "a post has one warning for each organization, dated by the longest tie" with scenarios {
+test "a post has one warning for each organization, dated by the first tie" with scenarios {
   play(() => {
     Committee { ann, bo, meals, .. } = convene()
     ann.send(Server.threads.post(meals, "Fund it."))
@@ -137,7 +140,42 @@ test "a post has one warning for each organization, dated by the longest tie" wi
 
     dates = ann.send(Server.ties.mine()).reversed().map(it => it.declared_at)
     expect read(bo, meals).entries[0].warnings.map(it => (it.organization, it.declared_at))
-      == [("Clinic", dates[1]), ("Library", dates[3])]
+      == [("Clinic", dates[0]), ("Library", dates[3])]
+  })
+}
+
+test "a tie that was declared in time isn't hidden by a later one" with scenarios, test_tabs {
+  play(() => {
+    Committee { secretary, ann, bo, .. } = convene()
+    meals = open(secretary, "Meals", "Food Bank")
+    declare(ann, "Library", ended: "2027-01-15")
+    wait(24h)
+    ann.send(Server.threads.post(meals, "Fund it."))
+    wait(24h)
+    seen = secretary.send(Server.applications.for_editing(meals))
+    with_library = Details { ..seen, partner_ids: [organization_id(ann, "Library")] }
+    _ = secretary.send(Server.applications.update(meals, Edit.of(seen, with_library)))
+    wait(24h)
+    declare(ann, "Library")
+    expect bo.open_tab("/applications/{meals}").texts(css(".caution"))
+      == ["Ann's tie to Library came to apply here after this was posted."]
+
+    first = ann.send(Server.ties.mine())[1]
+    _ = secretary.send(Server.ties.correct(first.id, Edit.of(first.term, :mistaken), ""))
+    expect bo.open_tab("/applications/{meals}").texts(css(".caution"))
+      == ["Ann declared a tie to Library on Mar 4, 2027, after this was posted."]
+  })
+}
+
+test "nor does a later tie under another of the organization's names look late" with scenarios {
+  play(() => {
+    Committee { secretary, ann, bo, meals, .. } = convene()
+    declare(ann, "Choir")
+    ann.send(Server.threads.post(meals, "Fund it."))
+    link_names(secretary, "Choir", "Library")
+    declare(ann, "Library")
+    expect read(bo, meals).entries[0].warnings.map(it => (it.organization, it.is_late))
+      == [("Choir", false)]
   })
 }
 
