@@ -119,6 +119,23 @@ pub spec fn is_behind(
     and (tie.term.blocks_on(terms.day_at(now)) or tie.term.blocks_on(terms.day_at(entry.at)))
 }
 
+// No tie that was declared earlier, under any of the organization's names, marks this entry.
+pub spec fn is_first_behind(
+  db: State,
+  tie: Tie,
+  entry: Entry,
+  application: Application,
+  now: Moment,
+) -> Bool {
+  is_behind(db, tie, entry, application, now) and every id: Text {
+    if db.ties.row(id) is some(other)
+        and db.main_id(other.organization_id) == db.main_id(tie.organization_id)
+        and is_behind(db, other, entry, application, now) {
+      tie.declared_at <= other.declared_at
+    }
+  }
+}
+
 pub fn has_tie(db: State, person_id: Str, organization_id: Str, now: Moment) -> Bool {
   claim result == any id: Text {
     db.ties.row(id) is some(tie)

@@ -46,12 +46,14 @@ test "declaring one tie over and over doesn't keep the others from reading" {
   expect tasks.isolated(limits: budget, () => count_marked(db, id)) == many
 }
 
-type Pile = end_dates | other_organizations | corrections
+type Pile = end_dates | longer_ties | other_organizations | corrections
 
 fn add_to_pile(edit db: State, edit tx: Tx, pile: Pile, number: Int) {
-  (sam, end) = (backend.fake_user("sam"), day("2027-03-01").plus_days(-number) else never)
+  sam = backend.fake_user("sam")
   match pile {
-    :end_dates => {
+    :end_dates | :longer_ties => {
+      end = day("2027-03-01").plus_days(if pile is :end_dates { -number } else { number - many })
+        else never
       declaration = Declaration { organization_id: "clinic", nature: :donor, ended: end }
       _ = ties.declare(sam, edit db, edit tx, declaration)
     }
@@ -71,7 +73,9 @@ test "whatever a member piles up, the board and the thread stay cheap to read" {
   set_time_limit(2m)
   var db = State {}, tx = saved_state.fake_tx("sam", now())
   (id, pile) = (open_long_thread(edit db, edit tx), Pile.all[each(0..Pile.all.size)])
-  declare(edit db, edit tx, "clinic")
+
+  // Each of the longer ties outlasts all that came before it, so none can be left out.
+  if pile is not :longer_ties { declare(edit db, edit tx, "clinic") }
   for number in 0..many { add_to_pile(edit db, edit tx, pile, number) }
 
   listed = tasks.isolated(limits: budget, () => board.list(backend.fake_user("bo"), db, now()))

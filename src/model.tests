@@ -62,7 +62,7 @@ data ModelTie {
   officers_month: Int? = none,
 }
 
-data ModelEntry { who: Who, month: Int, is_post: Bool, readers: List<Who> }
+data ModelEntry { who: Who, month: Int, is_post: Bool, readers: List<Who>, earlier_ties: Int }
 data ModelThread { listed: List<Org>, is_closed: Bool = false, entries: List<ModelEntry> = [] }
 
 data Model {
@@ -81,13 +81,18 @@ fn Model.main_name(self, org: Org) -> Org {
   if @links[Int(org)] is some(next) { @main_name(next) } else { org }
 }
 
-fn Model.has_tie(self, who: Who, orgs: [Org], month: Int) -> Bool {
-  @ties.any(tie => {
+// Returns the position of the first tie that shuts them out in that month.
+fn Model.first_tie(self, who: Who, orgs: [Org], month: Int) -> Int? {
+  @ties.find_where(tie => {
     tie.who == who
       and not tie.is_struck
       and month <= (tie.end_month else month) + 24
       and orgs.any(org => @main_name(org) == @main_name(tie.org))
   })
+}
+
+fn Model.has_tie(self, who: Who, orgs: [Org], month: Int) -> Bool {
+  @first_tie(who, orgs, month) is not none
 }
 
 fn Model.is_impartial(self, who: Who, orgs: [Org]) -> Bool {
@@ -164,7 +169,13 @@ fn Model.apply(edit self, who: Who, action: Action) {
 }
 
 fn Model.add_entry(edit self, who: Who, topic: Topic, is_post: Bool = false) {
-  @threads[Int(topic)].entries.push(ModelEntry { who, month: @month, is_post, readers: [who] })
+  @threads[Int(topic)].entries.push(ModelEntry {
+    who,
+    month: @month,
+    is_post,
+    readers: [who],
+    earlier_ties: @ties.size,
+  })
 }
 
 // ## The real thing
@@ -261,6 +272,26 @@ fn perform(edit db: State, edit tx: Tx, model: Model, action: Action) {
 
 // ## Comparing them
 
+fn expected_warnings(
+  db: State,
+  model: Model,
+  entry: ModelEntry,
+  listed: [Org],
+) -> List<threads.Warning> {
+  positions = Set.of(listed.filter_map(org => model.first_tie(entry.who, [org], entry.month)))
+  var warnings = List<threads.Warning>()
+  for position, tie in db.ties.all().values() {
+    if not positions.has(position) { continue }
+    warnings.push(threads.Warning {
+      organization: model.ties[position].org.name,
+      declared_at: tie.declared_at,
+      is_late: position >= entry.earlier_ties,
+    })
+  }
+
+  warnings
+}
+
 fn expect_same_view(db: State, model: Model, who: Who, topic: Topic, now: Moment) {
   (user, id, expected) = (backend.fake_user(who.name), id_of(db, topic), model.threads[Int(topic)])
   (visit, listed) = (threads.visit(user, db, now, id), board.list(user, db, now))
@@ -273,9 +304,9 @@ fn expect_same_view(db: State, model: Model, who: Who, topic: Topic, now: Moment
   }
 
   :admitted(thread) = visit else panic("they're shut out")
-  is_marked = expected.entries.map(it => model.has_tie(it.who, expected.listed, it.month))
   expect thread.entries.map(it => it.author) == expected.entries.map(it => Text(it.who.name))
-  expect thread.entries.map(it => not it.warnings.is_empty()) == is_marked
+  expect thread.entries.map(it => it.warnings.sorted_by(warning => warning.declared_at))
+    == expected.entries.map(it => expected_warnings(db, model, it, expected.listed))
 
   headcount = thread.stage.headcount
   left = [Who.ann, :bo, :dee].filter(it => not model.has_tie(it, expected.listed, model.month))

@@ -201,8 +201,8 @@ spec fn tells_of_minimum(given: Thread, db: State) -> Bool {
 }
 
 // An entry is shown as it was written. It's marked just when its writer is shut out, or would have
-// been when they wrote it, and its warnings name just the organizations that are the reason, each
-// with the date of such a tie.
+// been when they wrote it. Its warnings are about just the organizations that are the reason, and
+// each goes by the first declared of the ties to that organization that mark the entry.
 spec fn is_faithful(
   entry: Entry,
   db: State,
@@ -215,13 +215,18 @@ spec fn is_faithful(
     and every warning in entry.warnings {
       any id: Text {
         db.ties.row(id) is some(tie)
-          and conflicts.is_behind(db, tie, saved, application, now)
+          and conflicts.is_first_behind(db, tie, saved, application, now)
           and tells_of(warning, db, tie, saved)
       }
     }
     and every id: Text {
       if db.ties.row(id) is some(tie) and conflicts.is_behind(db, tie, saved, application, now) {
-        entry.warnings.any(it => it.organization == db.organization_name(tie.organization_id))
+        any first_id: Text {
+          db.ties.row(first_id) is some(first)
+            and db.main_id(first.organization_id) == db.main_id(tie.organization_id)
+            and conflicts.is_first_behind(db, first, saved, application, now)
+            and entry.warnings.any(it => tells_of(it, db, first, saved))
+        }
       }
     }
 }
