@@ -53,7 +53,7 @@ The chair and the secretary are the *officers*.
 - You can lengthen your own tie, or give it an end date up to three months back. Anything else takes an officer, and so does any end date before the last one that another person gave it. That date still binds you after the tie has been made current, or struck out. A save that changes nothing isn't a correction, and gives no date.
 - A tie that's struck out as a mistake stays on the record, but blocks nothing and marks no posts.
 - A post keeps its warning after the tie has run out. It loses it if the organization is taken off the application, or an officer's correction shows that the tie didn't apply then.
-- A thread's readers see who has stepped out, and a post has one warning for each organization. That goes by the writer's longest tie to it, and gives the day that it was declared if that came after the post. The kind of tie and its note are only for its owner and the officers.
+- A thread's readers see who has stepped out, and a post has one warning for each organization, however many names that has. It goes by the first declared of the writer's ties to it that mark that post. It uses that tie's name for the organization, and gives the day that it was declared if that came after the post. The kind of tie and its note are only for its owner and the officers.
 - A thread can be closed with too few members, and its record then says so. An officer who has missed a post, a warning or a change in who is eligible is asked to look again first.
 - The note of an edit names the organizations that it added or took off, and gives the old amount and the new if that changed.
 - An open thread says who last changed the minimum, when, and from what, if that was after the thread was first opened. Saving the same number isn't a change.

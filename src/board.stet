@@ -1,7 +1,7 @@
 // The list of every application.
 import server/backend { Now, User }
 import ./access { Admission }
-import ./conflicts
+import ./conflicts { Ladder }
 import ./quorum { Headcount }
 import ./state { Application, Outcome, State }
 
@@ -47,6 +47,7 @@ export query list(user: User, db: State, now: Now) -> Board {
     and every shown in result.stepped_out { db.applications.row(shown.id)?.title == shown.title }
 
   var board = Board {}
+  ladders = conflicts.ladders(db)
   ids = db.applications.keys_in(:all).reversed()
   for done, id in ids {
     invariant board.cards.map(it => it.id)
@@ -56,7 +57,7 @@ export query list(user: User, db: State, now: Now) -> Board {
     invariant every shown in board.cards { is_true_card(shown, db, now) }
 
     if access.admit(db, user, id, now) is some(admission) {
-      board.cards.push(card(db, user, admission, now))
+      board.cards.push(card(db, user, admission, ladders, now))
     } else {
       board.stepped_out.push(TitleOnly { id, title: access.title(db, id) })
     }
@@ -65,11 +66,13 @@ export query list(user: User, db: State, now: Now) -> Board {
   board
 }
 
-fn card(db: State, user: User, admission: Admission, now: Moment) -> Card {
+fn card(db: State, user: User, admission: Admission, ladders: [Ladder], now: Moment) -> Card {
+  proved require conflicts.are_ladders(ladders, db)
   claim result.id == admission.id
   claim if admission.is_from(db) { is_true_card(result, db, now) }
 
   (application, dossier) = (admission.application, admission.dossier(db))
+  grounds = conflicts.grounds_for(db, ladders, application)
   Card {
     id: admission.id,
     title: application.title,
@@ -79,25 +82,33 @@ fn card(db: State, user: User, admission: Admission, now: Moment) -> Card {
     status: if dossier.outcome is some(outcome) {
       :closed(outcome)
     } else {
-      :open(quorum.headcount(db, application, now), activity(db, user, admission, now))
+      :open(quorum.headcount(db, application, now), activity(db, user, admission, grounds, now))
     },
   }
 }
 
-fn activity(db: State, user: User, admission: Admission, now: Moment) -> Activity {
+fn activity(
+  db: State,
+  user: User,
+  admission: Admission,
+  grounds: [Ladder],
+  now: Moment,
+) -> Activity {
+  proved require conflicts.are_grounds(grounds, db, admission.application)
   claim if admission.is_from(db) {
     counts_posts(result, db, admission.id, admission.application, now)
   }
 
   read_count = db.bookmarks.get((user.id, admission.id)) else 0
-  grounds = conflicts.grounds_for(db, admission.application)
   var counts = Activity {}
   for position, (_, entry) in admission.entries(db) {
     if position >= read_count and entry.author_id != user.id { counts.unread += 1 }
     if entry.content is not :post(_) { continue }
     counts.posts += 1
     proof conflicts.grounds_are_enough(grounds, db, entry, admission.application, now)
-    if grounds.any(ground => ground.marks(entry, now)) { counts.marked += 1 }
+    if grounds.any(it => it.first_against(entry.author_id, entry.at, now) is not none) {
+      counts.marked += 1
+    }
   }
 
   counts

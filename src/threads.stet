@@ -3,7 +3,7 @@ import calls
 import server/backend { Now, Tx, User }
 import server/private_rows { Private }
 import ./access { Admission }
-import ./conflicts { Ground }
+import ./conflicts { Ladder }
 import ./quorum { Headcount }
 import ./state { Application, Dossier, Outcome, State, Tie }
 
@@ -65,7 +65,7 @@ pub fn thread(db: State, admission: Admission, now: Moment) -> Thread {
   }
 
   (application, dossier) = (admission.application, admission.dossier(db))
-  grounds = conflicts.grounds_for(db, application)
+  grounds = conflicts.grounds_for(db, conflicts.ladders(db), application)
   entries =
     admission.entries(db).map(((id, entry)) => shown(db, application, grounds, id, entry, now))
   headcount = quorum.headcount(db, application, now)
@@ -108,17 +108,16 @@ fn minimum_change(db: State, dossier: Dossier) -> MinimumChange? {
 fn shown(
   db: State,
   application: Application,
-  grounds: [Ground],
+  grounds: [Ladder],
   id: Str,
   entry: state.Entry,
   now: Moment,
 ) -> Entry {
-  claim result.id == id
-  claim if conflicts.are_grounds(grounds, db, application) {
-    is_faithful(result, db, entry, application, now)
-  }
+  proved require conflicts.are_grounds(grounds, db, application)
+  claim result.id == id and is_faithful(result, db, entry, application, now)
 
-  warnings = grounds.filter(ground => ground.marks(entry, now)).map(ground => Warning {
+  firsts = conflicts.first_grounds(db, grounds, entry, application, now)
+  warnings = firsts.map(ground => Warning {
     organization: db.organization_name(ground.organization_id),
     declared_at: ground.declared_at,
     is_late: ground.declared_at >= entry.at,
