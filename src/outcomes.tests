@@ -1,10 +1,12 @@
+import calls { Edit }
 import tasks
 import test_tabs { css }
-import server/scenarios
+import server/scenarios { TestClient }
 import ./committee { Committee, convene, declaration, declare }
 import ./main { play }
+import ./people { id_of, joined }
 import ./threads { read }
-import ./ties
+import ./ties { set_term }
 
 test "the chair closes a thread, which records who was left, and reopens it"
     with scenarios, test_tabs {
@@ -108,5 +110,74 @@ test "neither a member nor a tied chair can close or reopen a thread" with scena
       expect person.send(Server.outcomes.close(seen, :recommended)) fails e and e.kind is :forbidden
       expect person.send(Server.outcomes.reopen(seen)) fails e and e.kind is :forbidden
     }
+  })
+}
+
+// ## Ties that come to light after a closing
+
+fn close_as_recommended(officer: TestClient, id: Str) {
+  officer.send(Server.outcomes.close(Seen.of(read(officer, id).stage), :recommended))
+}
+
+// These two give the warnings on a closed thread, and the badges on its card.
+fn alerts(reader: TestClient, id: Str) -> List<Text> {
+  tab = reader.open_tab("/applications/{id}")
+  texts = tab.texts(css(".alert"))
+  tab.close()
+  texts
+}
+
+fn badges(reader: TestClient) -> List<Text> {
+  tab = reader.open_tab("/?shelf=closed")
+  texts = tab.texts(css(".cards .badge"))
+  tab.close()
+  texts
+}
+
+const too_few = "This outcome rests on too few eligible members. The minimum was 3 at the closing."
+
+test "a closed thread names those with a tie, and says when that leaves too few"
+    with scenarios, test_tabs {
+  play(() => {
+    Committee { secretary, bo, cy, dee, meals, .. } = convene()
+    close_as_recommended(dee, meals)
+    declare(dee, "Food Bank")
+    just_dee: List<Text> = [
+      "Dee was in the room at the closing, and has a tie to this application.",
+    ]
+    expect alerts(bo, meals) == just_dee and badges(bo) == ["Recommended", "Closed with a tie"]
+
+    declare(cy, "Food Bank")
+    both: List<Text> = [
+      "Cy and Dee were in the room at the closing, and have ties to this application.",
+      too_few,
+    ]
+    short: List<Text> = ["Recommended", "Closed with a tie", "Closed with too few"]
+    expect alerts(bo, meals) == both and badges(bo) == short
+    _ = secretary.send(Server.quorum.set_minimum(Edit.of(3, 1)))
+    _ = joined("Ed")
+    expect alerts(bo, meals) == both and badges(bo) == short
+    expect bo.open_tab("/applications/{meals}").texts(css(".minute p"))
+      == ["Closed the thread: Recommended", "Eligible: Ann, Bo, Cy, and Dee. Stepped out: Nobody."]
+    for person in [cy, dee] {
+      expect person.send(Server.threads.visit(meals)) == :stepped_out("Weekend meals")
+      expect badges(person).is_empty()
+    }
+
+    set_term(secretary, cy, :mistaken)
+    expect alerts(bo, meals) == just_dee and badges(bo) == ["Recommended", "Closed with a tie"]
+  })
+}
+
+test "it names the secretary who closed it, though they had no seat" with scenarios, test_tabs {
+  play(() => {
+    Committee { secretary, bo, meals, .. } = convene()
+    close_as_recommended(secretary, meals)
+    secretary.send(Server.people.set_left(id_of("Ann"), true))
+    expect alerts(bo, meals).is_empty() and badges(bo) == ["Recommended"]
+    declare(secretary, "Food Bank")
+    expect alerts(bo, meals)
+      == ["Secretary was in the room at the closing, and has a tie to this application."]
+    expect badges(bo) == ["Recommended", "Closed with a tie"]
   })
 }
