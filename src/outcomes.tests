@@ -181,3 +181,55 @@ test "it names the secretary who closed it, though they had no seat" with scenar
     expect badges(bo) == ["Recommended", "Closed with a tie"]
   })
 }
+
+type Who = ann | bo | cy | dee | secretary
+type Event = ties(Who) | is_renamed(Who) | leaves(Who) | loses_seat(Who) | minimum_is_one | ed_joins
+type Events = List<Event> where it.size <= 5
+
+test "whatever happens after a closing, only the ties of those who had a part in it count" (
+  is_by_chair: Bool,
+  is_ann_out: Bool,
+  events: Events,
+) with scenarios, test_tabs {
+  set_time_limit(5m)
+  play(() => {
+    Committee { secretary, ann, bo, cy, dee, meals } = convene()
+    (people, eve) = ([ann, bo, cy, dee, secretary], joined("Eve", :secretary))
+    names: List<Text> = ["Ann", "Bo", "Cy", "Dee", "Secretary"]
+    ids = names.map(name => id_of(name))
+    if is_ann_out { declare(people[0], "Clinic") }
+    close_as_recommended(people[Int(if is_by_chair { Who.dee } else { Who.secretary })], meals)
+
+    var tied = Set<Who>(), gone = Set<Who>()
+    for step, event in events {
+      match event {
+        :ties(who) => if not gone.has(who) {
+          declare(people[Int(who)], "Library")
+          tied.add(who)
+        }
+        :is_renamed(who) => {
+          was = eve.send(Server.people.list()).filter(it => it.id == ids[Int(who)])[0].name
+          _ = eve.send(Server.people.rename(ids[Int(who)], Edit.of(was, "Person {step}")))
+        }
+        :leaves(who) => {
+          eve.send(Server.people.set_left(ids[Int(who)], true))
+          gone.add(who)
+        }
+        :loses_seat(who) => eve.send(Server.people.set_role(ids[Int(who)], :secretary))
+        :minimum_is_one =>
+          _ = eve.send(Server.quorum.set_minimum(Edit.of(eve.send(Server.quorum.minimum()), 1)))
+        :ed_joins => if not gone.has(:secretary) { _ = joined("Ed{step}") }
+      }
+    }
+
+    counted = Who.all.filter(who => who != :secretary and not (who is :ann and is_ann_out))
+    named = Who.all.filter(
+      who => tied.has(who) and (counted.has(who) or who is :secretary and not is_by_chair)
+    )
+    is_short = counted.count(who => not tied.has(who)) < 3
+    (thread, card) = (alerts(eve, meals).join(" "), badges(eve))
+    expect Who.all.filter(who => thread.contains(names[Int(who)])) == named
+    expect thread.contains("too few") == is_short and card.has("Closed with too few") == is_short
+    expect card.has("Closed with a tie") != named.is_empty()
+  })
+}
