@@ -6,7 +6,6 @@ Each has the answer that the app gives today.
 These answers allow some harm, so please settle them before a release:
 
 - **May an officer who is shut out of a thread still sway it from outside?** Yes. They can lower the minimum, which lifts its warning, though the thread says so. If it lists an organization that they have no tie to, they can let someone in by striking out a tie to that, or put someone out by linking a name to it. A secretary can also remove its members, or invite a second account of their own as a chair, and read and close it from there. The alternative is that a second officer has to agree.
-- **Does a closed thread warn if late ties leave too few members?** No. Its posts are marked, but its record still lists those members as eligible, and the board shows only the outcome. The alternative is to flag it for reopening.
 - **Can the list of organizations give an applicant away?** Yes. Everyone sees a name as soon as it's added, and its id shows when that was. So someone who is shut out can guess that it was added for the application that was opened next. The alternative is to show a name only to someone who searches for it.
 - **Can an officer take the warning off their own old post?** Yes, once their tie has run out, by taking the organization off the application. The thread notes that edit. The alternative is to judge a post by what was listed when it was written too.
 - **Is there a limit on what one person may add?** No, and nothing is ever removed. About 8,000 of the largest posts make a thread too large to read or close, and thousands of ties or organizations slow the app for everyone. The alternative is a daily allowance.
@@ -58,6 +57,9 @@ The chair and the secretary are the *officers*.
 - The note of an edit names the organizations that it added or took off, and gives the old amount and the new if that changed.
 - An open thread says who last changed the minimum, when, and from what, if that was after the thread was first opened. Saving the same number isn't a change.
 - Ties apply to closed threads too.
+- A closed thread takes those whom its latest closing counted as eligible, and whoever closed it. It names each who is shut out now, or would have been at the closing, by the name that they had then, and its card shows that there's such a tie.
+- A closed thread and its card say "too few" if the members that its closing counted, less those with such a tie, are under the closing's own minimum. That includes one that was short when it was closed. The board's "Too few left" tab is only for open threads.
+- Later changes of membership, role, name or minimum make no difference to those warnings. A closing's outcome and record stay as written.
 - Someone counts toward the minimum from when they accept their invitation until they're marked as left.
 - An unsent post or an unsaved edit isn't kept on the device, so the page asks before you leave it.
 - An organization can't be added twice under names that differ only in case, accents, spacing and punctuation, or in separate words such as "the" and "Inc." If it's listed under two other names, an officer links them, and a tie to either counts for both.

@@ -20,6 +20,7 @@ NOTES.md says who may do what. In the code, start with src/conflicts.stet, which
 | Everyone else sees it all | The board lists every application once, with its own details and, while it's open, its counts of members and marked posts. A thread has its own details and count, and every entry in order | The count of what's new to you |
 | Someone who is shut out can't post, edit or close | For every mutation. Anyone else can post in an open thread, and it's saved as they wrote it | That an officer with no tie can close and reopen |
 | They never count toward the minimum | The count is exactly the serving members and chair who aren't shut out, and is called too few just when it's under the minimum. The names beside it, and in a closing's record, have each serving member once, on the right side | That the application form's preview counts for the organizations that were chosen, and that an officer who has missed something is asked to look again |
+| A closed thread shows the ties of those who had a part in it | A closing records just the eligible members and whoever closed it. The thread and its card are sent just those on a closing's record who are shut out, or would have been then, and are called too few just when the rest are under that closing's minimum | That it's the latest closing, and who is taken from one that an older release saved |
 | An open thread says who last changed the minimum | Every mutation that changes it records who, when and from what, and no other touches that record. A thread is sent it just when it's open, and was opened before that | |
 | Their earlier posts stay, with a warning | No mutation changes or removes a post. A post is marked just when its writer is shut out, or would have been on the day that they wrote it. Its warnings name just the organizations that are the reason, and each goes by the first declared of the ties to that organization that mark the post | The warning's wording, and that there's only one for each organization |
 | Only you declare your ties. They're never removed, and each correction is recorded | For every mutation | |

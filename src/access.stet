@@ -119,10 +119,27 @@ pub fn Admission.entries(self, db: State) -> List<(Text, Entry)> {
     every (id, entry) in result { db.saved_entry(@id, id) == entry }
   }
 
-  db.entries.keys_in(:under(@id)).map(key => {
-    stored = db.entries.get(key) else panic("that key was just listed")
-    (key.1, stored.read(@reader) else panic("an entry belongs to its application"))
-  })
+  db.entries.keys_in(:under(@id)).map(key => (key.1, @entry(db, key)))
+}
+
+// This starts from the end, so that the board needn't read a closed thread's posts.
+pub fn Admission.latest_closing(self, db: State) -> Entry? {
+  // The prover doesn't know a reversed walk's order, so only tests show that it's the latest.
+  claim if @is_from(db) and result is some(closing) {
+    any entry_id: Text { db.saved_entry(@id, entry_id) == closing }
+  }
+
+  for row in db.entries.all().under(@id).reversed() {
+    entry = @entry(db, row.key())
+    if entry.content is :closed(_) { return entry }
+  }
+
+  none
+}
+
+fn Admission.entry(self, db: State, key: (Text, Text)) -> Entry {
+  stored = db.entries.get(key) else panic("that key was just listed")
+  stored.read(@reader) else panic("an entry belongs to its application")
 }
 
 // This is all that someone who is shut out may see.

@@ -2,14 +2,17 @@
 import server/backend { Now, User }
 import ./access { Admission }
 import ./conflicts { Ladder }
+import ./hindsight { Hindsight }
 import ./quorum { Headcount }
 import ./state { Application, Outcome, State }
 
 // `marked` counts the posts that have a warning, and `unread` the new entries by other people.
 pub data Activity { posts: Int = 0, marked: Int = 0, unread: Int = 0 }
 
-// Only open threads are counted, so that the board needn't read years of ties and posts.
-pub type Status = open(headcount: Headcount, activity: Activity) | closed(Outcome)
+// Only open threads are counted, so that the board needn't read years of posts.
+pub type Status =
+  | open(headcount: Headcount, activity: Activity)
+  | closed(outcome: Outcome, hindsight: Hindsight)
 
 pub data Card {
   key id: Text,
@@ -80,7 +83,7 @@ fn card(db: State, user: User, admission: Admission, ladders: [Ladder], now: Mom
     partners: application.partner_ids.map(id => db.organization_name(id)),
     amount: dossier.amount,
     status: if dossier.outcome is some(outcome) {
-      :closed(outcome)
+      :closed(outcome, hindsight.on_closing(db, admission, grounds, now))
     } else {
       :open(quorum.headcount(db, application, now), activity(db, user, admission, grounds, now))
     },
@@ -101,14 +104,18 @@ fn activity(
 
   read_count = db.bookmarks.get((user.id, admission.id)) else 0
   var counts = Activity {}
-  for position, (_, entry) in admission.entries(db) {
+  entries = admission.entries(db)
+  for position, (_, entry) in entries {
+    invariant counts.posts == entries[..position].count(((_, it)) => it.content is :post(_))
+    invariant counts.marked == entries[..position].count(((_, it)) => {
+      it.content is :post(_) and conflicts.is_marked(db, it, admission.application, now)
+    })
+
     if position >= read_count and entry.author_id != user.id { counts.unread += 1 }
     if entry.content is not :post(_) { continue }
     counts.posts += 1
     proof conflicts.grounds_are_enough(grounds, db, entry, admission.application, now)
-    if grounds.any(it => it.first_against(entry.author_id, entry.at, now) is not none) {
-      counts.marked += 1
-    }
+    if conflicts.is_compromised(grounds, entry.author_id, entry.at, now) { counts.marked += 1 }
   }
 
   counts
@@ -131,7 +138,8 @@ spec fn is_true_card(shown: Card, db: State, now: Moment) -> Bool {
     and shown.partners == application.partner_ids.map(id => db.organization_name(id))
     and shown.amount == dossier.amount
     and match shown.status {
-      :closed(outcome) => dossier.outcome == outcome
+      :closed(outcome, given) =>
+        dossier.outcome == outcome and hindsight.is_true(given, db, shown.id, application, now)
       :open(headcount, counts) => dossier.outcome is none
         and headcount == quorum.headcount(db, application, now)
         and counts_posts(counts, db, shown.id, application, now)

@@ -170,6 +170,11 @@ proof fn finds_the_first(
   }
 }
 
+// Returns whether someone is shut out now, or would have been at the time.
+pub fn is_compromised(grounds: [Ladder], person_id: Str, at: Moment, now: Moment) -> Bool {
+  grounds.any(ladder => ladder.first_against(person_id, at, now) is not none)
+}
+
 // Leaving out the shorter ties takes the warning off no post.
 pub proof fn grounds_are_enough(
   grounds: [Ladder],
@@ -180,7 +185,7 @@ pub proof fn grounds_are_enough(
 ) {
   require are_grounds(grounds, db, application)
 
-  claim grounds.any(it => it.first_against(entry.author_id, entry.at, now) is not none)
+  claim is_compromised(grounds, entry.author_id, entry.at, now)
     == is_marked(db, entry, application, now)
 }
 

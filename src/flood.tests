@@ -1,10 +1,11 @@
 // Posts and ties are never removed, so whatever one member piles up is there for good.
-import calls { Edit }
+import calls { Edit, Seen }
 import tasks
 import server/backend { Tx }
 import server/saved_state
 import ./applications { Details }
 import ./board
+import ./outcomes
 import ./state { Organization, Person, State }
 import ./terms { Term, day, moment }
 import ./threads
@@ -80,5 +81,15 @@ test "whatever a member piles up, the board and the thread stay cheap to read" {
 
   listed = tasks.isolated(limits: budget, () => board.list(backend.fake_user("bo"), db, now()))
   expect listed.cards[0].status is :open(_, activity) and activity.marked == many
+  expect tasks.isolated(limits: budget, () => count_marked(db, id)) == many
+
+  // They still do once it's closed.
+  dee = backend.fake_user("dee")
+  db.people.insert("dee", Person { name: "Dee", role: :chair, standing: :serving })
+  :admitted(thread) = threads.visit(dee, db, now(), id) else panic("Dee has no ties")
+  var closing = saved_state.fake_tx("dee", now() + 1s)
+  outcomes.close(dee, edit db, edit closing, Seen.of(thread.stage), :declined)
+  closed = tasks.isolated(limits: budget, () => board.list(dee, db, now()))
+  expect closed.cards[0].status is :closed(_, _)
   expect tasks.isolated(limits: budget, () => count_marked(db, id)) == many
 }

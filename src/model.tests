@@ -6,6 +6,7 @@ import server/backend { Tx }
 import server/saved_state
 import ./applications { Details }
 import ./board
+import ./hindsight { Hindsight }
 import ./organizations
 import ./outcomes
 import ./quorum
@@ -63,7 +64,14 @@ data ModelTie {
 }
 
 data ModelEntry { who: Who, month: Int, is_post: Bool, readers: List<Who>, earlier_ties: Int }
-data ModelThread { listed: List<Org>, is_closed: Bool = false, entries: List<ModelEntry> = [] }
+data ModelClosing { who: Who, month: Int, eligible: List<Who>, minimum: Int }
+
+data ModelThread {
+  listed: List<Org>,
+  is_closed: Bool = false,
+  closings: List<ModelClosing> = [],
+  entries: List<ModelEntry> = [],
+}
 
 data Model {
   month: Int = 0,
@@ -93,6 +101,25 @@ fn Model.first_tie(self, who: Who, orgs: [Org], month: Int) -> Int? {
 
 fn Model.has_tie(self, who: Who, orgs: [Org], month: Int) -> Bool {
   @first_tie(who, orgs, month) is not none
+}
+
+fn Model.eligible(self, topic: Topic) -> List<Who> {
+  [Who.ann, :bo, :dee].filter(it => not @has_tie(it, @threads[Int(topic)].listed, @month))
+}
+
+// Whoever is shut out now would have been at the closing too, since ties have no start date.
+fn Model.hindsight(self, topic: Topic) -> Hindsight? {
+  thread = @threads[Int(topic)]
+  if not thread.is_closed { return none }
+  closing = try thread.closings.last()
+  tied = Who.all
+    .filter(it => closing.eligible.has(it) or it == closing.who)
+    .filter(it => @has_tie(it, thread.listed, closing.month))
+  Hindsight {
+    tied: tied.map(it => Text(it.name)),
+    minimum: closing.minimum,
+    is_short: closing.eligible.count(it => not tied.has(it)) < closing.minimum,
+  }
 }
 
 fn Model.is_impartial(self, who: Who, orgs: [Org]) -> Bool {
@@ -158,6 +185,11 @@ fn Model.apply(edit self, who: Who, action: Action) {
     }
     :close(topic) | :reopen(topic) => {
       @threads[Int(topic)].is_closed = action is :close(_)
+      if action is :close(_) {
+        closing = ModelClosing { who, month: @month, eligible: @eligible(topic), minimum: @minimum }
+        @threads[Int(topic)].closings.push(closing)
+      }
+
       @add_entry(who, topic)
     }
     :set_minimum(minimum) => if minimum != @minimum {
@@ -309,7 +341,7 @@ fn expect_same_view(db: State, model: Model, who: Who, topic: Topic, now: Moment
     == expected.entries.map(it => expected_warnings(db, model, it, expected.listed))
 
   headcount = thread.stage.headcount
-  left = [Who.ann, :bo, :dee].filter(it => not model.has_tie(it, expected.listed, model.month))
+  left = model.eligible(topic)
   expect headcount.seats.filter(it => it.is_eligible).map(it => it.name)
     == left.map(it => Text(it.name))
   expect (headcount.eligible, headcount.is_short) == (left.size, left.size < model.minimum)
@@ -328,8 +360,9 @@ fn expect_same_view(db: State, model: Model, who: Who, topic: Topic, now: Moment
     unread: expected.entries.count(it => not it.readers.has(who)),
   }
 
-  if expected.is_closed {
-    expect status == board.Status.closed(:declined)
+  expect thread.stage.hindsight == model.hindsight(topic)
+  if model.hindsight(topic) is some(told) {
+    expect status == board.Status.closed(:declined, told)
   } else {
     expect status == board.Status.open(headcount, activity)
   }

@@ -3,8 +3,8 @@ import calls { Seen }
 import server/backend { Tx, User }
 import server/private_rows { Private }
 import ./access { Admission }
-import ./quorum
-import ./state { Application, Dossier, Entry, Minute, State }
+import ./quorum { Seat }
+import ./state { Application, Decider, Dossier, Entry, Minute, State }
 import ./threads { Stage }
 
 pub type Outcome = state.Outcome
@@ -22,7 +22,7 @@ export mutation close(
   claim if succeeds {
     (old db).applications.row(id) is some(application) and any recorded: Minute {
       recorded.outcome == outcome
-        and is_true_record(recorded, old db, application, tx.now)
+        and is_true_record(recorded, old db, application, tx.user_id, tx.now)
         and db.has_added(old db, id, Entry {
           author_id: tx.user_id,
           at: tx.now,
@@ -35,27 +35,49 @@ export mutation close(
   dossier = admission.dossier(db)
   if dossier.outcome is not none { fail calls.invalid("This thread is already closed.") }
 
-  minute = take_minute(db, admission.application, outcome, tx.now)
+  minute = take_minute(db, admission.application, outcome, tx.user_id, tx.now)
   db.dossiers.put(admission.id, Private(admission.id, Dossier { ..dossier, outcome }))
   threads.add_entry(edit db, edit tx, admission, :closed(minute))
 }
 
-fn take_minute(db: State, application: Application, outcome: Outcome, now: Moment) -> Minute {
-  claim result.outcome == outcome and is_true_record(result, db, application, now)
+fn take_minute(
+  db: State,
+  application: Application,
+  outcome: Outcome,
+  closer_id: Str,
+  now: Moment,
+) -> Minute {
+  claim result.outcome == outcome and is_true_record(result, db, application, closer_id, now)
 
   seats = quorum.headcount(db, application, now).seats
+  counted = seats.filter(seat => seat.is_eligible)
+  var deciders = counted.map(seat => Decider { id: seat.id, name: seat.name, is_counted: true })
+  prove is_permutation(deciders, counted_deciders(quorum.roll(db, application, now)))
+  if not counted.any(seat => seat.id == closer_id) {
+    deciders.push(Decider { id: closer_id, name: db.name_of(closer_id), is_counted: false })
+  }
+
   Minute {
     outcome,
-    eligible: seats.filter(seat => seat.is_eligible).map(seat => seat.name),
+    eligible: counted.map(seat => seat.name),
     stepped_out: seats.filter(seat => not seat.is_eligible).map(seat => seat.name),
     minimum: db.minimum,
+    deciders,
   }
 }
 
 // Each serving member is named once, on the side of the door that their ties put them.
-spec fn is_true_record(minute: Minute, db: State, application: Application, now: Moment) -> Bool {
+spec fn is_true_record(
+  minute: Minute,
+  db: State,
+  application: Application,
+  closer_id: Str,
+  now: Moment,
+) -> Bool {
   roll = quorum.roll(db, application, now)
   minute.minimum == db.minimum
+    and minute.deciders is some(deciders)
+    and are_deciders(deciders, roll, db, closer_id)
     and is_permutation(
       minute.eligible,
       roll.filter(seat => seat.is_eligible).map(seat => seat.name),
@@ -64,6 +86,23 @@ spec fn is_true_record(minute: Minute, db: State, application: Application, now:
       minute.stepped_out,
       roll.filter(seat => not seat.is_eligible).map(seat => seat.name),
     )
+}
+
+// They're the eligible members, and whoever closed it, who isn't counted unless they're one.
+spec fn are_deciders(deciders: [Decider], roll: [Seat], db: State, closer_id: Str) -> Bool {
+  counted = counted_deciders(roll)
+  closer = Decider { id: closer_id, name: db.name_of(closer_id), is_counted: false }
+  if roll.any(seat => seat.is_eligible and seat.id == closer_id) {
+    is_permutation(deciders, counted)
+  } else {
+    deciders.last() == closer and is_permutation(deciders[..deciders.size - 1], counted)
+  }
+}
+
+spec fn counted_deciders(roll: [Seat]) -> [Decider] {
+  roll
+    .filter(seat => seat.is_eligible)
+    .map(seat => Decider { id: seat.id, name: seat.name, is_counted: true })
 }
 
 export mutation reopen(user: User, edit db: State, edit tx: Tx, seen: Seen<Stage>) {

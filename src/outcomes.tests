@@ -30,6 +30,7 @@ test "the chair closes a thread, which records who was left, and reopens it"
     expect board.texts(css("[role=tab]")) == ["Open 0", "Too few left 0", "Closed 1"]
     board.click("Closed 1")
     expect board.texts(css(".outcome")) == ["Declined"]
+    expect board.texts(css(".facts .badge")) == ["Closed with too few"]
 
     tab.click("Reopen")
     expect tab.is_visible("Reopened the thread.")
@@ -76,7 +77,8 @@ test "nor by someone who has missed the late tie of a writer who has no seat" wi
 test "a closing that races a tie and a post records just what the chair saw" with scenarios {
   play(() => {
     Committee { ann, bo, dee, meals, .. } = convene()
-    closing = Server.outcomes.close(Seen.of(read(dee, meals).stage), :declined)
+    stage = read(dee, meals).stage
+    closing = Server.outcomes.close(Seen.of(stage), :declined)
     declaring = Server.ties.declare(declaration(ann, "Clinic"))
     replies = simulate(only: [], () => tasks.map_index(3, i => match i {
       0 => dee.post_call(closing)
@@ -91,6 +93,11 @@ test "a closing that races a tie and a post records just what the chair saw" wit
         eligible: ["Ann", "Bo", "Cy", "Dee"],
         stepped_out: [],
         minimum: 3,
+        deciders: stage.headcount.seats.map(it => Decider {
+          id: it.id,
+          name: it.name,
+          is_counted: true,
+        }),
       }
 
       expect contents == [:closed(everyone)]
@@ -129,7 +136,7 @@ fn alerts(reader: TestClient, id: Str) -> List<Text> {
 
 fn badges(reader: TestClient) -> List<Text> {
   tab = reader.open_tab("/?shelf=closed")
-  texts = tab.texts(css(".cards .badge"))
+  texts = tab.texts(css(".outcome")) + tab.texts(css(".facts .badge"))
   tab.close()
   texts
 }

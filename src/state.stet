@@ -137,8 +137,17 @@ pub data Dossier { summary: Summary, amount: Dollars?, opened_at: Moment, outcom
 pub type PostText = Text
   where not it.is_blank() and it.char_count() <= 5_000, "Write a post of up to 5,000 characters."
 
+// Someone whom a closing counted as eligible, or else who closed the thread.
+pub data Decider { id: Text, name: Text, is_counted: Bool }
+
 // The record of a closing, with the members' names as they were then.
-pub data Minute { outcome: Outcome, eligible: List<Text>, stepped_out: List<Text>, minimum: Int }
+pub data Minute {
+  outcome: Outcome,
+  eligible: List<Text>,
+  stepped_out: List<Text>,
+  minimum: Int,
+  deciders: List<Decider>? = none,  // An older release didn't save these.
+}
 
 // An edit has the names of the organizations that it put on the application, and took off. If it
 // changed the amount too, it's an `edited_amount`.

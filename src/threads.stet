@@ -4,6 +4,7 @@ import server/backend { Now, Tx, User }
 import server/private_rows { Private }
 import ./access { Admission }
 import ./conflicts { Ladder }
+import ./hindsight { Hindsight }
 import ./quorum { Headcount }
 import ./state { Application, Dossier, Outcome, State, Tie }
 
@@ -26,7 +27,8 @@ pub data Stage {
   id: Text,
   entry_count: Int,
   headcount: Headcount,
-  minimum_change: MinimumChange?,
+  minimum_change: MinimumChange?,  // only while it's open
+  hindsight: Hindsight?,           // only while it's closed
   warnings: Set<Warning>,
   warning_count: Int,
 }
@@ -68,9 +70,17 @@ pub fn thread(db: State, admission: Admission, now: Moment) -> Thread {
   grounds = conflicts.grounds_for(db, conflicts.ladders(db), application)
   entries =
     admission.entries(db).map(((id, entry)) => shown(db, application, grounds, id, entry, now))
-  headcount = quorum.headcount(db, application, now)
+  warnings = entries.flat_map(entry => entry.warnings)
   Thread {
-    stage: Stage(admission.id, entries, headcount, minimum_change(db, dossier)),
+    stage: Stage {
+      id: admission.id,
+      entry_count: entries.size,
+      headcount: quorum.headcount(db, application, now),
+      minimum_change: minimum_change(db, dossier),
+      hindsight: dossier.outcome.map(_ => hindsight.on_closing(db, admission, grounds, now)),
+      warnings: Set.of(warnings),
+      warning_count: warnings.size,
+    },
     title: application.title,
     applicant: db.organization_name(application.applicant_id),
     partners: application.partner_ids.map(id => db.organization_name(id)),
@@ -79,23 +89,6 @@ pub fn thread(db: State, admission: Admission, now: Moment) -> Thread {
     opened_at: dossier.opened_at,
     outcome: dossier.outcome,
     entries,
-  }
-}
-
-fn Stage.new(
-  id: Str,
-  entries: [Entry],
-  headcount: Headcount,
-  minimum_change: MinimumChange?,
-) -> Stage {
-  warnings = entries.flat_map(entry => entry.warnings)
-  Stage {
-    id,
-    entry_count: entries.size,
-    headcount,
-    minimum_change,
-    warnings: Set.of(warnings),
-    warning_count: warnings.size,
   }
 }
 
@@ -182,6 +175,9 @@ spec fn is_whole(given: Thread, db: State, id: Str, application: Application, no
       == (dossier.amount, dossier.summary, dossier.opened_at, dossier.outcome)
     and given.stage.headcount == quorum.headcount(db, application, now)
     and tells_of_minimum(given, db)
+    and (given.stage.hindsight is none) == (outcome is none)
+    and (given.stage.hindsight is not some(told)
+      or hindsight.is_true(told, db, id, application, now))
     and given.entries.map(entry => entry.id) == db.entry_ids(id)
     and every entry in given.entries {
       db.saved_entry(id, entry.id) is some(saved)

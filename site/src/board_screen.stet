@@ -5,6 +5,7 @@ import text_search
 import widgets/tabs
 import ../../src/account
 import ../../src/board { Activity, Card, TitleOnly }
+import ../../src/hindsight { Hindsight }
 import ../../src/quorum
 import ../../src/reviews
 import ./headcount { Seats }
@@ -23,7 +24,7 @@ fn Shelf.holds(self, card: Card) -> Bool {
   match self {
     :open => card.status is :open(_, _)
     :short => card.status is :open(headcount, _) and headcount.is_short
-    :closed => card.status is :closed(_)
+    :closed => card.status is :closed(_, _)
   }
 }
 
@@ -117,12 +118,15 @@ view ApplicationCard(card: Card) {
       </p>
       <p class="facts muted">
         if card.amount is some(amount) { <span>{words.dollars(amount)}</span> }
-        if card.status is :open(_, activity) { <ActivityFacts activity={activity}/> }
+        match card.status {
+          :open(_, activity) => <ActivityFacts activity={activity}/>
+          :closed(_, hindsight) => <HindsightFacts hindsight={hindsight}/>
+        }
       </p>
     </div>
     match card.status {
       :open(headcount, _) => <Seats headcount={headcount}/>
-      :closed(outcome) => <OutcomeBadge outcome={outcome}/>
+      :closed(outcome, _) => <OutcomeBadge outcome={outcome}/>
     }
   </li>
 }
@@ -133,6 +137,11 @@ view ActivityFacts(activity: Activity) {
     <span class="badge warning">"{activity.marked} with a warning"</span>
   }
   if activity.unread > 0 { <span class="badge primary">"{activity.unread} new"</span> }
+}
+
+view HindsightFacts(hindsight: Hindsight) {
+  if not hindsight.tied.is_empty() { <span class="badge warning">"Closed with a tie"</span> }
+  if hindsight.is_short { <span class="badge danger">"Closed with too few"</span> }
 }
 
 view SteppedOut(titles: [TitleOnly]) {

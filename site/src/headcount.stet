@@ -2,6 +2,7 @@
 import avatar { Avatar }
 import icons { Icon }
 import locale
+import ../../src/hindsight { Hindsight }
 import ../../src/quorum { Headcount, Seat }
 import ../../src/threads { Stage }
 
@@ -27,6 +28,31 @@ pub view ShortageAlert(headcount: Headcount) {
       <span>
         <strong>"Too few are left to talk. "</strong>
         "This thread has {headcount.eligible.with_noun("eligible member", "eligible members")}, and the minimum is {headcount.minimum}."
+      </span>
+    </p>
+  }
+}
+
+pub view HindsightAlerts(hindsight: Hindsight) {
+  if not hindsight.tied.is_empty() {
+    (were, have_ties) = if hindsight.tied.size == 1 {
+      ("was", "has a tie")
+    } else {
+      ("were", "have ties")
+    }
+    <p class="alert warning" role="status">
+      <Icon name={icons.triangle_alert}/>
+      <span>
+        "{locale.list(hindsight.tied)} {were} in the room at the closing, and {have_ties} to this application."
+      </span>
+    </p>
+  }
+  if hindsight.is_short {
+    <p class="alert danger" role="status">
+      <Icon name={icons.triangle_alert}/>
+      <span>
+        <strong>"This outcome rests on too few eligible members. "</strong>
+        "The minimum was {hindsight.minimum} at the closing."
       </span>
     </p>
   }

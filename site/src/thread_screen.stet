@@ -5,7 +5,7 @@ import ../../src/account
 import ../../src/organizations
 import ../../src/threads { Thread }
 import ./discussion { Discussion }
-import ./headcount { MinimumNote, RollCall, ShortageAlert }
+import ./headcount { HindsightAlerts, MinimumNote, RollCall, ShortageAlert }
 import ./layout { Shell }
 import ./outcome_forms { OfficerButtons, OutcomeBadge }
 import ./tie_forms { DeclareDialog }
@@ -64,6 +64,7 @@ view Room(thread: Thread, is_officer: Bool, on.declare) {
   <div class="with-aside">
     <div class="stack">
       if thread.outcome is none { <ShortageAlert headcount={thread.stage.headcount}/> }
+      if thread.stage.hindsight is some(hindsight) { <HindsightAlerts hindsight={hindsight}/> }
       <MinimumNote stage={thread.stage}/>
       <Overview thread={thread}/>
       <Discussion thread={thread}/>

@@ -1,4 +1,4 @@
-"""Twelve members with eight ties each, and 600 applications that nobody has closed."""
+"""Twelve members with eight ties each, and 600 applications, which are open and then closed."""
 import http.client
 import json
 import os
@@ -82,6 +82,19 @@ def check(port, log_path):
     assert len(board["stepped_out"]) == 18 and len(board["cards"]) == APPLICATIONS - 18
     assert json.dumps(members[2].call("threads/visit", id=newest)).count("x" * 5000) == POSTS
     assert "xxx" not in json.dumps(members[0].call("threads/visit", id=newest))
+
+    for card in secretary.call("board/list")["cards"]:
+        thread = secretary.call("threads/visit", id=card["id"])["admitted"]
+        secretary.call("outcomes/close", seen=thread["stage"], outcome="recommended")
+    members[0].call("ties/declare", declaration={"organization_id": ids[200], "nature": "board"})
+
+    started = time.time()
+    board = members[2].call("board/list")
+    print(f"With all of them closed, it took {time.time() - started:.3f} s.")
+
+    # The late tie's organization is on two applications in each round.
+    tied = [card["status"]["closed"][1]["tied"] for card in board["cards"]]
+    assert [names for names in tied if names] == [["Member 0"]] * 4
 
 
 def main():

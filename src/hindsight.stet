@@ -1,0 +1,90 @@
+// How a closing looks in the light of today's ties. This is worked out on every call, so that the
+// outcome and the closing's record can stay as they were written.
+import ./access { Admission }
+import ./conflicts { Ladder }
+import ./state { Application, Decider, Entry, Minute, State }
+
+// `tied` has the names of the deciders who are shut out now, or would have been at the closing.
+// `is_short` says that it had fewer eligible members than its own minimum, without them.
+pub data Hindsight { tied: List<Text>, minimum: Int, is_short: Bool }
+
+pub fn on_closing(db: State, admission: Admission, grounds: [Ladder], now: Moment) -> Hindsight {
+  proved require conflicts.are_grounds(grounds, db, admission.application)
+  claim if admission.is_from(db) {
+    is_true(result, db, admission.id, admission.application, now)
+  }
+
+  closing = admission.latest_closing(db) else panic("a closed thread has a closing")
+  :closed(minute) = closing.content else panic("that's a closing")
+  var tied = List<Decider>()
+  deciders = deciders_of(db, closing, minute)
+  for done, decider in deciders {
+    invariant identical(
+      tied[..],
+      tied_among(deciders[..done], db, closing, admission.application, now),
+    )
+
+    spec as_theirs = Entry { ..closing, author_id: decider.id }
+    proof conflicts.grounds_are_enough(grounds, db, as_theirs, admission.application, now)
+    if conflicts.is_compromised(grounds, decider.id, closing.at, now) { tied.push(decider) }
+  }
+
+  Hindsight {
+    tied: tied.map(decider => decider.name),
+    minimum: minute.minimum,
+    is_short: minute.eligible.size - tied.count(decider => decider.is_counted) < minute.minimum,
+  }
+}
+
+// An older release's closing has only names, so this takes whoever has those names now.
+fn deciders_of(db: State, closing: Entry, minute: Minute) -> List<Decider> {
+  if minute.deciders is some(recorded) { return recorded }
+  db.people.all()
+    .to_list()
+    .filter(((id, person)) => minute.eligible.has(person.name) or id == closing.author_id)
+    .map(((id, person)) => Decider {
+      id,
+      name: person.name,
+      is_counted: minute.eligible.has(person.name),
+    })
+}
+
+// ## What the claims mean
+
+// It's right about one of this thread's closings, unless an older release saved that.
+pub spec fn is_true(
+  given: Hindsight,
+  db: State,
+  id: Str,
+  application: Application,
+  now: Moment,
+) -> Bool {
+  opaque
+
+  any entry_id: Text {
+    db.saved_entry(id, entry_id) is some(closing)
+      and closing.content is :closed(minute)
+      and given.minimum == minute.minimum
+      and (minute.deciders is not some(recorded)
+        or tells_of(given, tied_among(recorded, db, closing, application, now), minute))
+  }
+}
+
+spec fn tells_of(given: Hindsight, tied: [Decider], minute: Minute) -> Bool {
+  given.tied == tied.map(decider => decider.name)
+    and given.is_short
+      == (minute.eligible.size - tied.count(decider => decider.is_counted) < minute.minimum)
+}
+
+// Those who would have a warning on the closing, if they had written it.
+spec fn tied_among(
+  deciders: [Decider],
+  db: State,
+  closing: Entry,
+  application: Application,
+  now: Moment,
+) -> [Decider] {
+  deciders.filter(
+    it => conflicts.is_marked(db, Entry { ..closing, author_id: it.id }, application, now)
+  )
+}
