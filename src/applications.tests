@@ -1,4 +1,5 @@
 import calls { Seen }
+import tasks
 import test_tabs { css }
 import server/scenarios { wait }
 import ./board { shut_out_of }
@@ -135,6 +136,22 @@ test "a closed application isn't edited until it's reopened, and the note gives 
     office.click("Save")
     expect office.texts(css(".overview dd")) == ["Food Bank", "Clinic", "Library", "$125,000"]
     expect office.is_visible("Edited the application. Changed the amount from $12,500 to $125,000.")
+  })
+}
+
+test "of an edit and a closing at once, only one is saved" with scenarios {
+  play(() => {
+    Committee { secretary, dee, meals, .. } = convene()
+    seen = secretary.send(Server.applications.for_editing(meals))
+    editing = Server.applications.update(meals, Edit.of(seen, Details { ..seen, amount: 125_000 }))
+    closing = Server.outcomes.close(Seen.of(read(dee, meals).stage), :recommended)
+    replies = simulate(only: [], () => tasks.map_index(2, i => {
+      if i == 0 { secretary.post_call(editing) } else { dee.post_call(closing) }
+    }))
+
+    expect replies.count(it => it.status() < 300) == 1 and replies.all(it => it.status() < 500)
+    thread = read(dee, meals)
+    expect thread.amount == if thread.outcome is none { 125_000 } else { 12_500 }
   })
 }
 

@@ -4,10 +4,11 @@ import calls { Edit, Seen }
 import server/scenarios
 import server/two_worlds
 import ./applications { Details }
-import ./committee { Committee, convene, declaration, declare, organization_id }
+import ./committee { Committee, convene, declaration, declare, open, organization_id }
 import ./main { play }
 import ./outcomes
 import ./people { id_of }
+import ./quorum
 import ./threads { read }
 import ./ties
 
@@ -36,6 +37,24 @@ test "whatever their role, someone who is shut out learns nothing but the title"
     // The refusal mustn't say that the application has changed, or that its thread is closed.
     _ = dee.post_call(Server.applications.update(meals, Edit.of(seen, edited)))
     _ = ann.post_call(Server.threads.post(meals, "Hello?"))
+  })
+}
+
+test "nor do they learn who changed the minimum, or of a tie after a closing" with scenarios {
+  set_time_limit(10m)
+  two_worlds.run(play, worlds => {
+    Committee { secretary, ann, dee, meals, .. } = convene()
+    _ = open(secretary, "Night nurse", "Clinic")
+    dee.send(Server.outcomes.close(Seen.of(read(dee, meals).stage), :recommended))
+    declare(ann, "Clinic")
+    declaring = Server.ties.declare(declaration(dee, "Food Bank"))
+    _ = worlds.secretly(owner: dee, outsiders: [ann], () => {
+      for (was, now) in [(3, 2), (2, 3)] {
+        _ = dee.send(Server.quorum.set_minimum(Edit.of(was, now)))
+      }
+
+      dee.post_call(declaring)
+    })
   })
 }
 
