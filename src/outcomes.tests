@@ -152,14 +152,15 @@ test "a closed thread names those with a tie, and says when that leaves too few"
     just_dee: List<Text> = [
       "Dee was in the room at the closing, and has a tie to this application.",
     ]
-    expect alerts(bo, meals) == just_dee and badges(bo) == ["Recommended", "Closed with a tie"]
+    expect alerts(bo, meals) == just_dee
+      and badges(bo) == ["Recommended", "Someone with a tie took part"]
 
     declare(cy, "Food Bank")
     both: List<Text> = [
       "Cy and Dee were in the room at the closing, and have ties to this application.",
       too_few,
     ]
-    short: List<Text> = ["Recommended", "Closed with a tie", "Closed with too few"]
+    short: List<Text> = ["Recommended", "Someone with a tie took part", "Closed with too few"]
     expect alerts(bo, meals) == both and badges(bo) == short
     _ = secretary.send(Server.quorum.set_minimum(Edit.of(3, 1)))
     _ = joined("Ed")
@@ -172,7 +173,8 @@ test "a closed thread names those with a tie, and says when that leaves too few"
     }
 
     set_term(secretary, cy, :mistaken)
-    expect alerts(bo, meals) == just_dee and badges(bo) == ["Recommended", "Closed with a tie"]
+    expect alerts(bo, meals) == just_dee
+      and badges(bo) == ["Recommended", "Someone with a tie took part"]
   })
 }
 
@@ -185,7 +187,7 @@ test "it names the secretary who closed it, though they had no seat" with scenar
     declare(secretary, "Food Bank")
     expect alerts(bo, meals)
       == ["Secretary was in the room at the closing, and has a tie to this application."]
-    expect badges(bo) == ["Recommended", "Closed with a tie"]
+    expect badges(bo) == ["Recommended", "Someone with a tie took part"]
   })
 }
 
@@ -237,6 +239,6 @@ test "whatever happens after a closing, only the ties of those who had a part in
     (thread, card) = (alerts(eve, meals).join(" "), badges(eve))
     expect Who.all.filter(who => thread.contains(names[Int(who)])) == named
     expect thread.contains("too few") == is_short and card.has("Closed with too few") == is_short
-    expect card.has("Closed with a tie") != named.is_empty()
+    expect card.has("Someone with a tie took part") != named.is_empty()
   })
 }

@@ -43,7 +43,7 @@ pub view OrganizationMenu(
 action separate(alias: Organization) {
   skip if running
 
-  detail = "A tie to one will no longer count for the other, which may let people into a thread."
+  detail = "A tie to one will no longer count for the other, which may let people into a thread. Any names that it brought along go with it."
   if await dialog.confirm(
     "Is {alias.name} a different organization?",
     detail: detail,
