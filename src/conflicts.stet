@@ -101,15 +101,8 @@ pub fn first_grounds(
 ) -> List<Ground> {
   proved require are_grounds(grounds, db, application)
 
-  // Each is the first of all the ties to its organization that mark the entry.
-  claim every ground in result {
-    any id: Text {
-      db.ties.row(id) is some(tie)
-        and ground == Ground(tie)
-        and is_first_behind(db, tie, entry, application, now)
-    }
-  }
-
+  // There's one for each organization that's a reason, and it's the first tie to that.
+  claim every ground in result { ground.is_first(db, entry, application, now) }
   claim every id: Text {
     if db.ties.row(id) is some(tie) and is_behind(db, tie, entry, application, now) {
       any ground in result {
@@ -120,14 +113,7 @@ pub fn first_grounds(
 
   var firsts = List<Ground>()
   for done, ladder in grounds {
-    invariant every ground in firsts {
-      any id: Text {
-        db.ties.row(id) is some(tie)
-          and ground == Ground(tie)
-          and is_first_behind(db, tie, entry, application, now)
-      }
-    }
-
+    invariant every ground in firsts { ground.is_first(db, entry, application, now) }
     invariant every earlier in grounds[..done] {
       if earlier.first_against(entry.author_id, entry.at, now) is not none {
         any ground in firsts { db.main_id(ground.organization_id) == earlier.main_id }
@@ -207,6 +193,20 @@ pub spec fn are_grounds(grounds: [Ladder], db: State, application: Application) 
     if db.ties.row(id) is some(tie) and lists(db, application, tie.organization_id) {
       any ladder in grounds { ladder.is_for(db, tie) }
     }
+  }
+}
+
+spec fn Ground.is_first(
+  self,
+  db: State,
+  entry: Entry,
+  application: Application,
+  now: Moment,
+) -> Bool {
+  any id: Text {
+    db.ties.row(id) is some(tie)
+      and self == Ground(tie)
+      and is_first_behind(db, tie, entry, application, now)
   }
 }
 

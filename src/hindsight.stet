@@ -51,7 +51,8 @@ fn deciders_of(db: State, closing: Entry, minute: Minute) -> List<Decider> {
 
 // ## What the claims mean
 
-// It's right about one of this thread's closings, unless an older release saved that.
+// It goes by the record of one of this thread's closings. If an older release saved that, this says
+// nothing of who is named.
 pub spec fn is_true(
   given: Hindsight,
   db: State,

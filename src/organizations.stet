@@ -132,6 +132,7 @@ export mutation separate(user: User, edit db: State, edit tx: Tx, seen: Seen<Org
     db.organizations.all().keys().filter(key => db.organizations.get(key)?.same_as == main_id)
   spec before = db
   for done, name_id in name_ids {
+    // These two do the same jobs as those in `link`.
     invariant every key: Text {
       if name_ids[..done].has(key) and before.organizations.row(key) is some(was) {
         db.organizations.row(key) == after_separation(key, was, id, saved.brought_ids)
@@ -151,7 +152,8 @@ export mutation separate(user: User, edit db: State, edit tx: Tx, seen: Seen<Org
   }
 }
 
-// What becomes of one of an organization's other names, when one leaves with those that it brought.
+// What becomes of each linked name when one of them leaves. Those that stay no longer count the
+// leavers as theirs, so a later separation can't take them back.
 fn after_separation(
   id: Str,
   take was: state.Organization,

@@ -88,7 +88,7 @@ spec fn is_true_record(
     )
 }
 
-// They're the eligible members, and whoever closed it, who isn't counted unless they're one.
+// The eligible members are counted. Whoever closed the thread comes last, unless they're one.
 spec fn are_deciders(deciders: [Decider], roll: [Seat], db: State, closer_id: Str) -> Bool {
   counted = counted_deciders(roll)
   closer = Decider { id: closer_id, name: db.name_of(closer_id), is_counted: false }

@@ -140,7 +140,9 @@ view ActivityFacts(activity: Activity) {
 }
 
 view HindsightFacts(hindsight: Hindsight) {
-  if not hindsight.tied.is_empty() { <span class="badge warning">"Someone with a tie took part"</span> }
+  if not hindsight.tied.is_empty() {
+    <span class="badge warning">"Someone with a tie took part"</span>
+  }
   if hindsight.is_short { <span class="badge danger">"Closed with too few"</span> }
 }
 
