@@ -1,25 +1,5 @@
 # Notes
 
-## Open questions
-Each has the answer that the app gives today.
-
-These answers allow some harm, so please settle them before a release:
-
-- **May an officer who is shut out of a thread still sway it from outside?** Yes. They can lower the minimum, which lifts its warning, though the thread says so. If it lists an organization that they have no tie to, they can let someone in by striking out a tie to that, or put someone out by linking a name to it. A secretary can also remove its members, or invite a second account of their own as a chair, and read and close it from there. The alternative is that a second officer has to agree.
-- **Can the list of organizations give an applicant away?** Yes. Everyone sees a name as soon as it's added, and its id shows when that was. So someone who is shut out can guess that it was added for the application that was opened next. The alternative is to show a name only to someone who searches for it.
-- **Can an officer take the warning off their own old post?** Yes, once their tie has run out, by taking the organization off the application. The thread notes that edit. The alternative is to judge a post by what was listed when it was written too.
-- **Is there a limit on what one person may add?** No, and nothing is ever removed. About 8,000 of the largest posts make a thread too large to read or close, and thousands of ties or organizations slow the app for everyone. The alternative is a daily allowance.
-
-The rest are choices:
-
-- **Does the secretary count toward the minimum?** No. The members and the chair do. The secretary may read and post, and a tie shuts them out like anyone else.
-- **What is the minimum?** Three, until an officer changes it. It's the same for every application.
-- **Does a thread with too few members stop?** No. The brief says to warn, so those who are left can still talk.
-- **May someone who is shut out be told which tie did it, or that the thread is short of members?** No. "Only the title" is taken literally.
-- **When exactly are the two years over?** Once the second anniversary of the end date has passed in every time zone, which is noon UTC on the next day. A tie that ended on February 29 blocks through February 28.
-- **Is a post marked if the tie only began after it was written?** Yes. Ties have no start date, so the warning says when a late tie was declared, and readers can judge.
-- **What if every officer has a tie to an application?** Then none of them can edit or close it, or see that it's short of members. The secretary can make another member a chair for as long as that takes.
-
 ## Rules that always hold
 Who may see and do what:
 
@@ -46,10 +26,18 @@ The chair and the secretary are the *officers*.
 12. Every edit, closing and reopening is noted in the thread.
 13. Linking a main name and at once separating it leaves everyone shut out of just what they were before.
 14. An application never changes while its thread is closed.
+15. Your own correction never gives a tie an end date before the last one that another person gave it.
 
 ## Other rules
+- The members and the chair count toward the minimum, and the secretary doesn't. The secretary may read and post, and a tie shuts them out like anyone else.
+- The minimum is three, until an officer changes it. It's the same for every application.
+- A thread with too few members gets a warning, and those who are left can still talk.
+- Someone who is shut out isn't told which tie did it, or that the thread is short of members. They see none of its notes or warnings.
+- The two years are over once the second anniversary of the end date has passed in every time zone, which is noon UTC on the next day. A tie that ended on February 29 blocks through February 28.
+- A post is marked even if the tie only began after it was written. Ties have no start date, so the warning says when a late tie was declared, and readers can judge.
+- If every officer has a tie to an application, none of them can edit or close it, or see that it's short of members. The secretary can make another member a chair for as long as that takes.
 - An end date can't be in the future. Until it comes, the tie is current.
-- You can lengthen your own tie, or give it an end date up to three months back. Anything else takes an officer, and so does any end date before the last one that another person gave it. That date still binds you after the tie has been made current, or struck out. A save that changes nothing isn't a correction, and gives no date.
+- You can lengthen your own tie, or give it an end date up to three months back. Anything else takes an officer. The last end date that an officer gave it still binds you after the tie has been made current, or struck out. A save that changes nothing isn't a correction, and gives no date.
 - A tie that's struck out as a mistake stays on the record, but blocks nothing and marks no posts.
 - A post keeps its warning after the tie has run out. It loses it if the organization is taken off the application, or an officer's correction shows that the tie didn't apply then.
 - A thread's readers see who has stepped out, and a post has one warning for each organization, however many names that has. It goes by the first declared of the writer's ties to it that mark that post. It uses that tie's name for the organization, and gives the day that it was declared if that came after the post. The kind of tie and its note are only for its owner and the officers.

@@ -1,6 +1,6 @@
 # Stepping Out of the Room
 
-A discussion board for a grants committee. Members declare their ties to local organizations, and the secretary opens a thread for each application. Anyone who has a tie to the applicant or a partner, or had one in the last two years, sees only the title. The board warns when too few members are left to talk, and marks earlier posts by someone who declares a tie late. Closing a thread records its outcome, and who had stepped out.
+A discussion board for a grants committee. Members declare their ties to local organizations, and the secretary opens a thread for each application. Anyone who has a tie to the applicant or a partner, or had one in the last two years, sees only the title. The board warns when too few members are left to talk, and marks earlier posts by someone who declares a tie late. Closing a thread records its outcome and who had stepped out, and the thread warns if someone who took part turns out to have a tie.
 
     ADMIN_EMAIL=you@example.com ADMIN_PASSWORD=a-long-password stet run
 
@@ -20,7 +20,7 @@ NOTES.md says who may do what. In the code, start with src/conflicts.stet, which
 | Everyone else sees it all | The board lists every application once, with its own details and, while it's open, its counts of members and marked posts. A thread has its own details and count, and every entry in order | The count of what's new to you |
 | Someone who is shut out can't post, edit or close | For every mutation. Anyone else can post in an open thread, and it's saved as they wrote it | That an officer with no tie can close and reopen |
 | They never count toward the minimum | The count is exactly the serving members and chair who aren't shut out, and is called too few just when it's under the minimum. The names beside it, and in a closing's record, have each serving member once, on the right side | That the application form's preview counts for the organizations that were chosen, and that an officer who has missed something is asked to look again |
-| A closed thread shows the ties of those who had a part in it | A closing records just the eligible members and whoever closed it. The thread and its card are sent just those on a closing's record who are shut out, or would have been then, and are called too few just when the rest are under that closing's minimum | That it's the latest closing, and who is taken from one that an older release saved |
+| A closed thread shows the ties of those who had a part in it | A closing records just the eligible members and whoever closed it. The thread and its card are sent just those on a closing's record who are shut out, or would have been then, and are called too few just when the rest are under that closing's minimum | That it's the latest closing, and both warnings for one that the first release saved |
 | An open thread says who last changed the minimum | Every mutation that changes it records who, when and from what, and no other touches that record. A thread is sent it just when it's open, and was opened before that | |
 | Their earlier posts stay, with a warning | No mutation changes or removes a post. A post is marked just when its writer is shut out, or would have been on the day that they wrote it. Its warnings name just the organizations that are the reason, and each goes by the first declared of the ties to that organization that mark the post | The warning's wording, and that there's only one for each organization |
 | Only you declare your ties. They're never removed, and each correction is recorded | For every mutation | |
@@ -34,9 +34,20 @@ Two rules aren't proved, but are checked on every change: each person has the ro
 
 Nothing about the page is proved, including that its forms send what was typed. The proofs trust Stet's store, its sign-in and the server's clock. They don't cover a call that panics, or what can be learned from how long a reply takes. src/model.tests plays generated histories against a plain model, to catch a panic or a wrong refusal, and src/secrets.tests tries every route for leaks. Nothing about time or memory is proved, and src/flood.tests tries thousands of posts and ties.
 
-The app can't know of a tie that nobody declares, or take back what someone has already read. It also trusts the officers, and a secretary can demote or remove another. NOTES.md begins with the harms that these rules still allow.
-
 The page uses Stet's data table, combobox, dialogs, menus, tabs and toasts. The board, your own ties and the directory are plain lists and not data tables, since they have no columns to compare.
+
+## Limits
+The app can't know of a tie that nobody declares, or take back what someone has already read. It also trusts the officers.
+- **An officer who is shut out of a thread can still sway it from outside.** They can lower the minimum, though the thread then says so. If it lists an organization that they have no tie to, they can let someone in by striking out a tie to that, or put someone out by linking a name to it. No thread notes a link or a separation.
+- **The secretary controls the accounts.** They can remove members, demote or remove another secretary, or invite a second account of their own as a chair, and read and close a thread from there. A new name shows on old posts. They can give someone a name that only looks like another's, or one that they've freed by renaming its owner.
+- **Everyone can see the directory.** A name shows as soon as it's added, and its id shows when that was. So someone who is shut out can guess that it was added for the application that was opened next. Renaming an organization changes how it's shown everywhere, even on a closed application.
+- **Warnings follow the organizations that are listed now.** Once their tie has run out, an officer can take the warning off their own old post by taking the organization off the application. The thread notes that edit.
+- **There are no quotas,** and nothing is ever removed. About 8,000 of the largest posts make a thread too large to read or close, and thousands of ties or organizations slow the app for everyone.
+
+The first release saved less, which limits what can be said of its data:
+- **Its closings have only names,** so their warnings go by whoever has exactly those names today, and by who closed the thread. They miss a member who has been renamed since, and can mistake someone else with that name for them. Reopening the thread and closing it again makes a new record, of today's committee.
+- **Its links** count as made to the name that they led to at the upgrade, so separating one doesn't bring others along.
+- **Its edits and changes of the minimum** have no record of the old number, and two people whom it gave one name keep it.
 
 ## Putting it online
 Stet's pages are experimental, and `stet doc KNOWN.pages` lists their known bugs.
@@ -45,5 +56,6 @@ For a hosting service, run `stet release --verify --target x86_64-linux-gnu` and
 - HOST=0.0.0.0 serves other machines, and PORT is 8080 by default. HOSTS lists the names that people call it by, separated by commas, such as notes.example.com or a router's nas.lan or nas.fritz.box. The server refuses any other, apart from an address or a local name such as localhost.
 - STET_BEHIND_PROXY=https says that a proxy in front of it handles TLS. With no proxy, as on a local network, set it to `none`. Passwords and cookies then travel unencrypted.
 - DATA is the folder that it saves in, which has to be on a disk that lasts. After the first start, set DATA_THERE=1, so that it won't start empty if that disk is missing. Back it up with `out/backup --from FOLDER --to NEW_FOLDER`, and never with cp.
+- Take a backup before you upgrade from the first release, which refuses this one's data once it holds a new closing, or anything else that it can't read.
 - ADMIN_EMAIL and ADMIN_PASSWORD add the first secretary. Use an address that's yours, since its mail can reset the password. If no secretary can sign in, a new address adds another.
 - SMTP is the mail relay's HOST:PORT, and SMTP_LOGIN is user:password@HOST if it needs a login. MAIL_FROM is the sender's address, and SITE_URL is where a mail's links lead.
