@@ -199,6 +199,7 @@ pub fn separating_undoes_a_link(
 
   spec before = db
   link(user, edit db, edit tx, unlinked, other_id)
+  prove if before.has_direct_links() { db.has_direct_links() }
   separate(user, edit db, edit tx, linked)
 
   // Every name is back where it was.
