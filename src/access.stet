@@ -5,7 +5,7 @@ import server/backend { User }
 import server/private_rows { Reader }
 import ./conflicts
 import ./roles { Role }
-import ./state { Application, Dossier, Entry, Organization, State, Tie }
+import ./state { Application, Dossier, Entry, Organization, State, Tie, Vote }
 import ./terms { Term }
 
 // ## Roles
@@ -110,6 +110,12 @@ pub fn enter(db: State, user: User, id: Str, now: Moment) -> Admission {
 pub fn Admission.dossier(self, db: State) -> Dossier {
   stored = db.dossiers.get(@id) else panic("every application has a dossier")
   stored.read(@reader) else panic("a dossier belongs to its application")
+}
+
+// Returns none if no vote is under way.
+pub fn Admission.vote(self, db: State) -> Vote? {
+  stored = try db.votes.get(@id)
+  stored.read(@reader) else panic("a vote belongs to its application")
 }
 
 // Gives the oldest first, each with its id.

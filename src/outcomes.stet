@@ -34,6 +34,9 @@ export mutation close(
   admission = enter_to_decide(db, user, seen, tx.now)
   dossier = admission.dossier(db)
   if dossier.outcome is not none { fail calls.invalid("This thread is already closed.") }
+  if admission.vote(db) is not none {
+    fail calls.invalid("A vote is under way. End it or cancel it first.")
+  }
 
   minute = take_minute(db, admission.application, outcome, tx.user_id, tx.now)
   db.dossiers.put(admission.id, Private(admission.id, Dossier { ..dossier, outcome }))

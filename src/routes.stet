@@ -14,6 +14,7 @@ import ./reviews
 import ./state { database }
 import ./threads
 import ./ties
+import ./votes
 
 // To keep one user from filling the server, add `calls_per_tenant` (`stet doc OVERLOAD`).
 pub fn config() -> http.Config {
@@ -35,6 +36,7 @@ pub fn add(edit router: backend.Router) {
   reviews.add_routes(edit router)
   threads.add_routes(edit router)
   ties.add_routes(edit router)
+  votes.add_routes(edit router)
   backend.add_sign_out(edit router, database)
   router.background(() => account_mail.send_links(database))
 }

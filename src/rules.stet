@@ -179,6 +179,25 @@ pub fn closed_applications_stay(before: State, after: State) -> Bool {
     })
 }
 
+pub fn votes_are_guarded(before: State, after: State, tx: Tx) -> Bool {
+  after.votes.all_changes(before.votes, (id, was, saved) => {
+    if was is not none and saved is not none { return true }
+    before.role_of(tx.user_id).is_officer()
+      and is_let_in(before, tx, id)
+      and has_grown(before, after, id)
+  })
+}
+
+pub fn votes_keep_their_terms(before: State, after: State) -> Bool {
+  after.votes.all_changes(before.votes, (id, old_row, new_row) => {
+    reader = private_rows.read_as(id)
+    stored = new_row else return true
+    vote = stored.read(reader) else return false
+    if old_row?.read(reader) is some(was) { return vote == was }
+    vote.minimum == before.minimum and after.dossiers.get(id)?.read(reader)?.outcome is none
+  })
+}
+
 pub fn minimum_is_guarded(before: State, after: State, tx: Tx) -> Bool {
   after.minimum == before.minimum or before.role_of(tx.user_id).is_officer()
 }

@@ -3,7 +3,7 @@
 import server/members
 import server/private_rows { Private }
 import ./roles
-import ./state { Application, Dossier, Entry, Organization }
+import ./state { Application, Dossier, Entry, Organization, Vote }
 import ./terms { Term, ended, moment }
 
 fn now() -> Moment { moment("2027-03-01T15:00:00Z") }
@@ -277,4 +277,45 @@ test "the latest change of the minimum is on record" {
   expect who_may((db, _) => set_minimum(edit db, "chair", 1)) == ["chair"]
   expect who_may((db, me) => set_minimum(edit db, me, 1, was: 2)).is_empty()
   expect who_may((db, me) => set_minimum(edit db, me, 3)).is_empty()
+}
+
+// ## Votes
+
+fn sample_vote() -> Vote {
+  Vote { id: "first", amount: 100, minimum: 3, wait_ends: now() }
+}
+
+fn put_vote(edit db: State, vote: Vote) { db.votes.put("meals", Private("meals", vote)) }
+
+fn with_vote(vote: Vote) -> State {
+  var db = sample_state()
+  put_vote(edit db, vote)
+  db
+}
+
+test "only an officer with no tie starts or stops a vote, and its thread notes that" {
+  expect who_may_with_note(db => put_vote(edit db, sample_vote())) == ["chair", "secretary"]
+  expect who_may((db, _) => put_vote(edit db, sample_vote())).is_empty()
+  before = with_vote(sample_vote())
+  expect who_may_with_note(db => db.votes.remove("meals"), before: before) == ["chair", "secretary"]
+  expect who_may_in(before, (db, _) => db.votes.remove("meals")).is_empty()
+}
+
+test "a vote starts in an open thread with the minimum in force, and its terms never change" {
+  vote = sample_vote()
+  expect who_may_with_note(db => put_vote(edit db, Vote { ..vote, minimum: 2 })).is_empty()
+  expect who_may_with_note(db => db.votes.put("meals", Private("another", vote))).is_empty()
+  for changed in [
+    Vote { ..vote, id: "second" },
+    Vote { ..vote, amount: 101 },
+    Vote { ..vote, minimum: 2 },
+    Vote { ..vote, wait_ends: now() - 1s },
+  ] {
+    expect who_may_with_note(db => put_vote(edit db, changed), before: with_vote(vote)).is_empty()
+  }
+
+  var before = sample_state()
+  closed = Dossier { summary: "", amount: none, opened_at: now(), outcome: :withdrawn }
+  before.dossiers.put("meals", Private("meals", closed))
+  expect who_may_with_note(db => put_vote(edit db, vote), before: before).is_empty()
 }

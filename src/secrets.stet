@@ -6,8 +6,9 @@ import server/backend { Tx, User }
 import ./applications { Details }
 import ./conflicts
 import ./outcomes { Outcome }
-import ./state { State }
+import ./state { Dollars, State }
 import ./threads { PostText, Stage, Visit }
+import ./votes { WaitDays }
 
 // Every export that's given an application's id. Add a case for each new one.
 pub type Call =
@@ -18,10 +19,12 @@ pub type Call =
   | update(Text, Edit<Details>)
   | close(Seen<Stage>, Outcome)
   | reopen(Seen<Stage>)
+  | call(Text, Dollars, WaitDays)
 
 fn Call.application_id(self) -> Text {
   match self {
     :visit(id) | :post(id, _) | :mark_read(id, _) | :for_editing(id) | :update(id, _) => id
+    :call(id, _, _) => id
     :close(seen, _) | :reopen(seen) => seen.value.id
   }
 }
@@ -37,6 +40,7 @@ fn make_call(edit db: State, user: User, edit tx: Tx, call: Call) -> Reply {
     :mark_read(id, count) => threads.mark_read(user, edit db, edit tx, id, count)
     :close(seen, outcome) => outcomes.close(user, edit db, edit tx, seen, outcome)
     :reopen(seen) => outcomes.reopen(user, edit db, edit tx, seen)
+    :call(id, amount, days) => votes.call(user, edit db, edit tx, id, amount, days)
   }
 
   :done

@@ -137,6 +137,9 @@ pub data Dossier { summary: Summary, amount: Dollars?, opened_at: Moment, outcom
 pub type PostText = Text
   where not it.is_blank() and it.char_count() <= 5_000, "Write a post of up to 5,000 characters."
 
+// A vote that's under way. It keeps the minimum that was in force when it was called.
+pub data Vote { id: Text, amount: Dollars, minimum: Minimum, wait_ends: Moment }
+
 // Someone whom a closing counted as eligible, or else who closed the thread.
 pub data Decider { id: Text, name: Text, is_counted: Bool }
 
@@ -157,6 +160,7 @@ pub type Content =
   | closed(Minute)
   | reopened
   | edited_amount(added: List<Text>, removed: List<Text>, was: Dollars?, became: Dollars?)
+  | vote_called(amount: Dollars, wait_ends: Moment)
 
 // One item in a thread.
 pub data Entry { author_id: Text, at: Moment, content: Content }
@@ -175,6 +179,7 @@ pub type State {
   pub applications: store.Table<Text, Application> = store.Table(),  // by id
   pub dossiers: store.Table<Text, Private<Dossier>> = store.Table(),  // by application
   pub entries: store.Table<(Text, Text), Private<Entry>> = store.Table(),  // by application and id
+  pub votes: store.Table<Text, Private<Vote>> = store.Table(),  // by application, while under way
   pub minimum: Minimum = 3,  // the eligible members that a thread needs
   pub minimum_change: MinimumChange? = none,  // the latest
 
@@ -217,13 +222,17 @@ pub fn State.main_id(self, id: Str) -> Text {
   if @organizations.read(id, it => copy it.same_as) is some(some(main_id)) { main_id } else { id }
 }
 
-// Only claims can call these two, so they need no Admission.
+// Only claims can call these three, so they need no Admission.
 pub spec fn State.saved_dossier(self, id: Str) -> Dossier? {
   (try @dossiers.row(id)).read(private_rows.read_as(id))
 }
 
 pub spec fn State.saved_entry(self, id: Str, entry_id: Str) -> Entry? {
   (try @entries.row((id, entry_id))).read(private_rows.read_as(id))
+}
+
+pub spec fn State.saved_vote(self, id: Str) -> Vote? {
+  (try @votes.row(id)).read(private_rows.read_as(id))
 }
 
 // The ids of everything in a thread, oldest first.
@@ -390,6 +399,18 @@ pub State is saved_state.Stored {
       rules.closed_applications_stay(before, after),
     )
     proved require closed_stay
+
+    callers = tx.keeps_rule(
+      "only an officer with no tie starts or stops a vote, and its thread notes that",
+      rules.votes_are_guarded(before, after, tx),
+    )
+    proved require callers
+
+    fixed_terms = tx.keeps_rule(
+      "a vote starts in an open thread with the minimum in force, and its terms never change",
+      rules.votes_keep_their_terms(before, after),
+    )
+    proved require fixed_terms
 
     minimum =
       tx.keeps_rule("only an officer sets the minimum", rules.minimum_is_guarded(before, after, tx))

@@ -3,6 +3,7 @@ import calls
 import server/backend { Now, Tx, User }
 import server/private_rows { Private }
 import ./access { Admission }
+import ./ballots { Voting }
 import ./conflicts { Ladder }
 import ./hindsight { Hindsight }
 import ./quorum { Headcount }
@@ -28,6 +29,7 @@ pub data Stage {
   entry_count: Int,
   headcount: Headcount,
   minimum_change: MinimumChange?,  // only while it's open
+  voting: Voting?,                 // only while a vote is under way
   hindsight: Hindsight?,           // only while it's closed
   warnings: Set<Warning>,
   warning_count: Int,
@@ -77,6 +79,7 @@ pub fn thread(db: State, admission: Admission, now: Moment) -> Thread {
       entry_count: entries.size,
       headcount: quorum.headcount(db, application, now),
       minimum_change: minimum_change(db, dossier),
+      voting: admission.vote(db).map(vote => ballots.voting(admission.id, vote)),
       hindsight: dossier.outcome.map(_ => hindsight.on_closing(db, admission, grounds, now)),
       warnings: Set.of(warnings),
       warning_count: warnings.size,

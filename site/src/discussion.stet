@@ -50,6 +50,10 @@ view EntryRow(entry: Entry) {
         </p>
         :closed(minute) => <ClosingMinute minute={minute}/>
         :reopened => <p class="event">"Reopened the thread."</p>
+        :vote_called(award, wait_ends) => <p class="event">
+          "Called a vote on an award of {words.dollars(award)}, "
+          "with a wait until {locale.date_time(wait_ends)}."
+        </p>
       }
     </div>
   </li>

@@ -4,23 +4,33 @@ import icons { Icon }
 import widgets/dialog
 import ../../src/outcomes { Outcome }
 import ../../src/threads { Thread }
+import ../../src/votes
 import ./headcount { ShortageAlert }
-import ./layout { FormButtons }
+import ./layout { Field, FormButtons }
 import ./words
 
 pub view OfficerButtons(thread: Thread) {
   live decision = calls.deciding_on(thread.stage)
+  var is_calling = false
   var is_closing = false
 
   if thread.outcome is none {
     <a class="button ghost" href="/applications/{thread.stage.id}/edit">
       <Icon name={icons.pencil}/>"Edit"
     </a>
-    <button class="ghost" on.click={@is_closing = true}><Icon name={icons.gavel}/>"Close"</button>
+    if thread.stage.voting is none {
+      <button class="ghost" on.click={@is_calling = true}>
+        <Icon name={icons.vote}/>"Call a vote"
+      </button>
+      <button class="ghost" on.click={@is_closing = true}><Icon name={icons.gavel}/>"Close"</button>
+    }
   } else {
     <button class="ghost" on.click={await Server.outcomes.reopen(@decision.seen)}>
       <Icon name={icons.rotate_ccw}/>"Reopen"
     </button>
+  }
+  if @is_calling {
+    <CallDialog thread={thread} on.close={@is_calling = false}/>
   }
   if @is_closing {
     <dialog.Dialog aria-label="Closing" on.close={@is_closing = false}>
@@ -45,6 +55,34 @@ pub view OfficerButtons(thread: Thread) {
       </form>
     </dialog.Dialog>
   }
+}
+
+// The amount isn't kept on the device, where it would outlast the officer's access.
+view CallDialog(thread: Thread, on.close) {
+  <dialog.Dialog aria-label="Calling a vote" on.close={on.close()}>
+    <form
+      data-never-store=""
+      on.submit={
+        await Server.votes.call(thread.stage.id, form)
+        on.close()
+      }
+    >
+      <h2>"Call a vote on an award"</h2>
+      <ShortageAlert headcount={thread.stage.headcount}/>
+      <Field
+        label="Award in dollars"
+        name="amount"
+        inputmode="numeric"
+        value={thread.amount.map(it => "{it}") else ""}
+        required
+      />
+      <Field label="Days to wait" name="wait_days" inputmode="numeric" value="7" required/>
+      <p class="muted">
+        "The wait can be 0 to 30 days. You can end the vote once it's over, or sooner if everyone eligible has voted."
+      </p>
+      <FormButtons label="Call the vote" on.cancel={on.close()}/>
+    </form>
+  </dialog.Dialog>
 }
 
 pub view OutcomeBadge(outcome: Outcome) {

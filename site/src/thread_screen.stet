@@ -9,6 +9,7 @@ import ./headcount { HindsightAlerts, MinimumNote, RollCall, ShortageAlert }
 import ./layout { Shell }
 import ./outcome_forms { OfficerButtons, OutcomeBadge }
 import ./tie_forms { DeclareDialog }
+import ./vote_panel { VotePanel }
 import ./words
 
 view ThreadScreen(id: Text) at "/applications/{id}" in Shell {
@@ -66,6 +67,7 @@ view Room(thread: Thread, is_officer: Bool, on.declare) {
       if thread.outcome is none { <ShortageAlert headcount={thread.stage.headcount}/> }
       if thread.stage.hindsight is some(hindsight) { <HindsightAlerts hindsight={hindsight}/> }
       <MinimumNote stage={thread.stage}/>
+      if thread.stage.voting is some(voting) { <VotePanel voting={voting}/> }
       <Overview thread={thread}/>
       <Discussion thread={thread}/>
     </div>

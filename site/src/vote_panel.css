@@ -1,0 +1,2 @@
+.vote { --gap: .75rem; border-color: var(--primary) }
+.vote > * { margin: 0 }

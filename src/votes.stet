@@ -1,0 +1,63 @@
+// Calling a vote on an award.
+import calls
+import server/backend { Tx, User }
+import server/private_rows { Private }
+import ./access
+import ./conflicts
+import ./quorum
+import ./state { Dollars, State, Vote }
+import ./threads
+
+pub type WaitDays = Int where 0 <= it <= 30, "Enter a number of days from 0 to 30."
+
+export mutation call(
+  user: User,
+  edit db: State,
+  edit tx: Tx,
+  id: Text,
+  amount: Dollars,
+  wait_days: WaitDays,
+) {
+  claim succeeds == may_call(old db, user.id, id, amount, tx.now)
+  claim if succeeds {
+    db.saved_vote(id) is some(vote)
+      and (vote.amount, vote.minimum) == (amount, (old db).minimum)
+      and vote.wait_ends == tx.now + 24h * wait_days
+  }
+
+  access.permit(db, user, :oversee)
+  admission = access.enter(db, user, id, tx.now)
+  dossier = admission.dossier(db)
+  if dossier.outcome is not none {
+    fail calls.invalid("This thread is closed. It has to be reopened before there's a vote.")
+  }
+
+  if admission.vote(db) is not none { fail calls.invalid("A vote is already under way.") }
+  headcount = quorum.headcount(db, admission.application, tx.now)
+  if headcount.is_short {
+    fail calls.invalid(
+      "A vote needs {db.minimum} eligible, and this thread has only {headcount.eligible}."
+    )
+  }
+
+  if dossier.amount is some(requested) and amount > requested {
+    fail calls.invalid("The award can't be more than was requested.", field: "amount")
+  }
+
+  wait_ends = tx.now + 24h * wait_days
+  db.votes.put(id, Private(id, Vote { id: tx.new_id(), amount, minimum: db.minimum, wait_ends }))
+  threads.add_entry(edit db, edit tx, admission, :vote_called(amount, wait_ends))
+}
+
+// ## What the claims mean
+
+spec fn may_call(db: State, user_id: Str, id: Str, amount: Int, now: Moment) -> Bool {
+  db.role_of(user_id) is :chair | :secretary
+    and db.applications.row(id) is some(application)
+    and not conflicts.is_shut_out(db, user_id, application, now)
+    and db.saved_dossier(id) is some(dossier)
+    and dossier.outcome is none
+    and amount <= (dossier.amount else amount)
+    and db.saved_vote(id) is none
+    and quorum.headcount(db, application, now).eligible >= db.minimum
+}

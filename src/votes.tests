@@ -1,0 +1,95 @@
+import calls { Edit, Seen }
+import test_tabs { css }
+import server/scenarios { TestClient }
+import ./applications { Details }
+import ./committee { Committee, convene, declare }
+import ./main { play }
+import ./threads { read }
+import ./outcomes
+
+// ## Calling a vote
+
+test "the chair calls a vote, which everyone sees, and posting goes on" with scenarios, test_tabs {
+  play(() => {
+    Committee { ann, dee, meals, .. } = convene()
+    tab = dee.open_tab("/applications/{meals}")
+    tab.click("Call a vote")
+    expect tab.value("Award in dollars") == "12500" and tab.value("Days to wait") == "7"
+    tab.type("Award in dollars", "10000")
+    tab.click("Call the vote")
+    expect not tab.is_visible("Call a vote") and not tab.is_visible("Close")
+
+    ann.send(Server.threads.post(meals, "That seems fair."))
+    anns = ann.open_tab("/applications/{meals}")
+    expect anns.texts(css(".vote h2")) == ["Vote on an award of $10,000"]
+    expect anns.texts(css(".vote .terms"))
+      == ["It needs 3 counted ballots. End of the wait: Mar 8, 2027, 9:00 AM."]
+    expect anns.texts(css(".event"))
+      == ["Called a vote on an award of $10,000, with a wait until Mar 8, 2027, 9:00 AM."]
+    expect anns.texts(css(".entry .prose")) == ["That seems fair."]
+  })
+}
+
+test "a call is refused unless it's an officer's, within the limits, and the only one"
+    with scenarios, test_tabs {
+  play(() => {
+    Committee { secretary, ann, dee, meals, .. } = convene()
+    untouched = read(dee, meals)
+    declare(secretary, "Food Bank")
+    for person in [ann, secretary] {
+      expect person.send(Server.votes.call(meals, 100, 7)) fails e and e.kind is :forbidden
+    }
+
+    tab = dee.open_tab("/applications/{meals}")
+    tab.click("Call a vote")
+    for (amount, days, refusal) in [
+      (0, 7, "Enter a whole number of dollars, above zero."),
+      (12_501, 7, "The award can't be more than was requested."),
+      (100, 31, "Enter a number of days from 0 to 30."),
+      (100, -1, "Enter a number of days from 0 to 30."),
+    ] {
+      tab.type("Award in dollars", "{amount}")
+      tab.type("Days to wait", "{days}")
+      tab.click("Call the vote")
+      expect tab.is_visible(refusal)
+      expect dee.post("/_calls/votes/call", raw_call(meals, amount, days)).status() == 400
+    }
+
+    expect read(dee, meals) == untouched
+    expect dee.post("/_calls/votes/call", raw_call(meals, 12_500, 30)).status() < 300
+    called = read(dee, meals)
+    expect dee.send(Server.votes.call(meals, 100, 7)) fails e
+      and e.message == "A vote is already under way."
+    expect dee.send(Server.outcomes.close(Seen.of(called.stage), :withdrawn)) fails e
+      and e.message == "A vote is under way. End it or cancel it first."
+    expect read(dee, meals) == called
+  })
+}
+
+// What someone could send without the page.
+fn raw_call(id: Str, amount: Int, days: Int) -> Text {
+  "\{\"id\":\"{id}\",\"amount\":{amount},\"wait_days\":{days}}"
+}
+
+test "any award can be voted on if no amount was requested" with scenarios {
+  play(() => {
+    Committee { dee, meals, .. } = convene()
+    seen = dee.send(Server.applications.for_editing(meals))
+    _ = dee.send(Server.applications.update(meals, Edit.of(seen, Details { ..seen, amount: none })))
+    dee.send(Server.votes.call(meals, 50_000, 0))
+    expect read(dee, meals).stage.voting?.amount == 50_000
+  })
+}
+
+test "a vote isn't called with too few members, or in a closed thread" with scenarios {
+  play(() => {
+    Committee { ann, bo, dee, meals, .. } = convene()
+    dee.send(Server.outcomes.close(Seen.of(read(dee, meals).stage), :withdrawn))
+    expect dee.send(Server.votes.call(meals, 100, 7)) fails e
+      and e.message.starts_with("This thread is closed.")
+    dee.send(Server.outcomes.reopen(Seen.of(read(dee, meals).stage)))
+    for person in [ann, bo] { declare(person, "Food Bank") }
+    expect dee.send(Server.votes.call(meals, 100, 7)) fails e
+      and e.message == "A vote needs 3 eligible, and this thread has only 2."
+  })
+}
