@@ -4,6 +4,7 @@ import calls
 import server/backend { User }
 import server/private_rows { Reader }
 import ./conflicts
+import ./quorum
 import ./roles { Role }
 import ./state { Application, Dossier, Entry, Organization, State, Tie, Vote }
 import ./terms { Term }
@@ -105,6 +106,16 @@ pub fn enter(db: State, user: User, id: Str, now: Moment) -> Admission {
   admit(db, user, id, now) else fail calls.forbidden(
     "You've stepped out of “{title(db, id)}” because of a tie, so you can't take part."
   )
+}
+
+// Like `enter`, but also refuses someone who doesn't count toward the minimum.
+pub fn enter_to_vote(db: State, user: User, id: Str, now: Moment) -> Admission {
+  admission = enter(db, user, id, now)
+  if not quorum.is_eligible(db, user.id, admission.application, now) {
+    fail calls.forbidden("Only the members and the chair can vote.")
+  }
+
+  admission
 }
 
 pub fn Admission.dossier(self, db: State) -> Dossier {

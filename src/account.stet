@@ -3,10 +3,10 @@ import server/backend { Password, Session, User }
 import ./access { Action }
 import ./state { database, State }
 
-pub data Me { name: Text, allowed: List<Action> }
+pub data Me { id: Text, name: Text, allowed: List<Action> }
 
 export query me(user: User, db: State) -> Me {
-  Me { name: db.name_of(user.id), allowed: access.allowed(db, user) }
+  Me { id: user.id, name: db.name_of(user.id), allowed: access.allowed(db, user) }
 }
 
 export mutation sign_in(edit session: Session, email: Text, password: Password) by anyone {

@@ -1,17 +1,108 @@
-// How a vote stands.
-import ./state { Vote }
+// How a vote stands. Whether a ballot counts is worked out on every call, and only saved once the
+// vote is over.
+import ./conflicts
+import ./quorum { Headcount }
+import ./state { Application, Ballot, Bar, Choice, Poll, State, Tally, Vote }
 
 // Names one vote, so that what's meant for it can't land on a later one.
 pub data Motion { application_id: Text, vote_id: Text }
 
-// What a thread's readers see of the vote that's under way.
-pub data Voting { motion: Motion, amount: Int, minimum: Int, wait_ends: Moment }
+// What a thread's readers see of the vote that's under way. `awaited` has the names of those who
+// are eligible, and have yet to vote.
+pub data Voting { motion: Motion, poll: Poll, minimum: Int, wait_ends: Moment, awaited: List<Text> }
 
-pub fn voting(application_id: Str, vote: Vote) -> Voting {
+pub fn voting(db: State, id: Str, application: Application, vote: Vote, now: Moment) -> Voting {
+  claim is_true(result, db, id, application, vote, now)
+
   Voting {
-    motion: Motion { application_id, vote_id: vote.id },
-    amount: vote.amount,
+    motion: Motion { application_id: id, vote_id: vote.id },
+    poll: take_poll(db, application, vote, now),
     minimum: vote.minimum,
     wait_ends: vote.wait_ends,
+    awaited: awaited(quorum.headcount(db, application, now), vote),
   }
+}
+
+pub fn take_poll(db: State, application: Application, vote: Vote, now: Moment) -> Poll {
+  claim is_true_poll(result, db, application, vote, now)
+
+  ballots = vote.ballots.map((id, choice) => Ballot {
+    voter_id: id,
+    name: db.name_of(id),
+    choice,
+    bar: bar(db, id, application, now),
+  })
+
+  Poll { amount: vote.amount, ballots, tally: tally(ballots) }
+}
+
+fn bar(db: State, id: Str, application: Application, now: Moment) -> Bar? {
+  claim (result is none) == quorum.is_eligible(db, id, application, now)
+  claim (result is some(:tied)) == conflicts.is_shut_out(db, id, application, now)
+  claim if result is some(:left) { db.people.row(id)?.standing is not some(:serving) }
+  claim if result is some(:secretary) { db.role_of(id) is :secretary }
+
+  if conflicts.is_shut_out(db, id, application, now) { return :tied }
+  if db.people.get(id)?.standing is not some(:serving) { return :left }
+  if db.role_of(id) is :secretary { :secretary } else { none }
+}
+
+pub fn tally(ballots: [Ballot]) -> Tally {
+  Tally {
+    yes: ballots.count(it => it.bar is none and it.choice is :yes),
+    no: ballots.count(it => it.bar is none and it.choice is :no),
+    abstain: ballots.count(it => it.bar is none and it.choice is :abstain),
+  }
+}
+
+fn awaited(headcount: Headcount, vote: Vote) -> List<Text> {
+  headcount.seats.filter(it => it.is_eligible and not vote.ballots.has(it.id)).map(it => it.name)
+}
+
+// ## What the claims mean
+
+pub spec fn is_true(
+  given: Voting,
+  db: State,
+  id: Str,
+  application: Application,
+  vote: Vote,
+  now: Moment,
+) -> Bool {
+  (given.motion.application_id, given.motion.vote_id) == (id, vote.id)
+    and (given.minimum, given.wait_ends) == (vote.minimum, vote.wait_ends)
+    and is_true_poll(given.poll, db, application, vote, now)
+    and given.awaited == quorum.headcount(db, application, now).seats
+      .filter(seat => seat.is_eligible and not vote.ballots.has(seat.id))
+      .map(seat => seat.name)
+}
+
+// Each ballot is there once, as it was cast, and is counted just if its voter is eligible.
+pub spec fn is_true_poll(
+  poll: Poll,
+  db: State,
+  application: Application,
+  vote: Vote,
+  now: Moment,
+) -> Bool {
+  poll.amount == vote.amount
+    and poll.ballots.map(it => it.voter_id) == vote.ballots.keys()
+    and every ballot in poll.ballots {
+      vote.ballots.get(ballot.voter_id) == ballot.choice
+        and ballot.name == db.name_of(ballot.voter_id)
+        and ballot.bar == bar(db, ballot.voter_id, application, now)
+    }
+    and poll.tally.yes == counted(db, application, vote, :yes, now)
+    and poll.tally.no == counted(db, application, vote, :no, now)
+    and poll.tally.abstain == counted(db, application, vote, :abstain, now)
+}
+
+spec fn counted(
+  db: State,
+  application: Application,
+  vote: Vote,
+  choice: Choice,
+  now: Moment,
+) -> Int {
+  vote.ballots.count((id, cast) => cast == choice and quorum.is_eligible(db, id, application, now))
 }

@@ -31,9 +31,9 @@ pub fn headcount(db: State, application: Application, now: Moment) -> Headcount 
     invariant identical(seats[..], seats_for(people[..done], db, application, now))
 
     if not has_seat(person) { continue }
-    is_eligible = not conflicts.is_shut_out(db, id, application, now)
-    seats.push(Seat { id, name: person.name, is_chair: person.role is :chair, is_eligible })
-    if is_eligible { eligible += 1 }
+    is_in = not conflicts.is_shut_out(db, id, application, now)
+    seats.push(Seat { id, name: person.name, is_chair: person.role is :chair, is_eligible: is_in })
+    if is_in { eligible += 1 }
   }
 
   seats.sort_by(seat => (not seat.is_eligible, seat.name[..]))
@@ -59,6 +59,19 @@ spec fn seats_for(
       is_chair: person.role == :chair,
       is_eligible: not conflicts.is_shut_out(db, id, application, now),
     })
+}
+
+// Returns whether someone counts toward the minimum, and so whether their ballot counts.
+pub fn is_eligible(db: State, id: Str, application: Application, now: Moment) -> Bool {
+  claim result
+    == (db.people.row(id) is some(person)
+      and person.standing == :serving
+      and person.role != :secretary
+      and not conflicts.is_shut_out(db, id, application, now))
+
+  db.people.get(id) is some(person)
+    and has_seat(person)
+    and not conflicts.is_shut_out(db, id, application, now)
 }
 
 fn has_seat(person: Person) -> Bool {

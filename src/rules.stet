@@ -2,7 +2,8 @@
 import server/private_rows
 import server/saved_state { Tx }
 import ./conflicts
-import ./state { Correction, Dossier, MinimumChange, Person, State, Tie }
+import ./quorum
+import ./state { Correction, Dossier, MinimumChange, Person, State, Tie, Vote }
 import ./terms
 
 pub fn accounts_match(after: State, tx: Tx) -> Bool {
@@ -193,8 +194,23 @@ pub fn votes_keep_their_terms(before: State, after: State) -> Bool {
     reader = private_rows.read_as(id)
     stored = new_row else return true
     vote = stored.read(reader) else return false
-    if old_row?.read(reader) is some(was) { return vote == was }
+    if old_row?.read(reader) is some(was) { return vote == Vote { ..was, ballots: vote.ballots } }
     vote.minimum == before.minimum and after.dossiers.get(id)?.read(reader)?.outcome is none
+  })
+}
+
+// A new vote has no ballots, so none carries over.
+pub fn ballots_are_own(before: State, after: State, tx: Tx) -> Bool {
+  after.votes.all_changes(before.votes, (id, old_row, new_row) => {
+    reader = private_rows.read_as(id)
+    vote = new_row?.read(reader) else return true
+    was = old_row?.read(reader) else return vote.ballots.is_empty()
+    before.applications.get(id) is some(application)
+      and quorum.is_eligible(before, tx.user_id, application, tx.now)
+      and was.ballots.all((voter_id, _) => vote.ballots.has(voter_id))
+      and vote.ballots.all((voter_id, choice) => {
+        voter_id == tx.user_id or was.ballots.get(voter_id) == choice
+      })
   })
 }
 

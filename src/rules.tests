@@ -319,3 +319,19 @@ test "a vote starts in an open thread with the minimum in force, and its terms n
   before.dossiers.put("meals", Private("meals", closed))
   expect who_may_with_note(db => put_vote(edit db, vote), before: before).is_empty()
 }
+
+fn with_ballots(ballots: List<(Text, state.Choice)>) -> Vote {
+  Vote { ..sample_vote(), ballots: Map.of_pairs(ballots) }
+}
+
+test "only you cast or change your ballot, and only while you're eligible" {
+  expect who_may_in(with_vote(sample_vote()), (db, me) => {
+    put_vote(edit db, with_ballots([(me, :yes)]))
+  }) == ["chair", "member"]
+
+  before = with_vote(with_ballots([("member", :yes)]))
+  expect who_may_in(before, (db, _) => put_vote(edit db, with_ballots([("member", :no)])))
+    == ["member"]
+  expect who_may_in(before, (db, _) => put_vote(edit db, with_ballots([("chair", :no)]))).is_empty()
+  expect who_may_with_note(db => put_vote(edit db, with_ballots([("chair", :yes)]))).is_empty()
+}

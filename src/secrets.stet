@@ -4,11 +4,12 @@ import calls { CallError, Edit, Seen }
 import error
 import server/backend { Tx, User }
 import ./applications { Details }
+import ./ballots { Motion }
 import ./conflicts
 import ./outcomes { Outcome }
 import ./state { Dollars, State }
 import ./threads { PostText, Stage, Visit }
-import ./votes { WaitDays }
+import ./votes { Choice, WaitDays }
 
 // Every export that's given an application's id. Add a case for each new one.
 pub type Call =
@@ -20,12 +21,14 @@ pub type Call =
   | close(Seen<Stage>, Outcome)
   | reopen(Seen<Stage>)
   | call(Text, Dollars, WaitDays)
+  | cast(Seen<Motion>, Choice)
 
 fn Call.application_id(self) -> Text {
   match self {
     :visit(id) | :post(id, _) | :mark_read(id, _) | :for_editing(id) | :update(id, _) => id
     :call(id, _, _) => id
     :close(seen, _) | :reopen(seen) => seen.value.id
+    :cast(seen, _) => seen.value.application_id
   }
 }
 
@@ -41,6 +44,7 @@ fn make_call(edit db: State, user: User, edit tx: Tx, call: Call) -> Reply {
     :close(seen, outcome) => outcomes.close(user, edit db, edit tx, seen, outcome)
     :reopen(seen) => outcomes.reopen(user, edit db, edit tx, seen)
     :call(id, amount, days) => votes.call(user, edit db, edit tx, id, amount, days)
+    :cast(seen, choice) => votes.cast(user, edit db, edit tx, seen, choice)
   }
 
   :done

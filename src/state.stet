@@ -137,8 +137,25 @@ pub data Dossier { summary: Summary, amount: Dollars?, opened_at: Moment, outcom
 pub type PostText = Text
   where not it.is_blank() and it.char_count() <= 5_000, "Write a post of up to 5,000 characters."
 
+pub type Choice = yes | no | abstain
+
 // A vote that's under way. It keeps the minimum that was in force when it was called.
-pub data Vote { id: Text, amount: Dollars, minimum: Minimum, wait_ends: Moment }
+pub data Vote {
+  id: Text,
+  amount: Dollars,
+  minimum: Minimum,
+  wait_ends: Moment,
+  ballots: Map<Text, Choice> = Map(),  // by account id
+}
+
+// Why a ballot isn't counted.
+pub type Bar = tied | left | secretary
+
+pub data Ballot { voter_id: Text, name: Text, choice: Choice, bar: Bar? }
+pub data Tally { yes: Int, no: Int, abstain: Int }
+
+// A vote's ballots as they stood at one moment, and the tally of those that counted.
+pub data Poll { amount: Dollars, ballots: List<Ballot>, tally: Tally }
 
 // Someone whom a closing counted as eligible, or else who closed the thread.
 pub data Decider { id: Text, name: Text, is_counted: Bool }
@@ -411,6 +428,12 @@ pub State is saved_state.Stored {
       rules.votes_keep_their_terms(before, after),
     )
     proved require fixed_terms
+
+    own_ballots = tx.keeps_rule(
+      "only you cast or change your ballot, and only while you're eligible",
+      rules.ballots_are_own(before, after, tx),
+    )
+    proved require own_ballots
 
     minimum =
       tx.keeps_rule("only an officer sets the minimum", rules.minimum_is_guarded(before, after, tx))

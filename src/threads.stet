@@ -79,7 +79,7 @@ pub fn thread(db: State, admission: Admission, now: Moment) -> Thread {
       entry_count: entries.size,
       headcount: quorum.headcount(db, application, now),
       minimum_change: minimum_change(db, dossier),
-      voting: admission.vote(db).map(vote => ballots.voting(admission.id, vote)),
+      voting: admission.vote(db).map(it => ballots.voting(db, admission.id, application, it, now)),
       hindsight: dossier.outcome.map(_ => hindsight.on_closing(db, admission, grounds, now)),
       warnings: Set.of(warnings),
       warning_count: warnings.size,
@@ -181,6 +181,9 @@ spec fn is_whole(given: Thread, db: State, id: Str, application: Application, no
     and (given.stage.hindsight is none) == (outcome is none)
     and (given.stage.hindsight is not some(told)
       or hindsight.is_true(told, db, id, application, now))
+    and (given.stage.voting is none) == (db.saved_vote(id) is none)
+    and ((given.stage.voting, db.saved_vote(id)) is not (some(voting), some(vote))
+      or ballots.is_true(voting, db, id, application, vote, now))
     and given.entries.map(entry => entry.id) == db.entry_ids(id)
     and every entry in given.entries {
       db.saved_entry(id, entry.id) is some(saved)

@@ -1,13 +1,18 @@
-// Calling a vote on an award.
-import calls
+// Calling a vote on an award, and voting in it.
+import calls { Seen }
 import server/backend { Tx, User }
 import server/private_rows { Private }
-import ./access
+import ./access { Admission }
+import ./ballots { Motion }
 import ./conflicts
 import ./quorum
 import ./state { Dollars, State, Vote }
 import ./threads
 
+pub type Bar = state.Bar
+pub type Choice = state.Choice
+pub type Poll = state.Poll
+pub type Tally = state.Tally
 pub type WaitDays = Int where 0 <= it <= 30, "Enter a number of days from 0 to 30."
 
 export mutation call(
@@ -47,6 +52,33 @@ export mutation call(
   wait_ends = tx.now + 24h * wait_days
   db.votes.put(id, Private(id, Vote { id: tx.new_id(), amount, minimum: db.minimum, wait_ends }))
   threads.add_entry(edit db, edit tx, admission, :vote_called(amount, wait_ends))
+}
+
+export mutation cast(user: User, edit db: State, edit tx: Tx, seen: Seen<Motion>, choice: Choice) {
+  // Anyone eligible can vote for as long as that vote is under way, and it's saved as they chose.
+  spec id = seen.value.application_id
+  claim succeeds
+    == ((old db).applications.row(id) is some(application)
+      and quorum.is_eligible(old db, user.id, application, tx.now)
+      and (old db).saved_vote(id)?.id == seen.value.vote_id)
+  claim if succeeds {
+    db.saved_vote(id) is some(vote) and vote.ballots.get(user.id) == choice
+  }
+
+  admission = access.enter_to_vote(db, user, seen.value.application_id, tx.now)
+  var vote = vote_meant(db, admission, seen)
+  vote.ballots[user.id] = choice
+  db.votes.put(admission.id, Private(admission.id, vote))
+}
+
+fn vote_meant(db: State, admission: Admission, seen: Seen<Motion>) -> Vote {
+  vote = admission.vote(db) else fail calls.invalid("That vote is over.")
+  seen.check_unchanged(
+    Motion { application_id: admission.id, vote_id: vote.id },
+    message: "That vote is over, and another has been called. Please look again.",
+  )
+
+  vote
 }
 
 // ## What the claims mean

@@ -1,11 +1,22 @@
 import calls { Edit, Seen }
 import test_tabs { css }
-import server/scenarios { TestClient }
+import server/scenarios { TestClient, kill, start, wait }
 import ./applications { Details }
 import ./committee { Committee, convene, declare }
 import ./main { play }
-import ./threads { read }
 import ./outcomes
+import ./people { id_of, joined }
+import ./threads { read }
+import ./ties { set_term }
+
+// Names the vote that's under way, as someone's screen would.
+pub fn motion(reader: TestClient, id: Str) -> Seen<Motion> {
+  Seen.of(read(reader, id).stage.voting?.motion else panic("no vote is under way"))
+}
+
+pub fn all_vote(voters: [TestClient], id: Str, choice: Choice) {
+  for voter in voters { voter.send(Server.votes.cast(motion(voter, id), choice)) }
+}
 
 // ## Calling a vote
 
@@ -77,7 +88,7 @@ test "any award can be voted on if no amount was requested" with scenarios {
     seen = dee.send(Server.applications.for_editing(meals))
     _ = dee.send(Server.applications.update(meals, Edit.of(seen, Details { ..seen, amount: none })))
     dee.send(Server.votes.call(meals, 50_000, 0))
-    expect read(dee, meals).stage.voting?.amount == 50_000
+    expect read(dee, meals).stage.voting?.poll.amount == 50_000
   })
 }
 
@@ -91,5 +102,73 @@ test "a vote isn't called with too few members, or in a closed thread" with scen
     for person in [ann, bo] { declare(person, "Food Bank") }
     expect dee.send(Server.votes.call(meals, 100, 7)) fails e
       and e.message == "A vote needs 3 eligible, and this thread has only 2."
+  })
+}
+
+// ## Ballots
+
+test "those who are eligible vote, and can change their ballots after the wait"
+    with scenarios, test_tabs {
+  play(() => {
+    Committee { secretary, ann, bo, cy, dee, meals } = convene()
+    ed = joined("Ed")
+    dee.send(Server.votes.call(meals, 10_000, 1))
+    all_vote([bo, ann], meals, :yes)
+    all_vote([cy], meals, :no)
+    all_vote([dee], meals, :abstain)
+    expect secretary.send(Server.votes.cast(motion(ann, meals), :yes)) fails e
+      and e.message == "Only the members and the chair can vote."
+    office = secretary.open_tab("/applications/{meals}")
+    expect office.count(css(".choices")) == 0 and office.is_visible("Yet to vote: Ed.")
+    office.close()
+
+    kill()
+    start([])
+    wait(25h)
+    tab = ed.open_tab("/applications/{meals}")
+    expect tab.count(css(".choices [aria-pressed=true]")) == 0
+    tab.click("No")
+    expect tab.texts(css(".tally")) == ["2 yes, 2 no and 1 abstention"]
+    tab.click("Yes")
+    expect tab.texts(css(".choices [aria-pressed=true]")) == ["Yes"]
+    expect tab.texts(css(".tally")) == ["3 yes, 1 no and 1 abstention"]
+    expect tab.texts(css(".ballots li"))
+      == ["Ann: Yes", "Bo: Yes", "Cy: No", "Dee: Abstain", "Ed: Yes"]
+    expect tab.is_visible("Yet to vote: Nobody.")
+  })
+}
+
+test "a ballot counts just while its voter is eligible" with scenarios, test_tabs {
+  play(() => {
+    Committee { secretary, ann, bo, cy, dee, meals } = convene()
+    ed = joined("Ed")
+    dee.send(Server.votes.call(meals, 10_000, 0))
+    all_vote([ann, bo, ed], meals, :yes)
+    all_vote([cy, dee], meals, :no)
+    seen = motion(ann, meals)
+    declare(ann, "Food Bank")
+    secretary.send(Server.people.set_left(id_of("Ed"), true))
+    secretary.send(Server.people.set_role(id_of("Cy"), :secretary))
+    tab = bo.open_tab("/applications/{meals}")
+    expect tab.texts(css(".tally")) == ["1 yes, 1 no and 0 abstentions"]
+    expect tab.texts(css(".ballots li")) == [
+      "Ann: Yes Not counted: has a tie",
+      "Bo: Yes",
+      "Cy: No Not counted: is a secretary",
+      "Dee: No",
+      "Ed: Yes Not counted: has left",
+    ]
+
+    expect ann.send(Server.threads.visit(meals)) == :stepped_out("Weekend meals")
+    for person in [ann, cy] {
+      expect person.send(Server.votes.cast(seen, :abstain)) fails e and e.kind is :forbidden
+    }
+
+    set_term(secretary, ann, :mistaken)
+    secretary.send(Server.people.set_left(id_of("Ed"), false))
+    secretary.send(Server.people.set_role(id_of("Cy"), :member))
+    tab.reload()
+    expect tab.texts(css(".tally")) == ["3 yes, 2 no and 0 abstentions"]
+    expect tab.count(css(".ballots .badge")) == 0
   })
 }

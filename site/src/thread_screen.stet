@@ -23,6 +23,7 @@ view ThreadScreen(id: Text) at "/applications/{id}" in Shell {
       :stepped_out(title) => <ClosedDoor title={title}/>
       :admitted(thread) => <Room
         thread={thread}
+        my_id={@me.id}
         is_officer={@me.allowed.has(:oversee)}
         on.declare={@is_declaring = true}
       />
@@ -49,7 +50,7 @@ view ClosedDoor(title: Str) {
   </div>
 }
 
-view Room(thread: Thread, is_officer: Bool, on.declare) {
+view Room(thread: Thread, my_id: Str, is_officer: Bool, on.declare) {
   <title>{thread.title}</title>
   <header>
     <hgroup>
@@ -67,7 +68,9 @@ view Room(thread: Thread, is_officer: Bool, on.declare) {
       if thread.outcome is none { <ShortageAlert headcount={thread.stage.headcount}/> }
       if thread.stage.hindsight is some(hindsight) { <HindsightAlerts hindsight={hindsight}/> }
       <MinimumNote stage={thread.stage}/>
-      if thread.stage.voting is some(voting) { <VotePanel voting={voting}/> }
+      if thread.stage.voting is some(voting) {
+        <VotePanel voting={voting} headcount={thread.stage.headcount} my_id={my_id}/>
+      }
       <Overview thread={thread}/>
       <Discussion thread={thread}/>
     </div>

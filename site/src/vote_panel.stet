@@ -1,14 +1,53 @@
-// The vote that's under way in a thread.
+// The vote that's under way in a thread, and the ballots of any vote.
+import calls
 import locale
 import ../../src/ballots { Voting }
+import ../../src/quorum { Headcount }
+import ../../src/votes { Choice, Poll }
 import ./words
 
-pub view VotePanel(voting: Voting) {
+pub view VotePanel(voting: Voting, headcount: Headcount, my_id: Str) {
+  live decision = calls.deciding_on(voting.motion)
+  live mine = voting.poll.ballots.first_where(it => it.voter_id == my_id)?.choice
+
   <div class="card stack vote" role="region" aria-label="The vote">
-    <h2>"Vote on an award of {words.dollars(voting.amount)}"</h2>
+    <h2>"Vote on an award of {words.dollars(voting.poll.amount)}"</h2>
+    if headcount.seats.any(seat => seat.id == my_id and seat.is_eligible) {
+      <div class="choices" role="group" aria-label="Your ballot">
+        for choice in Choice.all {
+          <button
+            class.primary={@mine == choice}
+            aria-pressed={@mine == choice}
+            on.click={await Server.votes.cast(@decision.seen, choice)}
+          >
+            {words.choice(choice)}
+          </button>
+        }
+      </div>
+      <small class="muted">"You can change your ballot until the vote is ended or canceled."</small>
+    }
+    <Ballots poll={voting.poll}/>
+    <p class="awaited">"Yet to vote: {words.names(voting.awaited)}."</p>
     <p class="terms muted">
       "It needs {voting.minimum.with_noun("counted ballot", "counted ballots")}. "
       "End of the wait: {locale.date_time(voting.wait_ends)}."
     </p>
   </div>
+}
+
+pub view Ballots(poll: Poll) {
+  <p class="tally"><strong>{words.tally(poll.tally)}</strong></p>
+  <ul class="ballots">
+    for ballot in poll.ballots.sorted_by(it => it.name[..]) key ballot.voter_id {
+      <li>
+        <span class.muted={ballot.bar is not none}>
+          "{ballot.name}: {words.choice(ballot.choice)}"
+        </span>
+        if ballot.bar is some(bar) {
+          " "
+          <span class="badge warning">"Not counted: {words.bar(bar)}"</span>
+        }
+      </li>
+    }
+  </ul>
 }

@@ -4,6 +4,7 @@ import ../../src/outcomes { Outcome }
 import ../../src/roles { Role }
 import ../../src/terms { Term }
 import ../../src/ties { Nature }
+import ../../src/votes { Bar, Choice, Tally }
 
 pub table role(role: Role) -> Str {
   :member    => "Member"
@@ -35,6 +36,22 @@ pub table outcome(outcome: Outcome) -> Str {
   :recommended => "Recommended"
   :declined    => "Declined"
   :withdrawn   => "Withdrawn"
+}
+
+pub table choice(choice: Choice) -> Str {
+  :yes     => "Yes"
+  :no      => "No"
+  :abstain => "Abstain"
+}
+
+pub table bar(bar: Bar) -> Str {
+  :tied      => "has a tie"
+  :left      => "has left"
+  :secretary => "is a secretary"
+}
+
+pub fn tally(tally: Tally) -> Text {
+  "{tally.yes} yes, {tally.no} no and {tally.abstain.with_noun("abstention", "abstentions")}"
 }
 
 pub fn names(names: [Text]) -> Text {
