@@ -3,10 +3,12 @@ import calls { Edit }
 import server/backend { Now, Tx, User }
 import server/private_rows { Private }
 import ./access { Admission }
+import ./ballots
 import ./conflicts
 import ./organizations
 import ./state { Application, Dossier, State }
 import ./threads
+import ./votes
 
 pub data Details {
   title: state.Title,
@@ -60,11 +62,19 @@ export mutation update(
       and any was: Details { is_saved(old db, id, was) and result == change.over(was) }
   }
 
-  // If that's a new amount, the thread's note has both.
+  // Any change cancels a vote that's under way, and a save that changes nothing leaves it alone.
+  spec had_vote = (old db).saved_vote(id) is not none
+  claim if succeeds and is_saved(old db, id, result) { identical(db, old db) }
+  claim if succeeds and not is_saved(old db, id, result) and had_vote {
+    votes.has_canceled(db, old db, id, tx.user_id, tx.now, true)
+  }
+
+  // If there's a new amount, the thread's note has both.
   spec old_amount = (old db).saved_dossier(id)?.amount
   claim if succeeds and result.amount != old_amount {
     any note: state.Entry {
-      db.has_added(old db, id, note)
+      db.has_gained(old db, id, note)
+        and (had_vote or db.has_added(old db, id, note))
         and note.content is :edited_amount(_, _, was, became)
         and (was, became) == (old_amount, result.amount)
     }
@@ -90,9 +100,16 @@ export mutation update(
     :edited_amount(added, removed, saved.amount, details.amount)
   }
 
+  // The ballots are kept as they stood before the edit, which may shut a voter out.
+  poll = admission.vote(db).map(vote => ballots.take_poll(db, admission.application, vote, tx.now))
   db.applications.put(id, application)
   db.dossiers.put(id, Private(id, dossier))
   threads.add_entry(edit db, edit tx, admission, note)
+  if poll is some(stood) {
+    db.votes.remove(id)
+    threads.add_entry(edit db, edit tx, admission, :vote_canceled(stood, true))
+  }
+
   details
 }
 

@@ -199,6 +199,18 @@ pub fn votes_keep_their_terms(before: State, after: State) -> Bool {
   })
 }
 
+// Its ballots were cast on the application as it was. A closing is such a change too.
+pub fn changes_stop_votes(before: State, after: State) -> Bool {
+  after.applications.all_changes(
+    before.applications,
+    (id, was, _) => was is none or not after.votes.has(id),
+  )
+    and after.dossiers.all_changes(before.dossiers, (id, old_row, _) => {
+      was = old_row?.read(private_rows.read_as(id)) else return true
+      was.outcome is not none or not after.votes.has(id)
+    })
+}
+
 // A new vote has no ballots, so none carries over.
 pub fn ballots_are_own(before: State, after: State, tx: Tx) -> Bool {
   after.votes.all_changes(before.votes, (id, old_row, new_row) => {

@@ -320,6 +320,23 @@ test "a vote starts in an open thread with the minimum in force, and its terms n
   expect who_may_with_note(db => put_vote(edit db, vote), before: before).is_empty()
 }
 
+test "a vote never outlasts a change to its application" {
+  before = with_vote(sample_vote())
+  closed = Dossier { summary: "", amount: none, opened_at: now(), outcome: :withdrawn }
+  (change, stops_vote) = (each(0..3), each(true, false))
+  allowed = who_may_with_note(db => {
+    match change {
+      0 => db.applications.put("meals", application([]))
+      1 => db.dossiers.put("meals", dossier("meals", "More"))
+      else => db.dossiers.put("meals", Private("meals", closed))
+    }
+
+    if stops_vote { db.votes.remove("meals") }
+  }, before: before)
+
+  expect allowed.has("chair") == stops_vote
+}
+
 fn with_ballots(ballots: List<(Text, state.Choice)>) -> Vote {
   Vote { ..sample_vote(), ballots: Map.of_pairs(ballots) }
 }

@@ -22,29 +22,33 @@ pub type Call =
   | reopen(Seen<Stage>)
   | call(Text, Dollars, WaitDays)
   | cast(Seen<Motion>, Choice)
+  | cancel(Seen<Motion>)
+  | is_under_way(Text)
 
 fn Call.application_id(self) -> Text {
   match self {
     :visit(id) | :post(id, _) | :mark_read(id, _) | :for_editing(id) | :update(id, _) => id
-    :call(id, _, _) => id
+    :call(id, _, _) | :is_under_way(id) => id
     :close(seen, _) | :reopen(seen) => seen.value.id
-    :cast(seen, _) => seen.value.application_id
+    :cast(seen, _) | :cancel(seen) => seen.value.application_id
   }
 }
 
-type Reply = done | visit(Visit) | details(Details) | refused(CallError) | failed(error.Error)
+type Reply = done | visit(Visit) | details(Details) | answer(Bool) | refused(CallError) | failed(error.Error)
 
 fn make_call(edit db: State, user: User, edit tx: Tx, call: Call) -> Reply {
   match call {
     :visit(id) => return :visit(threads.visit(user, db, tx.now, id))
     :for_editing(id) => return :details(applications.for_editing(user, db, tx.now, id))
     :update(id, change) => return :details(applications.update(user, edit db, edit tx, id, change))
+    :is_under_way(id) => return :answer(votes.is_under_way(user, db, tx.now, id))
     :post(id, text) => threads.post(user, edit db, edit tx, id, text)
     :mark_read(id, count) => threads.mark_read(user, edit db, edit tx, id, count)
     :close(seen, outcome) => outcomes.close(user, edit db, edit tx, seen, outcome)
     :reopen(seen) => outcomes.reopen(user, edit db, edit tx, seen)
     :call(id, amount, days) => votes.call(user, edit db, edit tx, id, amount, days)
     :cast(seen, choice) => votes.cast(user, edit db, edit tx, seen, choice)
+    :cancel(seen) => votes.cancel(user, edit db, edit tx, seen)
   }
 
   :done

@@ -178,6 +178,7 @@ pub type Content =
   | reopened
   | edited_amount(added: List<Text>, removed: List<Text>, was: Dollars?, became: Dollars?)
   | vote_called(amount: Dollars, wait_ends: Moment)
+  | vote_canceled(poll: Poll, is_by_edit: Bool)
 
 // One item in a thread.
 pub data Entry { author_id: Text, at: Moment, content: Content }
@@ -263,6 +264,13 @@ pub spec fn State.has_added(self, before: State, id: Str, entry: Entry) -> Bool 
     before.entries.row((id, entry_id)) is none
       and @saved_entry(id, entry_id) == entry
       and @entries.differs_only_at(before.entries, (id, entry_id))
+  }
+}
+
+// Whether this thread has gained this entry, among any others.
+pub spec fn State.has_gained(self, before: State, id: Str, entry: Entry) -> Bool {
+  any entry_id: Text {
+    before.entries.row((id, entry_id)) is none and @saved_entry(id, entry_id) == entry
   }
 }
 
@@ -428,6 +436,12 @@ pub State is saved_state.Stored {
       rules.votes_keep_their_terms(before, after),
     )
     proved require fixed_terms
+
+    votes_stop = tx.keeps_rule(
+      "a vote never outlasts a change to its application",
+      rules.changes_stop_votes(before, after),
+    )
+    proved require votes_stop
 
     own_ballots = tx.keeps_rule(
       "only you cast or change your ballot, and only while you're eligible",

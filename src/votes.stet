@@ -1,6 +1,6 @@
-// Calling a vote on an award, and voting in it.
+// Calling a vote on an award, voting in it, and canceling it.
 import calls { Seen }
-import server/backend { Tx, User }
+import server/backend { Now, Tx, User }
 import server/private_rows { Private }
 import ./access { Admission }
 import ./ballots { Motion }
@@ -71,6 +71,28 @@ export mutation cast(user: User, edit db: State, edit tx: Tx, seen: Seen<Motion>
   db.votes.put(admission.id, Private(admission.id, vote))
 }
 
+export mutation cancel(user: User, edit db: State, edit tx: Tx, seen: Seen<Motion>) {
+  spec id = seen.value.application_id
+  claim succeeds
+    == ((old db).role_of(user.id) is :chair | :secretary
+      and (old db).applications.row(id) is some(application)
+      and not conflicts.is_shut_out(old db, user.id, application, tx.now)
+      and (old db).saved_vote(id)?.id == seen.value.vote_id)
+  claim if succeeds { has_canceled(db, old db, id, tx.user_id, tx.now, false) }
+
+  access.permit(db, user, :oversee)
+  admission = access.enter(db, user, seen.value.application_id, tx.now)
+  poll = ballots.take_poll(db, admission.application, vote_meant(db, admission, seen), tx.now)
+  db.votes.remove(admission.id)
+  threads.add_entry(edit db, edit tx, admission, :vote_canceled(poll, false))
+}
+
+// The form for an edit asks this, so that it can warn of what saving will do.
+export query is_under_way(user: User, db: State, now: Now, id: Text) -> Bool {
+  access.permit(db, user, :oversee)
+  access.enter(db, user, id, now).vote(db) is not none
+}
+
 fn vote_meant(db: State, admission: Admission, seen: Seen<Motion>) -> Vote {
   vote = admission.vote(db) else fail calls.invalid("That vote is over.")
   seen.check_unchanged(
@@ -92,4 +114,26 @@ spec fn may_call(db: State, user_id: Str, id: Str, amount: Int, now: Moment) -> 
     and amount <= (dossier.amount else amount)
     and db.saved_vote(id) is none
     and quorum.headcount(db, application, now).eligible >= db.minimum
+}
+
+// The vote is gone, and its thread has gained a note with its ballots as they stood before.
+pub spec fn has_canceled(
+  db: State,
+  before: State,
+  id: Str,
+  author_id: Str,
+  at: Moment,
+  is_by_edit: Bool,
+) -> Bool {
+  db.saved_vote(id) is none
+    and before.applications.row(id) is some(application)
+    and before.saved_vote(id) is some(vote)
+    and any poll: Poll {
+      ballots.is_true_poll(poll, before, application, vote, at)
+        and db.has_gained(before, id, state.Entry {
+          author_id,
+          at,
+          content: :vote_canceled(poll, is_by_edit),
+        })
+    }
 }

@@ -7,7 +7,7 @@ import ./main { play }
 import ./outcomes
 import ./people { id_of, joined }
 import ./threads { read }
-import ./ties { set_term }
+import ./ties { pick, set_term }
 
 // Names the vote that's under way, as someone's screen would.
 pub fn motion(reader: TestClient, id: Str) -> Seen<Motion> {
@@ -170,5 +170,90 @@ test "a ballot counts just while its voter is eligible" with scenarios, test_tab
     tab.reload()
     expect tab.texts(css(".tally")) == ["3 yes, 2 no and 0 abstentions"]
     expect tab.count(css(".ballots .badge")) == 0
+  })
+}
+
+// ## Canceling a vote
+
+test "an officer cancels a vote, whose ballots stay as they stood" with scenarios, test_tabs {
+  play(() => {
+    Committee { secretary, ann, bo, dee, meals, .. } = convene()
+    dee.send(Server.votes.call(meals, 12_500, 7))
+    all_vote([ann, bo], meals, :no)
+    seen = motion(ann, meals)
+    declare(bo, "Food Bank")
+    declare(secretary, "Food Bank")
+    for person in [ann, secretary] {
+      expect person.send(Server.votes.cancel(seen)) fails e and e.kind is :forbidden
+    }
+
+    tab = dee.open_tab("/applications/{meals}")
+    tab.click("Cancel the vote")
+    tab.click("Cancel it")
+    expect ann.send(Server.votes.cast(seen, :yes)) fails e and e.message == "That vote is over."
+    set_term(dee, bo, :mistaken)
+    _ = secretary.send(Server.people.rename(id_of("Ann"), Edit.of("Ann", "Annie")))
+    tab.reload()
+    expect tab.count(css(".vote")) == 0
+    expect tab.texts(css(".canceled p"))
+      == ["Canceled the vote on an award of $12,500.", "0 yes, 1 no and 0 abstentions"]
+    expect tab.texts(css(".canceled li")) == ["Ann: No", "Bo: No Not counted: has a tie"]
+
+    // A cancellation that comes late doesn't land on the next vote.
+    dee.send(Server.votes.call(meals, 8_000, 7))
+    expect dee.send(Server.votes.cancel(seen)) fails e and e.code == "changed_elsewhere"
+    dee.send(Server.votes.cancel(motion(dee, meals)))
+    dee.send(Server.outcomes.close(Seen.of(read(dee, meals).stage), :withdrawn))
+  })
+}
+
+test "an edit cancels a vote, and no ballot carries over to the next" with scenarios, test_tabs {
+  play(() => {
+    Committee { secretary, ann, bo, cy, dee, meals } = convene()
+    warning = "A vote is under way. Saving any change cancels it."
+    declare(bo, "Choir")
+    office = secretary.open_tab("/applications/{meals}/edit")
+    expect not office.is_visible(warning)
+    dee.send(Server.votes.call(meals, 12_500, 7))
+    all_vote([ann, bo], meals, :yes)
+    (under_way, cys_screen) = (read(cy, meals), motion(cy, meals))
+    wait(3s)
+    expect office.is_visible(warning)
+    office.click("Save")
+    expect office.address() == "/applications/{meals}" and read(cy, meals) == under_way
+
+    office.click("Edit")
+    pick(office, "Partners", "cho", "Choir")
+    office.click("Save")
+    expect office.count(css(".vote")) == 0
+    expect office.texts(css(".event"))[1..] == [
+      "Edited the application. Added Choir.",
+      "That edit canceled the vote on an award of $12,500.",
+    ]
+    expect office.texts(css(".canceled li")) == ["Ann: Yes", "Bo: Yes"]
+
+    dee.send(Server.votes.call(meals, 8_000, 7))
+    expect cy.send(Server.votes.cast(cys_screen, :yes)) fails e
+      and e.message == "That vote is over, and another has been called. Please look again."
+    expect read(cy, meals).stage.voting is some(voting) and voting.poll.ballots.is_empty()
+  })
+}
+
+test "a tap doesn't land on a vote that has just taken another's place" with scenarios, test_tabs {
+  play(() => {
+    Committee { cy, dee, meals, .. } = convene()
+    dee.send(Server.votes.call(meals, 12_500, 7))
+    tab = cy.open_tab("/applications/{meals}")
+    tab.set_network(:offline)
+    dee.send(Server.votes.cancel(motion(dee, meals)))
+    dee.send(Server.votes.call(meals, 8_000, 7))
+    tab.set_network(:ok)
+    wait(each(0s, 1m))
+    tab.click("Yes")
+    wait(1m)
+    expect tab.texts(css(".vote h2")) == ["Vote on an award of $8,000"]
+    expect tab.count(css(".vote li")) == 0
+    tab.click("Yes")
+    expect tab.texts(css(".vote li")) == ["Cy: Yes"]
   })
 }

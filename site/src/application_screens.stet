@@ -6,6 +6,7 @@ import ../../src/account
 import ../../src/applications { Details }
 import ../../src/organizations { Organization }
 import ../../src/quorum
+import ../../src/votes
 import ./headcount { Seats }
 import ./layout { AskBeforeLeaving, Field, FormButtons, Shell }
 import ./organization_picker { OrganizationPicker }
@@ -45,6 +46,7 @@ view OpeningForm(directory: [Organization]) {
 view EditApplication(id: Text) at "/applications/{id}/edit" in Shell {
   live saved = await Server.applications.for_editing(id)
   live directory = await Server.organizations.list()
+  live has_vote = await Server.votes.is_under_way(id)
   var draft = Draft.of(@saved)
 
   <title>"Edit the application"</title>
@@ -63,6 +65,11 @@ view EditApplication(id: Text) at "/applications/{id}/edit" in Shell {
     >
       <ApplicationFields details={edit @draft} directory={@directory}/>
       <Removals saved={@saved} draft={@draft} directory={@directory}/>
+      if @has_vote {
+        <p class="alert warning" role="status">
+          "A vote is under way. Saving any change cancels it."
+        </p>
+      }
       <FormButtons label="Save" on.cancel={router.push("/applications/{id}")}/>
     </form>
   </main>

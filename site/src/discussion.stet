@@ -6,6 +6,7 @@ import widgets/relative_time { RelativeTime }
 import ../../src/threads { Entry, Minute, Thread, Warning }
 import ./layout { AskBeforeLeaving }
 import ./outcome_forms { OutcomeBadge }
+import ./vote_panel { Ballots }
 import ./words
 
 pub view Discussion(thread: Thread) {
@@ -54,6 +55,13 @@ view EntryRow(entry: Entry) {
           "Called a vote on an award of {words.dollars(award)}, "
           "with a wait until {locale.date_time(wait_ends)}."
         </p>
+        :vote_canceled(poll, is_by_edit) => <div class="body canceled">
+          <p class="event">
+            if is_by_edit { "That edit canceled" } else { "Canceled" }
+            " the vote on an award of {words.dollars(poll.amount)}."
+          </p>
+          <Ballots poll={poll}/>
+        </div>
       }
     </div>
   </li>

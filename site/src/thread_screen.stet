@@ -69,7 +69,7 @@ view Room(thread: Thread, my_id: Str, is_officer: Bool, on.declare) {
       if thread.stage.hindsight is some(hindsight) { <HindsightAlerts hindsight={hindsight}/> }
       <MinimumNote stage={thread.stage}/>
       if thread.stage.voting is some(voting) {
-        <VotePanel voting={voting} headcount={thread.stage.headcount} my_id={my_id}/>
+        <VotePanel voting={voting} headcount={thread.stage.headcount} my_id={my_id} is_officer={is_officer}/>
       }
       <Overview thread={thread}/>
       <Discussion thread={thread}/>

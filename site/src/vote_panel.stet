@@ -1,12 +1,13 @@
 // The vote that's under way in a thread, and the ballots of any vote.
 import calls
 import locale
+import widgets/dialog
 import ../../src/ballots { Voting }
 import ../../src/quorum { Headcount }
 import ../../src/votes { Choice, Poll }
 import ./words
 
-pub view VotePanel(voting: Voting, headcount: Headcount, my_id: Str) {
+pub view VotePanel(voting: Voting, headcount: Headcount, my_id: Str, is_officer: Bool) {
   live decision = calls.deciding_on(voting.motion)
   live mine = voting.poll.ballots.first_where(it => it.voter_id == my_id)?.choice
 
@@ -32,6 +33,26 @@ pub view VotePanel(voting: Voting, headcount: Headcount, my_id: Str) {
       "It needs {voting.minimum.with_noun("counted ballot", "counted ballots")}. "
       "End of the wait: {locale.date_time(voting.wait_ends)}."
     </p>
+    if is_officer {
+      <div class="row">
+        <button
+          class="ghost"
+          on.click={
+            if await dialog.confirm(
+              "Cancel this vote?",
+              detail: "The thread will keep its ballots, but they won't carry over to another vote.",
+              accept: "Cancel it",
+              decline: "Keep it",
+              is_destructive: true,
+            ) {
+              await Server.votes.cancel(@decision.seen)
+            }
+          }
+        >
+          "Cancel the vote"
+        </button>
+      </div>
+    }
   </div>
 }
 
