@@ -2,7 +2,7 @@
 // vote is over.
 import ./conflicts
 import ./quorum { Headcount }
-import ./state { Application, Ballot, Bar, Choice, Poll, State, Tally, Vote }
+import ./state { Application, Ballot, Bar, Choice, Outcome, Poll, State, Tally, Vote }
 
 // Names one vote, so that what's meant for it can't land on a later one.
 pub data Motion { application_id: Text, vote_id: Text }
@@ -53,6 +53,12 @@ pub fn tally(ballots: [Ballot]) -> Tally {
     no: ballots.count(it => it.bar is none and it.choice is :no),
     abstain: ballots.count(it => it.bar is none and it.choice is :abstain),
   }
+}
+
+pub fn size(counts: Tally) -> Int { counts.yes + counts.no + counts.abstain }
+
+pub fn outcome(counts: Tally) -> Outcome {
+  if counts.yes > counts.no { :recommended } else { :declined }
 }
 
 fn awaited(headcount: Headcount, vote: Vote) -> List<Text> {

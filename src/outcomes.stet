@@ -3,8 +3,9 @@ import calls { Seen }
 import server/backend { Tx, User }
 import server/private_rows { Private }
 import ./access { Admission }
+import ./ballots { Voting }
 import ./quorum { Seat }
-import ./state { Application, Decider, Dossier, Entry, Minute, State }
+import ./state { Application, Decider, Dossier, Entry, Minute, Poll, State }
 import ./threads { Stage }
 
 pub type Outcome = state.Outcome
@@ -21,7 +22,8 @@ export mutation close(
   claim if succeeds { db.saved_dossier(id)?.outcome == outcome }
   claim if succeeds {
     (old db).applications.row(id) is some(application) and any recorded: Minute {
-      recorded.outcome == outcome
+      (recorded.outcome, recorded.minimum) == (outcome, (old db).minimum)
+        and recorded.poll is none
         and is_true_record(recorded, old db, application, tx.user_id, tx.now)
         and db.has_added(old db, id, Entry {
           author_id: tx.user_id,
@@ -32,25 +34,103 @@ export mutation close(
   }
 
   admission = enter_to_decide(db, user, seen, tx.now)
-  dossier = admission.dossier(db)
-  if dossier.outcome is not none { fail calls.invalid("This thread is already closed.") }
+  dossier = open_dossier(db, admission)
   if admission.vote(db) is not none {
     fail calls.invalid("A vote is under way. End it or cancel it first.")
   }
 
-  minute = take_minute(db, admission.application, outcome, tx.user_id, tx.now)
+  minute = take_minute(db, admission.application, outcome, db.minimum, none, tx.user_id, tx.now)
   db.dossiers.put(admission.id, Private(admission.id, Dossier { ..dossier, outcome }))
   threads.add_entry(edit db, edit tx, admission, :closed(minute))
+}
+
+// Closes a thread with whatever its ballots give.
+export mutation end_vote(user: User, edit db: State, edit tx: Tx, seen: Seen<Stage>) {
+  // The record has the vote's own minimum and each of its ballots, and agrees with the heading.
+  spec id = seen.value.id
+  claim if succeeds {
+    (old db).applications.row(id) is some(application)
+      and (old db).saved_vote(id) is some(vote)
+      and any recorded: Minute {
+        db.saved_dossier(id)?.outcome == recorded.outcome
+          and recorded.minimum == vote.minimum
+          and recorded.poll is some(poll)
+          and ballots.is_true_poll(poll, old db, application, vote, tx.now)
+          and is_true_record(recorded, old db, application, tx.user_id, tx.now)
+          and db.has_added(old db, id, Entry {
+            author_id: tx.user_id,
+            at: tx.now,
+            content: :closed(recorded),
+          })
+      }
+  }
+
+  // Nobody who could vote loses their say before the wait is over.
+  claim every person_id: Text {
+    if succeeds
+        and (old db).applications.row(id) is some(application)
+        and (old db).saved_vote(id) is some(vote)
+        and tx.now < vote.wait_ends
+        and quorum.is_eligible(old db, person_id, application, tx.now) {
+      vote.ballots.has(person_id)
+    }
+  }
+
+  admission = enter_to_decide(db, user, seen, tx.now)
+  dossier = open_dossier(db, admission)
+  vote = admission.vote(db) else fail calls.invalid("No vote is under way.")
+  voting = ballots.voting(db, admission.id, admission.application, vote, tx.now)
+  check_can_end(voting, tx.now)
+
+  outcome = ballots.outcome(voting.poll.tally)
+  award = if outcome is :recommended { some(vote.amount) } else { none }
+  minute =
+    take_minute(db, admission.application, outcome, vote.minimum, voting.poll, tx.user_id, tx.now)
+  db.votes.remove(admission.id)
+  db.dossiers.put(admission.id, Private(admission.id, Dossier { ..dossier, outcome, award }))
+  threads.add_entry(edit db, edit tx, admission, :closed(minute))
+}
+
+fn check_can_end(voting: Voting, now: Moment) {
+  spec tally = voting.poll.tally
+  claim succeeds
+    == (tally.yes + tally.no + tally.abstain >= voting.minimum
+      and (now >= voting.wait_ends or voting.awaited.is_empty()))
+
+  counted = ballots.size(voting.poll.tally)
+  is_short = counted < voting.minimum
+  is_early = now < voting.wait_ends and not voting.awaited.is_empty()
+  if not is_short and not is_early { return }
+
+  var refusal = "The vote can't be ended yet."
+  if is_short {
+    refusal.add(" It has too few counted ballots: {counted} of the {voting.minimum} that it needs.")
+  }
+
+  if is_early {
+    refusal.add(" Its wait isn't over, and there's no ballot from {voting.awaited.join(", ")}.")
+  }
+
+  fail calls.invalid(refusal)
+}
+
+fn open_dossier(db: State, admission: Admission) -> Dossier {
+  dossier = admission.dossier(db)
+  if dossier.outcome is not none { fail calls.invalid("This thread is already closed.") }
+  dossier
 }
 
 fn take_minute(
   db: State,
   application: Application,
   outcome: Outcome,
+  minimum: Int,
+  poll: Poll?,
   closer_id: Str,
   now: Moment,
 ) -> Minute {
-  claim result.outcome == outcome and is_true_record(result, db, application, closer_id, now)
+  claim (result.outcome, result.minimum, result.poll) == (outcome, minimum, poll)
+  claim is_true_record(result, db, application, closer_id, now)
 
   seats = quorum.headcount(db, application, now).seats
   counted = seats.filter(seat => seat.is_eligible)
@@ -64,8 +144,9 @@ fn take_minute(
     outcome,
     eligible: counted.map(seat => seat.name),
     stepped_out: seats.filter(seat => not seat.is_eligible).map(seat => seat.name),
-    minimum: db.minimum,
+    minimum,
     deciders,
+    poll,
   }
 }
 
@@ -78,8 +159,7 @@ spec fn is_true_record(
   now: Moment,
 ) -> Bool {
   roll = quorum.roll(db, application, now)
-  minute.minimum == db.minimum
-    and minute.deciders is some(deciders)
+  minute.deciders is some(deciders)
     and are_deciders(deciders, roll, db, closer_id)
     and is_permutation(
       minute.eligible,
@@ -113,7 +193,8 @@ export mutation reopen(user: User, edit db: State, edit tx: Tx, seen: Seen<Stage
   dossier = admission.dossier(db)
   if dossier.outcome is none { fail calls.invalid("This thread is already open.") }
 
-  db.dossiers.put(admission.id, Private(admission.id, Dossier { ..dossier, outcome: none }))
+  reopened = Dossier { ..dossier, outcome: none, award: none }
+  db.dossiers.put(admission.id, Private(admission.id, reopened))
   threads.add_entry(edit db, edit tx, admission, :reopened)
 }
 

@@ -168,7 +168,7 @@ pub fn closed_threads_are_quiet(before: State, after: State) -> Bool {
   })
 }
 
-// All that can happen to a closed application is that it's reopened, just as it was.
+// All that can happen to a closed application is that it's reopened, as it was but for its award.
 pub fn closed_applications_stay(before: State, after: State) -> Bool {
   after.applications.all_changes(before.applications, (id, was, _) => {
     was is none or before.dossiers.get(id)?.read(private_rows.read_as(id))?.outcome is none
@@ -176,7 +176,7 @@ pub fn closed_applications_stay(before: State, after: State) -> Bool {
     and after.dossiers.all_changes(before.dossiers, (id, old_row, new_row) => {
       reader = private_rows.read_as(id)
       was = old_row?.read(reader) else return true
-      was.outcome is none or new_row?.read(reader) == Dossier { ..was, outcome: none }
+      was.outcome is none or new_row?.read(reader) == Dossier { ..was, outcome: none, award: none }
     })
 }
 

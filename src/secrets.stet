@@ -19,6 +19,7 @@ pub type Call =
   | for_editing(Text)
   | update(Text, Edit<Details>)
   | close(Seen<Stage>, Outcome)
+  | end_vote(Seen<Stage>)
   | reopen(Seen<Stage>)
   | call(Text, Dollars, WaitDays)
   | cast(Seen<Motion>, Choice)
@@ -29,7 +30,7 @@ fn Call.application_id(self) -> Text {
   match self {
     :visit(id) | :post(id, _) | :mark_read(id, _) | :for_editing(id) | :update(id, _) => id
     :call(id, _, _) | :is_under_way(id) => id
-    :close(seen, _) | :reopen(seen) => seen.value.id
+    :close(seen, _) | :end_vote(seen) | :reopen(seen) => seen.value.id
     :cast(seen, _) | :cancel(seen) => seen.value.application_id
   }
 }
@@ -45,6 +46,7 @@ fn make_call(edit db: State, user: User, edit tx: Tx, call: Call) -> Reply {
     :post(id, text) => threads.post(user, edit db, edit tx, id, text)
     :mark_read(id, count) => threads.mark_read(user, edit db, edit tx, id, count)
     :close(seen, outcome) => outcomes.close(user, edit db, edit tx, seen, outcome)
+    :end_vote(seen) => outcomes.end_vote(user, edit db, edit tx, seen)
     :reopen(seen) => outcomes.reopen(user, edit db, edit tx, seen)
     :call(id, amount, days) => votes.call(user, edit db, edit tx, id, amount, days)
     :cast(seen, choice) => votes.cast(user, edit db, edit tx, seen, choice)

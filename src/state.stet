@@ -132,7 +132,13 @@ pub type Dollars = Int where it > 0, "Enter a whole number of dollars, above zer
 pub type Outcome = recommended | declined | withdrawn
 
 // The rest of an application. Its thread is open until it has an outcome.
-pub data Dossier { summary: Summary, amount: Dollars?, opened_at: Moment, outcome: Outcome? = none }
+pub data Dossier {
+  summary: Summary,
+  amount: Dollars?,  // what was requested
+  opened_at: Moment,
+  outcome: Outcome? = none,
+  award: Dollars? = none,  // only while it's closed by a vote, as Recommended
+}
 
 pub type PostText = Text
   where not it.is_blank() and it.char_count() <= 5_000, "Write a post of up to 5,000 characters."
@@ -167,6 +173,7 @@ pub data Minute {
   stepped_out: List<Text>,
   minimum: Int,
   deciders: List<Decider>? = none,  // An older release didn't save these.
+  poll: Poll? = none,  // if a vote closed the thread
 }
 
 // An edit has the names of the organizations that it put on the application, and took off. If it

@@ -21,7 +21,7 @@ pub data Entry { key id: Text, author: Text, at: Moment, content: Content, warni
 
 pub data MinimumChange { author: Text, at: Moment, was: Int }
 
-// What an officer goes by when they close or reopen a thread. If it has changed since their screen
+// What an officer goes by when they end a vote, or close or reopen a thread. If it has changed since their screen
 // was drawn, they're asked to look again. A late tie can mark a post without emptying a seat, so
 // the warnings are here too.
 pub data Stage {
@@ -44,6 +44,7 @@ pub data Thread {
   summary: Text,
   opened_at: Moment,
   outcome: Outcome?,
+  award: Int?,
   entries: List<Entry>,
 }
 
@@ -91,6 +92,7 @@ pub fn thread(db: State, admission: Admission, now: Moment) -> Thread {
     summary: dossier.summary,
     opened_at: dossier.opened_at,
     outcome: dossier.outcome,
+    award: dossier.award,
     entries,
   }
 }
@@ -176,6 +178,7 @@ spec fn is_whole(given: Thread, db: State, id: Str, application: Application, no
     and db.saved_dossier(id) is some(dossier)
     and (amount, summary, opened_at, outcome)
       == (dossier.amount, dossier.summary, dossier.opened_at, dossier.outcome)
+    and given.award == dossier.award
     and given.stage.headcount == quorum.headcount(db, application, now)
     and tells_of_minimum(given, db)
     and (given.stage.hindsight is none) == (outcome is none)

@@ -1,11 +1,16 @@
 import calls { Edit, Seen }
+import tasks
 import test_tabs { css }
+import server/backend
+import server/saved_state
 import server/scenarios { TestClient, kill, start, wait }
 import ./applications { Details }
-import ./committee { Committee, convene, declare }
+import ./committee { Committee, convene, declaration, declare }
 import ./main { play }
 import ./outcomes
 import ./people { id_of, joined }
+import ./state { Organization, Person }
+import ./terms { moment }
 import ./threads { read }
 import ./ties { pick, set_term }
 
@@ -16,6 +21,10 @@ pub fn motion(reader: TestClient, id: Str) -> Seen<Motion> {
 
 pub fn all_vote(voters: [TestClient], id: Str, choice: Choice) {
   for voter in voters { voter.send(Server.votes.cast(motion(voter, id), choice)) }
+}
+
+pub fn end_vote(officer: TestClient, id: Str) {
+  officer.send(Server.outcomes.end_vote(Seen.of(read(officer, id).stage)))
 }
 
 // ## Calling a vote
@@ -255,5 +264,193 @@ test "a tap doesn't land on a vote that has just taken another's place" with sce
     expect tab.count(css(".vote li")) == 0
     tab.click("Yes")
     expect tab.texts(css(".vote li")) == ["Cy: Yes"]
+  })
+}
+
+// ## Ending a vote
+
+test "a vote ends early once everyone has voted, and the thread shows its award"
+    with scenarios, test_tabs {
+  play(() => {
+    Committee { ann, bo, cy, dee, meals, .. } = convene()
+    ed = joined("Ed")
+    dee.send(Server.votes.call(meals, 10_000, 7))
+    expect end_vote(dee, meals) fails e
+      and e.message
+        == (
+          "The vote can't be ended yet. It has too few counted ballots: 0 of the 3 that it needs."
+            + " Its wait isn't over, and there's no ballot from Ann, Bo, Cy, Dee, Ed."
+        )
+
+    all_vote([ann, bo], meals, :yes)
+    all_vote([cy], meals, :no)
+    all_vote([dee], meals, :abstain)
+    (tab, cys_screen) = (dee.open_tab("/applications/{meals}"), motion(cy, meals))
+    tab.click("End the vote")
+    tab.click("End it")
+    expect tab.is_visible(
+      "The vote can't be ended yet. Its wait isn't over, and there's no ballot from Ed."
+    )
+
+    all_vote([ed], meals, :no)
+    all_vote([ed], meals, :yes)
+    expect end_vote(ann, meals) fails e and e.kind is :forbidden
+    tab.reload()
+    tab.click("End the vote")
+    tab.click("End it")
+    expect tab.texts(css("hgroup .badge")) == ["Recommended", "Award: $10,000"]
+    expect tab.texts(css(".overview dd")).last() == "$12,500" and tab.count(css(".vote")) == 0
+    expect tab.texts(css(".minute p")) == [
+      "Closed the thread: Recommended",
+      "The vote was on an award of $10,000, and needed 3 counted ballots.",
+      "3 yes, 1 no and 1 abstention",
+      "Eligible: Ann, Bo, Cy, Dee, and Ed. Stepped out: Nobody.",
+    ]
+    expect tab.texts(css(".minute li"))
+      == ["Ann: Yes", "Bo: Yes", "Cy: No", "Dee: Abstain", "Ed: Yes"]
+    expect cy.send(Server.votes.cast(cys_screen, :yes)) fails e
+      and e.message == "That vote is over."
+  })
+}
+
+test "a vote needs the minimum that it was called with, and a draw is Declined" with scenarios {
+  play(() => {
+    Committee { ann, bo, cy, dee, meals, .. } = convene()
+    dee.send(Server.votes.call(meals, 10_000, 7))
+    all_vote([ann], meals, :yes)
+    all_vote([bo], meals, :no)
+    wait(24h * 8)
+    too_few =
+      "The vote can't be ended yet. It has too few counted ballots: 2 of the 3 that it needs."
+    expect end_vote(dee, meals) fails e and e.message == too_few
+    _ = dee.send(Server.quorum.set_minimum(Edit.of(3, 2)))
+    expect end_vote(dee, meals) fails e and e.message == too_few
+
+    all_vote([cy], meals, :abstain)
+    end_vote(dee, meals)
+    thread = read(ann, meals)
+    expect thread.outcome is some(:declined) and thread.award is none
+    expect thread.entries.last()?.content is some(:closed(minute)) and minute.minimum == 3
+  })
+}
+
+// A scene can't act at an exact moment, so this calls the exports itself.
+test "a wait of seven days is over after exactly 168 hours" {
+  var db = State {}, tx = saved_state.fake_tx("sam", moment("2027-03-01T09:00:00Z"))
+  for id in ["ann", "bo", "cy", "ed"] {
+    db.people.insert(id, Person { name: id, role: :member, standing: :serving })
+  }
+
+  db.people.insert("sam", Person { name: "Sam", role: :secretary, standing: :serving })
+  db.organizations.insert("pantry", Organization { name: "Food Bank" })
+  (sam, details) = (backend.fake_user("sam"), Details { title: "Meals", applicant_id: "pantry" })
+  meals = applications.open(sam, edit db, edit tx, details)
+  call(sam, edit db, edit tx, meals, 10_000, 7)
+  for (id, choice) in [("ann", Choice.yes), ("bo", :no), ("cy", :abstain)] {
+    var casting = saved_state.fake_tx(id, moment("2027-03-02T09:00:00Z"))
+    seen = Seen.of(stage_of(db, meals, casting.now).voting?.motion else never)
+    cast(backend.fake_user(id), edit db, edit casting, seen, choice)
+  }
+
+  over = moment("2027-03-08T09:00:00Z")
+  seen = Seen.of(stage_of(db, meals, over - 1h))
+  for early in [1m, 1us] {
+    var ending = saved_state.fake_tx("sam", over - early)
+    expect outcomes.end_vote(sam, edit db, edit ending, seen) fails _
+  }
+
+  var ending = saved_state.fake_tx("sam", over)
+  expect outcomes.end_vote(sam, edit db, edit ending, seen) succeeds
+}
+
+fn stage_of(db: State, id: Str, now: Moment) -> threads.Stage {
+  :admitted(thread) = threads.visit(backend.fake_user("sam"), db, now, id) else panic("shut out")
+  thread.stage
+}
+
+test "an officer who has missed a change in the ballots is asked to look again"
+    with scenarios, test_tabs {
+  play(() => {
+    Committee { secretary, ann, bo, cy, dee, meals } = convene()
+    ed = joined("Ed")
+    dee.send(Server.votes.call(meals, 10_000, 0))
+    all_vote([ann, bo, ed], meals, :yes)
+    all_vote([cy, dee], meals, :no)
+    (tab, seen) = (dee.open_tab("/applications/{meals}"), Seen.of(read(dee, meals).stage))
+    if each(true, false) { all_vote([ed], meals, :abstain) } else { declare(ann, "Food Bank") }
+    expect dee.send(Server.outcomes.end_vote(seen)) fails e and e.code == "changed_elsewhere"
+
+    // That's so even if their screen has since caught up by itself.
+    wait(3s)
+    for is_second_press in [false, true] {
+      tab.click("End the vote")
+      tab.click("End it")
+      expect (read(dee, meals).outcome is some(:declined)) == is_second_press
+    }
+  })
+}
+
+test "the record keeps a ballot that wasn't counted, even if its voter comes back"
+    with scenarios, test_tabs {
+  play(() => {
+    Committee { secretary, ann, bo, cy, dee, meals } = convene()
+    ed = joined("Ed")
+    dee.send(Server.votes.call(meals, 10_000, 0))
+    all_vote([ann, bo, ed], meals, :yes)
+    all_vote([cy, dee], meals, :no)
+    seen = Seen.of(read(dee, meals).stage)
+    declare(ann, "Food Bank")
+    secretary.send(Server.people.set_left(id_of("Ed"), true))
+    tab = bo.open_tab("/applications/{meals}")
+    expect tab.texts(css(".tally")) == ["1 yes, 2 no and 0 abstentions"]
+    expect dee.send(Server.outcomes.end_vote(seen)) fails e and e.code == "changed_elsewhere"
+
+    set_term(secretary, ann, :mistaken)
+    end_vote(dee, meals)
+    secretary.send(Server.people.set_left(id_of("Ed"), false))
+    tab.reload()
+    expect tab.texts(css("hgroup .badge")) == ["Declined"] and tab.count(css(".alert")) == 0
+    expect tab.texts(css(".tally")) == ["2 yes, 2 no and 0 abstentions"]
+    expect tab.texts(css(".minute li"))
+      == ["Ann: Yes", "Bo: Yes", "Cy: No", "Dee: No", "Ed: Yes Not counted: has left"]
+  })
+}
+
+test "ballots that are cast at once are all saved" with scenarios {
+  play(() => {
+    Committee { ann, bo, cy, dee, meals, .. } = convene()
+    dee.send(Server.votes.call(meals, 10_000, 7))
+    (voters, seen) = ([ann, bo, cy], motion(dee, meals))
+    _ = simulate(only: [], () => tasks.map_index(3, i => {
+      voters[i].post_call(Server.votes.cast(seen, Choice.all[i]))
+    }))
+
+    expect read(dee, meals).stage.voting?.poll.tally == Tally { yes: 1, no: 1, abstain: 1 }
+  })
+}
+
+test "an ending that races a ballot and a tie records just what the chair saw" with scenarios {
+  play(() => {
+    Committee { ann, bo, cy, dee, meals, .. } = convene()
+    dee.send(Server.votes.call(meals, 10_000, 0))
+    all_vote([ann, bo], meals, :yes)
+    all_vote([cy], meals, :no)
+    (stage, seen) = (read(dee, meals).stage, motion(bo, meals))
+    declaring = Server.ties.declare(declaration(ann, "Food Bank"))
+    replies = simulate(only: [], () => tasks.map_index(3, i => match i {
+      0 => dee.post_call(Server.outcomes.end_vote(Seen.of(stage)))
+      1 => bo.post_call(Server.votes.cast(seen, :no))
+      else => ann.post_call(declaring)
+    }))
+
+    thread = read(dee, meals)
+    if replies[0].status() < 300 {
+      expect thread.award == 10_000 and replies[1].contains("That vote is over.")
+      expect thread.entries.last()?.content is some(:closed(minute))
+        and minute.poll == stage.voting?.poll
+    } else {
+      expect replies[0].contains("changed_elsewhere")
+      expect thread.stage.voting?.poll.tally == Tally { yes: 0, no: 2, abstain: 0 }
+    }
   })
 }

@@ -70,6 +70,13 @@ view EntryRow(entry: Entry) {
 view ClosingMinute(minute: Minute) {
   <div class="body minute">
     <p>"Closed the thread: " <OutcomeBadge outcome={minute.outcome}/></p>
+    if minute.poll is some(poll) {
+      <p>
+        "The vote was on an award of {words.dollars(poll.amount)}, "
+        "and needed {minute.minimum.with_noun("counted ballot", "counted ballots")}."
+      </p>
+      <Ballots poll={poll}/>
+    }
     <p class="event">
       "Eligible: {words.names(minute.eligible)}. Stepped out: {words.names(minute.stepped_out)}."
     </p>

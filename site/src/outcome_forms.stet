@@ -90,3 +90,7 @@ pub view OutcomeBadge(outcome: Outcome) {
     {words.outcome(outcome)}
   </span>
 }
+
+pub view AwardBadge(award: Int) {
+  <span class="badge success award">"Award: {words.dollars(award)}"</span>
+}

@@ -7,7 +7,7 @@ import ../../src/threads { Thread }
 import ./discussion { Discussion }
 import ./headcount { HindsightAlerts, MinimumNote, RollCall, ShortageAlert }
 import ./layout { Shell }
-import ./outcome_forms { OfficerButtons, OutcomeBadge }
+import ./outcome_forms { AwardBadge, OfficerButtons, OutcomeBadge }
 import ./tie_forms { DeclareDialog }
 import ./vote_panel { VotePanel }
 import ./words
@@ -58,6 +58,10 @@ view Room(thread: Thread, my_id: Str, is_officer: Bool, on.declare) {
       <p>
         "Opened {locale.moment_date(thread.opened_at)} "
         if thread.outcome is some(outcome) { <OutcomeBadge outcome={outcome}/> }
+        if thread.award is some(award) {
+          " "
+          <AwardBadge award={award}/>
+        }
       </p>
     </hgroup>
     if is_officer { <OfficerButtons thread={thread}/> }
@@ -69,7 +73,7 @@ view Room(thread: Thread, my_id: Str, is_officer: Bool, on.declare) {
       if thread.stage.hindsight is some(hindsight) { <HindsightAlerts hindsight={hindsight}/> }
       <MinimumNote stage={thread.stage}/>
       if thread.stage.voting is some(voting) {
-        <VotePanel voting={voting} headcount={thread.stage.headcount} my_id={my_id} is_officer={is_officer}/>
+        <VotePanel voting={voting} stage={thread.stage} my_id={my_id} is_officer={is_officer}/>
       }
       <Overview thread={thread}/>
       <Discussion thread={thread}/>

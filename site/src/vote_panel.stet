@@ -3,17 +3,19 @@ import calls
 import locale
 import widgets/dialog
 import ../../src/ballots { Voting }
-import ../../src/quorum { Headcount }
+import ../../src/outcomes
+import ../../src/threads { Stage }
 import ../../src/votes { Choice, Poll }
 import ./words
 
-pub view VotePanel(voting: Voting, headcount: Headcount, my_id: Str, is_officer: Bool) {
+pub view VotePanel(voting: Voting, stage: Stage, my_id: Str, is_officer: Bool) {
   live decision = calls.deciding_on(voting.motion)
+  live ending = calls.deciding_on(stage)
   live mine = voting.poll.ballots.first_where(it => it.voter_id == my_id)?.choice
 
   <div class="card stack vote" role="region" aria-label="The vote">
     <h2>"Vote on an award of {words.dollars(voting.poll.amount)}"</h2>
-    if headcount.seats.any(seat => seat.id == my_id and seat.is_eligible) {
+    if stage.headcount.seats.any(seat => seat.id == my_id and seat.is_eligible) {
       <div class="choices" role="group" aria-label="Your ballot">
         for choice in Choice.all {
           <button
@@ -35,6 +37,20 @@ pub view VotePanel(voting: Voting, headcount: Headcount, my_id: Str, is_officer:
     </p>
     if is_officer {
       <div class="row">
+        <button
+          on.click={
+            if await dialog.confirm(
+              "End this vote?",
+              detail: "That closes the thread, with the outcome that the ballots give.",
+              accept: "End it",
+              decline: "Not yet",
+            ) {
+              await Server.outcomes.end_vote(@ending.seen)
+            }
+          }
+        >
+          "End the vote"
+        </button>
         <button
           class="ghost"
           on.click={
