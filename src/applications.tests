@@ -123,7 +123,7 @@ test "a closed application isn't edited until it's reopened, and the note gives 
     Committee { secretary, dee, meals, .. } = convene()
     office = secretary.open_tab("/applications/{meals}/edit")
     office.type("Dollars requested (optional)", "125000")
-    dee.send(Server.outcomes.close(Seen.of(read(dee, meals).stage), :recommended))
+    dee.send(Server.outcomes.close(Seen.of(read(dee, meals).stage), :referred))
     closed = read(dee, meals)
     wait(3s)
     office.click("Save")
@@ -144,7 +144,7 @@ test "of an edit and a closing at once, only one is saved" with scenarios {
     Committee { secretary, dee, meals, .. } = convene()
     seen = secretary.send(Server.applications.for_editing(meals))
     editing = Server.applications.update(meals, Edit.of(seen, Details { ..seen, amount: 125_000 }))
-    closing = Server.outcomes.close(Seen.of(read(dee, meals).stage), :recommended)
+    closing = Server.outcomes.close(Seen.of(read(dee, meals).stage), :referred)
     replies = simulate(only: [], () => tasks.map_index(2, i => {
       if i == 0 { secretary.post_call(editing) } else { dee.post_call(closing) }
     }))

@@ -78,9 +78,10 @@ pub spec fn is_true(
   (given.motion.application_id, given.motion.vote_id) == (id, vote.id)
     and (given.minimum, given.wait_ends) == (vote.minimum, vote.wait_ends)
     and is_true_poll(given.poll, db, application, vote, now)
-    and given.awaited == quorum.headcount(db, application, now).seats
-      .filter(seat => seat.is_eligible and not vote.ballots.has(seat.id))
-      .map(seat => seat.name)
+    and given.awaited
+      == quorum.headcount(db, application, now).seats
+        .filter(seat => seat.is_eligible and not vote.ballots.has(seat.id))
+        .map(seat => seat.name)
 }
 
 // Each ballot is there once, as it was cast, and is counted just if its voter is eligible.

@@ -88,7 +88,7 @@ test "whatever a member piles up, the board and the thread stay cheap to read" {
   db.people.insert("dee", Person { name: "Dee", role: :chair, standing: :serving })
   :admitted(thread) = threads.visit(dee, db, now(), id) else panic("Dee has no ties")
   var closing = saved_state.fake_tx("dee", now() + 1s)
-  outcomes.close(dee, edit db, edit closing, Seen.of(thread.stage), :declined)
+  outcomes.close(dee, edit db, edit closing, Seen.of(thread.stage), :withdrawn)
   closed = tasks.isolated(limits: budget, () => board.list(dee, db, now()))
   expect closed.cards[0].status is :closed(_, _)
   expect tasks.isolated(limits: budget, () => count_marked(db, id)) == many

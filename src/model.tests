@@ -294,7 +294,7 @@ fn perform(edit db: State, edit tx: Tx, model: Model, action: Action) {
     :post(topic) => threads.post(user, edit db, edit tx, id_of(db, topic), "A thought.")
     :read(topic) => threads.mark_read(user, edit db, edit tx, id_of(db, topic), 99)
     :close(topic) =>
-      outcomes.close(user, edit db, edit tx, seen_stage(db, topic, tx.now), :declined)
+      outcomes.close(user, edit db, edit tx, seen_stage(db, topic, tx.now), :withdrawn)
     :reopen(topic) => outcomes.reopen(user, edit db, edit tx, seen_stage(db, topic, tx.now))
     :set_minimum(minimum) =>
       _ = quorum.set_minimum(user, edit db, edit tx, Edit.of(db.minimum, minimum))
@@ -362,7 +362,7 @@ fn expect_same_view(db: State, model: Model, who: Who, topic: Topic, now: Moment
 
   expect thread.stage.hindsight == model.hindsight(topic)
   if model.hindsight(topic) is some(told) {
-    expect status == board.Status.closed(:declined, told)
+    expect status == board.Status.closed(:withdrawn, told)
   } else {
     expect status == board.Status.open(headcount, activity)
   }
@@ -375,7 +375,7 @@ fn expect_stale_is_refused(older: threads.Visit, db: State, now: Moment) {
   var trial = copy db, tx = saved_state.fake_tx("dee", now + 1ms)
   is_accepted = {
     if shown.outcome is none {
-      outcomes.close(user, edit trial, edit tx, seen, :declined)
+      outcomes.close(user, edit trial, edit tx, seen, :withdrawn)
     } else {
       outcomes.reopen(user, edit trial, edit tx, seen)
     }

@@ -10,7 +10,7 @@ import ./threads { Stage }
 
 pub type Outcome = state.Outcome
 
-// Too few members don't stop a thread from being closed, but its minute says so for good.
+// Closes a thread without a vote. Too few members don't stop that, but its minute says so for good.
 export mutation close(
   user: User,
   edit db: State,
@@ -35,6 +35,10 @@ export mutation close(
 
   admission = enter_to_decide(db, user, seen, tx.now)
   dossier = open_dossier(db, admission)
+  if outcome is :recommended | :declined {
+    fail calls.invalid("Only a vote can close a thread as Recommended or Declined.")
+  }
+
   if admission.vote(db) is not none {
     fail calls.invalid("A vote is under way. End it or cancel it first.")
   }

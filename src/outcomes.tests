@@ -15,10 +15,10 @@ test "the chair closes a thread, which records who was left, and reopens it"
     for person in [ann, bo] { declare(person, "Clinic") }
     tab = dee.open_tab("/applications/{meals}")
     tab.click("Close")
-    tab.type("Outcome", "declined")
+    tab.type("Outcome", "withdrawn")
     tab.click("Close the thread")
     expect tab.texts(css(".minute p")) == [
-      "Closed the thread: Declined",
+      "Closed the thread: Withdrawn",
       "Eligible: Cy and Dee. Stepped out: Ann and Bo.",
       "That was fewer than the minimum of 3.",
     ]
@@ -29,7 +29,7 @@ test "the chair closes a thread, which records who was left, and reopens it"
     board = cy.open_tab("/")
     expect board.texts(css("[role=tab]")) == ["Open 0", "Too few left 0", "Closed 1"]
     board.click("Closed 1")
-    expect board.texts(css(".outcome")) == ["Declined"]
+    expect board.texts(css(".outcome")) == ["Withdrawn"]
     expect board.texts(css(".facts .badge")) == ["Closed with too few"]
 
     tab.click("Reopen")
@@ -38,13 +38,43 @@ test "the chair closes a thread, which records who was left, and reopens it"
   })
 }
 
+test "only a vote recommends or declines, but too few can refer a thread"
+    with scenarios, test_tabs {
+  play(() => {
+    Committee { ann, bo, cy, dee, meals, .. } = convene()
+    _ = joined("Ed")
+    untouched = read(dee, meals)
+    for outcome in [Outcome.recommended, :declined] {
+      expect dee.send(Server.outcomes.close(Seen.of(untouched.stage), outcome)) fails e
+        and e.message == "Only a vote can close a thread as Recommended or Declined."
+    }
+
+    expect read(dee, meals) == untouched
+    for person in [ann, bo, cy] { declare(person, "Food Bank") }
+    tab = dee.open_tab("/applications/{meals}")
+    tab.click("Call a vote")
+    tab.click("Call the vote")
+    expect tab.is_visible("A vote needs 3 eligible, and this thread has only 2.")
+    tab.click("Cancel")
+    tab.click("Close")
+    expect tab.texts(css("option")) == ["Withdrawn", "Referred"]
+    tab.type("Outcome", "referred")
+    tab.click("Close the thread")
+    expect tab.texts(css(".minute p")) == [
+      "Closed the thread: Referred",
+      "Eligible: Dee and Ed. Stepped out: Ann, Bo, and Cy.",
+      "That was fewer than the minimum of 3.",
+    ]
+  })
+}
+
 test "a minute doesn't warn if there were just enough members" with scenarios, test_tabs {
   play(() => {
     Committee { ann, dee, meals, .. } = convene()
     declare(ann, "Clinic")
-    dee.send(Server.outcomes.close(Seen.of(read(dee, meals).stage), :recommended))
+    dee.send(Server.outcomes.close(Seen.of(read(dee, meals).stage), :referred))
     expect dee.open_tab("/applications/{meals}").texts(css(".minute p"))
-      == ["Closed the thread: Recommended", "Eligible: Bo, Cy, and Dee. Stepped out: Ann."]
+      == ["Closed the thread: Referred", "Eligible: Bo, Cy, and Dee. Stepped out: Ann."]
   })
 }
 
@@ -58,7 +88,7 @@ test "a thread isn't closed by someone who has missed a post or a late tie" with
       ann.send(Server.threads.post(meals, "Wait!"))
     }
 
-    expect dee.send(Server.outcomes.close(seen, :recommended)) fails e
+    expect dee.send(Server.outcomes.close(seen, :referred)) fails e
       and e.code == "changed_elsewhere"
   })
 }
@@ -69,7 +99,7 @@ test "nor by someone who has missed the late tie of a writer who has no seat" wi
     secretary.send(Server.threads.post(meals, "Their books are in order."))
     seen = Seen.of(read(dee, meals).stage)
     declare(secretary, "Clinic")
-    expect dee.send(Server.outcomes.close(seen, :recommended)) fails e
+    expect dee.send(Server.outcomes.close(seen, :referred)) fails e
       and e.code == "changed_elsewhere"
   })
 }
@@ -78,7 +108,7 @@ test "a closing that races a tie and a post records just what the chair saw" wit
   play(() => {
     Committee { ann, bo, dee, meals, .. } = convene()
     stage = read(dee, meals).stage
-    closing = Server.outcomes.close(Seen.of(stage), :declined)
+    closing = Server.outcomes.close(Seen.of(stage), :withdrawn)
     declaring = Server.ties.declare(declaration(ann, "Clinic"))
     replies = simulate(only: [], () => tasks.map_index(3, i => match i {
       0 => dee.post_call(closing)
@@ -89,7 +119,7 @@ test "a closing that races a tie and a post records just what the chair saw" wit
     contents = read(dee, meals).entries.map(it => it.content)
     if replies[0].status() < 300 {
       everyone = Minute {
-        outcome: :declined,
+        outcome: :withdrawn,
         eligible: ["Ann", "Bo", "Cy", "Dee"],
         stepped_out: [],
         minimum: 3,
@@ -114,7 +144,7 @@ test "neither a member nor a tied chair can close or reopen a thread" with scena
     declare(dee, "Clinic")
     seen = Seen.of(read(ann, meals).stage)
     for person in [ann, dee] {
-      expect person.send(Server.outcomes.close(seen, :recommended)) fails e and e.kind is :forbidden
+      expect person.send(Server.outcomes.close(seen, :referred)) fails e and e.kind is :forbidden
       expect person.send(Server.outcomes.reopen(seen)) fails e and e.kind is :forbidden
     }
   })
@@ -122,8 +152,8 @@ test "neither a member nor a tied chair can close or reopen a thread" with scena
 
 // ## Ties that come to light after a closing
 
-fn close_as_recommended(officer: TestClient, id: Str) {
-  officer.send(Server.outcomes.close(Seen.of(read(officer, id).stage), :recommended))
+fn close_as_referred(officer: TestClient, id: Str) {
+  officer.send(Server.outcomes.close(Seen.of(read(officer, id).stage), :referred))
 }
 
 // These two give the warnings on a closed thread, and the badges on its card.
@@ -147,26 +177,26 @@ test "a closed thread names those with a tie, and says when that leaves too few"
     with scenarios, test_tabs {
   play(() => {
     Committee { secretary, bo, cy, dee, meals, .. } = convene()
-    close_as_recommended(dee, meals)
+    close_as_referred(dee, meals)
     declare(dee, "Food Bank")
     just_dee: List<Text> = [
       "Dee was in the room at the closing, and has a tie to this application.",
     ]
     expect alerts(bo, meals) == just_dee
-      and badges(bo) == ["Recommended", "Someone with a tie took part"]
+      and badges(bo) == ["Referred", "Someone with a tie took part"]
 
     declare(cy, "Food Bank")
     both: List<Text> = [
       "Cy and Dee were in the room at the closing, and have ties to this application.",
       too_few,
     ]
-    short: List<Text> = ["Recommended", "Someone with a tie took part", "Closed with too few"]
+    short: List<Text> = ["Referred", "Someone with a tie took part", "Closed with too few"]
     expect alerts(bo, meals) == both and badges(bo) == short
     _ = secretary.send(Server.quorum.set_minimum(Edit.of(3, 1)))
     _ = joined("Ed")
     expect alerts(bo, meals) == both and badges(bo) == short
     expect bo.open_tab("/applications/{meals}").texts(css(".minute p"))
-      == ["Closed the thread: Recommended", "Eligible: Ann, Bo, Cy, and Dee. Stepped out: Nobody."]
+      == ["Closed the thread: Referred", "Eligible: Ann, Bo, Cy, and Dee. Stepped out: Nobody."]
     for person in [cy, dee] {
       expect person.send(Server.threads.visit(meals)) == :stepped_out("Weekend meals")
       expect badges(person).is_empty()
@@ -174,20 +204,20 @@ test "a closed thread names those with a tie, and says when that leaves too few"
 
     set_term(secretary, cy, :mistaken)
     expect alerts(bo, meals) == just_dee
-      and badges(bo) == ["Recommended", "Someone with a tie took part"]
+      and badges(bo) == ["Referred", "Someone with a tie took part"]
   })
 }
 
 test "it names the secretary who closed it, though they had no seat" with scenarios, test_tabs {
   play(() => {
     Committee { secretary, bo, meals, .. } = convene()
-    close_as_recommended(secretary, meals)
+    close_as_referred(secretary, meals)
     secretary.send(Server.people.set_left(id_of("Ann"), true))
-    expect alerts(bo, meals).is_empty() and badges(bo) == ["Recommended"]
+    expect alerts(bo, meals).is_empty() and badges(bo) == ["Referred"]
     declare(secretary, "Food Bank")
     expect alerts(bo, meals)
       == ["Secretary was in the room at the closing, and has a tie to this application."]
-    expect badges(bo) == ["Recommended", "Someone with a tie took part"]
+    expect badges(bo) == ["Referred", "Someone with a tie took part"]
   })
 }
 
@@ -207,7 +237,7 @@ test "whatever happens after a closing, only the ties of those who had a part in
     names: List<Text> = ["Ann", "Bo", "Cy", "Dee", "Secretary"]
     ids = names.map(name => id_of(name))
     if is_ann_out { declare(people[0], "Clinic") }
-    close_as_recommended(people[Int(if is_by_chair { Who.dee } else { Who.secretary })], meals)
+    close_as_referred(people[Int(if is_by_chair { Who.dee } else { Who.secretary })], meals)
 
     var tied = Set<Who>(), gone = Set<Who>()
     for step, event in events {

@@ -3,7 +3,7 @@ import server/private_rows
 import server/saved_state { Tx }
 import ./conflicts
 import ./quorum
-import ./state { Correction, Dossier, MinimumChange, Person, State, Tie, Vote }
+import ./state { Application, Choice, Correction, Dossier, MinimumChange, Person, State, Tie, Vote }
 import ./terms
 
 pub fn accounts_match(after: State, tx: Tx) -> Bool {
@@ -224,6 +224,33 @@ pub fn ballots_are_own(before: State, after: State, tx: Tx) -> Bool {
         voter_id == tx.user_id or was.ballots.get(voter_id) == choice
       })
   })
+}
+
+// This counts for itself, so that a slip in ballots.stet can't pass.
+pub fn outcomes_follow_ballots(before: State, after: State, tx: Tx) -> Bool {
+  after.dossiers.all_changes(before.dossiers, (id, old_row, new_row) => {
+    reader = private_rows.read_as(id)
+    dossier = new_row?.read(reader) else return true
+    if dossier.outcome is not some(:recommended | :declined) { return true }
+    if old_row?.read(reader) is some(was)
+        and (was.outcome, was.award) == (dossier.outcome, dossier.award) {
+      return true
+    }
+
+    application = before.applications.get(id) else return false
+    stored = before.votes.get(id) else return false
+    vote = stored.read(reader) else return false
+    yes = count_eligible(before, tx, application, vote, :yes)
+    no = count_eligible(before, tx, application, vote, :no)
+    yes + no + count_eligible(before, tx, application, vote, :abstain) >= vote.minimum
+      and if yes > no { dossier.award == vote.amount } else { dossier.outcome is some(:declined) }
+  })
+}
+
+fn count_eligible(db: State, tx: Tx, application: Application, vote: Vote, choice: Choice) -> Int {
+  vote.ballots.count(
+    (id, cast) => cast == choice and quorum.is_eligible(db, id, application, tx.now)
+  )
 }
 
 pub fn minimum_is_guarded(before: State, after: State, tx: Tx) -> Bool {

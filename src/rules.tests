@@ -3,7 +3,7 @@
 import server/members
 import server/private_rows { Private }
 import ./roles
-import ./state { Application, Dossier, Entry, Organization, Vote }
+import ./state { Dossier, Entry, Organization, Vote }
 import ./terms { Term, ended, moment }
 
 fn now() -> Moment { moment("2027-03-01T15:00:00Z") }
@@ -337,7 +337,7 @@ test "a vote never outlasts a change to its application" {
   expect allowed.has("chair") == stops_vote
 }
 
-fn with_ballots(ballots: List<(Text, state.Choice)>) -> Vote {
+fn with_ballots(ballots: List<(Text, Choice)>) -> Vote {
   Vote { ..sample_vote(), ballots: Map.of_pairs(ballots) }
 }
 
@@ -351,4 +351,37 @@ test "only you cast or change your ballot, and only while you're eligible" {
     == ["member"]
   expect who_may_in(before, (db, _) => put_vote(edit db, with_ballots([("chair", :no)]))).is_empty()
   expect who_may_with_note(db => put_vote(edit db, with_ballots([("chair", :yes)]))).is_empty()
+}
+
+// Returns each way that the rules would let the chair close the thread, as an outcome and an award.
+fn endings(before: State) -> List<(state.Outcome, Int?)> {
+  tried: List<(state.Outcome, Int?)> = [
+    (:recommended, 100), (:recommended, 101), (:recommended, none), (:declined, none),
+  ]
+  tried.filter(((outcome, award)) => {
+    closed = Dossier { summary: "", amount: none, opened_at: now(), outcome, award }
+    closers = who_may_with_note(db => {
+      db.dossiers.put("meals", Private("meals", closed))
+      db.votes.remove("meals")
+    }, before: before)
+
+    closers.has("chair")
+  })
+}
+
+test "a new Recommended or Declined is what enough ballots of those who are eligible give" {
+  expect endings(sample_state()).is_empty()
+  cases: List<(Choice, Choice?, List<(state.Outcome, Int?)>)> = [
+    (:yes, :abstain, [(:recommended, 100)]),
+    (:yes, :no, [(:declined, none)]),
+    (:abstain, :abstain, [(:declined, none)]),
+    (:yes, none, []),
+  ]
+
+  for (members, chairs, allowed) in cases {
+    var vote = Vote { ..with_ballots([("member", members)]), minimum: 2 }
+    if chairs is some(choice) { vote.ballots["chair"] = choice }
+    for id in ["tied member", "secretary", "stranger"] { vote.ballots[id] = :yes }
+    expect endings(with_vote(vote)) == allowed
+  }
 }

@@ -35,7 +35,13 @@ fn Call.application_id(self) -> Text {
   }
 }
 
-type Reply = done | visit(Visit) | details(Details) | answer(Bool) | refused(CallError) | failed(error.Error)
+type Reply =
+  | done
+  | visit(Visit)
+  | details(Details)
+  | answer(Bool)
+  | refused(CallError)
+  | failed(error.Error)
 
 fn make_call(edit db: State, user: User, edit tx: Tx, call: Call) -> Reply {
   match call {

@@ -31,7 +31,7 @@ test "whatever their role, someone who is shut out learns nothing but the title"
     _ = worlds.secretly(owner: bo, outsiders: [ann, dee, secretary], () => {
       bo.send(Server.threads.post(meals, "Now that they've gone…"))
       _ = bo.send(Server.applications.update(meals, Edit.of(seen, edited)))
-      bo.post_call(Server.outcomes.close(Seen.of(read(bo, meals).stage), :declined))
+      bo.post_call(Server.outcomes.close(Seen.of(read(bo, meals).stage), :withdrawn))
     })
 
     // The refusal mustn't say that the application has changed, or that its thread is closed.
@@ -45,7 +45,7 @@ test "nor do they learn who changed the minimum, or of a tie after a closing" wi
   two_worlds.run(play, worlds => {
     Committee { secretary, ann, dee, meals, .. } = convene()
     _ = open(secretary, "Night nurse", "Clinic")
-    dee.send(Server.outcomes.close(Seen.of(read(dee, meals).stage), :recommended))
+    dee.send(Server.outcomes.close(Seen.of(read(dee, meals).stage), :referred))
     declare(ann, "Clinic")
     declaring = Server.ties.declare(declaration(dee, "Food Bank"))
     _ = worlds.secretly(owner: dee, outsiders: [ann], () => {

@@ -129,7 +129,8 @@ pub fn Application.organization_ids(self) -> List<Text> { [@applicant_id] + @par
 pub type Summary = Text where it.char_count() <= 5_000, "Keep the summary to 5,000 characters."
 pub type Dollars = Int where it > 0, "Enter a whole number of dollars, above zero."
 
-pub type Outcome = recommended | declined | withdrawn
+// The first two come only from a vote. Referring leaves the decision to the foundation's trustees.
+pub type Outcome = recommended | declined | withdrawn | referred
 
 // The rest of an application. Its thread is open until it has an outcome.
 pub data Dossier {
@@ -137,8 +138,8 @@ pub data Dossier {
   amount: Dollars?,  // what was requested
   opened_at: Moment,
   outcome: Outcome? = none,
-  award: Dollars? = none,  // only while it's closed by a vote, as Recommended
-}
+  award: Dollars? = none,
+} where award is none or outcome is some(:recommended)
 
 pub type PostText = Text
   where not it.is_blank() and it.char_count() <= 5_000, "Write a post of up to 5,000 characters."
@@ -173,7 +174,7 @@ pub data Minute {
   stepped_out: List<Text>,
   minimum: Int,
   deciders: List<Decider>? = none,  // An older release didn't save these.
-  poll: Poll? = none,  // if a vote closed the thread
+  poll: Poll? = none,               // if a vote closed the thread
 }
 
 // An edit has the names of the organizations that it put on the application, and took off. If it
@@ -449,6 +450,12 @@ pub State is saved_state.Stored {
       rules.changes_stop_votes(before, after),
     )
     proved require votes_stop
+
+    by_ballot = tx.keeps_rule(
+      "a new Recommended or Declined is what enough ballots of those who are eligible give",
+      rules.outcomes_follow_ballots(before, after, tx),
+    )
+    proved require by_ballot
 
     own_ballots = tx.keeps_rule(
       "only you cast or change your ballot, and only while you're eligible",

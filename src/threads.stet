@@ -21,9 +21,9 @@ pub data Entry { key id: Text, author: Text, at: Moment, content: Content, warni
 
 pub data MinimumChange { author: Text, at: Moment, was: Int }
 
-// What an officer goes by when they end a vote, or close or reopen a thread. If it has changed since their screen
-// was drawn, they're asked to look again. A late tie can mark a post without emptying a seat, so
-// the warnings are here too.
+// What an officer goes by when they end a vote, or close or reopen a thread. If it has changed
+// since their screen was drawn, they're asked to look again. A late tie can mark a post without
+// emptying a seat, so the warnings are here too.
 pub data Stage {
   id: Text,
   entry_count: Int,

@@ -45,11 +45,14 @@ pub view OfficerButtons(thread: Thread) {
         <label>
           "Outcome"
           <select name="outcome">
-            for outcome in Outcome.all {
+            for outcome in [Outcome.withdrawn, :referred] {
               <option value={outcome}>{words.outcome(outcome)}</option>
             }
           </select>
         </label>
+        <p class="muted">
+          "Referred leaves the decision to the foundation's trustees. To recommend or decline, call a vote."
+        </p>
         <p class="muted">"The thread will record who was eligible, and who had stepped out."</p>
         <FormButtons label="Close the thread" on.cancel={@is_closing = false}/>
       </form>

@@ -36,6 +36,7 @@ pub table outcome(outcome: Outcome) -> Str {
   :recommended => "Recommended"
   :declined    => "Declined"
   :withdrawn   => "Withdrawn"
+  :referred    => "Referred"
 }
 
 pub table choice(choice: Choice) -> Str {

@@ -85,7 +85,7 @@ def check(port, log_path):
 
     for card in secretary.call("board/list")["cards"]:
         thread = secretary.call("threads/visit", id=card["id"])["admitted"]
-        secretary.call("outcomes/close", seen=thread["stage"], outcome="recommended")
+        secretary.call("outcomes/close", seen=thread["stage"], outcome="referred")
     members[0].call("ties/declare", declaration={"organization_id": ids[200], "nature": "board"})
 
     started = time.time()
