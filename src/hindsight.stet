@@ -1,12 +1,18 @@
 // How a closing looks in the light of today's ties. This is worked out on every call, so that the
 // outcome and the closing's record can stay as they were written.
 import ./access { Admission }
+import ./ballots
 import ./conflicts { Ladder }
-import ./state { Application, Decider, Entry, Minute, State }
+import ./state { Application, Ballot, Decider, Entry, Minute, State, Tally }
 
 // `tied` has the names of the deciders who are shut out now, or would have been at the closing.
 // `is_short` says that it had fewer eligible members than its own minimum, without them.
-pub data Hindsight { tied: List<Text>, minimum: Int, is_short: Bool }
+// There's a `recount` if any of them had a counted ballot.
+pub data Hindsight { tied: List<Text>, minimum: Int, is_short: Bool, recount: Recount? }
+
+// The tally without their ballots.
+pub data Recount { tally: Tally, doubt: Doubt? }
+pub type Doubt = under_minimum | other_outcome
 
 pub fn on_closing(db: State, admission: Admission, grounds: [Ladder], now: Moment) -> Hindsight {
   proved require conflicts.are_grounds(grounds, db, admission.application)
@@ -33,8 +39,22 @@ pub fn on_closing(db: State, admission: Admission, grounds: [Ladder], now: Momen
     tied: tied.map(decider => decider.name),
     minimum: minute.minimum,
     is_short: minute.eligible.size - tied.count(decider => decider.is_counted) < minute.minimum,
+    recount: recount(minute, tied),
   }
 }
+
+fn recount(minute: Minute, tied: [Decider]) -> Recount? {
+  claim is_true_recount(result, tied, minute)
+
+  poll = try minute.poll
+  if not poll.ballots.any(ballot => ballot.bar is none and is_from(ballot, tied)) { return none }
+  tally = ballots.tally(poll.ballots.filter(ballot => not is_from(ballot, tied)))
+  if ballots.size(tally) < minute.minimum { return Recount { tally, doubt: :under_minimum } }
+  if ballots.outcome(tally) != minute.outcome { return Recount { tally, doubt: :other_outcome } }
+  Recount { tally, doubt: none }
+}
+
+fn is_from(ballot: Ballot, voters: [Decider]) -> Bool { voters.any(it => it.id == ballot.voter_id) }
 
 // An older release's closing has only names, so this takes whoever has those names now.
 fn deciders_of(db: State, closing: Entry, minute: Minute) -> List<Decider> {
@@ -66,6 +86,7 @@ pub spec fn is_true(
     db.saved_entry(id, entry_id) is some(closing)
       and closing.content is :closed(minute)
       and given.minimum == minute.minimum
+      and (minute.poll is not none or given.recount is none)
       and (minute.deciders is not some(recorded)
         or tells_of(given, tied_among(recorded, db, closing, application, now), minute))
   }
@@ -75,6 +96,23 @@ spec fn tells_of(given: Hindsight, tied: [Decider], minute: Minute) -> Bool {
   given.tied == tied.map(decider => decider.name)
     and given.is_short
       == (minute.eligible.size - tied.count(decider => decider.is_counted) < minute.minimum)
+    and is_true_recount(given.recount, tied, minute)
+}
+
+spec fn is_true_recount(given: Recount?, tied: [Decider], minute: Minute) -> Bool {
+  poll = minute.poll else return given is none
+  counted = poll.ballots.filter(it => it.bar is none)
+  if counted.all(ballot => tied.all(it => it.id != ballot.voter_id)) { return given is none }
+  told = given else return false
+  Recount { tally, doubt } = told
+  left = counted.filter(ballot => tied.all(it => it.id != ballot.voter_id))
+  tally.yes == left.count(it => it.choice is :yes)
+    and tally.no == left.count(it => it.choice is :no)
+    and tally.abstain == left.count(it => it.choice is :abstain)
+    and (doubt is some(:under_minimum)) == (tally.yes + tally.no + tally.abstain < minute.minimum)
+    and (doubt is none)
+      == (tally.yes + tally.no + tally.abstain >= minute.minimum
+        and minute.outcome == if tally.yes > tally.no { :recommended } else { :declined })
 }
 
 // Those who would have a warning on the closing, if they had written it.

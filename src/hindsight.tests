@@ -60,8 +60,11 @@ fn after_tie(edit db: State, member_id: Str, term: Term = :current) -> (List<Tex
 
   db.ties.put(member_id, tie)
   :closed(_, told) = board.list(reader, db, now).cards[0].status else panic("it's closed")
-  expect threads.visit(reader, db, now, "meals") is :admitted(thread)
-    and thread.stage.hindsight == told
+  :admitted(thread) = threads.visit(reader, db, now, "meals") else panic("they have no ties")
+  expect thread.stage.hindsight == told
+
+  // It had no vote, so it keeps its outcome, with no award, and is never in doubt.
+  expect thread.outcome is some(:recommended) and thread.award is none and told.recount is none
   (told.tied, told.is_short)
 }
 

@@ -119,6 +119,7 @@ fn Model.hindsight(self, topic: Topic) -> Hindsight? {
     tied: tied.map(it => Text(it.name)),
     minimum: closing.minimum,
     is_short: closing.eligible.count(it => not tied.has(it)) < closing.minimum,
+    recount: none,
   }
 }
 

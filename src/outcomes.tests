@@ -7,6 +7,7 @@ import ./main { play }
 import ./people { id_of, joined }
 import ./threads { read }
 import ./ties { set_term }
+import ./votes { all_vote, end_vote }
 
 test "the chair closes a thread, which records who was left, and reopens it"
     with scenarios, test_tabs {
@@ -218,6 +219,82 @@ test "it names the secretary who closed it, though they had no seat" with scenar
     expect alerts(bo, meals)
       == ["Secretary was in the room at the closing, and has a tie to this application."]
     expect badges(bo) == ["Referred", "Someone with a tie took part"]
+  })
+}
+
+test "a late tie takes a ballot out of the tally, and the other outcome puts it in doubt"
+    with scenarios, test_tabs {
+  play(() => {
+    Committee { ann, bo, cy, dee, meals, .. } = convene()
+    ed = joined("Ed")
+    dee.send(Server.votes.call(meals, 10_000, 7))
+    all_vote([ann, bo, ed], meals, :yes)
+    all_vote([cy], meals, :no)
+    all_vote([dee], meals, :abstain)
+    end_vote(dee, meals)
+    tab = cy.open_tab("/applications/{meals}")
+    record = tab.texts(css(".minute"))
+
+    declare(ann, "Food Bank")
+    expect alerts(cy, meals) == [
+      "Ann was in the room at the closing, and has a tie to this application.",
+      "{without} 2 yes, 1 no and 1 abstention. That gives the same outcome.",
+    ]
+    expect badges(cy) == ["Recommended", "Someone with a tie took part"]
+
+    declare(bo, "Food Bank")
+    expect alerts(cy, meals)[1..]
+      == ["{in_doubt} {without} 1 yes, 1 no and 1 abstention. That gives the other outcome."]
+    expect badges(cy) == ["Recommended", "Someone with a tie took part", "Outcome in doubt"]
+    tab.reload()
+    expect tab.texts(css("hgroup .badge")) == ["Recommended", "Award: $10,000", "Outcome in doubt"]
+
+    dee.send(Server.outcomes.reopen(Seen.of(read(dee, meals).stage)))
+    tab.reload()
+    expect tab.count(css("hgroup .badge")) == 0 and tab.count(css(".alert")) == 0
+    expect tab.texts(css(".minute")) == record and tab.count(css(".vote")) == 0
+    expect not cy.open_tab("/").screen().contains("doubt")
+  })
+}
+
+const without = "Without the ballots of those with a tie, the tally is"
+const in_doubt = "This outcome is in doubt."
+
+test "so does a tie that leaves too few ballots, until it's struck out" with scenarios, test_tabs {
+  play(() => {
+    Committee { secretary, ann, bo, cy, dee, meals } = convene()
+    ed = joined("Ed")
+    dee.send(Server.votes.call(meals, 10_000, 0))
+    all_vote([ann, bo], meals, :yes)
+    all_vote([cy], meals, :abstain)
+    end_vote(dee, meals)
+
+    declare(ed, "Food Bank")
+    just_ed: List<Text> = ["Ed was in the room at the closing, and has a tie to this application."]
+    expect alerts(bo, meals) == just_ed
+
+    declare(cy, "Food Bank")
+    expect alerts(bo, meals) == [
+      "Cy and Ed were in the room at the closing, and have ties to this application.",
+      "{in_doubt} {without} 2 yes, 0 no and 0 abstentions. That's fewer ballots than the vote's minimum of 3.",
+    ]
+    expect badges(bo) == ["Recommended", "Someone with a tie took part", "Outcome in doubt"]
+
+    set_term(secretary, cy, :mistaken)
+    expect alerts(bo, meals) == just_ed
+      and badges(bo) == ["Recommended", "Someone with a tie took part"]
+  })
+}
+
+test "a Declined is in doubt if a tied member's no decided it" with scenarios, test_tabs {
+  play(() => {
+    Committee { ann, bo, cy, dee, meals, .. } = convene()
+    dee.send(Server.votes.call(meals, 10_000, 0))
+    all_vote([ann, bo], meals, :yes)
+    all_vote([cy, dee], meals, :no)
+    end_vote(dee, meals)
+    declare(cy, "Food Bank")
+    expect badges(bo) == ["Declined", "Someone with a tie took part", "Outcome in doubt"]
   })
 }
 

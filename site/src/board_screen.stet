@@ -8,7 +8,7 @@ import ../../src/board { Activity, Card, TitleOnly }
 import ../../src/hindsight { Hindsight }
 import ../../src/quorum
 import ../../src/reviews
-import ./headcount { Seats }
+import ./headcount { DoubtBadge, Seats }
 import ./layout { Shell }
 import ./minimum_form { MinimumDialog }
 import ./outcome_forms { OutcomeBadge }
@@ -144,6 +144,7 @@ view HindsightFacts(hindsight: Hindsight) {
     <span class="badge warning">"Someone with a tie took part"</span>
   }
   if hindsight.is_short { <span class="badge danger">"Closed with too few"</span> }
+  <DoubtBadge hindsight={hindsight}/>
 }
 
 view SteppedOut(titles: [TitleOnly]) {

@@ -2,9 +2,10 @@
 import avatar { Avatar }
 import icons { Icon }
 import locale
-import ../../src/hindsight { Hindsight }
+import ../../src/hindsight { Hindsight, Recount }
 import ../../src/quorum { Headcount, Seat }
 import ../../src/threads { Stage }
+import ./words
 
 // There's a dot for each seat, which is hollow if its member has stepped out.
 pub view Seats(headcount: Headcount) {
@@ -47,6 +48,9 @@ pub view HindsightAlerts(hindsight: Hindsight) {
       </span>
     </p>
   }
+  if hindsight.recount is some(recount) {
+    <RecountAlert recount={recount} minimum={hindsight.minimum}/>
+  }
   if hindsight.is_short {
     <p class="alert danger" role="status">
       <Icon name={icons.triangle_alert}/>
@@ -56,6 +60,24 @@ pub view HindsightAlerts(hindsight: Hindsight) {
       </span>
     </p>
   }
+}
+
+view RecountAlert(recount: Recount, minimum: Int) {
+  <p class="alert recount" class.danger={recount.doubt is not none} role="status">
+    <span>
+      if recount.doubt is not none { <strong>"This outcome is in doubt. "</strong> }
+      "Without the ballots of those with a tie, the tally is {words.tally(recount.tally)}. "
+      match recount.doubt {
+        some(:under_minimum) => "That's fewer ballots than the vote's minimum of {minimum}."
+        some(:other_outcome) => "That gives the other outcome."
+        none => "That gives the same outcome."
+      }
+    </span>
+  </p>
+}
+
+pub view DoubtBadge(hindsight: Hindsight) {
+  if hindsight.recount?.doubt is not none { <span class="badge danger">"Outcome in doubt"</span> }
 }
 
 pub view MinimumNote(stage: Stage) {

@@ -5,7 +5,7 @@ import ../../src/account
 import ../../src/organizations
 import ../../src/threads { Thread }
 import ./discussion { Discussion }
-import ./headcount { HindsightAlerts, MinimumNote, RollCall, ShortageAlert }
+import ./headcount { DoubtBadge, HindsightAlerts, MinimumNote, RollCall, ShortageAlert }
 import ./layout { Shell }
 import ./outcome_forms { AwardBadge, OfficerButtons, OutcomeBadge }
 import ./tie_forms { DeclareDialog }
@@ -61,6 +61,10 @@ view Room(thread: Thread, my_id: Str, is_officer: Bool, on.declare) {
         if thread.award is some(award) {
           " "
           <AwardBadge award={award}/>
+        }
+        if thread.stage.hindsight is some(hindsight) {
+          " "
+          <DoubtBadge hindsight={hindsight}/>
         }
       </p>
     </hgroup>
