@@ -38,6 +38,7 @@ fieldset.bare { display: contents }
 
 /* The tabs and the search box above a list */
 .toolbar { display: flex; flex-wrap: wrap; align-items: center; justify-content: space-between; gap: .75rem }
+.toolbar [role=tablist] { flex-wrap: wrap; row-gap: .25rem }
 .toolbar input { flex: 1 1 10rem; max-width: 16rem }
 
 /* A tie's record is never cut short, so on a phone its badge and button go below it. */

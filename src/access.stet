@@ -108,10 +108,14 @@ pub fn enter(db: State, user: User, id: Str, now: Moment) -> Admission {
   )
 }
 
+pub fn may_vote(db: State, user: User, admission: Admission, now: Moment) -> Bool {
+  quorum.is_eligible(db, user.id, admission.application, now)
+}
+
 // Like `enter`, but also refuses someone who doesn't count toward the minimum.
 pub fn enter_to_vote(db: State, user: User, id: Str, now: Moment) -> Admission {
   admission = enter(db, user, id, now)
-  if not quorum.is_eligible(db, user.id, admission.application, now) {
+  if not may_vote(db, user, admission, now) {
     fail calls.forbidden("Only the members and the chair can vote.")
   }
 

@@ -14,6 +14,9 @@ pub type Status =
   | open(headcount: Headcount, activity: Activity)
   | closed(outcome: Outcome, hindsight: Hindsight)
 
+// A vote that's under way. It awaits the reader if they're eligible, and have yet to vote.
+pub data CardVote { amount: Int, awaits_me: Bool }
+
 pub data Card {
   key id: Text,
   title: Text,
@@ -21,6 +24,8 @@ pub data Card {
   partners: List<Text>,
   amount: Int?,
   status: Status,
+  vote: CardVote?,
+  award: Int?,
 }
 
 pub data TitleOnly { key id: Text, title: Text }
@@ -45,7 +50,7 @@ export query list(user: User, db: State, now: Now) -> Board {
       == newest_first(db).filter(id => is_out(db, user, id, now))
 
   // Each of those is about its own application.
-  claim succeeds and every shown in result.cards { is_true_card(shown, db, now) }
+  claim succeeds and every shown in result.cards { is_true_card(shown, db, user, now) }
   claim succeeds
     and every shown in result.stepped_out { db.applications.row(shown.id)?.title == shown.title }
 
@@ -57,7 +62,7 @@ export query list(user: User, db: State, now: Now) -> Board {
       == ids[..done].filter(it => not is_out(db, user, it, now))
     invariant board.stepped_out.map(it => it.id)
       == ids[..done].filter(it => is_out(db, user, it, now))
-    invariant every shown in board.cards { is_true_card(shown, db, now) }
+    invariant every shown in board.cards { is_true_card(shown, db, user, now) }
 
     if access.admit(db, user, id, now) is some(admission) {
       board.cards.push(card(db, user, admission, ladders, now))
@@ -72,7 +77,7 @@ export query list(user: User, db: State, now: Now) -> Board {
 fn card(db: State, user: User, admission: Admission, ladders: [Ladder], now: Moment) -> Card {
   proved require conflicts.are_ladders(ladders, db)
   claim result.id == admission.id
-  claim if admission.is_from(db) { is_true_card(result, db, now) }
+  claim if admission.is_from(db) { is_true_card(result, db, user, now) }
 
   (application, dossier) = (admission.application, admission.dossier(db))
   grounds = conflicts.grounds_for(db, ladders, application)
@@ -87,6 +92,11 @@ fn card(db: State, user: User, admission: Admission, ladders: [Ladder], now: Mom
     } else {
       :open(quorum.headcount(db, application, now), activity(db, user, admission, grounds, now))
     },
+    vote: admission.vote(db).map(vote => CardVote {
+      amount: vote.amount,
+      awaits_me: access.may_vote(db, user, admission, now) and not vote.ballots.has(user.id),
+    }),
+    award: dossier.award,
   }
 }
 
@@ -130,13 +140,18 @@ spec fn is_out(db: State, user: User, id: Str, now: Moment) -> Bool {
     and conflicts.is_shut_out(db, user.id, application, now)
 }
 
-spec fn is_true_card(shown: Card, db: State, now: Moment) -> Bool {
+spec fn is_true_card(shown: Card, db: State, user: User, now: Moment) -> Bool {
   application = db.applications.row(shown.id) else return false
   dossier = db.saved_dossier(shown.id) else return false
   shown.title == application.title
     and shown.applicant == db.organization_name(application.applicant_id)
     and shown.partners == application.partner_ids.map(id => db.organization_name(id))
-    and shown.amount == dossier.amount
+    and (shown.amount, shown.award) == (dossier.amount, dossier.award)
+    and shown.vote?.amount == db.saved_vote(shown.id)?.amount
+    and (shown.vote?.awaits_me == true)
+      == (db.saved_vote(shown.id) is some(vote)
+        and quorum.is_eligible(db, user.id, application, now)
+        and not vote.ballots.has(user.id))
     and match shown.status {
       :closed(outcome, given) =>
         dossier.outcome == outcome and hindsight.is_true(given, db, shown.id, application, now)

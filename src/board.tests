@@ -4,8 +4,10 @@ import server/scenarios { TestClient, kill, start, wait }
 import ./applications { Details }
 import ./committee { Committee, convene, declare, open }
 import ./main { play }
+import ./people { joined }
 import ./threads
 import ./ties
+import ./votes { all_vote, end_vote }
 
 pub fn shut_out_of(person: TestClient) -> List<Text> {
   person.send(Server.board.list()).stepped_out.map(it => it.title)
@@ -88,5 +90,38 @@ test "a card counts its posts, those with a warning, and what's new to the reade
     tab.reload()
     expect tab.texts(css(".facts span")) == ["4 posts", "1 with a warning", "1 new"]
     expect cy.open_tab("/").is_visible("3 new")
+  })
+}
+
+fn awaiting(person: TestClient) -> List<Text> {
+  tab = person.open_tab("/?shelf=awaiting")
+  titles = tab.texts(css(".cards h2"))
+  expect tab.is_visible("Awaiting your ballot {titles.size}")
+  tab.close()
+  titles
+}
+
+test "a card shows a vote and then its award, and a tab lists those that await your ballot"
+    with scenarios, test_tabs {
+  play(() => {
+    Committee { secretary, ann, bo, cy, dee, meals } = convene()
+    (ed, flo) = (joined("Ed"), joined("Flo"))
+    _ = open(secretary, "Spring concert", "Choir")
+    declare(flo, "Food Bank")
+    dee.send(Server.votes.call(meals, 10_000, 7))
+    all_vote([ann, bo], meals, :yes)
+    all_vote([cy], meals, :no)
+    all_vote([dee], meals, :abstain)
+    expect awaiting(ed) == ["Weekend meals"]
+    for person in [ann, dee, flo, secretary] { expect awaiting(person).is_empty() }
+    expect ann.open_tab("/?search=meals").texts(css(".facts span"))
+      == ["$12,500", "Vote under way: $10,000", "0 posts", "1 new"]
+
+    all_vote([ed], meals, :yes)
+    expect awaiting(ed).is_empty()
+    end_vote(dee, meals)
+    tab = ann.open_tab("/?shelf=closed")
+    expect tab.texts(css(".facts span")) == ["$12,500", "Award: $10,000"]
+    expect tab.texts(css(".outcome")) == ["Recommended"]
   })
 }

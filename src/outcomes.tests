@@ -28,7 +28,8 @@ test "the chair closes a thread, which records who was left, and reopens it"
       and e.message.starts_with("This thread has been closed")
 
     board = cy.open_tab("/")
-    expect board.texts(css("[role=tab]")) == ["Open 0", "Too few left 0", "Closed 1"]
+    expect board.texts(css("[role=tab]"))
+      == ["Open 0", "Awaiting your ballot 0", "Too few left 0", "Closed 1"]
     board.click("Closed 1")
     expect board.texts(css(".outcome")) == ["Withdrawn"]
     expect board.texts(css(".facts .badge")) == ["Closed with too few"]
@@ -240,12 +241,13 @@ test "a late tie takes a ballot out of the tally, and the other outcome puts it 
       "Ann was in the room at the closing, and has a tie to this application.",
       "{without} 2 yes, 1 no and 1 abstention. That gives the same outcome.",
     ]
-    expect badges(cy) == ["Recommended", "Someone with a tie took part"]
+    expect badges(cy) == ["Recommended", "Award: $10,000", "Someone with a tie took part"]
 
     declare(bo, "Food Bank")
     expect alerts(cy, meals)[1..]
       == ["{in_doubt} {without} 1 yes, 1 no and 1 abstention. That gives the other outcome."]
-    expect badges(cy) == ["Recommended", "Someone with a tie took part", "Outcome in doubt"]
+    expect badges(cy)
+      == ["Recommended", "Award: $10,000", "Someone with a tie took part", "Outcome in doubt"]
     tab.reload()
     expect tab.texts(css("hgroup .badge")) == ["Recommended", "Award: $10,000", "Outcome in doubt"]
 
@@ -253,7 +255,7 @@ test "a late tie takes a ballot out of the tally, and the other outcome puts it 
     tab.reload()
     expect tab.count(css("hgroup .badge")) == 0 and tab.count(css(".alert")) == 0
     expect tab.texts(css(".minute")) == record and tab.count(css(".vote")) == 0
-    expect not cy.open_tab("/").screen().contains("doubt")
+    expect cy.open_tab("/").texts(css(".facts span")) == ["$12,500", "0 posts"]
   })
 }
 
@@ -278,11 +280,12 @@ test "so does a tie that leaves too few ballots, until it's struck out" with sce
       "Cy and Ed were in the room at the closing, and have ties to this application.",
       "{in_doubt} {without} 2 yes, 0 no and 0 abstentions. That's fewer ballots than the vote's minimum of 3.",
     ]
-    expect badges(bo) == ["Recommended", "Someone with a tie took part", "Outcome in doubt"]
+    expect badges(bo)
+      == ["Recommended", "Award: $10,000", "Someone with a tie took part", "Outcome in doubt"]
 
     set_term(secretary, cy, :mistaken)
     expect alerts(bo, meals) == just_ed
-      and badges(bo) == ["Recommended", "Someone with a tie took part"]
+      and badges(bo) == ["Recommended", "Award: $10,000", "Someone with a tie took part"]
   })
 }
 

@@ -15,7 +15,8 @@ test "the board and the thread warn once too few are left, and not before"
     declare(dee, "Library")
     tab = ann.open_tab("/")
     expect tab.texts(css(".seats small")) == ["4 of 4 eligible", "3 of 4 eligible"]
-    expect tab.texts(css("[role=tab]")) == ["Open 2", "Too few left 0", "Closed 0"]
+    expect tab.texts(css("[role=tab]"))
+      == ["Open 2", "Awaiting your ballot 0", "Too few left 0", "Closed 0"]
 
     declare(bo, "Food Bank", ended: "2026-01-01")
     wait(3s)

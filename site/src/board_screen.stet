@@ -11,11 +11,12 @@ import ../../src/reviews
 import ./headcount { DoubtBadge, Seats }
 import ./layout { Shell }
 import ./minimum_form { MinimumDialog }
-import ./outcome_forms { OutcomeBadge }
+import ./outcome_forms { AwardBadge, OutcomeBadge }
 import ./words
 
 table Shelf | label: Str     | when_empty: Str {
   open      | "Open"         | "There's nothing to discuss right now."
+  awaiting | "Awaiting your ballot" | "No vote awaits your ballot."
   short     | "Too few left" | "Every open thread that you can see has enough members."
   closed    | "Closed"       | "No thread that you can see has been closed."
 }
@@ -23,6 +24,7 @@ table Shelf | label: Str     | when_empty: Str {
 fn Shelf.holds(self, card: Card) -> Bool {
   match self {
     :open => card.status is :open(_, _)
+    :awaiting => card.vote?.awaits_me == true
     :short => card.status is :open(headcount, _) and headcount.is_short
     :closed => card.status is :closed(_, _)
   }
@@ -84,7 +86,7 @@ view Shelves(cards: [Card], edit shelf: Shelf, edit search: Text) {
         view label(item) {
           count = cards.count(card => item.holds(card))
           "{item.label} "
-          <span class="badge" class.danger={item is :short and count > 0}>"{count}"</span>
+          <span class="badge" class.primary={item is :awaiting and count > 0} class.danger={item is :short and count > 0}>"{count}"</span>
         }
       </tabs.Tabs>
       <input type="search" aria-label="Search" placeholder="Search" value={edit @search}/>
@@ -118,6 +120,12 @@ view ApplicationCard(card: Card) {
       </p>
       <p class="facts muted">
         if card.amount is some(amount) { <span>{words.dollars(amount)}</span> }
+        if card.vote is some(vote) {
+          <span class="badge" class.primary={vote.awaits_me}>
+            "Vote under way: {words.dollars(vote.amount)}"
+          </span>
+        }
+        if card.award is some(award) { <AwardBadge award={award}/> }
         match card.status {
           :open(_, activity) => <ActivityFacts activity={activity}/>
           :closed(_, hindsight) => <HindsightFacts hindsight={hindsight}/>
