@@ -390,6 +390,25 @@ test "an officer who has missed a change in the ballots is asked to look again"
   })
 }
 
+test "an officer isn't asked to look again at what they've just done themselves"
+    with scenarios, test_tabs {
+  play(() => {
+    Committee { ann, bo, dee, meals, .. } = convene()
+    dee.send(Server.votes.call(meals, 10_000, 0))
+    all_vote([ann, bo], meals, :yes)
+    tab = dee.open_tab("/applications/{meals}")
+    for label in ["No", "End the vote", "End it"] { tab.click(label) }
+    expect read(dee, meals).award == 10_000
+
+    for label in ["Reopen", "Call a vote", "Call the vote", "Yes", "Cancel the vote", "Cancel it"] {
+      tab.click(label)
+    }
+
+    for label in ["Close", "Close the thread"] { tab.click(label) }
+    expect read(dee, meals).outcome is some(:withdrawn)
+  })
+}
+
 test "the record keeps a ballot that wasn't counted, even if its voter comes back"
     with scenarios, test_tabs {
   play(() => {
