@@ -1,3 +1,4 @@
+import calls { Edit, Seen }
 import server/access_test { Customer }
 import server/scenarios { anonymous }
 import server/two_worlds
@@ -5,7 +6,11 @@ import ./account { signed_in }
 import ./committee { open }
 import ./main { play }
 import ./organizations
+import ./outcomes
 import ./people { id_of, joined }
+import ./quorum
+import ./threads { read }
+import ./votes { motion }
 
 // The committee all work on the same data, so this tests the roles. It finds each export by itself.
 test "each route refuses those whose role doesn't allow it" with scenarios {
@@ -25,6 +30,21 @@ test "only the secretary can tell what a member's email address is" with scenari
       () => secretary.post_call(Server.people.invite("Ann", "ann@example.com", :member)),
       () => secretary.post_call(Server.people.invite("Ann", "amy@example.com", :member)),
     )
+
+    // The test can't make up what a screen has shown of a thread, or of its vote.
+    _ = bo.send(Server.quorum.set_minimum(Edit.of(3, 1)))
+    _ = bo.send(Server.organizations.add("Clinic"))
+    id = open(secretary, "Night nurse", "Clinic")
+    bo.send(Server.votes.call(id, 100, 0))
+    seen = motion(bo, id)
+    for person in [anonymous(), bo] {
+      _ = person.post_call(Server.votes.cast(seen, :yes))
+      _ = person.post_call(Server.votes.cancel(seen))
+      stage = Seen.of(read(bo, id).stage)
+      _ = person.post_call(Server.outcomes.end_vote(stage))
+      _ = person.post_call(Server.outcomes.reopen(stage))
+      _ = person.post_call(Server.outcomes.close(stage, :referred))
+    }
   })
 }
 

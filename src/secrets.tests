@@ -11,6 +11,7 @@ import ./people { id_of }
 import ./quorum
 import ./threads { read }
 import ./ties
+import ./votes { all_vote, motion }
 
 test "whatever their role, someone who is shut out learns nothing but the title" with scenarios {
   set_time_limit(10m)
@@ -55,6 +56,34 @@ test "nor do they learn who changed the minimum, or of a tie after a closing" wi
 
       dee.post_call(declaring)
     })
+  })
+}
+
+test "nor do they learn anything of a vote, even one that they called or voted in" with scenarios {
+  set_time_limit(10m)
+  two_worlds.run(play, worlds => {
+    Committee { secretary, ann, bo, dee, meals, .. } = convene()
+    _ = dee.send(Server.quorum.set_minimum(Edit.of(3, 1)))
+    secretary.send(Server.people.set_role(id_of("Bo"), :chair))
+    dee.send(Server.votes.call(meals, 10_000, 0))
+    all_vote([ann], meals, :yes)
+    (seen, stage) = (motion(ann, meals), Seen.of(read(dee, meals).stage))
+    for person in [ann, dee] { declare(person, "Food Bank") }
+
+    // In one world the vote is still under way, and in the other a second has made an award.
+    _ = worlds.secretly(owner: bo, outsiders: [ann, dee], () => {
+      bo.send(Server.votes.cancel(seen))
+      bo.send(Server.votes.call(meals, 8_000, 0))
+      all_vote([bo], meals, :yes)
+      bo.post_call(Server.outcomes.end_vote(Seen.of(read(bo, meals).stage)))
+    })
+
+    for person in [ann, dee] {
+      _ = person.post_call(Server.votes.cast(seen, :no))
+      _ = person.post_call(Server.votes.cancel(seen))
+      _ = person.post_call(Server.votes.call(meals, 99_000, 0))
+      _ = person.post_call(Server.outcomes.end_vote(stage))
+    }
   })
 }
 
