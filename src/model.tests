@@ -5,16 +5,18 @@ import time { Date }
 import server/backend { Tx }
 import server/saved_state
 import ./applications { Details }
+import ./ballots { Motion }
 import ./board
-import ./hindsight { Hindsight }
+import ./hindsight { Hindsight, Recount }
 import ./organizations
 import ./outcomes
 import ./quorum
 import ./roles { Role }
-import ./state { State }
+import ./state { Ballot, Choice, Outcome, Poll, State, Tally }
 import ./terms { Term, day }
 import ./threads
 import ./ties
+import ./votes
 
 table Who | role: Role {
   ann     | :member
@@ -36,6 +38,7 @@ table Span     | months: Int {
 }
 
 type Minimum = Int where 1 <= it <= 3
+type Award = Int where 1 <= it <= 3
 type Ending = current | ended(ago: Span) | mistaken
 
 type Action =
@@ -48,6 +51,11 @@ type Action =
   | read(Topic)
   | close(Topic)
   | reopen(Topic)
+  | call(Topic, Award, has_wait: Bool)
+  | vote(Topic, Choice)
+  | cancel(Topic)
+  | end(Topic)
+  | bo_comes_or_goes
   | set_minimum(Minimum)
   | wait(Span)
 
@@ -64,17 +72,24 @@ data ModelTie {
 }
 
 data ModelEntry { who: Who, month: Int, is_post: Bool, readers: List<Who>, earlier_ties: Int }
-data ModelClosing { who: Who, month: Int, eligible: List<Who>, minimum: Int }
+
+// A wait is 30 days, so it's over once the month has changed.
+data ModelVote { award: Award, minimum: Int, wait_month: Int?, ballots: Map<Who, Choice> = Map() }
+
+data ModelClosing { who: Who, month: Int, eligible: List<Who>, minimum: Int, vote: ModelVote? }
 
 data ModelThread {
   listed: List<Org>,
   is_closed: Bool = false,
   closings: List<ModelClosing> = [],
   entries: List<ModelEntry> = [],
+  vote: ModelVote? = none,
+  polls: List<Poll> = [],  // of the votes that are over
 }
 
 data Model {
   month: Int = 0,
+  has_bo_left: Bool = false,
   minimum: Int = 3,
   minimum_change: (Who, Int)? = none,                   // who changed it, and from what
   links: List<Org?> = List.filled(Org.all.size, none),  // what each name was linked to
@@ -104,7 +119,65 @@ fn Model.has_tie(self, who: Who, orgs: [Org], month: Int) -> Bool {
 }
 
 fn Model.eligible(self, topic: Topic) -> List<Who> {
-  [Who.ann, :bo, :dee].filter(it => not @has_tie(it, @threads[Int(topic)].listed, @month))
+  serving: List<Who> = if @has_bo_left { [:ann, :dee] } else { [:ann, :bo, :dee] }
+  serving.filter(it => not @has_tie(it, @threads[Int(topic)].listed, @month))
+}
+
+fn ModelVote.tally(self, voters: [Who]) -> Tally {
+  Tally {
+    yes: voters.count(it => @ballots.get(it) == :yes),
+    no: voters.count(it => @ballots.get(it) == :no),
+    abstain: voters.count(it => @ballots.get(it) == :abstain),
+  }
+}
+
+fn ModelVote.has_enough(self, voters: [Who]) -> Bool {
+  voters.count(it => @ballots.has(it)) >= @minimum
+}
+
+fn ModelVote.passes(self, voters: [Who]) -> Bool { @tally(voters).yes > @tally(voters).no }
+
+fn Model.poll(self, topic: Topic) -> Poll? {
+  thread = @threads[Int(topic)]
+  vote = try thread.vote
+  cast = vote.ballots.map((who, choice) => Ballot {
+    voter_id: who.name,
+    name: who.name,
+    choice,
+    bar: if @has_tie(who, thread.listed, @month) {
+      :tied
+    } else if who is :bo and @has_bo_left {
+      :left
+    } else {
+      none
+    },
+  })
+
+  Poll { amount: vote.award, ballots: cast, tally: vote.tally(@eligible(topic)) }
+}
+
+// Returns the outcome and the award that a thread's heading shows.
+fn ModelThread.heading(self) -> (Outcome?, Int?) {
+  if not @is_closed { return (none, none) }
+  closing = @closings.last() else panic("it's closed")
+  vote = closing.vote else return (:withdrawn, none)
+  if vote.passes(closing.eligible) { (:recommended, vote.award) } else { (:declined, none) }
+}
+
+fn ModelClosing.recount(self, tied: [Who]) -> Recount? {
+  vote = try @vote
+  left = @eligible.filter(it => not tied.has(it))
+  if vote.tally(left) == vote.tally(@eligible) { return none }
+  Recount {
+    tally: vote.tally(left),
+    doubt: if not vote.has_enough(left) {
+      :under_minimum
+    } else if vote.passes(left) != vote.passes(@eligible) {
+      :other_outcome
+    } else {
+      none
+    },
+  }
 }
 
 // Whoever is shut out now would have been at the closing too, since ties have no start date.
@@ -119,7 +192,7 @@ fn Model.hindsight(self, topic: Topic) -> Hindsight? {
     tied: tied.map(it => Text(it.name)),
     minimum: closing.minimum,
     is_short: closing.eligible.count(it => not tied.has(it)) < closing.minimum,
-    recount: none,
+    recount: closing.recount(tied),
   }
 }
 
@@ -129,7 +202,7 @@ fn Model.is_impartial(self, who: Who, orgs: [Org]) -> Bool {
 
 fn Model.allows(self, who: Who, action: Action) -> Bool {
   match action {
-    :declare(_, _) | :read(_) | :wait(_) => true
+    :declare(_, _) | :read(_) | :wait(_) | :bo_comes_or_goes => true
     :set_minimum(_) => who.role != :member
     :correct(number, ending) =>
       not @ties.is_empty() and @may_correct(who, @ties[Int(number) % @ties.size], ending)
@@ -142,6 +215,15 @@ fn Model.allows(self, who: Who, action: Action) -> Bool {
       not @has_tie(who, @threads[Int(topic)].listed, @month) and not @threads[Int(topic)].is_closed
     :close(topic) | :reopen(topic) => @is_impartial(who, @threads[Int(topic)].listed)
       and @threads[Int(topic)].is_closed == (action is :reopen(_))
+      and @threads[Int(topic)].vote is none
+    :call(topic, _, _) => @allows(who, :close(topic)) and @eligible(topic).size >= @minimum
+    :vote(topic, _) => @threads[Int(topic)].vote is not none and @eligible(topic).has(who)
+    :cancel(topic) =>
+      @is_impartial(who, @threads[Int(topic)].listed) and @threads[Int(topic)].vote is not none
+    :end(topic) => @is_impartial(who, @threads[Int(topic)].listed)
+      and @threads[Int(topic)].vote is some(vote)
+      and vote.has_enough(@eligible(topic))
+      and (vote.wait_month != @month or @eligible(topic).all(it => vote.ballots.has(it)))
   }
 }
 
@@ -177,28 +259,54 @@ fn Model.apply(edit self, who: Who, action: Action) {
     :link(org, other) => @links[Int(@main_name(org))] = @main_name(other)
     :separate(org) => @links[Int(org)] = none
     :relist(topic, applicant, partner) => if @threads[Int(topic)].listed != [applicant, partner] {
+      had_vote = @threads[Int(topic)].vote is not none
+      @stop_vote(topic)
       @threads[Int(topic)].listed = [applicant, partner]
+      if had_vote { @add_entry(who, topic) }
       @add_entry(who, topic)
     }
     :post(topic) => @add_entry(who, topic, is_post: true)
     :read(topic) => if not @has_tie(who, @threads[Int(topic)].listed, @month) {
       for edit entry in @threads[Int(topic)].entries { entry.readers.push(who) }
     }
-    :close(topic) | :reopen(topic) => {
-      @threads[Int(topic)].is_closed = action is :close(_)
-      if action is :close(_) {
-        closing = ModelClosing { who, month: @month, eligible: @eligible(topic), minimum: @minimum }
-        @threads[Int(topic)].closings.push(closing)
-      }
-
+    :close(topic) | :end(topic) => {
+      vote = copy @threads[Int(topic)].vote
+      minimum = vote?.minimum else @minimum
+      closing = ModelClosing { who, month: @month, eligible: @eligible(topic), minimum, vote }
+      @stop_vote(topic)
+      @threads[Int(topic)].is_closed = true
+      @threads[Int(topic)].closings.push(closing)
       @add_entry(who, topic)
     }
+    :reopen(topic) => {
+      @threads[Int(topic)].is_closed = false
+      @add_entry(who, topic)
+    }
+    :call(topic, award, has_wait) => {
+      wait_month = if has_wait { some(@month) } else { none }
+      @threads[Int(topic)].vote = ModelVote { award, minimum: @minimum, wait_month }
+      @add_entry(who, topic)
+    }
+    :vote(topic, choice) => if edit @threads[Int(topic)].vote is some(vote) {
+      vote.ballots[who] = choice
+    }
+    :cancel(topic) => {
+      @stop_vote(topic)
+      @add_entry(who, topic)
+    }
+    :bo_comes_or_goes => @has_bo_left = not @has_bo_left
     :set_minimum(minimum) => if minimum != @minimum {
       @minimum_change = (who, @minimum)
       @minimum = minimum
     }
     :wait(span) => @month += span.months
   }
+}
+
+fn Model.stop_vote(edit self, topic: Topic) {
+  poll = @poll(topic) else return
+  @threads[Int(topic)].polls.push(poll)
+  @threads[Int(topic)].vote = none
 }
 
 fn Model.add_entry(edit self, who: Who, topic: Topic, is_post: Bool = false) {
@@ -247,7 +355,7 @@ fn details(topic: Topic, listed: [Org]) -> Details {
   }
 }
 
-// These two give what an up-to-date screen would send, even for someone who couldn't see it.
+// These three give what an up-to-date screen would send, even for someone who couldn't see it.
 fn seen_org(db: State, org: Org) -> Seen<organizations.Organization> {
   Seen.of(organizations.Organization {
     id: org.name,
@@ -260,6 +368,11 @@ fn seen_stage(db: State, topic: Topic, now: Moment) -> Seen<threads.Stage> {
   visit = threads.visit(backend.fake_user("onlooker"), db, now, id_of(db, topic))
   :admitted(thread) = visit else panic("the onlooker has no ties")
   Seen.of(thread.stage)
+}
+
+fn seen_motion(db: State, topic: Topic, now: Moment) -> Seen<Motion> {
+  no_vote = Motion { application_id: id_of(db, topic), vote_id: "" }
+  Seen.of(seen_stage(db, topic, now).value.voting?.motion else no_vote)
 }
 
 fn perform(edit db: State, edit tx: Tx, model: Model, action: Action) {
@@ -297,6 +410,15 @@ fn perform(edit db: State, edit tx: Tx, model: Model, action: Action) {
     :close(topic) =>
       outcomes.close(user, edit db, edit tx, seen_stage(db, topic, tx.now), :withdrawn)
     :reopen(topic) => outcomes.reopen(user, edit db, edit tx, seen_stage(db, topic, tx.now))
+    :call(topic, award, has_wait) =>
+      votes.call(user, edit db, edit tx, id_of(db, topic), award, if has_wait { 30 } else { 0 })
+    :vote(topic, choice) =>
+      votes.cast(user, edit db, edit tx, seen_motion(db, topic, tx.now), choice)
+    :cancel(topic) => votes.cancel(user, edit db, edit tx, seen_motion(db, topic, tx.now))
+    :end(topic) => outcomes.end_vote(user, edit db, edit tx, seen_stage(db, topic, tx.now))
+    :bo_comes_or_goes => _ = db.people.update("bo", bo => {
+      bo.standing = if model.has_bo_left { :serving } else { :left }
+    })
     :set_minimum(minimum) =>
       _ = quorum.set_minimum(user, edit db, edit tx, Edit.of(db.minimum, minimum))
     :wait(_) => {}
@@ -328,7 +450,8 @@ fn expected_warnings(
 fn expect_same_view(db: State, model: Model, who: Who, topic: Topic, now: Moment) {
   (user, id, expected) = (backend.fake_user(who.name), id_of(db, topic), model.threads[Int(topic)])
   (visit, listed) = (threads.visit(user, db, now, id), board.list(user, db, now))
-  status = listed.cards.first_where(it => it.id == id)?.status
+  card = listed.cards.first_where(it => it.id == id)
+  status = card?.status
   is_out = model.has_tie(who, expected.listed, model.month)
   expect listed.stepped_out.any(it => it.id == id) == is_out
   if is_out {
@@ -362,20 +485,40 @@ fn expect_same_view(db: State, model: Model, who: Who, topic: Topic, now: Moment
   }
 
   expect thread.stage.hindsight == model.hindsight(topic)
-  if model.hindsight(topic) is some(told) {
-    expect status == board.Status.closed(:withdrawn, told)
+  if (thread.outcome, model.hindsight(topic)) is (some(outcome), some(told)) {
+    expect status == board.Status.closed(outcome, told)
   } else {
     expect status == board.Status.open(headcount, activity)
   }
+
+  expect (thread.outcome, thread.award) == expected.heading() and card?.award == thread.award
+  expect thread.stage.voting?.poll == model.poll(topic)
+  awaited = expected.vote.map(vote => left.filter(it => not vote.ballots.has(it)))
+  expect thread.stage.voting?.awaited == awaited.map(all => all.map(it => Text(it.name)))
+  expect card?.vote?.amount == expected.vote?.award
+  expect card?.vote?.awaits_me == awaited.map(it => it.has(who))
+  expect expected.polls == thread.entries.filter_map(entry => match entry.content {
+    :vote_canceled(poll, _) => some(poll)
+    :closed(minute) => minute.poll
+    else => none
+  })
 }
 
 // The chair can decide from an older screen just when it shows what a new one would.
-fn expect_stale_is_refused(older: threads.Visit, db: State, now: Moment) {
+fn expect_stale_is_refused(
+  older: threads.Visit,
+  db: State,
+  model: Model,
+  topic: Topic,
+  now: Moment,
+) {
   :admitted(shown) = older else return
   (user, seen) = (backend.fake_user("dee"), Seen.of(shown.stage))
   var trial = copy db, tx = saved_state.fake_tx("dee", now + 1ms)
   is_accepted = {
-    if shown.outcome is none {
+    if shown.stage.voting is not none {
+      outcomes.end_vote(user, edit trial, edit tx, seen)
+    } else if shown.outcome is none {
       outcomes.close(user, edit trial, edit tx, seen, :withdrawn)
     } else {
       outcomes.reopen(user, edit trial, edit tx, seen)
@@ -386,11 +529,11 @@ fn expect_stale_is_refused(older: threads.Visit, db: State, now: Moment) {
     false
   }
 
-  expect is_accepted == (threads.visit(user, db, now, shown.stage.id) == older)
+  is_ready = shown.stage.voting is none or model.allows(:dee, :end(topic))
+  expect is_accepted == (is_ready and threads.visit(user, db, now, shown.stage.id) == older)
 }
 
-test "the exports agree with a plain model, after each step of any history" (history: History) {
-  set_time_limit(2m)
+fn expect_agreement(history: [(Who, Action)]) {
   var db = first_state(), model = Model {}, screens = List<threads.Visit>()
   for step, (who, action) in history {
     is_allowed = model.allows(who, action)
@@ -401,7 +544,9 @@ test "the exports agree with a plain model, after each step of any history" (his
     var tx = saved_state.fake_tx(who.name, now)
     if is_allowed {
       perform(edit db, edit tx, model_before, action)
-      saved_state.run_rules(before, db, edit tx)
+
+      // The model's people have no accounts, which the rules would ask for if one of them changed.
+      if action is not :bo_comes_or_goes { saved_state.run_rules(before, db, edit tx) }
       expect tx.broken_rule is none
     } else {
       expect perform(edit db, edit tx, model_before, action) fails _
@@ -411,9 +556,46 @@ test "the exports agree with a plain model, after each step of any history" (his
       for topic in Topic.all { expect_same_view(db, model, reader, topic, now) }
     }
 
-    for older in screens { expect_stale_is_refused(older, db, now) }
+    for i, older in screens { expect_stale_is_refused(older, db, model, Topic.all[i], now) }
     screens = Topic.all.map(it => threads.visit(backend.fake_user("dee"), db, now, id_of(db, it)))
   }
+}
+
+test "the exports agree with a plain model, after each step of any history" (history: History) {
+  set_time_limit(2m)
+  expect_agreement(history)
+}
+
+// A whole history seldom gets to the end of a vote, so each round here calls one and tries to end
+// it, with anything at all before that and after it.
+data Round {
+  minimum: Minimum,
+  has_wait: Bool,
+  choices: (Choice?, Choice?, Choice?),
+  during: (Who, Action),
+  after: (Who, Action),
+  late_tie: (Who, Span?),
+}
+
+type Rounds = List<Round> where 2 <= it.size <= 4
+
+test "they agree about votes, and about ties that come to light after one" (rounds: Rounds) {
+  set_time_limit(2m)
+  var history = List<(Who, Action)>()
+  for number, round in rounds {
+    (ann, bo, dee) = round.choices
+    history.push((:sam, :set_minimum(round.minimum)))
+    history.push((:sam, :call(:meals, 2, round.has_wait)))
+    for (who, choice) in [(Who.ann, ann), (Who.bo, bo), (Who.dee, dee)] {
+      if choice is some(cast) { history.push((who, :vote(:meals, cast))) }
+    }
+
+    history.extend([round.during, (:sam, :end(:meals)), round.after])
+    history.push((round.late_tie.0, :declare(:clinic, round.late_tie.1)))
+    history.extend([(:sam, :correct(u8(number), :mistaken)), (:sam, :reopen(:meals))])
+  }
+
+  expect_agreement(history)
 }
 
 // A whole history seldom has links upon links, so these have nothing else. They begin with links as
