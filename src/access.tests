@@ -10,7 +10,7 @@ import ./outcomes
 import ./people { id_of, joined }
 import ./quorum
 import ./threads { read }
-import ./votes { motion }
+import ./votes { all_vote, end_vote, motion }
 
 // The committee all work on the same data, so this tests the roles. It finds each export by itself.
 test "each route refuses those whose role doesn't allow it" with scenarios {
@@ -36,15 +36,12 @@ test "only the secretary can tell what a member's email address is" with scenari
     _ = bo.send(Server.organizations.add("Clinic"))
     id = open(secretary, "Night nurse", "Clinic")
     bo.send(Server.votes.call(id, 100, 0))
-    seen = motion(bo, id)
-    for person in [anonymous(), bo] {
-      _ = person.post_call(Server.votes.cast(seen, :yes))
-      _ = person.post_call(Server.votes.cancel(seen))
-      stage = Seen.of(read(bo, id).stage)
-      _ = person.post_call(Server.outcomes.end_vote(stage))
-      _ = person.post_call(Server.outcomes.reopen(stage))
-      _ = person.post_call(Server.outcomes.close(stage, :referred))
-    }
+    bo.send(Server.votes.cancel(motion(bo, id)))
+    bo.send(Server.votes.call(id, 100, 0))
+    all_vote([bo], id, :yes)
+    end_vote(bo, id)
+    bo.send(Server.outcomes.reopen(Seen.of(read(bo, id).stage)))
+    bo.send(Server.outcomes.close(Seen.of(read(bo, id).stage), :referred))
   })
 }
 
