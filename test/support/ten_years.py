@@ -1,4 +1,4 @@
-"""Twelve members with eight ties each, and 600 applications, which are open and then closed."""
+"""Twelve members with eight ties each, and 600 applications, which are voted on and then closed."""
 import http.client
 import json
 import os
@@ -60,6 +60,11 @@ def invite(secretary, log_path, number):
     return Client(secretary.port, email)
 
 
+def stages(reader):
+    for card in reader.call("board/list")["cards"]:
+        yield card["id"], reader.call("threads/visit", id=card["id"])["admitted"]["stage"]
+
+
 def check(port, log_path):
     secretary = eventually(lambda: Client(port, "secretary@example.com"))
     ids = [secretary.call("organizations/add", name=f"Group {n}") for n in range(ORGANIZATIONS)]
@@ -84,8 +89,21 @@ def check(port, log_path):
     assert "xxx" not in json.dumps(members[0].call("threads/visit", id=newest))
 
     for card in secretary.call("board/list")["cards"]:
-        thread = secretary.call("threads/visit", id=card["id"])["admitted"]
-        secretary.call("outcomes/close", seen=thread["stage"], outcome="referred")
+        secretary.call("votes/call", id=card["id"], amount=1000, wait_days=0)
+
+    # Five members vote, to keep this quick. Member 0's yes decides wherever all five count.
+    motions = {id: stage["voting"]["motion"] for id, stage in stages(secretary)}
+    for member, choice in zip(members, ["yes", "yes", "yes", "no", "no"]):
+        for card in member.call("board/list")["cards"]:
+            member.call("votes/cast", seen=motions[card["id"]], choice=choice)
+
+    started = time.time()
+    board = members[2].call("board/list")
+    print(f"With a vote under way in all of them, it took {time.time() - started:.3f} s.")
+    assert all(card["vote"] == {"amount": 1000, "awaits_me": False} for card in board["cards"])
+
+    for _, stage in stages(secretary):
+        secretary.call("outcomes/end_vote", seen=stage)
     members[0].call("ties/declare", declaration={"organization_id": ids[200], "nature": "board"})
 
     started = time.time()
@@ -95,6 +113,9 @@ def check(port, log_path):
     # The late tie's organization is on two applications in each round.
     tied = [card["status"]["closed"][1]["tied"] for card in board["cards"]]
     assert [names for names in tied if names] == [["Member 0"]] * 4
+    recounts = [(it.get("award"), it["status"]["closed"][1].get("recount")) for it in board["cards"]]
+    drawn = {"tally": {"yes": 2, "no": 2, "abstain": 0}, "doubt": "other_outcome"}
+    assert [pair for pair in recounts if pair[1]] == [(1000, drawn)] * 4
 
 
 def main():
