@@ -62,6 +62,11 @@ export mutation update(
       and any was: Details { is_saved(old db, id, was) and result == change.over(was) }
   }
 
+  // It closes no thread.
+  claim if succeeds {
+    db.saved_dossier(id)?.outcome is none and db.dossiers.differs_only_at((old db).dossiers, id)
+  }
+
   // Any change cancels a vote that's under way, and a save that changes nothing leaves it alone.
   spec had_vote = (old db).saved_vote(id) is not none
   claim if succeeds and is_saved(old db, id, result) { identical(db, old db) }

@@ -13,6 +13,11 @@ pub data Voting { motion: Motion, poll: Poll, minimum: Int, wait_ends: Moment, a
 
 pub fn voting(db: State, id: Str, application: Application, vote: Vote, now: Moment) -> Voting {
   claim is_true(result, db, id, application, vote, now)
+  claim every person_id: Text {
+    if result.awaited.is_empty() and quorum.is_eligible(db, person_id, application, now) {
+      vote.ballots.has(person_id)
+    }
+  }
 
   Voting {
     motion: Motion { application_id: id, vote_id: vote.id },
@@ -26,12 +31,29 @@ pub fn voting(db: State, id: Str, application: Application, vote: Vote, now: Mom
 pub fn take_poll(db: State, application: Application, vote: Vote, now: Moment) -> Poll {
   claim is_true_poll(result, db, application, vote, now)
 
-  ballots = vote.ballots.map((id, choice) => Ballot {
-    voter_id: id,
-    name: db.name_of(id),
-    choice,
-    bar: bar(db, id, application, now),
-  })
+  var ballots = List<Ballot>()
+  cast = vote.ballots.entry_list()
+  for done, entry in cast {
+    invariant ballots.map(it => it.voter_id) == cast[..done].map(it => it.key)
+    invariant every ballot in ballots { is_true_ballot(ballot, db, application, vote, now) }
+    invariant ballots.count(it => it.bar is none and it.choice is :yes) == cast[..done].count(
+      it => it.value == :yes and quorum.is_eligible(db, it.key, application, now)
+    )
+    invariant ballots.count(it => it.bar is none and it.choice is :no) == cast[..done].count(
+      it => it.value == :no and quorum.is_eligible(db, it.key, application, now)
+    )
+    invariant ballots.count(it => it.bar is none and it.choice is :abstain) == cast[..done].count(
+      it => it.value == :abstain and quorum.is_eligible(db, it.key, application, now)
+    )
+
+    (id, choice) = (entry.key, entry.value)
+    ballots.push(Ballot {
+      voter_id: id,
+      name: db.name_of(id),
+      choice,
+      bar: bar(db, id, application, now),
+    })
+  }
 
   Poll { amount: vote.amount, ballots, tally: tally(ballots) }
 }
@@ -77,7 +99,7 @@ pub spec fn is_true(
 ) -> Bool {
   (given.motion.application_id, given.motion.vote_id) == (id, vote.id)
     and (given.minimum, given.wait_ends) == (vote.minimum, vote.wait_ends)
-    and is_true_poll(given.poll, db, application, vote, now)
+    and given.poll == take_poll(db, application, vote, now)
     and given.awaited
       == quorum.headcount(db, application, now).seats
         .filter(seat => seat.is_eligible and not vote.ballots.has(seat.id))
@@ -85,7 +107,7 @@ pub spec fn is_true(
 }
 
 // Each ballot is there once, as it was cast, and is counted just if its voter is eligible.
-pub spec fn is_true_poll(
+spec fn is_true_poll(
   poll: Poll,
   db: State,
   application: Application,
@@ -94,14 +116,22 @@ pub spec fn is_true_poll(
 ) -> Bool {
   poll.amount == vote.amount
     and poll.ballots.map(it => it.voter_id) == vote.ballots.keys()
-    and every ballot in poll.ballots {
-      vote.ballots.get(ballot.voter_id) == ballot.choice
-        and ballot.name == db.name_of(ballot.voter_id)
-        and ballot.bar == bar(db, ballot.voter_id, application, now)
-    }
+    and every ballot in poll.ballots { is_true_ballot(ballot, db, application, vote, now) }
     and poll.tally.yes == counted(db, application, vote, :yes, now)
     and poll.tally.no == counted(db, application, vote, :no, now)
     and poll.tally.abstain == counted(db, application, vote, :abstain, now)
+}
+
+spec fn is_true_ballot(
+  ballot: Ballot,
+  db: State,
+  application: Application,
+  vote: Vote,
+  now: Moment,
+) -> Bool {
+  vote.ballots.get(ballot.voter_id) == ballot.choice
+    and ballot.name == db.name_of(ballot.voter_id)
+    and ballot.bar == bar(db, ballot.voter_id, application, now)
 }
 
 spec fn counted(

@@ -101,18 +101,24 @@ spec fn tells_of(given: Hindsight, tied: [Decider], minute: Minute) -> Bool {
 
 spec fn is_true_recount(given: Recount?, tied: [Decider], minute: Minute) -> Bool {
   poll = minute.poll else return given is none
-  counted = poll.ballots.filter(it => it.bar is none)
-  if counted.all(ballot => tied.all(it => it.id != ballot.voter_id)) { return given is none }
+  if every ballot in poll.ballots { ballot.bar is not none or is_untied(ballot, tied) } {
+    return given is none
+  }
+
   told = given else return false
   Recount { tally, doubt } = told
-  left = counted.filter(ballot => tied.all(it => it.id != ballot.voter_id))
-  tally.yes == left.count(it => it.choice is :yes)
-    and tally.no == left.count(it => it.choice is :no)
-    and tally.abstain == left.count(it => it.choice is :abstain)
+  left = poll.ballots.filter(it => is_untied(it, tied))
+  tally.yes == left.count(it => it.bar is none and it.choice is :yes)
+    and tally.no == left.count(it => it.bar is none and it.choice is :no)
+    and tally.abstain == left.count(it => it.bar is none and it.choice is :abstain)
     and (doubt is some(:under_minimum)) == (tally.yes + tally.no + tally.abstain < minute.minimum)
     and (doubt is none)
       == (tally.yes + tally.no + tally.abstain >= minute.minimum
         and minute.outcome == if tally.yes > tally.no { :recommended } else { :declined })
+}
+
+spec fn is_untied(ballot: Ballot, tied: [Decider]) -> Bool {
+  every decider in tied { decider.id != ballot.voter_id }
 }
 
 // Those who would have a warning on the closing, if they had written it.

@@ -4,8 +4,9 @@ import server/backend { Tx, User }
 import server/private_rows { Private }
 import ./access { Admission }
 import ./ballots { Voting }
+import ./conflicts
 import ./quorum { Seat }
-import ./state { Application, Decider, Dossier, Entry, Minute, Poll, State }
+import ./state { Application, Decider, Dossier, Entry, Minute, Poll, State, Tally }
 import ./threads { Stage }
 
 pub type Outcome = state.Outcome
@@ -58,8 +59,7 @@ export mutation end_vote(user: User, edit db: State, edit tx: Tx, seen: Seen<Sta
       and any recorded: Minute {
         db.saved_dossier(id)?.outcome == recorded.outcome
           and recorded.minimum == vote.minimum
-          and recorded.poll is some(poll)
-          and ballots.is_true_poll(poll, old db, application, vote, tx.now)
+          and recorded.poll == ballots.take_poll(old db, application, vote, tx.now)
           and is_true_record(recorded, old db, application, tx.user_id, tx.now)
           and db.has_added(old db, id, Entry {
             author_id: tx.user_id,
@@ -67,6 +67,17 @@ export mutation end_vote(user: User, edit db: State, edit tx: Tx, seen: Seen<Sta
             content: :closed(recorded),
           })
       }
+  }
+
+  // The award is the amount that was voted on, and takes more yes than no.
+  claim if succeeds {
+    (old db).applications.row(id) is some(application)
+      and (old db).saved_vote(id) is some(vote)
+      and db.saved_dossier(id) is some(dossier)
+      and db.dossiers.differs_only_at((old db).dossiers, id)
+      and ballots.take_poll(old db, application, vote, tx.now).tally is Tally { yes, no, abstain }
+      and yes + no + abstain >= vote.minimum
+      and if yes > no { dossier.award == vote.amount } else { dossier.outcome is some(:declined) }
   }
 
   // Nobody who could vote loses their say before the wait is over.
@@ -203,6 +214,13 @@ export mutation reopen(user: User, edit db: State, edit tx: Tx, seen: Seen<Stage
 }
 
 fn enter_to_decide(db: State, user: User, seen: Seen<Stage>, now: Moment) -> Admission {
+  claim if succeeds {
+    result.id == seen.value.id
+      and result.is_from(db)
+      and db.role_of(user.id).is_officer()
+      and not conflicts.is_shut_out(db, user.id, result.application, now)
+  }
+
   access.permit(db, user, :oversee)
   admission = access.enter(db, user, seen.value.id, now)
   seen.check_unchanged(threads.thread(db, admission, now).stage)

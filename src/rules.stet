@@ -1,9 +1,10 @@
 // The rules that every change has to follow. `State.rules` names them, and applies them.
 import server/private_rows
 import server/saved_state { Tx }
+import ./ballots
 import ./conflicts
 import ./quorum
-import ./state { Application, Choice, Correction, Dossier, MinimumChange, Person, State, Tie, Vote }
+import ./state { Correction, Dossier, MinimumChange, Person, State, Tally, Tie, Vote }
 import ./terms
 
 pub fn accounts_match(after: State, tx: Tx) -> Bool {
@@ -194,7 +195,11 @@ pub fn votes_keep_their_terms(before: State, after: State) -> Bool {
     reader = private_rows.read_as(id)
     stored = new_row else return true
     vote = stored.read(reader) else return false
-    if old_row?.read(reader) is some(was) { return vote == Vote { ..was, ballots: vote.ballots } }
+    if old_row?.read(reader) is some(was) {
+      return (vote.id, vote.amount, vote.minimum, vote.wait_ends)
+        == (was.id, was.amount, was.minimum, was.wait_ends)
+    }
+
     vote.minimum == before.minimum and after.dossiers.get(id)?.read(reader)?.outcome is none
   })
 }
@@ -219,38 +224,41 @@ pub fn ballots_are_own(before: State, after: State, tx: Tx) -> Bool {
     was = old_row?.read(reader) else return vote.ballots.is_empty()
     before.applications.get(id) is some(application)
       and quorum.is_eligible(before, tx.user_id, application, tx.now)
-      and was.ballots.all((voter_id, _) => vote.ballots.has(voter_id))
-      and vote.ballots.all((voter_id, choice) => {
-        voter_id == tx.user_id or was.ballots.get(voter_id) == choice
-      })
+      and keeps_other_ballots(was, vote, tx.user_id)
   })
 }
 
-// This counts for itself, so that a slip in ballots.stet can't pass.
+fn keeps_other_ballots(was: Vote, vote: Vote, voter_id: Str) -> Bool {
+  claim result
+    == (every id, _ in was.ballots { vote.ballots.has(id) }
+      and every id, choice in vote.ballots { id == voter_id or was.ballots.get(id) == choice })
+
+  was.ballots.all((id, _) => vote.ballots.has(id))
+    and vote.ballots.all((id, choice) => id == voter_id or was.ballots.get(id) == choice)
+}
+
 pub fn outcomes_follow_ballots(before: State, after: State, tx: Tx) -> Bool {
   after.dossiers.all_changes(before.dossiers, (id, old_row, new_row) => {
     reader = private_rows.read_as(id)
     dossier = new_row?.read(reader) else return true
-    if dossier.outcome is not some(:recommended | :declined) { return true }
+    outcome = dossier.outcome else return true
+    if outcome is :withdrawn | :referred { return true }
     if old_row?.read(reader) is some(was)
         and (was.outcome, was.award) == (dossier.outcome, dossier.award) {
       return true
     }
 
-    application = before.applications.get(id) else return false
-    stored = before.votes.get(id) else return false
-    vote = stored.read(reader) else return false
-    yes = count_eligible(before, tx, application, vote, :yes)
-    no = count_eligible(before, tx, application, vote, :no)
-    yes + no + count_eligible(before, tx, application, vote, :abstain) >= vote.minimum
-      and if yes > no { dossier.award == vote.amount } else { dossier.outcome is some(:declined) }
+    is_voted(before, tx, id, dossier)
   })
 }
 
-fn count_eligible(db: State, tx: Tx, application: Application, vote: Vote, choice: Choice) -> Int {
-  vote.ballots.count(
-    (id, cast) => cast == choice and quorum.is_eligible(db, id, application, tx.now)
-  )
+fn is_voted(before: State, tx: Tx, id: Str, dossier: Dossier) -> Bool {
+  application = before.applications.get(id) else return false
+  stored = before.votes.get(id) else return false
+  vote = stored.read(private_rows.read_as(id)) else return false
+  Tally { yes, no, abstain } = ballots.take_poll(before, application, vote, tx.now).tally
+  yes + no + abstain >= vote.minimum
+    and if yes > no { dossier.award == vote.amount } else { dossier.outcome is some(:declined) }
 }
 
 pub fn minimum_is_guarded(before: State, after: State, tx: Tx) -> Bool {

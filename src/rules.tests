@@ -3,7 +3,7 @@
 import server/members
 import server/private_rows { Private }
 import ./roles
-import ./state { Dossier, Entry, Organization, Vote }
+import ./state { Application, Choice, Dossier, Entry, Organization, Vote }
 import ./terms { Term, ended, moment }
 
 fn now() -> Moment { moment("2027-03-01T15:00:00Z") }

@@ -62,7 +62,13 @@ export mutation cast(user: User, edit db: State, edit tx: Tx, seen: Seen<Motion>
       and quorum.is_eligible(old db, user.id, application, tx.now)
       and (old db).saved_vote(id)?.id == seen.value.vote_id)
   claim if succeeds {
-    db.saved_vote(id) is some(vote) and vote.ballots.get(user.id) == choice
+    (old db).saved_vote(id) is some(was)
+      and db.saved_vote(id) is some(vote)
+      and vote.ballots.get(user.id) == choice
+      and every other: Text {
+        other == user.id or vote.ballots.get(other) == was.ballots.get(other)
+      }
+      and db.votes.differs_only_at((old db).votes, id)
   }
 
   admission = access.enter_to_vote(db, user, seen.value.application_id, tx.now)
@@ -128,12 +134,9 @@ pub spec fn has_canceled(
   db.saved_vote(id) is none
     and before.applications.row(id) is some(application)
     and before.saved_vote(id) is some(vote)
-    and any poll: Poll {
-      ballots.is_true_poll(poll, before, application, vote, at)
-        and db.has_gained(before, id, state.Entry {
-          author_id,
-          at,
-          content: :vote_canceled(poll, is_by_edit),
-        })
-    }
+    and db.has_gained(before, id, state.Entry {
+      author_id,
+      at,
+      content: :vote_canceled(ballots.take_poll(before, application, vote, at), is_by_edit),
+    })
 }

@@ -14,11 +14,11 @@ import ./minimum_form { MinimumDialog }
 import ./outcome_forms { AwardBadge, OutcomeBadge }
 import ./words
 
-table Shelf | label: Str     | when_empty: Str {
-  open      | "Open"         | "There's nothing to discuss right now."
-  awaiting | "Awaiting your ballot" | "No vote awaits your ballot."
-  short     | "Too few left" | "Every open thread that you can see has enough members."
-  closed    | "Closed"       | "No thread that you can see has been closed."
+table Shelf | label: Str             | when_empty: Str {
+  open      | "Open"                 | "There's nothing to discuss right now."
+  awaiting  | "Awaiting your ballot" | "No vote awaits your ballot."
+  short     | "Too few left"         | "Every open thread that you can see has enough members."
+  closed    | "Closed"               | "No thread that you can see has been closed."
 }
 
 fn Shelf.holds(self, card: Card) -> Bool {
@@ -86,7 +86,13 @@ view Shelves(cards: [Card], edit shelf: Shelf, edit search: Text) {
         view label(item) {
           count = cards.count(card => item.holds(card))
           "{item.label} "
-          <span class="badge" class.primary={item is :awaiting and count > 0} class.danger={item is :short and count > 0}>"{count}"</span>
+          <span
+            class="badge"
+            class.primary={item is :awaiting and count > 0}
+            class.danger={item is :short and count > 0}
+          >
+            "{count}"
+          </span>
         }
       </tabs.Tabs>
       <input type="search" aria-label="Search" placeholder="Search" value={edit @search}/>

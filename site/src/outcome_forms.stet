@@ -63,6 +63,7 @@ pub view OfficerButtons(thread: Thread) {
 // The amount isn't kept on the device, where it would outlast the officer's access.
 view CallDialog(thread: Thread, on.close) {
   <dialog.Dialog aria-label="Calling a vote" on.close={on.close()}>
+    // allow(unchecked-edit): The request only suggests an award, and a call replaces nothing.
     <form
       data-never-store=""
       on.submit={
