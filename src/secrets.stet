@@ -92,5 +92,6 @@ pub fn tells_only_the_title(
 
   reply = reply_to(edit db, user, edit tx, call)
   other_reply = reply_to(edit other, user, edit tx, call)
+  prove identical(reply, other_reply) by { cases call }
   proof_only(identical(reply, other_reply))
 }
