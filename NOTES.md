@@ -1,5 +1,8 @@
 # Notes
 
+## Open questions
+- Should an applicant's other applications include one that the reader is shut out of, as by a tie to its partner? The ticket lists them all, but rule 1 allows only the title, and even a bare title there would give away whose application it is. So it's left out of the list and the total, and two readers can see different totals.
+
 ## Rules that always hold
 Who may see and do what:
 
@@ -31,6 +34,8 @@ The chair and the secretary are the *officers*. Someone is *eligible* in a threa
 17. Only you cast or change your ballot, and none changes once its vote is over. No ballot carries over to another vote.
 18. Only an officer who isn't shut out calls, ends or cancels a vote. Its amount, its wait and its minimum never change.
 19. A vote never outlasts a change to its application, or the closing of its thread.
+20. The total under an applicant's other applications is exactly the sum of the awards listed above it.
+21. Each line of that list is true of its application as it stands now, and none is listed twice.
 
 ## Other rules
 - The members and the chair count toward the minimum, and the secretary doesn't. The secretary may read and post, and a tie shuts them out like anyone else.
@@ -73,3 +78,10 @@ The chair and the secretary are the *officers*. Someone is *eligible* in a threa
 - If someone whom a closed thread names for a tie had a counted ballot, the thread also shows the tally without those ballots. If that's under the vote's minimum, or gives the other outcome, the thread and its card say "in doubt". A ballot that wasn't counted at the closing is never added back.
 - Reopening takes the award and the doubt off the heading and the card, and doesn't bring the vote back. A closing from before there were votes has no award or tally, and is never in doubt.
 - A card shows a vote under way, or the award. The tab "Awaiting your ballot" lists the votes in which you're eligible and have no ballot, even after their wait.
+
+## Other applications from this applicant
+- A thread, open or closed, lists the other applications whose applicant is the same, under any of its linked names. Being a partner doesn't count. The most recently opened is first, and reopening one doesn't move it.
+- A line has the title as a link, the day that it was opened, any amount requested, and Open or else the outcome, with any award and any doubt.
+- The total counts an award that's in doubt, but not a vote under way or the thread's own award. It's given even if it's $0, but not when there's nothing to list.
+- An application that you're shut out of is in neither the list nor the total. The section always says that it leaves those out, so it never shows whether there is one.
+- A change in the section isn't a change to the thread. It doesn't show as new, cancel a vote, or make an officer look again.
