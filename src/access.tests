@@ -51,6 +51,7 @@ const for_members = """
   /_calls/account/* /_calls/board/list /_calls/organizations/list /_calls/organizations/add
   /_calls/quorum/minimum /_calls/threads/* /_calls/ties/mine /_calls/ties/declare
   /_calls/ties/correct /_calls/reviews/is_due /_calls/reviews/confirm /_calls/votes/cast
+  /_calls/track_record/for_thread
   """
 
 // This is called for each of two users, on one server.

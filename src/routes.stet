@@ -14,6 +14,7 @@ import ./reviews
 import ./state { database }
 import ./threads
 import ./ties
+import ./track_record
 import ./votes
 
 // To keep one user from filling the server, add `calls_per_tenant` (`stet doc OVERLOAD`).
@@ -36,6 +37,7 @@ pub fn add(edit router: backend.Router) {
   reviews.add_routes(edit router)
   threads.add_routes(edit router)
   ties.add_routes(edit router)
+  track_record.add_routes(edit router)
   votes.add_routes(edit router)
   backend.add_sign_out(edit router, database)
   router.background(() => account_mail.send_links(database))

@@ -9,6 +9,7 @@ import ./conflicts
 import ./outcomes { Outcome }
 import ./state { Dollars, State }
 import ./threads { PostText, Stage, Visit }
+import ./track_record { TrackRecord }
 import ./votes { Choice, WaitDays }
 
 // Every export that's given an application's id. Add a case for each new one.
@@ -25,11 +26,12 @@ pub type Call =
   | cast(Seen<Motion>, Choice)
   | cancel(Seen<Motion>)
   | is_under_way(Text)
+  | track_record(Text)
 
 fn Call.application_id(self) -> Text {
   match self {
     :visit(id) | :post(id, _) | :mark_read(id, _) | :for_editing(id) | :update(id, _) => id
-    :call(id, _, _) | :is_under_way(id) => id
+    :call(id, _, _) | :is_under_way(id) | :track_record(id) => id
     :close(seen, _) | :end_vote(seen) | :reopen(seen) => seen.value.id
     :cast(seen, _) | :cancel(seen) => seen.value.application_id
   }
@@ -40,6 +42,7 @@ type Reply =
   | visit(Visit)
   | details(Details)
   | answer(Bool)
+  | track_record(TrackRecord?)
   | refused(CallError)
   | failed(error.Error)
 
@@ -49,6 +52,7 @@ fn make_call(edit db: State, user: User, edit tx: Tx, call: Call) -> Reply {
     :for_editing(id) => return :details(applications.for_editing(user, db, tx.now, id))
     :update(id, change) => return :details(applications.update(user, edit db, edit tx, id, change))
     :is_under_way(id) => return :answer(votes.is_under_way(user, db, tx.now, id))
+    :track_record(id) => return :track_record(track_record.for_thread(user, db, tx.now, id))
     :post(id, text) => threads.post(user, edit db, edit tx, id, text)
     :mark_read(id, count) => threads.mark_read(user, edit db, edit tx, id, count)
     :close(seen, outcome) => outcomes.close(user, edit db, edit tx, seen, outcome)
