@@ -1,3 +1,4 @@
+import test_tabs { BrowserTab, css }
 import server/scenarios { TestClient, wait }
 import ./account { signed_in }
 import ./applications { Details }
@@ -106,7 +107,7 @@ test "one that you're shut out of is in neither the list nor the total" with sce
   })
 }
 
-test "the largest awards add up exactly" with scenarios {
+test "the largest awards add up exactly" with scenarios, test_tabs {
   play(() => {
     past = with_past()
     for title in ["Moon", "Stars"] {
@@ -114,5 +115,42 @@ test "the largest awards add up exactly" with scenarios {
     }
 
     expect summary(past.bo, past.meals).1 == 18_446_744_073_709_569_114
+    tab = past.bo.open_tab("/applications/{past.meals}")
+    expect tab.texts(css(".total strong")) == ["$18,446,744,073,709,569,114"]
+  })
+}
+
+// ## Through the page
+
+const van_line = "Van Recommended Award: $15,000 Opened Mar 2, 2027 · $20,000 requested"
+const freezer_line = "Freezer Declined Opened Mar 3, 2027 · $4,000 requested"
+const garden_line = "Garden Recommended Award: $2,500 Opened Mar 5, 2027"
+const meals_line = "Meals Open Opened Mar 6, 2027 · $12,500 requested"
+
+// This waits first, so that a tab which is already open has caught up.
+fn expect_section(tab: BrowserTab, lines: [Str], total: Str) {
+  wait(3s)
+  expect tab.texts(css(".others li")) == lines.map(it => Text(it))
+  expect tab.texts(css(".others p")) == ["Total of these awards: {total}"]
+}
+
+test "a thread lists the others, newest first, and each leads to its own"
+    with scenarios, test_tabs {
+  play(() => {
+    Past { bo, van, meals, .. } = with_past()
+    tab = bo.open_tab("/applications/{meals}")
+    expect tab.is_visible("Other applications from this applicant")
+    expect_section(tab, [garden_line, freezer_line, van_line], "$17,500")
+    tab.click("Van")
+    expect tab.address() == "/applications/{van}"
+    expect_section(tab, [meals_line, garden_line, freezer_line], "$2,500")
+  })
+}
+
+test "with nothing to list, it says so and gives no total" with scenarios, test_tabs {
+  play(() => {
+    Past { bo, concert, .. } = with_past()
+    tab = bo.open_tab("/applications/{concert}")
+    expect tab.texts(css(".others p")) == ["None to show."] and tab.count(css(".others li")) == 0
   })
 }

@@ -4,9 +4,11 @@ import locale
 import ../../src/account
 import ../../src/organizations
 import ../../src/threads { Thread }
+import ../../src/track_record { TrackRecord }
 import ./discussion { Discussion }
 import ./headcount { DoubtBadge, HindsightAlerts, MinimumNote, RollCall, ShortageAlert }
 import ./layout { Shell }
+import ./other_applications { OtherApplications }
 import ./outcome_forms { AwardBadge, OfficerButtons, OutcomeBadge }
 import ./tie_forms { DeclareDialog }
 import ./vote_panel { VotePanel }
@@ -15,6 +17,7 @@ import ./words
 view ThreadScreen(id: Text) at "/applications/{id}" in Shell {
   live me = await Server.account.me()
   live visit = await Server.threads.visit(id)
+  live record = await Server.track_record.for_thread(id)
   live directory = await Server.organizations.list()
   var is_declaring = false
 
@@ -23,6 +26,7 @@ view ThreadScreen(id: Text) at "/applications/{id}" in Shell {
       :stepped_out(title) => <ClosedDoor title={title}/>
       :admitted(thread) => <Room
         thread={thread}
+        record={@record}
         my_id={@me.id}
         is_officer={@me.allowed.has(:oversee)}
         on.declare={@is_declaring = true}
@@ -50,7 +54,7 @@ view ClosedDoor(title: Str) {
   </div>
 }
 
-view Room(thread: Thread, my_id: Str, is_officer: Bool, on.declare) {
+view Room(thread: Thread, record: TrackRecord?, my_id: Str, is_officer: Bool, on.declare) {
   <title>{thread.title}</title>
   <header>
     <hgroup>
@@ -80,6 +84,7 @@ view Room(thread: Thread, my_id: Str, is_officer: Bool, on.declare) {
         <VotePanel voting={voting} stage={thread.stage} my_id={my_id} is_officer={is_officer}/>
       }
       <Overview thread={thread}/>
+      if record is some(others) { <OtherApplications record={others}/> }
       <Discussion thread={thread}/>
     </div>
     <RollCall headcount={thread.stage.headcount} is_open={thread.outcome is none}/>

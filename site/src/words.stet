@@ -30,7 +30,7 @@ pub fn term(term: Term) -> Text {
   }
 }
 
-pub fn dollars(amount: Int) -> Text { "${amount.with_commas()}" }
+pub fn dollars(amount: i128) -> Text { "${amount.text().with_commas()}" }
 
 pub table outcome(outcome: Outcome) -> Str {
   :recommended => "Recommended"
