@@ -24,7 +24,7 @@ test "the directory is in order, and refuses another spelling of a name" with sc
   })
 }
 
-fn as_seen(person: TestClient, name: Str) -> Seen<Organization> {
+pub fn as_seen(person: TestClient, name: Str) -> Seen<Organization> {
   directory = person.send(Server.organizations.list())
   Seen.of(directory.first_where(it => it.name == name) else panic("not listed"))
 }

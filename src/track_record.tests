@@ -1,13 +1,19 @@
+import calls { Edit, Seen }
 import test_tabs { BrowserTab, css }
+import server/private_rows { Private }
 import server/scenarios { TestClient, wait }
 import ./account { signed_in }
 import ./applications { Details }
+import ./board
 import ./committee { declare, organization_id }
 import ./main { play }
 import ./people { joined }
 import ./state { Dollars }
+import ./terms { moment }
+import ./threads { read }
 import ./votes { all_vote, end_vote }
-import ./organizations
+import ./organizations { as_seen, link_names }
+import ./outcomes
 
 // Ann, Bo, Cy and Ed are members, and Dee is the chair. The rest are the ids of applications.
 data Past {
@@ -153,4 +159,142 @@ test "with nothing to list, it says so and gives no total" with scenarios, test_
     tab = bo.open_tab("/applications/{concert}")
     expect tab.texts(css(".others p")) == ["None to show."] and tab.count(css(".others li")) == 0
   })
+}
+
+test "a vote adds nothing until it passes, and then only in other threads"
+    with scenarios, test_tabs {
+  play(() => {
+    Past { ann, bo, cy, dee, van, meals, .. } = with_past()
+    tab = bo.open_tab("/applications/{van}")
+    dee.send(Server.votes.call(meals, 10_000, 0))
+    all_vote([ann, bo, cy], meals, :yes)
+    expect_section(tab, [meals_line, garden_line, freezer_line], "$2,500")
+
+    end_vote(dee, meals)
+    awarded = "Meals Recommended Award: $10,000 Opened Mar 6, 2027 · $12,500 requested"
+    expect_section(tab, [awarded, garden_line, freezer_line], "$12,500")
+    tab.click("Meals")
+    expect_section(tab, [garden_line, freezer_line, van_line], "$17,500")
+  })
+}
+
+fn reopen(officer: TestClient, id: Str) {
+  officer.send(Server.outcomes.reopen(Seen.of(read(officer, id).stage)))
+}
+
+test "it keeps up with reopenings and edits" with scenarios, test_tabs {
+  play(() => {
+    Past { secretary, bo, dee, van, concert, garden, meals, .. } = with_past()
+    tab = bo.open_tab("/applications/{meals}")
+    reopen(dee, van)
+    open_van = "Van Open Opened Mar 2, 2027 · $20,000 requested"
+    expect_section(tab, [garden_line, freezer_line, open_van], "$2,500")
+    reopen(dee, garden)
+    open_garden = "Garden Open Opened Mar 5, 2027"
+    expect_section(tab, [open_garden, freezer_line, open_van], "$0")
+
+    was = secretary.send(Server.applications.for_editing(van))
+    moved = Details { ..was, applicant_id: organization_id(secretary, "Choir") }
+    _ = secretary.send(Server.applications.update(van, Edit.of(was, moved)))
+    expect_section(tab, [open_garden, freezer_line], "$0")
+    tab.visit("/applications/{concert}")
+    expect_section(tab, [open_van], "$0")
+
+    renamed = Details { ..moved, title: "Bus", amount: 30_000 }
+    _ = secretary.send(Server.applications.update(van, Edit.of(moved, renamed)))
+    expect_section(tab, ["Bus Open Opened Mar 2, 2027 · $30,000 requested"], "$0")
+  })
+}
+
+test "it takes in another name's applications while the two are linked" with scenarios, test_tabs {
+  play(() => {
+    past = with_past()
+    Past { ann, bo, dee, meals, .. } = past
+    shelves = past.open("Shelves", "Food Pantry", none)
+    past.decide(shelves, 1_000, :yes)
+    in_meals = bo.open_tab("/applications/{meals}")
+    in_shelves = ann.open_tab("/applications/{shelves}")
+    earlier = [garden_line, freezer_line, van_line]
+    expect_section(in_meals, earlier, "$17,500")
+
+    link_names(dee, "Food Pantry", "Food Bank")
+    shelves_line = "Shelves Recommended Award: $1,000 Opened Mar 7, 2027"
+    expect_section(in_meals, [shelves_line, garden_line, freezer_line, van_line], "$18,500")
+    expect_section(in_shelves, [meals_line, garden_line, freezer_line, van_line], "$17,500")
+
+    dee.send(Server.organizations.separate(as_seen(dee, "Food Pantry")))
+    expect_section(in_meals, earlier, "$17,500")
+    expect in_shelves.texts(css(".others p")) == ["None to show."]
+  })
+}
+
+test "an award that's in doubt says so, and still counts" with scenarios, test_tabs {
+  play(() => {
+    Past { ann, bo, meals, .. } = with_past()
+    tab = bo.open_tab("/applications/{meals}")
+    declare(ann, "Food Bank")
+    doubted = "Van Recommended Award: $15,000 in doubt Opened Mar 2, 2027 · $20,000 requested"
+    expect_section(tab, [garden_line, freezer_line, doubted], "$17,500")
+  })
+}
+
+test "a change in it isn't new, and doesn't make an officer look again" with scenarios, test_tabs {
+  play(() => {
+    Past { secretary, ann, bo, cy, dee, ed, freezer, meals, .. } = with_past()
+    dee.send(Server.votes.call(meals, 10_000, 7))
+    all_vote([ann, bo, cy, dee, ed], meals, :yes)
+    tab = dee.open_tab("/applications/{meals}")
+    card = ann.send(Server.board.list()).cards[0]
+    reopen(secretary, freezer)
+    expect card.id == meals and ann.send(Server.board.list()).cards[0] == card
+
+    open_freezer = "Freezer Open Opened Mar 3, 2027 · $4,000 requested"
+    expect_section(tab, [garden_line, open_freezer, van_line], "$17,500")
+    for label in ["End the vote", "End it"] { tab.click(label) }
+    expect read(dee, meals).award == 10_000
+  })
+}
+
+// ## Older data
+
+test "a Recommended from before there were votes is listed with no award" {
+  var db = State {}
+  (at, outcome) = (moment("2027-03-01T15:00:00Z"), Outcome.recommended)
+  db.organizations.insert("bank", state.Organization { name: "Food Bank" })
+  rows: List<(Text, Outcome?, Dollars?)> = [
+    ("Older", outcome, none),
+    ("Van", outcome, 15_000),
+    ("Garden", outcome, 2_500),
+    ("Meals", none, none),
+  ]
+
+  for number, (title, closed_as, award) in rows {
+    id = "{number}"
+    db.applications.insert(id, state.Application { title, applicant_id: "bank", partner_ids: [] })
+    dossier = state.Dossier {
+      summary: "",
+      amount: 20_000,
+      opened_at: at,
+      outcome: closed_as,
+      award,
+    }
+
+    db.dossiers.insert(id, Private(id, dossier))
+    if closed_as is none { continue }
+    minute = state.Minute { outcome, eligible: [], stepped_out: [], minimum: 3 }
+    closing = state.Entry { author_id: "sam", at, content: :closed(minute) }
+    db.entries.insert((id, "0"), Private(id, closing))
+  }
+
+  record = for_thread(backend.fake_user("bo"), db, at, "3") else panic("Bo has no ties")
+  expect record.total == 17_500
+  expect record.lines.last() == Line {
+    id: "0",
+    title: "Older",
+    opened_at: at,
+    amount: 20_000,
+    outcome,
+    award: none,
+    is_in_doubt: false,
+  }
 }
