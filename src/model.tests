@@ -16,6 +16,7 @@ import ./state { Ballot, Choice, Outcome, Poll, State, Tally }
 import ./terms { Term, day }
 import ./threads
 import ./ties
+import ./track_record { Line, TrackRecord }
 import ./votes
 
 table Who | role: Role {
@@ -194,6 +195,15 @@ fn Model.hindsight(self, topic: Topic) -> Hindsight? {
     is_short: closing.eligible.count(it => not tied.has(it)) < closing.minimum,
     recount: closing.recount(tied),
   }
+}
+
+// Returns the applicant's other applications that someone may read, with the newest first.
+fn Model.others(self, who: Who, topic: Topic) -> List<Topic> {
+  applicant = @main_name(@threads[Int(topic)].listed[0])
+  Topic.all.reversed().filter(other => {
+    listed = @threads[Int(other)].listed
+    other != topic and @main_name(listed[0]) == applicant and not @has_tie(who, listed, @month)
+  })
 }
 
 fn Model.is_impartial(self, who: Who, orgs: [Org]) -> Bool {
@@ -447,6 +457,24 @@ fn expected_warnings(
   warnings
 }
 
+fn expected_record(db: State, model: Model, who: Who, topic: Topic) -> TrackRecord? {
+  if model.has_tie(who, model.threads[Int(topic)].listed, model.month) { return none }
+  lines = model.others(who, topic).map(other => {
+    (outcome, award) = model.threads[Int(other)].heading()
+    Line {
+      id: id_of(db, other),
+      title: other.name,
+      opened_at: first_of(0).start_of_day(),
+      amount: none,
+      outcome,
+      award,
+      is_in_doubt: model.hindsight(other)?.recount?.doubt is not none,
+    }
+  })
+
+  TrackRecord { lines, total: lines.filter_map(it => it.award).sum() }
+}
+
 fn expect_same_view(db: State, model: Model, who: Who, topic: Topic, now: Moment) {
   (user, id, expected) = (backend.fake_user(who.name), id_of(db, topic), model.threads[Int(topic)])
   (visit, listed) = (threads.visit(user, db, now, id), board.list(user, db, now))
@@ -454,6 +482,7 @@ fn expect_same_view(db: State, model: Model, who: Who, topic: Topic, now: Moment
   status = card?.status
   is_out = model.has_tie(who, expected.listed, model.month)
   expect listed.stepped_out.any(it => it.id == id) == is_out
+  expect track_record.for_thread(user, db, now, id) == expected_record(db, model, who, topic)
   if is_out {
     expect visit == :stepped_out(topic.name) and status is none
     return
@@ -579,9 +608,13 @@ data Round {
 
 type Rounds = List<Round> where 2 <= it.size <= 4
 
-test "they agree about votes, and about ties that come to light after one" (rounds: Rounds) {
+test "they agree about votes, and about ties that come to light after one" (
+  rounds: Rounds,
+  has_one_applicant: Bool,
+) {
   set_time_limit(2m)
   var history = List<(Who, Action)>()
+  if has_one_applicant { history.push((:sam, :link(:choir, :pantry))) }
   for number, round in rounds {
     (ann, bo, dee) = round.choices
     history.push((:sam, :set_minimum(round.minimum)))

@@ -11,6 +11,7 @@ import ./people { id_of }
 import ./quorum
 import ./threads { read }
 import ./ties
+import ./track_record
 import ./votes { all_vote, motion }
 
 test "whatever their role, someone who is shut out learns nothing but the title" with scenarios {
@@ -84,6 +85,30 @@ test "nor do they learn anything of a vote, even one that they called or voted i
       _ = person.post_call(Server.votes.call(meals, 99_000, 0))
       _ = person.post_call(Server.outcomes.end_vote(stage))
     }
+  })
+}
+
+test "nor does another thread tell them whose it is, or what it was given" with scenarios {
+  set_time_limit(10m)
+  two_worlds.run(play, worlds => {
+    Committee { secretary, ann, bo, dee, meals, .. } = convene()
+    others = [open(secretary, "Van", "Food Bank"), open(secretary, "Concert", "Choir")]
+    _ = dee.send(Server.quorum.set_minimum(Edit.of(3, 1)))
+    stage = Seen.of(read(ann, meals).stage)
+    declare(ann, "Clinic")
+    seen = dee.send(Server.applications.for_editing(meals))
+    moved = Details { ..seen, applicant_id: organization_id(dee, "Choir") }
+
+    // In one world it's the Food Bank's and open, and in the other it's the Choir's, with an award.
+    _ = worlds.secretly(owner: dee, outsiders: [ann], () => {
+      _ = dee.send(Server.applications.update(meals, Edit.of(seen, moved)))
+      dee.send(Server.votes.call(meals, 8_000, 0))
+      all_vote([bo], meals, :yes)
+      dee.post_call(Server.outcomes.end_vote(Seen.of(read(dee, meals).stage)))
+    })
+
+    for id in others[..] + [meals] { _ = ann.post_call(Server.track_record.for_thread(id)) }
+    _ = ann.post_call(Server.outcomes.close(stage, :withdrawn))
   })
 }
 
