@@ -65,6 +65,13 @@ def stages(reader):
         yield card["id"], reader.call("threads/visit", id=card["id"])["admitted"]["stage"]
 
 
+def timed_record(reader, id):
+    started = time.time()
+    record = reader.call("track_record/for_thread", id=id)
+    print(f"A list of {len(record['lines'])} from one applicant took {time.time() - started:.3f} s.")
+    return record
+
+
 def check(port, log_path):
     secretary = eventually(lambda: Client(port, "secretary@example.com"))
     ids = [secretary.call("organizations/add", name=f"Group {n}") for n in range(ORGANIZATIONS)]
@@ -116,6 +123,19 @@ def check(port, log_path):
     recounts = [(it.get("award"), it["status"]["closed"][1].get("recount")) for it in board["cards"]]
     drawn = {"tally": {"yes": 2, "no": 2, "abstain": 0}, "doubt": "other_outcome"}
     assert [pair for pair in recounts if pair[1]] == [(1000, drawn)] * 4
+
+    # Each organization has applied twice, until they're all linked into one.
+    doubted = next(card["id"] for card in board["cards"] if card["title"] == "Request 500")
+    record = timed_record(members[2], doubted)
+    assert [(line["title"], line["is_in_doubt"]) for line in record["lines"]] == [("Request 200", True)]
+    assert int(record["total"]) == 1000
+    for organization in secretary.call("organizations/list"):
+        if organization["id"] != ids[0]:
+            secretary.call("organizations/link", seen=organization, other_id=ids[0])
+
+    record = timed_record(secretary, newest)
+    assert [line["title"] for line in record["lines"]] == [f"Request {n}" for n in range(598, -1, -1)]
+    assert int(record["total"]) == sum(line.get("award") or 0 for line in record["lines"]) > 0
 
 
 def main():
