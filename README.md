@@ -1,12 +1,12 @@
 # Stepping Out of the Room
 
-A discussion board for a grants committee. Members declare their ties to local organizations, and the secretary opens a thread for each application. Anyone who has a tie to the applicant or a partner, or had one in the last two years, sees only the title. The board warns when too few members are left to talk, and marks earlier posts by someone who declares a tie late. The committee votes on an award in the thread, and only the ballots of those who are eligible count. Closing a thread records its outcome, any ballots and who had stepped out. The thread warns if someone who took part turns out to have a tie, and says if that puts the vote in doubt.
+A discussion board for a grants committee. Members declare their ties to local organizations, and the secretary opens a thread for each application. Anyone who has a tie to the applicant or a partner, or had one in the last two years, sees only the title. The board warns when too few members are left to talk, and marks earlier posts by someone who declares a tie late. The committee votes on an award in the thread, and only the ballots of those who are eligible count. Closing a thread records its outcome, any ballots and who had stepped out. The thread warns if someone who took part turns out to have a tie, and says if that puts the vote in doubt. Each thread also lists its applicant's other applications, with the total of their awards.
 
     ADMIN_EMAIL=you@example.com ADMIN_PASSWORD=a-long-password stet run
 
 Open http://127.0.0.1:8080, sign in as that first secretary, and invite the committee under People. With no mail settings, the invitations' links are printed. `stet prove` checks the proofs, and `stet test --scripts` runs the tests, which need Node 22.15 or later, Chromium and Python 3.
 
-NOTES.md says who may do what. In the code, start with src/conflicts.stet, which decides who is shut out, and then src/access.stet and src/rules.stet. A vote is run by src/votes.stet, counted in src/ballots.stet and ended in src/outcomes.stet. The screens are in site/src/.
+NOTES.md says who may do what. In the code, start with src/conflicts.stet, which decides who is shut out, and then src/access.stet and src/rules.stet. A vote is run by src/votes.stet, counted in src/ballots.stet and ended in src/outcomes.stet. An applicant's other applications come from src/track_record.stet. The screens are in site/src/.
 
 ## What's proved, and what's only tested
 "For every mutation" includes those that are added later. The other proofs are about today's routes.
@@ -26,6 +26,7 @@ NOTES.md says who may do what. In the code, start with src/conflicts.stet, which
 | Readers see how a vote stands | A thread is sent each ballot once, counted just if its voter is eligible and otherwise with a true reason, along with the tally, who has yet to vote and the end of the wait. A card has the amount of a vote under way, and awaits you just when you're eligible and have no ballot | That the board's tab lists those cards |
 | Only an officer with no tie calls, ends or cancels a vote, and its terms never change | For every mutation, as is that each of those adds an entry to the thread, that a vote starts with the minimum in force, and that none outlasts an edit or a closing. A call is accepted just when the thread is open, has enough members and no vote, and requested no less. Such an officer can always cancel it, and a save that changes nothing doesn't | What the entry for a call says, and the edit form's warning |
 | A late tie can put a vote in doubt | The thread and its card are sent a second tally just when someone named for a tie had a counted ballot, and it leaves out just theirs. It's in doubt just when that's under the vote's minimum or gives the other outcome, so never for a closing with no vote. No mutation changes a closed thread's outcome or award, except to reopen it, which takes off both | That it's the latest closing |
+| A thread lists its applicant's other applications | A reader is sent just the others that have that applicant under any linked name, and that they aren't shut out of, once each and in the board's order. Someone who is shut out of the thread gets no list. Each line has its application's own title, opening time, amount, outcome and award as they're saved now, and the total is exactly the sum of those awards. An open one is never in doubt, and a closed one's doubt follows the row above | That the board's order is the order of opening, that the doubt is about the latest closing, and that a change in the list doesn't show as new or make an officer look again |
 | An open thread says who last changed the minimum | Every mutation that changes it records who, when and from what, and no other touches that record. A thread is sent it just when it's open, and was opened before that | |
 | Their earlier posts stay, with a warning | No mutation changes or removes a post. A post is marked just when its writer is shut out, or would have been on the day that they wrote it. Its warnings name just the organizations that are the reason, and each goes by the first declared of the ties to that organization that mark the post | The warning's wording, and that there's only one for each organization |
 | Only you declare your ties. They're never removed, and each correction is recorded | For every mutation | |
@@ -39,7 +40,7 @@ Two rules aren't proved, but are checked on every change: each person has the ro
 
 Nothing about the page is proved, including that its forms send what was typed. The proofs trust Stet's store, its sign-in and the server's clock. They don't cover a call that panics, or what can be learned from how long a reply takes. src/model.tests plays generated histories against a plain model, to catch a panic or a wrong refusal, and src/secrets.tests tries every route for leaks. Nothing about time or memory is proved, and src/flood.tests tries thousands of posts and ties.
 
-The page uses Stet's data table, combobox, dialogs, menus, tabs and toasts. The board, a vote's ballots, your own ties and the directory are plain lists and not data tables, since they have no columns to compare.
+The page uses Stet's data table, combobox, dialogs, menus, tabs and toasts. The board, a vote's ballots, your own ties and the directory are plain lists and not data tables, since they have no columns to compare. So are an applicant's other applications, which have one fixed order and have to be compact on a phone, where the data table would make each a card.
 
 ## Limits
 The app can't know of a tie that nobody declares, or take back what someone has already read. It also trusts the officers.
@@ -48,6 +49,7 @@ The app can't know of a tie that nobody declares, or take back what someone has 
 - **The officers can sway a vote.** The secretary can stop a ballot from counting by marking its voter as left or making them a secretary, even while shut out, and can add voters. An officer can cancel a vote that's going the other way, or call one with no wait and end it at the minimum. The thread shows each ballot, counted or not, and each call and cancellation.
 - **Everyone can see the directory.** A name shows as soon as it's added, and its id shows when that was. So someone who is shut out can guess that it was added for the application that was opened next. Renaming an organization changes how it's shown everywhere, even on a closed application.
 - **Warnings follow the organizations that are listed now.** Once their tie has run out, an officer can take the warning off their own old post by taking the organization off the application. The thread notes that edit.
+- **An applicant's total is of what you may read.** It leaves out an application that you're shut out of, as by a tie to its partner, so it can be less than a colleague's. A Recommended from before there were votes has no award, and adds nothing.
 - **There are no quotas,** and nothing is ever removed. About 8,000 of the largest posts make a thread too large to read or close, and thousands of ties or organizations slow the app for everyone.
 
 The first release saved less, which limits what can be said of its data:
