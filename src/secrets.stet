@@ -3,6 +3,7 @@
 import calls { CallError, Edit, Seen }
 import error
 import server/backend { Tx, User }
+import ./access
 import ./applications { Details }
 import ./ballots { Motion }
 import ./conflicts
@@ -94,6 +95,7 @@ pub fn tells_only_the_title(
     and conflicts.is_shut_out(other, user.id, other_application, tx.now)
   if not looks_the_same { return proof_only(true) }
 
+  prove access.admit(db, user, id, tx.now) is none and access.admit(other, user, id, tx.now) is none
   reply = reply_to(edit db, user, edit tx, call)
   other_reply = reply_to(edit other, user, edit tx, call)
   prove identical(reply, other_reply) by { cases call }
