@@ -9,36 +9,79 @@ Open http://127.0.0.1:8080, sign in as that first secretary, and invite the comm
 NOTES.md says who may do what. In the code, start with src/conflicts.stet, which decides who is shut out, and then src/access.stet and src/rules.stet. A vote is run by src/votes.stet, counted in src/ballots.stet and ended in src/outcomes.stet. An applicant's other applications come from src/track_record.stet. The screens are in site/src/.
 
 ## What's proved, and what's only tested
-"For every mutation" includes those that are added later. The other proofs are about today's routes.
+The proofs are about what the server saves and sends. A rule marked **(always)** is proved of every change that the server can make, so a feature that's added later has to keep it too. The others are proved of today's features.
 
-| Rule | Proved | Only tested |
-|-|-|-|
-| You're shut out just when you have a tie to a listed organization that's current, or ended within two years | For every role, set of ties and date. The date turns at noon UTC, so the two years are never over early in any time zone | |
-| That holds from the moment it's saved | A valid declaration is accepted and saved as entered, and shuts its owner out unless it has already run out. An application is saved with its applicant and every partner, when it's opened or edited. A secretary can always open a valid one | That a valid edit is accepted |
-| A tie counts under all of an organization's names | No mutation makes a chain or a circle of links. Linking moves all of one organization's names and no others, and separating moves just one name and those on its list of what it brought. Linking a main name and at once separating it shuts everyone out of just what they were before | That a valid link or separation is accepted, that a name comes off those lists when it's separated, and which spellings count as the same name |
-| Someone who is shut out sees only the title | The thread and the board send them just that. If they try to read, post, edit, close or reopen, or to call, vote in, end or cancel a vote, the reply depends on nothing saved but the title and their role. No route can read posts, a summary or a vote without that check | That no other route gives anything away, such as the partners |
-| Everyone else sees it all | The board lists every application once, with its own details and award and, while it's open, its counts of members and marked posts. A thread has its own details, award and count, and every entry in order | The count of what's new to you |
-| Someone who is shut out can't post, edit or close | For every mutation. Anyone else can post in an open thread, and it's saved as they wrote it | That an officer with no tie can close and reopen |
-| They never count toward the minimum | The count is exactly the serving members and chair who aren't shut out, and is called too few just when it's under the minimum. The names beside it, and in a closing's record, have each serving member once, on the right side | That the application form's preview counts for the organizations that were chosen, and that an officer who has missed something is asked to look again |
-| A closed thread shows the ties of those who had a part in it | A closing records just the eligible members and whoever closed it. The thread and its card are sent just those on a closing's record who are shut out, or would have been then, and are called too few just when the rest are under that closing's minimum | That it's the latest closing, and both warnings for one that the first release saved |
-| A new Recommended or Declined is what the ballots of those eligible at that moment give | For every mutation: they number at least the vote's minimum, more yes than no gives Recommended with the amount voted on as the award, and anything else gives Declined with none. The record has the vote's minimum, amount and tally, and each ballot. No vote is ended during its wait while someone eligible has yet to vote | That a vote which is ready can be ended, what a refusal says, and that an officer who has missed a ballot is asked to look again |
-| Only you cast or change your ballot, and none changes once its vote is over | For every mutation: a ballot is cast or changed only by its voter, while they're eligible, a vote starts with none, and no note or record changes. A ballot is accepted just when its voter is eligible and it names the vote that's under way, and is saved as they chose. A canceled vote's note has its ballots as they stood | That a later vote never has an earlier one's id |
-| Readers see how a vote stands | A thread is sent each ballot once, counted just if its voter is eligible and otherwise with a true reason, along with the tally, who has yet to vote and the end of the wait. A card has the amount of a vote under way, and awaits you just when you're eligible and have no ballot | That the board's tab lists those cards |
-| Only an officer with no tie calls, ends or cancels a vote, and its terms never change | For every mutation, as is that each of those adds an entry to the thread, that a vote starts with the minimum in force, and that none outlasts an edit or a closing. A call is accepted just when the thread is open, has enough members and no vote, and requested no less. Such an officer can always cancel it, and a save that changes nothing doesn't | What the entry for a call says, and the edit form's warning |
-| A late tie can put a vote in doubt | The thread and its card are sent a second tally just when someone named for a tie had a counted ballot, and it leaves out just theirs. It's in doubt just when that's under the vote's minimum or gives the other outcome, so never for a closing with no vote. No mutation changes a closed thread's outcome or award, except to reopen it, which takes off both | That it's the latest closing |
-| A thread lists its applicant's other applications | A reader is sent just the others that have that applicant under any linked name, and that they aren't shut out of, once each and in the board's order. Someone who is shut out of the thread gets no list. Each line has its application's own title, opening time, amount, outcome and award as they're saved now, and the total is exactly the sum of those awards. An open one is never in doubt, and a closed one's doubt follows the row above | That the board's order is the order of opening, that the doubt is about the latest closing, and that a change in the list doesn't show as new or make an officer look again |
-| An open thread says who last changed the minimum | Every mutation that changes it records who, when and from what, and no other touches that record. A thread is sent it just when it's open, and was opened before that | |
-| Their earlier posts stay, with a warning | No mutation changes or removes a post. A post is marked just when its writer is shut out, or would have been on the day that they wrote it. Its warnings name just the organizations that are the reason, and each goes by the first declared of the ties to that organization that mark the post | The warning's wording, and that there's only one for each organization |
-| Only you declare your ties. They're never removed, and each correction is recorded | For every mutation | |
-| Nobody is given a name that someone else has | For every mutation | Which spellings count as the same name, and that a free one is accepted |
-| A tie's kind and note are for you and the officers | Your list has all of your ties and no others, and only an officer gets the register | That no other route gives them away |
-| No change of yours lets your account back in | No mutation ends with its caller let in to a thread that they were shut out of. Correcting your own tie lifts no block for the next 20 months, though a tie that you end does run out. No mutation lets you give your own tie an end date before the last one that someone else gave it | The exact limit of three months on backdating |
-| Only the secretary opens an application, and only an officer sets the minimum. Only an officer with no tie to it changes an application or an organization, or someone else's tie to that organization | For every mutation | That only the secretary manages people, and sees their email addresses |
-| Nobody posts in a closed thread or changes its application, and each change to an application adds an entry to its thread | For every mutation. The entry for an edit that changes the amount has the old one and the new | What else the entry for an edit or a reopening says |
+The *officers* are the chair and the secretary. Someone is *eligible* in a thread if they're a serving member or the chair, and aren't shut out of it. "No tie" means none that still shuts them out.
+
+### Proved
+**Ties**
+- You're shut out just when you have a tie to the applicant or a partner, under any of its linked names, that's current or ended within two years. That goes for every role, and the two years are never over early in any time zone.
+- A valid declaration is accepted, is saved as you entered it, and applies at once.
+- Only you declare your ties. They're never removed, and each correction is recorded. **(always)**
+- No change that you make lets your own account back into a thread. You can't give your tie an end date before the last one that an officer gave it. **(always)**
+- Correcting your own tie lifts no block for the next 20 months, though a tie that you end does run out. The exact limit of three months on backdating is only tested.
+- Your list has all of your ties and nobody else's, and only an officer gets the register of everyone's.
+
+**Someone who is shut out**
+- The board and the thread send them only the title. Whatever they try to do in that thread, the answer tells them no more.
+- No request can read a post, a summary, an amount or a vote without first checking for a tie.
+- They can't post, vote, edit, close or reopen. **(always)**
+- They never count toward the minimum. A thread counts just those who are eligible, and has "too few" just when they're under the minimum. It names each serving member once, as in the room or stepped out.
+
+**Threads**
+- The board lists every application once, with its own details and award. An open one has the right counts of members, posts and posts with a warning.
+- Anyone who isn't shut out is sent the whole thread, and can post while it's open. A post is saved as it was written.
+- No post, note or closing's record is ever changed or removed. **(always)**
+- A post has a warning just when its writer is shut out, or would have been on the day that they wrote it. The warnings name just the organizations that are the reason, and each goes by the first tie that was declared, of those that mark the post. That there's only one for each organization is only tested.
+- A secretary can always open a valid application. Opening or editing one saves its applicant and every partner.
+- Each change to an application is noted in its thread. Nobody posts in a closed thread, or edits its application. **(always)**
+- The note of a new amount has the old one too.
+- The latest change of the minimum is on record, with who made it, when and from what. **(always)** An open thread shows it just if it came after the thread was opened.
+
+**Votes**
+- An officer with no tie can call a vote just when the thread is open, has enough eligible members and has no vote under way. If an amount was requested, the award can't be more. Such an officer can always cancel it.
+- Nobody else calls, ends or cancels a vote, and the thread notes each of those. **(always)**
+- A vote starts with no ballots, and with the minimum that's in force. Its amount, wait and minimum never change, and it never outlasts an edit or a closing. **(always)** A save that changes nothing leaves it alone.
+- Only you cast or change your ballot, and only while you're eligible and the vote is under way. **(always)** It's then accepted, and saved as you chose. That a ballot meant for an earlier vote can't land on a later one is only tested.
+- Readers are sent each ballot once, the tally, who has yet to vote and the end of the wait. A ballot counts just while its voter is eligible, and otherwise has a true reason. A card has the vote's amount, and awaits you just when you're eligible and haven't voted.
+- A new Recommended or Declined takes at least the vote's minimum of ballots, from those who are eligible at that moment. More yes than no gives Recommended, with the amount that was voted on. Anything else gives Declined, with no award. **(always)**
+- No vote is ended during its wait while someone eligible has yet to vote.
+- An ended or canceled vote's record has each ballot as it stood, the tally and the amount.
+
+**Closed threads**
+- A closing records who was eligible, who had stepped out, who closed it and the minimum.
+- The outcome and the award never change, except that reopening takes off both. **(always)**
+- The thread names just those who were eligible at the closing, or who closed it, and who are shut out now or would have been then. It and its card say "too few" just when the other eligible members are under that closing's minimum.
+- If any of those named had a counted ballot, there's a second tally without theirs. The outcome is in doubt just when that tally is under the vote's minimum, or gives the other outcome.
+
+**An applicant's other applications**
+- A thread lists just the others that have the same applicant, under any linked name, and that the reader isn't shut out of. Each is listed once. Someone who is shut out of the thread gets no list.
+- Each line has that application's title, opening time, amount, outcome, award and doubt as they stand now.
+- The total is exactly the sum of the awards that are listed.
+
+**Officers, organizations and names**
+- Only the secretary opens an application, and only an officer sets the minimum. Only an officer with no tie to it changes an application or an organization, or corrects someone else's tie to that organization. **(always)**
+- Linking moves all of one organization's names, and no others. Separating moves just one name, and those that are on record as having come with it. Keeping that record right through later separations is only tested.
+- Linking a main name and at once separating it leaves everyone shut out of just what they were before.
+- Links never form a chain or a circle, and nobody is given a name that someone else has. **(always)**
+
+These rules go by the ties, links, roles and minimum that are saved. The officers can change those, even while they're shut out, and so can sway a thread or a vote without breaking a rule. See Limits.
+
+### Only tested
+- **The whole page,** including its wording, the board's tabs, and that its forms send what was typed.
+- **That a valid request is accepted,** wherever a rule above doesn't say so. That covers editing, closing, reopening, ending a vote, correcting a tie, linking, separating, naming and setting the minimum.
+- **That nothing leaks some other way,** such as an application's partners, a tie's kind and note, or an email address. src/secrets.tests and src/access.tests try for that.
+- **That only the secretary manages people.**
+- **That a closed thread's warnings and doubt go by its latest closing.** It's proved that they go by one of its closings. For a closing that the first release saved, who is named and "too few" are only tested too.
+- **That an officer who has missed something is asked to look again,** and the count of what's new to you. A change in an applicant's other applications affects neither.
+- **That lists are in order of time,** as with posts, the board and an applicant's other applications.
+- **Which spellings count as the same name,** for people and for organizations.
+- **What else the app tells you:** refusals, the other details of a thread's notes, whether "My ties" and the register show a tie as blocking, and the application form's preview of who would step out.
+- **Speed and memory.** src/flood.tests tries thousands of posts and ties.
 
 Two rules aren't proved, but are checked on every change: each person has the role and the standing of their account, and nobody is added without one. The proofs about roles and counts rest on those. When a new release starts on older data or a backup, it checks the links, and that every application has its details.
 
-Nothing about the page is proved, including that its forms send what was typed. The proofs trust Stet's store, its sign-in and the server's clock. They don't cover a call that panics, or what can be learned from how long a reply takes. src/model.tests plays generated histories against a plain model, to catch a panic or a wrong refusal, and src/secrets.tests tries every route for leaks. Nothing about time or memory is proved, and src/flood.tests tries thousands of posts and ties.
+The proofs trust Stet's store, its sign-in and the server's clock. They don't cover a call that panics, or what can be learned from how long a reply takes. src/model.tests plays generated histories against a plain model, to catch a panic or a wrong refusal.
 
 The page uses Stet's data table, combobox, dialogs, menus, tabs and toasts. The board, a vote's ballots, your own ties and the directory are plain lists and not data tables, since they have no columns to compare. So are an applicant's other applications, which have one fixed order and have to be compact on a phone, where the data table would make each a card.
 
@@ -46,11 +89,11 @@ The page uses Stet's data table, combobox, dialogs, menus, tabs and toasts. The 
 The app can't know of a tie that nobody declares, or take back what someone has already read. It also trusts the officers.
 - **An officer who is shut out of a thread can still sway it from outside.** They can lower the minimum, though the thread then says so and a vote under way keeps its own. If it lists an organization that they have no tie to, they can let someone in by striking out a tie to that, or put someone out by linking a name to it. That also decides whether the person's ballot counts. No thread notes a link or a separation.
 - **The secretary controls the accounts.** They can remove members, demote or remove another secretary, or invite a second account of their own as a chair, and read and close a thread from there. A new name shows on old posts. They can give someone a name that only looks like another's, or one that they've freed by renaming its owner.
-- **The officers can sway a vote.** The secretary can stop a ballot from counting by marking its voter as left or making them a secretary, even while shut out, and can add voters. An officer can cancel a vote that's going the other way, or call one with no wait and end it at the minimum. The thread shows each ballot, counted or not, and each call and cancellation.
+- **The officers can sway a vote.** The secretary can stop a ballot from counting by marking its voter as left or making them a secretary, even while shut out, and can add voters. An officer can cancel a vote that's going the other way, or call one with no wait and end it at the minimum. By lowering the minimum to 1 first, a chair can make an award alone. The thread shows each ballot, counted or not, and each call and cancellation.
 - **Everyone can see the directory.** A name shows as soon as it's added, and its id shows when that was. So someone who is shut out can guess that it was added for the application that was opened next. Renaming an organization changes how it's shown everywhere, even on a closed application.
-- **Warnings follow the organizations that are listed now.** Once their tie has run out, an officer can take the warning off their own old post by taking the organization off the application. The thread notes that edit.
+- **Warnings follow the organizations that are listed now.** Once their tie has run out, an officer can take the warning off their own old post by taking the organization off the application. The thread notes that edit. Separating a name or striking out a tie can also lift a warning or a doubt, and no thread notes that.
 - **An applicant's total is of what you may read.** It leaves out an application that you're shut out of, as by a tie to its partner, so it can be less than a colleague's. A Recommended from before there were votes has no award, and adds nothing.
-- **There are no quotas,** and nothing is ever removed. About 8,000 of the largest posts make a thread too large to read or close, and thousands of ties or organizations slow the app for everyone.
+- **There are no quotas,** and nothing is ever removed. About 6,500 of the largest posts make a thread too large to read or close, and thousands of ties or organizations slow the app for everyone.
 
 The first release saved less, which limits what can be said of its data:
 - **Its closings have only names,** so their warnings go by whoever has exactly those names today, and by who closed the thread. They miss a member who has been renamed since, and can mistake someone else with that name for them. Reopening the thread and closing it again makes a new record, of today's committee, and a new Recommended or Declined takes a vote.
