@@ -24,7 +24,20 @@ pub fn convene() -> Committee {
     _ = secretary.send(Server.organizations.add(name))
   }
 
-  meals = open(secretary, "Weekend meals", "Food Bank", ["Clinic", "Library"])
+  seat(secretary, open(secretary, "Weekend meals", "Food Bank", ["Clinic", "Library"]))
+}
+
+// The same people, but some names in the directory are parts of others, and `meals` has no partners.
+pub fn convene_with_similar_names() -> Committee {
+  secretary = signed_in("secretary")
+  for name in ["Food Bank", "Eastside Food Bank", "Library", "Friends of the Library", "Clinic"] {
+    _ = secretary.send(Server.organizations.add(name))
+  }
+
+  seat(secretary, open(secretary, "Weekend meals", "Food Bank"))
+}
+
+fn seat(secretary: TestClient, meals: Str) -> Committee {
   Committee {
     secretary,
     ann: joined("Ann"),

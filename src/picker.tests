@@ -1,11 +1,16 @@
-// Adding an organization from a picker takes a call, and people carry on meanwhile. However slow
-// that call is, a form has to save just what they chose.
+// A form has to save just the organizations that someone chose.
 import test_tabs { BrowserTab, css }
-import server/scenarios { wait }
+import server/scenarios { TestClient, wait }
 import ./account { signed_in }
+import ./board { shut_out_of }
+import ./committee { Committee, convene_with_similar_names, declare }
 import ./main { play }
 import ./organizations
+import ./threads { read }
 import ./ties { pick }
+
+// ## Adding a name
+// That takes a call, and people carry on meanwhile, however slow it is.
 
 const listed: List<Text> = ["Choir", "Clinic", "Library", "Zoo"]
 
@@ -77,5 +82,84 @@ test "a tie is declared to the last organization that was chosen" with scenarios
     for name in [each("Clinic", "Elm House"), last] { choose(tab, "Organization", name) }
     send_in_haste(tab, "Declare")
     expect tab.texts(css(".ties strong")) == [last]
+  })
+}
+
+// ## Enter
+
+fn enter(tab: BrowserTab, field: Str, typed: Str) {
+  tab.type(field, typed)
+  tab.press("enter")
+}
+
+fn offered(tab: BrowserTab) -> List<Text> { tab.texts(css("[role=option]")) }
+
+fn tied_to(person: TestClient) -> List<Text> {
+  person.send(Server.ties.mine()).map(tie => tie.organization)
+}
+
+test "a listed name is offered first, in any spelling, and Enter chooses it"
+    with scenarios, test_tabs {
+  play(() => {
+    Committee { cy, meals, .. } = convene_with_similar_names()
+    typed = each("Food Bank", "the food-bank, inc.", "Eastside Food Bank")
+    meant = if typed == "Eastside Food Bank" { typed } else { "Food Bank" }
+    tab = cy.open_tab("/applications/{meals}")
+    tab.click("I have a tie")
+    tab.type("Organization", typed)
+    expect offered(tab)[0] == meant
+    for _ in 0..2 { tab.press("enter") }
+    expect tied_to(cy) == [meant]
+    expect tab.is_visible("Your tie to {meant} is declared, and applies from now.")
+    expect tab.is_visible("You've stepped out of the room.") == (meant == "Food Bank")
+  })
+}
+
+test "an application gets the applicant and the partner that were typed" with scenarios, test_tabs {
+  play(() => {
+    Committee { secretary, ann, .. } = convene_with_similar_names()
+    declare(ann, "Food Bank")
+    tab = secretary.open_tab("/applications/new")
+    tab.type("Title", "A van")
+    enter(tab, "Applicant", "Food Bank")
+    enter(tab, "Partners", "library")
+    tab.click("Open the thread")
+    expect tab.texts(css(".overview dd")) == ["Food Bank", "Library"]
+    expect tab.is_visible("3 of 4 eligible")
+    expect shut_out_of(ann) == ["A van", "Weekend meals"]
+  })
+}
+
+test "Enter alone does nothing with other text, but the arrows reach the offer to add it"
+    with scenarios, test_tabs {
+  play(() => {
+    Committee { cy, meals, .. } = convene_with_similar_names()
+    tab = cy.open_tab("/applications/{meals}")
+    tab.click("I have a tie")
+    for typed in ["Libary", "Food Co-op"] {
+      enter(tab, "Organization", typed)
+      tab.press("enter")
+      expect not tab.screen().contains("Remove: ") and tied_to(cy).is_empty()
+      expect cy.send(Server.organizations.list()).size == 5
+    }
+
+    expect offered(tab)
+      == ["Eastside Food Bank", "Food Bank", "Add “Food Co-op” as a new organization"]
+    for key in ["down", "down", "down", "enter"] { tab.press(key) }
+    tab.click("Declare")
+    expect tied_to(cy) == ["Food Co-op"] and read(cy, meals).title == "Weekend meals"
+  })
+}
+
+test "the form for linking takes another spelling of a name too" with scenarios, test_tabs {
+  play(() => {
+    tab = convene_with_similar_names().dee.open_tab("/organizations")
+    tab.click("Change Clinic")
+    tab.click("Same as another…")
+    tab.type("It's another name for", "the food-bank, inc.")
+    expect offered(tab).first() == "Food Bank"
+    tab.press("enter")
+    tab.click("Link them")
+    expect tab.texts(css("main li:has(small) strong")) == ["Food Bank"]
   })
 }
