@@ -163,3 +163,101 @@ test "the form for linking takes another spelling of a name too" with scenarios,
     expect tab.texts(css("main li:has(small) strong")) == ["Food Bank"]
   })
 }
+
+// ## Any text, in any field
+
+// With so few words, most names are parts of others.
+type Word = east | food | bank
+type Name = List<Word> where 1 <= it.size <= 3
+type Directory = List<Name> where 2 <= it.size <= 5
+type Spelling = as_listed | shouted | run_together | in_full
+
+// What happens between the typing and Enter.
+type Detour = straight_on | list_closed | field_left | pointer_on_list
+
+// The tie comes last, since it would keep the secretary from the others.
+table Place | field: Str {
+  applicant | "Applicant"
+  partner   | "Partners"
+  link      | "It's another name for"
+  tie       | "Organization"
+}
+
+fn spelled(name: Name, spelling: Spelling) -> Text {
+  words = name.map(word => word.name)
+  match spelling {
+    :as_listed => words.join(" ")
+    :shouted => words.join("-").upper_ascii()
+    :run_together => words.join("")
+    :in_full => " The {words.join(" ")}, Inc. "
+  }
+}
+
+// Opens the form, and fills in all that it needs apart from the field itself.
+fn open_form(secretary: TestClient, place: Place) -> BrowserTab {
+  if place is :tie {
+    tab = secretary.open_tab("/ties")
+    tab.click("Declare a tie")
+    return tab
+  }
+
+  if place is :link {
+    tab = secretary.open_tab("/organizations")
+    for label in ["Change Zoo", "Same as another…"] { tab.click(label) }
+    return tab
+  }
+
+  tab = secretary.open_tab("/applications/new")
+  tab.type("Title", place.name)
+  if place is :partner { choose(tab, "Applicant", "Zoo") }
+  tab
+}
+
+// The organizations that the field has put on record, in a list for each form that was saved.
+fn saved_from(secretary: TestClient, place: Place) -> List<List<Text>> {
+  cards = secretary.send(Server.board.list()).cards.filter(card => card.title == place.name)
+  directory = secretary.send(Server.organizations.list())
+  match place {
+    :tie => tied_to(secretary).map(name => [name])
+    :applicant => cards.map(card => [card.applicant])
+    :partner => cards.map(card => card.partners)
+    :link =>
+      directory.filter(main => directory.any(it => it.same_as == main.id)).map(main => [main.name])
+  }
+}
+
+test "Enter saves the organization whose name was typed, or else nothing" (
+  names: Directory,
+  unlisted: Name?,
+  which: u8,
+  spelling: Spelling,
+  detour: Detour,
+) with scenarios, test_tabs {
+  set_time_limit(3m)
+  play(() => {
+    secretary = signed_in("secretary")
+    directory = Set.of(names.map(name => spelled(name, :as_listed)) + ["Zoo"])
+    for name in directory { _ = secretary.send(Server.organizations.add(name)) }
+    name = unlisted else names[Int(which) % names.size]
+    meant = spelled(name, :as_listed)
+
+    for place in Place.all {
+      tab = open_form(secretary, place)
+      tab.type(place.field, spelled(name, spelling))
+      if names.has(name) { expect offered(tab).first() == meant }
+      match detour {
+        :list_closed if not offered(tab).is_empty() => tab.press("escape")
+        :field_left => for key in ["tab", "shift+tab"] { tab.press(key) }
+        :pointer_on_list if not offered(tab).is_empty() =>
+          tab.hover(css("[role=option]:last-child"))
+        else => {}
+      }
+
+      // The first chooses, and the second sends the form.
+      for _ in 0..2 { tab.press("enter") }
+      expect saved_from(secretary, place) == if names.has(name) { [[meant]] } else { [] }
+      expect secretary.send(Server.organizations.list()).size == directory.size
+      tab.close()
+    }
+  })
+}
