@@ -36,6 +36,7 @@ The chair and the secretary are the *officers*. Someone is *eligible* in a threa
 19. A vote never outlasts a change to its application, or the closing of its thread.
 20. The total under an applicant's other applications is exactly the sum of the awards listed above it.
 21. Each line of that list is true of its application as it stands now, and none is listed twice.
+22. A tie or an application gets only an organization whose name you typed, or that you picked from the list yourself.
 
 ## Other rules
 - The members and the chair count toward the minimum, and the secretary doesn't. The secretary may read and post, and a tie shuts them out like anyone else.
@@ -60,6 +61,9 @@ The chair and the secretary are the *officers*. Someone is *eligible* in a threa
 - Someone counts toward the minimum from when they accept their invitation until they're marked as left.
 - An unsent post or an unsaved edit isn't kept on the device, so the page asks before you leave it.
 - An organization can't be added twice under names that differ only in case, accents, spacing and punctuation, or in separate words such as "the" and "Inc." If it's listed under two other names, an officer links them, and a tie to either counts for both.
+- Wherever an organization is chosen, a listed name that you've typed is offered first, in any spelling that counts as the same, and Enter chooses it. If several fit, Enter takes only one that's spelled as you typed it, apart from spaces at its ends. With any other text, Enter alone chooses nothing, adds nothing and doesn't send the form.
+- The form for linking suggests only main names, but takes a linked one that's typed in full, which stands for its main name. Enter sends that form once its field has a name just as it's listed.
+- The message after a declaration names the organization, whether or not the tie blocks.
 - A link joins two main names, and separating a name cuts only its own link. It takes back every name that it brought, apart from those separated since. A link that an older release saved counts as made to the name that it led to at the upgrade.
 - Nobody is invited under, or renamed to, a name that someone else has, whether they're invited, serving or left. Case, spaces and invisible characters are ignored, so "Jo Ann" is "Joann", but accents count. Two people who already share a name keep it, and can be invited again under it. If "Secretary" is taken, one that ADMIN_EMAIL adds is "Secretary 2".
 - Everyone is asked to confirm their ties when they join, and again after a year. That's a reminder, and doesn't keep them from reading.

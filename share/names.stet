@@ -40,6 +40,40 @@ expect are_same("Arts Co.Inc.", "Arts Co., Inc.")
 expect not are_same("AND", "🎭")
 expect not are_same("Eastside Clinic", "Westside Clinic")
 
+// Returns the place of the listed name that someone has typed. If their text fits several, it only
+// means one that's spelled just like it.
+pub fn find_meant(listed: [Text], typed: Str) -> Size? {
+  // It's never a name that the text doesn't fit, or a guess between two that it does.
+  claim if result is some(at) { at < listed.size and are_same(listed[at], typed) }
+  claim every other in 0..listed.size {
+    if result is some(at) and other != at and are_same(listed[other], typed) {
+      listed[at].trim() == typed.trim()
+    }
+  }
+
+  // It's always found if there's nothing to mistake it for.
+  claim every at in 0..listed.size {
+    if not typed.is_blank()
+        and every other in 0..listed.size { are_same(listed[other], typed) == (other == at) } {
+      result == at
+    }
+  }
+
+  if typed.is_blank() { return none }
+  first = try listed.find_where(name => are_same(name, typed))
+  if not listed[first + 1..].any(name => are_same(name, typed)) { return first }
+  listed.find_where(name => name.trim() == typed.trim() and are_same(name, typed))
+}
+
+expect find_meant(["Eastside Food Bank", "Food Bank"], "the food-bank, inc.") == 1
+expect find_meant(["Food Bank"], "Food") is none
+expect find_meant(["🎭"], " ") is none
+expect find_meant(["Arc", "TheArc"], "The Arc") is none
+
+// The first release let in some spellings that now count as one.
+expect find_meant(["TheArc", "The Arc"], "The Arc") == 1
+expect find_meant(["TheArc", "The Arc"], "the arc") is none
+
 // Counts the typed words that are in a name. A search offers every name that has any of them, so
 // that someone who types "Riverside Food Pantry" is still shown "Riverside Food Bank".
 pub fn shared_words(name: Str, typed: Str) -> Int {

@@ -27,7 +27,8 @@ pub fn convene() -> Committee {
   seat(secretary, open(secretary, "Weekend meals", "Food Bank", ["Clinic", "Library"]))
 }
 
-// The same people, but some names in the directory are parts of others, and `meals` has no partners.
+// The same people, but some names in the directory are parts of others, and `meals` has no
+// partners.
 pub fn convene_with_similar_names() -> Committee {
   secretary = signed_in("secretary")
   for name in ["Food Bank", "Eastside Food Bank", "Library", "Friends of the Library", "Clinic"] {

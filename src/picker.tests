@@ -5,7 +5,7 @@ import ./account { signed_in }
 import ./board { shut_out_of }
 import ./committee { Committee, convene_with_similar_names, declare }
 import ./main { play }
-import ./organizations
+import ./organizations { link_names }
 import ./threads { read }
 import ./ties { pick }
 
@@ -161,6 +161,84 @@ test "the form for linking takes another spelling of a name too" with scenarios,
     tab.press("enter")
     tab.click("Link them")
     expect tab.texts(css("main li:has(small) strong")) == ["Food Bank"]
+  })
+}
+
+test "a linked name can be typed there, and stands for its main one" with scenarios, test_tabs {
+  play(() => {
+    dee = convene_with_similar_names().dee
+    link_names(dee, "Food Bank", "Library")
+    tab = dee.open_tab("/organizations")
+    for label in ["Change Clinic", "Same as another…"] { tab.click(label) }
+    enter(tab, "It's another name for", "Food Bank")
+    expect tab.texts(css("main li:has(small) strong")) == ["Library"]
+  })
+}
+
+test "the arrows can pass over the name that was typed" with scenarios, test_tabs {
+  play(() => {
+    secretary = convene_with_similar_names().secretary
+    _ = secretary.send(Server.organizations.add("Zoo"))
+    place = each(Place.link, :tie)
+    tab = open_form(secretary, place)
+    tab.type(place.field, "food bank")
+    for key in ["down", "down", "enter", "enter"] { tab.press(key) }
+    expect saved_from(secretary, place) == [["Eastside Food Bank"]]
+  })
+}
+
+fn chips(tab: BrowserTab) -> List<Text> { tab.texts(css(".chip > span")) }
+
+test "Enter takes no neighbor of a name that's already chosen, or of no name at all"
+    with scenarios, test_tabs {
+  play(() => {
+    tab = convene_with_similar_names().secretary.open_tab("/applications/new")
+    field = each("Applicant", "Partners")
+    tab.click(field)
+    tab.press("enter")
+    expect chips(tab).is_empty()
+    for _ in 0..2 { enter(tab, field, "library") }
+    expect chips(tab) == ["Library"] and tab.value(field) == ""
+  })
+}
+
+test "if several names fit, Enter leaves the choice to the person" with scenarios, test_tabs {
+  play(() => {
+    tab = open_screen("/ties")
+    for name in ["A Theatre Arc", "Arc", "TheArc"] {
+      _ = signed_in("secretary").send(Server.organizations.add(name))
+    }
+
+    tab.reload()
+    tab.click("Declare a tie")
+    enter(tab, "Organization", "The Arc")
+    expect chips(tab).is_empty() and offered(tab) == ["Arc", "TheArc", "A Theatre Arc"]
+    for key in ["down", "down", "enter"] { tab.press(key) }
+    expect chips(tab) == ["TheArc"]
+  })
+}
+
+test "a name that someone else adds doesn't take the place of the one under the arrows"
+    with scenarios, test_tabs {
+  play(() => {
+    Committee { ann, cy, .. } = convene_with_similar_names()
+    tab = cy.open_tab("/ties")
+    tab.click("Declare a tie")
+    tab.type("Organization", "Food")
+    for _ in 0..2 { tab.press("down") }
+    _ = ann.send(Server.organizations.add(each("City Food", "Food")))
+    wait(5s)
+    tab.press("enter")
+    expect chips(tab) == ["Food Bank"]
+  })
+}
+
+test "the keys take a chosen name off again" with scenarios, test_tabs {
+  play(() => {
+    tab = open_screen("/applications/new")
+    for name in listed { enter(tab, "Partners", name) }
+    for key in ["backspace", "left", "left", "left", "right", "delete"] { tab.press(key) }
+    expect chips(tab) == ["Choir", "Library"] and tab.is_focused("Partners")
   })
 }
 

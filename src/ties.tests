@@ -77,7 +77,7 @@ test "a member isn't told that a tie applies when it has run out" with scenarios
     tab = convene().ann.open_tab("/ties")
     declare_past_tie(tab, "2016-06-30")
     expect tab.is_visible(
-      "Your tie is declared. It ended over two years ago, so it blocks nothing."
+      "Your tie to Clinic is declared. It ended over two years ago, so it blocks nothing."
     )
   })
 }

@@ -1,4 +1,5 @@
 // Choosing organizations from the directory, and adding one that's missing.
+import page
 import widgets/combobox { Option }
 import ../../share/names
 import ../../src/organizations { Organization, OrganizationName }
@@ -15,45 +16,125 @@ pub view OrganizationPicker(
   chosen_ids: [Text],
   on.change: List<Text>,
 ) {
+  var id = page.uuid()
   var typed = ""
   var latest_ids = List<Text>()  // The choice may change while a name is being added.
-  live chosen = chosen_ids.filter_map(id => option_for(directory, id))
+  live chosen = chosen_ids.filter_map(it => option_for(directory, it))
+  live similar = similar_to(directory, @typed)
+  live meant = meant_in(@similar, @typed)
 
-  fn choose(options: List<Option>) {
-    @latest_ids = options.map(it => it.value)
+  // A name that's already chosen is only offered to someone who types it again.
+  live options = offers(@similar, @typed, @meant).filter(it => it == @meant or not @chosen.has(it))
+  live list = combobox.choices(@options, on.pick: choose(value))
+
+  fn choose(picked: Option) {
+    @typed = ""
+    if @chosen.has(picked) { return }
+    set_chosen(@chosen + [picked])
+    if new_name(picked.value) is some(name) { add(name) }
+  }
+
+  fn set_chosen(kept: [Option]) {
+    @latest_ids = kept.map(it => it.value)
     on.change(@latest_ids)
-    for picked in options {
-      if not chosen_ids.has(picked.value) and new_name(picked.value) is some(name) { add(name) }
-    }
   }
 
   action add(name: OrganizationName) {
     overlap if running
 
-    id = await Server.organizations.add(name) catch error {
+    added_id = await Server.organizations.add(name) catch error {
       @latest_ids.retain(it => new_name(it) != name)
       await on.change(@latest_ids)
       fail error
     }
 
-    @latest_ids = @latest_ids.map(it => if new_name(it) == name { copy id } else { copy it })
+    @latest_ids = @latest_ids.map(it => if new_name(it) == name { copy added_id } else { copy it })
     await on.change(@latest_ids)
+  }
+
+  // The keys move along the chips, and past the last one is the field.
+  fn focus(position: Int) {
+    Window.focus(
+      if position < @chosen.size { "chip-{@id}-{max(0, position)}" } else { "field-{@id}" }
+    )
+  }
+
+  fn remove(position: Int) {
+    Window.focus("field-{@id}")
+    set_chosen(@chosen[..position] + @chosen[position + 1..])
+  }
+
+  fn press_in_field(key: KeyEvent) {
+    is_on_option = @list.is_showing and @list.active is not none
+    match key.key {
+      "Enter" if not is_on_option and not @typed.is_empty() => {
+        key.prevent_default()
+        typed_name = copy (@meant else return @list.start_over())
+        @list.close()
+        choose(typed_name)
+      }
+      "Backspace" if @typed.is_empty() and not key.repeat and not @chosen.is_empty() =>
+        remove(@chosen.size - 1)
+      "ArrowLeft" if key.selection == (0, 0) => focus(@chosen.size - 1)
+      else => _ = @list.press(key)
+    }
+  }
+
+  fn press_on_chip(key: KeyEvent, position: Int) {
+    match key.key {
+      "ArrowLeft" => focus(position - 1)
+      "ArrowRight" => focus(position + 1)
+      "Backspace" | "Delete" => remove(position)
+      else => return
+    }
+
+    key.prevent_default()
   }
 
   <div class="picker">
     <span>{label}</span>
 
-    // A name that's typed but not chosen would be left out unnoticed, so the pattern stops the
-    // form.
-    <combobox.MultiSelect
-      pattern=" *"
-      aria-label={label}
-      chosen={@chosen}
-      options={matches(directory, @typed)}
-      no_options="Type a name to search for it, or to add it."
-      on.search={@typed = value}
-      on.change={choose(value)}
-    />
+    // This isn't a combobox.MultiSelect, whose Enter always takes the first option.
+    <div class="multi-select">
+      for position, picked in @chosen key picked.value {
+        <span class="chip">
+          <span>{picked.label}</span>
+          <button
+            type="button"
+            id="chip-{@id}-{position}"
+            class="chip-remove"
+            tabindex="-1"
+            aria-label="Remove: {picked.label}"
+            on.click={remove(position)}
+            on.keydown={press_on_chip(event, position)}
+          >
+            "×"
+          </button>
+        </span>
+      }
+
+      // A name that's typed but not chosen would be left out unnoticed, so the pattern stops the
+      // form.
+      <input
+        id="field-{@id}"
+        role="combobox"
+        autocomplete="off"
+        pattern=" *"
+        aria-label={label}
+        aria-autocomplete="list"
+        aria-expanded={@list.is_showing}
+        aria-controls={@list.id}
+        aria-activedescendant={@list.active_id}
+        value={edit @typed}
+        on.input={@list.start_over()}
+        on.click={@list.start_over()}
+        on.keydown={press_in_field(event)}
+        on.blur={@list.close()}
+      />
+      <combobox.Listbox list={@list} no_options="Type a name to search for it, or to add it.">
+        view row(offer) { {offer.label} }
+      </combobox.Listbox>
+    </div>
     <small class="muted">
       if @typed.is_blank() {
         "{hint}"
@@ -75,14 +156,30 @@ fn option(organization: Organization) -> Option {
   Option { value: organization.id, label: organization.name }
 }
 
-// The closest names come first, and adding a new one comes last.
-fn matches(directory: [Organization], typed: Str) -> List<Option> {
+// The closest names come first.
+fn similar_to(directory: [Organization], typed: Str) -> List<Option> {
   if typed.is_blank() { return directory.map(it => option(it)) }
-  var options = directory
+  directory
     .filter(it => names.shared_words(it.name, typed) > 0)
     .sorted_by(it => -names.shared_words(it.name, typed))
     .map(it => option(it))
-  is_listed = directory.any(it => names.are_same(it.name, typed))
+}
+
+// The only option that Enter alone may choose.
+pub fn meant_in(options: [Option], typed: Str) -> Option? {
+  copy options[try names.find_meant(options.map(it => it.label), typed)]
+}
+
+// Puts the name that was typed first, and then any others that the text fits.
+pub fn typed_first(options: [Option], typed: Str, meant: Option?) -> List<Option> {
+  if typed.is_blank() { return options }
+  options.sorted_by(it => (it != meant, not names.are_same(it.label, typed)))
+}
+
+// Adding a new name comes last.
+fn offers(similar: [Option], typed: Str, meant: Option?) -> List<Option> {
+  var options = typed_first(similar, typed, meant)
+  is_listed = options.first() is some(first) and names.are_same(first.label, typed)
   if not is_listed and OrganizationName.of(typed.trim()) is some(name) {
     options.push(Option {
       value: "{new_prefix}{name}",

@@ -18,11 +18,17 @@ pub view DeclareDialog(directory: [Organization], on.close) {
   fn declare(nature: Nature, ended: Date?, note: Note) {
     organization_id =
       copy (@chosen_ids.first() else fail calls.invalid("Choose an organization from the list."))
+    name = copy (directory.first_where(it => it.id == organization_id)?.name
+      else fail calls.invalid(
+        "That organization isn't listed yet. If you've just added it, try again."
+      ))
     is_blocking = await Server.ties.declare(Declaration { organization_id, nature, ended, note })
     if is_blocking {
-      toasts.show("Your tie is declared, and applies from now.", kind: :success)
+      toasts.show("Your tie to {name} is declared, and applies from now.", kind: :success)
     } else {
-      toasts.show("Your tie is declared. It ended over two years ago, so it blocks nothing.")
+      toasts.show(
+        "Your tie to {name} is declared. It ended over two years ago, so it blocks nothing."
+      )
     }
 
     await on.close()
