@@ -9,7 +9,7 @@ import ./committee { Committee, convene, declaration, declare }
 import ./main { play }
 import ./outcomes
 import ./people { id_of, joined }
-import ./state { Organization, Person }
+import ./state { Dollars, Organization, Person }
 import ./terms { moment }
 import ./threads { read }
 import ./ties { pick, set_term }
@@ -47,6 +47,40 @@ test "the chair calls a vote, which everyone sees, and posting goes on" with sce
     expect anns.texts(css(".event"))
       == ["Called a vote on an award of $10,000, with a wait until Mar 8, 2027, 9:00 AM."]
     expect anns.texts(css(".entry .prose")) == ["That seems fair."]
+  })
+}
+
+fn request(officer: TestClient, id: Str, amount: Dollars?) {
+  seen = officer.send(Server.applications.for_editing(id))
+  _ = officer.send(Server.applications.update(id, Edit.of(seen, Details { ..seen, amount })))
+  wait(3s)
+}
+
+test "the award stays as the form opened when the request goes up" with scenarios, test_tabs {
+  play(() => {
+    Committee { secretary, dee, meals, .. } = convene()
+    tab = dee.open_tab("/applications/{meals}")
+    tab.click("Call a vote")
+    request(secretary, meals, 125_000)
+    expect tab.texts(css(".overview dd")).last() == "$125,000"
+    expect tab.value("Award in dollars") == "12500"
+    tab.click("Call the vote")
+    expect read(dee, meals).stage.voting?.poll.amount == 12_500
+  })
+}
+
+test "it stays when the request goes down too, and is then refused" with scenarios, test_tabs {
+  play(() => {
+    Committee { secretary, dee, meals, .. } = convene()
+    tab = dee.open_tab("/applications/{meals}")
+    tab.click("Call a vote")
+    request(secretary, meals, 5_000)
+    expect tab.value("Award in dollars") == "12500"
+    tab.click("Call the vote")
+    expect tab.is_visible("The award can't be more than was requested.")
+    expect read(dee, meals).stage.voting is none
+    for label in ["Cancel", "Call a vote"] { tab.click(label) }
+    expect tab.value("Award in dollars") == "5000"
   })
 }
 
