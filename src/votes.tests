@@ -84,6 +84,73 @@ test "it stays when the request goes down too, and is then refused" with scenari
   })
 }
 
+table Sum | dollars: Dollars {
+  small   | 5_000
+  usual   | 12_500
+  large   | 125_000
+}
+
+// What can happen while the chair has the form open. The first two are her own doing.
+type Meanwhile =
+  | typing(Sum)
+  | starting_over
+  | new_request(Sum?)
+  | other_vote(Sum)
+  | closing_and_reopening
+  | posting
+
+type Meanwhiles = List<Meanwhile> where it.size <= 5
+
+test "a vote is called on the amount that the form opened with, or that its caller typed" (
+  first_request: Sum?,
+  events: Meanwhiles,
+) with scenarios, test_tabs {
+  set_time_limit(2m)
+  play(() => {
+    Committee { secretary, ann, dee, meals, .. } = convene()
+    var requested = first_request?.dollars
+    request(secretary, meals, requested)
+    tab = dee.open_tab("/applications/{meals}")
+    tab.click("Call a vote")
+    var meant = requested
+
+    for event in events {
+      match event {
+        :typing(sum) => {
+          meant = sum.dollars
+          tab.type("Award in dollars", "{sum.dollars}")
+        }
+        :starting_over => {
+          meant = requested
+          for label in ["Cancel", "Call a vote"] { tab.click(label) }
+        }
+        :new_request(sum) => {
+          requested = sum?.dollars
+          request(secretary, meals, requested)
+        }
+        :other_vote(sum) => {
+          secretary.send(Server.votes.call(meals, min(sum.dollars, requested else sum.dollars), 7))
+          wait(3s)
+          secretary.send(Server.votes.cancel(motion(secretary, meals)))
+        }
+        :closing_and_reopening => {
+          secretary.send(Server.outcomes.close(Seen.of(read(secretary, meals).stage), :withdrawn))
+          wait(3s)
+          secretary.send(Server.outcomes.reopen(Seen.of(read(secretary, meals).stage)))
+        }
+        :posting => ann.send(Server.threads.post(meals, "Any news?"))
+      }
+
+      wait(3s)
+      expect tab.value("Award in dollars") == (meant.map(it => "{it}") else "")
+    }
+
+    tab.click("Call the vote")
+    is_allowed = meant is some(award) and award <= (requested else award)
+    expect read(dee, meals).stage.voting?.poll.amount == if is_allowed { meant } else { none }
+  })
+}
+
 test "a call is refused unless it's an officer's, within the limits, and the only one"
     with scenarios, test_tabs {
   play(() => {
