@@ -37,6 +37,7 @@ The chair and the secretary are the *officers*. Someone is *eligible* in a threa
 20. The total under an applicant's other applications is exactly the sum of the awards listed above it.
 21. Each line of that list is true of its application as it stands now, and none is listed twice.
 22. A tie or an application gets only an organization whose name you typed, or that you picked from the list yourself.
+23. A vote is called on the amount that its form opened with, or that its caller typed.
 
 ## Other rules
 - The members and the chair count toward the minimum, and the secretary doesn't. The secretary may read and post, and a tie shuts them out like anyone else.
@@ -70,6 +71,7 @@ The chair and the secretary are the *officers*. Someone is *eligible* in a threa
 
 ## Votes
 - A vote is called in an open thread that has enough eligible members and no vote under way. It's on whole dollars, above zero and no more than any amount requested. Its wait is 0 to 30 days of 24 hours, and the form suggests 7.
+- The form suggests the amount that was requested when it opened, and doesn't follow a later change. An award above the present request is still refused.
 - A vote keeps the minimum that was in force when it was called, and its closing records that one.
 - Each eligible person votes yes, no or abstain, and can change that until the vote is ended or canceled, even after the wait. A ballot can't be taken back. A ballot or a cancellation that was meant for an earlier vote is refused.
 - Readers see each ballot by name, the tally, who has yet to vote, and when the wait is over. A ballot isn't a post, and doesn't show as new on the board.

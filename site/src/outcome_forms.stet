@@ -62,6 +62,9 @@ pub view OfficerButtons(thread: Thread) {
 
 // The amount isn't kept on the device, where it would outlast the officer's access.
 view CallDialog(thread: Thread, on.close) {
+  // This doesn't follow the request, which could change under the officer's hand.
+  var suggested = thread.amount.map(it => "{it}") else ""
+
   <dialog.Dialog aria-label="Calling a vote" on.close={on.close()}>
     // allow(unchecked-edit): The request only suggests an award, and a call replaces nothing.
     <form
@@ -77,7 +80,7 @@ view CallDialog(thread: Thread, on.close) {
         label="Award in dollars"
         name="amount"
         inputmode="numeric"
-        value={thread.amount.map(it => "{it}") else ""}
+        value={@suggested}
         required
       />
       <Field label="Days to wait" name="wait_days" inputmode="numeric" value="7" required/>
