@@ -1,7 +1,7 @@
 import calls { Edit }
 import tasks
 import test_tabs { css }
-import server/scenarios { TestClient }
+import server/scenarios { TestClient, wait }
 import ./committee { Committee, convene, declaration, declare }
 import ./main { play }
 import ./people { id_of, joined }
@@ -149,6 +149,56 @@ test "neither a member nor a tied chair can close or reopen a thread" with scena
       expect person.send(Server.outcomes.close(seen, :referred)) fails e and e.kind is :forbidden
       expect person.send(Server.outcomes.reopen(seen)) fails e and e.kind is :forbidden
     }
+  })
+}
+
+// ## Reopening
+
+fn recommend(committee: Committee) {
+  Committee { ann, bo, cy, dee, meals, .. } = committee
+  dee.send(Server.votes.call(meals, 8_000, 0))
+  all_vote([ann, bo, cy], meals, :yes)
+  end_vote(dee, meals)
+}
+
+fn reopen_and_withdraw(officer: TestClient, id: Str) {
+  officer.send(Server.outcomes.reopen(Seen.of(read(officer, id).stage)))
+  officer.send(Server.outcomes.close(Seen.of(read(officer, id).stage), :withdrawn))
+}
+
+test "Reopen asks first, and says that the award would come off" with scenarios, test_tabs {
+  play(() => {
+    committee = convene()
+    Committee { dee, meals, .. } = committee
+    recommend(committee)
+    closed = read(dee, meals)
+    tab = dee.open_tab("/applications/{meals}")
+    tab.click("Reopen")
+    expect read(dee, meals) == closed
+    expect tab.is_visible(
+      "That takes off the outcome, Recommended, and the award of $8,000. Deciding again takes a new vote."
+    )
+    tab.click("Keep it closed")
+    expect read(dee, meals) == closed and tab.is_visible("Award: $8,000")
+
+    for label in ["Reopen", "Reopen it"] { tab.click(label) }
+    expect read(dee, meals).outcome is none and read(dee, meals).award is none
+    expect tab.count(css(".event", text: "Reopened the thread.")) == 1
+  })
+}
+
+test "no answer undoes a closing that's newer than the question" with scenarios, test_tabs {
+  play(() => {
+    committee = convene()
+    Committee { secretary, dee, meals, .. } = committee
+    recommend(committee)
+    tab = dee.open_tab("/applications/{meals}")
+    tab.click("Reopen")
+    expect read(dee, meals).award == 8_000
+    reopen_and_withdraw(secretary, meals)
+    wait(each(0s, 5s, 15m))
+    tab.click(each("Reopen it", "Keep it closed"))
+    expect read(dee, meals).outcome is some(:withdrawn)
   })
 }
 
