@@ -154,23 +154,29 @@ test "neither a member nor a tied chair can close or reopen a thread" with scena
 
 // ## Reopening
 
-fn recommend(committee: Committee) {
-  Committee { ann, bo, cy, dee, meals, .. } = committee
-  dee.send(Server.votes.call(meals, 8_000, 0))
-  all_vote([ann, bo, cy], meals, :yes)
-  end_vote(dee, meals)
-}
+// The secretary closes the thread, after reopening it if need be. Any vote is on $8,000.
+fn close_as(committee: Committee, outcome: Outcome) {
+  Committee { secretary, ann, bo, cy, meals, .. } = committee
+  thread = read(secretary, meals)
+  if thread.outcome is not none {
+    secretary.send(Server.outcomes.reopen(Seen.of(thread.stage)))
+  }
 
-fn reopen_and_withdraw(officer: TestClient, id: Str) {
-  officer.send(Server.outcomes.reopen(Seen.of(read(officer, id).stage)))
-  officer.send(Server.outcomes.close(Seen.of(read(officer, id).stage), :withdrawn))
+  if outcome is :withdrawn | :referred {
+    secretary.send(Server.outcomes.close(Seen.of(read(secretary, meals).stage), outcome))
+    return
+  }
+
+  secretary.send(Server.votes.call(meals, 8_000, 0))
+  all_vote([ann, bo, cy], meals, if outcome is :recommended { :yes } else { :no })
+  end_vote(secretary, meals)
 }
 
 test "Reopen asks first, and says that the award would come off" with scenarios, test_tabs {
   play(() => {
     committee = convene()
     Committee { dee, meals, .. } = committee
-    recommend(committee)
+    close_as(committee, :recommended)
     closed = read(dee, meals)
     tab = dee.open_tab("/applications/{meals}")
     tab.click("Reopen")
@@ -190,15 +196,56 @@ test "Reopen asks first, and says that the award would come off" with scenarios,
 test "no answer undoes a closing that's newer than the question" with scenarios, test_tabs {
   play(() => {
     committee = convene()
-    Committee { secretary, dee, meals, .. } = committee
-    recommend(committee)
+    Committee { dee, meals, .. } = committee
+    close_as(committee, :recommended)
     tab = dee.open_tab("/applications/{meals}")
     tab.click("Reopen")
     expect read(dee, meals).award == 8_000
-    reopen_and_withdraw(secretary, meals)
+    close_as(committee, :withdrawn)
     wait(each(0s, 5s, 15m))
     tab.click(each("Reopen it", "Keep it closed"))
     expect read(dee, meals).outcome is some(:withdrawn)
+  })
+}
+
+type Answer = yes | no | escape
+type Closings = List<Outcome> where it.size <= 2
+
+test "a closing is only undone by a yes to a question about that very closing" (
+  first: Outcome,
+  newer: Closings,
+  has_time_to_show: Bool,
+  answer: Answer,
+) with scenarios, test_tabs {
+  set_time_limit(2m)
+  play(() => {
+    committee = convene()
+    Committee { dee, meals, .. } = committee
+    close_as(committee, first)
+    tab = dee.open_tab("/applications/{meals}")
+    tab.click("Reopen")
+    expect read(dee, meals).outcome == first
+    expect tab.has_text(css("dialog"), "takes a new vote") == (first is :recommended | :declined)
+    expect tab.has_text(css("dialog"), "$8,000") == (first is :recommended)
+
+    for outcome in newer {
+      close_as(committee, outcome)
+      if has_time_to_show { wait(5s) }
+    }
+
+    before = read(dee, meals)
+    match answer {
+      :yes => tab.click("Reopen it")
+      :no => tab.click("Keep it closed")
+      :escape => tab.press("escape")
+    }
+
+    after = read(dee, meals)
+    if answer is :yes and newer.is_empty() {
+      expect after.outcome is none and after.entries.size == before.entries.size + 1
+    } else {
+      expect after == before
+    }
   })
 }
 
