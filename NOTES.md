@@ -55,6 +55,7 @@ The chair and the secretary are the *officers*. Someone is *eligible* in a threa
 - While no vote is under way, a thread can be closed as Withdrawn, or as Referred, which leaves the decision to the foundation's trustees. That works with too few members, and its record then says so. An officer who has missed a post, a warning or a change in who is eligible is asked to look again first.
 - The note of an edit names the organizations that it added or took off, and gives the old amount and the new if that changed.
 - An open thread says who last changed the minimum, when, and from what, if that was after the thread was first opened. Saving the same number isn't a change.
+- Reopen asks first, and says that the outcome and any award come off. For Recommended or Declined, it adds that deciding again takes a new vote. If the thread has changed since the question was asked, as by a newer closing, the question is taken back, or a yes only asks the officer to look again.
 - Ties apply to closed threads too.
 - A closed thread takes those whom its latest closing counted as eligible, and whoever closed it. It names each who is shut out now, or would have been at the closing, by the name that they had then, and its card shows that there's such a tie.
 - A closed thread and its card say "too few" if the members that its closing counted, less those with such a tie, are under the closing's own minimum. That includes one that was short when it was closed. The board's "Too few left" tab is only for open threads.

@@ -132,7 +132,7 @@ test "a closed application isn't edited until it's reopened, and the note gives 
 
     tab = dee.open_tab("/applications/{meals}")
     expect not tab.is_visible("Edit")
-    tab.click("Reopen")
+    for label in ["Reopen", "Reopen it"] { tab.click(label) }
     office.click("Save")
     expect office.texts(css(".overview dd")) == ["Food Bank", "Clinic", "Library", "$125,000"]
     expect office.is_visible("Edited the application. Changed the amount from $12,500 to $125,000.")

@@ -34,7 +34,7 @@ test "the chair closes a thread, which records who was left, and reopens it"
     expect board.texts(css(".outcome")) == ["Withdrawn"]
     expect board.texts(css(".facts .badge")) == ["Closed with too few"]
 
-    tab.click("Reopen")
+    for label in ["Reopen", "Reopen it"] { tab.click(label) }
     expect tab.is_visible("Reopened the thread.")
     cy.send(Server.threads.post(meals, "Thank you."))
   })
@@ -235,6 +235,11 @@ test "a closing is only undone by a yes to a question about that very closing" (
 
     before = read(dee, meals)
     match answer {
+      // If the page saw the thread open for a moment, it has taken the question back.
+      _ if tab.count(css("dialog")) == 0 => {
+        expect not newer.is_empty()
+        expect tab.screen().contains("This page changed before you could answer")
+      }
       :yes => tab.click("Reopen it")
       :no => tab.click("Keep it closed")
       :escape => tab.press("escape")

@@ -501,7 +501,8 @@ test "an officer isn't asked to look again at what they've just done themselves"
     for label in ["No", "End the vote", "End it"] { tab.click(label) }
     expect read(dee, meals).award == 10_000
 
-    for label in ["Reopen", "Call a vote", "Call the vote", "Yes", "Cancel the vote", "Cancel it"] {
+    for label in ["Reopen", "Reopen it"] { tab.click(label) }
+    for label in ["Call a vote", "Call the vote", "Yes", "Cancel the vote", "Cancel it"] {
       tab.click(label)
     }
 

@@ -14,7 +14,25 @@ pub view OfficerButtons(thread: Thread) {
   var is_calling = false
   var is_closing = false
 
-  if thread.outcome is none {
+  // The answer is about the closing that was there when the question was asked.
+  fn reopen(outcome: Outcome) {
+    seen = copy @decision.seen
+    if await dialog.confirm(
+      "Reopen this thread?",
+      detail: what_reopening_does(outcome, thread.award),
+      accept: "Reopen it",
+      decline: "Keep it closed",
+      is_destructive: true,
+    ) {
+      await Server.outcomes.reopen(seen)
+    }
+  }
+
+  if thread.outcome is some(outcome) {
+    <button class="ghost" on.click={await reopen(outcome)}>
+      <Icon name={icons.rotate_ccw}/>"Reopen"
+    </button>
+  } else {
     <a class="button ghost" href="/applications/{thread.stage.id}/edit">
       <Icon name={icons.pencil}/>"Edit"
     </a>
@@ -24,10 +42,6 @@ pub view OfficerButtons(thread: Thread) {
       </button>
       <button class="ghost" on.click={@is_closing = true}><Icon name={icons.gavel}/>"Close"</button>
     }
-  } else {
-    <button class="ghost" on.click={await Server.outcomes.reopen(@decision.seen)}>
-      <Icon name={icons.rotate_ccw}/>"Reopen"
-    </button>
   }
   if @is_calling {
     <CallDialog thread={thread} on.close={@is_calling = false}/>
@@ -58,6 +72,12 @@ pub view OfficerButtons(thread: Thread) {
       </form>
     </dialog.Dialog>
   }
+}
+
+fn what_reopening_does(outcome: Outcome, award: Int?) -> Text {
+  and_award = award.map(it => ", and the award of {words.dollars(it)}") else ""
+  loss = "That takes off the outcome, {words.outcome(outcome)}{and_award}."
+  if outcome is :recommended | :declined { "{loss} Deciding again takes a new vote." } else { loss }
 }
 
 // The amount isn't kept on the device, where it would outlast the officer's access.
