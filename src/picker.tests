@@ -253,7 +253,6 @@ type Spelling = as_listed | shouted | run_together | in_full
 // What happens between the typing and Enter.
 type Detour = straight_on | list_closed | field_left | pointer_on_list
 
-// The tie comes last, since it would keep the secretary from the others.
 table Place | field: Str {
   applicant | "Applicant"
   partner   | "Partners"
@@ -286,14 +285,14 @@ fn open_form(secretary: TestClient, place: Place) -> BrowserTab {
   }
 
   tab = secretary.open_tab("/applications/new")
-  tab.type("Title", place.name)
+  tab.type("Title", "A van")
   if place is :partner { choose(tab, "Applicant", "Zoo") }
   tab
 }
 
 // The organizations that the field has put on record, in a list for each form that was saved.
 fn saved_from(secretary: TestClient, place: Place) -> List<List<Text>> {
-  cards = secretary.send(Server.board.list()).cards.filter(card => card.title == place.name)
+  cards = secretary.send(Server.board.list()).cards
   directory = secretary.send(Server.organizations.list())
   match place {
     :tie => tied_to(secretary).map(name => [name])
@@ -305,6 +304,7 @@ fn saved_from(secretary: TestClient, place: Place) -> List<List<Text>> {
 }
 
 test "Enter saves the organization whose name was typed, or else nothing" (
+  place: Place,
   names: Directory,
   unlisted: Name?,
   which: u8,
@@ -319,23 +319,19 @@ test "Enter saves the organization whose name was typed, or else nothing" (
     name = unlisted else names[Int(which) % names.size]
     meant = spelled(name, :as_listed)
 
-    for place in Place.all {
-      tab = open_form(secretary, place)
-      tab.type(place.field, spelled(name, spelling))
-      if names.has(name) { expect offered(tab).first() == meant }
-      match detour {
-        :list_closed if not offered(tab).is_empty() => tab.press("escape")
-        :field_left => for key in ["tab", "shift+tab"] { tab.press(key) }
-        :pointer_on_list if not offered(tab).is_empty() =>
-          tab.hover(css("[role=option]:last-child"))
-        else => {}
-      }
-
-      // The first chooses, and the second sends the form.
-      for _ in 0..2 { tab.press("enter") }
-      expect saved_from(secretary, place) == if names.has(name) { [[meant]] } else { [] }
-      expect secretary.send(Server.organizations.list()).size == directory.size
-      tab.close()
+    tab = open_form(secretary, place)
+    tab.type(place.field, spelled(name, spelling))
+    if names.has(name) { expect offered(tab).first() == meant }
+    match detour {
+      :list_closed if not offered(tab).is_empty() => tab.press("escape")
+      :field_left => for key in ["tab", "shift+tab"] { tab.press(key) }
+      :pointer_on_list if not offered(tab).is_empty() => tab.hover(css("[role=option]:last-child"))
+      else => {}
     }
+
+    // The first chooses, and the second sends the form.
+    for _ in 0..2 { tab.press("enter") }
+    expect saved_from(secretary, place) == if names.has(name) { [[meant]] } else { [] }
+    expect secretary.send(Server.organizations.list()).size == directory.size
   })
 }
