@@ -3,6 +3,7 @@ import server/scenarios { TestClient, wait }
 import ./board { shut_out_of }
 import ./committee { Committee, convene }
 import ./main { play }
+import ./organizations { as_seen, link_names }
 import ./people { joined }
 import ./terms { ended }
 import ./threads { read }
@@ -188,5 +189,33 @@ test "a correction from a screen that's out of date, or into the future, is refu
     expect dee.send(Server.ties.correct(id, Edit.of(seen, ended("2016-01-01")), "")) fails e
       and e.code == "changed_elsewhere"
     expect shut_out_of(ann) == ["Weekend meals"]
+  })
+}
+
+// ## The register's search
+
+fn found(tab: BrowserTab, search: Str) -> List<Text> {
+  tab.type("Search", search)
+  wait(1s)
+  tab.texts(css("td strong"))
+}
+
+test "a search for a name finds the ties to those that are linked to it" with scenarios, test_tabs {
+  play(() => {
+    Committee { ann, bo, cy, dee, .. } = convene()
+    _ = dee.send(Server.organizations.add("Pantry"))
+    link_names(dee, "Pantry", "Food Bank")
+    for (person, name) in [(ann, "Food Bank"), (cy, "Pantry"), (bo, "Clinic")] {
+      committee.declare(person, name)
+    }
+
+    tab = dee.open_tab("/register")
+    for name in ["Food Bank", "Pantry"] { expect found(tab, name) == ["Ann", "Cy"] }
+    expect tab.texts(css("td .organization")) == ["Food Bank", "Pantry Another name for Food Bank"]
+
+    dee.send(Server.organizations.separate(as_seen(dee, "Pantry")))
+    wait(3s)
+    expect found(tab, "Food Bank") == ["Ann"] and found(tab, "Pantry") == ["Cy"]
+    expect tab.texts(css("td .organization")) == ["Pantry"]
   })
 }
