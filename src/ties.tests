@@ -1,5 +1,6 @@
 import test_tabs { BrowserTab, css }
 import server/scenarios { TestClient, wait }
+import ./account { signed_in }
 import ./board { shut_out_of }
 import ./committee { Committee, convene }
 import ./main { play }
@@ -217,5 +218,58 @@ test "a search for a name finds the ties to those that are linked to it" with sc
     wait(3s)
     expect found(tab, "Food Bank") == ["Ann"] and found(tab, "Pantry") == ["Cy"]
     expect tab.texts(css("td .organization")) == ["Pantry"]
+  })
+}
+
+type Group = choir | clinic | library | pantry
+type Relinking = link(Group, Group) | separate(Group) | rename(Group)
+type Relinkings = List<Relinking> where it.size <= 6
+
+// The threads say which ties count, so this needs no idea of its own about links.
+test "a search for an organization shows just those whose ties shut them out of its thread" (
+  changes: Relinkings,
+) with scenarios, test_tabs {
+  set_time_limit(2m)
+  play(() => {
+    secretary = signed_in("secretary")
+    var names: List<Text> = Group.all.map(group => group.name)
+    members: List<Text> = ["Ann", "Bo", "Cy", "Dee"]
+    clients = members.map(name => joined(name))
+    for at, name in names {
+      _ = secretary.send(Server.organizations.add(name))
+      _ = committee.open(secretary, "Request {at}", name)
+      committee.declare(clients[at], name)
+    }
+
+    tab = secretary.open_tab("/register")
+    for step, change in changes {
+      match change {
+        :link(first, second) => link_names(
+          secretary,
+          names[Int(first)],
+          names[Int(second)],
+        ) catch e {
+          expect e.message == "Those are already the same organization."
+        }
+        :separate(group) =>
+          secretary.send(Server.organizations.separate(as_seen(secretary, names[Int(group)])))
+        :rename(group) => {
+          was = copy names[Int(group)]
+          id = committee.organization_id(secretary, was)
+          names[Int(group)] =
+            secretary.send(Server.organizations.rename(id, Edit.of(was, "St. Zoë's No{step}")))
+        }
+      }
+    }
+
+    wait(3s)
+    for at, name in names {
+      var shut_out = List<Text>()
+      for who, client in clients {
+        if shut_out_of(client).has("Request {at}") { shut_out.push(members[who]) }
+      }
+
+      expect found(tab, name) == shut_out
+    }
   })
 }
