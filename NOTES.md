@@ -38,6 +38,7 @@ The chair and the secretary are the *officers*. Someone is *eligible* in a threa
 21. Each line of that list is true of its application as it stands now, and none is listed twice.
 22. A tie or an application gets only an organization whose name you typed, or that you picked from the list yourself.
 23. A vote is called on the amount that its form opened with, or that its caller typed.
+24. A search of the register for an organization shows every tie that counts for it.
 
 ## Other rules
 - The members and the chair count toward the minimum, and the secretary doesn't. The secretary may read and post, and a tie shuts them out like anyone else.
@@ -67,6 +68,7 @@ The chair and the secretary are the *officers*. Someone is *eligible* in a threa
 - The form for linking suggests only main names, but takes a linked one that's typed in full, which stands for its main name. Enter sends that form once its field has a name just as it's listed.
 - The message after a declaration names the organization, whether or not the tie blocks.
 - A link joins two main names, and separating a name cuts only its own link. It takes back every name that it brought, apart from those separated since. A link that an older release saved counts as made to the name that it led to at the upgrade.
+- A search of the register for any of an organization's linked names finds the ties to all of them, as the links stand now. It looks for each word as it's typed, apart from case and accents. A row keeps the name that its tie was declared under, and gives the main name if that differs.
 - Nobody is invited under, or renamed to, a name that someone else has, whether they're invited, serving or left. Case, spaces and invisible characters are ignored, so "Jo Ann" is "Joann", but accents count. Two people who already share a name keep it, and can be invited again under it. If "Secretary" is taken, one that ADMIN_EMAIL adds is "Secretary 2".
 - Everyone is asked to confirm their ties when they join, and again after a year. That's a reminder, and doesn't keep them from reading.
 

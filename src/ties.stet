@@ -28,6 +28,10 @@ pub data Tie {
   is_blocking: Bool,
   last_day: Date?,
   corrections: List<Correction>,
+
+  // Only the register has these two.
+  main_name: Text? = none,     // if it isn't the one that the tie was declared under
+  all_names: List<Text> = [],  // which the search goes by
 }
 
 pub Tie is fields.Fields
@@ -72,7 +76,55 @@ export query mine(user: User, db: State, now: Now) -> List<Tie> {
 export query register(user: User, db: State, now: Now) -> List<Tie> {
   claim succeeds == (db.role_of(user.id) is :chair | :secretary)
 
-  access.all_ties(db, user).map(((id, tie)) => shown(db, id, tie, now))
+  // Each tie is listed under the name that it was declared to, and with each that it counts for.
+  claim every id: Text {
+    if succeeds and db.ties.row(id) is some(tie) {
+      any listed in result {
+        listed.id == id
+          and listed.organization == db.organization_name(tie.organization_id)
+          and has_all_names(listed.all_names, db, db.main_id(tie.organization_id))
+      }
+    }
+  }
+
+  saved = access.all_ties(db, user)
+  names = names_by_main_id(db)
+  saved.map(((id, tie)) => {
+    main_id = db.main_id(tie.organization_id)
+    Tie {
+      ..shown(db, id, tie, now),
+      main_name: if main_id != tie.organization_id {
+        some(db.organization_name(main_id))
+      } else {
+        none
+      },
+      all_names: names.get(main_id) else [],
+    }
+  })
+}
+
+fn names_by_main_id(db: State) -> Map<Text, List<Text>> {
+  claim every main_id: Text { has_all_names(result.get(main_id) else [], db, main_id) }
+
+  var names = Map<Text, List<Text>>()
+  ids = db.organizations.all().keys()
+  for done, id in ids {
+    invariant every earlier in ids[..done] {
+      names.get(db.main_id(earlier)) is some(found) and found.has(db.organization_name(earlier))
+    }
+
+    names.get_or_insert(db.main_id(id), []).push(db.organization_name(id))
+  }
+
+  names
+}
+
+spec fn has_all_names(names: [Text], db: State, main_id: Str) -> Bool {
+  every id: Text {
+    if db.organizations.row(id) is some(organization) and db.main_id(id) == main_id {
+      names.has(organization.name)
+    }
+  }
 }
 
 // Returns whether the tie blocks, which it doesn't if it has already run out.

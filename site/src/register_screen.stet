@@ -12,7 +12,7 @@ view Register() at "/register" in Shell {
   live overdue = await Server.reviews.overdue_names()
   live columns = [
     column("member", "Who"),
-    column("organization", "Organization"),
+    column("organization", "Organization", also_shows: ["all_names"]),
     column("is_blocking", "Effect", searchable: false),
     column("declared_at", "Record", also_shows: ["note"]),
     data_table.actions_column("Actions", width: 96),
@@ -44,7 +44,10 @@ view TieCell(tie: Tie, field: Str) {
   match field {
     "member" => <strong>{tie.member}</strong>
     "organization" => <div class="lines">
-      {tie.organization}
+      <div class="lines organization">
+        <span>{tie.organization}</span>
+        if tie.main_name is some(main_name) { <small>"Another name for {main_name}"</small> }
+      </div>
       <small class="muted">"{words.nature(tie.nature)} · {words.term(tie.term)}"</small>
     </div>
     "is_blocking" => <TieEffect tie={tie}/>
