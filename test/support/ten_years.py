@@ -1,63 +1,10 @@
 """Twelve members with eight ties each, and 600 applications, which are voted on and then closed."""
-import http.client
 import json
-import os
-import re
-import socket
-import subprocess
-import sys
-import tempfile
 import time
 
+from served import Client, eventually, invite, serve
+
 MEMBERS, ORGANIZATIONS, APPLICATIONS, POSTS = 12, 300, 600, 1000
-PASSWORD = "a-long-test-password"
-
-
-def eventually(attempt):
-    deadline = time.time() + 30
-    while time.time() < deadline:
-        try:
-            if result := attempt():
-                return result
-        except ConnectionError:
-            pass
-        time.sleep(0.05)
-    sys.exit("The server didn't answer in time.")
-
-
-class Client:
-    def __init__(self, port, email=None):
-        self.port, self.cookie = port, ""
-        if email:
-            self.call("account/sign_in", email=email, password=PASSWORD)
-
-    def call(self, export, **arguments):
-        connection = http.client.HTTPConnection("127.0.0.1", self.port, timeout=30)
-        headers = {
-            "content-type": "application/json",
-            "cookie": self.cookie,
-            "origin": f"http://127.0.0.1:{self.port}",
-        }
-        connection.request("POST", f"/_calls/{export}", json.dumps(arguments), headers)
-        reply = connection.getresponse()
-        body = reply.read()
-        connection.close()
-        assert reply.status < 300, (export, reply.status, body)
-        if cookies := reply.headers.get_all("set-cookie"):
-            self.cookie = "; ".join(cookie.split(";")[0] for cookie in cookies)
-        return json.loads(body or "null")
-
-
-def invite(secretary, log_path, number):
-    def codes():
-        with open(log_path) as log:
-            return re.findall(r"/reset#([\w-]+)", log.read())
-
-    email, earlier = f"member{number}@example.com", len(codes())
-    secretary.call("people/invite", name=f"Member {number}", email=email, role="member")
-    code = eventually(lambda: codes()[earlier:])[0]
-    Client(secretary.port).call("reset/set_password", code=code, password=PASSWORD)
-    return Client(secretary.port, email)
 
 
 def stages(reader):
@@ -75,7 +22,7 @@ def timed_record(reader, id):
 def check(port, log_path):
     secretary = eventually(lambda: Client(port, "secretary@example.com"))
     ids = [secretary.call("organizations/add", name=f"Group {n}") for n in range(ORGANIZATIONS)]
-    members = [invite(secretary, log_path, n) for n in range(MEMBERS)]
+    members = [invite(secretary, log_path, f"Member {n}", f"member{n}@example.com") for n in range(MEMBERS)]
     for n in range(MEMBERS * 8):
         members[n // 8].call("ties/declare", declaration={"organization_id": ids[n], "nature": "board"})
 
@@ -133,30 +80,14 @@ def check(port, log_path):
         if organization["id"] != ids[0]:
             secretary.call("organizations/link", seen=organization, other_id=ids[0])
 
+    started = time.time()
+    register = secretary.call("ties/register")
+    print(f"A register of {len(register)} ties to one organization took {time.time() - started:.3f} s.")
+    assert [len(tie["all_names"]) for tie in register] == [ORGANIZATIONS] * (MEMBERS * 8 + 1)
+
     record = timed_record(secretary, newest)
     assert [line["title"] for line in record["lines"]] == [f"Request {n}" for n in range(598, -1, -1)]
     assert int(record["total"]) == sum(line.get("award") or 0 for line in record["lines"]) > 0
 
 
-def main():
-    with socket.socket() as probe:
-        probe.bind(("127.0.0.1", 0))
-        port = probe.getsockname()[1]
-
-    with tempfile.TemporaryDirectory() as folder, open(f"{folder}/log", "w") as log:
-        settings = {
-            "PORT": str(port),
-            "DATA": f"{folder}/data",
-            "SMTP": "log",
-            "ADMIN_EMAIL": "secretary@example.com",
-            "ADMIN_PASSWORD": PASSWORD,
-        }
-        server = subprocess.Popen([sys.argv[1]], env=os.environ | settings, stdout=log, stderr=log)
-        try:
-            check(port, log.name)
-        finally:
-            server.terminate()
-            server.wait()
-
-
-main()
+serve(check)
