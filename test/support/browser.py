@@ -1,0 +1,87 @@
+"""Drives Chromium through its debugging pipe. A scene can't do this job, since it can't read pixels."""
+import base64
+import contextlib
+import json
+import os
+import shutil
+import subprocess
+import tempfile
+
+from served import eventually
+
+CHROMIUM = os.environ.get("CHROME_PATH") or shutil.which("chromium") or shutil.which("google-chrome")
+
+
+class Tab:
+    def __init__(self, process):
+        self.process, self.unread, self.last_id, self.session = process, b"", 0, {}
+        target = self.send("Target.createTarget", url="about:blank")
+        self.session = self.send("Target.attachToTarget", flatten=True, **target)
+
+    def send(self, method, **params):
+        self.last_id += 1
+        command = {"id": self.last_id, "method": method, "params": params} | self.session
+        self.process.stdin.write(json.dumps(command).encode() + b"\0")
+        self.process.stdin.flush()
+        while True:
+            while b"\0" not in self.unread:
+                more = self.process.stdout.read1()
+                assert more, "Chromium has stopped."
+                self.unread += more
+            message, self.unread = self.unread.split(b"\0", 1)
+            reply = json.loads(message)
+            if reply.get("id") == self.last_id:
+                assert "error" not in reply, (method, reply)
+                return reply["result"]
+
+    def run(self, function, *arguments):
+        call = f"({function})(...{json.dumps(arguments)})"
+        reply = self.send("Runtime.evaluate", expression=call, returnByValue=True)
+        assert "exceptionDetails" not in reply, reply
+        return reply["result"].get("value")
+
+    def visit(self, client, path, width):
+        """The window is tall enough that nothing has to be scrolled to."""
+        origin = f"http://127.0.0.1:{client.port}"
+        self.send("Page.navigate", url="about:blank")
+        self.send("Emulation.setScriptExecutionDisabled", value=False)
+        self.send("Emulation.setDeviceMetricsOverride", width=width, height=3000, deviceScaleFactor=1, mobile=False)
+        for cookie in client.cookie.split("; "):
+            name, value = cookie.split("=", 1)
+            self.send("Network.setCookie", name=name, value=value, url=origin, secure=name.startswith("__"))
+        self.send("Page.navigate", url=origin + path)
+        self.wait_for("body:not([aria-busy]) main h1")
+
+    def wait_for(self, selector):
+        eventually(lambda: self.run("selector => !!document.querySelector(selector)", selector))
+
+    def freeze(self):
+        """Stops the page's own code and its animations, so that two pictures can be compared."""
+        self.send("Emulation.setScriptExecutionDisabled", value=True)
+        self.run("""() => {
+          const sheet = new CSSStyleSheet();
+          sheet.replaceSync(`*, ::before, ::after, ::backdrop {
+            animation: none !important; transition: none !important; caret-color: transparent
+          }`);
+          document.adoptedStyleSheets.push(sheet);
+        }""")
+
+    def picture(self):
+        return base64.b64decode(self.send("Page.captureScreenshot", optimizeForSpeed=True)["data"])
+
+
+@contextlib.contextmanager
+def open_tab():
+    with tempfile.TemporaryDirectory(ignore_cleanup_errors=True) as profile:
+        flags = ["--headless", "--remote-debugging-pipe", f"--user-data-dir={profile}", "--disable-partial-raster"]
+        if os.environ.get("STET_NO_BROWSER_SANDBOX"):
+            flags.append("--no-sandbox")
+
+        # Chromium reads its commands from descriptor 3, and answers on 4.
+        command = ["sh", "-c", 'exec "$@" 3<&0 4>&1 >/dev/null 2>&1', "sh", CHROMIUM, *flags]
+        process = subprocess.Popen(command, stdin=subprocess.PIPE, stdout=subprocess.PIPE)
+        try:
+            yield Tab(process)
+        finally:
+            process.terminate()
+            process.wait()
