@@ -17,6 +17,7 @@ class Tab:
         self.process, self.unread, self.last_id, self.session = process, b"", 0, {}
         target = self.send("Target.createTarget", url="about:blank")
         self.session = self.send("Target.attachToTarget", flatten=True, **target)
+        self.send("Emulation.setFocusEmulationEnabled", enabled=True)
 
     def send(self, method, **params):
         self.last_id += 1
@@ -41,7 +42,7 @@ class Tab:
         return reply["result"].get("value")
 
     def visit(self, client, path, width):
-        """The window is tall enough that nothing has to be scrolled to."""
+        """The window is tall enough that nothing has to be scrolled to, and nothing is animated."""
         origin = f"http://127.0.0.1:{client.port}"
         self.send("Page.navigate", url="about:blank")
         self.send("Emulation.setScriptExecutionDisabled", value=False)
@@ -50,14 +51,8 @@ class Tab:
             name, value = cookie.split("=", 1)
             self.send("Network.setCookie", name=name, value=value, url=origin, secure=name.startswith("__"))
         self.send("Page.navigate", url=origin + path)
-        self.wait_for("body:not([aria-busy]) main h1")
-
-    def wait_for(self, selector):
-        eventually(lambda: self.run("selector => !!document.querySelector(selector)", selector))
-
-    def freeze(self):
-        """Stops the page's own code and its animations, so that two pictures can be compared."""
-        self.send("Emulation.setScriptExecutionDisabled", value=True)
+        # The server draws the screen first, and its buttons have this until the page's code takes over.
+        self.wait_for("body:not([aria-busy]) [aria-label=Account]:not([data-stet-presses])")
         self.run("""() => {
           const sheet = new CSSStyleSheet();
           sheet.replaceSync(`*, ::before, ::after, ::backdrop {
@@ -65,6 +60,29 @@ class Tab:
           }`);
           document.adoptedStyleSheets.push(sheet);
         }""")
+
+    def wait_for(self, selector):
+        eventually(lambda: self.run("selector => !!document.querySelector(selector)", selector), selector)
+
+    def click(self, label):
+        """Waits for a control whose label begins with this, and presses it."""
+        find = """label => {
+          const box = [...document.querySelectorAll("button, input, [role=menuitem], [role=option]")]
+            .findLast(it => (it.ariaLabel || it.name || it.textContent).startsWith(label))
+            ?.getBoundingClientRect();
+          return box?.width && { x: box.left + box.width / 2, y: box.top + box.height / 2 };
+        }"""
+        point = eventually(lambda: self.run(find, label), label)
+        for kind in ["mouseMoved", "mousePressed", "mouseReleased"]:
+            self.send("Input.dispatchMouseEvent", type=kind, button="left", clickCount=1, **point)
+
+    def type(self, text):
+        self.run("() => document.activeElement.select()")
+        self.send("Input.insertText", text=text)
+
+    def freeze(self):
+        """Stops the page's own code, so that two pictures can be compared."""
+        self.send("Emulation.setScriptExecutionDisabled", value=True)
 
     def picture(self):
         return base64.b64decode(self.send("Page.captureScreenshot", optimizeForSpeed=True)["data"])

@@ -12,7 +12,7 @@ import time
 PASSWORD = "a-long-test-password"
 
 
-def eventually(attempt):
+def eventually(attempt, awaited="the server"):
     deadline = time.time() + 30
     while time.time() < deadline:
         try:
@@ -21,7 +21,7 @@ def eventually(attempt):
         except ConnectionError:
             pass
         time.sleep(0.05)
-    sys.exit("The server didn't answer in time.")
+    sys.exit(f"Gave up waiting for {awaited}.")
 
 
 class Client:
