@@ -62,6 +62,7 @@ The chair and the secretary are the *officers*. Someone is *eligible* in a threa
 - A closed thread and its card say "too few" if the members that its closing counted, less those with such a tie, are under the closing's own minimum. That includes one that was short when it was closed. The board's "Too few left" tab is only for open threads.
 - Later changes of membership, role, name or minimum make no difference to those warnings. A closing's outcome and record stay as written.
 - Someone counts toward the minimum from when they accept their invitation until they're marked as left.
+- A post, or any other typed text, draws only in the space for its own lines. Accents that pile up past that are cut off on screen, and what's saved and sent doesn't change.
 - An unsent post or an unsaved edit isn't kept on the device, so the page asks before you leave it.
 - An organization can't be added twice under names that differ only in case, accents, spacing and punctuation, or in separate words such as "the" and "Inc." If it's listed under two other names, an officer links them, and a tie to either counts for both.
 - Wherever an organization is chosen, a listed name that you've typed is offered first, in any spelling that counts as the same, and Enter chooses it. If several fit, Enter takes only one that's spelled as you typed it, apart from spaces at its ends. With any other text, Enter alone chooses nothing, adds nothing and doesn't send the form.

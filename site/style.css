@@ -19,6 +19,24 @@ dialog { white-space: normal; text-align: start }
 .with-aside { display: grid; grid-template-columns: minmax(0, 1fr); align-items: start; gap: 2rem }
 @media (min-width: 56rem) { .with-aside { grid-template-columns: minmax(0, 1fr) 19rem } }
 
+/* Typed text draws only in its own space, however many accents it has. The padding leaves room for
+   ordinary ones, and for letters that lean out. Stet's messages and options take no markup, so each
+   is clipped whole. */
+bdi, .prose, .toast, .confirm h2, .form-error, #notices > *, [role=option] { overflow: clip }
+bdi, .confirm h2 {
+  padding-block: max(0em, (1.75em - 1lh) / 2);
+  padding-block: round(up, max(0em, (1.75em - 1lh) / 2), 1px);  /* which keeps it on the line */
+}
+bdi {
+  display: inline-block;
+  max-width: calc(100% + .3em);
+  margin-inline: -.15em;
+  padding-inline: .15em;
+  text-decoration: inherit;
+  text-overflow: inherit;
+}
+.prose { position: relative; left: -.15em; padding: .2em .15em }
+
 /* Signing in */
 .doorway { display: grid; gap: 1.5rem; width: min(25rem, 100% - 2rem); margin: 12vh auto 2rem }
 .doorway h1 { font-size: 1.3rem }

@@ -1,6 +1,5 @@
 // The officers' form for an application.
 import editing { Draft }
-import locale
 import router
 import ../../src/account
 import ../../src/applications { Details }
@@ -10,7 +9,7 @@ import ../../src/votes
 import ./headcount { Seats }
 import ./layout { AskBeforeLeaving, Field, FormButtons, Shell }
 import ./organization_picker { OrganizationPicker }
-import ./words
+import ./typed { NameList }
 
 view NewApplication() at "/applications/new" in Shell {
   live me = await Server.account.me()
@@ -114,7 +113,7 @@ view Removals(saved: Details, draft: Draft<Details>, directory: [Organization]) 
 
   if not @removed.is_empty() {
     <p class="alert warning" role="status">
-      "Saving this takes {locale.list(@removed)} off the application."
+      <span>"Saving this takes " <NameList names={@removed}/> " off the application."</span>
     </p>
   }
 }
@@ -126,7 +125,7 @@ view Preview(applicant_id: Text, partner_ids: List<Text>) {
     leaving = left.seats.filter(seat => not seat.is_eligible).map(seat => seat.name)
     <div class="card row" role="status">
       <Seats headcount={left}/>
-      <p>"{words.names(leaving)} would step out."</p>
+      <p><NameList names={leaving}/> " would step out."</p>
     </div>
   }
 }

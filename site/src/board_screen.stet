@@ -1,6 +1,5 @@
 // The first screen, which lists every application.
 import icons { Icon }
-import locale
 import text_search
 import widgets/tabs
 import ../../src/account
@@ -12,6 +11,7 @@ import ./headcount { DoubtBadge, Seats }
 import ./layout { Shell }
 import ./minimum_form { MinimumDialog }
 import ./outcome_forms { AwardBadge, OutcomeBadge }
+import ./typed { NameList }
 import ./words
 
 table Shelf | label: Str             | when_empty: Str {
@@ -117,11 +117,11 @@ fn mentions(card: Card, search: Str) -> Bool {
 view ApplicationCard(card: Card) {
   <li class="card">
     <div class="about">
-      <h2><a href="/applications/{card.id}">{card.title}</a></h2>
+      <h2><a href="/applications/{card.id}"><bdi>{card.title}</bdi></a></h2>
       <p class="organizations">
-        {card.applicant}
+        <bdi>{card.applicant}</bdi>
         if not card.partners.is_empty() {
-          <span class="muted">" with {locale.list(card.partners)}"</span>
+          <span class="muted">" with " <NameList names={card.partners}/></span>
         }
       </p>
       <p class="facts muted">
@@ -169,7 +169,7 @@ view SteppedOut(titles: [TitleOnly]) {
     }
     <ul>
       for application in titles {
-        <li><a href="/applications/{application.id}">{application.title}</a></li>
+        <li><a href="/applications/{application.id}"><bdi>{application.title}</bdi></a></li>
       }
     </ul>
     <a href="/ties">"Are your ties up to date?"</a>

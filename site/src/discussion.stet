@@ -7,6 +7,7 @@ import ../../src/threads { Entry, Minute, Thread, Warning }
 import ./layout { AskBeforeLeaving }
 import ./outcome_forms { OutcomeBadge }
 import ./vote_panel { Ballots }
+import ./typed { NameList }
 import ./words
 
 pub view Discussion(thread: Thread) {
@@ -33,21 +34,23 @@ view EntryRow(entry: Entry) {
     <Avatar name={entry.author}/>
     <div class="body">
       <p class="byline">
-        <strong>{entry.author}</strong>
+        <strong><bdi>{entry.author}</bdi></strong>
         <small class="muted">
           <RelativeTime at={entry.at} is_past={true}/>" · {locale.date_time(entry.at)}"
         </small>
       </p>
       for i, warning in entry.warnings key i {
         <p class="caution warning">
-          <Icon name={icons.triangle_alert}/><span>{caution(entry.author, warning)}</span>
+          <Icon name={icons.triangle_alert}/>
+          <span><Caution author={entry.author} warning={warning}/></span>
         </p>
       }
       match entry.content {
         :post(text) => <p class="prose">{text}</p>
-        :edited(added, removed) => <p class="event">{edit_note(added, removed)}</p>
+        :edited(added, removed) => <p class="event"><EditNote added={added} removed={removed}/></p>
         :edited_amount(added, removed, was, became) => <p class="event">
-          "{edit_note(added, removed)} Changed the amount from {amount(was)} to {amount(became)}."
+          <EditNote added={added} removed={removed}/>
+          " Changed the amount from {amount(was)} to {amount(became)}."
         </p>
         :closed(minute) => <ClosingMinute minute={minute}/>
         :reopened => <p class="event">"Reopened the thread."</p>
@@ -78,7 +81,8 @@ view ClosingMinute(minute: Minute) {
       <Ballots poll={poll}/>
     }
     <p class="event">
-      "Eligible: {words.names(minute.eligible)}. Stepped out: {words.names(minute.stepped_out)}."
+      "Eligible: " <NameList names={minute.eligible}/> ". "
+      "Stepped out: " <NameList names={minute.stepped_out}/> "."
     </p>
     if minute.eligible.size < minute.minimum {
       <p class="danger">"That was fewer than the minimum of {minute.minimum}."</p>
@@ -86,21 +90,21 @@ view ClosingMinute(minute: Minute) {
   </div>
 }
 
-fn edit_note(added: [Text], removed: [Text]) -> Text {
-  var note = "Edited the application."
-  if not added.is_empty() { note.add(" Added {locale.list(added)}.") }
-  if not removed.is_empty() { note.add(" Took off {locale.list(removed)}.") }
-  note
+view EditNote(added: [Text], removed: [Text]) {
+  "Edited the application."
+  if not added.is_empty() { " Added " <NameList names={added}/> "." }
+  if not removed.is_empty() { " Took off " <NameList names={removed}/> "." }
 }
 
 fn amount(dollars: Int?) -> Text { dollars.map(it => words.dollars(it)) else "none" }
 
-fn caution(author: Str, warning: Warning) -> Text {
+view Caution(author: Str, warning: Warning) {
+  <bdi>{author}</bdi>
   if warning.is_late {
     declared = locale.moment_date(warning.declared_at)
-    "{author} declared a tie to {warning.organization} on {declared}, after this was posted."
+    " declared a tie to " <bdi>{warning.organization}</bdi> " on {declared}, after this was posted."
   } else {
-    "{author}'s tie to {warning.organization} came to apply here after this was posted."
+    "'s tie to " <bdi>{warning.organization}</bdi> " came to apply here after this was posted."
   }
 }
 

@@ -5,6 +5,7 @@ import locale
 import ../../src/hindsight { Hindsight, Recount }
 import ../../src/quorum { Headcount, Seat }
 import ../../src/threads { Stage }
+import ./typed { NameList }
 import ./words
 
 // There's a dot for each seat, which is hollow if its member has stepped out.
@@ -44,7 +45,8 @@ pub view HindsightAlerts(hindsight: Hindsight) {
     <p class="alert warning" role="status">
       <Icon name={icons.triangle_alert}/>
       <span>
-        "{locale.list(hindsight.tied)} {were} in the room at the closing, and {have_ties} to this application."
+        <NameList names={hindsight.tied}/>
+        " {were} in the room at the closing, and {have_ties} to this application."
       </span>
     </p>
   }
@@ -83,8 +85,11 @@ pub view DoubtBadge(hindsight: Hindsight) {
 pub view MinimumNote(stage: Stage) {
   if stage.minimum_change is some(change) {
     <p class="alert" role="status">
-      "{change.author} changed the minimum from {change.was} to {stage.headcount.minimum} "
-      "on {locale.moment_date(change.at)}."
+      <span>
+        <bdi>{change.author}</bdi>
+        " changed the minimum from {change.was} to {stage.headcount.minimum} "
+        "on {locale.moment_date(change.at)}."
+      </span>
     </p>
   }
 }
@@ -112,7 +117,7 @@ view Names(heading: Str, seats: [Seat], ...ul) {
     for seat in seats {
       <li>
         <Avatar name={seat.name}/>
-        <span class="name">{seat.name}</span>
+        <span class="name"><bdi>{seat.name}</bdi></span>
         if seat.is_chair { <span class="badge">"Chair"</span> }
       </li>
     }

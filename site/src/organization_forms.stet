@@ -26,7 +26,9 @@ pub view OrganizationMenu(
     <MenuItem on.click={@doing = :renaming}>"Rename"</MenuItem>
     <MenuItem on.click={@doing = :linking}>"Same as another…"</MenuItem>
     for alias in aliases {
-      <MenuItem on.click={separate(alias)}>"Separate {alias.name}"</MenuItem>
+      <MenuItem on.click={separate(alias)}>
+        <span>"Separate " <bdi>{alias.name}</bdi></span>
+      </MenuItem>
     }
   </menus.Menu>
   if @doing is some(doing) {
@@ -68,7 +70,7 @@ view RenameForm(organization: Organization, on.close) {
       on.close()
     }
   >
-    <h2>"Rename {organization.name}"</h2>
+    <h2>"Rename " <bdi><bdi>{organization.name}</bdi></bdi></h2>
     <Field label="New name" value={edit @draft} required autofocus/>
     <FormButtons label="Save" on.cancel={on.close()}/>
   </form>
@@ -102,7 +104,7 @@ view LinkForm(organization: Organization, directory: [Organization], on.close) {
       on.close()
     }
   >
-    <h2>{organization.name}</h2>
+    <h2><bdi>{organization.name}</bdi></h2>
     <label on.keydown.enter={await respell(event)}>
       "It's another name for"
       <combobox.SearchableSelect

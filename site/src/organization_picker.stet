@@ -98,7 +98,7 @@ pub view OrganizationPicker(
     <div class="multi-select">
       for position, picked in @chosen key picked.value {
         <span class="chip">
-          <span>{picked.label}</span>
+          <span><bdi>{picked.label}</bdi></span>
           <button
             type="button"
             id="chip-{@id}-{position}"
@@ -139,7 +139,7 @@ pub view OrganizationPicker(
       if @typed.is_blank() {
         "{hint}"
       } else {
-        "“{@typed}” isn't chosen yet. Pick it from the list, or clear the field."
+        "“" <bdi>{@typed}</bdi> "” isn't chosen yet. Pick it from the list, or clear the field."
       }
     </small>
   </div>

@@ -1,10 +1,10 @@
 // The directory of organizations.
-import locale
 import text_search
 import ../../src/account
 import ../../src/organizations { Organization }
 import ./layout { Shell }
 import ./organization_forms { OrganizationMenu }
+import ./typed { NameList }
 
 view OrganizationsScreen(edit search: Text = "") at "/organizations" in Shell {
   live me = await Server.account.me()
@@ -48,9 +48,9 @@ view OrganizationsScreen(edit search: Text = "") at "/organizations" in Shell {
 
 view Names(organization: Organization, aliases: [Organization]) {
   <div>
-    <strong>{organization.name}</strong>
+    <strong><bdi>{organization.name}</bdi></strong>
     if not aliases.is_empty() {
-      <small>"Also known as {locale.list(aliases.map(it => it.name))}"</small>
+      <small>"Also known as " <NameList names={aliases.map(it => it.name)}/></small>
     }
   </div>
 }

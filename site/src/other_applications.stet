@@ -22,7 +22,7 @@ pub view OtherApplications(record: TrackRecord) {
 
 view OtherApplication(line: Line) {
   <li>
-    <a href="/applications/{line.id}">{line.title}</a>
+    <a href="/applications/{line.id}"><bdi>{line.title}</bdi></a>
     " "
     <div class="standing">
       if line.outcome is some(outcome) {

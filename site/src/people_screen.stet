@@ -51,8 +51,8 @@ view PeopleScreen() at "/people" in Shell {
 
 view PersonCell(person: Person, field: Str) {
   match field {
-    "name" => <span class="row"><Avatar name={person.name}/>{person.name}</span>
-    "email" => "{person.email}"
+    "name" => <span class="row"><Avatar name={person.name}/><bdi>{person.name}</bdi></span>
+    "email" => <bdi>{person.email}</bdi>
     "role" => "{words.role(person.role)}"
     "standing" => match person.standing {
       :invited => <span class="status warning">"Invited"</span>
@@ -105,7 +105,7 @@ view RenameDialog(person: Person, on.close) {
         on.close()
       }
     >
-      <h2>"Rename {person.name}"</h2>
+      <h2>"Rename " <bdi>{person.name}</bdi></h2>
       <Field label="New name" value={edit @draft} required autofocus/>
       <FormButtons label="Save" on.cancel={on.close()}/>
     </form>

@@ -5,6 +5,7 @@ import ../../src/ties { Tie }
 import ./layout { Shell }
 import ./tie_forms { CorrectButton, TieHistory }
 import ./ties_screen { TieEffect }
+import ./typed { NameList }
 import ./words
 
 view Register() at "/register" in Shell {
@@ -29,7 +30,7 @@ view Register() at "/register" in Shell {
     </header>
     if not @overdue.is_empty() {
       <p class="alert warning">
-        "Yet to confirm their ties for the year: {words.names(@overdue)}."
+        <span>"Yet to confirm their ties for the year: " <NameList names={@overdue}/> "."</span>
       </p>
     }
     <div class="toolbar"><data_table.Search table={@table}/></div>
@@ -42,11 +43,13 @@ view Register() at "/register" in Shell {
 
 view TieCell(tie: Tie, field: Str) {
   match field {
-    "member" => <strong>{tie.member}</strong>
+    "member" => <strong><bdi>{tie.member}</bdi></strong>
     "organization" => <div class="lines">
       <div class="lines organization">
-        <span>{tie.organization}</span>
-        if tie.main_name is some(main_name) { <small>"Another name for {main_name}"</small> }
+        <span><bdi>{tie.organization}</bdi></span>
+        if tie.main_name is some(main_name) {
+          <small>"Another name for " <bdi>{main_name}</bdi></small>
+        }
       </div>
       <small class="muted">"{words.nature(tie.nature)} · {words.term(tie.term)}"</small>
     </div>

@@ -42,7 +42,7 @@ view ClosedDoor(title: Str) {
   <title>{title}</title>
   <div class="closed-door">
     <Icon name={icons.door_closed} class="door"/>
-    <h1>{title}</h1>
+    <h1><bdi>{title}</bdi></h1>
     <p><strong>"You've stepped out of the room."</strong></p>
     <p class="muted">
       "You have a tie to an organization on this application, so you can't read its thread or post in it. Anything that you posted earlier stays visible to the others, with a warning."
@@ -58,7 +58,7 @@ view Room(thread: Thread, record: TrackRecord?, my_id: Str, is_officer: Bool, on
   <title>{thread.title}</title>
   <header>
     <hgroup>
-      <h1>{thread.title}</h1>
+      <h1><bdi>{thread.title}</bdi></h1>
       <p>
         "Opened {locale.moment_date(thread.opened_at)} "
         if thread.outcome is some(outcome) { <OutcomeBadge outcome={outcome}/> }
@@ -94,11 +94,11 @@ view Room(thread: Thread, record: TrackRecord?, my_id: Str, is_officer: Bool, on
 view Overview(thread: Thread) {
   <div class="card stack">
     <dl class="overview">
-      <div><dt>"Applicant"</dt><dd>{thread.applicant}</dd></div>
+      <div><dt>"Applicant"</dt><dd><bdi>{thread.applicant}</bdi></dd></div>
       <div>
         <dt>"Partners"</dt>
         if thread.partners.is_empty() { <dd>"None"</dd> }
-        for partner in thread.partners { <dd>{partner}</dd> }
+        for partner in thread.partners { <dd><bdi>{partner}</bdi></dd> }
       </div>
       if thread.amount is some(amount) {
         <div><dt>"Requested"</dt><dd>{words.dollars(amount)}</dd></div>

@@ -92,7 +92,7 @@ view CorrectionForm(tie: Tie, may_strike_out: Bool, on.close) {
       on.close()
     }
   >
-    <h2>"{tie.member}'s tie to {tie.organization}"</h2>
+    <h2><bdi>{tie.member}</bdi> "'s tie to " <bdi>{tie.organization}</bdi></h2>
     <TieHistory tie={tie}/>
     <label>
       "This tie"
@@ -114,16 +114,16 @@ view CorrectionForm(tie: Tie, may_strike_out: Bool, on.close) {
 
 pub view TieHistory(tie: Tie) {
   <div class="history lines muted">
-    <small>"Declared {locale.moment_date(tie.declared_at)}.{quoted(tie.note)}"</small>
+    <small>"Declared {locale.moment_date(tie.declared_at)}." <Quoted remark={tie.note}/></small>
     for i, correction in tie.corrections key i {
       <small>
-        "Changed from “{words.term(correction.was)}” by {correction.author} "
-        "on {locale.moment_date(correction.at)}.{quoted(correction.reason)}"
+        "Changed from “{words.term(correction.was)}” by " <bdi>{correction.author}</bdi>
+        " on {locale.moment_date(correction.at)}." <Quoted remark={correction.reason}/>
       </small>
     }
   </div>
 }
 
-fn quoted(remark: Str) -> Text {
-  if remark.is_blank() { "" } else { " “{remark}”" }
+view Quoted(remark: Str) {
+  if not remark.is_blank() { " " <bdi>"“{remark}”"</bdi> }
 }

@@ -60,7 +60,7 @@ view ReviewPrompt() {
 view TieRow(tie: Tie) {
   <li>
     <div>
-      <strong>{tie.organization}</strong>
+      <strong><bdi>{tie.organization}</bdi></strong>
       <small class="term">"{words.nature(tie.nature)} · {words.term(tie.term)}"</small>
       <TieHistory tie={tie}/>
     </div>

@@ -6,6 +6,7 @@ import ../../src/ballots { Voting }
 import ../../src/outcomes
 import ../../src/threads { Stage }
 import ../../src/votes { Choice, Poll }
+import ./typed { NameList }
 import ./words
 
 pub view VotePanel(voting: Voting, stage: Stage, my_id: Str, is_officer: Bool) {
@@ -30,7 +31,7 @@ pub view VotePanel(voting: Voting, stage: Stage, my_id: Str, is_officer: Bool) {
       <small class="muted">"You can change your ballot until the vote is ended or canceled."</small>
     }
     <Ballots poll={voting.poll}/>
-    <p class="awaited">"Yet to vote: {words.names(voting.awaited)}."</p>
+    <p class="awaited">"Yet to vote: " <NameList names={voting.awaited}/> "."</p>
     <p class="terms muted">
       "It needs {voting.minimum.with_noun("counted ballot", "counted ballots")}. "
       "End of the wait: {locale.date_time(voting.wait_ends)}."
@@ -78,7 +79,7 @@ pub view Ballots(poll: Poll) {
     for ballot in poll.ballots.sorted_by(it => it.name[..]) key ballot.voter_id {
       <li>
         <span class.muted={ballot.bar is not none}>
-          "{ballot.name}: {words.choice(ballot.choice)}"
+          <bdi>{ballot.name}</bdi> ": {words.choice(ballot.choice)}"
         </span>
         if ballot.bar is some(bar) {
           " "

@@ -54,7 +54,3 @@ pub table bar(bar: Bar) -> Str {
 pub fn tally(tally: Tally) -> Text {
   "{tally.yes} yes, {tally.no} no and {tally.abstain.with_noun("abstention", "abstentions")}"
 }
-
-pub fn names(names: [Text]) -> Text {
-  if names.is_empty() { "Nobody" } else { locale.list(names) }
-}

@@ -1,5 +1,4 @@
 """Drives Chromium through its debugging pipe. A scene can't do this job, since it can't read pixels."""
-import base64
 import contextlib
 import json
 import os
@@ -37,7 +36,7 @@ class Tab:
 
     def run(self, function, *arguments):
         call = f"({function})(...{json.dumps(arguments)})"
-        reply = self.send("Runtime.evaluate", expression=call, returnByValue=True)
+        reply = self.send("Runtime.evaluate", expression=call, returnByValue=True, awaitPromise=True)
         assert "exceptionDetails" not in reply, reply
         return reply["result"].get("value")
 
@@ -85,7 +84,19 @@ class Tab:
         self.send("Emulation.setScriptExecutionDisabled", value=True)
 
     def picture(self):
-        return base64.b64decode(self.send("Page.captureScreenshot", optimizeForSpeed=True)["data"])
+        return self.send("Page.captureScreenshot", optimizeForSpeed=True)["data"]
+
+    def look_alike(self, first, second):
+        """Chromium shades a curve's edge a little differently from one drawing to the next."""
+        return first == second or self.run("""async (...pictures) => {
+          const [first, second] = await Promise.all(pictures.map(async picture => {
+            const image = await createImageBitmap(new Blob([Uint8Array.from(atob(picture), it => it.charCodeAt(0))]));
+            const canvas = new OffscreenCanvas(image.width, image.height).getContext("2d");
+            canvas.drawImage(image, 0, 0);
+            return canvas.getImageData(0, 0, image.width, image.height).data;
+          }));
+          return first.every((level, at) => Math.abs(level - second[at]) < 32);
+        }""", first, second)
 
 
 @contextlib.contextmanager

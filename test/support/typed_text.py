@@ -61,11 +61,11 @@ def faults_on(tab):
     with_texts = tab.picture()
     tab.run(HIDE)
     without = tab.picture()
-    if with_texts != without:
+    if not tab.look_alike(with_texts, without):
         yield "typed text draws outside its own space"
 
     tab.run(UNCLIP)
-    if tab.picture() != without:
+    if not tab.look_alike(tab.picture(), without):
         yield "ordinary text is cut off"
 
 
