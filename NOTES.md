@@ -1,7 +1,7 @@
 # Notes
 
 ## Open questions
-- Should an applicant's other applications include one that the reader is shut out of, as by a tie to its partner? The ticket lists them all, but rule 1 allows only the title, and even a bare title there would give away whose application it is. So it's left out of the list and the total, and two readers can see different totals.
+None.
 
 ## Rules that always hold
 Who may see and do what:

@@ -9,7 +9,7 @@ Open http://127.0.0.1:8080, sign in as that first secretary, and invite the comm
 NOTES.md says who may do what. In the code, start with src/conflicts.stet, which decides who is shut out, and then src/access.stet and src/rules.stet. A vote is run by src/votes.stet, counted in src/ballots.stet and ended in src/outcomes.stet. An applicant's other applications come from src/track_record.stet. The screens are in site/src/.
 
 ## What's proved, and what's only tested
-The proofs are about what the server saves and sends. A rule marked **(always)** is proved of every change that the server can make, so a feature that's added later has to keep it too. The others are proved of today's features.
+The proofs are about what the server saves and sends, apart from one about matching a typed name. A rule marked **(always)** is proved of every change that the server can make, so a feature that's added later has to keep it too. The others are proved of today's features.
 
 The *officers* are the chair and the secretary. Someone is *eligible* in a thread if they're a serving member or the chair, and aren't shut out of it. "No tie" means none that still shuts them out.
 
@@ -21,6 +21,7 @@ The *officers* are the chair and the secretary. Someone is *eligible* in a threa
 - No change that you make lets your own account back into a thread. You can't give your tie an end date before the last one that an officer gave it. **(always)**
 - Correcting your own tie lifts no block for the next 20 months, though a tie that you end does run out. The exact limit of three months on backdating is only tested.
 - Your list has all of your ties and nobody else's, and only an officer gets the register of everyone's.
+- The register is sent every tie, with the name that it was declared under and each name that's linked to that now. Searching by those names, and which is shown as the main one, are only tested.
 
 **Someone who is shut out**
 - The board and the thread send them only the title. Whatever they try to do in that thread, the answer tells them no more.
@@ -64,11 +65,13 @@ The *officers* are the chair and the secretary. Someone is *eligible* in a threa
 - Linking moves all of one organization's names, and no others. Separating moves just one name, and those that are on record as having come with it. Keeping that record right through later separations is only tested.
 - Linking a main name and at once separating it leaves everyone shut out of just what they were before.
 - Links never form a chain or a circle, and nobody is given a name that someone else has. **(always)**
+- Typed text is only matched to an organization's name that counts as the same, and always is if there's just one. Of several, it's only matched to one that's spelled as typed. That the forms go by this match is only tested.
 
 These rules go by the ties, links, roles and minimum that are saved. The officers can change those, even while they're shut out, and so can sway a thread or a vote without breaking a rule. See Limits.
 
 ### Only tested
-- **The whole page,** including its wording, the board's tabs, and that its forms send what was typed.
+- **The whole page,** including its wording, the board's tabs, and that its forms send what was typed. Generated scenes check that Enter chooses only the organization that was typed, that a vote is called on the amount that its form opened with or was given, and that Reopen asks first and never undoes a newer closing.
+- **That typed text keeps to its own space, and ordinary text shows whole.** test/typed_text.sh compares pictures of each screen, in Chromium alone and with whatever fonts are installed. In a toast, a question or a refusal, a name is only kept inside that message.
 - **That a valid request is accepted,** wherever a rule above doesn't say so. That covers editing, closing, reopening, ending a vote, correcting a tie, linking, separating, naming and setting the minimum.
 - **That nothing leaks some other way,** such as an application's partners, a tie's kind and note, or an email address. src/secrets.tests and src/access.tests try for that.
 - **That only the secretary manages people.**
@@ -83,12 +86,13 @@ Two rules aren't proved, but are checked on every change: each person has the ro
 
 The proofs trust Stet's store, its sign-in and the server's clock. They don't cover a call that panics, or what can be learned from how long a reply takes. src/model.tests plays generated histories against a plain model, to catch a panic or a wrong refusal.
 
-The page uses Stet's data table, combobox, dialogs, menus, tabs and toasts. The board, a vote's ballots, your own ties and the directory are plain lists and not data tables, since they have no columns to compare. So are an applicant's other applications, which have one fixed order and have to be compact on a phone, where the data table would make each a card.
+The page uses Stet's data table, combobox, dialogs, menus, tabs and toasts. The organization picker puts its own field and chips on the combobox's list, since in MultiSelect, Enter always takes the first option. The board, a vote's ballots, your own ties and the directory are plain lists and not data tables, since they have no columns to compare. So are an applicant's other applications, which have one fixed order and have to be compact on a phone, where the data table would make each a card.
 
 ## Limits
 The app can't know of a tie that nobody declares, or take back what someone has already read. It also trusts the officers.
 - **An officer who is shut out of a thread can still sway it from outside.** They can lower the minimum, though the thread then says so and a vote under way keeps its own. If it lists an organization that they have no tie to, they can let someone in by striking out a tie to that, or put someone out by linking a name to it. That also decides whether the person's ballot counts. No thread notes a link or a separation.
 - **The secretary controls the accounts.** They can remove members, demote or remove another secretary, or invite a second account of their own as a chair, and read and close a thread from there. A new name shows on old posts. They can give someone a name that only looks like another's, or one that they've freed by renaming its owner.
+- **Ties belong to an account.** Someone who is invited again under a new address starts with no ties, and the ties that they declare there don't mark the old account's posts or ballots.
 - **The officers can sway a vote.** The secretary can stop a ballot from counting by marking its voter as left or making them a secretary, even while shut out, and can add voters. An officer can cancel a vote that's going the other way, or call one with no wait and end it at the minimum. By lowering the minimum to 1 first, a chair can make an award alone. The thread shows each ballot, counted or not, and each call and cancellation.
 - **Everyone can see the directory.** A name shows as soon as it's added, and its id shows when that was. So someone who is shut out can guess that it was added for the application that was opened next. Renaming an organization changes how it's shown everywhere, even on a closed application.
 - **Warnings follow the organizations that are listed now.** Once their tie has run out, an officer can take the warning off their own old post by taking the organization off the application. The thread notes that edit. Separating a name or striking out a tie can also lift a warning or a doubt, and no thread notes that.
