@@ -6,8 +6,8 @@ import widgets/relative_time { RelativeTime }
 import ../../src/threads { Entry, Minute, Thread, Warning }
 import ./layout { AskBeforeLeaving }
 import ./outcome_forms { OutcomeBadge }
-import ./vote_panel { Ballots }
 import ./typed { NameList }
+import ./vote_panel { Ballots }
 import ./words
 
 pub view Discussion(thread: Thread) {
