@@ -2,15 +2,14 @@ import calls { Edit, Seen }
 import server/access_test { Customer }
 import server/scenarios { anonymous }
 import server/two_worlds
-import ./account { signed_in }
-import ./committee { open }
 import ./main { play }
 import ./organizations
 import ./outcomes
-import ./people { id_of, joined }
+import ./people
 import ./quorum
-import ./threads { read }
-import ./votes { all_vote, end_vote, motion }
+import ./votes
+import ./support/accounts { id_of, joined, signed_in }
+import ./support/steps { all_vote, end_vote, motion, open, read }
 
 // The committee all work on the same data, so this tests the roles. It finds each export by itself.
 test "each route refuses those whose role doesn't allow it" with scenarios {

@@ -2,12 +2,13 @@ import calls { Seen }
 import tasks
 import test_tabs { css }
 import server/scenarios { wait }
-import ./board { shut_out_of }
-import ./committee { Committee, convene, declare, organization_id }
+import ./board
 import ./main { play }
 import ./outcomes
-import ./threads { read }
-import ./ties { pick }
+import ./threads
+import ./support/committee { Committee, convene }
+import ./support/forms { pick }
+import ./support/steps { declare, organization_id, read, shut_out_of }
 
 test "the secretary opens a thread, and a tied member sees only its title"
     with scenarios, test_tabs {

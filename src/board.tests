@@ -2,16 +2,13 @@ import calls { Edit }
 import test_tabs { css }
 import server/scenarios { TestClient, kill, start, wait }
 import ./applications { Details }
-import ./committee { Committee, convene, declare, open }
 import ./main { play }
-import ./people { joined }
 import ./threads
 import ./ties
-import ./votes { all_vote, end_vote }
-
-pub fn shut_out_of(person: TestClient) -> List<Text> {
-  person.send(Server.board.list()).stepped_out.map(it => it.title)
-}
+import ./votes
+import ./support/accounts { joined }
+import ./support/committee { Committee, convene }
+import ./support/steps { all_vote, declare, end_vote, open, shut_out_of }
 
 test "a tie to the applicant or any partner shuts out anyone, from that application alone"
     with scenarios {

@@ -7,9 +7,10 @@ import ./applications { Details }
 import ./board
 import ./outcomes
 import ./state { Organization, Person, State }
-import ./terms { Term, day, moment }
+import ./terms { Term }
 import ./threads
 import ./ties { Declaration }
+import ./support/dates { day, moment }
 
 const many = 3_000
 

@@ -2,8 +2,9 @@ import server/backend
 import server/private_rows { Private }
 import ./board
 import ./state { Dossier, Organization, Person, Tie }
-import ./terms { Term, ended, moment }
+import ./terms { Term }
 import ./threads
+import ./support/dates { ended, moment }
 
 // Sam closed this thread in March 2027 under an older release, with Ann and both Bos eligible, and
 // then edited it. An earlier closing had counted Cy.

@@ -13,11 +13,12 @@ import ./outcomes
 import ./quorum
 import ./roles { Role }
 import ./state { Ballot, Choice, Outcome, Poll, State, Tally }
-import ./terms { Term, day }
+import ./terms { Term }
 import ./threads
 import ./ties
 import ./track_record { Line, TrackRecord }
 import ./votes
+import ./support/dates { day, ended }
 
 table Who | role: Role {
   ann     | :member

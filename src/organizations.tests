@@ -1,12 +1,11 @@
 import tasks
 import test_tabs { css }
 import server/scenarios { TestClient }
-import ./account { signed_in }
-import ./board { shut_out_of }
-import ./committee { Committee, convene, declare, open, organization_id }
 import ./main { play }
-import ./people { joined }
-import ./ties { pick }
+import ./support/accounts { joined, signed_in }
+import ./support/committee { Committee, convene }
+import ./support/forms { pick }
+import ./support/steps { as_seen, declare, link_names, open, organization_id, shut_out_of }
 
 test "the directory is in order, and refuses another spelling of a name" with scenarios, test_tabs {
   play(() => {
@@ -22,15 +21,6 @@ test "the directory is in order, and refuses another spelling of a name" with sc
     tab.type("Search", "zoo")
     expect tab.is_visible("No organization matches that.")
   })
-}
-
-pub fn as_seen(person: TestClient, name: Str) -> Seen<Organization> {
-  directory = person.send(Server.organizations.list())
-  Seen.of(directory.first_where(it => it.name == name) else panic("not listed"))
-}
-
-pub fn link_names(officer: TestClient, name: Str, other: Str) {
-  officer.send(Server.organizations.link(as_seen(officer, name), organization_id(officer, other)))
 }
 
 test "a tie under another name counts while the names are linked" with scenarios, test_tabs {

@@ -2,12 +2,14 @@ import calls { Edit }
 import tasks
 import test_tabs { css }
 import server/scenarios { TestClient, wait }
-import ./committee { Committee, convene, declaration, declare }
 import ./main { play }
-import ./people { id_of, joined }
-import ./threads { read }
-import ./ties { set_term }
-import ./votes { all_vote, end_vote }
+import ./people
+import ./threads
+import ./ties
+import ./votes
+import ./support/accounts { id_of, joined }
+import ./support/committee { Committee, convene }
+import ./support/steps { all_vote, declaration, declare, end_vote, read, set_term }
 
 test "the chair closes a thread, which records who was left, and reopens it"
     with scenarios, test_tabs {

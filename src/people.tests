@@ -2,22 +2,10 @@ import calls { Edit }
 import tasks
 import test_tabs { css }
 import server/scenarios { TestClient, anonymous, becomes_true, checkpoint, start, wait }
-import ./account { mailed_code, signed_in }
+import ./account
 import ./main { play }
 import ./reset
-
-// Returns someone whom the secretary has invited, and who has accepted.
-pub fn joined(name: Str, role: Role = :member) -> TestClient {
-  (secretary, since) = (signed_in("secretary"), checkpoint())
-  secretary.send(Server.people.invite(name, "{name.lower_ascii()}@example.com", role))
-  anonymous().send(Server.reset.set_password(mailed_code(name, since), "a-password"))
-  signed_in(name)
-}
-
-pub fn id_of(name: Str) -> Text {
-  everyone = signed_in("secretary").send(Server.people.list())
-  copy (everyone.first_where(it => it.name == name) else panic("not listed")).id
-}
+import ./support/accounts { id_of, joined, mailed_code, signed_in }
 
 test "the secretary invites someone, changes their role and name, and marks them as left"
     with scenarios, test_tabs {

@@ -1,13 +1,14 @@
 // A form has to save just the organizations that someone chose.
 import test_tabs { BrowserTab, css }
 import server/scenarios { TestClient, wait }
-import ./account { signed_in }
-import ./board { shut_out_of }
-import ./committee { Committee, convene_with_similar_names, declare }
+import ./board
 import ./main { play }
-import ./organizations { link_names }
-import ./threads { read }
-import ./ties { pick }
+import ./organizations
+import ./ties
+import ./support/accounts { signed_in }
+import ./support/committee { Committee, convene_with_similar_names }
+import ./support/forms { pick }
+import ./support/steps { declare, link_names, read, shut_out_of }
 
 // ## Adding a name
 // That takes a call, and people carry on meanwhile, however slow it is.

@@ -1,10 +1,12 @@
 import test_tabs { css }
 import server/scenarios { wait }
-import ./committee { Committee, convene, declare, open }
 import ./main { play }
-import ./people { id_of }
-import ./threads { read }
-import ./ties { pick }
+import ./people
+import ./threads
+import ./support/accounts { id_of }
+import ./support/committee { Committee, convene }
+import ./support/forms { pick }
+import ./support/steps { declare, open, read }
 
 test "the board and the thread warn once too few are left, and not before"
     with scenarios, test_tabs {

@@ -1,9 +1,10 @@
 import test_tabs { css }
 import server/scenarios
-import ./committee { Committee, convene }
 import ./main { play }
-import ./people { id_of }
-import ./terms { moment }
+import ./people
+import ./support/accounts { id_of }
+import ./support/committee { Committee, convene }
+import ./support/dates { moment }
 
 test "a review lasts a year" {
   var db = State {}

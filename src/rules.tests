@@ -4,7 +4,8 @@ import server/members
 import server/private_rows { Private }
 import ./roles
 import ./state { Application, Choice, Dossier, Entry, Organization, Vote }
-import ./terms { Term, ended, moment }
+import ./terms { Term }
+import ./support/dates { ended, moment }
 
 fn now() -> Moment { moment("2027-03-01T15:00:00Z") }
 

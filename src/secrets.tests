@@ -4,15 +4,17 @@ import calls { Edit, Seen }
 import server/scenarios
 import server/two_worlds
 import ./applications { Details }
-import ./committee { Committee, convene, declaration, declare, open, organization_id }
 import ./main { play }
 import ./outcomes
-import ./people { id_of }
+import ./people
 import ./quorum
-import ./threads { read }
+import ./threads
 import ./ties
 import ./track_record
-import ./votes { all_vote, motion }
+import ./votes
+import ./support/accounts { id_of }
+import ./support/committee { Committee, convene }
+import ./support/steps { all_vote, declaration, declare, motion, open, organization_id, read }
 
 test "whatever their role, someone who is shut out learns nothing but the title" with scenarios {
   set_time_limit(10m)

@@ -1,6 +1,4 @@
-pub fn day(text: Str) -> Date { Date.parse(text) else panic("not a date") }
-pub fn moment(text: Str) -> Moment { time.parse(text) else panic("not a time") }
-pub fn ended(text: Str) -> Term { :ended(day(text)) }
+import ./support/dates { day, ended, moment }
 
 test "a past tie blocks through its second anniversary" {
   expect ended("2025-03-01").blocks_on(day("2027-03-01"))

@@ -3,15 +3,11 @@ import tasks
 import test_tabs { css }
 import server/scenarios { TestClient, anonymous, becomes_true, wait }
 import ./applications { Details }
-import ./committee { Committee, convene, declaration, declare, open, organization_id }
 import ./main { play }
-import ./organizations { link_names }
-import ./ties { pick }
-
-pub fn read(person: TestClient, id: Str) -> Thread {
-  :admitted(found) = person.send(Server.threads.visit(id)) else panic("they're shut out")
-  found
-}
+import ./ties
+import ./support/committee { Committee, convene }
+import ./support/forms { pick }
+import ./support/steps { declaration, declare, link_names, open, organization_id, read }
 
 // ## Through the page
 

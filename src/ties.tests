@@ -1,18 +1,14 @@
 import test_tabs { BrowserTab, css }
 import server/scenarios { TestClient, wait }
-import ./account { signed_in }
-import ./board { shut_out_of }
-import ./committee { Committee, convene }
 import ./main { play }
-import ./organizations { as_seen, link_names }
-import ./people { joined }
-import ./terms { ended }
-import ./threads { read }
-
-// Types in an organization picker, and chooses one of the options.
-pub fn pick(tab: BrowserTab, field: Str, typed: Str, option: Str) {
-  tab.type(field, typed)
-  tab.click(css("[role=option]", text: option))
+import ./organizations
+import ./threads
+import ./support/accounts { joined, signed_in }
+import ./support/committee { Committee, convene }
+import ./support/dates { ended }
+import ./support/forms { pick }
+import ./support/steps {
+  as_seen, declare, link_names, open, organization_id, read, set_term, shut_out_of,
 }
 
 test "a member declares current and past ties, and sees what each does" with scenarios, test_tabs {
@@ -106,7 +102,7 @@ fn declare_past_tie(tab: BrowserTab, end: Str) {
 test "a member ends their own tie, but can't backdate it to get in" with scenarios, test_tabs {
   play(() => {
     ann = convene().ann
-    committee.declare(ann, "Clinic")
+    declare(ann, "Clinic")
     tab = ann.open_tab("/ties")
     tab.click("Update Ann's tie to Clinic")
     tab.type("This tie", "ended")
@@ -120,16 +116,10 @@ test "a member ends their own tie, but can't backdate it to get in" with scenari
   })
 }
 
-// Corrects the owner's newest tie.
-pub fn set_term(person: TestClient, owner: TestClient, term: Term) {
-  tie = owner.send(Server.ties.mine())[0]
-  _ = person.send(Server.ties.correct(tie.id, Edit.of(tie.term, term), ""))
-}
-
 test "a member can't date their tie's end before the date that an officer gave it" with scenarios {
   play(() => {
     Committee { secretary, ann, bo, .. } = convene()
-    for person in [ann, bo] { committee.declare(person, "Clinic") }
+    for person in [ann, bo] { declare(person, "Clinic") }
     set_term(secretary, ann, ended("2027-02-19"))
     for term in [ended("2027-02-24"), :current, ended("2027-02-19")] {
       expect set_term(ann, ann, ended("2027-02-18")) fails e and e.kind is :forbidden
@@ -145,8 +135,8 @@ test "an officer strikes out a mistake, which lifts the block and the warning"
   play(() => {
     Committee { ann, bo, dee, meals, .. } = convene()
     ann.send(Server.threads.post(meals, "Fund it."))
-    committee.declare(ann, "Clinic")
-    committee.declare(bo, "Choir", ended: "2026-05-01")
+    declare(ann, "Clinic")
+    declare(bo, "Choir", ended: "2026-05-01")
     tab = dee.open_tab("/register")
     expect tab.texts(css("td strong")) == ["Ann", "Bo"]
     expect tab.texts(css("td .badge")) == ["Blocks while current", "Blocks through May 1, 2028"]
@@ -165,7 +155,7 @@ test "nobody strikes out their own tie, or one to an organization of theirs" wit
   play(() => {
     Committee { secretary, ann, bo, dee, .. } = convene()
     for person in [ann, dee, secretary] {
-      committee.declare(person, "Clinic")
+      declare(person, "Clinic")
       for owner in [ann, person] {
         id = owner.send(Server.ties.mine())[0].id
         striking = Server.ties.correct(id, Edit.of(Term.current, :mistaken), "")
@@ -182,7 +172,7 @@ test "a correction from a screen that's out of date, or into the future, is refu
     with scenarios {
   play(() => {
     Committee { ann, dee, .. } = convene()
-    committee.declare(ann, "Clinic", ended: "2026-01-01")
+    declare(ann, "Clinic", ended: "2026-01-01")
     (id, seen) = (ann.send(Server.ties.mine())[0].id, ended("2026-01-01"))
     expect ann.send(Server.ties.correct(id, Edit.of(seen, ended("2062-01-01")), "")) fails e
       and e.kind is :invalid
@@ -207,7 +197,7 @@ test "a search for a name finds the ties to those that are linked to it" with sc
     _ = dee.send(Server.organizations.add("Pantry"))
     link_names(dee, "Pantry", "Food Bank")
     for (person, name) in [(ann, "Food Bank"), (cy, "Pantry"), (bo, "Clinic")] {
-      committee.declare(person, name)
+      declare(person, name)
     }
 
     tab = dee.open_tab("/register")
@@ -237,8 +227,8 @@ test "a search for an organization shows just those whose ties shut them out of 
     clients = members.map(name => joined(name))
     for at, name in names {
       _ = secretary.send(Server.organizations.add(name))
-      _ = committee.open(secretary, "Request {at}", name)
-      committee.declare(clients[at], name)
+      _ = open(secretary, "Request {at}", name)
+      declare(clients[at], name)
     }
 
     tab = secretary.open_tab("/register")
@@ -255,7 +245,7 @@ test "a search for an organization shows just those whose ties shut them out of 
           secretary.send(Server.organizations.separate(as_seen(secretary, names[Int(group)])))
         :rename(group) => {
           was = copy names[Int(group)]
-          id = committee.organization_id(secretary, was)
+          id = organization_id(secretary, was)
           names[Int(group)] =
             secretary.send(Server.organizations.rename(id, Edit.of(was, "St. Zoë's No{step}")))
         }

@@ -2,18 +2,16 @@ import calls { Edit, Seen }
 import test_tabs { BrowserTab, css }
 import server/private_rows { Private }
 import server/scenarios { TestClient, wait }
-import ./account { signed_in }
 import ./applications { Details }
 import ./board
-import ./committee { declare, organization_id }
 import ./main { play }
-import ./people { joined }
 import ./state { Dollars }
-import ./terms { moment }
-import ./threads { read }
-import ./votes { all_vote, end_vote }
-import ./organizations { as_seen, link_names }
+import ./votes
+import ./organizations
 import ./outcomes
+import ./support/accounts { joined, signed_in }
+import ./support/dates { moment }
+import ./support/steps { all_vote, as_seen, declare, end_vote, link_names, organization_id, read }
 
 // Ann, Bo, Cy and Ed are members, and Dee is the chair. The rest are the ids of applications.
 data Past {

@@ -5,27 +5,17 @@ import server/backend
 import server/saved_state
 import server/scenarios { TestClient, kill, start, wait }
 import ./applications { Details }
-import ./committee { Committee, convene, declaration, declare }
 import ./main { play }
 import ./outcomes
-import ./people { id_of, joined }
+import ./people
 import ./state { Dollars, Organization, Person }
-import ./terms { moment }
-import ./threads { read }
-import ./ties { pick, set_term }
-
-// Names the vote that's under way, as someone's screen would.
-pub fn motion(reader: TestClient, id: Str) -> Seen<Motion> {
-  Seen.of(read(reader, id).stage.voting?.motion else panic("no vote is under way"))
-}
-
-pub fn all_vote(voters: [TestClient], id: Str, choice: Choice) {
-  for voter in voters { voter.send(Server.votes.cast(motion(voter, id), choice)) }
-}
-
-pub fn end_vote(officer: TestClient, id: Str) {
-  officer.send(Server.outcomes.end_vote(Seen.of(read(officer, id).stage)))
-}
+import ./threads
+import ./ties
+import ./support/accounts { id_of, joined }
+import ./support/committee { Committee, convene }
+import ./support/dates { moment }
+import ./support/forms { pick }
+import ./support/steps { all_vote, declaration, declare, end_vote, motion, read, set_term }
 
 // ## Calling a vote
 

@@ -1,11 +1,8 @@
 // The committee that most scenes begin with.
 import server/scenarios { TestClient }
-import ./account { signed_in }
-import ./applications { Details }
-import ./organizations
-import ./people { joined }
-import ./terms { day }
-import ./ties { Declaration }
+import ../organizations
+import ./accounts { joined, signed_in }
+import ./steps { open }
 
 // Ann, Bo and Cy are members, and Dee is the chair. Nobody has a tie yet. `meals` is the id of an
 // application by the Food Bank, whose partners are the Clinic and the Library.
@@ -47,31 +44,4 @@ fn seat(secretary: TestClient, meals: Str) -> Committee {
     dee: joined("Dee", :chair),
     meals,
   }
-}
-
-pub fn organization_id(person: TestClient, name: Str) -> Text {
-  directory = person.send(Server.organizations.list())
-  copy (directory.first_where(it => it.name == name) else panic("not listed")).id
-}
-
-pub fn open(secretary: TestClient, title: Str, applicant: Str, partners: [Str] = []) -> Text {
-  secretary.send(Server.applications.open(Details {
-    title,
-    applicant_id: organization_id(secretary, applicant),
-    partner_ids: partners.map(name => organization_id(secretary, name)),
-    amount: 12_500,
-    summary: "A year of running costs.",
-  }))
-}
-
-pub fn declaration(person: TestClient, organization: Str, ended: Str? = none) -> Declaration {
-  Declaration {
-    organization_id: organization_id(person, organization),
-    nature: :board,
-    ended: ended.map(text => day(text)),
-  }
-}
-
-pub fn declare(person: TestClient, organization: Str, ended: Str? = none) {
-  _ = person.send(Server.ties.declare(declaration(person, organization, ended)))
 }
