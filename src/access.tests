@@ -4,12 +4,12 @@ import server/scenarios { anonymous }
 import server/two_worlds
 import ./main { play }
 import ./organizations
-import ./outcomes
 import ./people
-import ./quorum
 import ./votes
 import ./support/accounts { id_of, joined, signed_in }
-import ./support/steps { all_vote, end_vote, motion, open, read }
+import ./support/steps {
+  add_organizations, change_minimum, close_thread, hold_vote, motion, open, reopen_thread,
+}
 
 // The committee all work on the same data, so this tests the roles. It finds each export by itself.
 test "each route refuses those whose role doesn't allow it" with scenarios {
@@ -31,16 +31,14 @@ test "only the secretary can tell what a member's email address is" with scenari
     )
 
     // The test can't make up what a screen has shown of a thread, or of its vote.
-    _ = bo.send(Server.quorum.set_minimum(Edit.of(3, 1)))
-    _ = bo.send(Server.organizations.add("Clinic"))
+    change_minimum(bo, 1)
+    add_organizations(bo, ["Clinic"])
     id = open(secretary, "Night nurse", "Clinic")
     bo.send(Server.votes.call(id, 100, 0))
     bo.send(Server.votes.cancel(motion(bo, id)))
-    bo.send(Server.votes.call(id, 100, 0))
-    all_vote([bo], id, :yes)
-    end_vote(bo, id)
-    bo.send(Server.outcomes.reopen(Seen.of(read(bo, id).stage)))
-    bo.send(Server.outcomes.close(Seen.of(read(bo, id).stage), :referred))
+    hold_vote(bo, id, 100, yes: [bo])
+    reopen_thread(bo, id)
+    close_thread(bo, id, :referred)
   })
 }
 

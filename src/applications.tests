@@ -8,7 +8,9 @@ import ./outcomes
 import ./threads
 import ./support/committee { Committee, convene }
 import ./support/forms { pick }
-import ./support/steps { declare, organization_id, read, shut_out_of }
+import ./support/steps {
+  close_thread, declare, edit_application, edit_of, organization_id, read, seen_stage, shut_out_of,
+}
 
 test "the secretary opens a thread, and a tied member sees only its title"
     with scenarios, test_tabs {
@@ -124,7 +126,7 @@ test "a closed application isn't edited until it's reopened, and the note gives 
     Committee { secretary, dee, meals, .. } = convene()
     office = secretary.open_tab("/applications/{meals}/edit")
     office.type("Dollars requested (optional)", "125000")
-    dee.send(Server.outcomes.close(Seen.of(read(dee, meals).stage), :referred))
+    close_thread(dee, meals, :referred)
     closed = read(dee, meals)
     wait(3s)
     office.click("Save")
@@ -143,9 +145,9 @@ test "a closed application isn't edited until it's reopened, and the note gives 
 test "of an edit and a closing at once, only one is saved" with scenarios {
   play(() => {
     Committee { secretary, dee, meals, .. } = convene()
-    seen = secretary.send(Server.applications.for_editing(meals))
-    editing = Server.applications.update(meals, Edit.of(seen, Details { ..seen, amount: 125_000 }))
-    closing = Server.outcomes.close(Seen.of(read(dee, meals).stage), :referred)
+    raise = edit_of(secretary, meals, it => it.amount = 125_000)
+    editing = Server.applications.update(meals, raise)
+    closing = Server.outcomes.close(seen_stage(dee, meals), :referred)
     replies = simulate(only: [], () => tasks.map_index(2, i => {
       if i == 0 { secretary.post_call(editing) } else { dee.post_call(closing) }
     }))
@@ -162,12 +164,7 @@ test "a note says when an amount is taken off or put on, and not when it stays"
     Committee { dee, meals, .. } = convene()
     edits: List<(Text, Int?)> = [("Lunches", 12_500), ("Lunches", none), ("Lunches", 800)]
     for (title, amount) in edits {
-      seen = dee.send(Server.applications.for_editing(meals))
-      _ = dee.send(Server.applications.update(meals, Edit.of(seen, Details {
-        ..seen,
-        title,
-        amount,
-      })))
+      edit_application(dee, meals, it => (it.title, it.amount) = (title, amount))
     }
 
     expect dee.open_tab("/applications/{meals}").texts(css(".event")) == [
@@ -193,19 +190,14 @@ test "an officer who adds a partner of their own is shut out by it" with scenari
 test "a member, a tied chair and an old screen can't take a partner off" with scenarios {
   play(() => {
     Committee { secretary, ann, dee, meals, .. } = convene()
-    seen = dee.send(Server.applications.for_editing(meals))
-    dropping = Server.applications.update(meals, Edit.of(seen, Details { ..seen, partner_ids: [] }))
+    dropping = Server.applications.update(meals, edit_of(dee, meals, it => it.partner_ids = []))
     declare(dee, "Library")
     for person in [ann, dee] {
       expect person.send(Server.applications.for_editing(meals)) fails e and e.kind is :forbidden
       expect person.send(dropping) fails e and e.kind is :forbidden
     }
 
-    _ = secretary.send(Server.applications.update(meals, Edit.of(seen, Details {
-      ..seen,
-      amount: 1,
-    })))
-
+    edit_application(secretary, meals, it => it.amount = 1)
     expect secretary.send(dropping) fails e and e.code == "changed_elsewhere"
   })
 }

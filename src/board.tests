@@ -1,14 +1,13 @@
 import calls { Edit }
 import test_tabs { css }
 import server/scenarios { TestClient, kill, start, wait }
-import ./applications { Details }
 import ./main { play }
 import ./threads
 import ./ties
 import ./votes
 import ./support/accounts { joined }
 import ./support/committee { Committee, convene }
-import ./support/steps { all_vote, declare, end_vote, open, shut_out_of }
+import ./support/steps { all_vote, declare, edit_application, end_vote, open, shut_out_of }
 
 test "a tie to the applicant or any partner shuts out anyone, from that application alone"
     with scenarios {
@@ -82,8 +81,7 @@ test "a card counts its posts, those with a warning, and what's new to the reade
 
     // An edit is news, but isn't a post. A bookmark can't be put past the end, or moved back.
     for count in [99, 1] { ann.send(Server.threads.mark_read(meals, count)) }
-    seen = dee.send(Server.applications.for_editing(meals))
-    _ = dee.send(Server.applications.update(meals, Edit.of(seen, Details { ..seen, amount: none })))
+    edit_application(dee, meals, it => it.amount = none)
     tab.reload()
     expect tab.texts(css(".facts span")) == ["4 posts", "1 with a warning", "1 new"]
     expect cy.open_tab("/").is_visible("3 new")

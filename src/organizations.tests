@@ -5,7 +5,10 @@ import ./main { play }
 import ./support/accounts { joined, signed_in }
 import ./support/committee { Committee, convene }
 import ./support/forms { pick }
-import ./support/steps { as_seen, declare, link_names, open, organization_id, shut_out_of }
+import ./support/steps {
+  add_organizations, as_seen, declare, link_names, open, organization_id, separate_name,
+  shut_out_of,
+}
 
 test "the directory is in order, and refuses another spelling of a name" with scenarios, test_tabs {
   play(() => {
@@ -26,7 +29,7 @@ test "the directory is in order, and refuses another spelling of a name" with sc
 test "a tie under another name counts while the names are linked" with scenarios, test_tabs {
   play(() => {
     Committee { ann, dee, .. } = convene()
-    _ = ann.send(Server.organizations.add("Pantry"))
+    add_organizations(ann, ["Pantry"])
     declare(ann, "Pantry")
     tab = dee.open_tab("/organizations")
     tab.click("Change Pantry")
@@ -52,7 +55,7 @@ test "a tie under another name counts while the names are linked" with scenarios
 test "a link carries an entry's other names with it, and can't go in a circle" with scenarios {
   play(() => {
     Committee { ann, dee, .. } = convene()
-    _ = ann.send(Server.organizations.add("Singers"))
+    add_organizations(ann, ["Singers"])
     declare(ann, "Singers")
     link_names(dee, "Library", "Singers")
     link_names(dee, "Singers", "Choir")
@@ -66,7 +69,7 @@ fn link_by_mistake() -> Committee {
   committee = convene()
   Committee { secretary, ann, .. } = committee
   _ = open(secretary, "Spring concert", "Choir")
-  _ = ann.send(Server.organizations.add("Pantry"))
+  add_organizations(ann, ["Pantry"])
   declare(ann, "Pantry")
   link_names(secretary, "Pantry", "Food Bank")
   expect shut_out_of(ann) == ["Weekend meals"]
@@ -92,10 +95,7 @@ test "a name that's separated takes back the names that it brought" with scenari
 test "it doesn't take back one that has been separated since" with scenarios {
   play(() => {
     Committee { secretary, ann, .. } = link_by_mistake()
-    for name in ["Pantry", "Food Bank"] {
-      secretary.send(Server.organizations.separate(as_seen(secretary, name)))
-    }
-
+    for name in ["Pantry", "Food Bank"] { separate_name(secretary, name) }
     expect secretary.send(Server.organizations.list()).all(it => it.same_as is none)
     expect shut_out_of(ann).is_empty()
   })

@@ -9,7 +9,10 @@ import ./ties
 import ./votes
 import ./support/accounts { id_of, joined }
 import ./support/committee { Committee, convene }
-import ./support/steps { all_vote, declaration, declare, end_vote, read, set_term }
+import ./support/steps {
+  all_vote, change_minimum, close_thread, declaration, declare, end_vote, hold_vote, read,
+  reopen_thread, seen_stage, set_term,
+}
 
 test "the chair closes a thread, which records who was left, and reopens it"
     with scenarios, test_tabs {
@@ -76,7 +79,7 @@ test "a minute doesn't warn if there were just enough members" with scenarios, t
   play(() => {
     Committee { ann, dee, meals, .. } = convene()
     declare(ann, "Clinic")
-    dee.send(Server.outcomes.close(Seen.of(read(dee, meals).stage), :referred))
+    close_thread(dee, meals, :referred)
     expect dee.open_tab("/applications/{meals}").texts(css(".minute p"))
       == ["Closed the thread: Referred", "Eligible: Bo, Cy, and Dee. Stepped out: Ann."]
   })
@@ -85,7 +88,7 @@ test "a minute doesn't warn if there were just enough members" with scenarios, t
 test "a thread isn't closed by someone who has missed a post or a late tie" with scenarios {
   play(() => {
     Committee { ann, dee, meals, .. } = convene()
-    seen = Seen.of(read(dee, meals).stage)
+    seen = seen_stage(dee, meals)
     if each(true, false) {
       declare(ann, "Clinic")
     } else {
@@ -101,7 +104,7 @@ test "nor by someone who has missed the late tie of a writer who has no seat" wi
   play(() => {
     Committee { secretary, dee, meals, .. } = convene()
     secretary.send(Server.threads.post(meals, "Their books are in order."))
-    seen = Seen.of(read(dee, meals).stage)
+    seen = seen_stage(dee, meals)
     declare(secretary, "Clinic")
     expect dee.send(Server.outcomes.close(seen, :referred)) fails e
       and e.code == "changed_elsewhere"
@@ -146,7 +149,7 @@ test "neither a member nor a tied chair can close or reopen a thread" with scena
   play(() => {
     Committee { ann, dee, meals, .. } = convene()
     declare(dee, "Clinic")
-    seen = Seen.of(read(ann, meals).stage)
+    seen = seen_stage(ann, meals)
     for person in [ann, dee] {
       expect person.send(Server.outcomes.close(seen, :referred)) fails e and e.kind is :forbidden
       expect person.send(Server.outcomes.reopen(seen)) fails e and e.kind is :forbidden
@@ -159,19 +162,12 @@ test "neither a member nor a tied chair can close or reopen a thread" with scena
 // The secretary closes the thread, after reopening it if need be. Any vote is on $8,000.
 fn close_as(committee: Committee, outcome: Outcome) {
   Committee { secretary, ann, bo, cy, meals, .. } = committee
-  thread = read(secretary, meals)
-  if thread.outcome is not none {
-    secretary.send(Server.outcomes.reopen(Seen.of(thread.stage)))
+  if read(secretary, meals).outcome is not none { reopen_thread(secretary, meals) }
+  match outcome {
+    :recommended => hold_vote(secretary, meals, 8_000, yes: [ann, bo, cy])
+    :declined => hold_vote(secretary, meals, 8_000, no: [ann, bo, cy])
+    :withdrawn | :referred => close_thread(secretary, meals, outcome)
   }
-
-  if outcome is :withdrawn | :referred {
-    secretary.send(Server.outcomes.close(Seen.of(read(secretary, meals).stage), outcome))
-    return
-  }
-
-  secretary.send(Server.votes.call(meals, 8_000, 0))
-  all_vote([ann, bo, cy], meals, if outcome is :recommended { :yes } else { :no })
-  end_vote(secretary, meals)
 }
 
 test "Reopen asks first, and says that the award would come off" with scenarios, test_tabs {
@@ -258,10 +254,6 @@ test "a closing is only undone by a yes to a question about that very closing" (
 
 // ## Ties that come to light after a closing
 
-fn close_as_referred(officer: TestClient, id: Str) {
-  officer.send(Server.outcomes.close(Seen.of(read(officer, id).stage), :referred))
-}
-
 // These two give the warnings on a closed thread, and the badges on its card.
 fn alerts(reader: TestClient, id: Str) -> List<Text> {
   tab = reader.open_tab("/applications/{id}")
@@ -283,7 +275,7 @@ test "a closed thread names those with a tie, and says when that leaves too few"
     with scenarios, test_tabs {
   play(() => {
     Committee { secretary, bo, cy, dee, meals, .. } = convene()
-    close_as_referred(dee, meals)
+    close_thread(dee, meals, :referred)
     declare(dee, "Food Bank")
     just_dee: List<Text> = [
       "Dee was in the room at the closing, and has a tie to this application.",
@@ -298,7 +290,7 @@ test "a closed thread names those with a tie, and says when that leaves too few"
     ]
     short: List<Text> = ["Referred", "Someone with a tie took part", "Closed with too few"]
     expect alerts(bo, meals) == both and badges(bo) == short
-    _ = secretary.send(Server.quorum.set_minimum(Edit.of(3, 1)))
+    change_minimum(secretary, 1)
     _ = joined("Ed")
     expect alerts(bo, meals) == both and badges(bo) == short
     expect bo.open_tab("/applications/{meals}").texts(css(".minute p"))
@@ -317,7 +309,7 @@ test "a closed thread names those with a tie, and says when that leaves too few"
 test "it names the secretary who closed it, though they had no seat" with scenarios, test_tabs {
   play(() => {
     Committee { secretary, bo, meals, .. } = convene()
-    close_as_referred(secretary, meals)
+    close_thread(secretary, meals, :referred)
     secretary.send(Server.people.set_left(id_of("Ann"), true))
     expect alerts(bo, meals).is_empty() and badges(bo) == ["Referred"]
     declare(secretary, "Food Bank")
@@ -355,7 +347,7 @@ test "a late tie takes a ballot out of the tally, and the other outcome puts it 
     tab.reload()
     expect tab.texts(css("hgroup .badge")) == ["Recommended", "Award: $10,000", "Outcome in doubt"]
 
-    dee.send(Server.outcomes.reopen(Seen.of(read(dee, meals).stage)))
+    reopen_thread(dee, meals)
     tab.reload()
     expect tab.count(css("hgroup .badge")) == 0 and tab.count(css(".alert")) == 0
     expect tab.texts(css(".minute")) == record and tab.count(css(".vote")) == 0
@@ -370,10 +362,7 @@ test "so does a tie that leaves too few ballots, until it's struck out" with sce
   play(() => {
     Committee { secretary, ann, bo, cy, dee, meals } = convene()
     ed = joined("Ed")
-    dee.send(Server.votes.call(meals, 10_000, 0))
-    all_vote([ann, bo], meals, :yes)
-    all_vote([cy], meals, :abstain)
-    end_vote(dee, meals)
+    hold_vote(dee, meals, 10_000, yes: [ann, bo], abstain: [cy])
 
     declare(ed, "Food Bank")
     just_ed: List<Text> = ["Ed was in the room at the closing, and has a tie to this application."]
@@ -396,10 +385,7 @@ test "so does a tie that leaves too few ballots, until it's struck out" with sce
 test "a Declined is in doubt if a tied member's no decided it" with scenarios, test_tabs {
   play(() => {
     Committee { ann, bo, cy, dee, meals, .. } = convene()
-    dee.send(Server.votes.call(meals, 10_000, 0))
-    all_vote([ann, bo], meals, :yes)
-    all_vote([cy, dee], meals, :no)
-    end_vote(dee, meals)
+    hold_vote(dee, meals, 10_000, yes: [ann, bo], no: [cy, dee])
     declare(cy, "Food Bank")
     expect badges(bo) == ["Declined", "Someone with a tie took part", "Outcome in doubt"]
   })
@@ -421,7 +407,7 @@ test "whatever happens after a closing, only the ties of those who had a part in
     names: List<Text> = ["Ann", "Bo", "Cy", "Dee", "Secretary"]
     ids = names.map(name => id_of(name))
     if is_ann_out { declare(people[0], "Clinic") }
-    close_as_referred(people[Int(if is_by_chair { Who.dee } else { Who.secretary })], meals)
+    close_thread(people[Int(if is_by_chair { Who.dee } else { Who.secretary })], meals, :referred)
 
     var tied = Set<Who>(), gone = Set<Who>()
     for step, event in events {
@@ -439,8 +425,7 @@ test "whatever happens after a closing, only the ties of those who had a part in
           gone.add(who)
         }
         :loses_seat(who) => eve.send(Server.people.set_role(ids[Int(who)], :secretary))
-        :minimum_is_one =>
-          _ = eve.send(Server.quorum.set_minimum(Edit.of(eve.send(Server.quorum.minimum()), 1)))
+        :minimum_is_one => change_minimum(eve, 1)
         :ed_joins => if not gone.has(:secretary) { _ = joined("Ed{step}") }
       }
     }

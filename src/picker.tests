@@ -8,16 +8,16 @@ import ./ties
 import ./support/accounts { signed_in }
 import ./support/committee { Committee, convene_with_similar_names }
 import ./support/forms { pick }
-import ./support/steps { declare, link_names, read, shut_out_of }
+import ./support/steps { add_organizations, declare, link_names, read, shut_out_of }
 
 // ## Adding a name
 // That takes a call, and people carry on meanwhile, however slow it is.
 
-const listed: List<Text> = ["Choir", "Clinic", "Library", "Zoo"]
+const listed: [Str] = ["Choir", "Clinic", "Library", "Zoo"]
 
 fn open_screen(address: Str) -> BrowserTab {
   secretary = signed_in("secretary")
-  for name in listed { _ = secretary.send(Server.organizations.add(name)) }
+  add_organizations(secretary, listed)
   secretary.open_tab(address)
 }
 
@@ -179,7 +179,7 @@ test "a linked name can be typed there, and stands for its main one" with scenar
 test "the arrows can pass over the name that was typed" with scenarios, test_tabs {
   play(() => {
     secretary = convene_with_similar_names().secretary
-    _ = secretary.send(Server.organizations.add("Zoo"))
+    add_organizations(secretary, ["Zoo"])
     place = each(Place.link, :tie)
     tab = open_form(secretary, place)
     tab.type(place.field, "food bank")
@@ -206,10 +206,7 @@ test "Enter takes no neighbor of a name that's already chosen, or of no name at 
 test "if several names fit, Enter leaves the choice to the person" with scenarios, test_tabs {
   play(() => {
     tab = open_screen("/ties")
-    for name in ["A Theatre Arc", "Arc", "TheArc"] {
-      _ = signed_in("secretary").send(Server.organizations.add(name))
-    }
-
+    add_organizations(signed_in("secretary"), ["A Theatre Arc", "Arc", "TheArc"])
     tab.reload()
     tab.click("Declare a tie")
     enter(tab, "Organization", "The Arc")

@@ -6,7 +6,7 @@ import ./threads
 import ./support/accounts { id_of }
 import ./support/committee { Committee, convene }
 import ./support/forms { pick }
-import ./support/steps { declare, open, read }
+import ./support/steps { change_minimum, declare, open, read }
 
 test "the board and the thread warn once too few are left, and not before"
     with scenarios, test_tabs {
@@ -76,12 +76,12 @@ test "a thread says who changed the minimum after it was opened" with scenarios,
     tab = bo.open_tab("/applications/{meals}")
     expect tab.screen().contains("Too few are left to talk.")
     wait(24h)
-    _ = dee.send(Server.quorum.set_minimum(Edit.of(3, 2)))
+    change_minimum(dee, 2)
     wait(24h)
     expect tab.texts(css(".alert")) == ["Dee changed the minimum from 3 to 2 on Mar 2, 2027."]
 
     // Saving the same number doesn't write over that.
-    _ = secretary.send(Server.quorum.set_minimum(Edit.of(2, 2)))
+    change_minimum(secretary, 2)
     tab.reload()
     expect tab.texts(css(".alert")) == ["Dee changed the minimum from 3 to 2 on Mar 2, 2027."]
     expect dee.send(Server.threads.visit(meals)) == :stepped_out("Weekend meals")

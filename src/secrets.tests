@@ -7,14 +7,16 @@ import ./applications { Details }
 import ./main { play }
 import ./outcomes
 import ./people
-import ./quorum
 import ./threads
 import ./ties
 import ./track_record
 import ./votes
 import ./support/accounts { id_of }
 import ./support/committee { Committee, convene }
-import ./support/steps { all_vote, declaration, declare, motion, open, organization_id, read }
+import ./support/steps {
+  all_vote, change_minimum, close_thread, declaration, declare, edit_of, motion, open,
+  organization_id, seen_stage,
+}
 
 test "whatever their role, someone who is shut out learns nothing but the title" with scenarios {
   set_time_limit(10m)
@@ -23,23 +25,21 @@ test "whatever their role, someone who is shut out learns nothing but the title"
     secretary.send(Server.people.set_role(id_of("Bo"), :chair))
     ann.send(Server.threads.post(meals, "Fund it."))
     for person in [ann, dee, secretary] { declare(person, "Food Bank") }
-    seen = bo.send(Server.applications.for_editing(meals))
-    edited = Details {
-      ..seen,
-      applicant_id: organization_id(bo, "Choir"),
-      partner_ids: [organization_id(bo, "Food Bank")],
-      amount: 1,
-      summary: "Less.",
-    }
+    change = edit_of(bo, meals, it => {
+      it.applicant_id = organization_id(bo, "Choir")
+      it.partner_ids = [organization_id(bo, "Food Bank")]
+      it.amount = 1
+      it.summary = "Less."
+    })
 
     _ = worlds.secretly(owner: bo, outsiders: [ann, dee, secretary], () => {
       bo.send(Server.threads.post(meals, "Now that they've gone…"))
-      _ = bo.send(Server.applications.update(meals, Edit.of(seen, edited)))
-      bo.post_call(Server.outcomes.close(Seen.of(read(bo, meals).stage), :withdrawn))
+      _ = bo.send(Server.applications.update(meals, change))
+      bo.post_call(Server.outcomes.close(seen_stage(bo, meals), :withdrawn))
     })
 
     // The refusal mustn't say that the application has changed, or that its thread is closed.
-    _ = dee.post_call(Server.applications.update(meals, Edit.of(seen, edited)))
+    _ = dee.post_call(Server.applications.update(meals, change))
     _ = ann.post_call(Server.threads.post(meals, "Hello?"))
   })
 }
@@ -49,14 +49,11 @@ test "nor do they learn who changed the minimum, or of a tie after a closing" wi
   two_worlds.run(play, worlds => {
     Committee { secretary, ann, dee, meals, .. } = convene()
     _ = open(secretary, "Night nurse", "Clinic")
-    dee.send(Server.outcomes.close(Seen.of(read(dee, meals).stage), :referred))
+    close_thread(dee, meals, :referred)
     declare(ann, "Clinic")
     declaring = Server.ties.declare(declaration(dee, "Food Bank"))
     _ = worlds.secretly(owner: dee, outsiders: [ann], () => {
-      for (was, now) in [(3, 2), (2, 3)] {
-        _ = dee.send(Server.quorum.set_minimum(Edit.of(was, now)))
-      }
-
+      for minimum in [2, 3] { change_minimum(dee, minimum) }
       dee.post_call(declaring)
     })
   })
@@ -66,11 +63,11 @@ test "nor do they learn anything of a vote, even one that they called or voted i
   set_time_limit(10m)
   two_worlds.run(play, worlds => {
     Committee { secretary, ann, bo, dee, meals, .. } = convene()
-    _ = dee.send(Server.quorum.set_minimum(Edit.of(3, 1)))
+    change_minimum(dee, 1)
     secretary.send(Server.people.set_role(id_of("Bo"), :chair))
     dee.send(Server.votes.call(meals, 10_000, 0))
     all_vote([ann], meals, :yes)
-    (seen, stage) = (motion(ann, meals), Seen.of(read(dee, meals).stage))
+    (seen, stage) = (motion(ann, meals), seen_stage(dee, meals))
     for person in [ann, dee] { declare(person, "Food Bank") }
 
     // In one world the vote is still under way, and in the other a second has made an award.
@@ -78,7 +75,7 @@ test "nor do they learn anything of a vote, even one that they called or voted i
       bo.send(Server.votes.cancel(seen))
       bo.send(Server.votes.call(meals, 8_000, 0))
       all_vote([bo], meals, :yes)
-      bo.post_call(Server.outcomes.end_vote(Seen.of(read(bo, meals).stage)))
+      bo.post_call(Server.outcomes.end_vote(seen_stage(bo, meals)))
     })
 
     for person in [ann, dee] {
@@ -95,18 +92,17 @@ test "nor does another thread tell them whose it is, or what it was given" with 
   two_worlds.run(play, worlds => {
     Committee { secretary, ann, bo, dee, meals, .. } = convene()
     others = [open(secretary, "Van", "Food Bank"), open(secretary, "Concert", "Choir")]
-    _ = dee.send(Server.quorum.set_minimum(Edit.of(3, 1)))
-    stage = Seen.of(read(ann, meals).stage)
+    change_minimum(dee, 1)
+    stage = seen_stage(ann, meals)
     declare(ann, "Clinic")
-    seen = dee.send(Server.applications.for_editing(meals))
-    moved = Details { ..seen, applicant_id: organization_id(dee, "Choir") }
+    moving = edit_of(dee, meals, it => it.applicant_id = organization_id(dee, "Choir"))
 
     // In one world it's the Food Bank's and open, and in the other it's the Choir's, with an award.
     _ = worlds.secretly(owner: dee, outsiders: [ann], () => {
-      _ = dee.send(Server.applications.update(meals, Edit.of(seen, moved)))
+      _ = dee.send(Server.applications.update(meals, moving))
       dee.send(Server.votes.call(meals, 8_000, 0))
       all_vote([bo], meals, :yes)
-      dee.post_call(Server.outcomes.end_vote(Seen.of(read(dee, meals).stage)))
+      dee.post_call(Server.outcomes.end_vote(seen_stage(dee, meals)))
     })
 
     for id in others[..] + [meals] { _ = ann.post_call(Server.track_record.for_thread(id)) }

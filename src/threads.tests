@@ -2,12 +2,13 @@ import calls { Edit }
 import tasks
 import test_tabs { css }
 import server/scenarios { TestClient, anonymous, becomes_true, wait }
-import ./applications { Details }
 import ./main { play }
 import ./ties
 import ./support/committee { Committee, convene }
 import ./support/forms { pick }
-import ./support/steps { declaration, declare, link_names, open, organization_id, read }
+import ./support/steps {
+  declaration, declare, edit_application, link_names, open, organization_id, read,
+}
 
 // ## Through the page
 
@@ -148,9 +149,7 @@ test "a tie that was declared in time isn't hidden by a later one" with scenario
     wait(24h)
     ann.send(Server.threads.post(meals, "Fund it."))
     wait(24h)
-    seen = secretary.send(Server.applications.for_editing(meals))
-    with_library = Details { ..seen, partner_ids: [organization_id(ann, "Library")] }
-    _ = secretary.send(Server.applications.update(meals, Edit.of(seen, with_library)))
+    edit_application(secretary, meals, it => it.partner_ids = [organization_id(ann, "Library")])
     wait(24h)
     declare(ann, "Library")
     expect bo.open_tab("/applications/{meals}").texts(css(".caution"))

@@ -8,7 +8,8 @@ import ./support/committee { Committee, convene }
 import ./support/dates { ended }
 import ./support/forms { pick }
 import ./support/steps {
-  as_seen, declare, link_names, open, organization_id, read, set_term, shut_out_of,
+  add_organizations, declare, link_names, open, organization_id, read, separate_name, set_term,
+  shut_out_of,
 }
 
 test "a member declares current and past ties, and sees what each does" with scenarios, test_tabs {
@@ -194,7 +195,7 @@ fn found(tab: BrowserTab, search: Str) -> List<Text> {
 test "a search for a name finds the ties to those that are linked to it" with scenarios, test_tabs {
   play(() => {
     Committee { ann, bo, cy, dee, .. } = convene()
-    _ = dee.send(Server.organizations.add("Pantry"))
+    add_organizations(dee, ["Pantry"])
     link_names(dee, "Pantry", "Food Bank")
     for (person, name) in [(ann, "Food Bank"), (cy, "Pantry"), (bo, "Clinic")] {
       declare(person, name)
@@ -204,7 +205,7 @@ test "a search for a name finds the ties to those that are linked to it" with sc
     for name in ["Food Bank", "Pantry"] { expect found(tab, name) == ["Ann", "Cy"] }
     expect tab.texts(css("td .organization")) == ["Food Bank", "Pantry Another name for Food Bank"]
 
-    dee.send(Server.organizations.separate(as_seen(dee, "Pantry")))
+    separate_name(dee, "Pantry")
     wait(3s)
     expect found(tab, "Food Bank") == ["Ann"] and found(tab, "Pantry") == ["Cy"]
     expect tab.texts(css("td .organization")) == ["Pantry"]
@@ -241,8 +242,7 @@ test "a search for an organization shows just those whose ties shut them out of 
         ) catch e {
           expect e.message == "Those are already the same organization."
         }
-        :separate(group) =>
-          secretary.send(Server.organizations.separate(as_seen(secretary, names[Int(group)])))
+        :separate(group) => separate_name(secretary, names[Int(group)])
         :rename(group) => {
           was = copy names[Int(group)]
           id = organization_id(secretary, was)

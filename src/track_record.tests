@@ -2,16 +2,16 @@ import calls { Edit, Seen }
 import test_tabs { BrowserTab, css }
 import server/private_rows { Private }
 import server/scenarios { TestClient, wait }
-import ./applications { Details }
 import ./board
 import ./main { play }
 import ./state { Dollars }
 import ./votes
-import ./organizations
-import ./outcomes
 import ./support/accounts { joined, signed_in }
 import ./support/dates { moment }
-import ./support/steps { all_vote, as_seen, declare, end_vote, link_names, organization_id, read }
+import ./support/steps {
+  add_organizations, all_vote, declare, edit_application, end_vote, hold_vote, link_names, open,
+  organization_id, read, reopen_thread, separate_name,
+}
 
 // Ann, Bo, Cy and Ed are members, and Dee is the chair. The rest are the ids of applications.
 data Past {
@@ -21,62 +21,36 @@ data Past {
   cy: TestClient,
   dee: TestClient,
   ed: TestClient,
-  van: Text = "",
-  freezer: Text = "",
-  concert: Text = "",
-  garden: Text = "",
-  meals: Text = "",
+  van: Text,
+  freezer: Text,
+  concert: Text,
+  garden: Text,
+  meals: Text,
 }
 
 // The five applications are opened on March 2 to 6, and only Meals is left open.
 fn with_past() -> Past {
-  var past = Past {
-    secretary: signed_in("secretary"),
-    ann: joined("Ann"),
-    bo: joined("Bo"),
-    cy: joined("Cy"),
-    dee: joined("Dee", :chair),
-    ed: joined("Ed"),
-  }
+  secretary = signed_in("secretary")
+  (ann, bo, cy) = (joined("Ann"), joined("Bo"), joined("Cy"))
+  (dee, ed) = (joined("Dee", :chair), joined("Ed"))
+  add_organizations(secretary, ["Food Bank", "Food Pantry", "Choir"])
 
-  for name in ["Food Bank", "Food Pantry", "Choir"] {
-    _ = past.secretary.send(Server.organizations.add(name))
-  }
-
-  past.van = past.open("Van", "Food Bank", 20_000)
-  past.freezer = past.open("Freezer", "Food Bank", 4_000)
-  past.concert = past.open("Concert", "Choir", 3_000, ["Food Bank"])
-  past.garden = past.open("Garden", "Food Bank", none)
-  past.meals = past.open("Meals", "Food Bank", 12_500)
-  past.decide(past.van, 15_000, :yes)
-  past.decide(past.freezer, 4_000, :no)
-  past.decide(past.concert, 3_000, :yes)
-  past.decide(past.garden, 2_500, :yes)
-  past
-}
-
-// Opens an application on the next day.
-fn Past.open(self, title: Str, applicant: Str, amount: Dollars?, partners: [Str] = []) -> Text {
   wait(24h)
-  @secretary.send(Server.applications.open(Details {
-    title,
-    applicant_id: organization_id(@secretary, applicant),
-    partner_ids: partners.map(name => organization_id(@secretary, name)),
-    amount,
-  }))
-}
+  van = open(secretary, "Van", "Food Bank", amount: 20_000)
+  wait(24h)
+  freezer = open(secretary, "Freezer", "Food Bank", amount: 4_000)
+  wait(24h)
+  concert = open(secretary, "Concert", "Choir", ["Food Bank"], amount: 3_000)
+  wait(24h)
+  garden = open(secretary, "Garden", "Food Bank", amount: none)
+  wait(24h)
+  meals = open(secretary, "Meals", "Food Bank", amount: 12_500)
 
-// Bo, Dee and Ed vote, apart from on Van, where Ann and Bo do and Cy abstains.
-fn Past.decide(self, id: Str, award: Dollars, choice: state.Choice) {
-  @dee.send(Server.votes.call(id, award, 0))
-  if id == @van {
-    all_vote([@ann, @bo], id, choice)
-    all_vote([@cy], id, :abstain)
-  } else {
-    all_vote([@bo, @dee, @ed], id, choice)
-  }
-
-  end_vote(@dee, id)
+  hold_vote(dee, van, 15_000, yes: [ann, bo], abstain: [cy])
+  hold_vote(dee, freezer, 4_000, no: [bo, dee, ed])
+  hold_vote(dee, concert, 3_000, yes: [bo, dee, ed])
+  hold_vote(dee, garden, 2_500, yes: [bo, dee, ed])
+  Past { secretary, ann, bo, cy, dee, ed, van, freezer, concert, garden, meals }
 }
 
 // Returns the titles and the total that someone is sent.
@@ -97,10 +71,9 @@ test "a thread is sent its applicant's other applications, and their total" with
 
 test "one that you're shut out of is in neither the list nor the total" with scenarios {
   play(() => {
-    past = with_past()
-    Past { secretary, ann, bo, dee, meals, .. } = past
-    supper = past.open("Supper", "Food Bank", 900, ["Choir"])
-    past.decide(supper, 700, :yes)
+    Past { secretary, ann, bo, dee, ed, meals, .. } = with_past()
+    supper = open(secretary, "Supper", "Food Bank", ["Choir"], amount: 900)
+    hold_vote(dee, supper, 700, yes: [bo, dee, ed])
     for person in [ann, dee, secretary] {
       declare(person, "Choir")
       expect summary(person, meals) == (["Garden", "Freezer", "Van"], 17_500)
@@ -113,13 +86,14 @@ test "one that you're shut out of is in neither the list nor the total" with sce
 
 test "the largest awards add up exactly" with scenarios, test_tabs {
   play(() => {
-    past = with_past()
+    Past { secretary, bo, dee, ed, meals, .. } = with_past()
     for title in ["Moon", "Stars"] {
-      past.decide(past.open(title, "Food Bank", none), Int.max_value(), :yes)
+      id = open(secretary, title, "Food Bank", amount: none)
+      hold_vote(dee, id, Int.max_value(), yes: [bo, dee, ed])
     }
 
-    expect summary(past.bo, past.meals).1 == 18_446_744_073_709_569_114
-    tab = past.bo.open_tab("/applications/{past.meals}")
+    expect summary(bo, meals).1 == 18_446_744_073_709_569_114
+    tab = bo.open_tab("/applications/{meals}")
     expect tab.texts(css(".total strong")) == ["$18,446,744,073,709,569,114"]
   })
 }
@@ -176,40 +150,33 @@ test "a vote adds nothing until it passes, and then only in other threads"
   })
 }
 
-fn reopen(officer: TestClient, id: Str) {
-  officer.send(Server.outcomes.reopen(Seen.of(read(officer, id).stage)))
-}
-
 test "it keeps up with reopenings and edits" with scenarios, test_tabs {
   play(() => {
     Past { secretary, bo, dee, van, concert, garden, meals, .. } = with_past()
     tab = bo.open_tab("/applications/{meals}")
-    reopen(dee, van)
+    reopen_thread(dee, van)
     open_van = "Van Open Opened Mar 2, 2027 · $20,000 requested"
     expect_section(tab, [garden_line, freezer_line, open_van], "$2,500")
-    reopen(dee, garden)
+    reopen_thread(dee, garden)
     open_garden = "Garden Open Opened Mar 5, 2027"
     expect_section(tab, [open_garden, freezer_line, open_van], "$0")
 
-    was = secretary.send(Server.applications.for_editing(van))
-    moved = Details { ..was, applicant_id: organization_id(secretary, "Choir") }
-    _ = secretary.send(Server.applications.update(van, Edit.of(was, moved)))
+    edit_application(secretary, van, it => it.applicant_id = organization_id(secretary, "Choir"))
     expect_section(tab, [open_garden, freezer_line], "$0")
     tab.visit("/applications/{concert}")
     expect_section(tab, [open_van], "$0")
 
-    renamed = Details { ..moved, title: "Bus", amount: 30_000 }
-    _ = secretary.send(Server.applications.update(van, Edit.of(moved, renamed)))
+    edit_application(secretary, van, it => (it.title, it.amount) = ("Bus", 30_000))
     expect_section(tab, ["Bus Open Opened Mar 2, 2027 · $30,000 requested"], "$0")
   })
 }
 
 test "it takes in another name's applications while the two are linked" with scenarios, test_tabs {
   play(() => {
-    past = with_past()
-    Past { ann, bo, dee, meals, .. } = past
-    shelves = past.open("Shelves", "Food Pantry", none)
-    past.decide(shelves, 1_000, :yes)
+    Past { secretary, ann, bo, dee, ed, meals, .. } = with_past()
+    wait(24h)
+    shelves = open(secretary, "Shelves", "Food Pantry", amount: none)
+    hold_vote(dee, shelves, 1_000, yes: [bo, dee, ed])
     in_meals = bo.open_tab("/applications/{meals}")
     in_shelves = ann.open_tab("/applications/{shelves}")
     earlier = [garden_line, freezer_line, van_line]
@@ -220,7 +187,7 @@ test "it takes in another name's applications while the two are linked" with sce
     expect_section(in_meals, [shelves_line, garden_line, freezer_line, van_line], "$18,500")
     expect_section(in_shelves, [meals_line, garden_line, freezer_line, van_line], "$17,500")
 
-    dee.send(Server.organizations.separate(as_seen(dee, "Food Pantry")))
+    separate_name(dee, "Food Pantry")
     expect_section(in_meals, earlier, "$17,500")
     expect in_shelves.texts(css(".others p")) == ["None to show."]
   })
@@ -243,7 +210,7 @@ test "a change in it isn't new, and doesn't make an officer look again" with sce
     all_vote([ann, bo, cy, dee, ed], meals, :yes)
     tab = dee.open_tab("/applications/{meals}")
     card = ann.send(Server.board.list()).cards[0]
-    reopen(secretary, freezer)
+    reopen_thread(secretary, freezer)
     expect card.id == meals and ann.send(Server.board.list()).cards[0] == card
 
     open_freezer = "Freezer Open Opened Mar 3, 2027 · $4,000 requested"

@@ -15,7 +15,10 @@ import ./support/accounts { id_of, joined }
 import ./support/committee { Committee, convene }
 import ./support/dates { moment }
 import ./support/forms { pick }
-import ./support/steps { all_vote, declaration, declare, end_vote, motion, read, set_term }
+import ./support/steps {
+  all_vote, change_minimum, close_thread, declaration, declare, edit_application, end_vote, motion,
+  read, reopen_thread, seen_stage, set_term,
+}
 
 // ## Calling a vote
 
@@ -40,9 +43,9 @@ test "the chair calls a vote, which everyone sees, and posting goes on" with sce
   })
 }
 
+// This waits, so that a tab which is already open has caught up.
 fn request(officer: TestClient, id: Str, amount: Dollars?) {
-  seen = officer.send(Server.applications.for_editing(id))
-  _ = officer.send(Server.applications.update(id, Edit.of(seen, Details { ..seen, amount })))
+  edit_application(officer, id, it => it.amount = amount)
   wait(3s)
 }
 
@@ -124,9 +127,9 @@ test "a vote is called on the amount that the form opened with, or that its call
           secretary.send(Server.votes.cancel(motion(secretary, meals)))
         }
         :closing_and_reopening => {
-          secretary.send(Server.outcomes.close(Seen.of(read(secretary, meals).stage), :withdrawn))
+          close_thread(secretary, meals, :withdrawn)
           wait(3s)
-          secretary.send(Server.outcomes.reopen(Seen.of(read(secretary, meals).stage)))
+          reopen_thread(secretary, meals)
         }
         :posting => ann.send(Server.threads.post(meals, "Any news?"))
       }
@@ -185,8 +188,7 @@ fn raw_call(id: Str, amount: Int, days: Int) -> Text {
 test "any award can be voted on if no amount was requested" with scenarios {
   play(() => {
     Committee { dee, meals, .. } = convene()
-    seen = dee.send(Server.applications.for_editing(meals))
-    _ = dee.send(Server.applications.update(meals, Edit.of(seen, Details { ..seen, amount: none })))
+    edit_application(dee, meals, it => it.amount = none)
     dee.send(Server.votes.call(meals, 50_000, 0))
     expect read(dee, meals).stage.voting?.poll.amount == 50_000
   })
@@ -195,10 +197,10 @@ test "any award can be voted on if no amount was requested" with scenarios {
 test "a vote isn't called with too few members, or in a closed thread" with scenarios {
   play(() => {
     Committee { ann, bo, dee, meals, .. } = convene()
-    dee.send(Server.outcomes.close(Seen.of(read(dee, meals).stage), :withdrawn))
+    close_thread(dee, meals, :withdrawn)
     expect dee.send(Server.votes.call(meals, 100, 7)) fails e
       and e.message.starts_with("This thread is closed.")
-    dee.send(Server.outcomes.reopen(Seen.of(read(dee, meals).stage)))
+    reopen_thread(dee, meals)
     for person in [ann, bo] { declare(person, "Food Bank") }
     expect dee.send(Server.votes.call(meals, 100, 7)) fails e
       and e.message == "A vote needs 3 eligible, and this thread has only 2."
@@ -303,7 +305,7 @@ test "an officer cancels a vote, whose ballots stay as they stood" with scenario
     dee.send(Server.votes.call(meals, 8_000, 7))
     expect dee.send(Server.votes.cancel(seen)) fails e and e.code == "changed_elsewhere"
     dee.send(Server.votes.cancel(motion(dee, meals)))
-    dee.send(Server.outcomes.close(Seen.of(read(dee, meals).stage), :withdrawn))
+    close_thread(dee, meals, :withdrawn)
   })
 }
 
@@ -414,7 +416,7 @@ test "a vote needs the minimum that it was called with, and a draw is Declined" 
     too_few =
       "The vote can't be ended yet. It has too few counted ballots: 2 of the 3 that it needs."
     expect end_vote(dee, meals) fails e and e.message == too_few
-    _ = dee.send(Server.quorum.set_minimum(Edit.of(3, 2)))
+    change_minimum(dee, 2)
     expect end_vote(dee, meals) fails e and e.message == too_few
 
     all_vote([cy], meals, :abstain)
@@ -467,7 +469,7 @@ test "an officer who has missed a change in the ballots is asked to look again"
     dee.send(Server.votes.call(meals, 10_000, 0))
     all_vote([ann, bo, ed], meals, :yes)
     all_vote([cy, dee], meals, :no)
-    (tab, seen) = (dee.open_tab("/applications/{meals}"), Seen.of(read(dee, meals).stage))
+    (tab, seen) = (dee.open_tab("/applications/{meals}"), seen_stage(dee, meals))
     if each(true, false) { all_vote([ed], meals, :abstain) } else { declare(ann, "Food Bank") }
     expect dee.send(Server.outcomes.end_vote(seen)) fails e and e.code == "changed_elsewhere"
 
@@ -509,7 +511,7 @@ test "the record keeps a ballot that wasn't counted, even if its voter comes bac
     dee.send(Server.votes.call(meals, 10_000, 0))
     all_vote([ann, bo, ed], meals, :yes)
     all_vote([cy, dee], meals, :no)
-    seen = Seen.of(read(dee, meals).stage)
+    seen = seen_stage(dee, meals)
     declare(ann, "Food Bank")
     secretary.send(Server.people.set_left(id_of("Ed"), true))
     tab = bo.open_tab("/applications/{meals}")

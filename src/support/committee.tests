@@ -1,8 +1,7 @@
 // The committee that most scenes begin with.
 import server/scenarios { TestClient }
-import ../organizations
 import ./accounts { joined, signed_in }
-import ./steps { open }
+import ./steps { add_organizations, open }
 
 // Ann, Bo and Cy are members, and Dee is the chair. Nobody has a tie yet. `meals` is the id of an
 // application by the Food Bank, whose partners are the Clinic and the Library.
@@ -17,10 +16,7 @@ pub data Committee {
 
 pub fn convene() -> Committee {
   secretary = signed_in("secretary")
-  for name in ["Food Bank", "Clinic", "Library", "Choir"] {
-    _ = secretary.send(Server.organizations.add(name))
-  }
-
+  add_organizations(secretary, ["Food Bank", "Clinic", "Library", "Choir"])
   seat(secretary, open(secretary, "Weekend meals", "Food Bank", ["Clinic", "Library"]))
 }
 
@@ -28,10 +24,13 @@ pub fn convene() -> Committee {
 // partners.
 pub fn convene_with_similar_names() -> Committee {
   secretary = signed_in("secretary")
-  for name in ["Food Bank", "Eastside Food Bank", "Library", "Friends of the Library", "Clinic"] {
-    _ = secretary.send(Server.organizations.add(name))
-  }
-
+  add_organizations(secretary, [
+    "Food Bank",
+    "Eastside Food Bank",
+    "Library",
+    "Friends of the Library",
+    "Clinic",
+  ])
   seat(secretary, open(secretary, "Weekend meals", "Food Bank"))
 }
 

@@ -6,18 +6,19 @@ import ../applications { Details }
 import ../ballots { Motion }
 import ../board
 import ../organizations { Organization }
-import ../outcomes
+import ../outcomes { Outcome }
+import ../quorum { Minimum }
+import ../state { Dollars }
 import ../terms { Term }
-import ../threads { Thread }
+import ../threads { Stage, Thread }
 import ../ties { Declaration }
 import ../votes { Choice }
 import ./dates { day }
 
 // ## Organizations
 
-pub fn organization_id(person: TestClient, name: Str) -> Text {
-  directory = person.send(Server.organizations.list())
-  copy (directory.first_where(it => it.name == name) else panic("not listed")).id
+pub fn add_organizations(person: TestClient, names: [Str]) {
+  for name in names { _ = person.send(Server.organizations.add(name)) }
 }
 
 pub fn as_seen(person: TestClient, name: Str) -> Seen<Organization> {
@@ -25,8 +26,16 @@ pub fn as_seen(person: TestClient, name: Str) -> Seen<Organization> {
   Seen.of(directory.first_where(it => it.name == name) else panic("not listed"))
 }
 
+pub fn organization_id(person: TestClient, name: Str) -> Text {
+  copy as_seen(person, name).value.id
+}
+
 pub fn link_names(officer: TestClient, name: Str, other: Str) {
   officer.send(Server.organizations.link(as_seen(officer, name), organization_id(officer, other)))
+}
+
+pub fn separate_name(officer: TestClient, name: Str) {
+  officer.send(Server.organizations.separate(as_seen(officer, name)))
 }
 
 // ## Ties
@@ -55,12 +64,18 @@ pub fn shut_out_of(person: TestClient) -> List<Text> {
 
 // ## Applications
 
-pub fn open(secretary: TestClient, title: Str, applicant: Str, partners: [Str] = []) -> Text {
+pub fn open(
+  secretary: TestClient,
+  title: Str,
+  applicant: Str,
+  partners: [Str] = [],
+  amount: Dollars? = 12_500,
+) -> Text {
   secretary.send(Server.applications.open(Details {
     title,
     applicant_id: organization_id(secretary, applicant),
     partner_ids: partners.map(name => organization_id(secretary, name)),
-    amount: 12_500,
+    amount,
     summary: "A year of running costs.",
   }))
 }
@@ -68,6 +83,35 @@ pub fn open(secretary: TestClient, title: Str, applicant: Str, partners: [Str] =
 pub fn read(person: TestClient, id: Str) -> Thread {
   :admitted(found) = person.send(Server.threads.visit(id)) else panic("they're shut out")
   found
+}
+
+// What the form would send, for a test that sends it later or as someone else.
+pub fn edit_of(officer: TestClient, id: Str, change: fn(edit Details)) -> Edit<Details> {
+  seen = officer.send(Server.applications.for_editing(id))
+  var changed = copy seen
+  change(edit changed)
+  Edit.of(seen, changed)
+}
+
+pub fn edit_application(officer: TestClient, id: Str, change: fn(edit Details)) {
+  _ = officer.send(Server.applications.update(id, edit_of(officer, id, change)))
+}
+
+pub fn change_minimum(officer: TestClient, minimum: Minimum) {
+  was = officer.send(Server.quorum.minimum())
+  _ = officer.send(Server.quorum.set_minimum(Edit.of(was, minimum)))
+}
+
+// ## Closing and reopening
+
+pub fn seen_stage(reader: TestClient, id: Str) -> Seen<Stage> { Seen.of(read(reader, id).stage) }
+
+pub fn close_thread(officer: TestClient, id: Str, outcome: Outcome) {
+  officer.send(Server.outcomes.close(seen_stage(officer, id), outcome))
+}
+
+pub fn reopen_thread(officer: TestClient, id: Str) {
+  officer.send(Server.outcomes.reopen(seen_stage(officer, id)))
 }
 
 // ## Votes
@@ -82,5 +126,21 @@ pub fn all_vote(voters: [TestClient], id: Str, choice: Choice) {
 }
 
 pub fn end_vote(officer: TestClient, id: Str) {
-  officer.send(Server.outcomes.end_vote(Seen.of(read(officer, id).stage)))
+  officer.send(Server.outcomes.end_vote(seen_stage(officer, id)))
+}
+
+// Closes a thread by a whole vote, which has no wait.
+pub fn hold_vote(
+  officer: TestClient,
+  id: Str,
+  award: Dollars,
+  yes: [TestClient] = [],
+  no: [TestClient] = [],
+  abstain: [TestClient] = [],
+) {
+  officer.send(Server.votes.call(id, award, 0))
+  all_vote(yes, id, :yes)
+  all_vote(no, id, :no)
+  all_vote(abstain, id, :abstain)
+  end_vote(officer, id)
 }
