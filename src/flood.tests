@@ -11,6 +11,7 @@ import ./terms { Term }
 import ./threads
 import ./ties { Declaration }
 import ./support/dates { day, moment }
+import ./support/stored { thread_in }
 
 const many = 3_000
 
@@ -35,9 +36,7 @@ fn declare(edit db: State, edit tx: Tx, organization_id: Str) {
 }
 
 fn count_marked(db: State, id: Str) -> Int {
-  :admitted(thread) =
-    threads.visit(backend.fake_user("bo"), db, now(), id) else panic("Bo has no ties")
-  thread.entries.count(entry => not entry.warnings.is_empty())
+  thread_in(db, id, now()).entries.count(entry => not entry.warnings.is_empty())
 }
 
 test "declaring one tie over and over doesn't keep the others from reading" {
@@ -87,9 +86,9 @@ test "whatever a member piles up, the board and the thread stay cheap to read" {
   // They still do once it's closed.
   dee = backend.fake_user("dee")
   db.people.insert("dee", Person { name: "Dee", role: :chair, standing: :serving })
-  :admitted(thread) = threads.visit(dee, db, now(), id) else panic("Dee has no ties")
+  seen = Seen.of(thread_in(db, id, now()).stage)
   var closing = saved_state.fake_tx("dee", now() + 1s)
-  outcomes.close(dee, edit db, edit closing, Seen.of(thread.stage), :withdrawn)
+  outcomes.close(dee, edit db, edit closing, seen, :withdrawn)
   closed = tasks.isolated(limits: budget, () => board.list(dee, db, now()))
   expect closed.cards[0].status is :closed(_, _)
   expect tasks.isolated(limits: budget, () => count_marked(db, id)) == many

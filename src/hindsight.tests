@@ -1,10 +1,9 @@
 import server/backend
-import server/private_rows { Private }
 import ./board
 import ./state { Dossier, Organization, Person, Tie }
 import ./terms { Term }
-import ./threads
 import ./support/dates { ended, moment }
+import ./support/stored { first_release_closing, put_thread, thread_in }
 
 // Sam closed this thread in March 2027 under an older release, with Ann and both Bos eligible, and
 // then edited it. An earlier closing had counted Cy.
@@ -14,36 +13,15 @@ fn with_older_closing() -> State {
     db.people.insert(id, Person { name, role: :member, standing: :left })
   }
 
-  (at, outcome) = (moment("2027-03-01T15:00:00Z"), state.Outcome.recommended)
-  db.organizations.insert("clinic", Organization { name: "Clinic" })
-  db.applications.insert("meals", Application {
-    title: "Meals",
-    applicant_id: "clinic",
-    partner_ids: [],
-  })
-
-  db.dossiers.insert("meals", Private("meals", Dossier {
-    summary: "",
-    amount: none,
-    opened_at: at,
-    outcome,
-  }))
-
   contents: List<state.Content> = [
-    :closed(Minute { outcome, eligible: ["Cy"], stepped_out: [], minimum: 1 }),
+    first_release_closing(["Cy"], [], 1),
     :reopened,
-    :closed(Minute { outcome, eligible: ["Ann", "Bo", "Bo"], stepped_out: ["Cy"], minimum: 2 }),
+    first_release_closing(["Ann", "Bo", "Bo"], ["Cy"], 2),
     :edited([], []),
   ]
 
-  for number, content in contents {
-    db.entries.insert(("meals", "{number}"), Private("meals", Entry {
-      author_id: "sam",
-      at,
-      content,
-    }))
-  }
-
+  at = moment("2027-03-01T15:00:00Z")
+  put_thread(edit db, "meals", "Meals", at, outcome: :recommended, contents: contents)
   db
 }
 
@@ -61,7 +39,7 @@ fn after_tie(edit db: State, member_id: Str, term: Term = :current) -> (List<Tex
 
   db.ties.put(member_id, tie)
   :closed(_, told) = board.list(reader, db, now).cards[0].status else panic("it's closed")
-  :admitted(thread) = threads.visit(reader, db, now, "meals") else panic("they have no ties")
+  thread = thread_in(db, "meals", now)
   expect thread.stage.hindsight == told
 
   // It had no vote, so it keeps its outcome, with no award, and is never in doubt.

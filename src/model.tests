@@ -19,6 +19,7 @@ import ./ties
 import ./track_record { Line, TrackRecord }
 import ./votes
 import ./support/dates { day, ended }
+import ./support/stored { thread_in }
 
 table Who | role: Role {
   ann     | :member
@@ -376,9 +377,7 @@ fn seen_org(db: State, org: Org) -> Seen<organizations.Organization> {
 }
 
 fn seen_stage(db: State, topic: Topic, now: Moment) -> Seen<threads.Stage> {
-  visit = threads.visit(backend.fake_user("onlooker"), db, now, id_of(db, topic))
-  :admitted(thread) = visit else panic("the onlooker has no ties")
-  Seen.of(thread.stage)
+  Seen.of(thread_in(db, id_of(db, topic), now).stage)
 }
 
 fn seen_motion(db: State, topic: Topic, now: Moment) -> Seen<Motion> {

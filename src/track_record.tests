@@ -1,6 +1,5 @@
 import calls { Edit, Seen }
 import test_tabs { BrowserTab, css }
-import server/private_rows { Private }
 import server/scenarios { TestClient, wait }
 import ./board
 import ./main { play }
@@ -12,6 +11,7 @@ import ./support/steps {
   add_organizations, all_vote, declare, edit_application, end_vote, hold_vote, link_names, open,
   organization_id, read, reopen_thread, separate_name,
 }
+import ./support/stored { first_release_closing, put_thread }
 
 // Ann, Bo, Cy and Ed are members, and Dee is the chair. The rest are the ids of applications.
 data Past {
@@ -225,32 +225,13 @@ test "a change in it isn't new, and doesn't make an officer look again" with sce
 test "a Recommended from before there were votes is listed with no award" {
   var db = State {}
   (at, outcome) = (moment("2027-03-01T15:00:00Z"), Outcome.recommended)
-  db.organizations.insert("bank", state.Organization { name: "Food Bank" })
-  rows: List<(Text, Outcome?, Dollars?)> = [
-    ("Older", outcome, none),
-    ("Van", outcome, 15_000),
-    ("Garden", outcome, 2_500),
-    ("Meals", none, none),
-  ]
-
-  for number, (title, closed_as, award) in rows {
-    id = "{number}"
-    db.applications.insert(id, state.Application { title, applicant_id: "bank", partner_ids: [] })
-    dossier = state.Dossier {
-      summary: "",
-      amount: 20_000,
-      opened_at: at,
-      outcome: closed_as,
-      award,
-    }
-
-    db.dossiers.insert(id, Private(id, dossier))
-    if closed_as is none { continue }
-    minute = state.Minute { outcome, eligible: [], stepped_out: [], minimum: 3 }
-    closing = state.Entry { author_id: "sam", at, content: :closed(minute) }
-    db.entries.insert((id, "0"), Private(id, closing))
+  contents = [first_release_closing([], [], 3)]
+  closed: List<(Text, Dollars?)> = [("Older", none), ("Van", 15_000), ("Garden", 2_500)]
+  for number, (title, award) in closed {
+    put_thread(edit db, "{number}", title, at, outcome: outcome, award: award, contents: contents)
   }
 
+  put_thread(edit db, "3", "Meals", at)
   record = for_thread(backend.fake_user("bo"), db, at, "3") else panic("Bo has no ties")
   expect record.total == 17_500
   expect record.lines.last() == Line {

@@ -19,6 +19,7 @@ import ./support/steps {
   all_vote, change_minimum, close_thread, declaration, declare, edit_application, end_vote, motion,
   read, reopen_thread, seen_stage, set_term,
 }
+import ./support/stored { thread_in }
 
 // ## Calling a vote
 
@@ -441,12 +442,12 @@ test "a wait of seven days is over after exactly 168 hours" {
   call(sam, edit db, edit tx, meals, 10_000, 7)
   for (id, choice) in [("ann", Choice.yes), ("bo", :no), ("cy", :abstain)] {
     var casting = saved_state.fake_tx(id, moment("2027-03-02T09:00:00Z"))
-    seen = Seen.of(stage_of(db, meals, casting.now).voting?.motion else never)
+    seen = Seen.of(thread_in(db, meals, casting.now).stage.voting?.motion else never)
     cast(backend.fake_user(id), edit db, edit casting, seen, choice)
   }
 
   over = moment("2027-03-08T09:00:00Z")
-  seen = Seen.of(stage_of(db, meals, over - 1h))
+  seen = Seen.of(thread_in(db, meals, over - 1h).stage)
   for early in [1m, 1us] {
     var ending = saved_state.fake_tx("sam", over - early)
     expect outcomes.end_vote(sam, edit db, edit ending, seen) fails _
@@ -454,11 +455,6 @@ test "a wait of seven days is over after exactly 168 hours" {
 
   var ending = saved_state.fake_tx("sam", over)
   expect outcomes.end_vote(sam, edit db, edit ending, seen) succeeds
-}
-
-fn stage_of(db: State, id: Str, now: Moment) -> threads.Stage {
-  :admitted(thread) = threads.visit(backend.fake_user("sam"), db, now, id) else panic("shut out")
-  thread.stage
 }
 
 test "an officer who has missed a change in the ballots is asked to look again"
