@@ -1,4 +1,4 @@
-import calls { Edit, Seen }
+import calls
 import server/access_test { Customer }
 import server/scenarios { anonymous }
 import server/two_worlds

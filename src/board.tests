@@ -1,4 +1,4 @@
-import calls { Edit }
+import calls
 import test_tabs { css }
 import server/scenarios { TestClient, kill, start, wait }
 import ./main { play }

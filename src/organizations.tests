@@ -1,6 +1,6 @@
 import tasks
 import test_tabs { css }
-import server/scenarios { TestClient }
+import server/scenarios
 import ./main { play }
 import ./support/accounts { joined, signed_in }
 import ./support/committee { Committee, convene }

@@ -1,7 +1,7 @@
 import calls { Edit }
 import tasks
 import test_tabs { css }
-import server/scenarios { TestClient, anonymous, becomes_true, checkpoint, start, wait }
+import server/scenarios { anonymous, becomes_true, checkpoint, start, wait }
 import ./account
 import ./main { play }
 import ./reset

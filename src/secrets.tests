@@ -1,9 +1,9 @@
 // Each test plays a scene twice, changing only a secret, and fails if any route then sends an
 // outsider something different. That includes routes that are added later.
-import calls { Edit, Seen }
+import calls
 import server/scenarios
 import server/two_worlds
-import ./applications { Details }
+import ./applications
 import ./main { play }
 import ./outcomes
 import ./people
