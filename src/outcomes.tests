@@ -1,12 +1,14 @@
 import calls
 import tasks
-import test_tabs { css }
-import server/scenarios { wait }
+import test_tabs { BrowserTab, css }
+import server/scenarios { becomes_true, wait }
 import ./main { play }
+import ./people
 import ./threads
 import ./ties
-import ./support/accounts { joined }
+import ./support/accounts { id_of, joined }
 import ./support/committee { Committee, convene }
+import ./support/forms { pick }
 import ./support/steps {
   close_thread, declaration, declare, hold_vote, read, reopen_thread, seen_stage,
 }
@@ -154,6 +156,34 @@ test "neither a member nor a tied chair can close or reopen a thread" with scena
   })
 }
 
+test "if every officer has a tie, a member who is made a chair can close the thread"
+    with scenarios, test_tabs {
+  play(() => {
+    Committee { secretary, ann, dee, .. } = convene()
+    for officer in [secretary, dee] { declare(officer, "Choir") }
+    office = secretary.open_tab("/applications/new")
+    office.type("Title", "Concert")
+    pick(office, "Applicant", "cho", "Choir")
+    office.click("Open the thread")
+    expect_closed_door(office, "Concert")
+
+    secretary.send(Server.people.set_role(id_of("Ann"), :chair))
+    tab = ann.open_tab(office.address())
+    tab.click("Close")
+    tab.type("Outcome", "referred")
+    tab.click("Close the thread")
+    expect tab.texts(css(".minute p"))
+      == ["Closed the thread: Referred", "Eligible: Ann, Bo, and Cy. Stepped out: Dee."]
+  })
+}
+
+// The screen has the title and the words about stepping out, and nothing else.
+fn expect_closed_door(tab: BrowserTab, title: Str) {
+  expect tab.count(css("main > *")) == 1 and tab.count(css("main > .closed-door")) == 1
+  expect tab.texts(css("h1")) == [Text(title)]
+  expect tab.is_visible("You've stepped out of the room.")
+}
+
 // ## Reopening
 
 // The secretary closes the thread, after reopening it if need be. Any vote is on $8,000.
@@ -185,6 +215,36 @@ test "Reopen asks first, and says that the award would come off" with scenarios,
     for label in ["Reopen", "Reopen it"] { tab.click(label) }
     expect read(dee, meals).outcome is none and read(dee, meals).award is none
     expect tab.count(css(".event", text: "Reopened the thread.")) == 1
+  })
+}
+
+test "a vote in which all abstain is Declined, and Reopen names no award"
+    with scenarios, test_tabs {
+  play(() => {
+    Committee { ann, bo, cy, dee, meals, .. } = convene()
+    hold_vote(dee, meals, 8_000, abstain: [ann, bo, cy])
+    tab = dee.open_tab("/applications/{meals}")
+    expect tab.texts(css("hgroup .badge")) == ["Declined"] and read(dee, meals).award is none
+    expect tab.texts(css(".tally")) == ["0 yes, 0 no and 3 abstentions"]
+    tab.click("Reopen")
+    expect tab.is_visible("That takes off the outcome, Declined. Deciding again takes a new vote.")
+  })
+}
+
+test "a tie takes the question back, with all that it said of the award" with scenarios, test_tabs {
+  play(() => {
+    Committee { ann, bo, cy, dee, meals, .. } = convene()
+    hold_vote(dee, meals, 8_000, yes: [ann, bo, cy])
+    tab = dee.open_tab("/applications/{meals}")
+    tab.click("Reopen")
+    expect tab.has_text(css("dialog"), "$8,000")
+    declare(dee, "Clinic")
+    expect becomes_true(5s, () => tab.is_visible("You've stepped out of the room."))
+    expect_closed_door(tab, "Weekend meals")
+    expect tab.count(css("dialog")) == 0
+    expect not tab.screen().contains("Recommended") and not tab.screen().contains("$8,000")
+    expect bo.open_tab("/applications/{meals}").texts(css("hgroup .badge"))
+      == ["Recommended", "Award: $8,000"]
   })
 }
 

@@ -6,7 +6,7 @@ import ./main { play }
 import ./organizations
 import ./ties
 import ./support/accounts { signed_in }
-import ./support/committee { Committee, convene_with_similar_names }
+import ./support/committee { Committee, convene, convene_with_similar_names }
 import ./support/forms { pick }
 import ./support/steps { add_organizations, declare, link_names, read, shut_out_of }
 
@@ -173,6 +173,27 @@ test "a linked name can be typed there, and stands for its main one" with scenar
     for label in ["Change Clinic", "Same as another…"] { tab.click(label) }
     enter(tab, "It's another name for", "Food Bank")
     expect tab.texts(css("main li:has(small) strong")) == ["Library"]
+  })
+}
+
+test "a declaration offers any name that shares a word, and linking only main names that fit"
+    with scenarios, test_tabs {
+  play(() => {
+    dee = convene().dee
+    add_organizations(dee, ["Eastside Food Bank"])
+    link_names(dee, "Eastside Food Bank", "Library")
+    declaring = dee.open_tab("/ties")
+    declaring.click("Declare a tie")
+    declaring.type("Organization", "Food Pantry")
+    expect offered(declaring)
+      == ["Eastside Food Bank", "Food Bank", "Add “Food Pantry” as a new organization"]
+
+    linking = dee.open_tab("/organizations")
+    for label in ["Change Clinic", "Same as another…"] { linking.click(label) }
+    linking.type("It's another name for", "Food Pantry")
+    expect offered(linking).is_empty()
+    linking.type("It's another name for", "Food")
+    expect offered(linking) == ["Food Bank"]
   })
 }
 

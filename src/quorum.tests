@@ -91,6 +91,26 @@ test "a thread says who changed the minimum after it was opened" with scenarios,
   })
 }
 
+test "that line goes while the thread is closed, and is back once it's reopened"
+    with scenarios, test_tabs {
+  play(() => {
+    Committee { dee, meals, .. } = convene()
+    wait(24h)
+    change_minimum(dee, 2)
+    line: Text = "Dee changed the minimum from 3 to 2 on Mar 2, 2027."
+    tab = dee.open_tab("/applications/{meals}")
+    expect tab.texts(css(".alert")) == [line]
+    for label in ["Close", "Close the thread"] { tab.click(label) }
+    expect tab.texts(css("hgroup .badge")) == ["Withdrawn"] and tab.count(css(".alert")) == 0
+
+    tab.click("Reopen")
+    expect tab.is_visible("That takes off the outcome, Withdrawn.")
+    expect not tab.has_text(css("dialog"), "vote")
+    tab.click("Reopen it")
+    expect tab.texts(css(".alert")) == [line]
+  })
+}
+
 test "the form shows an officer who would step out" with scenarios, test_tabs {
   play(() => {
     Committee { secretary, ann, bo, .. } = convene()

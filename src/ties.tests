@@ -2,14 +2,15 @@ import test_tabs { BrowserTab, css }
 import server/scenarios { wait }
 import ./main { play }
 import ./organizations
+import ./people
 import ./threads
-import ./support/accounts { joined, signed_in }
+import ./support/accounts { id_of, joined, signed_in }
 import ./support/committee { Committee, convene }
 import ./support/dates { ended }
 import ./support/forms { pick }
 import ./support/steps {
-  add_organizations, declare, link_names, open, organization_id, read, separate_name, set_term,
-  shut_out_of,
+  add_organizations, declaration, declare, link_names, open, organization_id, read, separate_name,
+  set_term, shut_out_of,
 }
 
 test "a member declares current and past ties, and sees what each does" with scenarios, test_tabs {
@@ -209,6 +210,33 @@ test "a search for a name finds the ties to those that are linked to it" with sc
     wait(3s)
     expect found(tab, "Food Bank") == ["Ann"] and found(tab, "Pantry") == ["Cy"]
     expect tab.texts(css("td .organization")) == ["Pantry"]
+  })
+}
+
+test "only the register gives a tie's main name, and it still finds someone who has left"
+    with scenarios, test_tabs {
+  play(() => {
+    Committee { secretary, ann, bo, cy, dee, meals } = convene()
+    add_organizations(dee, ["Pantry"])
+    link_names(dee, "Pantry", "Food Bank")
+    cy.send(Server.threads.post(meals, "Fund it."))
+    with_note = Declaration { ..declaration(cy, "Pantry"), note: "My sister runs it" }
+    _ = cy.send(Server.ties.declare(with_note))
+    declare(bo, "Choir")
+    own = cy.open_tab("/ties")
+    expect own.texts(css(".ties strong")) == ["Pantry"] and not own.screen().contains("Food Bank")
+    own.close()
+
+    secretary.send(Server.people.set_left(id_of("Cy"), true))
+    tab = dee.open_tab("/register")
+    expect found(tab, "sister") == ["Cy"]
+    expect tab.texts(css("td .organization")) == ["Pantry Another name for Food Bank"]
+
+    thread = ann.open_tab("/applications/{meals}")
+    expect thread.texts(css(".marked .prose")) == ["Fund it."]
+    expect thread.texts(css(".caution"))
+      == ["Cy declared a tie to Pantry on Mar 1, 2027, after this was posted."]
+    expect thread.is_visible("3 of 3 eligible") and thread.texts(css(".absent li")) == ["Nobody"]
   })
 }
 

@@ -6,6 +6,7 @@ import server/saved_state
 import server/scenarios { TestClient, kill, start, wait }
 import ./applications { Details }
 import ./main { play }
+import ./organizations
 import ./outcomes
 import ./people
 import ./state { Dollars, Organization, Person }
@@ -17,7 +18,7 @@ import ./support/dates { moment }
 import ./support/forms { pick }
 import ./support/steps {
   all_vote, change_minimum, close_thread, declaration, declare, edit_application, end_vote, motion,
-  read, reopen_thread, seen_stage, set_term,
+  organization_id, read, reopen_thread, seen_stage, set_term,
 }
 import ./support/stored { thread_in }
 
@@ -339,6 +340,24 @@ test "an edit cancels a vote, and no ballot carries over to the next" with scena
     expect cy.send(Server.votes.cast(cys_screen, :yes)) fails e
       and e.message == "That vote is over, and another has been called. Please look again."
     expect read(cy, meals).stage.voting is some(voting) and voting.poll.ballots.is_empty()
+  })
+}
+
+test "renaming the applicant isn't an edit, so the vote goes on" with scenarios, test_tabs {
+  play(() => {
+    Committee { ann, bo, cy, dee, meals, .. } = convene()
+    dee.send(Server.votes.call(meals, 8_000, 7))
+    all_vote([ann, bo], meals, :yes)
+    tab = cy.open_tab("/applications/{meals}")
+    food_bank = organization_id(dee, "Food Bank")
+    _ = dee.send(Server.organizations.rename(food_bank, Edit.of("Food Bank", "Food Hub")))
+    wait(3s)
+    expect tab.texts(css(".overview dd")) == ["Food Hub", "Clinic", "Library", "$12,500"]
+    expect tab.texts(css(".vote h2")) == ["Vote on an award of $8,000"]
+    expect tab.texts(css(".vote li")) == ["Ann: Yes", "Bo: Yes"]
+    expect tab.texts(css(".entry .event"))
+      == ["Called a vote on an award of $8,000, with a wait until Mar 8, 2027, 9:00 AM."]
+    expect tab.count(css(".entry")) == 1
   })
 }
 
