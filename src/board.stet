@@ -1,8 +1,9 @@
 // The list of every application.
 import server/backend { Now, User }
 import ./access { Admission }
-import ./conflicts { Ladder }
+import ./conflicts
 import ./hindsight { Hindsight }
+import ./marks { Ladder }
 import ./quorum { Headcount }
 import ./state { Application, Outcome, State }
 
@@ -55,7 +56,7 @@ export query list(user: User, db: State, now: Now) -> Board {
     and every shown in result.stepped_out { db.applications.row(shown.id)?.title == shown.title }
 
   var board = Board {}
-  ladders = conflicts.ladders(db)
+  all_ladders = marks.all_ladders(db)
   ids = db.applications.keys_in(:all).reversed()
   for done, id in ids {
     invariant board.cards.map(it => it.id)
@@ -65,7 +66,7 @@ export query list(user: User, db: State, now: Now) -> Board {
     invariant every shown in board.cards { is_true_card(shown, db, user, now) }
 
     if access.admit(db, user, id, now) is some(admission) {
-      board.cards.push(card(db, user, admission, ladders, now))
+      board.cards.push(card(db, user, admission, all_ladders, now))
     } else {
       board.stepped_out.push(TitleOnly { id, title: access.title(db, id) })
     }
@@ -74,13 +75,13 @@ export query list(user: User, db: State, now: Now) -> Board {
   board
 }
 
-fn card(db: State, user: User, admission: Admission, ladders: [Ladder], now: Moment) -> Card {
-  proved require conflicts.are_ladders(ladders, db)
+fn card(db: State, user: User, admission: Admission, all_ladders: [Ladder], now: Moment) -> Card {
+  proved require marks.are_all_ladders(all_ladders, db)
   claim result.id == admission.id
   claim if admission.is_from(db) { is_true_card(result, db, user, now) }
 
   (application, dossier) = (admission.application, admission.dossier(db))
-  grounds = conflicts.grounds_for(db, ladders, application)
+  ladders = marks.ladders_for(db, all_ladders, application)
   Card {
     id: admission.id,
     title: application.title,
@@ -88,9 +89,9 @@ fn card(db: State, user: User, admission: Admission, ladders: [Ladder], now: Mom
     partners: application.partner_ids.map(id => db.organization_name(id)),
     amount: dossier.amount,
     status: if dossier.outcome is some(outcome) {
-      :closed(outcome, hindsight.on_closing(db, admission, grounds, now))
+      :closed(outcome, hindsight.on_closing(db, admission, ladders, now))
     } else {
-      :open(quorum.headcount(db, application, now), activity(db, user, admission, grounds, now))
+      :open(quorum.headcount(db, application, now), activity(db, user, admission, ladders, now))
     },
     vote: admission.vote(db).map(vote => CardVote {
       amount: vote.amount,
@@ -104,10 +105,10 @@ fn activity(
   db: State,
   user: User,
   admission: Admission,
-  grounds: [Ladder],
+  ladders: [Ladder],
   now: Moment,
 ) -> Activity {
-  proved require conflicts.are_grounds(grounds, db, admission.application)
+  proved require marks.are_ladders_for(ladders, db, admission.application)
   claim if admission.is_from(db) {
     counts_posts(result, db, admission.id, admission.application, now)
   }
@@ -118,14 +119,17 @@ fn activity(
   for position, (_, entry) in entries {
     invariant counts.posts == entries[..position].count(((_, it)) => it.content is :post(_))
     invariant counts.marked == entries[..position].count(((_, it)) => {
-      it.content is :post(_) and conflicts.is_marked(db, it, admission.application, now)
+      it.content is :post(_)
+        and marks.is_marked(db, it.author_id, it.at, admission.application, now)
     })
 
     if position >= read_count and entry.author_id != user.id { counts.unread += 1 }
     if entry.content is not :post(_) { continue }
     counts.posts += 1
-    proof conflicts.grounds_are_enough(grounds, db, entry, admission.application, now)
-    if conflicts.is_compromised(grounds, entry.author_id, entry.at, now) { counts.marked += 1 }
+    proof marks.ladders_are_enough(
+      ladders, db, entry.author_id, entry.at, admission.application, now,
+    )
+    if marks.any_marks(ladders, entry.author_id, entry.at, now) { counts.marked += 1 }
   }
 
   counts
@@ -173,6 +177,6 @@ spec fn counts_posts(
     and counts.marked == entry_ids.count(it => {
       db.saved_entry(id, it) is some(entry)
         and entry.content is :post(_)
-        and conflicts.is_marked(db, entry, application, now)
+        and marks.is_marked(db, entry.author_id, entry.at, application, now)
     })
 }

@@ -2,7 +2,7 @@
 // outcome and the closing's record can stay as they were written.
 import ./access { Admission }
 import ./ballots
-import ./conflicts { Ladder }
+import ./marks { Ladder }
 import ./state { Application, Ballot, Decider, Entry, Minute, State, Tally }
 
 // `tied` has the names of the deciders who are shut out now, or would have been at the closing.
@@ -14,8 +14,8 @@ pub data Hindsight { tied: List<Text>, minimum: Int, is_short: Bool, recount: Re
 pub data Recount { tally: Tally, doubt: Doubt? }
 pub type Doubt = under_minimum | other_outcome
 
-pub fn on_closing(db: State, admission: Admission, grounds: [Ladder], now: Moment) -> Hindsight {
-  proved require conflicts.are_grounds(grounds, db, admission.application)
+pub fn on_closing(db: State, admission: Admission, ladders: [Ladder], now: Moment) -> Hindsight {
+  proved require marks.are_ladders_for(ladders, db, admission.application)
   claim if admission.is_from(db) {
     is_true(result, db, admission.id, admission.application, now)
   }
@@ -27,12 +27,11 @@ pub fn on_closing(db: State, admission: Admission, grounds: [Ladder], now: Momen
   for done, decider in deciders {
     invariant identical(
       tied[..],
-      tied_among(deciders[..done], db, closing, admission.application, now),
+      tied_among(deciders[..done], db, closing.at, admission.application, now),
     )
 
-    spec as_theirs = Entry { ..closing, author_id: decider.id }
-    proof conflicts.grounds_are_enough(grounds, db, as_theirs, admission.application, now)
-    if conflicts.is_compromised(grounds, decider.id, closing.at, now) { tied.push(decider) }
+    proof marks.ladders_are_enough(ladders, db, decider.id, closing.at, admission.application, now)
+    if marks.any_marks(ladders, decider.id, closing.at, now) { tied.push(decider) }
   }
 
   Hindsight {
@@ -88,7 +87,7 @@ pub spec fn is_true(
       and given.minimum == minute.minimum
       and (minute.poll is not none or given.recount is none)
       and (minute.deciders is not some(recorded)
-        or tells_of(given, tied_among(recorded, db, closing, application, now), minute))
+        or tells_of(given, tied_among(recorded, db, closing.at, application, now), minute))
   }
 }
 
@@ -121,15 +120,12 @@ spec fn is_untied(ballot: Ballot, tied: [Decider]) -> Bool {
   every decider in tied { decider.id != ballot.voter_id }
 }
 
-// Those who would have a warning on the closing, if they had written it.
 spec fn tied_among(
   deciders: [Decider],
   db: State,
-  closing: Entry,
+  closed_at: Moment,
   application: Application,
   now: Moment,
 ) -> [Decider] {
-  deciders.filter(
-    it => conflicts.is_marked(db, Entry { ..closing, author_id: it.id }, application, now)
-  )
+  deciders.filter(it => marks.is_marked(db, it.id, closed_at, application, now))
 }

@@ -4,8 +4,9 @@ import server/backend { Now, Tx, User }
 import server/private_rows { Private }
 import ./access { Admission }
 import ./ballots { Voting }
-import ./conflicts { Ladder }
+import ./conflicts
 import ./hindsight { Hindsight }
+import ./marks { Ladder }
 import ./quorum { Headcount }
 import ./state { Application, Dossier, Outcome, State, Tie }
 
@@ -70,9 +71,9 @@ pub fn thread(db: State, admission: Admission, now: Moment) -> Thread {
   }
 
   (application, dossier) = (admission.application, admission.dossier(db))
-  grounds = conflicts.grounds_for(db, conflicts.ladders(db), application)
+  ladders = marks.ladders_for(db, marks.all_ladders(db), application)
   entries =
-    admission.entries(db).map(((id, entry)) => shown(db, application, grounds, id, entry, now))
+    admission.entries(db).map(((id, entry)) => shown(db, application, ladders, id, entry, now))
   warnings = entries.flat_map(entry => entry.warnings)
   Thread {
     stage: Stage {
@@ -81,7 +82,7 @@ pub fn thread(db: State, admission: Admission, now: Moment) -> Thread {
       headcount: quorum.headcount(db, application, now),
       minimum_change: minimum_change(db, dossier),
       voting: admission.vote(db).map(it => ballots.voting(db, admission.id, application, it, now)),
-      hindsight: dossier.outcome.map(_ => hindsight.on_closing(db, admission, grounds, now)),
+      hindsight: dossier.outcome.map(_ => hindsight.on_closing(db, admission, ladders, now)),
       warnings: Set.of(warnings),
       warning_count: warnings.size,
     },
@@ -106,19 +107,19 @@ fn minimum_change(db: State, dossier: Dossier) -> MinimumChange? {
 fn shown(
   db: State,
   application: Application,
-  grounds: [Ladder],
+  ladders: [Ladder],
   id: Str,
   entry: state.Entry,
   now: Moment,
 ) -> Entry {
-  proved require conflicts.are_grounds(grounds, db, application)
+  proved require marks.are_ladders_for(ladders, db, application)
   claim result.id == id and is_faithful(result, db, entry, application, now)
 
-  firsts = conflicts.first_grounds(db, grounds, entry, application, now)
-  warnings = firsts.map(ground => Warning {
-    organization: db.organization_name(ground.organization_id),
-    declared_at: ground.declared_at,
-    is_late: ground.declared_at >= entry.at,
+  firsts = marks.firsts_to_mark(db, ladders, entry.author_id, entry.at, application, now)
+  warnings = firsts.map(first => Warning {
+    organization: db.organization_name(first.organization_id),
+    declared_at: first.declared_at,
+    is_late: first.declared_at >= entry.at,
   })
 
   Entry { id, author: db.name_of(entry.author_id), at: entry.at, content: entry.content, warnings }
@@ -214,21 +215,23 @@ spec fn is_faithful(
   application: Application,
   now: Moment,
 ) -> Bool {
-  (entry.author, entry.at, entry.content) == (db.name_of(saved.author_id), saved.at, saved.content)
-    and entry.warnings.is_empty() != conflicts.is_marked(db, saved, application, now)
+  state.Entry { author_id: writer_id, at, content } = saved
+  (entry.author, entry.at, entry.content) == (db.name_of(writer_id), at, content)
+    and entry.warnings.is_empty() != marks.is_marked(db, writer_id, at, application, now)
     and every warning in entry.warnings {
       any id: Text {
         db.ties.row(id) is some(tie)
-          and conflicts.is_first_behind(db, tie, saved, application, now)
+          and marks.is_first_to_mark(db, tie, writer_id, at, application, now)
           and tells_of(warning, db, tie, saved)
       }
     }
     and every id: Text {
-      if db.ties.row(id) is some(tie) and conflicts.is_behind(db, tie, saved, application, now) {
+      if db.ties.row(id) is some(tie)
+          and marks.does_mark(db, tie, writer_id, at, application, now) {
         any first_id: Text {
           db.ties.row(first_id) is some(first)
             and db.main_id(first.organization_id) == db.main_id(tie.organization_id)
-            and conflicts.is_first_behind(db, first, saved, application, now)
+            and marks.is_first_to_mark(db, first, writer_id, at, application, now)
             and entry.warnings.any(it => tells_of(it, db, first, saved))
         }
       }

@@ -2,8 +2,9 @@
 // Stage, so a change in it isn't a change to that thread.
 import server/backend { Now, User }
 import ./access { Admission }
-import ./conflicts { Ladder }
+import ./conflicts
 import ./hindsight { Hindsight }
+import ./marks { Ladder }
 import ./state { Outcome, State }
 
 pub data Line {
@@ -43,7 +44,7 @@ export query for_thread(user: User, db: State, now: Now, id: Text) -> TrackRecor
   }
 
   here = try access.admit(db, user, id, now)
-  ladders = conflicts.ladders(db)
+  all_ladders = marks.all_ladders(db)
   main_id = db.main_id(here.application.applicant_id)
   var lines = List<Line>(), total: i128 = 0
   ids = db.applications.keys_in(:all).reversed()
@@ -53,7 +54,7 @@ export query for_thread(user: User, db: State, now: Now, id: Text) -> TrackRecor
     other = db.applications.get(other_id) else panic("that key was just listed")
     if other_id == id or db.main_id(other.applicant_id) != main_id { continue }
     admission = access.admit(db, user, other_id, now) else continue
-    line = line_for(db, admission, ladders, now)
+    line = line_for(db, admission, all_ladders, now)
     if line.award is some(award) { total += award }
     lines.push(line)
   }
@@ -61,13 +62,13 @@ export query for_thread(user: User, db: State, now: Now, id: Text) -> TrackRecor
   TrackRecord { lines, total }
 }
 
-fn line_for(db: State, admission: Admission, ladders: [Ladder], now: Moment) -> Line {
-  proved require conflicts.are_ladders(ladders, db)
+fn line_for(db: State, admission: Admission, all_ladders: [Ladder], now: Moment) -> Line {
+  proved require marks.are_all_ladders(all_ladders, db)
   claim result.id == admission.id
   claim if admission.is_from(db) { is_true_line(result, db, now) }
 
   (application, dossier) = (admission.application, admission.dossier(db))
-  grounds = conflicts.grounds_for(db, ladders, application)
+  ladders = marks.ladders_for(db, all_ladders, application)
   Line {
     id: admission.id,
     title: application.title,
@@ -76,7 +77,7 @@ fn line_for(db: State, admission: Admission, ladders: [Ladder], now: Moment) -> 
     outcome: dossier.outcome,
     award: dossier.award,
     is_in_doubt: dossier.outcome is not none
-      and hindsight.on_closing(db, admission, grounds, now).recount?.doubt is not none,
+      and hindsight.on_closing(db, admission, ladders, now).recount?.doubt is not none,
   }
 }
 
