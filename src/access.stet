@@ -4,6 +4,7 @@ import calls
 import server/backend { User }
 import server/private_rows { Reader }
 import ./conflicts
+import ./corrections
 import ./quorum
 import ./roles { Role }
 import ./state { Application, Dossier, Entry, Organization, State, Tie, Vote }
@@ -65,13 +66,13 @@ pub fn tie_to_correct(db: State, user: User, id: Str, now: Moment) -> Tie {
 
 pub fn permit_term(user: User, tie: Tie, term: Term, now: Moment) {
   if tie.member_id != user.id { return }
-  if not terms.is_harmless_correction(tie.term, term, terms.day_at(now)) {
+  if not corrections.is_harmless(tie.term, term, terms.day_at(now)) {
     fail calls.forbidden(
       "You can't strike out your own tie, or move its end back past three months ago. Ask an officer to."
     )
   }
 
-  if term is :ended(end) and tie.officers_end() is some(earliest) and end < earliest {
+  if term is :ended(end) and corrections.officers_end(tie) is some(earliest) and end < earliest {
     fail calls.forbidden(
       "You can't move this tie's end back past the date that an officer gave it. Ask an officer to."
     )

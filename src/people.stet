@@ -9,6 +9,7 @@ import server/backend { After, Staff, Tx }
 import server/members
 import server/password_reset
 import ./account_mail
+import ./person_names
 import ./roles { Role }
 import ./state { database, State }
 
@@ -108,10 +109,10 @@ fn check_name(db: State, id: Str, name: Str) {
 }
 
 fn is_name_taken(db: State, id: Str, name: Str) -> Bool {
-  key = state.name_key(name)
+  key = person_names.name_key(name)
   db.people.all()
     .to_list()
-    .any(((other_id, other)) => other_id != id and state.name_key(other.name) == key)
+    .any(((other_id, other)) => other_id != id and person_names.name_key(other.name) == key)
 }
 
 export mutation set_role(staff: Staff, edit db: State, edit tx: Tx, id: Text, role: Role) {

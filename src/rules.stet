@@ -3,6 +3,8 @@ import server/private_rows
 import server/saved_state { Tx }
 import ./ballots
 import ./conflicts
+import ./corrections
+import ./person_names
 import ./quorum
 import ./state { Correction, Dossier, MinimumChange, Person, State, Tally, Tie, Vote }
 import ./terms
@@ -26,7 +28,7 @@ pub fn new_names_are_free(before: State, after: State) -> Bool {
   after.people.all_changes(before.people, (id, was, saved) => {
     person = saved else return true
     was?.name == person.name or after.people.all().to_list().all(((other_id, other)) => {
-      other_id == id or state.name_key(other.name) != state.name_key(person.name)
+      other_id == id or person_names.name_key(other.name) != person_names.name_key(person.name)
     })
   })
 }
@@ -84,7 +86,7 @@ pub fn corrections_are_allowed(before: State, after: State, tx: Tx) -> Bool {
   after.ties.all_changes(before.ties, (_, old_tie, new_tie) => {
     (some(was), some(tie)) = (old_tie, new_tie) else return true
     if was.member_id == tx.user_id {
-      terms.is_harmless_correction(was.term, tie.term, terms.day_at(tx.now))
+      corrections.is_harmless(was.term, tie.term, terms.day_at(tx.now))
     } else {
       is_impartial_officer(before, tx, was.organization_id)
     }
@@ -94,7 +96,9 @@ pub fn corrections_are_allowed(before: State, after: State, tx: Tx) -> Bool {
 pub fn officers_dates_stand(before: State, after: State, tx: Tx) -> Bool {
   after.ties.all_changes(before.ties, (_, old_tie, new_tie) => {
     (some(was), some(:ended(end))) = (old_tie, new_tie?.term) else return true
-    was.member_id != tx.user_id or was.officers_end() is not some(earliest) or earliest <= end
+    was.member_id != tx.user_id
+      or corrections.officers_end(was) is not some(earliest)
+      or earliest <= end
   })
 }
 

@@ -1,7 +1,5 @@
 // What the server saves, and the rules that it follows. Rows are held in memory, and each change is
 // synced to a log on disk before the reply is sent.
-import time { Date }
-import unicode
 import server/members
 import server/private_rows { Private }
 import server/saved_state
@@ -15,21 +13,6 @@ import ./terms { Term }
 // A form shows the message that follows each `where`.
 pub type UserName = Text
   where not it.is_blank() and it.char_count() <= 100, "Enter a name of up to 100 characters."
-
-// People's names are compared by this, which leaves out case, spacing and what can't be seen.
-pub fn name_key(name: Str) -> Text {
-  var visible = ""
-  for character in name.chars {
-    if not (character.is_space() or unicode.is_default_ignorable(character)) {
-      visible.push_char(character)
-    }
-  }
-
-  unicode.name_key(visible)
-}
-
-expect name_key(" ZOË\u{a0} li\u{200b}") == name_key("Zoe\u{308}Li")
-expect name_key("Zoë") != name_key("Zoe")
 
 pub type Standing = invited | serving | left
 
@@ -82,32 +65,6 @@ pub data Tie {
   term: Term,
   declared_at: Moment,
   corrections: List<Correction> = [],
-}
-
-// The last end date that someone other than its owner gave it, which only an officer can do. A
-// correction holds the term before it, so the term that it gave is in the next one.
-pub fn Tie.officers_end(self) -> Date? {
-  spec given = (@corrections.map(it => it.was) + [@term])[1..]
-  claim every i, correction in @corrections {
-    if correction.by_id != @member_id
-        and given[i] is :ended(end)
-        and every later in i + 1..given.size {
-          @corrections[later].by_id == @member_id or given[later] is not :ended(_)
-        } {
-      result == end
-    }
-  }
-
-  claim if result is some(end) {
-    any i, correction in @corrections { correction.by_id != @member_id and given[i] == :ended(end) }
-  }
-
-  for i, correction in reverse @corrections {
-    term = @corrections.get(i + 1)?.was else @term
-    if correction.by_id != @member_id and term is :ended(end) { return end }
-  }
-
-  none
 }
 
 pub data TieIndexes { member: store.Index<Text> }

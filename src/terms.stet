@@ -49,31 +49,6 @@ pub proof fn has_no_gaps(term: Term, end: Date, earlier: Date, later: Date) {
   }
 }
 
-// Returns whether someone may make this correction to their own tie. They can lengthen it, or say
-// that it has just ended. If they could backdate it further, they could let themselves back in.
-pub fn is_harmless_correction(was: Term, becomes: Term, today: Date) -> Bool {
-  // It neither lifts a block, nor takes the warning off an earlier post.
-  claim every day: Date {
-    if result and day <= today and was.blocks_on(day) { becomes.blocks_on(day) }
-  }
-
-  // Nor does it open the door next week. It lifts no block for the next 20 months.
-  claim every day: Date {
-    if result and months_apart(today, day) <= 20 and was.blocks_on(day) { becomes.blocks_on(day) }
-  }
-
-  // Lengthening a tie is always allowed, and so is saying that it ended today.
-  claim if becomes is :current or becomes == :ended(today) { result }
-  claim if was is :ended(old_end) and becomes is :ended(end) and end >= old_end { result }
-
-  match (was, becomes) {
-    (_, :current) | (:mistaken, _) => true
-    (_, :mistaken) => false
-    (:ended(old_end), :ended(end)) if end >= old_end => true
-    (_, :ended(end)) => today <= (end.plus_months(3) else end)
-  }
-}
-
 // The date in the world's last time zone. Ties are judged by this, so that the two years are never
 // over early, wherever the committee is.
 pub fn day_at(moment: Moment) -> Date {
@@ -96,10 +71,6 @@ pub fn is_in_future(day: Date, now: Moment) -> Bool {
   claim if is_on_calendar(now) { result == (hours_into(day, now) < -14) }
 
   day > time.date(now + 14h)
-}
-
-spec fn months_apart(first: Date, second: Date) -> Int {
-  12 * (Int(second.year) - Int(first.year)) + Int(second.month) - Int(first.month)
 }
 
 // The whole hours since a date began in UTC.

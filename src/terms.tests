@@ -34,15 +34,3 @@ test "a day has come once it has come anywhere" {
   expect is_in_future(day("2027-03-02"), moment("2027-03-01T09:59:59Z"))
   expect not is_in_future(day("2027-03-02"), moment("2027-03-01T10:00:00Z"))
 }
-
-test "your own tie can be lengthened, or dated up to three months back" {
-  today = day("2027-03-01")
-  expect is_harmless_correction(:current, ended("2026-12-01"), today)
-  expect not is_harmless_correction(:current, ended("2026-11-30"), today)
-  expect is_harmless_correction(ended("2025-06-01"), each(:current, ended("2025-06-02")), today)
-  expect not is_harmless_correction(
-    ended("2025-06-01"),
-    each(:mistaken, ended("2025-05-31")),
-    today,
-  )
-}
