@@ -1,4 +1,4 @@
-// The rules that every change has to follow. `State.rules` names them, and applies them.
+// The rules that every change has to follow. state/checks.stet names them, and applies them.
 import server/private_rows
 import server/saved_state { Tx }
 import ./ballots
@@ -8,6 +8,8 @@ import ./person_names
 import ./quorum
 import ./state { Correction, Dossier, MinimumChange, Person, State, Tally, Tie, Vote }
 import ./terms
+
+// ## People
 
 pub fn accounts_match(after: State, tx: Tx) -> Bool {
   tx.members.list().items.all(account => {
@@ -32,6 +34,8 @@ pub fn new_names_are_free(before: State, after: State) -> Bool {
     })
   })
 }
+
+// ## Organizations
 
 pub fn organizations_stay(before: State, after: State) -> Bool {
   after.organizations.all_changes(before.organizations, (_, _, saved) => saved is not none)
@@ -65,6 +69,8 @@ pub fn new_links_are_guarded(before: State, after: State, tx: Tx) -> Bool {
     same_as => same_as is not some(main_id) or is_impartial_officer(before, tx, main_id),
   )
 }
+
+// ## Ties
 
 pub fn ties_are_own(before: State, after: State, tx: Tx) -> Bool {
   after.ties.all_changes(before.ties, (_, old_tie, new_tie) => {
@@ -102,17 +108,14 @@ pub fn officers_dates_stand(before: State, after: State, tx: Tx) -> Bool {
   })
 }
 
-fn is_impartial_officer(db: State, tx: Tx, organization_id: Str) -> Bool {
-  db.role_of(tx.user_id).is_officer()
-    and not conflicts.has_tie(db, tx.user_id, organization_id, tx.now)
-}
-
 // This looks at the harm itself, so it also stops a way back in that no other rule has foreseen.
 pub fn stays_shut_out(before: State, after: State, tx: Tx) -> Bool {
   before.applications.all()
     .keys()
     .all(id => is_let_in(before, tx, id) or not is_let_in(after, tx, id))
 }
+
+// ## Applications
 
 pub fn applications_are_guarded(before: State, after: State, tx: Tx) -> Bool {
   after.applications.all_changes(
@@ -148,9 +151,7 @@ pub fn edits_are_noted(before: State, after: State) -> Bool {
     )
 }
 
-fn has_grown(before: State, after: State, application_id: Str) -> Bool {
-  after.entries.count_under(application_id) > before.entries.count_under(application_id)
-}
+// ## Threads
 
 pub fn writers_are_let_in(before: State, after: State, tx: Tx) -> Bool {
   after.entries.all_changes(before.entries, (key, _, saved) => {
@@ -184,6 +185,8 @@ pub fn closed_applications_stay(before: State, after: State) -> Bool {
       was.outcome is none or new_row?.read(reader) == Dossier { ..was, outcome: none, award: none }
     })
 }
+
+// ## Votes
 
 pub fn votes_are_guarded(before: State, after: State, tx: Tx) -> Bool {
   after.votes.all_changes(before.votes, (id, was, saved) => {
@@ -265,6 +268,8 @@ fn is_voted(before: State, tx: Tx, id: Str, dossier: Dossier) -> Bool {
     and if yes > no { dossier.award == vote.amount } else { dossier.outcome is some(:declined) }
 }
 
+// ## The minimum
+
 pub fn minimum_is_guarded(before: State, after: State, tx: Tx) -> Bool {
   after.minimum == before.minimum or before.role_of(tx.user_id).is_officer()
 }
@@ -275,7 +280,18 @@ pub fn minimum_change_is_recorded(before: State, after: State, tx: Tx) -> Bool {
   after.minimum_change == MinimumChange { by_id: tx.user_id, at: tx.now, was: before.minimum }
 }
 
+// ## What the rules share
+
 fn is_let_in(db: State, tx: Tx, application_id: Str) -> Bool {
   db.applications.get(application_id) is some(application)
     and not conflicts.is_shut_out(db, tx.user_id, application, tx.now)
+}
+
+fn is_impartial_officer(db: State, tx: Tx, organization_id: Str) -> Bool {
+  db.role_of(tx.user_id).is_officer()
+    and not conflicts.has_tie(db, tx.user_id, organization_id, tx.now)
+}
+
+fn has_grown(before: State, after: State, application_id: Str) -> Bool {
+  after.entries.count_under(application_id) > before.entries.count_under(application_id)
 }

@@ -58,6 +58,8 @@ fn who_may_in(before: State, make_edit: fn(edit State, Str)) -> List<Text> {
   allowed
 }
 
+// ## People
+
 test "everyone has the role and the standing of their account" {
   var db = State {}, tx = saved_state.fake_tx("secretary", now())
   id = members.add_account(edit tx, "ann@example.com", members.no_password(), state.database).id
@@ -89,6 +91,8 @@ test "nobody is given a name that someone else has, though two who share one may
     expect new_names_are_free(before, after) == is_allowed
   }
 }
+
+// ## Organizations
 
 fn link(edit db: State, id: Str, main_id: Str) {
   db.organizations.put(id, Organization { name: id, same_as: main_id })
@@ -131,6 +135,8 @@ test "a name that's linked takes its other names along" {
   }) == ["chair", "secretary"]
 }
 
+// ## Ties
+
 test "only you declare your ties" {
   expect who_may((db, _) => db.ties.put("new", tie("member"))) == ["member"]
 }
@@ -172,6 +178,8 @@ test "nobody lets themselves back in" {
   expect not stays_shut_out(sample_state(), after, saved_state.fake_tx("tied chair", now()))
   expect stays_shut_out(sample_state(), after, saved_state.fake_tx("tied member", now()))
 }
+
+// ## Applications
 
 test "only the secretary opens an application" {
   expect who_may((db, _) => {
@@ -221,6 +229,8 @@ test "each change to an application adds to its thread" {
   expect who_may((db, _) => db.dossiers.put("meals", dossier("meals", "More"))).is_empty()
 }
 
+// ## Threads
+
 test "a post is in its writer's name, and nobody who is shut out writes one" {
   expect who_may((db, me) => db.entries.put(("meals", "2"), post(me)))
     == ["chair", "member", "secretary"]
@@ -261,23 +271,6 @@ test "an application never changes while its thread is closed" {
       who_may_with_note(db => db.dossiers.put("meals", Private("meals", changed)), before: before)
     expect allowed.has("chair") == (changed == reopened)
   }
-}
-
-fn set_minimum(edit db: State, by_id: Str, minimum: Int, was: Int = 3) {
-  db.minimum = minimum
-  db.minimum_change = MinimumChange { by_id, at: now(), was }
-}
-
-test "only an officer sets the minimum" {
-  expect who_may((db, me) => set_minimum(edit db, me, 1))
-    == ["chair", "secretary", "tied chair", "tied secretary"]
-}
-
-test "the latest change of the minimum is on record" {
-  expect who_may((db, _) => { db.minimum = 1 }).is_empty()
-  expect who_may((db, _) => set_minimum(edit db, "chair", 1)) == ["chair"]
-  expect who_may((db, me) => set_minimum(edit db, me, 1, was: 2)).is_empty()
-  expect who_may((db, me) => set_minimum(edit db, me, 3)).is_empty()
 }
 
 // ## Votes
@@ -385,4 +378,23 @@ test "a new Recommended or Declined is what enough ballots of those who are elig
     for id in ["tied member", "secretary", "stranger"] { vote.ballots[id] = :yes }
     expect endings(with_vote(vote)) == allowed
   }
+}
+
+// ## The minimum
+
+fn set_minimum(edit db: State, by_id: Str, minimum: Int, was: Int = 3) {
+  db.minimum = minimum
+  db.minimum_change = MinimumChange { by_id, at: now(), was }
+}
+
+test "only an officer sets the minimum" {
+  expect who_may((db, me) => set_minimum(edit db, me, 1))
+    == ["chair", "secretary", "tied chair", "tied secretary"]
+}
+
+test "the latest change of the minimum is on record" {
+  expect who_may((db, _) => { db.minimum = 1 }).is_empty()
+  expect who_may((db, _) => set_minimum(edit db, "chair", 1)) == ["chair"]
+  expect who_may((db, me) => set_minimum(edit db, me, 1, was: 2)).is_empty()
+  expect who_may((db, me) => set_minimum(edit db, me, 3)).is_empty()
 }
