@@ -1,5 +1,5 @@
 // The rules that every change has to follow. state/checks.stet names them, and applies them.
-import server/private_rows
+import server/private_rows { Private }
 import server/saved_state { Tx }
 import ./ballots
 import ./conflicts
@@ -155,10 +155,9 @@ pub fn edits_are_noted(before: State, after: State) -> Bool {
 
 pub fn writers_are_let_in(before: State, after: State, tx: Tx) -> Bool {
   after.entries.all_changes(before.entries, (key, _, saved) => {
-    stored = saved else return true
+    if saved is none { return true }
     application_id = key.0
-    author_id = stored.read(private_rows.read_as(application_id))?.author_id
-    author_id == tx.user_id and is_let_in(before, tx, application_id)
+    inside(saved, application_id)?.author_id == tx.user_id and is_let_in(before, tx, application_id)
   })
 }
 
@@ -168,21 +167,19 @@ pub fn entries_stay(before: State, after: State) -> Bool {
 
 pub fn closed_threads_are_quiet(before: State, after: State) -> Bool {
   after.entries.all_changes(before.entries, (key, _, saved) => {
-    (some(entry), some(dossier)) = (saved, before.dossiers.get(key.0)) else return true
-    reader = private_rows.read_as(key.0)
-    entry.read(reader)?.content is not some(:post(_)) or dossier.read(reader)?.outcome is none
+    inside(saved, key.0)?.content is not some(:post(_)) or not is_closed(before, key.0)
   })
 }
 
 // All that can happen to a closed application is that it's reopened, as it was but for its award.
 pub fn closed_applications_stay(before: State, after: State) -> Bool {
-  after.applications.all_changes(before.applications, (id, was, _) => {
-    was is none or before.dossiers.get(id)?.read(private_rows.read_as(id))?.outcome is none
-  })
+  after.applications.all_changes(
+    before.applications,
+    (id, was, _) => was is none or not is_closed(before, id),
+  )
     and after.dossiers.all_changes(before.dossiers, (id, old_row, new_row) => {
-      reader = private_rows.read_as(id)
-      was = old_row?.read(reader) else return true
-      was.outcome is none or new_row?.read(reader) == Dossier { ..was, outcome: none, award: none }
+      was = inside(old_row, id) else return true
+      was.outcome is none or inside(new_row, id) == Dossier { ..was, outcome: none, award: none }
     })
 }
 
@@ -199,15 +196,14 @@ pub fn votes_are_guarded(before: State, after: State, tx: Tx) -> Bool {
 
 pub fn votes_keep_their_terms(before: State, after: State) -> Bool {
   after.votes.all_changes(before.votes, (id, old_row, new_row) => {
-    reader = private_rows.read_as(id)
-    stored = new_row else return true
-    vote = stored.read(reader) else return false
-    if old_row?.read(reader) is some(was) {
+    if new_row is none { return true }
+    vote = inside(new_row, id) else return false
+    if inside(old_row, id) is some(was) {
       return (vote.id, vote.amount, vote.minimum, vote.wait_ends)
         == (was.id, was.amount, was.minimum, was.wait_ends)
     }
 
-    vote.minimum == before.minimum and after.dossiers.get(id)?.read(reader)?.outcome is none
+    vote.minimum == before.minimum and not is_closed(after, id)
   })
 }
 
@@ -218,7 +214,7 @@ pub fn changes_stop_votes(before: State, after: State) -> Bool {
     (id, was, _) => was is none or not after.votes.has(id),
   )
     and after.dossiers.all_changes(before.dossiers, (id, old_row, _) => {
-      was = old_row?.read(private_rows.read_as(id)) else return true
+      was = inside(old_row, id) else return true
       was.outcome is not none or not after.votes.has(id)
     })
 }
@@ -226,9 +222,8 @@ pub fn changes_stop_votes(before: State, after: State) -> Bool {
 // A new vote has no ballots, so none carries over.
 pub fn ballots_are_own(before: State, after: State, tx: Tx) -> Bool {
   after.votes.all_changes(before.votes, (id, old_row, new_row) => {
-    reader = private_rows.read_as(id)
-    vote = new_row?.read(reader) else return true
-    was = old_row?.read(reader) else return vote.ballots.is_empty()
+    vote = inside(new_row, id) else return true
+    was = inside(old_row, id) else return vote.ballots.is_empty()
     before.applications.get(id) is some(application)
       and quorum.is_eligible(before, tx.user_id, application, tx.now)
       and keeps_other_ballots(was, vote, tx.user_id)
@@ -246,11 +241,10 @@ fn keeps_other_ballots(was: Vote, vote: Vote, voter_id: Str) -> Bool {
 
 pub fn outcomes_follow_ballots(before: State, after: State, tx: Tx) -> Bool {
   after.dossiers.all_changes(before.dossiers, (id, old_row, new_row) => {
-    reader = private_rows.read_as(id)
-    dossier = new_row?.read(reader) else return true
+    dossier = inside(new_row, id) else return true
     outcome = dossier.outcome else return true
     if outcome is :withdrawn | :referred { return true }
-    if old_row?.read(reader) is some(was)
+    if inside(old_row, id) is some(was)
         and (was.outcome, was.award) == (dossier.outcome, dossier.award) {
       return true
     }
@@ -261,8 +255,7 @@ pub fn outcomes_follow_ballots(before: State, after: State, tx: Tx) -> Bool {
 
 fn is_voted(before: State, tx: Tx, id: Str, dossier: Dossier) -> Bool {
   application = before.applications.get(id) else return false
-  stored = before.votes.get(id) else return false
-  vote = stored.read(private_rows.read_as(id)) else return false
+  vote = inside(before.votes.get(id), id) else return false
   Tally { yes, no, abstain } = ballots.take_poll(before, application, vote, tx.now).tally
   yes + no + abstain >= vote.minimum
     and if yes > no { dossier.award == vote.amount } else { dossier.outcome is some(:declined) }
@@ -281,6 +274,17 @@ pub fn minimum_change_is_recorded(before: State, after: State, tx: Tx) -> Bool {
 }
 
 // ## What the rules share
+
+// Returns none if there's no row, or if it belongs to another application.
+fn inside<T>(row: Private<T>?, application_id: Str) -> read T? {
+  from row
+
+  row?.read(private_rows.read_as(application_id))
+}
+
+fn is_closed(db: State, application_id: Str) -> Bool {
+  inside(db.dossiers.get(application_id), application_id)?.outcome is not none
+}
 
 fn is_let_in(db: State, tx: Tx, application_id: Str) -> Bool {
   db.applications.get(application_id) is some(application)
