@@ -99,11 +99,7 @@ export mutation update(
   dossier = Dossier { ..admission.dossier(db), summary: details.summary, amount: details.amount }
   added = names_only_in(db, application, admission.application)
   removed = names_only_in(db, admission.application, application)
-  note: state.Content = if details.amount == saved.amount {
-    :edited(added, removed)
-  } else {
-    :edited_amount(added, removed, saved.amount, details.amount)
-  }
+  note = state.Content.of_edit(added, removed, saved.amount, details.amount)
 
   // The ballots are kept as they stood before the edit, which may shut a voter out.
   poll = admission.vote(db).map(vote => ballots.take_poll(db, admission.application, vote, tx.now))

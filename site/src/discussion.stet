@@ -47,11 +47,13 @@ view EntryRow(entry: Entry) {
       }
       match entry.content {
         :post(text) => <p class="prose">{text}</p>
-        :edited(added, removed) => <p class="event"><EditNote added={added} removed={removed}/></p>
-        :edited_amount(added, removed, was, became) => <p class="event">
-          <EditNote added={added} removed={removed}/>
-          " Changed the amount from {amount(was)} to {amount(became)}."
-        </p>
+        :edited(added, removed) => <EditNote added={added} removed={removed}/>
+        :edited_amount(added, removed, was, became) => <EditNote
+          added={added}
+          removed={removed}
+          was={was}
+          became={became}
+        />
         :closed(minute) => <ClosingMinute minute={minute}/>
         :reopened => <p class="event">"Reopened the thread."</p>
         :vote_called(award, wait_ends) => <p class="event">
@@ -90,10 +92,15 @@ view ClosingMinute(minute: Minute) {
   </div>
 }
 
-view EditNote(added: [Text], removed: [Text]) {
-  "Edited the application."
-  if not added.is_empty() { " Added " <NameList names={added}/> "." }
-  if not removed.is_empty() { " Took off " <NameList names={removed}/> "." }
+view EditNote(added: [Text], removed: [Text], was: Int? = none, became: Int? = none) {
+  <p class="event">
+    "Edited the application."
+    if not added.is_empty() { " Added " <NameList names={added}/> "." }
+    if not removed.is_empty() { " Took off " <NameList names={removed}/> "." }
+    if was != became {
+      " Changed the amount from {amount(was)} to {amount(became)}."
+    }
+  </p>
 }
 
 fn amount(dollars: Int?) -> Text { dollars.map(it => words.dollars(it)) else "none" }

@@ -40,8 +40,11 @@ pub data Minute {
   poll: Poll? = none,               // if a vote closed the thread
 }
 
-// An edit has the names of the organizations that it put on the application, and took off. If it
-// changed the amount too, it's an `edited_amount`.
+// An edit has the names of the organizations that it put on the application, and took off.
+//
+// `edited` and `edited_amount` are one note, and older data needs both. The first release saved
+// `edited` with no amounts, and a case that has been saved can't be given more values. So write
+// either by `Content.of_edit`. The page draws both with one view, EditNote.
 pub type Content =
   | post(PostText)
   | edited(added: List<Text>, removed: List<Text>)
@@ -50,6 +53,15 @@ pub type Content =
   | edited_amount(added: List<Text>, removed: List<Text>, was: Dollars?, became: Dollars?)
   | vote_called(amount: Dollars, wait_ends: Moment)
   | vote_canceled(poll: Poll, is_by_edit: Bool)
+
+pub fn Content.of_edit(
+  take added: List<Text>,
+  take removed: List<Text>,
+  was: Dollars?,
+  became: Dollars?,
+) -> Content {
+  if was == became { :edited(added, removed) } else { :edited_amount(added, removed, was, became) }
+}
 
 // One item in a thread.
 pub data Entry { author_id: Text, at: Moment, content: Content }
