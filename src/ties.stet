@@ -1,6 +1,7 @@
 // The ties that people declare to organizations.
 import calls { Edit }
 import fields
+import format { Flat }
 import time { Date }
 import server/backend { Now, Tx, User }
 import ./access
@@ -28,13 +29,17 @@ pub data Tie {
   is_blocking: Bool,
   last_day: Date?,
   corrections: List<Correction>,
+}
 
-  // Only the register has these two.
-  main_name: Text? = none,     // if it isn't the one that the tie was declared under
-  all_names: List<Text> = [],  // which the search goes by
+// A tie, and its organization's names. `Flat` lets the table's columns name the tie's own fields.
+pub data RegisterRow {
+  tie: Flat<Tie>,
+  main_name: Text?,       // none if the tie was declared under it
+  all_names: List<Text>,  // which the search goes by
 }
 
 pub Tie is fields.Fields
+pub RegisterRow is fields.Fields
 
 fn shown(db: State, id: Str, tie: state.Tie, now: Moment) -> Tie {
   Tie {
@@ -73,15 +78,15 @@ export query mine(user: User, db: State, now: Now) -> List<Tie> {
   access.own_ties(db, user).map(((id, tie)) => shown(db, id, tie, now))
 }
 
-export query register(user: User, db: State, now: Now) -> List<Tie> {
+export query register(user: User, db: State, now: Now) -> List<RegisterRow> {
   claim succeeds == (db.role_of(user.id) is :chair | :secretary)
 
   // Each tie is listed under the name that it was declared to, and with each that it counts for.
   claim every id: Text {
     if succeeds and db.ties.row(id) is some(tie) {
       any listed in result {
-        listed.id == id
-          and listed.organization == db.organization_name(tie.organization_id)
+        listed.tie.value.id == id
+          and listed.tie.value.organization == db.organization_name(tie.organization_id)
           and has_all_names(listed.all_names, db, db.main_id(tie.organization_id))
       }
     }
@@ -91,8 +96,8 @@ export query register(user: User, db: State, now: Now) -> List<Tie> {
   names = names_by_main_id(db)
   saved.map(((id, tie)) => {
     main_id = db.main_id(tie.organization_id)
-    Tie {
-      ..shown(db, id, tie, now),
+    RegisterRow {
+      tie: Flat(shown(db, id, tie, now)),
       main_name: if main_id != tie.organization_id {
         some(db.organization_name(main_id))
       } else {

@@ -1,7 +1,7 @@
 // Everyone's ties, for the officers.
 import extra/data_table { column }
 import ../../src/reviews
-import ../../src/ties { Tie }
+import ../../src/ties { RegisterRow }
 import ./layout { Shell }
 import ./tie_forms { CorrectButton, TieHistory }
 import ./ties_screen { TieEffect }
@@ -9,7 +9,7 @@ import ./typed { NameList }
 import ./words
 
 view Register() at "/register" in Shell {
-  live all_ties = await Server.ties.register()
+  live rows = await Server.ties.register()
   live overdue = await Server.reviews.overdue_names()
   live columns = [
     column("member", "Who"),
@@ -18,7 +18,7 @@ view Register() at "/register" in Shell {
     column("declared_at", "Record", also_shows: ["note"]),
     data_table.actions_column("Actions", width: 96),
   ]
-  live table = data_table.table(@all_ties, tie => tie.id, @columns, default_sort: "member")
+  live table = data_table.table(@rows, row => row.tie.value.id, @columns, default_sort: "member")
 
   <title>"Register of ties"</title>
   <main class="flow">
@@ -35,19 +35,21 @@ view Register() at "/register" in Shell {
     }
     <div class="toolbar"><data_table.Search table={@table}/></div>
     <data_table.Table table={@table} label="Ties" empty="Nobody has declared a tie yet.">
-      view cell(tie, field) { <TieCell tie={tie} field={field}/> }
+      view cell(row, field) { <RegisterCell row={row} field={field}/> }
     </data_table.Table>
     <data_table.Footer table={@table}/>
   </main>
 }
 
-view TieCell(tie: Tie, field: Str) {
+view RegisterCell(row: RegisterRow, field: Str) {
+  tie = row.tie.value
+
   match field {
     "member" => <strong><bdi>{tie.member}</bdi></strong>
     "organization" => <div class="lines">
       <div class="lines organization">
         <span><bdi>{tie.organization}</bdi></span>
-        if tie.main_name is some(main_name) {
+        if row.main_name is some(main_name) {
           <small>"Another name for " <bdi>{main_name}</bdi></small>
         }
       </div>
