@@ -55,7 +55,7 @@ fn recount(minute: Minute, tied: [Decider]) -> Recount? {
 
 fn is_from(ballot: Ballot, voters: [Decider]) -> Bool { voters.any(it => it.id == ballot.voter_id) }
 
-// An older release's closing has only names, so this takes whoever has those names now.
+// The first release's closings have only names, so this takes whoever has those names now.
 fn deciders_of(db: State, closing: Entry, minute: Minute) -> List<Decider> {
   if minute.deciders is some(recorded) { return recorded }
   db.people.all()
@@ -70,8 +70,8 @@ fn deciders_of(db: State, closing: Entry, minute: Minute) -> List<Decider> {
 
 // ## What the claims mean
 
-// It goes by the record of one of this thread's closings. If an older release saved that, this says
-// nothing of who is named.
+// It goes by the record of one of this thread's closings. If the first release saved that, this
+// says nothing of who is named.
 pub spec fn is_true(
   given: Hindsight,
   db: State,

@@ -207,9 +207,9 @@ test "whatever happens after a closing, only the ties of those who had a part in
 
 // ## The first release's closings
 
-// Sam closed this thread in March 2027 under an older release, with Ann and both Bos eligible, and
+// Sam closed this thread in March 2027 under the first release, with Ann and both Bos eligible, and
 // then edited it. An earlier closing had counted Cy.
-fn with_older_closing() -> State {
+fn with_first_release_closing() -> State {
   var db = State {}
   for (id, name) in [("ann", "Ann"), ("bo", "Bo"), ("twin", "Bo"), ("cy", "Cy"), ("sam", "Sam")] {
     db.people.insert(id, Person { name, role: :member, standing: :left })
@@ -249,8 +249,8 @@ fn after_tie(edit db: State, member_id: Str, term: Term = :current) -> (List<Tex
   (told.tied, told.is_short)
 }
 
-test "an older release's closing goes by its names, and by who closed it" {
-  var db = with_older_closing()
+test "the first release's closing goes by its names, and by who closed it" {
+  var db = with_first_release_closing()
   expect after_tie(edit db, "cy") == ([], false)
   expect after_tie(edit db, "ann", term: ended("2025-02-28")) == ([], false)
   expect after_tie(edit db, "sam") == (["Sam"], false)

@@ -632,7 +632,7 @@ test "they agree about votes, and about ties that come to light after one" (
 }
 
 // A whole history seldom has links upon links, so these have nothing else. They begin with links as
-// an older release saved them, which count as made to the name that they lead to.
+// the first release saved them, which count as made to the name that they lead to.
 test "separating a name cuts its own link, and no other" (
   saved: List<Org>,
   steps: List<(Org, Org?)>,

@@ -101,7 +101,7 @@ export mutation rename(_: Staff, edit db: State, id: Text, name: calls.Edit<User
   person.name
 }
 
-// Anyone may keep the name that they have, even if an older release gave it to two people.
+// Anyone may keep the name that they have, even if the first release gave it to two people.
 fn check_name(db: State, id: Str, name: Str) {
   if db.people.get(id)?.name != name and is_name_taken(db, id, name) {
     fail calls.invalid("Someone else has that name. Add an initial or a surname.")

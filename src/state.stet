@@ -1,6 +1,9 @@
 // What the server saves. Rows are held in memory, and each change is synced to a log on disk before
 // the reply is sent. The folder state/ has the rest of this module: the rows' types, by feature,
 // and the list of rules that every change follows. A form shows the message after a type's `where`.
+//
+// Data that's already saved has to keep working. Wherever a comment says "the first release", it
+// means a build whose layout is saved/0001. Votes came two layouts later, in saved/0003.
 import server/members
 import server/private_rows { Private }
 import server/saved_state

@@ -36,7 +36,7 @@ pub data Minute {
   eligible: List<Text>,
   stepped_out: List<Text>,
   minimum: Int,
-  deciders: List<Decider>? = none,  // An older release didn't save these.
+  deciders: List<Decider>? = none,  // The first release didn't save these.
   poll: Poll? = none,               // if a vote closed the thread
 }
 

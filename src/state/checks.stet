@@ -39,7 +39,7 @@ pub State is saved_state.Stored {
       rules.people_have_accounts(before, after, tx),
     )
 
-    // This isn't an invariant, since an older release may have saved two people with one name.
+    // This isn't an invariant, since the first release may have saved two people with one name.
     own_names = tx.keeps_rule(
       "nobody is given a name that someone else has",
       rules.new_names_are_free(before, after),
