@@ -8,7 +8,7 @@ import ../../src/quorum
 import ../../src/votes
 import ./headcount { Seats }
 import ./layout { AskBeforeLeaving, Field, FormButtons, Shell }
-import ./organization_picker { OrganizationPicker }
+import ./organization_fields { OrganizationPicker }
 import ./typed { NameList }
 
 view NewApplication() at "/applications/new" in Shell {

@@ -1,16 +1,12 @@
 // What an officer can do to an entry in the directory.
 import calls
 import editing { Draft }
-import form_state
 import icons { Icon }
-import text_search
-import widgets/combobox
 import widgets/dialog
 import widgets/menus { MenuItem }
-import ../../share/names
 import ../../src/organizations { Organization }
 import ./layout { Field, FormButtons }
-import ./organization_picker { meant_in, typed_first }
+import ./organization_fields { LinkField }
 
 type Chore = renaming | linking
 
@@ -78,24 +74,6 @@ view RenameForm(organization: Organization, on.close) {
 
 view LinkForm(organization: Organization, directory: [Organization], on.close) {
   live decision = calls.deciding_on(organization)
-  var typed = ""
-
-  // Only main names are suggested, but any name can be typed.
-  live found = directory
-    .filter(it => (it.same_as else it.id) != organization.id)
-    .filter(
-      it => (it.same_as is none and text_search.contains(it.name, @typed))
-        or (not @typed.is_blank() and names.are_same(it.name, @typed))
-    )
-    .map(it => combobox.Option { value: it.id, label: it.name })
-  live meant = meant_in(@found, @typed)
-
-  // The field only knows a name as it's listed, so Enter puts that in place of another spelling.
-  fn respell(key: KeyEvent) {
-    if @meant?.label == @typed or not @found.any(it => names.are_same(it.label, @typed)) { return }
-    key.prevent_default()
-    if @meant is some(listed) { await form_state.enter("linking", "other_id", listed.label) }
-  }
 
   <form
     id="linking"
@@ -105,16 +83,7 @@ view LinkForm(organization: Organization, directory: [Organization], on.close) {
     }
   >
     <h2><bdi>{organization.name}</bdi></h2>
-    <label on.keydown.enter={await respell(event)}>
-      "It's another name for"
-      <combobox.SearchableSelect
-        name="other_id"
-        options={typed_first(@found, @typed, @meant)}
-        on.search={@typed = value}
-        on.change={@typed = value}
-        required
-      />
-    </label>
+    <LinkField form_id="linking" organization={organization} directory={directory}/>
     <p class="muted">"A tie to either one will then count for both, at once."</p>
     <FormButtons label="Link them" on.cancel={on.close()}/>
   </form>

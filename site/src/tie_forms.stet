@@ -8,7 +8,7 @@ import widgets/toasts
 import ../../src/organizations { Organization }
 import ../../src/ties { Declaration, Nature, Note, Tie }
 import ./layout { Field, FormButtons }
-import ./organization_picker { OrganizationPicker }
+import ./organization_fields { OrganizationPicker }
 import ./words
 
 pub view DeclareDialog(directory: [Organization], on.close) {

@@ -1,8 +1,9 @@
-// Choosing organizations from the directory, and adding one that's missing.
+// The fields in which an organization is chosen. organization_search.stet says what each offers.
+import form_state
 import page
 import widgets/combobox { Option }
-import ../../share/names
 import ../../src/organizations { Organization, OrganizationName }
+import ./organization_search { Matches, option }
 
 // Until a new organization has an id, this and its name stand in for one. So it has its place in
 // the choice at once, and the server refuses a form that's sent too soon.
@@ -20,11 +21,11 @@ pub view OrganizationPicker(
   var typed = ""
   var latest_ids = List<Text>()  // The choice may change while a name is being added.
   live chosen = chosen_ids.filter_map(it => option_for(directory, it))
-  live similar = similar_to(directory, @typed)
-  live meant = meant_in(@similar, @typed)
+  live matches = organization_search.to_pick(directory, @typed)
+  live offers = @matches.options + offer_to_add(@matches, @typed)
 
   // A name that's already chosen is only offered to someone who types it again.
-  live options = offers(@similar, @typed, @meant).filter(it => it == @meant or not @chosen.has(it))
+  live options = @offers.filter(it => it == @matches.meant or not @chosen.has(it))
   live list = combobox.choices(@options, on.pick: choose(value))
 
   fn choose(picked: Option) {
@@ -69,7 +70,7 @@ pub view OrganizationPicker(
     match key.key {
       "Enter" if not is_on_option and not @typed.is_empty() => {
         key.prevent_default()
-        typed_name = copy (@meant else return @list.start_over())
+        typed_name = copy (@matches.meant else return @list.start_over())
         @list.close()
         choose(typed_name)
       }
@@ -152,40 +153,34 @@ fn option_for(directory: [Organization], id: Str) -> Option? {
   directory.first_where(it => it.id == id).map(it => option(it))
 }
 
-fn option(organization: Organization) -> Option {
-  Option { value: organization.id, label: organization.name }
+fn offer_to_add(matches: Matches, typed: Str) -> List<Option> {
+  name = OrganizationName.of(typed.trim()) else return []
+  if matches.has_typed_name() { return [] }
+  [Option { value: "{new_prefix}{name}", label: "Add “{name}” as a new organization" }]
 }
 
-// The closest names come first.
-fn similar_to(directory: [Organization], typed: Str) -> List<Option> {
-  if typed.is_blank() { return directory.map(it => option(it)) }
-  directory
-    .filter(it => names.shared_words(it.name, typed) > 0)
-    .sorted_by(it => -names.shared_words(it.name, typed))
-    .map(it => option(it))
-}
+// Gives a form its `other_id`. Unlike a picker, it adds no name, since a link joins two that are
+// listed. So it's Stet's own field, where Enter sends the form once it has a name just as it's
+// listed. A picker takes one Enter to choose, and another to send.
+pub view LinkField(form_id: Str, organization: Organization, directory: [Organization]) {
+  var typed = ""
+  live matches = organization_search.to_link(directory, organization.id, @typed)
 
-// The only option that Enter alone may choose.
-pub fn meant_in(options: [Option], typed: Str) -> Option? {
-  copy options[try names.find_meant(options.map(it => it.label), typed)]
-}
-
-// Puts the name that was typed first, and then any others that the text fits.
-pub fn typed_first(options: [Option], typed: Str, meant: Option?) -> List<Option> {
-  if typed.is_blank() { return options }
-  options.sorted_by(it => (it != meant, not names.are_same(it.label, typed)))
-}
-
-// Adding a new name comes last.
-fn offers(similar: [Option], typed: Str, meant: Option?) -> List<Option> {
-  var options = typed_first(similar, typed, meant)
-  is_listed = options.first() is some(first) and names.are_same(first.label, typed)
-  if not is_listed and OrganizationName.of(typed.trim()) is some(name) {
-    options.push(Option {
-      value: "{new_prefix}{name}",
-      label: "Add “{name}” as a new organization",
-    })
+  // The field only knows a name as it's listed, so Enter puts that in place of another spelling.
+  fn respell(key: KeyEvent) {
+    if @matches.meant?.label == @typed or not @matches.has_typed_name() { return }
+    key.prevent_default()
+    if @matches.meant is some(listed) { await form_state.enter(form_id, "other_id", listed.label) }
   }
 
-  options
+  <label on.keydown.enter={await respell(event)}>
+    "It's another name for"
+    <combobox.SearchableSelect
+      name="other_id"
+      options={@matches.options}
+      on.search={@typed = value}
+      on.change={@typed = value}
+      required
+    />
+  </label>
 }
