@@ -3,6 +3,7 @@ import calls { Edit, Seen }
 import unicode
 import server/backend { Tx, User }
 import ../share/names
+import ../share/refusals
 import ./access
 import ./conflicts
 import ./state { State }
@@ -218,7 +219,5 @@ fn check_unique(db: State, id: Str, name: Str) {
 }
 
 pub fn check_listed(db: State, id: Str) {
-  if not db.organizations.has(id) {
-    fail calls.invalid("That organization isn't listed yet. If you've just added it, try again.")
-  }
+  if not db.organizations.has(id) { fail calls.invalid(refusals.not_listed) }
 }

@@ -86,6 +86,23 @@ test "a tie is declared to the last organization that was chosen" with scenarios
   })
 }
 
+test "a tie waits for a name that's being added, and goes back to the last if that fails"
+    with scenarios, test_tabs {
+  play(() => {
+    tab = open_screen("/ties")
+    tab.click("Declare a tie")
+    choose(tab, "Organization", "Clinic")
+    tab.set_network(:late_request(3s))
+    choose(tab, "Organization", "Elm House")
+    tab.click("Declare")
+    expect chips(tab) == ["Elm House"]
+    expect tab.is_visible("That organization isn't listed yet. If you've just added it, try again.")
+    add_organizations(signed_in("secretary"), ["The Elm House"])
+    wait(20s)
+    expect chips(tab) == ["Clinic"] and tied_to(signed_in("secretary")).is_empty()
+  })
+}
+
 // ## Enter
 
 fn enter(tab: BrowserTab, field: Str, typed: Str) {

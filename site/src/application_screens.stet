@@ -8,7 +8,7 @@ import ../../src/quorum
 import ../../src/votes
 import ./headcount { Seats }
 import ./layout { AskBeforeLeaving, Field, FormButtons, Shell }
-import ./organization_fields { OrganizationPicker }
+import ./organization_fields { ManyPicker, OnePicker }
 import ./typed { NameList }
 
 view NewApplication() at "/applications/new" in Shell {
@@ -82,14 +82,13 @@ view ApplicationFields(edit details: Draft<Details>, directory: [Organization]) 
     <Field label="Title" value={edit @details.title} required/>
     <small class="muted">"Everyone sees the title, even those who have to step out."</small>
   </div>
-  <OrganizationPicker
+  <OnePicker
     label="Applicant"
-    hint="Type to search. If it isn't listed, you can add it."
     directory={directory}
-    chosen_ids={[@applicant_id]}
-    on.change={@details.applicant_id.set(value.last() else "")}
+    chosen_id={@applicant_id}
+    on.change={@details.applicant_id.set(value else "")}
   />
-  <OrganizationPicker
+  <ManyPicker
     label="Partners"
     hint="A tie to a partner counts just as a tie to the applicant does."
     directory={directory}

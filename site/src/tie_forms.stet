@@ -5,23 +5,24 @@ import locale
 import time { Date }
 import widgets/dialog
 import widgets/toasts
+import ../../share/refusals
 import ../../src/organizations { Organization }
 import ../../src/ties { Declaration, Nature, Note, Tie }
 import ./layout { Field, FormButtons }
-import ./organization_fields { OrganizationPicker }
+import ./organization_fields { OnePicker }
 import ./words
 
 pub view DeclareDialog(directory: [Organization], on.close) {
-  var chosen_ids = List<Text>()
+  var chosen_id: Text? = none
   var is_past = false
 
   fn declare(nature: Nature, ended: Date?, note: Note) {
     organization_id =
-      copy (@chosen_ids.first() else fail calls.invalid("Choose an organization from the list."))
+      copy (@chosen_id else fail calls.invalid("Choose an organization from the list."))
+
+    // The message needs its name, so one that's still being added is refused here too.
     name = copy (directory.first_where(it => it.id == organization_id)?.name
-      else fail calls.invalid(
-        "That organization isn't listed yet. If you've just added it, try again."
-      ))
+      else fail calls.invalid(refusals.not_listed))
     is_blocking = await Server.ties.declare(Declaration { organization_id, nature, ended, note })
     if is_blocking {
       toasts.show("Your tie to {name} is declared, and applies from now.", kind: :success)
@@ -38,12 +39,11 @@ pub view DeclareDialog(directory: [Organization], on.close) {
     // allow(unchecked-edit): This form adds a tie, and replaces nothing.
     <form on.submit={await declare(form)}>
       <h2>"Declare a tie"</h2>
-      <OrganizationPicker
+      <OnePicker
         label="Organization"
-        hint="Type to search. If it isn't listed, you can add it."
         directory={directory}
-        chosen_ids={@chosen_ids}
-        on.change={@chosen_ids = value[max(0, value.size - 1)..]}
+        chosen_id={@chosen_id}
+        on.change={@chosen_id = value}
       />
       <label>
         "Kind of tie"
