@@ -1,5 +1,5 @@
-// An applicant's other applications. This is worked out on every call, and is no part of a thread's
-// Stage, so a change in it isn't a change to that thread.
+// An applicant's track record, which is its other applications. This is worked out on every call,
+// and is no part of a thread's Stage, so a change in it isn't a change to that thread.
 import server/backend { Now, User }
 import ./access { Admission }
 import ./conflicts

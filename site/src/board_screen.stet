@@ -7,10 +7,10 @@ import ../../src/board { Activity, Card, TitleOnly }
 import ../../src/hindsight { Hindsight }
 import ../../src/quorum
 import ../../src/reviews
-import ./headcount { DoubtBadge, Seats }
+import ./badges { AwardBadge, DoubtBadge, OutcomeBadge }
+import ./headcount { Seats }
 import ./layout { Shell }
 import ./minimum_form { MinimumDialog }
-import ./outcome_forms { AwardBadge, OutcomeBadge }
 import ./typed { NameList }
 import ./words
 

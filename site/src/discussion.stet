@@ -4,10 +4,10 @@ import icons { Icon }
 import locale
 import widgets/relative_time { RelativeTime }
 import ../../src/threads { Entry, Minute, Thread, Warning }
+import ./badges { OutcomeBadge }
 import ./layout { AskBeforeLeaving }
-import ./outcome_forms { OutcomeBadge }
 import ./typed { NameList }
-import ./vote_panel { Ballots }
+import ./voting { Ballots }
 import ./words
 
 pub view Discussion(thread: Thread) {

@@ -1,12 +1,9 @@
-// The ways of showing who is left in the room.
+// The ways of showing who is left in the room, and whether they're enough.
 import avatar { Avatar }
 import icons { Icon }
 import locale
-import ../../src/hindsight { Hindsight, Recount }
 import ../../src/quorum { Headcount, Seat }
 import ../../src/threads { Stage }
-import ./typed { NameList }
-import ./words
 
 // There's a dot for each seat, which is hollow if its member has stepped out.
 pub view Seats(headcount: Headcount) {
@@ -33,53 +30,6 @@ pub view ShortageAlert(headcount: Headcount) {
       </span>
     </p>
   }
-}
-
-pub view HindsightAlerts(hindsight: Hindsight) {
-  if not hindsight.tied.is_empty() {
-    (were, have_ties) = if hindsight.tied.size == 1 {
-      ("was", "has a tie")
-    } else {
-      ("were", "have ties")
-    }
-    <p class="alert warning" role="status">
-      <Icon name={icons.triangle_alert}/>
-      <span>
-        <NameList names={hindsight.tied}/>
-        " {were} in the room at the closing, and {have_ties} to this application."
-      </span>
-    </p>
-  }
-  if hindsight.recount is some(recount) {
-    <RecountAlert recount={recount} minimum={hindsight.minimum}/>
-  }
-  if hindsight.is_short {
-    <p class="alert danger" role="status">
-      <Icon name={icons.triangle_alert}/>
-      <span>
-        <strong>"This outcome rests on too few eligible members. "</strong>
-        "The minimum was {hindsight.minimum} at the closing."
-      </span>
-    </p>
-  }
-}
-
-view RecountAlert(recount: Recount, minimum: Int) {
-  <p class="alert recount" class.danger={recount.doubt is not none} role="status">
-    <span>
-      if recount.doubt is not none { <strong>"This outcome is in doubt. "</strong> }
-      "Without the ballots of those with a tie, the tally is {words.tally(recount.tally)}. "
-      match recount.doubt {
-        some(:under_minimum) => "That's fewer ballots than the vote's minimum of {minimum}."
-        some(:other_outcome) => "That gives the other outcome."
-        none => "That gives the same outcome."
-      }
-    </span>
-  </p>
-}
-
-pub view DoubtBadge(hindsight: Hindsight) {
-  if hindsight.recount?.doubt is not none { <span class="badge danger">"Outcome in doubt"</span> }
 }
 
 pub view MinimumNote(stage: Stage) {

@@ -5,13 +5,15 @@ import ../../src/account
 import ../../src/organizations
 import ../../src/threads { Thread }
 import ../../src/track_record { TrackRecord }
+import ./badges { AwardBadge, DoubtBadge, OutcomeBadge }
 import ./discussion { Discussion }
-import ./headcount { DoubtBadge, HindsightAlerts, MinimumNote, RollCall, ShortageAlert }
+import ./headcount { MinimumNote, RollCall, ShortageAlert }
+import ./hindsight_alerts { HindsightAlerts }
 import ./layout { Shell }
-import ./other_applications { OtherApplications }
-import ./outcome_forms { AwardBadge, OfficerButtons, OutcomeBadge }
+import ./officer_buttons { OfficerButtons }
 import ./tie_forms { DeclareDialog }
-import ./vote_panel { VotePanel }
+import ./track_record_panel { TrackRecordPanel }
+import ./voting as vote_panel { VotePanel }
 import ./words
 
 view ThreadScreen(id: Text) at "/applications/{id}" in Shell {
@@ -84,7 +86,7 @@ view Room(thread: Thread, record: TrackRecord?, my_id: Str, is_officer: Bool, on
         <VotePanel voting={voting} stage={thread.stage} my_id={my_id} is_officer={is_officer}/>
       }
       <Overview thread={thread}/>
-      if record is some(others) { <OtherApplications record={others}/> }
+      if record is some(shown) { <TrackRecordPanel record={shown}/> }
       <Discussion thread={thread}/>
     </div>
     <RollCall headcount={thread.stage.headcount} is_open={thread.outcome is none}/>

@@ -1,18 +1,18 @@
-// What a thread's applicant has asked for before, and what it was given.
+// An applicant's track record: what else it has asked for, and what it was given.
 import locale
 import ../../src/track_record { Line, TrackRecord }
-import ./outcome_forms { AwardBadge, OutcomeBadge }
+import ./badges { AwardBadge, OutcomeBadge }
 import ./words
 
 // Everyone gets the same words about stepping out, so they don't show whether one was left out.
-pub view OtherApplications(record: TrackRecord) {
+pub view TrackRecordPanel(record: TrackRecord) {
   <section class="card stack others" aria-labelledby="others-heading">
     <h2 id="others-heading">"Other applications from this applicant"</h2>
     if record.lines.is_empty() {
       <p>"None to show."</p>
     } else {
       <ul>
-        for line in record.lines { <OtherApplication line={line}/> }
+        for line in record.lines { <LineRow line={line}/> }
       </ul>
       <p class="total">"Total of these awards: " <strong>{words.dollars(record.total)}</strong></p>
     }
@@ -20,7 +20,7 @@ pub view OtherApplications(record: TrackRecord) {
   </section>
 }
 
-view OtherApplication(line: Line) {
+view LineRow(line: Line) {
   <li>
     <a href="/applications/{line.id}"><bdi>{line.title}</bdi></a>
     " "

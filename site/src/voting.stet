@@ -1,13 +1,47 @@
-// The vote that's under way in a thread, and the ballots of any vote.
+// Calling a vote, the one that's under way in a thread, and the ballots of any vote.
 import calls
 import locale
 import widgets/dialog
 import ../../src/ballots { Voting }
 import ../../src/outcomes
-import ../../src/threads { Stage }
+import ../../src/threads { Stage, Thread }
 import ../../src/votes { Choice, Poll }
+import ./headcount { ShortageAlert }
+import ./layout { Field, FormButtons }
 import ./typed { NameList }
 import ./words
+
+// The amount isn't kept on the device, where it would outlast the officer's access.
+pub view CallDialog(thread: Thread, on.close) {
+  // This doesn't follow the request, which could change under the officer's hand.
+  var suggested = thread.amount.map(it => "{it}") else ""
+
+  <dialog.Dialog aria-label="Calling a vote" on.close={on.close()}>
+    // allow(unchecked-edit): The request only suggests an award, and a call replaces nothing.
+    <form
+      data-never-store=""
+      on.submit={
+        await Server.votes.call(thread.stage.id, form)
+        on.close()
+      }
+    >
+      <h2>"Call a vote on an award"</h2>
+      <ShortageAlert headcount={thread.stage.headcount}/>
+      <Field
+        label="Award in dollars"
+        name="amount"
+        inputmode="numeric"
+        value={@suggested}
+        required
+      />
+      <Field label="Days to wait" name="wait_days" inputmode="numeric" value="7" required/>
+      <p class="muted">
+        "The wait can be 0 to 30 days. You can end the vote once it's over, or sooner if everyone eligible has voted."
+      </p>
+      <FormButtons label="Call the vote" on.cancel={on.close()}/>
+    </form>
+  </dialog.Dialog>
+}
 
 pub view VotePanel(voting: Voting, stage: Stage, my_id: Str, is_officer: Bool) {
   live decision = calls.deciding_on(voting.motion)

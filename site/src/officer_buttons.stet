@@ -1,12 +1,12 @@
-// An officer's buttons on a thread.
+// An officer's buttons on a thread, and what they ask before it's closed or reopened.
 import calls
 import icons { Icon }
 import widgets/dialog
 import ../../src/outcomes { Outcome }
 import ../../src/threads { Thread }
-import ../../src/votes
 import ./headcount { ShortageAlert }
-import ./layout { Field, FormButtons }
+import ./layout { FormButtons }
+import ./voting { CallDialog }
 import ./words
 
 pub view OfficerButtons(thread: Thread) {
@@ -78,46 +78,4 @@ fn what_reopening_does(outcome: Outcome, award: Int?) -> Text {
   and_award = award.map(it => ", and the award of {words.dollars(it)}") else ""
   loss = "That takes off the outcome, {words.outcome(outcome)}{and_award}."
   if outcome is :recommended | :declined { "{loss} Deciding again takes a new vote." } else { loss }
-}
-
-// The amount isn't kept on the device, where it would outlast the officer's access.
-view CallDialog(thread: Thread, on.close) {
-  // This doesn't follow the request, which could change under the officer's hand.
-  var suggested = thread.amount.map(it => "{it}") else ""
-
-  <dialog.Dialog aria-label="Calling a vote" on.close={on.close()}>
-    // allow(unchecked-edit): The request only suggests an award, and a call replaces nothing.
-    <form
-      data-never-store=""
-      on.submit={
-        await Server.votes.call(thread.stage.id, form)
-        on.close()
-      }
-    >
-      <h2>"Call a vote on an award"</h2>
-      <ShortageAlert headcount={thread.stage.headcount}/>
-      <Field
-        label="Award in dollars"
-        name="amount"
-        inputmode="numeric"
-        value={@suggested}
-        required
-      />
-      <Field label="Days to wait" name="wait_days" inputmode="numeric" value="7" required/>
-      <p class="muted">
-        "The wait can be 0 to 30 days. You can end the vote once it's over, or sooner if everyone eligible has voted."
-      </p>
-      <FormButtons label="Call the vote" on.cancel={on.close()}/>
-    </form>
-  </dialog.Dialog>
-}
-
-pub view OutcomeBadge(outcome: Outcome) {
-  <span class="badge outcome" class.success={outcome is :recommended}>
-    {words.outcome(outcome)}
-  </span>
-}
-
-pub view AwardBadge(award: Int) {
-  <span class="badge success award">"Award: {words.dollars(award)}"</span>
 }
