@@ -66,7 +66,7 @@ view RenameForm(organization: Organization, on.close) {
       on.close()
     }
   >
-    <h2>"Rename " <bdi><bdi>{organization.name}</bdi></bdi></h2>
+    <h2>"Rename " <bdi>{organization.name}</bdi></h2>
     <Field label="New name" value={edit @draft} required autofocus/>
     <FormButtons label="Save" on.cancel={on.close()}/>
   </form>
