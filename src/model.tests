@@ -1,5 +1,6 @@
-// Plays generated histories on the real exports and on a plain model of NOTES.md. Many claims only
-// cover a call that succeeds, and none covers a panic, so this also checks which calls go through.
+// Plays generated histories on the real exports and on a plain model of the rules in README.md and
+// NOTES.md. Many claims only cover a call that succeeds, and none covers a panic, so this also
+// checks which calls go through.
 import calls { Edit, Seen }
 import time { Date }
 import server/backend { Tx }
