@@ -13,7 +13,7 @@ import ./layout { Shell }
 import ./officer_buttons { OfficerButtons }
 import ./tie_forms { DeclareDialog }
 import ./track_record_panel { TrackRecordPanel }
-import ./voting as vote_panel { VotePanel }
+import ./voting { VotePanel }
 import ./words
 
 view ThreadScreen(id: Text) at "/applications/{id}" in Shell {
@@ -82,8 +82,8 @@ view Room(thread: Thread, record: TrackRecord?, my_id: Str, is_officer: Bool, on
       if thread.outcome is none { <ShortageAlert headcount={thread.stage.headcount}/> }
       if thread.stage.hindsight is some(hindsight) { <HindsightAlerts hindsight={hindsight}/> }
       <MinimumNote stage={thread.stage}/>
-      if thread.stage.voting is some(voting) {
-        <VotePanel voting={voting} stage={thread.stage} my_id={my_id} is_officer={is_officer}/>
+      if thread.stage.voting is some(vote) {
+        <VotePanel voting={vote} stage={thread.stage} my_id={my_id} is_officer={is_officer}/>
       }
       <Overview thread={thread}/>
       if record is some(shown) { <TrackRecordPanel record={shown}/> }
